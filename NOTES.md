@@ -1,0 +1,16 @@
+# Notes
+
+## Open questions
+- **Which syntax?** The spec leaves it open. It's a subset of Python, so that people can read it
+  without learning it, and so that a real interpreter can check the checker.
+- **Is a test effective if only some of its paths check something?** No. It's suspect if there's
+  any path by which it passes without a check, even where another path has one.
+
+## Rules that must always hold
+1. Every test is listed exactly once, as effective, suspect, never run or not understood.
+2. A test that can pass without checking anything is never called effective.
+3. Every suspect comes with a path on which it really passes, and on which nothing is checked.
+4. An assertion in a called helper counts just as one written in the test does.
+5. An assertion whose failure is always caught and ignored counts for nothing.
+6. Comparing a value with itself, or with a stand-in's preset answer, counts for nothing.
+7. What the checker can't follow is reported as not understood, and never guessed at.
