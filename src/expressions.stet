@@ -73,9 +73,9 @@ const operator_levels: List<List<Text>> = [
   ["*", "/", "//", "%"],
 ]
 
-pub type Cursor { tokens: [Token], at: Int, nesting: Int }
+pub type Cursor { tokens: List<Token>, at: Int, nesting: Int }
 
-pub fn Cursor.new(tokens: [Token]) -> Cursor {
+pub fn Cursor.new(take tokens: List<Token>) -> Cursor {
   require not tokens.is_empty()
 
   Cursor { tokens, at: 0, nesting: 0 }
