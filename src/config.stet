@@ -1,0 +1,91 @@
+// The settings, which say how tests are discovered and what each name does. Each is a list of
+// patterns, in which `*` stands for any text and `?` for one character.
+import glob
+
+pub table Key      | standard: Str                            | about: Str {
+  source_files     | "*.py"                                   | "Files to read, when a folder is searched"
+  ignore           | ".* __pycache__ node_modules venv"       | "Files and folders to leave out of the search"
+  test_files       | "test_*.py *_test.py"                    | "Files in which the runner looks for tests"
+  helper_files     | "*helper*.py conftest.py"                | "Files whose functions are followed, even with no assertion in them"
+  test_names       | "test*"                                  | "Functions that the runner takes for tests"
+  hook_names       | "setup* teardown*"                       | "Functions that the runner calls, and that aren't tests"
+  skip_marks       | "skip *.skip"                            | "Decorators that turn a test off"
+  skip_if_marks    | "skipif skip_if *.skipif *.skipIf"       | "Decorators that do so if their first argument is true"
+  may_fail_marks   | "xfail *.xfail"                          | "Decorators that have the runner ignore a failure"
+  harmless_marks   | "*.mark.*"                               | "Decorators that change nothing about passing or failing"
+  assert_true      | "assert_true"                            | "Assertions that their first argument is true"
+  assert_false     | "assert_false"                           | "Assertions that their first argument is false"
+  assert_equal     | "assert_equal"                           | "Assertions that their first two arguments are equal"
+  assert_raises    | "assert_raises raises pytest.raises"     | "Assertions that the body of a `with` raises an error"
+  assertions       | "assert_* *.assert_*"                    | "All other assertions"
+  fail_calls       | "fail pytest.fail"                       | "Calls that fail a test"
+  skip_calls       | "skip pytest.skip"                       | "Calls that skip the rest of a test"
+  suppressors      | "suppress contextlib.suppress"           | "Calls that have a `with` ignore the errors that they name"
+  stand_ins        | "Mock MagicMock Stub *.Mock *.MagicMock" | "Calls that make a stand-in"
+  patchers         | "patch mock.patch *.mock.patch"          | "Calls that have a `with` put a stand-in in a name's place"
+  preset_answers   | "return_value"                           | "Attributes that hold a stand-in's answer"
+  computed_answers | "side_effect wraps"                      | "Attributes that have a stand-in work its answer out"
+  pure_calls       | pure_builtins                            | "Calls that change nothing, and whose result depends only on their arguments"
+}
+
+const pure_builtins = "abs all any approx bool dict enumerate float int isinstance len list max min print pytest.approx range repr reversed round set sorted str sum tuple type zip"
+
+pub type Config { patterns: Map<Key, List<Text>> }
+
+pub data BadSetting { line: Int, message: Text }
+
+pub fn Config.standard() -> Config {
+  Config { patterns: Map.of(Key.all, key => (key, patterns_in(key.standard))) }
+}
+
+fn patterns_in(text: Str) -> List<Text> {
+  var patterns = List<Text>()
+  for word in text.words() { patterns.push(word) }
+  patterns
+}
+
+// Reads lines such as `key = a b`, which replaces a standard setting, and `key += a b`.
+pub fn parse(text: Str) -> Config {
+  var config = Config.standard()
+  for at, whole_line in text.trim_prefix("\u{feff}").lines() {
+    line = at + 1
+    (setting, _) = whole_line.cut('#')
+    if setting.is_blank() { continue }
+    (left, some(right)) = setting.cut('=')
+      else fail BadSetting { line, message: "expected `name = patterns` or `name += patterns`" }
+
+    name = left.trim_suffix("+").trim()
+    key = Key.from_name(name) else fail BadSetting { line, message: "no setting is named `{name}`" }
+
+    // These would become a part of the pattern, which would then silently match nothing.
+    if right.find_in(ascii_set(`,"'[]=`)) is not none {
+      fail BadSetting { line, message: "separate patterns with spaces, and no quotes or commas" }
+    }
+
+    edit patterns = config.patterns.get_or_insert(key, [])
+    if not left.ends_with("+") { patterns.clear() }
+    patterns.append(patterns_in(right))
+  }
+
+  config
+}
+
+// Returns a settings file that spells out every setting.
+pub fn Config.shown(self) -> Text {
+  @patterns
+    .map((key, patterns) => "# {key.about}.\n{([key.name + " ="] + patterns).join(" ")}\n")
+    .join("\n")
+}
+
+pub fn Config.matches(self, key: Key, name: Str) -> Bool {
+  @patterns[key].any(pattern => glob.matches_wildcard(pattern, name))
+}
+
+// A pattern with a slash is for the end of the path, and any other is for its last name.
+pub fn Config.matches_path(self, key: Key, path: Str) -> Bool {
+  name = path.cut_last('/').1 else path
+  @patterns[key].any(pattern => {
+    if not pattern.has('/') { return glob.matches_wildcard(pattern, name) }
+    glob.matches_wildcard("*/{pattern.trim_prefix("./").trim_suffix("/")}", "/{path}")
+  })
+}
