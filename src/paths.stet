@@ -1,0 +1,57 @@
+// A path is one way through a test. Wherever the way depends on something unknown, the path comes
+// to a fork. Following a plan from the start of the test gives one path, so a search needs no
+// state but its next plan.
+import ./lexer { Problem, Span }
+
+// A place in the code, and the helper calls that led to it. Two calls of a helper have different
+// sites, just as two copies of its body would.
+pub type Site = List<Span>
+
+pub type ForkKind =
+  | outside     // It depends on code outside the suite.
+  | assertion   // An assertion holds or fails, where something might catch the failure.
+  | incidental  // It's unknown to the checker, but tells nothing about the code under test.
+
+pub data Fork { site: Site, kind: ForkKind, way: Bool }
+
+pub type Ending =
+  | passed
+  | skipped
+  | failed   // By an assertion or a `raise` in the suite.
+  | crashed  // By any other error.
+  | checked  // It reached a real assertion whose failure nothing can catch, and stopped there.
+  | cut      // It went around a loop more often than is followed.
+  | lost(Problem)
+
+pub fn Ending.is_green(self) -> Bool { self is :passed | :skipped }
+
+pub data Path<Step> { forks: List<Fork>, steps: List<Step>, ending: Ending }
+
+// Past the end of `ways`, each fork goes the way `false`.
+pub data Plan { ways: List<Bool> = [], pin: Pin? = none, stops_at_check: Bool = false }
+
+// After the first `start` forks, each fork at `site` goes this way, and is left out of the path.
+pub data Pin { start: Int, site: Site, way: Bool }
+
+// Returns the ways to the next path, depth first, without changing the first `kept` of them.
+pub fn next_ways(forks: [Fork], kept: Size) -> List<Bool>? {
+  last_open = try forks.find_last_where(fork => not fork.way)
+  if last_open < kept { return none }
+  forks[..last_open].map(fork => fork.way) + [true]
+}
+
+// Returns whether `is_wanted` holds for any path that begins as `start` says. Fails with a Problem
+// if a path is lost first.
+pub fn any_path<Step>(
+  start: Plan,
+  follow: fn(Plan) -> Path<Step>,
+  is_wanted: fn(Path<Step>) -> Bool,
+) -> Bool {
+  var plan = start
+  loop {
+    path = follow(plan)
+    if path.ending is :lost(problem) { fail problem }
+    if is_wanted(path) { return true }
+    plan.ways = next_ways(path.forks, start.ways.size) else return false
+  }
+}

@@ -1,0 +1,71 @@
+// Looks for a path by which a test passes without checking anything.
+//
+// A fork is a check if the test would have failed, had it gone the other way. That one idea covers
+// `if bad: fail()`, an error that's expected, and a failure that's caught and reported later.
+import ./paths { Fork, Path, Pin, Plan }
+
+pub type Outcome<Step> =
+  | unchecked(Path<Step>)
+  | always_skipped(Path<Step>)
+  | checked
+  | inconclusive  // No path passes, and none fails on purpose.
+
+// Fails with a Problem if the answer depends on a path that's lost.
+pub fn search<Step: Owned>(follow: fn(Plan) -> Path<Step>) -> Outcome<Step> {
+  start = Plan { stops_at_check: true }
+  var plan = copy start, can_fail = false
+  loop {
+    path = follow(plan)
+    if path.ending is :lost(problem) { fail problem }
+    if path.ending is :checked | :failed { can_fail = true }
+
+    var settled: Size = path.forks.size
+    if path.ending.is_green() {
+      check = first_check(path.forks, follow) else {
+        can_run = paths.any_path(start, follow, other => other.ending != :skipped)
+        return if path.ending == :passed or can_run {
+          :unchecked(path)
+        } else {
+          :always_skipped(path)
+        }
+      }
+
+      // Every path that passes through this check is checked too.
+      settled = check + 1
+      can_fail = true
+    }
+
+    plan.ways = paths.next_ways(path.forks[..settled], 0) else break
+  }
+
+  if can_fail { :checked } else { :inconclusive }
+}
+
+fn first_check<Step>(forks: [Fork], follow: fn(Plan) -> Path<Step>) -> Size? {
+  for at, fork in forks {
+    if is_check(forks[..at].map(earlier => earlier.way), fork, follow) { return at }
+  }
+
+  none
+}
+
+fn is_check<Step>(ways_to_it: List<Bool>, fork: Fork, follow: fn(Plan) -> Path<Step>) -> Bool {
+  if fork.kind == :incidental { return false }
+
+  // An assertion that held counts if its failure could have failed the test. If the failure can
+  // also be ignored, the search finds the path on which it is.
+  if fork.kind == :assertion and fork.way {
+    failing = Plan { ways: ways_to_it + [false], stops_at_check: true }
+    return paths.any_path(failing, follow, path => path.ending is :checked | :failed)
+  }
+
+  // The other way is taken on each later visit too, so that polling until a timeout is a check.
+  pin = Pin { start: ways_to_it.size, site: fork.site, way: not fork.way }
+  var has_failed = false
+  can_pass = paths.any_path(Plan { ways: ways_to_it, pin }, follow, path => {
+    if path.ending == :failed { has_failed = true }
+    path.ending.is_green()
+  })
+
+  has_failed and not can_pass
+}
