@@ -1,0 +1,277 @@
+// What's known about the values on one path through a test: which are the same, which depend on
+// code outside the suite, and which conditions the path has already settled.
+import ./expressions { Constant }
+
+pub data Value { shape: Shape, basis: Basis = :plain }
+
+pub type Shape = constant(Constant) | object(Int) | function(Closure)
+pub data Closure { file: Int, index: Int, scope: Int }
+
+// Why a value is what it is, to explain a check that can't fail. A later case says more.
+pub type Basis = plain | settled | itself | preset
+
+pub fn Basis.with_also(self, other: Basis) -> Basis {
+  if Int(other) > Int(self) { other } else { self }
+}
+
+pub fn constant(take known: Constant, basis: Basis = :plain) -> Value {
+  Value { shape: :constant(known), basis }
+}
+
+pub fn nothing() -> Value { constant(:nothing) }
+
+fn Value.based_on(self, basis: Basis) -> Value { Value { ..self, basis: @basis.with_also(basis) } }
+
+pub type Sequence = list | tuple | set  // A set's items may have repeats.
+
+pub type Content =
+  | sequence(Sequence, List<Value>)
+  | dict(Map<Constant, Value>)
+  | outside(name: Text)
+  | derived(parts: List<Value>)  // It was made from these, in a way that isn't worked out.
+
+// Objects with the same stamp have the same value, so one gets a new stamp whenever it may have
+// changed. `truth` is the question that says whether it's true.
+type Object {
+  content: Content,
+  stamp: Int,
+  truth: Question,
+  is_outside: Bool,
+  is_shared: Bool = false,
+}
+
+// A positive number stands for a condition, and its negative for the opposite one.
+type Question = Int
+const certainly: Question = 1
+
+pub type Truth = known(Bool, Basis) | open(is_outside: Bool)
+
+type Answer { is_true: Bool, epoch: Int }
+type Recipe { operation: Text, operands: List<Shape>, epoch: Int? }
+
+pub type Heap {
+  objects: List<Frozen<Object>> = [],
+  last_stamp: Int = certainly,
+  stamps: Map<Recipe, Int> = Map(),
+  answers: Map<Question, Answer> = Map(),
+  conjunctions: Map<Question, (Question, Question)> = Map(),
+
+  // Goes up whenever anything may have changed. What's read twice in one epoch is the same.
+  epoch: Int = 0,
+  pub work: Int = 0,
+}
+
+pub fn Heap.new() -> Heap { Heap {} }
+
+pub fn Heap.note_change(edit self) { @epoch += 1 }
+
+fn Heap.fresh_stamp(edit self) -> Int {
+  @last_stamp += 1
+  @last_stamp
+}
+
+fn Heap.identity(self, value: Value) -> Shape {
+  if value.shape is :object(id) { :object(@objects[id].stamp) } else { value.shape }
+}
+
+// Gives the same stamp each time that an operation has the same operands in the same epoch.
+fn Heap.stamp_for(edit self, operation: Str, operands: [Value], epoch: Int?) -> Int {
+  recipe = Recipe { operation, operands: operands.map(value => @identity(value)), epoch }
+  if @stamps.get(recipe) is some(stamp) { return stamp }
+  stamp = @fresh_stamp()
+  @stamps[recipe] = stamp
+  stamp
+}
+
+fn Heap.store(edit self, take object: Object, basis: Basis = :plain) -> Value {
+  @work += 1
+  @objects.push(Frozen.of(object))
+  Value { shape: :object(@objects.size - 1), basis }
+}
+
+pub fn Heap.make(edit self, take content: Content) -> Value {
+  stamp = @fresh_stamp()
+  is_outside = content is :outside(_)
+  @store(Object { content, stamp, truth: stamp, is_outside })
+}
+
+// Returns a value from outside the suite that may differ from every other.
+pub fn Heap.unknown(edit self) -> Value { @make(:outside("?{@last_stamp}")) }
+
+// Returns the value of a name that the suite doesn't define.
+pub fn Heap.outside_name(edit self, name: Str) -> Value {
+  stamp = @stamp_for(name, [], none)
+  @store(Object { content: :outside(name), stamp, truth: stamp, is_outside: true })
+}
+
+pub fn Heap.name_of(self, value: Value) -> Text? {
+  :object(id) = value.shape else return none
+  if @objects[id].content is :outside(name) { name } else { none }
+}
+
+// Returns the result of an operation that changes nothing, without working it out.
+pub fn Heap.derive(edit self, operation: Str, operands: [Value]) -> Value {
+  stamp = @stamp_for(operation, operands, @epoch)
+  is_outside = @any_outside(operands)
+  @store(
+    Object { content: :derived(operands), stamp, truth: stamp, is_outside },
+    basis_of(operands),
+  )
+}
+
+pub fn basis_of(operands: [Value]) -> Basis {
+  var basis = Basis.plain
+  for operand in operands { basis = basis.with_also(operand.basis) }
+  basis
+}
+
+// Returns what's in an object, unless outside code may have changed that.
+fn Heap.visible(self, value: Value) -> read Content? {
+  :object(id) = value.shape else return none
+  if @objects[id].is_shared { none } else { @objects[id].content }
+}
+
+fn Content.parts(self) -> List<Value> {
+  match self {
+    :sequence(_, parts) | :derived(parts) => parts
+    :dict(entries) => entries.values()
+    :outside(_) => []
+  }
+}
+
+// Returns whether outside code has had a say in any of these, or in anything that they hold.
+pub fn Heap.any_outside(edit self, values: [Value]) -> Bool {
+  var waiting = copy values, seen = Set<Int>()
+  while waiting.pop() is some(value) {
+    @work += 1
+    :object(id) = value.shape else continue
+    if @objects[id].is_outside or @objects[id].is_shared { return true }
+    if seen.add(id) {
+      parts = @objects[id].content.parts()
+      @work += parts.size
+      waiting.append(parts)
+    }
+  }
+
+  false
+}
+
+// Gives values to outside code, which may then change them at any time. Returns the functions
+// among them, since what those can reach is given away too.
+pub fn Heap.share(edit self, values: [Value]) -> List<Closure> {
+  var waiting = copy values, closures = List<Closure>()
+  while waiting.pop() is some(value) {
+    @work += 1
+    if value.shape is :function(closure) { closures.push(closure) }
+    :object(id) = value.shape else continue
+    if not @objects[id].is_shared { waiting.append(@objects[id].content.parts()) }
+    @change(id, object => object.is_shared = true)
+  }
+
+  closures
+}
+
+fn Heap.change(edit self, id: Int, apply: fn(edit Object)) {
+  stamp = @fresh_stamp()
+  @note_change()
+  @objects[id].edit_value(object => {
+    apply(edit object)
+    object.stamp = stamp
+    object.truth = stamp
+  })
+}
+
+// Says whether a value counts as true. With `is_strict`, an earlier answer is only trusted if
+// nothing can have changed since.
+pub fn Heap.truth(edit self, value: Value, is_strict: Bool = false) -> Truth {
+  question = @question(value)
+  if question.abs() == certainly { return :known(question == certainly, value.basis) }
+  if @answer(question, is_strict, conjunction_depth) is some(is_true) {
+    return :known(is_true, value.basis.with_also(:settled))
+  }
+
+  :open(@any_outside([value]))
+}
+
+fn Heap.question(edit self, value: Value) -> Question {
+  is_true = match value.shape {
+    :constant(:nothing) => false
+    :constant(:flag(flag)) => flag
+    :constant(:number(number)) => number != 0
+    :constant(:text(text)) => not text.is_empty()
+    :constant(:spelled(text)) =>
+      (text.to_float() else return @stamp_for("truth", [value], none)) != 0.0
+    :function(_) => true
+    :object(id) => match @visible(value) {
+      some(:sequence(_, items)) => not items.is_empty()
+      some(:dict(entries)) => not entries.is_empty()
+      else => return @objects[id].truth
+    }
+  }
+
+  if is_true { certainly } else { -certainly }
+}
+
+// How far to look into conditions that are joined by `and` and `or`. A loop can nest them deeply.
+const conjunction_depth = 8
+
+fn Heap.answer(self, question: Question, is_strict: Bool, depth: Int) -> Bool? {
+  if question < 0 { return not (try @answer(-question, is_strict, depth)) }
+  if @answers.get(question) is some(answer) and (not is_strict or answer.epoch == @epoch) {
+    return answer.is_true
+  }
+
+  if depth == 0 { return none }
+  (left, right) = try @conjunctions.get(question)
+  first = @answer(left, is_strict, depth - 1)
+  second = @answer(right, is_strict, depth - 1)
+  if first == false or second == false { false } else if first == true { second } else { none }
+}
+
+// Records which way a condition went.
+pub fn Heap.settle(edit self, value: Value, is_true: Bool) {
+  question = @question(value)
+  @affirm(if is_true { question } else { -question }, conjunction_depth)
+}
+
+fn Heap.affirm(edit self, question: Question, depth: Int) {
+  @answers[question.abs()] = Answer { is_true: question > 0, epoch: @epoch }
+  (left, right) = @conjunctions.get(question) else return
+  if depth == 0 { return }
+  @affirm(left, depth - 1)
+  @affirm(right, depth - 1)
+}
+
+// Returns a Bool that's the answer to a question about these operands.
+fn Heap.condition(edit self, question: Question, operands: [Value]) -> Value {
+  basis = basis_of(operands)
+  if question.abs() == certainly { return constant(:flag(question == certainly), basis) }
+  is_outside = @any_outside(operands)
+  @store(Object { content: :derived([]), stamp: question, truth: question, is_outside }, basis)
+}
+
+pub fn Heap.negate(edit self, value: Value) -> Value {
+  question = @question(value)
+  @condition(-question, [value])
+}
+
+// Returns `left and right`, or else `left or right`, where the truth of `left` is open.
+pub fn Heap.join(edit self, is_and: Bool, left: Value, right: Value) -> Value {
+  // `a or b` is `not (not a and not b)`.
+  sign = if is_and { 1 } else { -1 }
+  first = sign * @question(left)
+  second = sign * @question(right)
+  stamp = @stamp_for(if is_and { "and" } else { "or" }, [left, right], none)
+  both = if second == -certainly or second == -first {
+    -certainly
+  } else if second == certainly {
+    first
+  } else {
+    @conjunctions[stamp] = (first, second)
+    stamp
+  }
+
+  is_outside = @any_outside([left, right])
+  object = Object { content: :derived([left, right]), stamp, truth: sign * both, is_outside }
+  @store(object, basis_of([left, right]))
+}
