@@ -1,6 +1,8 @@
 // What's known about the values on one path through a test: which are the same, which depend on
 // code outside the suite, and which conditions the path has already settled.
-import ./expressions { Constant }
+part operations
+
+import ./expressions { Constant, Relation }
 
 pub data Value { shape: Shape, basis: Basis = :plain }
 
@@ -28,6 +30,7 @@ pub type Content =
   | sequence(Sequence, List<Value>)
   | dict(Map<Constant, Value>)
   | outside(name: Text)
+  | count(of: Value)             // The result of `len`, which is never negative.
   | derived(parts: List<Value>)  // It was made from these, in a way that isn't worked out.
 
 // Objects with the same stamp have the same value, so one gets a new stamp whenever it may have
@@ -135,6 +138,7 @@ fn Content.parts(self) -> List<Value> {
   match self {
     :sequence(_, parts) | :derived(parts) => parts
     :dict(entries) => entries.values()
+    :count(counted) => [counted]
     :outside(_) => []
   }
 }

@@ -83,3 +83,76 @@ test "a condition that can't be false is known" {
     .value(edit heap)
   expect heap.truth(value) == :known(true, :plain)
 }
+
+fn number(value: Int) -> Value { constant(:number(value)) }
+
+fn Heap.verdict(edit self, relation: Relation, left: Value, right: Value) -> Truth {
+  result = @compare(relation, left, right)
+  @truth(result)
+}
+
+test "no comparison of a value with itself is open" {
+  var heap = Heap.new()
+  value = heap.unknown()
+  relation = each(Relation.all.filter(relation => relation is not (:member | :not_member)))
+  expect heap.verdict(relation, value, value)
+    == :known(relation is :equal | :identical | :at_most | :at_least, :itself)
+}
+
+test "known numbers compare as numbers do" (a: i8, b: i8) {
+  var heap = Heap.new()
+  (relation, expected) = each(
+    (Relation.equal, a == b),
+    (Relation.not_equal, a != b),
+    (Relation.less, a < b),
+    (Relation.at_most, a <= b),
+    (Relation.greater, a > b),
+    (Relation.at_least, a >= b),
+  )
+  expect heap.verdict(relation, number(a), number(b)) == :known(expected, :plain)
+  expect heap.verdict(relation, number(a), constant(:spelled("{b}.0"))) == :known(expected, :plain)
+}
+
+test "collections are compared item by item" {
+  var heap = Heap.new()
+  unknown = heap.unknown()
+  list = heap.make(:sequence(:list, [unknown, number(1)]))
+  same = heap.make(:sequence(:list, [unknown, number(1)]))
+  maybe = heap.make(:sequence(:list, [number(2), number(1)]))
+  tuple = heap.make(:sequence(:tuple, [unknown, number(1)]))
+  expect heap.verdict(:equal, list, same) == :known(true, :itself)
+  expect heap.verdict(:equal, list, maybe) == :open(true)
+  expect heap.verdict(:equal, list, tuple) == :known(false, :plain)
+  expect heap.verdict(:member, unknown, list) == :known(true, :itself)
+  expect heap.verdict(:member, number(3), list) == :open(true)
+}
+
+test "a list that holds itself can be compared" {
+  var heap = Heap.new()
+  first = heap.make(:sequence(:list, []))
+  second = heap.make(:sequence(:list, []))
+  for list in [first, second] { _ = heap.call_method(list, "append", [list]) }
+  expect heap.verdict(:equal, first, second) == :open(false)
+}
+
+test "a dict remembers what's put in it" {
+  var heap = Heap.new()
+  dict = heap.make_dict([])
+  expect heap.index(dict, number(1)) fails NotFound { error: "KeyError" }
+  expect heap.put(dict, number(1), number(5)) and heap.index(dict, number(1)) == number(5)
+  expect heap.call_pure("len", [dict]) == number(1)
+}
+
+test "a length is never negative" {
+  var heap = Heap.new()
+  unknown = heap.unknown()
+  length = heap.call_pure("len", [unknown])
+  expect heap.verdict(:at_least, length, number(0)) == :known(true, :plain)
+  expect heap.verdict(:greater, length, number(0)) == :open(true)
+}
+
+test "arithmetic that overflows is left unknown" {
+  var heap = Heap.new()
+  expect heap.calculate("*", number(6), number(7)) == number(42)
+  expect heap.calculate("+", number(Int.max_value()), number(1)).shape is :object(_)
+}

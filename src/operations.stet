@@ -1,0 +1,357 @@
+// Operators and collections. Each is worked out exactly where that's simple, and is otherwise left
+// as a derived value.
+part of values
+
+// A key or an index that's certainly missing.
+pub data NotFound { error: Text }
+
+// Longer texts and ranges are left as derived values, which are cheap however large they are.
+const max_known_text = 4096
+const max_known_range = 100
+
+fn Value.integer(self) -> Int? {
+  match @shape {
+    :constant(:number(number)) => number
+    :constant(:flag(flag)) => if flag { 1 } else { 0 }
+    else => none
+  }
+}
+
+// Returns a number only if a float holds it closely enough to compare it.
+fn Value.real(self) -> F64? {
+  real = if @shape is :constant(:spelled(text)) { try text.to_float() } else { F64(try @integer()) }
+  if real.abs() < 1e15 { real } else { none }
+}
+
+fn Value.key(self) -> Constant? {
+  if @integer() is some(number) { return :number(number) }
+  if @shape is :constant(key) and key is not :spelled(_) { key } else { none }
+}
+
+pub fn Heap.make_dict(edit self, entries: [(Value, Value)]) -> Value {
+  var known = Map<Constant, Value>()
+  for (key, value) in entries {
+    known_key = key.key() else return @make(:derived(entries.flat_map(((k, v)) => [k, v])))
+    known[known_key] = value
+  }
+
+  @make(:dict(known))
+}
+
+// Returns what a loop over this value would go through, if that's known.
+pub fn Heap.items(edit self, value: Value) -> List<Value>? {
+  items = match @visible(value) {
+    some(:sequence(_, items)) => items.map(item => item.based_on(value.basis))
+    some(:dict(entries)) => entries.map((key, _) => constant(key, value.basis))
+    else => return none
+  }
+
+  @work += items.size
+  items
+}
+
+pub fn Heap.compare(edit self, relation: Relation, left: Value, right: Value) -> Value {
+  positive = match relation {
+    :equal | :not_equal => @equality("==", left, right)
+    :identical | :not_identical => @equality("is", left, right)
+    :less | :at_least => @less(left, right)
+    :greater | :at_most => @less(right, left)
+    :member | :not_member => @membership(left, right)
+  }
+
+  is_negated = relation is :not_equal | :not_identical | :at_least | :at_most | :not_member
+  if is_negated { @negate(positive) } else { positive }
+}
+
+fn Heap.open_condition(edit self, operation: Str, left: Value, right: Value) -> Value {
+  question = @stamp_for(operation, [left, right], none)
+  @condition(question, [left, right])
+}
+
+// How far to compare collections inside collections, which may hold themselves.
+const comparison_depth = 4
+
+fn Heap.equality(edit self, operation: Str, left: Value, right: Value) -> Value {
+  // Two collections that are equal needn't be one object.
+  depth = if operation == "is" { 0 } else { comparison_depth }
+  if @are_equal(left, right, depth) is some((are_equal, basis)) {
+    return constant(:flag(are_equal), basis)
+  }
+
+  swapped = Recipe { operation, operands: [@identity(right), @identity(left)], epoch: none }
+  if @stamps.has(swapped) {
+    @open_condition(operation, right, left)
+  } else {
+    @open_condition(operation, left, right)
+  }
+}
+
+fn Heap.are_equal(edit self, left: Value, right: Value, depth: Int) -> (Bool, Basis)? {
+  @work += 1
+  basis = basis_of([left, right])
+  if @identity(left) == @identity(right) {
+    return (true, if left.shape is :constant(_) { basis } else { basis.with_also(:itself) })
+  }
+
+  if left.key() is some(a) and right.key() is some(b) { return (a == b, basis) }
+  if left.real() is some(a) and right.real() is some(b) { return (a == b, basis) }
+  if (try @family(left)) != (try @family(right)) { return (false, basis) }
+
+  first = try @items(left)
+  second = try @items(right)
+  if first.is_empty() != second.is_empty() { return (false, basis) }
+  if depth == 0 or (@family(left) == "set" and not first.is_empty()) { return none }
+  if first.size != second.size { return (false, basis) }
+
+  var pairs = List<(Value, Value)>()
+  for at, item in first {
+    if @family(left) != "dict" {
+      pairs.push((item, second[at]))
+    } else {
+      other = @entry(right, item) else return (false, basis)
+      pairs.push((try @entry(left, item), other))
+    }
+  }
+
+  @are_all_equal(pairs, basis, depth - 1)
+}
+
+fn Heap.are_all_equal(
+  edit self,
+  pairs: [(Value, Value)],
+  start: Basis,
+  depth: Int,
+) -> (Bool, Basis)? {
+  var basis = start, is_known = true
+  for (left, right) in pairs {
+    match @are_equal(left, right, depth) {
+      some((true, why)) => basis = basis.with_also(why)
+      some((false, why)) => return (false, why)
+      none => is_known = false
+    }
+  }
+
+  if is_known { (true, basis) } else { none }
+}
+
+// Values of different families are never equal.
+fn Heap.family(self, value: Value) -> Text? {
+  match value.shape {
+    :constant(:nothing) => "none"
+    :constant(_) => "literal"
+    :function(_) => "function"
+    :object(_) => match @visible(value) {
+      some(:sequence(kind, _)) => kind.name
+      some(:dict(_)) => "dict"
+      else => none
+    }
+  }
+}
+
+fn Heap.entry(self, dict: Value, key: Value) -> Value? {
+  some(:dict(entries)) = @visible(dict) else return none
+  (try entries.get(try key.key())).based_on(dict.basis)
+}
+
+fn Heap.less(edit self, left: Value, right: Value) -> Value {
+  basis = basis_of([left, right])
+  if left.real() is some(a) and right.real() is some(b) { return constant(:flag(a < b), basis) }
+  if @identity(left) == @identity(right) { return constant(:flag(false), basis.with_also(:itself)) }
+  if @is_count(left) and right.integer() is some(bound) and bound <= 0 {
+    return constant(:flag(false))
+  }
+
+  if @is_count(right) and left.integer() is some(bound) and bound < 0 {
+    return constant(:flag(true))
+  }
+
+  @open_condition("<", left, right)
+}
+
+fn Heap.is_count(self, value: Value) -> Bool {
+  value.shape is :object(id) and @objects[id].content is :count(_)
+}
+
+fn Heap.membership(edit self, needle: Value, haystack: Value) -> Value {
+  basis = basis_of([needle, haystack])
+  if needle.shape is :constant(:text(part)) and haystack.shape is :constant(:text(whole)) {
+    return constant(:flag(whole.contains(part)), basis)
+  }
+
+  items = @items(haystack) else return @open_condition("in", needle, haystack)
+  var is_known = true
+  for item in items {
+    match @are_equal(needle, item, comparison_depth) {
+      some((true, why)) => return constant(:flag(true), why)
+      some((false, _)) => {}
+      none => is_known = false
+    }
+  }
+
+  if is_known { constant(:flag(false), basis) } else { @open_condition("in", needle, haystack) }
+}
+
+pub fn Heap.calculate(edit self, operator: Str, left: Value, right: Value) -> Value {
+  basis = basis_of([left, right])
+  if left.integer() is some(a)
+      and right.integer() is some(b)
+      and integer_result(operator, a, b) is some(result) {
+    return constant(:number(result), basis)
+  }
+
+  if operator == "+" and left.shape is :constant(:text(a)) and right.shape is :constant(:text(b)) {
+    if a.size + b.size <= max_known_text { return constant(:text(a + b), basis) }
+  }
+
+  if operator == "+" and @family(left) == "list" and @family(right) == "list" {
+    if @items(left) is some(a) and @items(right) is some(b) {
+      return @make(:sequence(:list, a + b))
+    }
+  }
+
+  @derive(operator, [left, right])
+}
+
+fn integer_result(operator: Str, a: Int, b: Int) -> Int? {
+  match operator {
+    "+" => a.checked_add(b)
+    "-" => a.checked_sub(b)
+    "*" => a.checked_mul(b)
+    "//" if b > 0 => a.floor_div(b)
+    "%" if b > 0 => a.floor_mod(b)
+    else => none
+  }
+}
+
+fn position(key: Value, size: Size) -> Int? {
+  at = try key.integer()
+  if not -size <= at < size { return none }
+  if at < 0 { at + size } else { at }
+}
+
+pub fn Heap.index(edit self, owner: Value, key: Value) -> Value {
+  match @visible(owner) {
+    some(:dict(_)) if key.key() is not none => @entry(owner, key)
+      else fail NotFound { error: "KeyError" }
+    some(:sequence(:list | :tuple, items)) if key.integer() is not none => {
+      items[position(key, items.size) else fail NotFound { error: "IndexError" }].based_on(
+        owner.basis
+      )
+    }
+    else => @derive("[]", [owner, key])
+  }
+}
+
+pub fn Heap.attribute(edit self, owner: Value, name: Str) -> Value {
+  owner_name = @name_of(owner) else return @derive(".{name}", [owner])
+  @work += owner_name.size / 16
+  stamp = @stamp_for(".{name}", [owner], @epoch)
+  @store(Object { content: :outside("{owner_name}.{name}"), stamp, truth: stamp, is_outside: true })
+}
+
+// Stores `owner[key] = value`, and returns false if the effect of that isn't known.
+pub fn Heap.put(edit self, owner: Value, key: Value, value: Value) -> Bool {
+  :object(id) = owner.shape else return false
+  if @family(owner) == "dict" and key.key() is some(known_key) {
+    @change(id, object => if edit object.content is :dict(entries) { entries[known_key] = value })
+    return true
+  }
+
+  some(:sequence(:list, known_items)) = @visible(owner) else return false
+  at = position(key, known_items.size) else return false
+  @change(id, object => if edit object.content is :sequence(_, items) { items[at] = value })
+  true
+}
+
+// Calls a method of a collection, and returns none if its effect isn't known.
+pub fn Heap.call_method(edit self, owner: Value, name: Str, arguments: [Value]) -> Value? {
+  :object(id) = owner.shape else return none
+  match (try @family(owner), name, arguments) {
+    ("list", "append", [item]) | ("set", "add", [item]) => @add_items(id, [item])
+    ("list", "extend", [more]) => @add_items(id, try @items(more))
+    ("dict", "get", [key]) if key.key() is not none =>
+      @entry(owner, key) else constant(:nothing, owner.basis)
+    ("dict", "keys" | "values" | "items", []) => {
+      var items = List<Value>()
+      for key in try @items(owner) {
+        value = try @entry(owner, key)
+        items.push(match name {
+          "keys" => key
+          "values" => value
+          else => @make(:sequence(:tuple, [key, value])).based_on(owner.basis)
+        })
+      }
+
+      @make(:sequence(:list, items)).based_on(owner.basis)
+    }
+    else => none
+  }
+}
+
+fn Heap.add_items(edit self, id: Int, more: [Value]) -> Value {
+  @change(id, object => if edit object.content is :sequence(_, items) { items.extend(more) })
+  nothing()
+}
+
+// Forgets what's in the collections that `value` reaches, after a method that may have changed
+// them.
+pub fn Heap.blur(edit self, value: Value, arguments: [Value]) {
+  var waiting: List<Value> = [value], seen = Set<Int>()
+  while waiting.pop() is some(next) {
+    @work += 1
+    :object(id) = next.shape else continue
+    if not seen.add(id) { continue }
+    parts = @objects[id].content.parts()
+    waiting.extend(parts)
+    @change(id, object => object.content = :derived(parts + arguments))
+  }
+}
+
+// Returns the result of a call that changes nothing.
+pub fn Heap.call_pure(edit self, name: Str, arguments: [Value]) -> Value {
+  if @known_result(name, arguments) is some(result) { return result.based_on(basis_of(arguments)) }
+  result = @derive("{name}()", arguments)
+  if name == "len" and arguments is [counted] and result.shape is :object(id) {
+    @objects[id].edit_value(object => object.content = :count(counted))
+  }
+
+  result
+}
+
+fn Heap.known_result(edit self, name: Str, arguments: [Value]) -> Value? {
+  match (name, arguments) {
+    ("dict", []) => @make_dict([])
+    ("list" | "tuple" | "set", []) => @make(:sequence(try Sequence.from_name(name), []))
+    ("bool", [value]) => @condition(@question(value), [value])
+    ("range", [end]) => @range(0, try end.integer())
+    ("range", [start, end]) => @range(try start.integer(), try end.integer())
+    (_, [collection]) =>
+      @result_for_items(name, try @items(collection), @family(collection) == "set")
+    else => none
+  }
+}
+
+fn Heap.range(edit self, start: Int, end: Int) -> Value? {
+  if (try end.checked_sub(start)) > max_known_range { return none }
+  @make(:sequence(:list, List.filled_by(max(end - start, 0), at => constant(:number(start + at)))))
+}
+
+fn Heap.result_for_items(edit self, name: Str, items: [Value], is_set: Bool) -> Value? {
+  if is_set and items.size > 1 { return none }
+  match name {
+    "len" => constant(:number(items.size))
+    "list" | "tuple" | "set" => @make(:sequence(try Sequence.from_name(name), items))
+    "sorted" if items.size <= 1 => @make(:sequence(:list, items))
+    "sum" if items.is_empty() => constant(:number(0))
+    "all" | "any" if items.is_empty() => constant(:flag(name == "all"))
+    "enumerate" => {
+      var pairs = List<Value>()
+      for at, item in items {
+        pairs.push(@make(:sequence(:tuple, [constant(:number(at)), item])))
+      }
+
+      @make(:sequence(:list, pairs))
+    }
+    else => none
+  }
+}
