@@ -3,11 +3,12 @@
 part operations
 
 import ./expressions { Constant, Relation }
+import ./suites { FunctionId }
 
 pub data Value { shape: Shape, basis: Basis = :plain }
 
 pub type Shape = constant(Constant) | object(Int) | function(Closure)
-pub data Closure { file: Int, index: Int, scope: Int }
+pub data Closure { function: FunctionId, scope: Int }
 
 // Why a value is what it is, to explain a check that can't fail. A later case says more.
 pub type Basis = plain | settled | itself | preset
@@ -65,6 +66,8 @@ pub type Heap {
 }
 
 pub fn Heap.new() -> Heap { Heap {} }
+
+pub fn Heap.size(self) -> Int { @objects.size + @stamps.size }
 
 pub fn Heap.note_change(edit self) { @epoch += 1 }
 

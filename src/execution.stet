@@ -1,0 +1,92 @@
+// Statements.
+part of runner
+
+// How a statement ended, if it didn't raise an error.
+type Flow = onward | returned(Value)
+
+fn Runner.execute_block(edit self, scope: Int, block: [Statement]) -> Flow {
+  max_depth max_recursion
+
+  for statement in block {
+    flow = @execute(scope, statement)
+    if flow != :onward { return flow }
+  }
+
+  :onward
+}
+
+fn Runner.execute(edit self, scope: Int, statement: Statement) -> Flow {
+  span = statement.span
+  @spend(span)
+  match statement.action {
+    :pass => {}
+    :evaluate(expr) => {
+      _ = @evaluate(scope, expr)
+      if expr.form is :comparison(_, _) { @note(span, :discarded) }
+    }
+    :assign(targets, source) => {
+      value = @evaluate(scope, source)
+      if source.dotted_name() is not none { @note(span, :copied) }
+      for target in targets { @assign(scope, target, value) }
+    }
+    :update(target, operator, source) => @update(scope, target, operator, source)
+    :assert(condition) => {
+      value = @evaluate(scope, condition)
+      @assert_true(value, span)
+    }
+    :give_back(result) => {
+      value = if result is some(expr) { @evaluate(scope, expr) } else { values.nothing() }
+      @note(span, :returned)
+      return :returned(value)
+    }
+    :branch(arms, otherwise) => {
+      for arm in arms {
+        if @holds(scope, arm.condition) { return @execute_block(scope, arm.body) }
+      }
+
+      return @execute_block(scope, otherwise)
+    }
+    :define(line) => @define(scope, FunctionId {
+      file: span.file,
+      index: @suite.scripts[span.file].function_on(line),
+    })
+    :unreadable(problem, name) => @bind(scope, name else fail problem, :unreadable(problem))
+    else => fail Problem { span, message: "this statement isn't followed yet" }
+  }
+
+  :onward
+}
+
+fn Runner.define(edit self, scope: Int, function: FunctionId) {
+  name: Text = @suite.function(function).name
+  @bind(scope, name, :value(Value { shape: :function(Closure { function, scope }) }))
+}
+
+fn Runner.assign(edit self, scope: Int, target: Expr, value: Value) {
+  match target.form {
+    :name(name) => @bind(scope, name, :value(value))
+    :tuple(targets) | :list(targets) => {
+      for at, inner in targets {
+        @assign(scope, inner, @index(value, values.constant(:number(at))))
+      }
+    }
+    :attribute(owner, _) => _ = @heap.share([@evaluate(scope, owner), value])
+    :index(owner, key) => {
+      collection = @evaluate(scope, owner)
+      position = @evaluate(scope, key)
+      if not @heap.put(collection, position, value) {
+        _ = @heap.share([collection, position, value])
+      }
+    }
+    else => panic("the parser accepts no other target")
+  }
+}
+
+fn Runner.update(edit self, scope: Int, target: Expr, operator: Str, source: Expr) {
+  current = @evaluate(scope, target)
+  operand = @evaluate(scope, source)
+
+  // `+=` changes a list in place, which its other names see too.
+  if operator == "+" and @heap.call_method(current, "extend", [operand]) is not none { return }
+  @assign(scope, target, @heap.calculate(operator, current, operand))
+}

@@ -1,0 +1,165 @@
+// Follows one path through a test, without running any of it. Code outside the suite gives unknown
+// values, and wherever one of those decides the way, a plan says which way to go.
+part evaluation, execution, assertions
+
+import ./expressions { Argument, Expr, Joiner, Relation }
+import ./lexer { Problem, Span }
+import ./paths { Ending, Fork, ForkKind, Path, Plan, Site }
+import ./scripts { Code }
+import ./statements { Statement }
+import ./steps { Event, Step }
+import ./suites { FunctionId, Suite }
+import ./values { Closure, Heap, Value }
+
+type Scope { variables: Map<Text, Binding> = Map(), parent: Int? }
+type Binding = value(Value) | unreadable(Problem)
+
+// An error on its way up through the test.
+type Raised { name: Text, is_deliberate: Bool }
+
+// Ends a path at once.
+type Halt { ending: Ending }
+
+// The recursion limits only protect the stack. No test that a person wrote comes near them.
+const max_recursion = 400
+
+// The state of one path. Each path starts from a copy of the state in which a file was loaded.
+pub type Runner {
+  suite: read Suite,
+  heap: Heap = Heap.new(),
+  scopes: List<Frozen<Scope>> = [],
+  max_work: Int,
+  plan: Plan? = none,  // There's none while a file is loaded.
+  forks: List<Fork> = [],
+  steps: List<Step> = [],
+}
+
+// Runs a file's top level, whose variables are then in the first scope. Fails with a Problem if
+// that can't be followed.
+pub fn load(suite: Suite, file: Int, max_work: Int) -> Runner {
+  var runner = Runner { suite, max_work }
+  start = Span { file, line: 1, start: 0, end: 0 }
+  match runner.ending_of(start, inner => inner.load_file(file)) {
+    :passed => {}
+    :lost(problem) => fail problem
+    else => fail Problem { span: start, message: "the file fails as it's loaded" }
+  }
+
+  runner.steps.clear()
+  runner
+}
+
+fn Runner.load_file(edit self, file: Int) {
+  script = @suite.scripts[file]
+  if script.damage is some(problem) { fail problem }
+  scope = @new_scope(none)
+  _ = @execute_block(scope, script.top_level)
+}
+
+// Returns the functions that the loaded file has names for.
+pub fn Runner.named_functions(self) -> List<(Text, Closure)> {
+  @scopes[0].variables.filter_map((name, binding) => {
+    :value(Value { shape: :function(closure), .. }) = binding else return none
+    (name, closure)
+  })
+}
+
+// Follows a test along one path, and takes the work that this needed out of `budget`.
+pub fn Runner.follow(self, test: Closure, plan: Plan, edit budget: Int) -> Path<Step> {
+  var runner = Runner { ..self, plan, max_work: budget }
+  runner.heap.work = runner.heap.size() / 16 + plan.ways.size
+  ending = runner.ending_of(@suite.function(test.function).span, inner => inner.run_test(test))
+  budget -= runner.heap.work
+  Path { forks: runner.forks, steps: runner.steps, ending }
+}
+
+fn Runner.ending_of(
+  edit self,
+  span: Span,
+  run: fn(edit Runner) fails Raised | Halt | Problem | TooDeep,
+) -> Ending {
+  run(edit self) catch failure {
+    return match failure {
+      Raised(raised) => if raised.is_deliberate { :failed } else { :crashed }
+      Halt(halt) => halt.ending
+      Problem(problem) => :lost(problem)
+      TooDeep(_) => :lost(Problem { span, message: "it's nested too deeply" })
+    }
+  }
+
+  :passed
+}
+
+// The runner supplies a test's parameters, so they're values from outside.
+fn Runner.run_test(edit self, test: Closure) {
+  code = readable_code(@suite, test.function)
+  scope = @new_scope(test.scope)
+  for parameter in code.parameters {
+    value = if parameter.fallback is some(fallback) {
+      @evaluate(test.scope, fallback)
+    } else {
+      @heap.unknown()
+    }
+
+    @bind(scope, parameter.name, :value(value))
+  }
+
+  _ = @execute_block(scope, code.body)
+}
+
+fn readable_code(suite: Suite, function: FunctionId) -> read Code {
+  match suite.function(function).code {
+    :readable(code) => code
+    :unreadable(problem) => fail problem
+  }
+}
+
+fn Runner.new_scope(edit self, parent: Int?) -> Int {
+  @scopes.push(Frozen.of(Scope { parent }))
+  @scopes.size - 1
+}
+
+fn Runner.bind(edit self, scope: Int, name: Str, take binding: Binding) {
+  @scopes[scope].edit_value(inner => inner.variables[name] = binding)
+}
+
+fn Runner.find(self, scope: Int, name: Str) -> Binding? {
+  if @scopes[scope].variables.get(name) is some(binding) { return binding }
+  @find(try @scopes[scope].parent, name)
+}
+
+fn Runner.note(edit self, span: Span, take event: Event) { @steps.push(Step { span, event }) }
+
+fn Runner.spend(edit self, span: Span) {
+  @heap.work += 1
+  if @heap.work > @max_work {
+    fail Problem { span, message: "there's more to follow than --max-steps allows" }
+  }
+}
+
+// Returns the way that the plan takes at a fork.
+fn Runner.fork(edit self, kind: ForkKind, span: Span) -> Bool {
+  plan = @plan
+    else fail Problem { span, message: "the file's top level depends on something unknown" }
+  site: Site = [span]
+  if plan.pin is some(pin) and @forks.size >= pin.start and pin.site == site { return pin.way }
+  way = plan.ways.get(@forks.size) == true
+  @forks.push(Fork { site, kind, way })
+  way
+}
+
+// Returns whether a condition is true on this path.
+fn Runner.decide(edit self, condition: Value, span: Span) -> Bool {
+  match @heap.truth(condition) {
+    :known(is_true, basis) => {
+      @note(span, :found(is_true, basis))
+      is_true
+    }
+    :open(is_outside) => {
+      way = @fork(if is_outside { :outside } else { :incidental }, span)
+      @heap.settle(condition, way)
+      @note(span, if is_outside { :chose(way) } else { :guessed })
+      way
+    }
+  }
+}

@@ -1,0 +1,17 @@
+// What happens along a path, kept so that a finding can show it.
+import ./lexer { Span }
+import ./values { Basis }
+
+pub data Step { span: Span, event: Event }
+
+pub type Event =
+  | chose(Bool)         // A condition that could have gone either way.
+  | found(Bool, Basis)  // A condition that couldn't.
+  | guessed             // The checker couldn't work something out, so the path may be impossible.
+  | copied              // A name is given to a value that already has one.
+  | discarded           // A comparison's result isn't used.
+  | called_outside
+  | returned
+  | held                // A real assertion holds.
+  | held_anyway(Basis)  // An assertion holds whatever the code under test does.
+  | broke               // An assertion fails.
