@@ -60,7 +60,13 @@ fn Runner.holds(edit self, scope: Int, condition: Expr) -> Bool {
 // A name that the suite doesn't define is outside code, whether or not it was imported.
 fn Runner.look_up(edit self, scope: Int, name: Str) -> Value {
   match @find(scope, name) {
-    some(:value(value)) => value
+    some(:value(value)) => {
+      if @plan is none and value.shape is :function(closure) {
+        @used.edit_value(used => _ = used.add(closure.function))
+      }
+
+      value
+    }
     some(:unreadable(problem)) => fail problem
     none if name == "__name__" => values.constant(:text("imported"))
     none => @heap.outside_name(name)

@@ -50,7 +50,7 @@ fn Runner.execute(edit self, scope: Int, statement: Statement) -> Flow {
       file: span.file,
       index: @suite.scripts[span.file].function_on(line),
     })
-    :unreadable(problem, name) => @bind(scope, name else fail problem, :unreadable(problem))
+    :unreadable(problem, name) => @bind(scope, name else fail problem, :unreadable(problem), span)
     else => fail Problem { span, message: "this statement isn't followed yet" }
   }
 
@@ -59,12 +59,17 @@ fn Runner.execute(edit self, scope: Int, statement: Statement) -> Flow {
 
 fn Runner.define(edit self, scope: Int, function: FunctionId) {
   name: Text = @suite.function(function).name
-  @bind(scope, name, :value(Value { shape: :function(Closure { function, scope }) }))
+  @bind(
+    scope,
+    name,
+    :value(Value { shape: :function(Closure { function, scope }) }),
+    @suite.function(function).span,
+  )
 }
 
 fn Runner.assign(edit self, scope: Int, target: Expr, value: Value) {
   match target.form {
-    :name(name) => @bind(scope, name, :value(value))
+    :name(name) => @bind(scope, name, :value(value), target.span)
     :tuple(targets) | :list(targets) => {
       for at, inner in targets {
         @assign(scope, inner, @index(value, values.constant(:number(at))))

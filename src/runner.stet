@@ -32,6 +32,10 @@ pub type Runner {
   plan: Plan? = none,  // There's none while a file is loaded.
   forks: List<Fork> = [],
   steps: List<Step> = [],
+
+  // What became of functions as the file was loaded.
+  pub readonly overwritten: Frozen<Map<FunctionId, Span>> = Frozen.of(Map<FunctionId, Span>()),
+  pub readonly used: Frozen<Set<FunctionId>> = Frozen.of(Set<FunctionId>()),
 }
 
 // Runs a file's top level, whose variables are then in the first scope. Fails with a Problem if
@@ -101,7 +105,7 @@ fn Runner.run_test(edit self, test: Closure) {
       @heap.unknown()
     }
 
-    @bind(scope, parameter.name, :value(value))
+    @bind(scope, parameter.name, :value(value), @suite.function(test.function).span)
   }
 
   _ = @execute_block(scope, code.body)
@@ -119,7 +123,13 @@ fn Runner.new_scope(edit self, parent: Int?) -> Int {
   @scopes.size - 1
 }
 
-fn Runner.bind(edit self, scope: Int, name: Str, take binding: Binding) {
+fn Runner.bind(edit self, scope: Int, name: Str, take binding: Binding, span: Span) {
+  if @plan is none and @scopes[scope].variables.get(name) is some(:value(earlier)) {
+    if earlier.shape is :function(closure) and @suite.function(closure.function).name == name {
+      @overwritten.edit_value(spans => spans[closure.function] = span)
+    }
+  }
+
   @scopes[scope].edit_value(inner => inner.variables[name] = binding)
 }
 

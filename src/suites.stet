@@ -1,5 +1,5 @@
 // All the scripts that were read, and the settings to read them by.
-import ./config { Config }
+import ./config { Config, Key }
 import ./scripts { Function, Script }
 
 pub data Source { path: Text, text: Text }
@@ -7,12 +7,64 @@ pub data Source { path: Text, text: Text }
 // A function, by the position of its script in the suite and its own position in that script.
 pub data FunctionId { file: Int, index: Int }
 
-pub type Suite { pub readonly scripts: List<Script>, pub readonly config: Config }
+pub type Suite {
+  pub readonly scripts: List<Script>,
+  pub readonly config: Config,
+  mentions: Set<Text>,
+  asserting_names: Set<Text>,
+}
 
 pub fn Suite.new(sources: [Source], take config: Config) -> Suite {
-  var parsed = List<Script>()
-  for file, source in sources { parsed.push(scripts.parse(source.path, source.text, file)) }
-  Suite { scripts: parsed, config }
+  var parsed = List<Script>(), mentions = Set<Text>()
+  for file, source in sources {
+    script = scripts.parse(source.path, source.text, file)
+    mentions.add_all(script.mentions)
+    parsed.push(script)
+  }
+
+  asserting_names = find_asserting_names(parsed, mentions, config)
+  Suite { scripts: parsed, config, mentions, asserting_names }
+}
+
+const assertion_keys: List<Key> = [
+  :assert_true,
+  :assert_false,
+  :assert_equal,
+  :assert_raises,
+  :assertions,
+  :fail_calls,
+]
+
+// Returns the names of assertions, and of the functions that seem to lead to one.
+fn find_asserting_names(parsed: [Script], mentions: Set<Text>, settings: Config) -> Set<Text> {
+  var users = Map<Text, List<Text>>()
+  for script in parsed {
+    for function in script.functions {
+      for name in function.mentions { users.get_or_insert(name, []).push(function.name) }
+    }
+  }
+
+  var found = Set<Text>()
+  var waiting = mentions.keys().filter(name => {
+    name is "assert" | "AssertionError" or assertion_keys.any(key => settings.matches(key, name))
+  })
+
+  while waiting.pop() is some(name) {
+    if found.add(name) and users.get(name) is some(names) { waiting.extend(names) }
+  }
+
+  found
+}
+
+pub fn Suite.is_test_file(self, file: Int) -> Bool {
+  @config.matches_path(:test_files, @scripts[file].path)
+}
+
+pub fn Suite.mentions_name(self, name: Str) -> Bool { @mentions.has(name) }
+
+// This goes by names alone, so it's only for guessing what an author meant.
+pub fn Suite.seems_to_assert(self, function: Function) -> Bool {
+  @asserting_names.has_any(function.mentions)
 }
 
 pub fn Suite.function(self, id: FunctionId) -> read Function {

@@ -1,0 +1,162 @@
+// Gives each test in a suite its one verdict.
+import ./lexer { Problem, Span }
+import ./runner { Runner }
+import ./scripts { Function }
+import ./search
+import ./steps { Step }
+import ./suites { FunctionId, Suite }
+import ./values { Closure }
+
+pub type Verdict =
+  | effective
+  | suspect(Weakness, path: List<Step>)
+  | never_run(Absence)
+  | not_understood(Problem)
+
+// Why a path checks nothing.
+pub table Weakness | message: Str {
+  swallowed        | "passes although a failure is caught and ignored"
+  echo             | "passes by repeating a stand-in's preset answer"
+  self_comparison  | "passes by comparing a value with itself"
+  always_true      | "passes by an assertion that can't fail on this path"
+  bypassed         | "passes without reaching an assertion"
+  no_assertion     | "has no assertion"
+}
+
+pub type Absence =
+  | not_a_test_file
+  | not_a_test_name
+  | nested(in_function: Text)
+  | overwritten(Span)
+  | never_defined
+
+pub data Entry { test: FunctionId, verdict: Verdict }
+
+// What loading the test files showed.
+type Discovery {
+  collected: Map<FunctionId, Verdict> = Map(),
+  overwritten: Map<FunctionId, Verdict> = Map(),
+  unloaded: Map<Int, Verdict> = Map(),  // By file.
+}
+
+pub fn check(suite: Suite, max_work: Int) -> List<Entry> {
+  var discovery = Discovery {}
+  for file in 0..suite.scripts.size {
+    if suite.is_test_file(file) { discovery.collect(suite, file, max_work) }
+  }
+
+  var entries = List<Entry>()
+  for file, script in suite.scripts {
+    for index in 0..script.functions.size {
+      test = FunctionId { file, index }
+      if discovery.verdict(suite, test) is some(verdict) { entries.push(Entry { test, verdict }) }
+    }
+  }
+
+  entries
+}
+
+// Does as the runner does: loads a file, and takes each function that then has a test's name.
+fn Discovery.collect(edit self, suite: Suite, file: Int, max_work: Int) {
+  loaded = runner.load(suite, file, max_work) catch problem {
+    @unloaded[file] = :not_understood(problem)
+    return
+  }
+
+  for function, span in loaded.overwritten.value {
+    if function.file != file { continue }
+    message = "it's overwritten here, by something that may still call it"
+    @overwritten[function] = if loaded.used.has(function) {
+      :not_understood(Problem { span, message })
+    } else {
+      :never_run(:overwritten(span))
+    }
+  }
+
+  for (name, test) in loaded.named_functions() {
+    if not suite.config.matches(:test_names, name) { continue }
+    verdict = judge(suite, loaded, test, max_work)
+
+    // A function that's collected under several names is listed once, by the worst of them.
+    if @collected.get(test.function) is some(other) and concern(other) >= concern(verdict) {
+      continue
+    }
+
+    @collected[test.function] = verdict
+  }
+}
+
+table concern(verdict: Verdict) -> Int {
+  :never_run(_)      => 0
+  :effective         => 1
+  :not_understood(_) => 2
+  :suspect(_, _)     => 3
+}
+
+// Returns none for a function that isn't a test.
+fn Discovery.verdict(self, suite: Suite, test: FunctionId) -> Verdict? {
+  if @collected.get(test) is some(verdict) { return verdict }
+  function = suite.function(test)
+  if not suite.config.matches(:test_names, function.name) {
+    is_misnamed = suite.is_test_file(test.file) and looks_like_a_test(suite, function)
+    return if is_misnamed { :never_run(:not_a_test_name) } else { none }
+  }
+
+  if not suite.is_test_file(test.file) { return :never_run(:not_a_test_file) }
+  if @unloaded.get(test.file) is some(verdict) { return verdict }
+  match function.home {
+    :in_class(_) =>
+      :not_understood(Problem { span: function.span, message: "classes are outside the syntax" })
+    :in_function(name) => :never_run(:nested(name))
+    :top_level => @overwritten.get(test) else Verdict.never_run(:never_defined)
+  }
+}
+
+// A function that asserts, and that nothing calls, was probably meant as a test.
+fn looks_like_a_test(suite: Suite, function: Function) -> Bool {
+  is_bare =
+    function.code is :readable(code) and code.parameters.is_empty() and code.decorators.is_empty()
+  function.home == :top_level
+    and (is_bare or function.name.lower_ascii().contains("test"))
+    and not suite.mentions_name(function.name)
+    and not suite.config.matches(:hook_names, function.name)
+    and suite.seems_to_assert(function)
+}
+
+fn judge(suite: Suite, loaded: Runner, test: Closure, max_work: Int) -> Verdict {
+  function = suite.function(test.function)
+  var budget = max_work
+  outcome = search.search(plan => loaded.follow(test, plan, edit budget)) catch problem {
+    return :not_understood(problem)
+  }
+
+  match outcome {
+    :checked => :effective
+    :inconclusive => :not_understood(Problem {
+      span: function.span,
+      message: "no path through it passes or reaches a check",
+    })
+    :unchecked(path) | :always_skipped(path) => {
+      if path.steps.first_where(step => step.event == :guessed) is some(step) {
+        message = "the verdict depends on a value that the checker can't work out"
+        return :not_understood(Problem { span: step.span, message })
+      }
+
+      :suspect(weakness_of(path.steps, suite.seems_to_assert(function)), path.steps)
+    }
+  }
+}
+
+fn weakness_of(path: [Step], has_assertion: Bool) -> Weakness {
+  shown = path.filter_map(step => weakness_shown_by(step.event))
+  shown.min_by(weakness => Int(weakness))
+    else if has_assertion { Weakness.bypassed } else { Weakness.no_assertion }
+}
+
+table weakness_shown_by(event: steps.Event) -> Weakness? {
+  :broke                                      => :swallowed
+  :held_anyway(:preset) or :found(_, :preset) => :echo
+  :held_anyway(:itself) or :found(_, :itself) => :self_comparison
+  :held_anyway(_)                             => :always_true
+  else                                        => none
+}
