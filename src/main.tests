@@ -1,0 +1,102 @@
+// These tests run the real main on a simulated machine.
+import server/scenarios { CommandResult, run_command }
+
+const cart_tests = """
+  def test_total():
+      assert total() == 1
+
+  def test_total():
+      assert total() == 2
+
+  def test_discount():
+      if not is_sale():
+          return
+      assert discount() == 5
+
+  def test_copy():
+      cart = make_cart()
+      expected = cart
+      assert cart == expected
+
+  def test_all():
+      assert all(x for x in items())
+  """
+
+const cart_report = """
+  never run       tests/test_cart.py:1 test_total: its name is overwritten on line 4
+  effective       tests/test_cart.py:4 test_total
+  suspect         tests/test_cart.py:7 test_discount: passes without reaching an assertion
+      line 8: `not is_sale()` is true
+      line 9: `return` leaves the function
+      the test ends without failing
+  suspect         tests/test_cart.py:12 test_copy: passes by comparing a value with itself
+      line 14: `expected = cart` gives the same value another name
+      line 15: `assert cart == expected` holds, since it compares a value with itself
+      the test ends without failing
+  not understood  tests/test_cart.py:17 test_all
+      line 18: `for` is outside the syntax here
+
+  5 tests: 1 effective, 2 suspect, 1 never run, 1 not understood
+
+  """
+
+fn with_suite(scene: fn()) {
+  scenarios.run(
+    main,
+    autostart: false,
+    files: [
+      ("tests/test_cart.py", cart_tests),
+      ("tests/.cache/test_old.py", "def test_old(): pass"),
+      ("tests/notes.txt", "def test_prose(): pass"),
+      ("good/deep/it_works.t", "def it_works(): assert f()"),
+      ("odd/test_odd.py", "def test_odd(): f('\u{1b}[2J')"),
+      ("good.conf", "source_files = *.t\ntest_files = it_*\ntest_names = it_*"),
+      ("bad.conf", "\ntests = a"),
+    ],
+    scene,
+  )
+}
+
+fn refusal(message: Str) -> CommandResult {
+  CommandResult { exit_code: 2, stderr: "cannotfail: {message}\n" }
+}
+
+test "each test is listed once, however often its file is named" with scenarios {
+  with_suite(() => {
+    for operands in [
+      "tests",
+      "./tests/",
+      "tests/test_cart.py",
+      "tests tests ./tests/test_cart.py",
+    ] {
+      expect run_command(operands) == CommandResult { exit_code: 1, stdout: cart_report }
+    }
+  })
+}
+
+test "a suite of effective tests exits with 0" with scenarios {
+  with_suite(() => {
+    expect run_command("good --settings good.conf") == CommandResult {
+      stdout: "effective       good/deep/it_works.t:1 it_works\n\n1 test: 1 effective, 0 suspect, 0 never run, 0 not understood\n",
+    }
+
+    expect run_command("--show-settings --settings good.conf").stdout
+      .contains("\ntest_names = it_*\n")
+  })
+}
+
+test "a suite that can't be checked exits with 2" with scenarios {
+  with_suite(() => {
+    expect run_command("good") == refusal("no tests were found in 0 files")
+    expect run_command("tests gone") == refusal("\"gone\": no such file or folder")
+    expect run_command("tests --settings bad.conf")
+      == refusal("bad.conf:2: no setting is named `tests`")
+    expect run_command(each("", "tests --max-steps 0")).exit_code == 2
+  })
+}
+
+test "a script can't send escape codes to the terminal" with scenarios {
+  with_suite(
+    () => expect run_command("odd").stdout.contains("`f('\u{fffd}[2J')` calls code outside")
+  )
+}
