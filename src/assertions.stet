@@ -4,6 +4,7 @@ part of runner
 const assertion_error = "AssertionError"
 
 fn Runner.assert_true(edit self, condition: Value, span: Span) {
+  @decide_guards()
   match @heap.truth(condition, is_strict: true) {
     :known(true, basis) => @note(span, :held_anyway(basis))
     :known(false, _) => @break_assertion(span)

@@ -26,7 +26,7 @@ fn Runner.evaluate(edit self, scope: Int, expr: Expr) -> Value {
       position = @evaluate(scope, key)
       @index(collection, position)
     }
-    :call(callee, arguments) => @call(scope, expr.span, callee, arguments)
+    :call(callee, arguments) => @call(@prepare_call(scope, expr.span, callee, arguments))
     :signed(sign, operand) => {
       value = @evaluate(scope, operand)
       @heap.calculate(sign, values.constant(:number(0)), value)
@@ -104,26 +104,50 @@ fn Runner.comparison(edit self, scope: Int, first: Expr, rest: [(Relation, Expr)
   result
 }
 
+// The right side of `a and b` runs only if a is true. To fork at once would split one condition
+// into two, neither of which is a check. So a is kept as a guard, and is only decided if b turns
+// out to do more than give a value.
+type Guard { id: Int, condition: Value, needs: Bool, span: Span }
+
+// Abandons the right side of the `and` or `or` whose guard has this id.
+type ShortCircuit { id: Int }
+
+fn Runner.decide_guards(edit self) {
+  if @guards.is_empty() { return }
+  for guard in replace(edit @guards, []) {
+    if @decide(guard.condition, guard.span) != guard.needs { fail ShortCircuit { id: guard.id } }
+  }
+}
+
 fn Runner.junction(edit self, scope: Int, joiner: Joiner, parts: [Expr]) -> Value {
   is_and = joiner == :conjunction
   var result = @evaluate(scope, parts[0])
-  for part in parts[1..] {
+  for at in 1..parts.size {
     if @heap.truth(result) is :known(is_true, _) {
       if is_true != is_and { break }
-      result = @evaluate(scope, part)
-    } else {
-      right = @evaluate(scope, part)
-      result = @heap.join(is_and, result, right)
+      result = @evaluate(scope, parts[at])
+      continue
     }
+
+    // The work done so far serves as an id, since it goes up with each expression.
+    id = @heap.work
+    depth = @frames.size
+    @guards.push(Guard {
+      id,
+      condition: result,
+      needs: is_and,
+      span: parts[0].span.through(parts[at - 1].span),
+    })
+
+    right = @evaluate(scope, parts[at]) catch ShortCircuit(circuit) {
+      if circuit.id != id { fail circuit }
+      @frames.truncate(depth)
+      return result
+    }
+
+    is_undecided = @guards.pop() is not none
+    result = if is_undecided { @heap.join(is_and, result, right) } else { right }
   }
 
   result
-}
-
-fn Runner.call(edit self, scope: Int, span: Span, callee: Expr, arguments: [Argument]) -> Value {
-  var given: List<Value> = [@evaluate(scope, callee)]
-  for argument in arguments { given.push(@evaluate(scope, argument.value)) }
-  _ = @heap.share(given)
-  @note(span, :called_outside)
-  @heap.unknown()
 }

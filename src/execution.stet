@@ -68,19 +68,27 @@ fn Runner.define(edit self, scope: Int, function: FunctionId) {
 }
 
 fn Runner.assign(edit self, scope: Int, target: Expr, value: Value) {
+  if target.form is :attribute(_, _) | :index(_, _) { @decide_guards() }
   match target.form {
     :name(name) => @bind(scope, name, :value(value), target.span)
     :tuple(targets) | :list(targets) => {
+      items = @heap.items(value)
       for at, inner in targets {
-        @assign(scope, inner, @index(value, values.constant(:number(at))))
+        item = match items {
+          some(known) if known.size == targets.size => known[at]
+          some(_) => fail Raised { name: "ValueError", is_deliberate: false }
+          none => @index(value, values.constant(:number(at)))
+        }
+
+        @assign(scope, inner, item)
       }
     }
-    :attribute(owner, _) => _ = @heap.share([@evaluate(scope, owner), value])
+    :attribute(owner, _) => @give_away([@evaluate(scope, owner), value], target.span)
     :index(owner, key) => {
       collection = @evaluate(scope, owner)
       position = @evaluate(scope, key)
       if not @heap.put(collection, position, value) {
-        _ = @heap.share([collection, position, value])
+        @give_away([collection, position, value], target.span)
       }
     }
     else => panic("the parser accepts no other target")
@@ -88,6 +96,7 @@ fn Runner.assign(edit self, scope: Int, target: Expr, value: Value) {
 }
 
 fn Runner.update(edit self, scope: Int, target: Expr, operator: Str, source: Expr) {
+  @decide_guards()
   current = @evaluate(scope, target)
   operand = @evaluate(scope, source)
 

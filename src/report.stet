@@ -95,6 +95,8 @@ fn event_text(event: Event) -> Text {
     :copied => "gives the same value another name"
     :discarded => "is compared, and the result is thrown away"
     :called_outside => "calls code outside the suite, and isn't named as an assertion"
+    :gave_away(name) => "gives {name} to outside code, which may never call it"
+    :entered => "calls a helper"
     :returned => "leaves the function"
     :held => "holds"
     :held_anyway(basis) => "holds, {basis_text(basis)}"

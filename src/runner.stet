@@ -1,6 +1,6 @@
 // Follows one path through a test, without running any of it. Code outside the suite gives unknown
 // values, and wherever one of those decides the way, a plan says which way to go.
-part evaluation, execution, assertions
+part evaluation, execution, calls, assertions
 
 import ./expressions { Argument, Expr, Joiner, Relation }
 import ./lexer { Problem, Span }
@@ -23,6 +23,9 @@ type Halt { ending: Ending }
 // The recursion limits only protect the stack. No test that a person wrote comes near them.
 const max_recursion = 400
 
+// How often a loop or a recursion is followed around, where unknown values decide when it ends.
+const max_open_rounds = 2
+
 // The state of one path. Each path starts from a copy of the state in which a file was loaded.
 pub type Runner {
   suite: read Suite,
@@ -32,6 +35,8 @@ pub type Runner {
   plan: Plan? = none,  // There's none while a file is loaded.
   forks: List<Fork> = [],
   steps: List<Step> = [],
+  frames: List<Frame> = [],
+  guards: List<Guard> = [],
 
   // What became of functions as the file was loaded.
   pub readonly overwritten: Frozen<Map<FunctionId, Span>> = Frozen.of(Map<FunctionId, Span>()),
@@ -80,12 +85,13 @@ pub fn Runner.follow(self, test: Closure, plan: Plan, edit budget: Int) -> Path<
 fn Runner.ending_of(
   edit self,
   span: Span,
-  run: fn(edit Runner) fails Raised | Halt | Problem | TooDeep,
+  run: fn(edit Runner) fails Raised | Halt | Problem | TooDeep | ShortCircuit,
 ) -> Ending {
   run(edit self) catch failure {
     return match failure {
       Raised(raised) => if raised.is_deliberate { :failed } else { :crashed }
       Halt(halt) => halt.ending
+      ShortCircuit(_) => panic("the `and` or `or` that set a guard catches its ShortCircuit")
       Problem(problem) => :lost(problem)
       TooDeep(_) => :lost(Problem { span, message: "it's nested too deeply" })
     }
@@ -147,11 +153,13 @@ fn Runner.spend(edit self, span: Span) {
   }
 }
 
+fn Runner.site(self, span: Span) -> Site { @frames.map(frame => frame.span) + [span] }
+
 // Returns the way that the plan takes at a fork.
 fn Runner.fork(edit self, kind: ForkKind, span: Span) -> Bool {
   plan = @plan
     else fail Problem { span, message: "the file's top level depends on something unknown" }
-  site: Site = [span]
+  site = @site(span)
   if plan.pin is some(pin) and @forks.size >= pin.start and pin.site == site { return pin.way }
   way = plan.ways.get(@forks.size) == true
   @forks.push(Fork { site, kind, way })
@@ -160,6 +168,7 @@ fn Runner.fork(edit self, kind: ForkKind, span: Span) -> Bool {
 
 // Returns whether a condition is true on this path.
 fn Runner.decide(edit self, condition: Value, span: Span) -> Bool {
+  @decide_guards()
   match @heap.truth(condition) {
     :known(is_true, basis) => {
       @note(span, :found(is_true, basis))

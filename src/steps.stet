@@ -11,6 +11,8 @@ pub type Event =
   | copied              // A name is given to a value that already has one.
   | discarded           // A comparison's result isn't used.
   | called_outside
+  | gave_away(Text)  // A function with an assertion in it is given to outside code.
+  | entered          // A helper is called.
   | returned
   | held                // A real assertion holds.
   | held_anyway(Basis)  // An assertion holds whatever the code under test does.

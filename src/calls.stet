@@ -1,0 +1,120 @@
+// Calls, of the suite's own functions and of outside code.
+part of runner
+
+// `receiver` is the a in a.b().
+type Call {
+  span: Span,
+  callee: Value,
+  receiver: Value?,
+  positional: List<Value>,
+  labeled: List<(Text, Value)>,
+}
+
+fn Call.arguments(self) -> List<Value> { @positional + @labeled.map(((_, value)) => value) }
+
+// A helper that's running, and the number of forks before it began.
+type Frame { span: Span, function: FunctionId, forks_before: Int }
+
+fn Runner.prepare_call(
+  edit self,
+  scope: Int,
+  span: Span,
+  target: Expr,
+  arguments: [Argument],
+) -> Call {
+  var receiver: Value? = none
+  callee = if target.form is :attribute(owner, name) {
+    value = @evaluate(scope, owner)
+    receiver = value
+    @heap.attribute(value, name)
+  } else {
+    @evaluate(scope, target)
+  }
+
+  var call = Call { span, callee, receiver, positional: [], labeled: [] }
+  for argument in arguments {
+    value = @evaluate(scope, argument.value)
+    if argument.label is some(label) {
+      call.labeled.push((label, value))
+    } else {
+      call.positional.push(value)
+    }
+  }
+
+  call
+}
+
+fn Runner.call(edit self, call: Call) -> Value {
+  if call.callee.shape is :function(helper) {
+    @call_helper(helper, call)
+  } else {
+    @call_outside(call)
+  }
+}
+
+fn Runner.call_helper(edit self, helper: Closure, call: Call) -> Value {
+  code = readable_code(@suite, helper.function)
+
+  // Recursion on unknown data is followed as far as a loop over it would be.
+  active = @frames.filter(frame => frame.function == helper.function)
+  if active.size > max_open_rounds and active[0].forks_before < @forks.size {
+    fail Halt { ending: :cut }
+  }
+
+  scope = @new_scope(helper.scope)
+  @bind_arguments(scope, helper, code, call)
+  @note(call.span, :entered)
+  @frames.push(Frame { span: call.span, function: helper.function, forks_before: @forks.size })
+  flow = @execute_block(scope, code.body)
+  _ = @frames.pop()
+  if flow is :returned(value) { value } else { values.nothing() }
+}
+
+fn Runner.bind_arguments(edit self, scope: Int, helper: Closure, code: Code, call: Call) {
+  mismatch = Problem { span: call.span, message: "the arguments don't fit the helper's parameters" }
+  var labels_used = 0
+  for at, parameter in code.parameters {
+    value = if call.positional.get(at) is some(given) {
+      given
+    } else if call.labeled.first_where(((label, _)) => label == parameter.name)
+        is some((_, given)) {
+      labels_used += 1
+      given
+    } else {
+      @evaluate(helper.scope, parameter.fallback else fail mismatch)
+    }
+
+    @bind(scope, parameter.name, :value(value), call.span)
+  }
+
+  if call.positional.size > code.parameters.size or labels_used != call.labeled.size {
+    fail mismatch
+  }
+}
+
+fn Runner.call_outside(edit self, call: Call) -> Value {
+  var given = call.arguments()
+  given.push(call.receiver else call.callee)
+  @note(call.span, :called_outside)
+  @give_away(given, call.span)
+  @heap.unknown()
+}
+
+// Outside code may call a function that it's given, or may not. So no assertion in one counts, and
+// whatever it could change is given away with it.
+fn Runner.give_away(edit self, given: [Value], span: Span) {
+  var waiting = @heap.share(given), seen = Set<Closure>()
+  while waiting.pop() is some(closure) {
+    if not seen.add(closure) { continue }
+    _ = readable_code(@suite, closure.function)
+    function = @suite.function(closure.function)
+    if @suite.seems_to_assert(function) { @note(span, :gave_away(function.name)) }
+    var reached = List<Value>()
+    for name in function.mentions {
+      if @find(closure.scope, name) is some(:value(value)) { reached.push(value) }
+    }
+
+    @heap.work += function.mentions.size
+    waiting.append(@heap.share(reached))
+  }
+}

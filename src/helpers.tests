@@ -1,0 +1,76 @@
+import ./trial { verdict_of }
+
+const helpers = """
+  def check(actual, expected=1):
+    assert actual == expected
+  def check_twice_removed(actual):
+    check(expected=2, actual=actual)
+  def check_if(enabled, actual):
+    if enabled:
+      check(actual)
+  def same(value):
+    return value
+  def is_one(value):
+    return value == 1
+  def call(function, value):
+    function(value)
+  def check_chain(node):
+    if node is None:
+      return
+    check_chain(node.next)
+    assert node.ok
+  def forever():
+    forever()
+  def unreadable():
+    yield
+  """
+
+fn with_helpers(body: Str) -> Text { verdict_of(body, top: helpers) }
+
+test "an assertion in a helper counts" {
+  body = each(
+    "check(f())",
+    "check_twice_removed(f())",
+    "check_if(True, f())",
+    "call(check, f())",
+    "alias = check\nalias(f())",
+    "a = f()\ndef inner():\n  assert a\ninner()",
+    "assert is_one(f())",
+  )
+  expect with_helpers(body) == "effective"
+}
+
+test "a helper's assertion has the same weaknesses as the test's own" {
+  expect with_helpers("a = f()\ncheck(a, same(a))") == "self_comparison"
+  expect with_helpers("check(1)") == "always_true"
+  expect with_helpers(each("check_if(a, f())", "check_if(False, f())", "check", "check_chain(f())"))
+    == "bypassed"
+  expect with_helpers("is_one(f())") == "no_assertion"
+}
+
+test "two calls of a helper are two separate branches" {
+  top = "def is_on(a):\n  if a:\n    return True\n  return False"
+  expect verdict_of("if is_on(a):\n  return\nif not is_on(b):\n  assert False", top) == "bypassed"
+}
+
+test "a helper on the right of `and` or `or` may not run" {
+  expect with_helpers(each("a and check(f())", "a or b or check(f())", "a and (b or check(f()))"))
+    == "bypassed"
+  expect with_helpers(each("True and check(f())", "assert is_one(f()) or is_one(g())"))
+    == "effective"
+}
+
+test "outside code may never call a function that it's given" {
+  expect with_helpers("subscribe(check)") == "bypassed"
+  expect with_helpers("seen = [0]\ndef record(a):\n  seen[0] = a\nrun(record)\nassert seen == [0]")
+    == "effective"
+}
+
+test "a helper that can't be followed is not understood, unless a check comes first" {
+  expect with_helpers(each("unreadable()", "run(unreadable)"))
+    == "? `yield` is outside the syntax here"
+  expect with_helpers("forever()") == "? it's nested too deeply"
+  expect with_helpers(each("check()", "check(1, 2, 3)", "check(1, other=2)", "check(1, actual=2)"))
+    == "? the arguments don't fit the helper's parameters"
+  expect with_helpers("check(f())\nunreadable()") == "effective"
+}
