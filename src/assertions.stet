@@ -3,6 +3,31 @@ part of runner
 
 const assertion_error = "AssertionError"
 
+fn Runner.call_assertion(edit self, call: Call) {
+  match (call.role, call.arguments()) {
+    (some(:assert_true), [condition, ..]) => @assert_true(condition, call.span)
+    (some(:assert_false), [condition, ..]) => @assert_true(@heap.negate(condition), call.span)
+    (some(:assert_equal), [left, right, ..]) =>
+      @assert_true(@heap.compare(:equal, left, right), call.span)
+    (some(:fail_calls), _) => @assert_true(values.constant(:flag(false)), call.span)
+    (some(:assertions), _) => @assert_true(@unknown_condition(call), call.span)
+    else => fail Problem { span: call.span, message: "the assertion has too few arguments" }
+  }
+}
+
+// The checker doesn't know what this assertion asks, so it counts unless its arguments show that
+// it can't ask anything.
+fn Runner.unknown_condition(edit self, call: Call) -> Value {
+  // In spy.assert_called_with(a, a), the arguments aren't compared with each other.
+  has_subject =
+    call.receiver is some(receiver) and (@heap.name_of(receiver) else "?").starts_with("?")
+  if not has_subject and call.positional is [left, right] and @heap.is_same_object(left, right) {
+    return values.constant(:flag(true), values.basis_of([left, right]).with_also(:itself))
+  }
+
+  @heap.unknown()
+}
+
 fn Runner.assert_true(edit self, condition: Value, span: Span) {
   @decide_guards()
   match @heap.truth(condition, is_strict: true) {

@@ -5,12 +5,16 @@ part of runner
 type Call {
   span: Span,
   callee: Value,
+  role: Key?,  // The setting that names the callee.
+  method: Text?,
   receiver: Value?,
   positional: List<Value>,
   labeled: List<(Text, Value)>,
 }
 
 fn Call.arguments(self) -> List<Value> { @positional + @labeled.map(((_, value)) => value) }
+
+fn Call.labels(self) -> Text { @labeled.map(((label, _)) => " {label}=").join("") }
 
 // A helper that's running, and the number of forks before it began.
 type Frame { span: Span, function: FunctionId, forks_before: Int }
@@ -22,16 +26,18 @@ fn Runner.prepare_call(
   target: Expr,
   arguments: [Argument],
 ) -> Call {
-  var receiver: Value? = none
+  var receiver: Value? = none, method: Text? = none
   callee = if target.form is :attribute(owner, name) {
     value = @evaluate(scope, owner)
     receiver = value
+    method = name
     @heap.attribute(value, name)
   } else {
     @evaluate(scope, target)
   }
 
-  var call = Call { span, callee, receiver, positional: [], labeled: [] }
+  role = @role_of(callee, target, call_roles)
+  var call = Call { span, callee, role, method, receiver, positional: [], labeled: [] }
   for argument in arguments {
     value = @evaluate(scope, argument.value)
     if argument.label is some(label) {
@@ -44,12 +50,66 @@ fn Runner.prepare_call(
   call
 }
 
+// The first of these that matches a call decides what it does.
+const call_roles: List<Key> = [
+  :assert_true,
+  :assert_false,
+  :assert_equal,
+  :fail_calls,
+  :assertions,
+  :pure_calls,
+  :builtins,
+]
+
+// A setting may name something as it's written, or as it was imported or first named. But what the
+// suite defines is read for what it does, whatever its name.
+fn Runner.role_of(self, value: Value, written: Expr, roles: [Key]) -> Key? {
+  if value.shape is :function(_) { return none }
+  origin = @heap.name_of(value)
+  spelling = written.dotted_name()
+    else if written.form is :attribute(_, name) { "?.{name}" } else { "?" }
+  roles.first_where(role => {
+    // A `sum` that's imported from the code under test isn't the builtin.
+    (origin is some(name) and @suite.config.matches(role, name))
+      or (role != :builtins and @suite.config.matches(role, spelling))
+  })
+}
+
 fn Runner.call(edit self, call: Call) -> Value {
-  if call.callee.shape is :function(helper) {
-    @call_helper(helper, call)
-  } else {
-    @call_outside(call)
+  if call.callee.shape is :function(helper) { return @call_helper(helper, call) }
+  match call.role {
+    some(:assert_true | :assert_false | :assert_equal | :fail_calls | :assertions) => {
+      @call_assertion(call)
+      values.nothing()
+    }
+    some(:builtins) => {
+      name = @heap.name_of(call.callee) else panic("only a value with a name is a builtin")
+      @heap.call_pure(name + call.labels(), call.arguments())
+    }
+    some(:pure_calls) => {
+      @note(call.span, :called_outside)
+      @heap.derive("call{call.labels()}", [call.callee] + call.arguments())
+    }
+    else => @call_on_own_value(call) else @call_outside(call)
   }
+}
+
+// Handles a method of a value that the test made. Returns none if outside code is involved.
+fn Runner.call_on_own_value(edit self, call: Call) -> Value? {
+  owner = call.receiver else call.callee
+  name = call.method else ""
+  arguments = call.arguments()
+  operands = [owner] + arguments
+  if owner.shape is :constant(_) { return @heap.derive(".{name}(){call.labels()}", operands) }
+
+  if @heap.is_collection(owner) { @decide_guards() }
+  if @heap.call_method(owner, name, arguments) is some(result) { return result }
+  if operands.any(value => value.shape is :function(_)) or @heap.any_outside(operands) {
+    return none
+  }
+
+  @heap.blur(owner, arguments)
+  @heap.derive(".{name}()", operands)
 }
 
 fn Runner.call_helper(edit self, helper: Closure, call: Call) -> Value {

@@ -25,10 +25,11 @@ pub table Key      | standard: Str                            | about: Str {
   patchers         | "patch mock.patch *.mock.patch"          | "Calls that have a `with` put a stand-in in a name's place"
   preset_answers   | "return_value"                           | "Attributes that hold a stand-in's answer"
   computed_answers | "side_effect wraps"                      | "Attributes that have a stand-in work its answer out"
-  pure_calls       | pure_builtins                            | "Calls that change nothing, and whose result depends only on their arguments"
+  builtins         | standard_builtins                        | "The language's own calls, which change nothing and aren't under test"
+  pure_calls       | ""                                       | "Calls under test that change nothing, so that the same arguments give the same result"
 }
 
-const pure_builtins = "abs all any approx bool dict enumerate float int isinstance len list max min print pytest.approx range repr reversed round set sorted str sum tuple type zip"
+const standard_builtins = "abs all any approx bool dict enumerate float int isinstance len list max min print pytest.approx range repr reversed round set sorted str sum tuple type zip"
 
 pub type Config { patterns: Map<Key, List<Text>> }
 

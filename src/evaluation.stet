@@ -69,7 +69,7 @@ fn Runner.look_up(edit self, scope: Int, name: Str) -> Value {
     }
     some(:unreadable(problem)) => fail problem
     none if name == "__name__" => values.constant(:text("imported"))
-    none => @heap.outside_name(name)
+    none => @heap.outside_name(name, is_builtin: @suite.config.matches(:builtins, name))
   }
 }
 

@@ -134,6 +134,10 @@ fn Heap.are_all_equal(
   if is_known { (true, basis) } else { none }
 }
 
+pub fn Heap.is_collection(self, value: Value) -> Bool {
+  @visible(value) is some(:sequence(_, _) | :dict(_))
+}
+
 // Values of different families are never equal.
 fn Heap.family(self, value: Value) -> Text? {
   match value.shape {

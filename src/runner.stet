@@ -2,6 +2,7 @@
 // values, and wherever one of those decides the way, a plan says which way to go.
 part evaluation, execution, calls, assertions
 
+import ./config { Key }
 import ./expressions { Argument, Expr, Joiner, Relation }
 import ./lexer { Problem, Span }
 import ./paths { Ending, Fork, ForkKind, Path, Plan, Site }

@@ -48,7 +48,7 @@ pub fn Script.function_on(self, line: Int) -> Int {
   @functions.partition_point(function => function.span.line < line)
 }
 
-// Returns every word and dotted name, apart from those that a `def` defines.
+// Returns every name apart from those that a `def` defines. For a.b, those are a, .b and a.b.
 fn mentions_in(lines: [Line]) -> Set<Text> {
   var mentions = Set<Text>()
   for line in lines {
@@ -57,7 +57,7 @@ fn mentions_in(lines: [Line]) -> Set<Text> {
       before = if at == 0 { "" } else { line.tokens[at - 1].text[..] }
       if token.kind != :word or before == "def" { continue }
       dotted = if before == "." { "{dotted.last_bytes(200)}.{token.text}" } else { token.text }
-      mentions.add(token.text)
+      if before == "." { mentions.add(".{token.text}") }
       mentions.add(dotted)
     }
   }

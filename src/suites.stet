@@ -40,7 +40,9 @@ fn find_asserting_names(parsed: [Script], mentions: Set<Text>, settings: Config)
   var users = Map<Text, List<Text>>()
   for script in parsed {
     for function in script.functions {
-      for name in function.mentions { users.get_or_insert(name, []).push(function.name) }
+      for name in function.mentions {
+        users.get_or_insert(name, []).extend([function.name, ".{function.name}"])
+      }
     }
   }
 
@@ -60,7 +62,9 @@ pub fn Suite.is_test_file(self, file: Int) -> Bool {
   @config.matches_path(:test_files, @scripts[file].path)
 }
 
-pub fn Suite.mentions_name(self, name: Str) -> Bool { @mentions.has(name) }
+pub fn Suite.mentions_name(self, name: Str) -> Bool {
+  @mentions.has(name) or @mentions.has(".{name}")
+}
 
 // This goes by names alone, so it's only for guessing what an author meant.
 pub fn Suite.seems_to_assert(self, function: Function) -> Bool {

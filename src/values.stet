@@ -105,11 +105,16 @@ pub fn Heap.make(edit self, take content: Content) -> Value {
 pub fn Heap.unknown(edit self) -> Value { @make(:outside("?{@last_stamp}")) }
 
 // Returns the value of a name that the suite doesn't define.
-pub fn Heap.outside_name(edit self, name: Str) -> Value {
+pub fn Heap.outside_name(edit self, name: Str, is_builtin: Bool = false) -> Value {
   stamp = @stamp_for(name, [], none)
-  @store(Object { content: :outside(name), stamp, truth: stamp, is_outside: true })
+  @store(Object { content: :outside(name), stamp, truth: stamp, is_outside: not is_builtin })
 }
 
+pub fn Heap.is_same_object(self, first: Value, second: Value) -> Bool {
+  first.shape is :object(_) and @identity(first) == @identity(second)
+}
+
+// Returns a dotted name, which begins with ? if the value came from a call or a parameter.
 pub fn Heap.name_of(self, value: Value) -> Text? {
   :object(id) = value.shape else return none
   if @objects[id].content is :outside(name) { name } else { none }
