@@ -14,3 +14,10 @@
 5. An assertion whose failure is always caught and ignored counts for nothing.
 6. Comparing a value with itself, or with a stand-in's preset answer, counts for nothing.
 7. What the checker can't follow is reported as not understood, and never guessed at.
+
+## Other rules
+- Polling with a deadline from outside, as in `while not ready(): if late(): fail()`, is suspect,
+  since it has the same shape as `while has_next(): if is_bad(): fail()`. Polling a known number of
+  times and then failing is effective.
+- A list that the test filled is taken to have items still, even after outside code has seen it.
+  Otherwise every table of cases would be suspect once it had been passed to a call.

@@ -2,7 +2,7 @@
 part of runner
 
 // How a statement ended, if it didn't raise an error.
-type Flow = onward | returned(Value)
+type Flow = onward | leave_loop | next_round | returned(Value)
 
 fn Runner.execute_block(edit self, scope: Int, block: [Statement]) -> Flow {
   max_depth max_recursion
@@ -20,6 +20,12 @@ fn Runner.execute(edit self, scope: Int, statement: Statement) -> Flow {
   @spend(span)
   match statement.action {
     :pass => {}
+    :leave_loop | :next_round => {
+      @note(span, :jumped)
+      return if statement.action is :leave_loop { :leave_loop } else { :next_round }
+    }
+    :for_loop(target, source, bodies) => return @for_loop(scope, target, source, bodies)
+    :while_loop(condition, bodies) => return @while_loop(scope, condition, bodies)
     :evaluate(expr) => {
       _ = @evaluate(scope, expr)
       if expr.form is :comparison(_, _) { @note(span, :discarded) }

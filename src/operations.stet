@@ -50,6 +50,21 @@ pub fn Heap.items(edit self, value: Value) -> List<Value>? {
   items
 }
 
+// A collection that the test filled is taken to have items still, even after outside code saw it.
+pub fn Heap.may_be_empty(edit self, collection: Value) -> Bool {
+  var waiting: List<Value> = [collection], seen = Set<Int>()
+  while waiting.pop() is some(value) {
+    @work += 1
+    :object(id) = value.shape else continue
+    if not seen.add(id) { continue }
+    parts = @objects[id].content.parts()
+    if parts.is_empty() { return true }
+    if @objects[id].content is not (:sequence(_, _) | :dict(_)) { waiting.extend(parts) }
+  }
+
+  false
+}
+
 pub fn Heap.compare(edit self, relation: Relation, left: Value, right: Value) -> Value {
   positive = match relation {
     :equal | :not_equal => @equality("==", left, right)

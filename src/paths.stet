@@ -21,6 +21,7 @@ pub type Ending =
   | crashed  // By any other error.
   | checked  // It reached a real assertion whose failure nothing can catch, and stopped there.
   | cut      // It went around a loop more often than is followed.
+  | endless  // A pin kept it in a loop.
   | lost(Problem)
 
 pub fn Ending.is_green(self) -> Bool { self is :passed | :skipped }

@@ -98,6 +98,9 @@ fn event_text(event: Event) -> Text {
     :gave_away(name) => "gives {name} to outside code, which may never call it"
     :entered => "calls a helper"
     :returned => "leaves the function"
+    :jumped => "skips the rest of the loop's body"
+    :ran_out(0) => "is empty, so the loop's body never runs"
+    :ran_out(rounds) => "has {rounds.with_noun("item", "items")}"
     :held => "holds"
     :held_anyway(basis) => "holds, {basis_text(basis)}"
     :broke => "fails"

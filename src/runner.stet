@@ -1,13 +1,13 @@
 // Follows one path through a test, without running any of it. Code outside the suite gives unknown
 // values, and wherever one of those decides the way, a plan says which way to go.
-part evaluation, execution, calls, assertions
+part evaluation, execution, loops, calls, assertions
 
 import ./config { Key }
 import ./expressions { Argument, Expr, Joiner, Relation }
 import ./lexer { Problem, Span }
 import ./paths { Ending, Fork, ForkKind, Path, Plan, Site }
 import ./scripts { Code }
-import ./statements { Statement }
+import ./statements { Loop, Statement }
 import ./steps { Event, Step }
 import ./suites { FunctionId, Suite }
 import ./values { Closure, Heap, Value }
@@ -27,6 +27,9 @@ const max_recursion = 400
 // How often a loop or a recursion is followed around, where unknown values decide when it ends.
 const max_open_rounds = 2
 
+// A loop that's held to one way this often is taken to go on forever.
+const max_pinned_forks = 1000
+
 // The state of one path. Each path starts from a copy of the state in which a file was loaded.
 pub type Runner {
   suite: read Suite,
@@ -38,6 +41,10 @@ pub type Runner {
   steps: List<Step> = [],
   frames: List<Frame> = [],
   guards: List<Guard> = [],
+  pinned_forks: Int = 0,
+
+  // A loop has gone over the test's own data without knowing its length, so counts may be wrong.
+  has_guessed_a_length: Bool = false,
 
   // What became of functions as the file was loaded.
   pub readonly overwritten: Frozen<Map<FunctionId, Span>> = Frozen.of(Map<FunctionId, Span>()),
@@ -161,7 +168,12 @@ fn Runner.fork(edit self, kind: ForkKind, span: Span) -> Bool {
   plan = @plan
     else fail Problem { span, message: "the file's top level depends on something unknown" }
   site = @site(span)
-  if plan.pin is some(pin) and @forks.size >= pin.start and pin.site == site { return pin.way }
+  if plan.pin is some(pin) and @forks.size >= pin.start and pin.site == site {
+    @pinned_forks += 1
+    if @pinned_forks > max_pinned_forks { fail Halt { ending: :endless } }
+    return pin.way
+  }
+
   way = plan.ways.get(@forks.size) == true
   @forks.push(Fork { site, kind, way })
   way
@@ -172,7 +184,10 @@ fn Runner.decide(edit self, condition: Value, span: Span) -> Bool {
   @decide_guards()
   match @heap.truth(condition) {
     :known(is_true, basis) => {
-      @note(span, :found(is_true, basis))
+      @note(
+        span,
+        if @has_guessed_a_length and basis == :plain { :guessed } else { :found(is_true, basis) },
+      )
       is_true
     }
     :open(is_outside) => {

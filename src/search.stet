@@ -62,10 +62,10 @@ fn is_check<Step>(ways_to_it: List<Bool>, fork: Fork, follow: fn(Plan) -> Path<S
   // The other way is taken on each later visit too, so that polling until a timeout is a check.
   pin = Pin { start: ways_to_it.size, site: fork.site, way: not fork.way }
   var has_failed = false
-  can_pass = paths.any_path(Plan { ways: ways_to_it, pin }, follow, path => {
+  can_avoid_failing = paths.any_path(Plan { ways: ways_to_it, pin }, follow, path => {
     if path.ending == :failed { has_failed = true }
-    path.ending.is_green()
+    path.ending.is_green() or path.ending == :endless
   })
 
-  has_failed and not can_pass
+  has_failed and not can_avoid_failing
 }

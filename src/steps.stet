@@ -14,6 +14,8 @@ pub type Event =
   | gave_away(Text)  // A function with an assertion in it is given to outside code.
   | entered          // A helper is called.
   | returned
-  | held                // A real assertion holds.
-  | held_anyway(Basis)  // An assertion holds whatever the code under test does.
-  | broke               // An assertion fails.
+  | jumped                // By `break` or `continue`.
+  | ran_out(rounds: Int)  // A loop has no more items.
+  | held                  // A real assertion holds.
+  | held_anyway(Basis)    // An assertion holds whatever the code under test does.
+  | broke                 // An assertion fails.

@@ -1,0 +1,71 @@
+// Loops. One over known items is followed exactly. Where unknown values decide when a loop ends,
+// it's followed up to `max_open_rounds` times around.
+part of runner
+
+fn Runner.for_loop(edit self, scope: Int, target: Expr, source: Expr, bodies: Loop) -> Flow {
+  collection = @evaluate(scope, source)
+  if @heap.items(collection) is some(items) {
+    if items.is_empty() { @note(source.span, :ran_out(0)) }
+    for item in items {
+      @assign(scope, target, item)
+      if @round(scope, bodies.body) is some(flow) { return flow }
+    }
+
+    return @execute_block(scope, bodies.otherwise)
+  }
+
+  var rounds = 0
+  while @has_another_item(collection, rounds, source.span) {
+    if rounds == max_open_rounds { fail Halt { ending: :cut } }
+    @assign(scope, target, @heap.derive("item {rounds}", [collection]))
+    if @round(scope, bodies.body) is some(flow) { return flow }
+    rounds += 1
+  }
+
+  @note(source.span, :ran_out(rounds))
+  @execute_block(scope, bodies.otherwise)
+}
+
+fn Runner.has_another_item(edit self, collection: Value, rounds: Int, span: Span) -> Bool {
+  @decide_guards()
+  if rounds == 0 and not @heap.may_be_empty(collection) { return true }
+  if rounds == 0 and @heap.truth(collection) is :known(has_items, _) { return has_items }
+
+  is_outside = @heap.any_outside([collection])
+  if not is_outside { @has_guessed_a_length = true }
+
+  // Each round has its own site, or a pin could make a collection endless.
+  has_item =
+    @fork(if is_outside { :outside } else { :incidental }, Span { ..span, end: span.end + rounds })
+  if rounds == 0 { @heap.settle(collection, has_item) }
+  has_item
+}
+
+fn Runner.while_loop(edit self, scope: Int, condition: Expr, bodies: Loop) -> Flow {
+  pinned_before = @pinned_forks
+  var open_rounds = 0
+  while open_rounds <= max_open_rounds {
+    forks_before = @forks.size
+    if not @holds(scope, condition) { return @execute_block(scope, bodies.otherwise) }
+
+    // A loop that counts up to a known limit ends by itself, however often its body forks.
+    is_counting = @forks.size == forks_before and is_ordering(condition)
+    if @round(scope, bodies.body) is some(flow) { return flow }
+    if @forks.size > forks_before and not is_counting { open_rounds += 1 }
+  }
+
+  fail Halt { ending: if @pinned_forks > pinned_before { :endless } else { :cut } }
+}
+
+fn is_ordering(condition: Expr) -> Bool {
+  condition.form is :comparison(_, [(:less | :at_most | :greater | :at_least, _), ..])
+}
+
+// Runs a loop's body once. Returns how the whole loop ends, or none if it goes on.
+fn Runner.round(edit self, scope: Int, body: [Statement]) -> Flow? {
+  match @execute_block(scope, body) {
+    :onward | :next_round => none
+    :leave_loop => Flow.onward
+    :returned(value) => Flow.returned(value)
+  }
+}
