@@ -1,8 +1,6 @@
 // Assertions.
 part of runner
 
-const assertion_error = "AssertionError"
-
 fn Runner.call_assertion(edit self, call: Call) {
   match (call.role, call.arguments()) {
     (some(:assert_true), [condition, ..]) => @assert_true(condition, call.span)
@@ -40,9 +38,12 @@ fn Runner.assert_true(edit self, condition: Value, span: Span) {
       @note(span, :held_anyway(condition.basis))
     }
     :open(true) => {
-      @heap.settle(condition, true)
+      may_be_caught = not @shields.is_empty() and @plan is not none
+      holds = not may_be_caught or @fork(:assertion, span)
+      @heap.settle(condition, holds)
+      if not holds { @break_assertion(span) }
       @note(span, :held)
-      if @plan?.stops_at_check == true { fail Halt { ending: :checked } }
+      if not may_be_caught and @plan?.stops_at_check == true { fail Halt { ending: :checked } }
     }
   }
 }

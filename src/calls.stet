@@ -55,7 +55,9 @@ const call_roles: List<Key> = [
   :assert_true,
   :assert_false,
   :assert_equal,
+  :assert_raises,
   :fail_calls,
+  :suppressors,
   :assertions,
   :pure_calls,
   :builtins,
@@ -82,12 +84,14 @@ fn Runner.call(edit self, call: Call) -> Value {
       @call_assertion(call)
       values.nothing()
     }
+    some(:assert_raises | :suppressors) => @call_manager(call)
     some(:builtins) => {
       name = @heap.name_of(call.callee) else panic("only a value with a name is a builtin")
-      @heap.call_pure(name + call.labels(), call.arguments())
+      @risky(@heap.call_pure(name + call.labels(), call.arguments()), call.span)
     }
     some(:pure_calls) => {
       @note(call.span, :called_outside)
+      @may_raise(call.span)
       @heap.derive("call{call.labels()}", [call.callee] + call.arguments())
     }
     else => @call_on_own_value(call) else @call_outside(call)
@@ -157,6 +161,7 @@ fn Runner.call_outside(edit self, call: Call) -> Value {
   given.push(call.receiver else call.callee)
   @note(call.span, :called_outside)
   @give_away(given, call.span)
+  @may_raise(call.span)
   @heap.unknown()
 }
 
@@ -168,7 +173,7 @@ fn Runner.give_away(edit self, given: [Value], span: Span) {
     if not seen.add(closure) { continue }
     _ = readable_code(@suite, closure.function)
     function = @suite.function(closure.function)
-    if @suite.seems_to_assert(function) { @note(span, :gave_away(function.name)) }
+    if @suite.seems_to_assert(function.mentions) { @note(span, :gave_away(function.name)) }
     var reached = List<Value>()
     for name in function.mentions {
       if @find(closure.scope, name) is some(:value(value)) { reached.push(value) }

@@ -19,12 +19,17 @@ fn Runner.evaluate(edit self, scope: Int, expr: Expr) -> Value {
     }
     :attribute(owner, name) => {
       value = @evaluate(scope, owner)
-      @heap.attribute(value, name)
+      @risky(@heap.attribute(value, name), expr.span)
     }
     :index(owner, key) => {
       collection = @evaluate(scope, owner)
       position = @evaluate(scope, key)
-      @index(collection, position)
+      item = @index(collection, position)
+      if @heap.is_collection(collection) and position.shape is :constant(_) {
+        item
+      } else {
+        @risky(item, expr.span)
+      }
     }
     :call(callee, arguments) => @call(@prepare_call(scope, expr.span, callee, arguments))
     :signed(sign, operand) => {
@@ -38,7 +43,7 @@ fn Runner.evaluate(edit self, scope: Int, expr: Expr) -> Value {
         result = @heap.calculate(operator, result, operand)
       }
 
-      result
+      @risky(result, expr.span)
     }
     :comparison(first, rest) => @comparison(scope, first, rest)
     :negation(operand) => {

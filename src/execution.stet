@@ -20,6 +20,9 @@ fn Runner.execute(edit self, scope: Int, statement: Statement) -> Flow {
   @spend(span)
   match statement.action {
     :pass => {}
+    :raise(error) => @raise(scope, span, error)
+    :attempt(attempt) => return @attempt(scope, span, attempt)
+    :manage(source, target, body) => return @manage(scope, source, target, body)
     :leave_loop | :next_round => {
       @note(span, :jumped)
       return if statement.action is :leave_loop { :leave_loop } else { :next_round }

@@ -173,3 +173,20 @@ pub fn Span.excerpt(self, source: Str) -> Text {
   line = code.first_bytes(400).words().list().join(" ")
   if line.size > 100 or code.size > 400 { "{line.first_bytes(97)}..." } else { line }
 }
+
+// Returns every name apart from those that a `def` defines. For a.b, those are a, .b and a.b.
+pub fn mentions_in(lines: [Line]) -> Set<Text> {
+  var mentions = Set<Text>()
+  for line in lines {
+    var dotted = ""
+    for at, token in line.tokens {
+      before = if at == 0 { "" } else { line.tokens[at - 1].text[..] }
+      if token.kind != :word or before == "def" { continue }
+      dotted = if before == "." { "{dotted.last_bytes(200)}.{token.text}" } else { token.text }
+      if before == "." { mentions.add(".{token.text}") }
+      mentions.add(dotted)
+    }
+  }
+
+  mentions
+}

@@ -10,6 +10,7 @@ pub type Site = List<Span>
 pub type ForkKind =
   | outside     // It depends on code outside the suite.
   | assertion   // An assertion holds or fails, where something might catch the failure.
+  | raising     // Outside code raises an error or not, and only the error can be a check.
   | incidental  // It's unknown to the checker, but tells nothing about the code under test.
 
 pub data Fork { site: Site, kind: ForkKind, way: Bool }

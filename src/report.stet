@@ -104,6 +104,10 @@ fn event_text(event: Event) -> Text {
     :held => "holds"
     :held_anyway(basis) => "holds, {basis_text(basis)}"
     :broke => "fails"
+    :raised_outside => "raises an error"
+    :caught => "catches that"
+    :expected => "gets the error that it expects"
+    :dropped => "loses the error, since its `finally` jumps out"
   }
 }
 

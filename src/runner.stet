@@ -1,22 +1,19 @@
 // Follows one path through a test, without running any of it. Code outside the suite gives unknown
 // values, and wherever one of those decides the way, a plan says which way to go.
-part evaluation, execution, loops, calls, assertions
+part evaluation, execution, loops, calls, assertions, errors
 
 import ./config { Key }
 import ./expressions { Argument, Expr, Joiner, Relation }
 import ./lexer { Problem, Span }
 import ./paths { Ending, Fork, ForkKind, Path, Plan, Site }
 import ./scripts { Code }
-import ./statements { Loop, Statement }
+import ./statements { Attempt, Loop, Statement }
 import ./steps { Event, Step }
 import ./suites { FunctionId, Suite }
-import ./values { Closure, Heap, Value }
+import ./values { Closure, Heap, Shape, Value }
 
 type Scope { variables: Map<Text, Binding> = Map(), parent: Int? }
 type Binding = value(Value) | unreadable(Problem)
-
-// An error on its way up through the test.
-type Raised { name: Text, is_deliberate: Bool }
 
 // Ends a path at once.
 type Halt { ending: Ending }
@@ -41,6 +38,10 @@ pub type Runner {
   steps: List<Step> = [],
   frames: List<Frame> = [],
   guards: List<Guard> = [],
+  shields: List<Shield> = [],
+  handling: Raised? = none,  // What a bare `raise` raises again.
+  caught: Map<Shape, Raised> = Map(),
+  managers: Map<Shape, Manager> = Map(),
   pinned_forks: Int = 0,
 
   // A loop has gone over the test's own data without knowing its length, so counts may be wrong.
@@ -163,11 +164,12 @@ fn Runner.spend(edit self, span: Span) {
 
 fn Runner.site(self, span: Span) -> Site { @frames.map(frame => frame.span) + [span] }
 
+fn Runner.fork(edit self, kind: ForkKind, span: Span) -> Bool { @fork_at(kind, @site(span), span) }
+
 // Returns the way that the plan takes at a fork.
-fn Runner.fork(edit self, kind: ForkKind, span: Span) -> Bool {
+fn Runner.fork_at(edit self, kind: ForkKind, take site: Site, span: Span) -> Bool {
   plan = @plan
     else fail Problem { span, message: "the file's top level depends on something unknown" }
-  site = @site(span)
   if plan.pin is some(pin) and @forks.size >= pin.start and pin.site == site {
     @pinned_forks += 1
     if @pinned_forks > max_pinned_forks { fail Halt { ending: :endless } }
@@ -191,7 +193,8 @@ fn Runner.decide(edit self, condition: Value, span: Span) -> Bool {
       is_true
     }
     :open(is_outside) => {
-      way = @fork(if is_outside { :outside } else { :incidental }, span)
+      // Inside a `try`, true comes first, so that a finding shows `if bad: fail()` being swallowed.
+      way = @fork(if is_outside { :outside } else { :incidental }, span) == @shields.is_empty()
       @heap.settle(condition, way)
       @note(span, if is_outside { :chose(way) } else { :guessed })
       way

@@ -39,30 +39,13 @@ pub fn parse(path: Str, source: Str, file: Int) -> Script {
     damage: lexed.damage,
     top_level: statements.parse_top_level(lines),
     functions,
-    mentions: mentions_in(lines),
+    mentions: lexer.mentions_in(lines),
   }
 }
 
 // Returns the position of the function that's defined on a line.
 pub fn Script.function_on(self, line: Int) -> Int {
   @functions.partition_point(function => function.span.line < line)
-}
-
-// Returns every name apart from those that a `def` defines. For a.b, those are a, .b and a.b.
-fn mentions_in(lines: [Line]) -> Set<Text> {
-  var mentions = Set<Text>()
-  for line in lines {
-    var dotted = ""
-    for at, token in line.tokens {
-      before = if at == 0 { "" } else { line.tokens[at - 1].text[..] }
-      if token.kind != :word or before == "def" { continue }
-      dotted = if before == "." { "{dotted.last_bytes(200)}.{token.text}" } else { token.text }
-      if before == "." { mentions.add(".{token.text}") }
-      mentions.add(dotted)
-    }
-  }
-
-  mentions
 }
 
 fn parse_function(lines: [Line], at: Int, name: Str, take home: Home) -> Function {
@@ -73,7 +56,13 @@ fn parse_function(lines: [Line], at: Int, name: Str, take home: Home) -> Functio
     Parsed.unreadable(problem)
   }
 
-  Function { name, span: lines[at].tokens[0].span, home, mentions: mentions_in(own_lines), code }
+  Function {
+    name,
+    span: lines[at].tokens[0].span,
+    home,
+    mentions: lexer.mentions_in(own_lines),
+    code,
+  }
 }
 
 fn parse_code(decorator_lines: [Line], lines: [Line]) -> Code {

@@ -50,7 +50,7 @@ fn first_check<Step>(forks: [Fork], follow: fn(Plan) -> Path<Step>) -> Size? {
 }
 
 fn is_check<Step>(ways_to_it: List<Bool>, fork: Fork, follow: fn(Plan) -> Path<Step>) -> Bool {
-  if fork.kind == :incidental { return false }
+  if fork.kind == :incidental or (fork.kind == :raising and not fork.way) { return false }
 
   // An assertion that held counts if its failure could have failed the test. If the failure can
   // also be ignored, the search finds the path on which it is.

@@ -48,11 +48,11 @@ fn Tree.unchecked_paths(self) -> List<List<Bool>> {
     return if self is :pass | :skip { [[]] } else { [] }
   }
 
-  is_false_a_check = kind != :incidental and if_true.always_fails()
+  is_false_a_check = kind is :outside | :assertion and if_true.always_fails()
   is_true_a_check = match kind {
     :incidental => false
     :assertion => if_false.has(:failure)
-    :outside => if_false.always_fails()
+    :outside | :raising => if_false.always_fails()
   }
 
   var found = List<List<Bool>>()

@@ -33,6 +33,7 @@ pub data Import { name: Text, alias: Text? }
 
 pub data Attempt {
   body: List<Statement>,
+  mentions: Set<Text>,  // The names in the body.
   handlers: List<Handler>,
   otherwise: List<Statement>,
   cleanup: List<Statement>,
@@ -200,7 +201,9 @@ fn Parser.loop_bodies(edit self, edit cursor: Cursor, indent: Int) -> Loop {
 }
 
 fn Parser.attempt(edit self, edit cursor: Cursor, indent: Int) -> Attempt {
+  header = @at - 1
   body = @body(edit cursor, indent)
+  mentions = lexer.mentions_in(@lines[header..@at])
   var handlers = List<Handler>()
   loop {
     var clause = @clause("except", indent) else break
@@ -212,7 +215,7 @@ fn Parser.attempt(edit self, edit cursor: Cursor, indent: Int) -> Attempt {
   }
 
   otherwise = @optional_body("else", indent)
-  Attempt { body, handlers, otherwise, cleanup: @optional_body("finally", indent) }
+  Attempt { body, mentions, handlers, otherwise, cleanup: @optional_body("finally", indent) }
 }
 
 // Reads `with a, b:` as one `with` inside another.

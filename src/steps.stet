@@ -18,4 +18,8 @@ pub type Event =
   | ran_out(rounds: Int)  // A loop has no more items.
   | held                  // A real assertion holds.
   | held_anyway(Basis)    // An assertion holds whatever the code under test does.
-  | broke                 // An assertion fails.
+  | broke                 // An assertion fails, or the suite raises an error.
+  | raised_outside
+  | caught
+  | expected  // An error is caught by an assertion that there is one.
+  | dropped   // A `finally` is left by a jump, while an error is on its way up.

@@ -67,8 +67,8 @@ pub fn Suite.mentions_name(self, name: Str) -> Bool {
 }
 
 // This goes by names alone, so it's only for guessing what an author meant.
-pub fn Suite.seems_to_assert(self, function: Function) -> Bool {
-  @asserting_names.has_any(function.mentions)
+pub fn Suite.seems_to_assert(self, names: Set<Text>) -> Bool {
+  names.any(name => @asserting_names.has(name))
 }
 
 pub fn Suite.function(self, id: FunctionId) -> read Function {

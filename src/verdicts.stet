@@ -120,7 +120,7 @@ fn looks_like_a_test(suite: Suite, function: Function) -> Bool {
     and (is_bare or function.name.lower_ascii().contains("test"))
     and not suite.mentions_name(function.name)
     and not suite.config.matches(:hook_names, function.name)
-    and suite.seems_to_assert(function)
+    and suite.seems_to_assert(function.mentions)
 }
 
 fn judge(suite: Suite, loaded: Runner, test: Closure, max_work: Int) -> Verdict {
@@ -142,7 +142,7 @@ fn judge(suite: Suite, loaded: Runner, test: Closure, max_work: Int) -> Verdict 
         return :not_understood(Problem { span: step.span, message })
       }
 
-      :suspect(weakness_of(path.steps, suite.seems_to_assert(function)), path.steps)
+      :suspect(weakness_of(path.steps, suite.seems_to_assert(function.mentions)), path.steps)
     }
   }
 }
@@ -154,9 +154,9 @@ fn weakness_of(path: [Step], has_assertion: Bool) -> Weakness {
 }
 
 table weakness_shown_by(event: steps.Event) -> Weakness? {
-  :broke                                      => :swallowed
+  :caught or :dropped                         => :swallowed
   :held_anyway(:preset) or :found(_, :preset) => :echo
   :held_anyway(:itself) or :found(_, :itself) => :self_comparison
-  :held_anyway(_)                             => :always_true
+  :held_anyway(_) or :expected                => :always_true
   else                                        => none
 }

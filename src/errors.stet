@@ -1,0 +1,226 @@
+// Raising and catching errors, which is how a failure gets swallowed.
+part of runner
+
+const assertion_error = "AssertionError"
+
+// An error on its way up through the test. One from outside code has no name until it's caught.
+type Raised { name: Text?, is_deliberate: Bool, ruled_out: List<Text> = [] }
+
+// A block that's running, and whose errors may be caught. Outside code that raises in it forks at
+// `site`. Anywhere else, such an error just ends the test, so it needs no path of its own.
+type Shield { site: Site, kind: ForkKind }
+
+type Completion = finished(Flow) | raised(Raised)
+
+// What `raises(…)` and `suppress(…)` have a `with` do.
+type Manager = expects(types: Value) | ignores(types: Value)
+
+fn Runner.may_raise(edit self, span: Span) {
+  shield: Shield = @shields.last() else return
+  if @plan is none or not @fork_at(shield.kind, shield.site, span) { return }
+  @note(span, :raised_outside)
+  fail Raised { name: none, is_deliberate: false }
+}
+
+// Returns `result`, of an operation that may raise an error if outside code has a say in it.
+fn Runner.risky(edit self, take result: Value, span: Span) -> Value {
+  if not @shields.is_empty() and @heap.any_outside([result]) { @may_raise(span) }
+  result
+}
+
+fn Runner.shielded(
+  edit self,
+  span: Span,
+  kind: ForkKind,
+  body: fn(edit Runner) -> Flow fails Raised | Halt | Problem | TooDeep | ShortCircuit,
+) -> Completion {
+  @decide_guards()
+  depth = @frames.size
+  @shields.push(Shield { site: @site(span), kind })
+  completion = Completion.finished(body(edit self)) catch Raised(raised) {
+    Completion.raised(raised)
+  }
+
+  _ = @shields.pop()
+  @frames.truncate(depth)
+  @guards.clear()
+  completion
+}
+
+fn Runner.attempt(edit self, scope: Int, span: Span, attempt: Attempt) -> Flow {
+  if attempt.cleanup.is_empty() { return @attempt_and_handle(scope, span, attempt) }
+  kind = @shields.last()?.kind else ForkKind.raising
+  completion = @shielded(span, kind, inner => inner.attempt_and_handle(scope, span, attempt))
+  cleanup_flow = @execute_block(scope, attempt.cleanup)
+  match completion {
+    :finished(flow) => if cleanup_flow == :onward { flow } else { cleanup_flow }
+    :raised(raised) => {
+      if cleanup_flow == :onward { fail raised }
+      @note(span, :dropped)
+      cleanup_flow
+    }
+  }
+}
+
+fn Runner.attempt_and_handle(edit self, scope: Int, span: Span, attempt: Attempt) -> Flow {
+  // `try: f()` with `except: fail()` checks that f doesn't raise. Around other assertions, the same
+  // handler only rewords a crash, and mustn't hide that those assertions check nothing.
+  kind: ForkKind = if @suite.seems_to_assert(attempt.mentions) { :raising } else { :outside }
+  var raised = match @shielded(span, kind, inner => inner.execute_block(scope, attempt.body)) {
+    :finished(:onward) => return @execute_block(scope, attempt.otherwise)
+    :finished(flow) => return flow
+    :raised(raised) => raised
+  }
+
+  for handler in attempt.handlers {
+    types = if handler.types is some(expr) {
+      @evaluate(scope, expr)
+    } else {
+      @heap.outside_name("BaseException")
+    }
+
+    if not @catches(types, edit raised, handler.span) { continue }
+    @note(handler.span, :caught)
+    error = @heap.unknown()
+    @caught[error.shape] = raised
+    if handler.name is some(name) { @bind(scope, name, :value(error), handler.span) }
+
+    outer = replace(edit @handling, raised)
+    flow = @execute_block(scope, handler.body) catch Raised(next) {
+      @handling = outer
+      fail next
+    }
+
+    @handling = outer
+    return flow
+  }
+
+  fail raised
+}
+
+// Errors are matched by the last part of their name. No other kinship between them is known.
+fn Runner.catches(edit self, types: Value, edit raised: Raised, span: Span) -> Bool {
+  for named in @heap.items(types) else [types] {
+    full_name = @heap.name_of(named)
+      else fail Problem { span, message: "this isn't the name of an error" }
+    name = full_name.cut_last('.').1 else full_name
+    if name is "BaseException" | "Exception" or raised.name == name { return true }
+    if raised.ruled_out.has(name) or (raised.name is not none and not name.starts_with("?")) {
+      continue
+    }
+
+    // Outside code may raise anything, but the suite's own error is one thing or another.
+    if raised.is_deliberate { @note(span, :guessed) }
+    if @fork(:incidental, span) {
+      if raised.name is none and not name.starts_with("?") { raised.name = name }
+      return true
+    }
+
+    raised.ruled_out.push(name)
+  }
+
+  false
+}
+
+fn Runner.raise(edit self, scope: Int, span: Span, error: Expr?) {
+  @decide_guards()
+  expr = error else {
+    fail @handling else fail Problem { span, message: "there's no error to raise again" }
+  }
+
+  value = @evaluate(scope, if expr.form is :call(callee, _) { callee } else { expr })
+  if @caught.get(value.shape) is some(earlier) { fail earlier }
+  full_name = @heap.name_of(value) else "?"
+  name = full_name.cut_last('.').1 else full_name
+  @note(span, :broke)
+  fail Raised { name: if name.starts_with("?") { none } else { name }, is_deliberate: true }
+}
+
+fn Runner.call_manager(edit self, call: Call) -> Value {
+  manager: Manager = match (call.role, call.positional) {
+    (some(:suppressors), types) => :ignores(@heap.make(:sequence(:tuple, types)))
+    (_, [types]) => :expects(types)
+    (_, [types, callee, ..]) => {
+      direct = Call {
+        ..call,
+        callee,
+        role: none,
+        method: none,
+        receiver: none,
+        positional: call.positional[2..],
+      }
+
+      _ = @expect_error(types, call.span, inner => {
+        _ = inner.call(direct)
+        :onward
+      })
+
+      return @heap.unknown()
+    }
+    else => fail Problem { span: call.span, message: "the assertion has too few arguments" }
+  }
+
+  handle = @heap.unknown()
+  @managers[handle.shape] = manager
+  handle
+}
+
+// Any manager that the settings don't name is taken to let errors through.
+fn Runner.manage(edit self, scope: Int, source: Expr, target: Expr?, body: [Statement]) -> Flow {
+  handle = @evaluate(scope, source)
+  manager: Manager? = @managers.get(handle.shape)
+  if target is some(name) { @assign(scope, name, @heap.unknown()) }
+  match manager {
+    none => @execute_block(scope, body)
+    some(:expects(types)) =>
+      @expect_error(types, source.span, inner => inner.execute_block(scope, body))
+    some(:ignores(types)) =>
+      @ignore_errors(types, source.span, inner => inner.execute_block(scope, body))
+  }
+}
+
+fn Runner.expect_error(
+  edit self,
+  types: Value,
+  span: Span,
+  body: fn(edit Runner) -> Flow fails Raised | Halt | Problem | TooDeep | ShortCircuit,
+) -> Flow {
+  forks_before = @forks.size + @pinned_forks
+  match take @shielded(span, :raising, body) {
+    :raised(error) => {
+      var raised = copy error
+      if not @catches(types, edit raised, span) { fail raised }
+      is_from_outside = error.name is none and not error.is_deliberate
+      if is_from_outside { @assert_true(@heap.unknown(), span) } else { @note(span, :expected) }
+    }
+    :finished(_) => {
+      // The suite's own code, such as 1 / 0, may raise in ways that the checker doesn't know.
+      if @forks.size + @pinned_forks == forks_before {
+        fail Problem {
+          span,
+          message: "no code under test runs here, and the checker can't tell what else raises",
+        }
+      }
+
+      @break_assertion(span)
+    }
+  }
+
+  :onward
+}
+
+fn Runner.ignore_errors(
+  edit self,
+  types: Value,
+  span: Span,
+  body: fn(edit Runner) -> Flow fails Raised | Halt | Problem | TooDeep | ShortCircuit,
+) -> Flow {
+  var raised = match @shielded(span, :raising, body) {
+    :finished(flow) => return flow
+    :raised(raised) => raised
+  }
+
+  if not @catches(types, edit raised, span) { fail raised }
+  @note(span, :caught)
+  :onward
+}

@@ -1,0 +1,91 @@
+import ./trial { verdict_of }
+
+test "an assertion whose failure is caught and ignored counts for nothing" {
+  assertion = each(
+    "assert f()",
+    "assert_equal(f(), 1)",
+    "check(f())",
+    "if f(): fail()",
+    "with raises(KeyError): f()",
+  )
+  handler = each(
+    "except:",
+    "except Exception:",
+    "except (KeyError, AssertionError) as e:",
+    "except ERRORS:",
+  )
+  top = "ERRORS = (AssertionError,)\ndef check(a): assert a"
+  expect verdict_of("try:\n  {assertion}\n{handler}\n  log()", top) is "swallowed"
+}
+
+test "there are many ways to swallow a failure" {
+  body = each(
+    "with suppress(KeyError, AssertionError):\n  assert f()",
+    "quiet = suppress(Exception)\nwith quiet:\n  assert f()",
+    "try:\n  assert f()\nfinally:\n  return",
+    "try:\n  assert f()\nexcept AssertionError:\n  if strict:\n    raise",
+    "try:\n  try:\n    assert f()\n  except AssertionError:\n    raise\nexcept Exception:\n  pass",
+    "try:\n  f()\n  fail()\nexcept Exception:\n  pass",
+    "try:\n  a = f()\nexcept OSError:\n  return\nassert a",
+    "a = f()\ntry:\n  b = a['id']\nexcept KeyError:\n  return\nassert b",
+    "errors = []\ntry:\n  assert f()\nexcept AssertionError as e:\n  errors.append(e)",
+    "for a in range(50):\n  try:\n    assert f(a)\n  except AssertionError:\n    continue",
+    "while True:\n  try:\n    assert f()\n    break\n  except AssertionError:\n    pass",
+    "def quietly(g):\n  try:\n    g()\n  except:\n    pass\ndef check():\n  assert f()\nquietly(check)",
+  )
+  expect verdict_of(body) == "swallowed"
+}
+
+test "a failure that's caught and acted on still counts" {
+  body = each(
+    "a = f()\ntry:\n  assert a\nexcept KeyError:\n  pass",
+    "try:\n  assert f()\nfinally:\n  g()",
+    "try:\n  assert f()\nexcept AssertionError:\n  log()\n  raise",
+    "try:\n  assert f()\nexcept Exception as e:\n  raise e",
+    "try:\n  assert f()\nexcept Exception as e:\n  raise Wrapped(e) from e",
+    "try:\n  assert f()\nexcept AssertionError:\n  assert g()",
+    "ok = True\ntry:\n  assert f()\nexcept AssertionError:\n  ok = False\nassert ok",
+    "errors = []\nfor a in [1, 2]:\n  try:\n    assert f(a)\n  except AssertionError as e:\n    errors.append(e)\nassert not errors",
+    "for a in range(3):\n  try:\n    assert f()\n    return\n  except AssertionError:\n    pass\nfail()",
+    "try:\n  assert f()\nexcept:\n  pass\nassert g()",
+    "try:\n  f()\nexcept KeyError:\n  raise\nelse:\n  assert g()",
+    "with open('a') as file:\n  assert file.read()",
+  )
+  expect verdict_of(body) == "effective"
+}
+
+test "an expected error is a check" {
+  body = each(
+    "with raises(KeyError):\n  f()",
+    "with raises(KeyError):\n  a = f()\n  g(a)",
+    "a = f()\nwith raises(TypeError):\n  a + 1",
+    "with raises(AssertionError):\n  assert f()",
+    "assert_raises(KeyError, f, 1)",
+    "try:\n  f()\n  fail()\nexcept KeyError:\n  pass",
+    "try:\n  f()\nexcept Exception:\n  return\nfail()",
+    "try:\n  f()\nexcept KeyError:\n  fail()",
+  )
+  expect verdict_of(body) == "effective"
+}
+
+test "an error that isn't insisted on is no check" {
+  body = each(
+    "try:\n  f()\nexcept KeyError as e:\n  assert e.args",
+    "raises(KeyError)\nf()",
+    "if a:\n  with raises(KeyError):\n    f()",
+    "try:\n  if f():\n    assert g()\nexcept Exception as e:\n  fail(e)",
+  )
+  expect verdict_of(body) == "bypassed"
+  expect verdict_of("try:\n  f()\nfinally:\n  g()") == "no_assertion"
+  expect verdict_of("try:\n  f()\nexcept OSError:\n  return\nwith raises(KeyError):\n  g()")
+    == "swallowed"
+  expect verdict_of("with raises(KeyError):\n  raise KeyError()") == "always_true"
+}
+
+test "errors that can't be followed are not understood" {
+  expect verdict_of("with raises(ZeroDivisionError):\n  1 / 0")
+    .starts_with("? no code under test runs here")
+  expect verdict_of("try:\n  assert a\nexcept kinds():\n  pass")
+    .starts_with("? the verdict depends on a value")
+  expect verdict_of("raise") == "? there's no error to raise again"
+}
