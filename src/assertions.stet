@@ -23,7 +23,14 @@ fn Runner.unknown_condition(edit self, call: Call) -> Value {
     return values.constant(:flag(true), values.basis_of([left, right]).with_also(:itself))
   }
 
-  @heap.unknown()
+  arguments = call.arguments()
+  is_echo = if call.receiver is some(spy) and @heap.stand_in(spy) is not none {
+    @heap.only_repeats_calls(spy, arguments)
+  } else {
+    not has_subject and values.basis_of(arguments) == :preset and not @heap.any_outside(arguments)
+  }
+
+  if is_echo { values.constant(:flag(true), :preset) } else { @heap.unknown() }
 }
 
 fn Runner.assert_true(edit self, condition: Value, span: Span) {

@@ -28,10 +28,10 @@ fn Runner.prepare_call(
 ) -> Call {
   var receiver: Value? = none, method: Text? = none
   callee = if target.form is :attribute(owner, name) {
-    value = @evaluate(scope, owner)
+    value = @evaluate_owner(scope, owner)
     receiver = value
     method = name
-    @heap.attribute(value, name)
+    @attribute(value, name, is_on_the_way: true)
   } else {
     @evaluate(scope, target)
   }
@@ -58,6 +58,8 @@ const call_roles: List<Key> = [
   :assert_raises,
   :fail_calls,
   :suppressors,
+  :stand_ins,
+  :patchers,
   :assertions,
   :pure_calls,
   :builtins,
@@ -84,7 +86,8 @@ fn Runner.call(edit self, call: Call) -> Value {
       @call_assertion(call)
       values.nothing()
     }
-    some(:assert_raises | :suppressors) => @call_manager(call)
+    some(:assert_raises | :suppressors | :patchers) => @call_manager(call)
+    some(:stand_ins) => @make_stand_in(call)
     some(:builtins) => {
       name = @heap.name_of(call.callee) else panic("only a value with a name is a builtin")
       @risky(@heap.call_pure(name + call.labels(), call.arguments()), call.span)
@@ -94,6 +97,7 @@ fn Runner.call(edit self, call: Call) -> Value {
       @may_raise(call.span)
       @heap.derive("call{call.labels()}", [call.callee] + call.arguments())
     }
+    _ if @heap.stand_in(call.callee) is not none => @call_stand_in(call)
     else => @call_on_own_value(call) else @call_outside(call)
   }
 }
@@ -165,10 +169,14 @@ fn Runner.call_outside(edit self, call: Call) -> Value {
   @heap.unknown()
 }
 
+fn Runner.give_away(edit self, given: [Value], span: Span) {
+  @give_away_functions(@heap.share(given), span)
+}
+
 // Outside code may call a function that it's given, or may not. So no assertion in one counts, and
 // whatever it could change is given away with it.
-fn Runner.give_away(edit self, given: [Value], span: Span) {
-  var waiting = @heap.share(given), seen = Set<Closure>()
+fn Runner.give_away_functions(edit self, take waiting: List<Closure>, span: Span) {
+  var seen = Set<Closure>()
   while waiting.pop() is some(closure) {
     if not seen.add(closure) { continue }
     _ = readable_code(@suite, closure.function)

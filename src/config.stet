@@ -22,12 +22,14 @@ pub table Key      | standard: Str                            | about: Str {
   skip_calls       | "skip pytest.skip"                       | "Calls that skip the rest of a test"
   suppressors      | "suppress contextlib.suppress"           | "Calls that have a `with` ignore the errors that they name"
   stand_ins        | "Mock MagicMock Stub *.Mock *.MagicMock" | "Calls that make a stand-in"
-  patchers         | "patch mock.patch *.mock.patch"          | "Calls that have a `with` put a stand-in in a name's place"
+  patchers         | standard_patchers                        | "Calls that have a `with` put a stand-in in a name's place"
   preset_answers   | "return_value"                           | "Attributes that hold a stand-in's answer"
   computed_answers | "side_effect wraps"                      | "Attributes that have a stand-in work its answer out"
   builtins         | standard_builtins                        | "The language's own calls, which change nothing and aren't under test"
   pure_calls       | ""                                       | "Calls under test that change nothing, so that the same arguments give the same result"
 }
+
+const standard_patchers = "patch patch.object mock.patch *.mock.patch *.mock.patch.object"
 
 const standard_builtins = "abs all any approx bool dict enumerate float int isinstance len list max min print pytest.approx range repr reversed round set sorted str sum tuple type zip"
 

@@ -12,8 +12,11 @@ type Shield { site: Site, kind: ForkKind }
 
 type Completion = finished(Flow) | raised(Raised)
 
-// What `raises(…)` and `suppress(…)` have a `with` do.
-type Manager = expects(types: Value) | ignores(types: Value)
+// What `raises(…)`, `suppress(…)` and `patch(…)` have a `with` do.
+type Manager =
+  | expects(types: Value)
+  | ignores(types: Value)
+  | patches(name: Text, Value, is_made: Bool)
 
 fn Runner.may_raise(edit self, span: Span) {
   shield: Shield = @shields.last() else return
@@ -138,6 +141,7 @@ fn Runner.raise(edit self, scope: Int, span: Span, error: Expr?) {
 
 fn Runner.call_manager(edit self, call: Call) -> Value {
   manager: Manager = match (call.role, call.positional) {
+    (some(:patchers), _) => @patcher(call)
     (some(:suppressors), types) => :ignores(@heap.make(:sequence(:tuple, types)))
     (_, [types]) => :expects(types)
     (_, [types, callee, ..]) => {
@@ -169,9 +173,17 @@ fn Runner.call_manager(edit self, call: Call) -> Value {
 fn Runner.manage(edit self, scope: Int, source: Expr, target: Expr?, body: [Statement]) -> Flow {
   handle = @evaluate(scope, source)
   manager: Manager? = @managers.get(handle.shape)
-  if target is some(name) { @assign(scope, name, @heap.unknown()) }
+  if target is some(name) {
+    @assign(
+      scope,
+      name,
+      if manager is some(:patches(_, value, _)) { value } else { @heap.unknown() },
+    )
+  }
+
   match manager {
     none => @execute_block(scope, body)
+    some(:patches(name, value, _)) => @with_patch(scope, name, value, source.span, body)
     some(:expects(types)) =>
       @expect_error(types, source.span, inner => inner.execute_block(scope, body))
     some(:ignores(types)) =>

@@ -18,8 +18,8 @@ fn Runner.evaluate(edit self, scope: Int, expr: Expr) -> Value {
       @heap.make_dict(pairs)
     }
     :attribute(owner, name) => {
-      value = @evaluate(scope, owner)
-      @risky(@heap.attribute(value, name), expr.span)
+      value = @evaluate_owner(scope, owner)
+      @risky(@attribute(value, name, is_on_the_way: false), expr.span)
     }
     :index(owner, key) => {
       collection = @evaluate(scope, owner)

@@ -92,7 +92,8 @@ fn Runner.assign(edit self, scope: Int, target: Expr, value: Value) {
         @assign(scope, inner, item)
       }
     }
-    :attribute(owner, _) => @give_away([@evaluate(scope, owner), value], target.span)
+    :attribute(owner, name) =>
+      @set_attribute(@evaluate_owner(scope, owner), name, value, target.span)
     :index(owner, key) => {
       collection = @evaluate(scope, owner)
       position = @evaluate(scope, key)

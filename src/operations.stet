@@ -159,6 +159,7 @@ fn Heap.family(self, value: Value) -> Text? {
     :constant(:nothing) => "none"
     :constant(_) => "literal"
     :function(_) => "function"
+    :object(_) if @stand_in(value)?.is_invented == false => "stand-in"
     :object(_) => match @visible(value) {
       some(:sequence(kind, _)) => kind.name
       some(:dict(_)) => "dict"
@@ -319,7 +320,7 @@ pub fn Heap.blur(edit self, value: Value, arguments: [Value]) {
   while waiting.pop() is some(next) {
     @work += 1
     :object(id) = next.shape else continue
-    if not seen.add(id) { continue }
+    if not seen.add(id) or @objects[id].content is :stand_in(_) | :outside(_) { continue }
     parts = @objects[id].content.parts()
     waiting.extend(parts)
     @change(id, object => object.content = :derived(parts + arguments))

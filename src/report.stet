@@ -96,6 +96,7 @@ fn event_text(event: Event) -> Text {
     :discarded => "is compared, and the result is thrown away"
     :called_outside => "calls code outside the suite, and isn't named as an assertion"
     :gave_away(name) => "gives {name} to outside code, which may never call it"
+    :preset => "is preset on a stand-in"
     :entered => "calls a helper"
     :returned => "leaves the function"
     :jumped => "skips the rest of the loop's body"

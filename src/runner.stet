@@ -1,6 +1,6 @@
 // Follows one path through a test, without running any of it. Code outside the suite gives unknown
 // values, and wherever one of those decides the way, a plan says which way to go.
-part evaluation, execution, loops, calls, assertions, errors
+part evaluation, execution, loops, calls, assertions, errors, presets
 
 import ./config { Key }
 import ./expressions { Argument, Expr, Joiner, Relation }
@@ -10,7 +10,7 @@ import ./scripts { Code }
 import ./statements { Attempt, Loop, Statement }
 import ./steps { Event, Step }
 import ./suites { FunctionId, Suite }
-import ./values { Closure, Heap, Shape, Value }
+import ./values { Closure, Heap, Shape, Slot, StandIn, Value }
 
 type Scope { variables: Map<Text, Binding> = Map(), parent: Int? }
 type Binding = value(Value) | unreadable(Problem)
@@ -42,6 +42,7 @@ pub type Runner {
   handling: Raised? = none,  // What a bare `raise` raises again.
   caught: Map<Shape, Raised> = Map(),
   managers: Map<Shape, Manager> = Map(),
+  planted: Map<Text, Value> = Map(),  // The stand-ins that have taken the place of outside names.
   pinned_forks: Int = 0,
 
   // A loop has gone over the test's own data without knowing its length, so counts may be wrong.

@@ -10,6 +10,7 @@ pub type Event =
   | guessed             // The checker couldn't work something out, so the path may be impossible.
   | copied              // A name is given to a value that already has one.
   | discarded           // A comparison's result isn't used.
+  | preset              // A stand-in is told what to answer.
   | called_outside
   | gave_away(Text)  // A function with an assertion in it is given to outside code.
   | entered          // A helper is called.

@@ -1,6 +1,6 @@
 // What's known about the values on one path through a test: which are the same, which depend on
 // code outside the suite, and which conditions the path has already settled.
-part operations
+part operations, stand_ins
 
 import ./expressions { Constant, Relation }
 import ./suites { FunctionId }
@@ -30,6 +30,7 @@ pub type Sequence = list | tuple | set  // A set's items may have repeats.
 pub type Content =
   | sequence(Sequence, List<Value>)
   | dict(Map<Constant, Value>)
+  | stand_in(StandIn)
   | outside(name: Text)
   | count(of: Value)             // The result of `len`, which is never negative.
   | derived(parts: List<Value>)  // It was made from these, in a way that isn't worked out.
@@ -42,6 +43,10 @@ type Object {
   truth: Question,
   is_outside: Bool,
   is_shared: Bool = false,
+
+  // Outside code can get this collection as a stand-in's answer. Getting it the same way in the
+  // test still only repeats that answer.
+  is_lent: Bool = false,
 }
 
 // A positive number stands for a condition, and its negative for the opposite one.
@@ -57,6 +62,7 @@ pub type Heap {
   objects: List<Frozen<Object>> = [],
   last_stamp: Int = certainly,
   stamps: Map<Recipe, Int> = Map(),
+  names: Map<Text, Value> = Map(),
   answers: Map<Question, Answer> = Map(),
   conjunctions: Map<Question, (Question, Question)> = Map(),
 
@@ -106,8 +112,12 @@ pub fn Heap.unknown(edit self) -> Value { @make(:outside("?{@last_stamp}")) }
 
 // Returns the value of a name that the suite doesn't define.
 pub fn Heap.outside_name(edit self, name: Str, is_builtin: Bool = false) -> Value {
-  stamp = @stamp_for(name, [], none)
-  @store(Object { content: :outside(name), stamp, truth: stamp, is_outside: not is_builtin })
+  if @names.get(name) is some(value) { return value }
+  stamp = @fresh_stamp()
+  value =
+    @store(Object { content: :outside(name), stamp, truth: stamp, is_outside: not is_builtin })
+  @names[name] = value
+  value
 }
 
 pub fn Heap.is_same_object(self, first: Value, second: Value) -> Bool {
@@ -139,7 +149,11 @@ pub fn basis_of(operands: [Value]) -> Basis {
 // Returns what's in an object, unless outside code may have changed that.
 fn Heap.visible(self, value: Value) -> read Content? {
   :object(id) = value.shape else return none
-  if @objects[id].is_shared { none } else { @objects[id].content }
+  if @objects[id].is_hidden_from(value) { none } else { @objects[id].content }
+}
+
+fn Object.is_hidden_from(self, reference: Value) -> Bool {
+  @is_shared or (@is_lent and reference.basis != :preset)
 }
 
 fn Content.parts(self) -> List<Value> {
@@ -147,6 +161,7 @@ fn Content.parts(self) -> List<Value> {
     :sequence(_, parts) | :derived(parts) => parts
     :dict(entries) => entries.values()
     :count(counted) => [counted]
+    :stand_in(stand_in) => stand_in.attributes.values()
     :outside(_) => []
   }
 }
@@ -157,11 +172,11 @@ pub fn Heap.any_outside(edit self, values: [Value]) -> Bool {
   while waiting.pop() is some(value) {
     @work += 1
     :object(id) = value.shape else continue
-    if @objects[id].is_outside or @objects[id].is_shared { return true }
+    if @objects[id].is_outside or @objects[id].is_hidden_from(value) { return true }
     if seen.add(id) {
       parts = @objects[id].content.parts()
       @work += parts.size
-      waiting.append(parts)
+      for part in parts { waiting.push(part.based_on(value.basis)) }
     }
   }
 
@@ -171,13 +186,23 @@ pub fn Heap.any_outside(edit self, values: [Value]) -> Bool {
 // Gives values to outside code, which may then change them at any time. Returns the functions
 // among them, since what those can reach is given away too.
 pub fn Heap.share(edit self, values: [Value]) -> List<Closure> {
-  var waiting = copy values, closures = List<Closure>()
-  while waiting.pop() is some(value) {
+  @hand_over(values.map(value => (value, false)))
+}
+
+// Each value comes with whether it's only handed over as a stand-in's answer.
+fn Heap.hand_over(edit self, take waiting: List<(Value, Bool)>) -> List<Closure> {
+  var closures = List<Closure>()
+  while waiting.pop() is some((value, is_answer)) {
     @work += 1
     if value.shape is :function(closure) { closures.push(closure) }
     :object(id) = value.shape else continue
-    if not @objects[id].is_shared { waiting.append(@objects[id].content.parts()) }
-    @change(id, object => object.is_shared = true)
+    only_lends = is_answer and @stand_in(value) is none
+    if not (@objects[id].is_shared or (only_lends and @objects[id].is_lent)) {
+      for part in @objects[id].content.parts() { waiting.push((part, only_lends)) }
+      if @stand_in(value)?.answer is some(answer) { waiting.push((answer, true)) }
+    }
+
+    @change(id, object => if only_lends { object.is_lent = true } else { object.is_shared = true })
   }
 
   closures
@@ -214,6 +239,7 @@ fn Heap.question(edit self, value: Value) -> Question {
     :constant(:spelled(text)) =>
       (text.to_float() else return @stamp_for("truth", [value], none)) != 0.0
     :function(_) => true
+    :object(_) if @stand_in(value)?.is_invented == false => true
     :object(id) => match @visible(value) {
       some(:sequence(_, items)) => not items.is_empty()
       some(:dict(entries)) => not entries.is_empty()

@@ -1,0 +1,115 @@
+// Making stand-ins, presetting them, and putting them in the place of outside code.
+part of runner
+
+fn Runner.slot(self, attribute: Str) -> Slot {
+  if @suite.config.matches(:preset_answers, attribute) { return :answer }
+  if @suite.config.matches(:computed_answers, attribute) {
+    :computed_answer
+  } else {
+    :attribute(attribute)
+  }
+}
+
+fn Runner.make_stand_in(edit self, call: Call) -> Value {
+  stand_in = @heap.make(:stand_in(StandIn {}))
+  for (label, value) in call.labeled { @preset(stand_in, label, value, call.span) }
+  stand_in
+}
+
+fn Runner.preset(edit self, stand_in: Value, attribute: Str, value: Value, span: Span) {
+  @note(span, :preset)
+  @give_away_functions(@heap.preset(stand_in, @slot(attribute), value), span)
+}
+
+fn Runner.call_stand_in(edit self, call: Call) -> Value {
+  if @heap.stand_in(call.callee)?.computes_answer == true {
+    fail Problem { span: call.span, message: "the test calls a stand-in whose answer is computed" }
+  }
+
+  @heap.call_stand_in(call.callee, call.arguments())
+}
+
+fn Runner.attribute(edit self, owner: Value, name: Str, is_on_the_way: Bool) -> Value {
+  if @heap.stand_in(owner) is not none {
+    if @slot(name) == :answer { return @heap.answer_of(owner) }
+    return @heap.stand_in_attribute(owner, name, is_on_the_way)
+  }
+
+  if @heap.name_of(owner) is some(owner_name)
+      and @planted.get("{owner_name}.{name}") is some(stand_in) {
+    return stand_in
+  }
+
+  @heap.attribute(owner, name)
+}
+
+// Evaluates the a.b in `a.b.c`.
+fn Runner.evaluate_owner(edit self, scope: Int, expr: Expr) -> Value {
+  :attribute(inner, name) = expr.form else return @evaluate(scope, expr)
+  owner = @evaluate_owner(scope, inner)
+  @attribute(owner, name, is_on_the_way: true)
+}
+
+fn Runner.set_attribute(edit self, owner: Value, name: Str, value: Value, span: Span) {
+  if @heap.stand_in(owner) is not none { return @preset(owner, name, value, span) }
+  @give_away([owner, value], span)
+  owner_name = @heap.name_of(owner) else return
+
+  // An outside value that's given a preset answer must be a stand-in that was made elsewhere.
+  if @slot(name) == :answer {
+    stand_in = @heap.make(:stand_in(StandIn {}))
+    @plant(owner_name, stand_in, span)
+    @preset(stand_in, name, value, span)
+  } else {
+    @plant("{owner_name}.{name}", value, span)
+  }
+}
+
+// Gives an outside name a new value. Only a stand-in is remembered there, since reading back any
+// other value checks the code that keeps it.
+fn Runner.plant(edit self, name: Str, value: Value, span: Span) {
+  @give_away([value], span)
+  if @heap.stand_in(value) is none {
+    _ = @planted.swap_remove(name)
+  } else {
+    @planted[name] = value
+  }
+}
+
+// Reads `patch("a.b")` or `patch.object(a, "b")`. One more argument replaces the stand-in.
+fn Runner.patcher(edit self, call: Call) -> Manager {
+  (name, replacement) = match call.positional {
+    [Value { shape: :constant(:text(name)), .. }, ..] => ("{name}", call.positional.get(1))
+    [owner, Value { shape: :constant(:text(name)), .. }, ..] =>
+      ("{@heap.name_of(owner) else "?"}.{name}", call.positional.get(2))
+    else => fail Problem { span: call.span, message: "the checker can't tell what's patched" }
+  }
+
+  value = if replacement is some(given) { given } else { @make_stand_in(call) }
+  @give_away([value], call.span)
+  :patches(name, value, is_made: replacement is none)
+}
+
+fn Runner.with_patch(
+  edit self,
+  scope: Int,
+  name: Str,
+  value: Value,
+  span: Span,
+  body: [Statement],
+) -> Flow {
+  before: Value? = @planted.get(name)
+  @plant(name, value, span)
+  flow = @execute_block(scope, body) catch Raised(raised) {
+    @unpatch(name, before)
+    fail raised
+  }
+
+  @unpatch(name, before)
+  flow
+}
+
+fn Runner.unpatch(edit self, name: Str, before: Value?) {
+  @heap.note_change()
+  if before is some(value) { @planted[name] = value } else { _ = @planted.swap_remove(name) }
+}

@@ -1,0 +1,70 @@
+import ./trial { verdict_of }
+
+test "repeating a preset answer checks nothing, even after the code under test has run" {
+  (answer, check) = each(
+    ("5", "assert m.get(1) == 5"),
+    ("5", "a = m.get()\nassert_equal(a + 1, 6)"),
+    ("5", "assert m.get.return_value == 5"),
+    ("5", "assert_greater(m.get(), 1)"),
+    ("5", "if m.get() != 5:\n  fail()"),
+    ("order", "assert m.get() is order"),
+    ("\{'a': [1]}", "assert m.get()['a'] == [1]"),
+    ("[2, 1]", "assert sorted(m.get()) == [1, 2] and len(m.get()) == 2"),
+    ("5", "assert m.get.called_once_with(1)"),
+  )
+  use = each("", "run(m)\n")
+  expect verdict_of("m = Mock()\nm.get.return_value = {answer}\n{use}{check}") == "echo"
+}
+
+test "there are many ways to preset an answer" {
+  body = each(
+    "m = Mock(return_value=5)\nassert m() == 5",
+    "m = Mock(total=5)\nassert m.total == 5",
+    "m = Mock()\nm.a.return_value.b.c = 5\nassert m.a().b.c == 5",
+    "m = Mock()\nrun(m)\nm.get.return_value = 5\nassert m.get() == 5",
+    "a = f()\na.get = Mock(return_value=5)\nassert a.get() == 5",
+    "a = f()\na.get.return_value = 5\nrun(a)\nassert a.get() == 5",
+    "with patch('shop.rate', return_value=5):\n  assert shop.rate() == 5",
+    "with patch.object(shop, 'rate') as m:\n  m.return_value = 5\n  assert shop.rate() == 5",
+  )
+  expect verdict_of(body) == "echo"
+  expect verdict_of(
+    "m = fake(gives=5)\nassert m() == 5",
+    settings: "stand_ins = fake\npreset_answers = gives",
+  ) == "echo"
+}
+
+test "a stand-in that only the test has called says nothing about the code" {
+  check = each(
+    "m.save.assert_called_once()",
+    "m.save.assert_called_with(a)",
+    "assert m.save.call_count == 1",
+  )
+  expect verdict_of("m = Mock()\na = f()\nm.save(a)\n{check}") == "echo"
+  expect verdict_of("m = Mock()\na = f()\nrun(m)\n{check}") == "effective"
+}
+
+test "a stand-in can serve a real check" {
+  body = each(
+    "m.get.return_value = 5\nassert total(m) == 5",
+    "m.get.return_value = 5\nassert total(m) == m.get()",
+    "m.get.return_value = f()\nassert m.get().total == 5",
+    "m.total = 0\nrun([m])\nassert m.total == 0",
+    "run(m)\nbefore = m.call_count\nrun(m)\nassert m.call_count == before",
+    "run(m)\nm.cursor.return_value.execute.assert_called()",
+    "a = [1]\nm.get.return_value = a\nrun(m)\nassert a == [1]",
+    "m.get.return_value = [1]\na = m.get()\nrun(a)\nassert a == [1]",
+    "m(f())\nm.assert_called_with(3)",
+    "shop.mailer = m\nrun()\nm.send.assert_called()",
+    "with patch('shop.rate') as rate:\n  run()\nrate.assert_called()",
+    "with patch('shop.rate', return_value=5):\n  pass\nassert shop.rate() == 5",
+    "a = f()\na.total = 5\nassert a.total == 5",
+    "m.get.side_effect = KeyError\nwith raises(KeyError):\n  run(m)",
+  )
+  expect verdict_of("m = Mock()\n{body}") == "effective"
+}
+
+test "an answer that's computed is not understood" {
+  expect verdict_of("m = Mock(side_effect=[1])\nassert m() == 1")
+    == "? the test calls a stand-in whose answer is computed"
+}

@@ -1,0 +1,92 @@
+// Stand-ins, which give the answers that a test preset and remember how they were called. Whatever
+// is read from one is marked as `:preset`.
+part of values
+
+pub data StandIn {
+  attributes: Map<Text, Value> = Map(),
+  answer: Value? = none,
+  computes_answer: Bool = false,
+  arguments_seen: List<Value> = [],
+
+  // It was made up when an attribute was read. It may be a method, or a record such as `called`.
+  is_invented: Bool = false,
+}
+
+// What setting an attribute of a stand-in does.
+pub type Slot = answer | computed_answer | attribute(Text)
+
+pub fn Heap.stand_in(self, value: Value) -> read StandIn? {
+  :object(id) = value.shape else return none
+  if @objects[id].content is :stand_in(stand_in) { stand_in } else { none }
+}
+
+pub fn Heap.is_shared(self, value: Value) -> Bool {
+  value.shape is :object(id) and @objects[id].is_shared
+}
+
+fn Heap.edit_stand_in(edit self, owner: Value, apply: fn(edit StandIn)) {
+  :object(id) = owner.shape else panic("a stand-in is an object")
+  @note_change()
+  @objects[id].edit_value(object => if edit object.content is :stand_in(stand_in) {
+    apply(edit stand_in)
+  })
+}
+
+// Returns the functions that outside code can now reach, as `share` does.
+pub fn Heap.preset(edit self, owner: Value, slot: Slot, value: Value) -> List<Closure> {
+  @edit_stand_in(owner, stand_in => match slot {
+    :answer => stand_in.answer = value
+    :computed_answer => stand_in.computes_answer = value.shape != :constant(:nothing)
+    :attribute(name) => stand_in.attributes[name] = value
+  })
+
+  // What computes an answer can be run by any call, so it's given away at once.
+  if slot == :computed_answer or @is_shared(owner) {
+    @hand_over([(value, slot == :answer)])
+  } else {
+    []
+  }
+}
+
+fn Heap.invent(edit self, owner: Value, slot: Slot) -> Value {
+  child = @make(:stand_in(StandIn { is_invented: slot != :answer }))
+  _ = @preset(owner, slot, child)
+  child
+}
+
+pub fn Heap.answer_of(edit self, owner: Value) -> Value {
+  answer: Value? = @stand_in(owner)?.answer
+  (answer else @invent(owner, :answer)).based_on(:preset)
+}
+
+pub fn Heap.call_stand_in(edit self, owner: Value, arguments: [Value]) -> Value {
+  @edit_stand_in(owner, stand_in => stand_in.arguments_seen.extend(arguments))
+  @answer_of(owner)
+}
+
+// Once outside code has a stand-in, it may set attributes and it changes records such as `called`.
+// But where the attribute is only a step on the way, as in `a.b.c()`, it's still a stand-in.
+pub fn Heap.stand_in_attribute(edit self, owner: Value, name: Str, is_on_the_way: Bool) -> Value {
+  known: Value? = @stand_in(owner)?.attributes.get(name)
+  leads_on =
+    is_on_the_way and (known is none or (known is some(value) and @stand_in(value) is not none))
+  if @is_shared(owner) and not leads_on { return @derive(".{name}", [owner]) }
+  (known else @invent(owner, :attribute(name))).based_on(:preset)
+}
+
+// Returns whether an assertion about a stand-in's calls can only repeat what the test itself did.
+pub fn Heap.only_repeats_calls(edit self, owner: Value, expected: [Value]) -> Bool {
+  seen: List<Value> = (@stand_in(owner) else return false).arguments_seen
+  if @is_shared(owner) { return false }
+  if expected.is_empty() { return true }
+  @work += seen.size * expected.size
+  for (these, those) in [(seen[..], expected), (expected, seen[..])] {
+    for value in these {
+      if @any_outside([value]) and not those.any(other => @is_same_object(value, other)) {
+        return false
+      }
+    }
+  }
+
+  true
+}
