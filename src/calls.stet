@@ -29,8 +29,11 @@ fn Runner.prepare_call(
   var receiver: Value? = none, method: Text? = none
   callee = if target.form is :attribute(owner, name) {
     value = @evaluate_owner(scope, owner)
-    receiver = value
-    method = name
+    if value.shape is not :module(_) {
+      receiver = value
+      method = name
+    }
+
     @attribute(value, name, is_on_the_way: true)
   } else {
     @evaluate(scope, target)

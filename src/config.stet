@@ -6,7 +6,7 @@ pub table Key      | standard: Str                            | about: Str {
   source_files     | "*.py"                                   | "Files to read, when a folder is searched"
   ignore           | ".* __pycache__ node_modules venv"       | "Files and folders to leave out of the search"
   test_files       | "test_*.py *_test.py"                    | "Files in which the runner looks for tests"
-  helper_files     | "*helper*.py conftest.py"                | "Files whose functions are followed, even with no assertion in them"
+  helper_files     | "tests/* conftest.py"                    | "Files whose functions are followed, even with no assertion in them"
   test_names       | "test*"                                  | "Functions that the runner takes for tests"
   hook_names       | "setup* teardown*"                       | "Functions that the runner calls, and that aren't tests"
   skip_marks       | "skip *.skip"                            | "Decorators that turn a test off"

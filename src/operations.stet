@@ -158,7 +158,7 @@ fn Heap.family(self, value: Value) -> Text? {
   match value.shape {
     :constant(:nothing) => "none"
     :constant(_) => "literal"
-    :function(_) => "function"
+    :function(_) | :module(_) => "code"
     :object(_) if @stand_in(value)?.is_invented == false => "stand-in"
     :object(_) => match @visible(value) {
       some(:sequence(kind, _)) => kind.name

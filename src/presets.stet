@@ -30,6 +30,13 @@ fn Runner.call_stand_in(edit self, call: Call) -> Value {
 }
 
 fn Runner.attribute(edit self, owner: Value, name: Str, is_on_the_way: Bool) -> Value {
+  if owner.shape is :module(stem) {
+    return match @member(stem, name) {
+      :value(value) => value
+      :unreadable(problem) => fail problem
+    }
+  }
+
   if @heap.stand_in(owner) is not none {
     if @slot(name) == :answer { return @heap.answer_of(owner) }
     return @heap.stand_in_attribute(owner, name, is_on_the_way)
@@ -52,6 +59,10 @@ fn Runner.evaluate_owner(edit self, scope: Int, expr: Expr) -> Value {
 
 fn Runner.set_attribute(edit self, owner: Value, name: Str, value: Value, span: Span) {
   if @heap.stand_in(owner) is not none { return @preset(owner, name, value, span) }
+  if owner.shape is :module(stem) and @scope_of_module(stem) is some(scope) {
+    return @bind(scope, name, :value(value), span)
+  }
+
   @give_away([owner, value], span)
   owner_name = @heap.name_of(owner) else return
 

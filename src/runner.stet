@@ -1,13 +1,14 @@
 // Follows one path through a test, without running any of it. Code outside the suite gives unknown
 // values, and wherever one of those decides the way, a plan says which way to go.
-part evaluation, execution, loops, calls, assertions, errors, presets
+part evaluation, execution, loops, calls, assertions, errors, presets, imports
 
 import ./config { Key }
 import ./expressions { Argument, Expr, Joiner, Relation }
 import ./lexer { Problem, Span }
+import ./modules
 import ./paths { Ending, Fork, ForkKind, Path, Plan, Site }
 import ./scripts { Code }
-import ./statements { Attempt, Loop, Statement }
+import ./statements { Attempt, Import, Loop, Statement }
 import ./steps { Event, Step }
 import ./suites { FunctionId, Suite }
 import ./values { Closure, Heap, Shape, Slot, StandIn, Value }
@@ -32,6 +33,7 @@ pub type Runner {
   suite: read Suite,
   heap: Heap = Heap.new(),
   scopes: List<Frozen<Scope>> = [],
+  file_scopes: Map<Int, Int> = Map(),
   max_work: Int,
   plan: Plan? = none,  // There's none while a file is loaded.
   forks: List<Fork> = [],
@@ -58,7 +60,7 @@ pub type Runner {
 pub fn load(suite: Suite, file: Int, max_work: Int) -> Runner {
   var runner = Runner { suite, max_work }
   start = Span { file, line: 1, start: 0, end: 0 }
-  match runner.ending_of(start, inner => inner.load_file(file)) {
+  match runner.ending_of(start, inner => _ = inner.load_file(file)) {
     :passed => {}
     :lost(problem) => fail problem
     else => fail Problem { span: start, message: "the file fails as it's loaded" }
@@ -66,13 +68,6 @@ pub fn load(suite: Suite, file: Int, max_work: Int) -> Runner {
 
   runner.steps.clear()
   runner
-}
-
-fn Runner.load_file(edit self, file: Int) {
-  script = @suite.scripts[file]
-  if script.damage is some(problem) { fail problem }
-  scope = @new_scope(none)
-  _ = @execute_block(scope, script.top_level)
 }
 
 // Returns the functions that the loaded file has names for.

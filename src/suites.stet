@@ -1,5 +1,6 @@
 // All the scripts that were read, and the settings to read them by.
 import ./config { Config, Key }
+import ./modules { Modules }
 import ./scripts { Function, Script }
 
 pub data Source { path: Text, text: Text }
@@ -10,6 +11,7 @@ pub data FunctionId { file: Int, index: Int }
 pub type Suite {
   pub readonly scripts: List<Script>,
   pub readonly config: Config,
+  pub readonly modules: Modules,
   mentions: Set<Text>,
   asserting_names: Set<Text>,
 }
@@ -22,8 +24,15 @@ pub fn Suite.new(sources: [Source], take config: Config) -> Suite {
     parsed.push(script)
   }
 
-  asserting_names = find_asserting_names(parsed, mentions, config)
-  Suite { scripts: parsed, config, mentions, asserting_names }
+  assertions = mentions.filter(name => is_assertion(name, config))
+  checks = assertions.union(mentions.filter(name => config.matches(:stand_ins, name)))
+  modules = Modules.find(parsed, config, script => {
+    script.mentions.any(name => checks.has(name))
+      or script.functions.any(function => is_assertion(function.name, config))
+  })
+
+  asserting_names = find_asserting_names(parsed, assertions.keys())
+  Suite { scripts: parsed, config, modules, mentions, asserting_names }
 }
 
 const assertion_keys: List<Key> = [
@@ -35,8 +44,12 @@ const assertion_keys: List<Key> = [
   :fail_calls,
 ]
 
+fn is_assertion(name: Str, settings: Config) -> Bool {
+  name is "assert" | "AssertionError" or assertion_keys.any(key => settings.matches(key, name))
+}
+
 // Returns the names of assertions, and of the functions that seem to lead to one.
-fn find_asserting_names(parsed: [Script], mentions: Set<Text>, settings: Config) -> Set<Text> {
+fn find_asserting_names(parsed: [Script], assertions: [Text]) -> Set<Text> {
   var users = Map<Text, List<Text>>()
   for script in parsed {
     for function in script.functions {
@@ -47,10 +60,7 @@ fn find_asserting_names(parsed: [Script], mentions: Set<Text>, settings: Config)
   }
 
   var found = Set<Text>()
-  var waiting = mentions.keys().filter(name => {
-    name is "assert" | "AssertionError" or assertion_keys.any(key => settings.matches(key, name))
-  })
-
+  var waiting = copy assertions
   while waiting.pop() is some(name) {
     if found.add(name) and users.get(name) is some(names) { waiting.extend(names) }
   }

@@ -7,7 +7,7 @@ import ./suites { FunctionId }
 
 pub data Value { shape: Shape, basis: Basis = :plain }
 
-pub type Shape = constant(Constant) | object(Int) | function(Closure)
+pub type Shape = constant(Constant) | object(Int) | function(Closure) | module(stem: Text)
 pub data Closure { function: FunctionId, scope: Int }
 
 // Why a value is what it is, to explain a check that can't fail. A later case says more.
@@ -238,7 +238,7 @@ fn Heap.question(edit self, value: Value) -> Question {
     :constant(:text(text)) => not text.is_empty()
     :constant(:spelled(text)) =>
       (text.to_float() else return @stamp_for("truth", [value], none)) != 0.0
-    :function(_) => true
+    :function(_) | :module(_) => true
     :object(_) if @stand_in(value)?.is_invented == false => true
     :object(id) => match @visible(value) {
       some(:sequence(_, items)) => not items.is_empty()

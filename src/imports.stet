@@ -1,0 +1,77 @@
+// Imports. One of a file in the suite runs that file, and any other names outside code.
+part of runner
+
+// Returns the scope of a file's variables, after running its top level if that hasn't begun.
+fn Runner.load_file(edit self, file: Int) -> Int {
+  if @file_scopes.get(file) is some(scope) { return scope }
+  script = @suite.scripts[file]
+  if script.damage is some(problem) { fail problem }
+  scope = @new_scope(none)
+  @file_scopes[file] = scope
+  _ = @execute_block(scope, script.top_level)
+  scope
+}
+
+fn Runner.scope_of_module(edit self, stem: Str) -> Int? {
+  @load_file(try @suite.modules.file_of(stem))
+}
+
+fn Runner.find_module(edit self, name: Str, span: Span) -> Value {
+  stem = @suite.modules.resolve(@suite.scripts[span.file].path, name) else {
+    @may_raise(span)
+    return @heap.outside_name(name)
+  }
+
+  _ = @scope_of_module(stem)
+  Value { shape: :module(stem) }
+}
+
+fn Runner.import_module(edit self, scope: Int, imported: Import, span: Span) {
+  whole = @find_module(imported.name, span)
+  (first, rest) = imported.name.cut('.')
+
+  // `import a.b` defines a, and `import a.b as c` defines c as a.b.
+  value = match (whole.shape, rest) {
+    _ if imported.alias is not none => whole
+    (_, none) => whole
+    (:module(stem), some(inner)) => Value { shape: :module(stem[..stem.size - inner.size - 1]) }
+    else => @heap.outside_name(first)
+  }
+
+  @bind(scope, imported.alias else first, :value(value), span)
+}
+
+fn Runner.import_names(edit self, scope: Int, source: Str, names: [Import], span: Span) {
+  whole = @find_module(source, span)
+  for imported in names {
+    if imported.name != "*" {
+      binding: Binding = if whole.shape is :module(stem) {
+        @member(stem, imported.name)
+      } else {
+        :value(@heap.outside_name("{source}.{imported.name}"))
+      }
+
+      @bind(scope, imported.alias else imported.name, binding, span)
+    } else if whole.shape is :module(stem) and @scope_of_module(stem) is some(inner) {
+      for name, binding in copy @scopes[inner].variables {
+        if not name.starts_with("_") { @bind(scope, name, binding, span) }
+      }
+    }
+  }
+}
+
+fn Runner.member(edit self, stem: Str, name: Str) -> Binding {
+  if @scope_of_module(stem) is some(scope) and @find(scope, name) is some(binding) {
+    return binding
+  }
+
+  inner = modules.inside(stem, name)
+  if @suite.modules.has(inner) {
+    _ = @scope_of_module(inner)
+    return :value(Value { shape: :module(inner) })
+  }
+
+  // A folder of tests often has the name of the code that it tests.
+  outside = @heap.outside_name(stem.cut_last('/').1 else stem)
+  :value(@attribute(outside, name, is_on_the_way: false))
+}
