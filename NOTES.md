@@ -5,6 +5,8 @@
   without learning it, and so that a real interpreter can check the checker.
 - **Is a test effective if only some of its paths check something?** No. It's suspect if there's
   any path by which it passes without a check, even where another path has one.
+- **Is a test that's only sometimes skipped suspect?** Yes, if the skip can come before its first
+  check, since the suite then stays green. One that's skipped on every path is never run.
 
 ## Rules that must always hold
 1. Every test is listed exactly once, as effective, suspect, never run or not understood.

@@ -60,6 +60,7 @@ const call_roles: List<Key> = [
   :assert_equal,
   :assert_raises,
   :fail_calls,
+  :skip_calls,
   :suppressors,
   :stand_ins,
   :patchers,
@@ -90,6 +91,10 @@ fn Runner.call(edit self, call: Call) -> Value {
       values.nothing()
     }
     some(:assert_raises | :suppressors | :patchers) => @call_manager(call)
+    some(:skip_calls) => {
+      @skip(call.span)
+      values.nothing()
+    }
     some(:stand_ins) => @make_stand_in(call)
     some(:builtins) => {
       name = @heap.name_of(call.callee) else panic("only a value with a name is a builtin")
@@ -113,6 +118,7 @@ fn Runner.call_on_own_value(edit self, call: Call) -> Value? {
   operands = [owner] + arguments
   if owner.shape is :constant(_) { return @heap.derive(".{name}(){call.labels()}", operands) }
 
+  if call.receiver is none { return none }
   if @heap.is_collection(owner) { @decide_guards() }
   if @heap.call_method(owner, name, arguments) is some(result) { return result }
   if operands.any(value => value.shape is :function(_)) or @heap.any_outside(operands) {
@@ -125,6 +131,9 @@ fn Runner.call_on_own_value(edit self, call: Call) -> Value? {
 
 fn Runner.call_helper(edit self, helper: Closure, call: Call) -> Value {
   code = readable_code(@suite, helper.function)
+  for decorator in code.decorators {
+    if @role_of_mark(helper.scope, decorator) != :harmless_marks { fail unknown_mark(decorator) }
+  }
 
   // Recursion on unknown data is followed as far as a loop over it would be.
   active = @frames.filter(frame => frame.function == helper.function)
@@ -164,6 +173,11 @@ fn Runner.bind_arguments(edit self, scope: Int, helper: Closure, code: Code, cal
 }
 
 fn Runner.call_outside(edit self, call: Call) -> Value {
+  // In `checks[kind](a)`, the callee may well be one of the suite's own functions.
+  if call.receiver is none and not @heap.share([call.callee]).is_empty() {
+    fail Problem { span: call.span, message: "the checker can't tell which function is called" }
+  }
+
   var given = call.arguments()
   given.push(call.receiver else call.callee)
   @note(call.span, :called_outside)

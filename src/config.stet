@@ -19,7 +19,7 @@ pub table Key      | standard: Str                            | about: Str {
   assert_raises    | "assert_raises raises pytest.raises"     | "Assertions that the body of a `with` raises an error"
   assertions       | "assert_* *.assert_*"                    | "All other assertions"
   fail_calls       | "fail pytest.fail"                       | "Calls that fail a test"
-  skip_calls       | "skip pytest.skip"                       | "Calls that skip the rest of a test"
+  skip_calls       | "skip pytest.skip SkipTest *.SkipTest"   | "Calls that skip the rest of a test"
   suppressors      | "suppress contextlib.suppress"           | "Calls that have a `with` ignore the errors that they name"
   stand_ins        | "Mock MagicMock Stub *.Mock *.MagicMock" | "Calls that make a stand-in"
   patchers         | standard_patchers                        | "Calls that have a `with` put a stand-in in a name's place"

@@ -131,7 +131,9 @@ fn Runner.raise(edit self, scope: Int, span: Span, error: Expr?) {
     fail @handling else fail Problem { span, message: "there's no error to raise again" }
   }
 
-  value = @evaluate(scope, if expr.form is :call(callee, _) { callee } else { expr })
+  named = if expr.form is :call(callee, _) { callee } else { expr }
+  value = @evaluate(scope, named)
+  if @role_of(value, named, [:skip_calls]) is not none { @skip(span) }
   if @caught.get(value.shape) is some(earlier) { fail earlier }
   full_name = @heap.name_of(value) else "?"
   name = full_name.cut_last('.').1 else full_name

@@ -67,14 +67,16 @@ fn Runner.execute(edit self, scope: Int, statement: Statement) -> Flow {
   :onward
 }
 
-fn Runner.define(edit self, scope: Int, function: FunctionId) {
-  name: Text = @suite.function(function).name
-  @bind(
-    scope,
-    name,
-    :value(Value { shape: :function(Closure { function, scope }) }),
-    @suite.function(function).span,
-  )
+fn Runner.define(edit self, scope: Int, id: FunctionId) {
+  function = @suite.function(id)
+  closure = Closure { function: id, scope }
+  @bind(scope, function.name, :value(Value { shape: :function(closure) }), function.span)
+
+  // A decorator such as @app.route may register the function, for outside code to call.
+  is_decorated = function.code is :readable(code) and not code.decorators.is_empty()
+  if is_decorated and not @suite.config.matches(:test_names, function.name) {
+    @give_away_functions([closure], function.span)
+  }
 }
 
 fn Runner.assign(edit self, scope: Int, target: Expr, value: Value) {

@@ -47,19 +47,20 @@ pub fn listing(suite: Suite, entry: Entry) -> Listing {
       listed.reason = weakness.message
       listed.path = path_remarks(suite, path, shows_calls: weakness == :no_assertion)
     }
-    :never_run(absence) => listed.reason = absence_text(absence)
+    :never_run(absence) => listed.reason = absence_text(suite, absence)
     :not_understood(problem) => listed.notes = [remark(suite, problem.span, problem.message)]
   }
 
   listed
 }
 
-fn absence_text(absence: Absence) -> Text {
+fn absence_text(suite: Suite, absence: Absence) -> Text {
   match absence {
     :not_a_test_file => "its file's name doesn't match test_files"
     :not_a_test_name => "its name doesn't match test_names, and nothing calls it"
     :nested(outer) => "it's defined inside {outer}, where the runner doesn't look"
     :overwritten(span) => "its name is overwritten on line {span.line}"
+    :skipped(span) => "it's always skipped, on line {span.line} of {suite.scripts[span.file].path}"
     :never_defined => "its definition isn't reached when the file is loaded"
   }
 }
@@ -105,6 +106,7 @@ fn event_text(event: Event) -> Text {
     :held => "holds"
     :held_anyway(basis) => "holds, {basis_text(basis)}"
     :broke => "fails"
+    :skipped => "skips the test"
     :raised_outside => "raises an error"
     :caught => "catches that"
     :expected => "gets the error that it expects"

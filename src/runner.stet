@@ -1,6 +1,6 @@
 // Follows one path through a test, without running any of it. Code outside the suite gives unknown
 // values, and wherever one of those decides the way, a plan says which way to go.
-part evaluation, execution, loops, calls, assertions, errors, presets, imports
+part evaluation, execution, loops, calls, assertions, errors, presets, imports, test_runs
 
 import ./config { Key }
 import ./expressions { Argument, Expr, Joiner, Relation }
@@ -55,13 +55,21 @@ pub type Runner {
   pub readonly used: Frozen<Set<FunctionId>> = Frozen.of(Set<FunctionId>()),
 }
 
+pub data FileSkipped { span: Span }
+
 // Runs a file's top level, whose variables are then in the first scope. Fails with a Problem if
-// that can't be followed.
+// that can't be followed, or with FileSkipped.
 pub fn load(suite: Suite, file: Int, max_work: Int) -> Runner {
   var runner = Runner { suite, max_work }
   start = Span { file, line: 1, start: 0, end: 0 }
-  match runner.ending_of(start, inner => _ = inner.load_file(file)) {
+  ending = runner.ending_of(start, inner => {
+    _ = inner.load_file(file)
+    inner.give_away_hooks(start)
+  })
+
+  match ending {
     :passed => {}
+    :skipped => fail FileSkipped { span: steps.place_of_skip(runner.steps) }
     :lost(problem) => fail problem
     else => fail Problem { span: start, message: "the file fails as it's loaded" }
   }
@@ -94,6 +102,7 @@ fn Runner.ending_of(
 ) -> Ending {
   run(edit self) catch failure {
     return match failure {
+      Raised(raised) if raised.name == skip_error => :skipped
       Raised(raised) => if raised.is_deliberate { :failed } else { :crashed }
       Halt(halt) => halt.ending
       ShortCircuit(_) => panic("the `and` or `or` that set a guard catches its ShortCircuit")
@@ -103,23 +112,6 @@ fn Runner.ending_of(
   }
 
   :passed
-}
-
-// The runner supplies a test's parameters, so they're values from outside.
-fn Runner.run_test(edit self, test: Closure) {
-  code = readable_code(@suite, test.function)
-  scope = @new_scope(test.scope)
-  for parameter in code.parameters {
-    value = if parameter.fallback is some(fallback) {
-      @evaluate(test.scope, fallback)
-    } else {
-      @heap.unknown()
-    }
-
-    @bind(scope, parameter.name, :value(value), @suite.function(test.function).span)
-  }
-
-  _ = @execute_block(scope, code.body)
 }
 
 fn readable_code(suite: Suite, function: FunctionId) -> read Code {

@@ -13,7 +13,14 @@ pub data Script {
   mentions: Set<Text>,
 }
 
-pub data Function { name: Text, span: Span, home: Home, mentions: Set<Text>, code: Parsed }
+pub data Function {
+  name: Text,
+  span: Span,
+  home: Home,
+  is_decorated: Bool,
+  mentions: Set<Text>,
+  code: Parsed,
+}
 
 pub type Home = top_level | in_function(Text) | in_class(Text)
 pub type Parsed = readable(Code) | unreadable(Problem)
@@ -60,6 +67,7 @@ fn parse_function(lines: [Line], at: Int, name: Str, take home: Home) -> Functio
     name,
     span: lines[at].tokens[0].span,
     home,
+    is_decorated: first < at,
     mentions: lexer.mentions_in(own_lines),
     code,
   }

@@ -20,7 +20,13 @@ pub type Event =
   | held                  // A real assertion holds.
   | held_anyway(Basis)    // An assertion holds whatever the code under test does.
   | broke                 // An assertion fails, or the suite raises an error.
+  | skipped
   | raised_outside
   | caught
   | expected  // An error is caught by an assertion that there is one.
   | dropped   // A `finally` is left by a jump, while an error is on its way up.
+
+pub fn place_of_skip(path: [Step]) -> Span {
+  (path.last_where(step => step.event == :skipped)
+    else panic("a skip is noted as it's raised")).span
+}

@@ -14,6 +14,7 @@ pub type Suite {
   pub readonly modules: Modules,
   mentions: Set<Text>,
   asserting_names: Set<Text>,
+  checking_fixtures: Set<Text>,
 }
 
 pub fn Suite.new(sources: [Source], take config: Config) -> Suite {
@@ -32,7 +33,15 @@ pub fn Suite.new(sources: [Source], take config: Config) -> Suite {
   })
 
   asserting_names = find_asserting_names(parsed, assertions.keys())
-  Suite { scripts: parsed, config, modules, mentions, asserting_names }
+  var checking_fixtures = Set<Text>()
+  for script in parsed {
+    for function in script.functions {
+      has_check = function.mentions.any(name => checks.has(name) or asserting_names.has(name))
+      if has_check and function.is_decorated { checking_fixtures.add(function.name) }
+    }
+  }
+
+  Suite { scripts: parsed, config, modules, mentions, asserting_names, checking_fixtures }
 }
 
 const assertion_keys: List<Key> = [
@@ -80,6 +89,9 @@ pub fn Suite.mentions_name(self, name: Str) -> Bool {
 pub fn Suite.seems_to_assert(self, names: Set<Text>) -> Bool {
   names.any(name => @asserting_names.has(name))
 }
+
+// Returns whether a decorated function of this name has an assertion or makes a stand-in.
+pub fn Suite.is_checking_fixture(self, name: Str) -> Bool { @checking_fixtures.has(name) }
 
 pub fn Suite.function(self, id: FunctionId) -> read Function {
   @scripts[id.file].functions[id.index]

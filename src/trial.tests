@@ -29,6 +29,7 @@ fn summary(verdict: Verdict) -> Text {
     :effective => "effective"
     :suspect(weakness, _) => weakness.name
     :never_run(:overwritten(span)) => "overwritten on line {span.line}"
+    :never_run(:skipped(_)) => "always_skipped"
     :never_run(:nested(_)) => "nested"
     :never_run(absence) => "{absence}"
     :not_understood(problem) => "? {problem.message}"

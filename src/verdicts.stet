@@ -19,6 +19,7 @@ pub table Weakness | message: Str {
   echo             | "passes by repeating a stand-in's preset answer"
   self_comparison  | "passes by comparing a value with itself"
   always_true      | "passes by an assertion that can't fail on this path"
+  skipped          | "can be skipped before it checks anything"
   bypassed         | "passes without reaching an assertion"
   no_assertion     | "has no assertion"
 }
@@ -29,6 +30,7 @@ pub type Absence =
   | nested(in_function: Text)
   | overwritten(Span)
   | never_defined
+  | skipped(Span)
 
 pub data Entry { test: FunctionId, verdict: Verdict }
 
@@ -58,8 +60,12 @@ pub fn check(suite: Suite, max_work: Int) -> List<Entry> {
 
 // Does as the runner does: loads a file, and takes each function that then has a test's name.
 fn Discovery.collect(edit self, suite: Suite, file: Int, max_work: Int) {
-  loaded = runner.load(suite, file, max_work) catch problem {
-    @unloaded[file] = :not_understood(problem)
+  loaded = runner.load(suite, file, max_work) catch failure {
+    @unloaded[file] = match failure {
+      Problem(problem) => :not_understood(problem)
+      runner.FileSkipped(skipped) => :never_run(:skipped(skipped.span))
+    }
+
     return
   }
 
@@ -115,7 +121,7 @@ fn Discovery.verdict(self, suite: Suite, test: FunctionId) -> Verdict? {
 // A function that asserts, and that nothing calls, was probably meant as a test.
 fn looks_like_a_test(suite: Suite, function: Function) -> Bool {
   is_bare =
-    function.code is :readable(code) and code.parameters.is_empty() and code.decorators.is_empty()
+    function.code is :readable(code) and code.parameters.is_empty() and not function.is_decorated
   function.home == :top_level
     and (is_bare or function.name.lower_ascii().contains("test"))
     and not suite.mentions_name(function.name)
@@ -136,7 +142,8 @@ fn judge(suite: Suite, loaded: Runner, test: Closure, max_work: Int) -> Verdict 
       span: function.span,
       message: "no path through it passes or reaches a check",
     })
-    :unchecked(path) | :always_skipped(path) => {
+    :always_skipped(path) => :never_run(:skipped(steps.place_of_skip(path.steps)))
+    :unchecked(path) => {
       if path.steps.first_where(step => step.event == :guessed) is some(step) {
         message = "the verdict depends on a value that the checker can't work out"
         return :not_understood(Problem { span: step.span, message })
@@ -155,6 +162,7 @@ fn weakness_of(path: [Step], has_assertion: Bool) -> Weakness {
 
 table weakness_shown_by(event: steps.Event) -> Weakness? {
   :caught or :dropped                         => :swallowed
+  :skipped                                    => :skipped
   :held_anyway(:preset) or :found(_, :preset) => :echo
   :held_anyway(:itself) or :found(_, :itself) => :self_comparison
   :held_anyway(_) or :expected                => :always_true

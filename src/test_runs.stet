@@ -1,0 +1,98 @@
+// What the test runner does around a test: its decorators, its parameters, hooks and skipping.
+part of runner
+
+const skip_error = "Skipped"
+
+// The first of these that matches a decorator decides what it does.
+const mark_roles: List<Key> = [
+  :skip_if_marks,
+  :skip_marks,
+  :may_fail_marks,
+  :patchers,
+  :harmless_marks,
+]
+
+// What a test's decorators ask for.
+type Marks { may_fail: Span? = none, stand_ins: List<Value> = [] }
+
+fn Runner.run_test(edit self, test: Closure) {
+  code = readable_code(@suite, test.function)
+  span = @suite.function(test.function).span
+  var marks = Marks {}
+  for decorator in reverse code.decorators { @apply_mark(test.scope, decorator, edit marks) }
+
+  scope = @new_scope(test.scope)
+  for at, parameter in code.parameters {
+    value = if marks.stand_ins.get(at) is some(stand_in) {
+      stand_in
+    } else if parameter.fallback is some(fallback) {
+      @evaluate(test.scope, fallback)
+    } else {
+      @supplied_value(parameter.name, span)
+    }
+
+    @bind(scope, parameter.name, :value(value), span)
+  }
+
+  mark = marks.may_fail else {
+    _ = @execute_block(scope, code.body)
+    return
+  }
+
+  :raised(raised) =
+    @shielded(mark, :raising, inner => inner.execute_block(scope, code.body)) else return
+  if raised.name == skip_error { fail raised }
+  @note(mark, :caught)
+}
+
+// The runner supplies a test's parameters, so they're values from outside.
+fn Runner.supplied_value(edit self, name: Str, span: Span) -> Value {
+  if @suite.is_checking_fixture(name) {
+    fail Problem {
+      span,
+      message: "`{name}` seems to come from a fixture with an assertion or a stand-in, and fixtures aren't followed",
+    }
+  }
+
+  @heap.unknown()
+}
+
+fn Runner.role_of_mark(edit self, scope: Int, decorator: Expr) -> Key? {
+  named = if decorator.form is :call(callee, _) { callee } else { decorator }
+  @role_of(@evaluate(scope, named), named, mark_roles)
+}
+
+fn unknown_mark(decorator: Expr) -> Problem {
+  Problem { span: decorator.span, message: "the settings don't say what this decorator does" }
+}
+
+fn Runner.apply_mark(edit self, scope: Int, decorator: Expr, edit marks: Marks) {
+  match (@role_of_mark(scope, decorator), decorator.form) {
+    (some(:harmless_marks), _) => {}
+    (some(:skip_marks), _) => @skip(decorator.span)
+    (some(:skip_if_marks), :call(_, [first, ..]))
+        if first.value.form is not :constant(:text(_)) => {
+      if @holds(scope, first.value) { @skip(decorator.span) }
+    }
+    (some(:may_fail_marks), _) => marks.may_fail = decorator.span
+    (some(:patchers), :call(callee, arguments)) => {
+      patcher = @patcher(@prepare_call(scope, decorator.span, callee, arguments))
+      :patches(name, value, is_made) = patcher else panic("a patcher patches")
+      @plant(name, value, decorator.span)
+      if is_made { marks.stand_ins.push(value) }
+    }
+    else => fail unknown_mark(decorator)
+  }
+}
+
+fn Runner.skip(edit self, span: Span) {
+  @decide_guards()
+  @note(span, :skipped)
+  fail Raised { name: skip_error, is_deliberate: false }
+}
+
+// Hooks aren't followed, so whatever they could change is unknown by the time that a test runs.
+fn Runner.give_away_hooks(edit self, span: Span) {
+  hooks = @named_functions().filter(((name, _)) => @suite.config.matches(:hook_names, name))
+  @give_away_functions(hooks.map(((_, hook)) => hook), span)
+}
