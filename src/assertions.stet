@@ -57,5 +57,5 @@ fn Runner.assert_true(edit self, condition: Value, span: Span) {
 
 fn Runner.break_assertion(edit self, span: Span) {
   @note(span, :broke)
-  fail Raised { name: assertion_error, is_deliberate: true }
+  fail @error(assertion_error, is_deliberate: true)
 }

@@ -4,7 +4,11 @@ part of runner
 const assertion_error = "AssertionError"
 
 // An error on its way up through the test. One from outside code has no name until it's caught.
-type Raised { name: Text?, is_deliberate: Bool, ruled_out: List<Text> = [] }
+type Raised { name: Text?, is_deliberate: Bool, is_before_pin: Bool, ruled_out: List<Text> = [] }
+
+fn Runner.error(self, take name: Text?, is_deliberate: Bool) -> Raised {
+  Raised { name, is_deliberate, is_before_pin: @plan?.pin is not none and @pinned_forks == 0 }
+}
 
 // A block that's running, and whose errors may be caught. Outside code that raises in it forks at
 // `site`. Anywhere else, such an error just ends the test, so it needs no path of its own.
@@ -22,7 +26,7 @@ fn Runner.may_raise(edit self, span: Span) {
   shield: Shield = @shields.last() else return
   if @plan is none or not @fork_at(shield.kind, shield.site, span) { return }
   @note(span, :raised_outside)
-  fail Raised { name: none, is_deliberate: false }
+  fail @error(none, is_deliberate: false)
 }
 
 // Returns `result`, of an operation that may raise an error if outside code has a say in it.
@@ -66,6 +70,8 @@ fn Runner.attempt(edit self, scope: Int, span: Span, attempt: Attempt) -> Flow {
 }
 
 fn Runner.attempt_and_handle(edit self, scope: Int, span: Span, attempt: Attempt) -> Flow {
+  if attempt.handlers.is_empty() { return @execute_block(scope, attempt.body) }
+
   // `try: f()` with `except: fail()` checks that f doesn't raise. Around other assertions, the same
   // handler only rewords a crash, and mustn't hide that those assertions check nothing.
   kind: ForkKind = if @suite.seems_to_assert(attempt.mentions) { :raising } else { :outside }
@@ -103,7 +109,15 @@ fn Runner.attempt_and_handle(edit self, scope: Int, span: Span, attempt: Attempt
 
 // Errors are matched by the last part of their name. No other kinship between them is known.
 fn Runner.catches(edit self, types: Value, edit raised: Raised, span: Span) -> Bool {
+  max_depth max_recursion
+
+  @spend(span)
   for named in @heap.items(types) else [types] {
+    if @heap.is_collection(named) {
+      if @catches(named, edit raised, span) { return true }
+      continue
+    }
+
     full_name = @heap.name_of(named)
       else fail Problem { span, message: "this isn't the name of an error" }
     name = full_name.cut_last('.').1 else full_name
@@ -137,8 +151,8 @@ fn Runner.raise(edit self, scope: Int, span: Span, error: Expr?) {
   if @caught.get(value.shape) is some(earlier) { fail earlier }
   full_name = @heap.name_of(value) else "?"
   name = full_name.cut_last('.').1 else full_name
-  @note(span, :broke)
-  fail Raised { name: if name.starts_with("?") { none } else { name }, is_deliberate: true }
+  @note(span, if name == assertion_error { :broke } else { :raised })
+  fail @error(if name.starts_with("?") { none } else { name }, is_deliberate: true)
 }
 
 fn Runner.call_manager(edit self, call: Call) -> Value {

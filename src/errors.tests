@@ -21,8 +21,11 @@ test "an assertion whose failure is caught and ignored counts for nothing" {
 test "there are many ways to swallow a failure" {
   body = each(
     "with suppress(KeyError, AssertionError):\n  assert f()",
+    "with suppress((KeyError, AssertionError)):\n  assert f()",
     "quiet = suppress(Exception)\nwith quiet:\n  assert f()",
     "try:\n  assert f()\nfinally:\n  return",
+    "try:\n  assert a\nfinally:\n  if b:\n    return\n  assert c",
+    "try:\n  assert a\nexcept AssertionError:\n  if strict:\n    raise",
     "try:\n  assert f()\nexcept AssertionError:\n  if strict:\n    raise",
     "try:\n  try:\n    assert f()\n  except AssertionError:\n    raise\nexcept Exception:\n  pass",
     "try:\n  f()\n  fail()\nexcept Exception:\n  pass",
@@ -40,6 +43,7 @@ test "a failure that's caught and acted on still counts" {
   body = each(
     "a = f()\ntry:\n  assert a\nexcept KeyError:\n  pass",
     "try:\n  assert f()\nfinally:\n  g()",
+    "try:\n  f()\nfinally:\n  with suppress(AssertionError):\n    assert a\n    return\nassert b",
     "try:\n  assert f()\nexcept AssertionError:\n  log()\n  raise",
     "try:\n  assert f()\nexcept Exception as e:\n  raise e",
     "try:\n  assert f()\nexcept Exception as e:\n  raise Wrapped(e) from e",
@@ -76,6 +80,9 @@ test "an error that isn't insisted on is no check" {
     "try:\n  if f():\n    assert g()\nexcept Exception as e:\n  fail(e)",
   )
   expect verdict_of(body) == "bypassed"
+  expect verdict_of(
+    "try:\n  f()\nfinally:\n  try:\n    if a:\n      assert b\n  finally:\n    pass"
+  ) == "bypassed"
   expect verdict_of("try:\n  f()\nfinally:\n  g()") == "no_assertion"
   expect verdict_of("try:\n  f()\nexcept OSError:\n  return\nwith raises(KeyError):\n  g()")
     == "swallowed"

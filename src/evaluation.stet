@@ -86,7 +86,7 @@ fn Runner.sequence(edit self, scope: Int, kind: values.Sequence, items: [Expr]) 
 
 fn Runner.index(edit self, collection: Value, position: Value) -> Value {
   @heap.index(collection, position) catch missing {
-    fail Raised { name: missing.error, is_deliberate: false }
+    fail @error(missing.error, is_deliberate: false)
   }
 }
 

@@ -12,6 +12,7 @@ import ./verdicts
 data Options {
   paths: List<cli.File>,  // the suite's folders or files
   settings: cli.File?,  // a file that names the assertions and says how tests are discovered
+  json: Bool,  // print a line of JSON for each test
   show_settings: Bool,  // print every setting, in the form of that file, and stop
   max_steps: Steps = 5_000_000,  // the most steps to follow for one test
 } where show_settings or not paths.is_empty(), "name the suite's folder or files"
@@ -52,7 +53,8 @@ fn run(options: Options) -> u8 {
     }
   }
 
-  io.with_stdout(add => add(report.as_text(listings)))
+  output = if options.json { report.as_json(listings) } else { report.as_text(listings) }
+  io.with_stdout(add => add(output))
   exit_code(listings)
 }
 

@@ -100,3 +100,14 @@ test "a script can't send escape codes to the terminal" with scenarios {
     () => expect run_command("odd").stdout.contains("`f('\u{fffd}[2J')` calls code outside")
   )
 }
+
+test "--json has a line for each test" with scenarios {
+  with_suite(() => {
+    result = run_command("tests --json")
+    lines = result.stdout.lines()
+    expect result.exit_code == 1 and lines.size == 5
+    expect lines[1]
+      == `{"name":"test_total","file":"tests/test_cart.py","line":4,"verdict":"effective","path":[],"notes":[]}`
+    expect lines[2].contains(`"path":[{"file":"tests/test_cart.py","line":8,"text":`)
+  })
+}

@@ -23,6 +23,7 @@ pub type Ending =
   | checked  // It reached a real assertion whose failure nothing can catch, and stopped there.
   | cut      // It went around a loop more often than is followed.
   | endless  // A pin kept it in a loop.
+  | doomed   // It ended by an error that was raised before the pin had any say.
   | lost(Problem)
 
 pub fn Ending.is_green(self) -> Bool { self is :passed | :skipped }
@@ -32,8 +33,9 @@ pub data Path<Step> { forks: List<Fork>, steps: List<Step>, ending: Ending }
 // Past the end of `ways`, each fork goes the way `false`.
 pub data Plan { ways: List<Bool> = [], pin: Pin? = none, stops_at_check: Bool = false }
 
-// After the first `start` forks, each fork at `site` goes this way, and is left out of the path.
-pub data Pin { start: Int, site: Site, way: Bool }
+// After the first `start` forks, each fork of this site and kind goes this way, and is left out of
+// the path.
+pub data Pin { start: Int, fork: Fork }
 
 // Returns the ways to the next path, depth first, without changing the first `kept` of them.
 pub fn next_ways(forks: [Fork], kept: Size) -> List<Bool>? {

@@ -1,8 +1,10 @@
 // Puts verdicts into words.
+import json { Json }
 import printf
 import ./lexer { Span }
 import ./steps { Event, Step }
 import ./suites { Suite }
+import ./survey { Note }
 import ./values { Basis }
 import ./verdicts { Absence, Entry, Verdict }
 
@@ -25,8 +27,10 @@ pub data Listing {
   notes: List<Remark> = [],
 }
 
+pub Listing is Json
+
 table kind_of(verdict: Verdict) -> Kind {
-  :effective         => :effective
+  :effective(_)      => :effective
   :suspect(_, _)     => :suspect
   :never_run(_)      => :never_run
   :not_understood(_) => :not_understood
@@ -42,7 +46,7 @@ pub fn listing(suite: Suite, entry: Entry) -> Listing {
   }
 
   match entry.verdict {
-    :effective => {}
+    :effective(notes) => listed.notes = notes.map(note => note_remark(suite, note))
     :suspect(weakness, path) => {
       listed.reason = weakness.message
       listed.path = path_remarks(suite, path, shows_calls: weakness == :no_assertion)
@@ -67,6 +71,20 @@ fn absence_text(suite: Suite, absence: Absence) -> Text {
 
 fn remark(suite: Suite, span: Span, text: Str) -> Remark {
   Remark { file: suite.scripts[span.file].path, line: span.line, text }
+}
+
+fn note_remark(suite: Suite, note: Note) -> Remark {
+  code = note.span.excerpt(suite.scripts[note.span.file].source)
+  text = match note.remark {
+    :swallowed => "`{code}` can fail without failing the test"
+    :idle(basis) => "`{code}` always holds, {basis_text(basis)}"
+    :skippable => "`{code}` can be skipped"
+    :unreachable => "`{code}` is never reached"
+    :always_fails => "as far as the checker can tell, this test always fails"
+    :unfinished(why) => "its other assertions weren't examined: {why}"
+  }
+
+  remark(suite, note.span, text)
 }
 
 // A longer path shows each step once, with the number of times that it's taken.
@@ -107,7 +125,7 @@ fn event_text(event: Event) -> Text {
     :held_anyway(basis) => "holds, {basis_text(basis)}"
     :broke => "fails"
     :skipped => "skips the test"
-    :raised_outside => "raises an error"
+    :raised | :raised_outside => "raises an error"
     :caught => "catches that"
     :expected => "gets the error that it expects"
     :dropped => "loses the error, since its `finally` jumps out"
@@ -147,4 +165,8 @@ pub fn as_text(listings: [Listing]) -> Text {
 
   // Names and code come from other people's files.
   lines.map(line => "{printf.replace_control_chars(line)}\n").join("")
+}
+
+pub fn as_json(listings: [Listing]) -> Text {
+  listings.map(listed => "{json.encode(listed)}\n").join("")
 }

@@ -103,6 +103,7 @@ fn Runner.ending_of(
   run(edit self) catch failure {
     return match failure {
       Raised(raised) if raised.name == skip_error => :skipped
+      Raised(raised) if raised.is_before_pin => :doomed
       Raised(raised) => if raised.is_deliberate { :failed } else { :crashed }
       Halt(halt) => halt.ending
       ShortCircuit(_) => panic("the `and` or `or` that set a guard catches its ShortCircuit")
@@ -141,7 +142,9 @@ fn Runner.find(self, scope: Int, name: Str) -> Binding? {
   @find(try @scopes[scope].parent, name)
 }
 
-fn Runner.note(edit self, span: Span, take event: Event) { @steps.push(Step { span, event }) }
+fn Runner.note(edit self, span: Span, take event: Event) {
+  @steps.push(Step { span, origin: @frames.first()?.span else span, event })
+}
 
 fn Runner.spend(edit self, span: Span) {
   @heap.work += 1
@@ -158,10 +161,13 @@ fn Runner.fork(edit self, kind: ForkKind, span: Span) -> Bool { @fork_at(kind, @
 fn Runner.fork_at(edit self, kind: ForkKind, take site: Site, span: Span) -> Bool {
   plan = @plan
     else fail Problem { span, message: "the file's top level depends on something unknown" }
-  if plan.pin is some(pin) and @forks.size >= pin.start and pin.site == site {
+  if plan.pin is some(pin)
+      and @forks.size >= pin.start
+      and pin.fork.site == site
+      and pin.fork.kind == kind {
     @pinned_forks += 1
     if @pinned_forks > max_pinned_forks { fail Halt { ending: :endless } }
-    return pin.way
+    return pin.fork.way
   }
 
   way = plan.ways.get(@forks.size) == true

@@ -52,19 +52,24 @@ fn first_check<Step>(forks: [Fork], follow: fn(Plan) -> Path<Step>) -> Size? {
 fn is_check<Step>(ways_to_it: List<Bool>, fork: Fork, follow: fn(Plan) -> Path<Step>) -> Bool {
   if fork.kind == :incidental or (fork.kind == :raising and not fork.way) { return false }
 
-  // An assertion that held counts if its failure could have failed the test. If the failure can
-  // also be ignored, the search finds the path on which it is.
+  // The other way is taken on each later visit too, so that polling until a timeout is a check.
+  pin = Pin { start: ways_to_it.size, fork: Fork { ..fork, way: not fork.way } }
+
+  // An assertion that held counts if the test could have failed with it. If its failure can also
+  // be ignored, the search finds the path on which it is.
   if fork.kind == :assertion and fork.way {
-    failing = Plan { ways: ways_to_it + [false], stops_at_check: true }
-    return paths.any_path(failing, follow, path => path.ending is :checked | :failed)
+    failing = Plan { ways: ways_to_it, pin, stops_at_check: true }
+    return paths.any_path(failing, follow, path => path.ending is :checked | :failed | :doomed)
   }
 
-  // The other way is taken on each later visit too, so that polling until a timeout is a check.
-  pin = Pin { start: ways_to_it.size, site: fork.site, way: not fork.way }
   var has_failed = false
   can_avoid_failing = paths.any_path(Plan { ways: ways_to_it, pin }, follow, path => {
-    if path.ending == :failed { has_failed = true }
-    path.ending.is_green() or path.ending == :endless
+    // A later assertion that happens to fail has nothing to do with this fork.
+    is_by_chance = path.forks[pin.start..].any(later => later.kind == :assertion and not later.way)
+    if path.ending == :failed and not is_by_chance { has_failed = true }
+
+    // Letting an earlier error go on, as `if strict: raise` does, is no check of its own.
+    path.ending.is_green() or path.ending is :endless | :doomed
   })
 
   has_failed and not can_avoid_failing

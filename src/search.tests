@@ -17,8 +17,8 @@ fn Tree.follow(self, plan: Plan, take forks: List<Fork> = [], depth: Int = 0) ->
     :split(kind, if_false, if_true) => {
       site: List<Span> = [Span { ..nowhere, start: depth }]
       var way = plan.ways.get(forks.size) == true
-      if plan.pin is some(pin) and pin.site == site {
-        way = pin.way
+      if plan.pin is some(pin) and pin.fork.site == site {
+        way = pin.fork.way
       } else {
         forks.push(Fork { site, kind, way })
       }
@@ -40,7 +40,13 @@ fn Tree.has(self, leaf: Tree) -> Bool {
   if self is :split(_, a, b) { a.has(leaf) or b.has(leaf) } else { self == leaf }
 }
 
-fn Tree.always_fails(self) -> Bool { @has(:failure) and not @has(:pass) and not @has(:skip) }
+// It can fail even if every assertion on the way holds.
+fn Tree.fails_outright(self) -> Bool {
+  :split(kind, if_false, if_true) = self else return self == :failure
+  if_true.fails_outright() or (kind != :assertion and if_false.fails_outright())
+}
+
+fn Tree.always_fails(self) -> Bool { @fails_outright() and not @has(:pass) and not @has(:skip) }
 
 // The model, which looks at the whole tree: the ways along each path that's green and unchecked.
 fn Tree.unchecked_paths(self) -> List<List<Bool>> {

@@ -39,6 +39,20 @@ pub data Attempt {
   cleanup: List<Statement>,
 }
 
+// Returns the statements that are directly inside this one.
+pub fn Statement.children(self) -> List<Statement> {
+  match @action {
+    :branch(arms, otherwise) => arms.flat_map(arm => arm.body) + otherwise
+    :for_loop(_, _, bodies) | :while_loop(_, bodies) => bodies.body + bodies.otherwise
+    :attempt(attempt) => attempt.body
+      + attempt.handlers.flat_map(handler => handler.body)
+      + attempt.otherwise
+      + attempt.cleanup
+    :manage(_, _, body) => body
+    else => []
+  }
+}
+
 const update_operators: List<Text> = [
   "+=", "-=", "*=", "/=", "//=", "%=", "**=", "&=", "|=", "^=", "<<=", ">>=",
 ]

@@ -2,7 +2,8 @@
 import ./lexer { Span }
 import ./values { Basis }
 
-pub data Step { span: Span, event: Event }
+// For a step in a helper, `origin` is the call in the test's own body. Otherwise it's `span`.
+pub data Step { span: Span, origin: Span, event: Event }
 
 pub type Event =
   | chose(Bool)         // A condition that could have gone either way.
@@ -19,7 +20,8 @@ pub type Event =
   | ran_out(rounds: Int)  // A loop has no more items.
   | held                  // A real assertion holds.
   | held_anyway(Basis)    // An assertion holds whatever the code under test does.
-  | broke                 // An assertion fails, or the suite raises an error.
+  | broke                 // An assertion fails.
+  | raised                // By a `raise` in the suite.
   | skipped
   | raised_outside
   | caught

@@ -1,7 +1,9 @@
 // All the scripts that were read, and the settings to read them by.
 import ./config { Config, Key }
+import ./lexer { Span }
 import ./modules { Modules }
 import ./scripts { Function, Script }
+import ./statements { Statement }
 
 pub data Source { path: Text, text: Text }
 
@@ -88,6 +90,18 @@ pub fn Suite.mentions_name(self, name: Str) -> Bool {
 // This goes by names alone, so it's only for guessing what an author meant.
 pub fn Suite.seems_to_assert(self, names: Set<Text>) -> Bool {
   names.any(name => @asserting_names.has(name))
+}
+
+// Returns the statements in a block that are assertions, or that seem to call one.
+pub fn Suite.assertions_in(self, block: [Statement]) -> List<Span> {
+  block.flat_map(statement => match statement.action {
+    :assert(_) => [statement.span]
+    :evaluate(call)
+      if call.form is :call(callee, _) and @asserting_names.has(callee.dotted_name() else "") => [
+        call.span,
+      ]
+    else => @assertions_in(statement.children())
+  })
 }
 
 // Returns whether a decorated function of this name has an assertion or makes a stand-in.

@@ -88,7 +88,7 @@ fn Runner.apply_mark(edit self, scope: Int, decorator: Expr, edit marks: Marks) 
 fn Runner.skip(edit self, span: Span) {
   @decide_guards()
   @note(span, :skipped)
-  fail Raised { name: skip_error, is_deliberate: false }
+  fail @error(skip_error, is_deliberate: false)
 }
 
 // Hooks aren't followed, so whatever they could change is unknown by the time that a test runs.

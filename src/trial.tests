@@ -1,15 +1,19 @@
 // Helpers for tests that check a small suite and look at its verdicts.
 import ./config
+import ./report
 import ./suites { Source, Suite }
 import ./verdicts { Verdict }
 
-const max_work = 200_000
+const max_work = 500_000
+
+fn suite_of(files: [(Str, Str)], settings: Str) -> Suite {
+  sources = files.map(((path, text)) => Source { path, text })
+  Suite.new(sources, config.parse(settings) catch _ { panic("the test's settings are valid") })
+}
 
 // Returns each test's name and verdict.
 pub fn verdicts_in(files: [(Str, Str)], settings: Str = "") -> List<Text> {
-  sources = files.map(((path, text)) => Source { path, text })
-  suite =
-    Suite.new(sources, config.parse(settings) catch _ { panic("the test's settings are valid") })
+  suite = suite_of(files, settings)
   verdicts.check(suite, max_work)
     .map(entry => "{suite.function(entry.test).name}: {summary(entry.verdict)}")
 }
@@ -18,15 +22,27 @@ pub fn verdicts_of(source: Str, settings: Str = "") -> List<Text> {
   verdicts_in([("test_a.py", source)], settings)
 }
 
+fn file_with(body: Str, top: Str) -> Text {
+  "{top}\ndef test_it():\n{body.lines().map(line => "  {line}\n").join("")}"
+}
+
 // Returns the verdict on a test with this body, in a file that begins with `top`.
 pub fn verdict_of(body: Str, top: Str = "", settings: Str = "") -> Text {
-  source = "{top}\ndef test_it():\n{body.lines().map(line => "  {line}\n").join("")}"
-  verdicts_of(source, settings).filter_map(line => line.strip_prefix("test_it: ")).join(" and ")
+  verdicts_of(file_with(body, top), settings)
+    .filter_map(line => line.strip_prefix("test_it: "))
+    .join(" and ")
+}
+
+// Returns the lines that the report has below such a test.
+pub fn remarks_on(body: Str, top: Str = "") -> List<Text> {
+  suite = suite_of([("test_a.py", file_with(body, top))], "")
+  listed = report.listing(suite, verdicts.check(suite, max_work)[0])
+  (listed.path + listed.notes).map(remark => remark.text)
 }
 
 fn summary(verdict: Verdict) -> Text {
   match verdict {
-    :effective => "effective"
+    :effective(_) => "effective"
     :suspect(weakness, _) => weakness.name
     :never_run(:overwritten(span)) => "overwritten on line {span.line}"
     :never_run(:skipped(_)) => "always_skipped"

@@ -5,10 +5,11 @@ import ./scripts { Function }
 import ./search
 import ./steps { Step }
 import ./suites { FunctionId, Suite }
+import ./survey { Note }
 import ./values { Closure }
 
 pub type Verdict =
-  | effective
+  | effective(List<Note>)
   | suspect(Weakness, path: List<Step>)
   | never_run(Absence)
   | not_understood(Problem)
@@ -94,7 +95,7 @@ fn Discovery.collect(edit self, suite: Suite, file: Int, max_work: Int) {
 
 table concern(verdict: Verdict) -> Int {
   :never_run(_)      => 0
-  :effective         => 1
+  :effective(_)      => 1
   :not_understood(_) => 2
   :suspect(_, _)     => 3
 }
@@ -137,7 +138,19 @@ fn judge(suite: Suite, loaded: Runner, test: Closure, max_work: Int) -> Verdict 
   }
 
   match outcome {
-    :checked => :effective
+    :checked => {
+      // The notes are extras, so they get less work than the verdict.
+      budget = max_work / 10
+      assertions = if function.code is :readable(code) {
+        suite.assertions_in(code.body)
+      } else {
+        []
+      }
+
+      :effective(
+        survey.notes(function.span, assertions, plan => loaded.follow(test, plan, edit budget))
+      )
+    }
     :inconclusive => :not_understood(Problem {
       span: function.span,
       message: "no path through it passes or reaches a check",
