@@ -33,7 +33,24 @@ const standard_patchers = "patch patch.object mock.patch *.mock.patch *.mock.pat
 
 const standard_builtins = "abs all any approx bool dict enumerate float int isinstance len list max min print pytest.approx range repr reversed round set sorted str sum tuple type zip"
 
-pub type Config { patterns: Map<Key, List<Text>> }
+pub type Config { patterns: Map<Key, List<Pattern>> }
+
+// Every call on every path is matched against dozens of patterns, so most names are turned away by
+// `core`, the longest stretch of the pattern that has no wildcard.
+type Pattern { text: Text, core: Text }
+
+fn Pattern.new(text: Str) -> Pattern {
+  stretches = text.split_in(ascii_set("*?\\")).list()
+  Pattern { text, core: stretches.max_by(stretch => stretch.size) else "" }
+}
+
+fn Pattern.matches(self, name: Str) -> Bool {
+  if @core.size == @text.size {
+    name == @text
+  } else {
+    name.contains(@core) and glob.matches_wildcard(@text, name)
+  }
+}
 
 pub data BadSetting { line: Int, message: Text }
 
@@ -41,11 +58,7 @@ pub fn Config.standard() -> Config {
   Config { patterns: Map.of(Key.all, key => (key, patterns_in(key.standard))) }
 }
 
-fn patterns_in(text: Str) -> List<Text> {
-  var patterns = List<Text>()
-  for word in text.words() { patterns.push(word) }
-  patterns
-}
+fn patterns_in(text: Str) -> List<Pattern> { text.words().map(word => Pattern(word)) }
 
 // Reads lines such as `key = a b`, which replaces a standard setting, and `key += a b`.
 pub fn parse(text: Str) -> Config {
@@ -76,19 +89,24 @@ pub fn parse(text: Str) -> Config {
 // Returns a settings file that spells out every setting.
 pub fn Config.shown(self) -> Text {
   @patterns
-    .map((key, patterns) => "# {key.about}.\n{([key.name + " ="] + patterns).join(" ")}\n")
+    .map(
+      (
+        key,
+        patterns,
+      ) => "# {key.about}.\n{([key.name + " ="] + patterns.map(pattern => pattern.text)).join(" ")}\n"
+    )
     .join("\n")
 }
 
 pub fn Config.matches(self, key: Key, name: Str) -> Bool {
-  @patterns[key].any(pattern => glob.matches_wildcard(pattern, name))
+  @patterns[key].any(pattern => pattern.matches(name))
 }
 
 // A pattern with a slash is for the end of the path, and any other is for its last name.
 pub fn Config.matches_path(self, key: Key, path: Str) -> Bool {
   name = path.cut_last('/').1 else path
   @patterns[key].any(pattern => {
-    if not pattern.has('/') { return glob.matches_wildcard(pattern, name) }
-    glob.matches_wildcard("*/{pattern.trim_prefix("./").trim_suffix("/")}", "/{path}")
+    if not pattern.text.has('/') { return pattern.matches(name) }
+    glob.matches_wildcard("*/{pattern.text.trim_prefix("./").trim_suffix("/")}", "/{path}")
   })
 }

@@ -29,3 +29,17 @@ test "what's shown reads back" {
   config = parse("ignore =\nassertions += a")
   expect parse(config.shown()) == config
 }
+
+table Letter | text: Str {
+  a          | "a"
+  b          | "b"
+  any_text   | "*"
+  any_char   | "?"
+  escape     | `\`
+}
+
+test "the shortcut changes no match" (pattern: List<Letter>, name: List<Letter>) {
+  pattern_text = pattern.first_items(4).map(letter => letter.text).join("")
+  name_text = name.first_items(4).map(letter => letter.text).join("")
+  expect Pattern(pattern_text).matches(name_text) == glob.matches_wildcard(pattern_text, name_text)
+}

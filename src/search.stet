@@ -14,6 +14,9 @@ pub type Outcome<Step> =
 pub fn search<Step: Owned>(follow: fn(Plan) -> Path<Step>) -> Outcome<Step> {
   start = Plan { stops_at_check: true }
   var plan = copy start, can_fail = false
+
+  // This many forks at the start of the next path are already known not to be checks.
+  var cleared: Size = 0
   loop {
     path = follow(plan)
     if path.ending is :lost(problem) { fail problem }
@@ -21,7 +24,7 @@ pub fn search<Step: Owned>(follow: fn(Plan) -> Path<Step>) -> Outcome<Step> {
 
     var settled: Size = path.forks.size
     if path.ending.is_green() {
-      check = first_check(path.forks, follow) else {
+      check = first_check(path.forks, cleared, follow) else {
         can_run = paths.any_path(start, follow, other => other.ending != :skipped)
         return if path.ending == :passed or can_run {
           :unchecked(path)
@@ -32,18 +35,20 @@ pub fn search<Step: Owned>(follow: fn(Plan) -> Path<Step>) -> Outcome<Step> {
 
       // Every path that passes through this check is checked too.
       settled = check + 1
+      cleared = check
       can_fail = true
     }
 
     plan.ways = paths.next_ways(path.forks[..settled], 0) else break
+    cleared = min(cleared, plan.ways.size - 1)
   }
 
   if can_fail { :checked } else { :inconclusive }
 }
 
-fn first_check<Step>(forks: [Fork], follow: fn(Plan) -> Path<Step>) -> Size? {
-  for at, fork in forks {
-    if is_check(forks[..at].map(earlier => earlier.way), fork, follow) { return at }
+fn first_check<Step>(forks: [Fork], start: Size, follow: fn(Plan) -> Path<Step>) -> Size? {
+  for at in start..forks.size {
+    if is_check(forks[..at].map(earlier => earlier.way), forks[at], follow) { return at }
   }
 
   none
