@@ -1,0 +1,66 @@
+#!/usr/bin/env python3
+"""Runs the built program on a large suite, and on files made to exhaust its time or its stack."""
+import collections
+import json
+import os
+import subprocess
+import time
+
+
+def check(name, files, **expected):
+    os.mkdir(name)
+    for path, text in files.items():
+        with open(f"{name}/{path}", "w", errors="surrogateescape") as file:
+            file.write(text)
+    start = time.monotonic()
+    run = subprocess.run([os.environ["PROGRAM"], "--json", name], capture_output=True, timeout=120)
+    verdicts = collections.Counter(json.loads(line)["verdict"] for line in run.stdout.splitlines())
+    print(f"{name}: {time.monotonic() - start:.1f} s", flush=True)
+    assert verdicts == expected, (name, verdicts, run.stderr)
+    assert run.returncode == (0 if list(expected) == ["effective"] else 1), (name, run.returncode)
+
+
+def check_body(name, body, verdict):
+    source = "def test_a():\n" + "".join(f" {line}\n" for line in body.split("\n"))
+    check(name, {"test_a.py": source}, **{verdict: 1})
+
+
+def tests(count):
+    return "from checks import check\n" + "".join(
+        f"def test_a{n}():\n check(f({n}))\ndef test_b{n}():\n if g():\n  check(f({n}))\n"
+        for n in range(count // 2)
+    )
+
+
+helper = {"checks.py": "def check(a):\n assert a == 1\n"}
+check(
+    "many_files",
+    helper | {f"test_{n}.py": tests(50) for n in range(2000)},
+    effective=50_000,
+    suspect=50_000,
+)
+check("one_file", helper | {"test_a.py": tests(100_000)}, effective=50_000, suspect=50_000)
+check("not_utf8", {"test_a.py": "# \udcff\ndef test_a(): assert f('\udce9')"}, effective=1)
+check(
+    "import_chain",
+    {f"test_{n}.py": f"import test_{n + 1}\ndef test_a(): assert f()" for n in range(600)},
+    effective=400,
+    not_understood=200,
+)
+
+check_body("long_test", "assert f()\n" * 100_000, "effective")
+check_body("long_sum", "assert f()" + " + a" * 100_000, "effective")
+check_body("long_or", "assert a" + " or f()" * 100_000, "effective")
+check_body("long_elif", "if a: pass\n" + "elif f(): pass\n" * 100, "suspect")
+check_body("brackets", "assert " + "(" * 100_000 + "a" + ")" * 100_000, "not_understood")
+check_body("indents", "".join(" " * n + "if a:\n" for n in range(3000)), "not_understood")
+check_body("branches", "if f(): g()\n" * 1000 + "assert f()", "not_understood")
+check_body("forever", "while True: a = [f()]", "not_understood")
+check_body("doubling_text", "a = 'x'\nwhile True: a = a + a", "not_understood")
+check_body("doubling_list", "a = [1]\nwhile True: a += a", "not_understood")
+check_body("growing_name", "a = f()\nwhile True: a = a.next", "not_understood")
+check_body("growing_blur", "a = [1]\nwhile True: a.insert(0, a)", "not_understood")
+check_body("growing_copy", "a = [1]\nwhile True:\n a.append(1)\n a.extend([1])", "not_understood")
+check_body("recursion", "def a(): return " + "[" * 150 + "a()" + "]" * 150 + "\na()", "not_understood")
+check_body("deep_try", "def a():\n try: a()\n finally: pass\na()", "not_understood")
+check_body("holds_itself", "a = []\na.append(a)\ntry: f()\nexcept a: pass\nassert a", "not_understood")
