@@ -112,13 +112,12 @@ fn Runner.call(edit self, call: Call) -> Value {
 
 // Handles a method of a value that the test made. Returns none if outside code is involved.
 fn Runner.call_on_own_value(edit self, call: Call) -> Value? {
-  owner = call.receiver else call.callee
-  name = call.method else ""
+  owner = try call.receiver
+  name = try call.method
   arguments = call.arguments()
   operands = [owner] + arguments
   if owner.shape is :constant(_) { return @heap.derive(".{name}(){call.labels()}", operands) }
 
-  if call.receiver is none { return none }
   if @heap.is_collection(owner) { @decide_guards() }
   if @heap.call_method(owner, name, arguments) is some(result) { return result }
   if operands.any(value => value.shape is :function(_)) or @heap.any_outside(operands) {

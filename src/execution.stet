@@ -60,7 +60,7 @@ fn Runner.execute(edit self, scope: Int, statement: Statement) -> Flow {
       index: @suite.scripts[span.file].function_on(line),
     })
     :unreadable(problem, name) => @bind(scope, name else fail problem, :unreadable(problem), span)
-    :import_module(imported) => @import_module(scope, imported, span)
+    :import_modules(imports) => for imported in imports { @import_module(scope, imported, span) }
     :import_names(source, names) => @import_names(scope, source, names, span)
   }
 

@@ -42,7 +42,10 @@ pub fn Modules.find(scripts: [Script], settings: Config, has_check: fn(Script) -
 fn imported_names(script: Script) -> List<Text> {
   var names = List<Text>()
   for statement in script.top_level {
-    if statement.action is :import_module(imported) { names.push(imported.name) }
+    if statement.action is :import_modules(imports) {
+      names.append(imports.map(imported => imported.name))
+    }
+
     :import_names(source, members) = statement.action else continue
     names.push(source)
     for member in members { names.push("{source.trim_suffix(".")}.{member.name}") }

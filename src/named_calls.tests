@@ -29,6 +29,7 @@ test "a helper is read for what it does, whatever its name" {
 }
 
 test "builtins change nothing" {
+  expect verdict_of("a = f()\nassert a == pytest.approx(a)") == "self_comparison"
   expect verdict_of("a = f()\nsize = len(a)\nprint(a)\nassert len(a) == size") == "self_comparison"
   expect verdict_of(
     each("assert len(f()) >= 0", "assert isinstance([], list)", "assert 'a'.upper() == 'A'")

@@ -340,6 +340,7 @@ pub fn Heap.call_pure(edit self, name: Str, arguments: [Value]) -> Value {
 
 fn Heap.known_result(edit self, name: Str, arguments: [Value]) -> Value? {
   match (name, arguments) {
+    ("approx" | "pytest.approx", [value]) => value
     ("dict", []) => @make_dict([])
     ("list" | "tuple" | "set", []) => @make(:sequence(try Sequence.from_name(name), []))
     ("bool", [value]) => @condition(@question(value), [value])

@@ -21,7 +21,7 @@ pub type Action =
   | attempt(Attempt)
   | manage(manager: Expr, target: Expr?, body: List<Statement>)
   | define(line: Int)  // The function is parsed by itself, and found by its line.
-  | import_module(Import)
+  | import_modules(List<Import>)
   | import_names(module_name: Text, List<Import>)
   // `name` is all that the statement can define, if that much is known.
   | unreadable(Problem, name: Text?)
@@ -289,9 +289,7 @@ fn simple_action(edit cursor: Cursor) -> Action {
   if cursor.eat("break") { return :leave_loop }
   if cursor.eat("continue") { return :next_round }
   if cursor.eat("return") { return :give_back(optional_value(edit cursor)) }
-  if cursor.eat("import") {
-    return :import_module(with_alias(edit cursor, dotted_name(edit cursor)))
-  }
+  if cursor.eat("import") { return import_modules(edit cursor) }
 
   if cursor.eat("from") { return import_names(edit cursor) }
 
@@ -342,6 +340,14 @@ fn dotted_name(edit cursor: Cursor) -> Text {
 
 fn with_alias(edit cursor: Cursor, name: Str) -> Import {
   Import { name, alias: if cursor.eat("as") { cursor.name() } else { none } }
+}
+
+fn import_modules(edit cursor: Cursor) -> Action {
+  var imports = List<Import>()
+  loop {
+    imports.push(with_alias(edit cursor, dotted_name(edit cursor)))
+    if not cursor.eat(",") { return :import_modules(imports) }
+  }
 }
 
 fn import_names(edit cursor: Cursor) -> Action {

@@ -14,7 +14,8 @@ test "simple statements" {
   expect action_of("a[0] //= 2") is :update(_, "//", _)
   expect action_of("assert a, 'why'") is :assert(Expr { form: :name("a"), .. })
   expect action_of("raise A() from b") is :raise(some(_))
-  expect action_of("import a.b as c") == :import_module(Import { name: "a.b", alias: "c" })
+  expect action_of("import a.b as c, d")
+    == :import_modules([Import { name: "a.b", alias: "c" }, Import { name: "d", alias: none }])
   expect action_of("from ..a import (b, c as d,)")
     == :import_names("..a", [Import { name: "b", alias: none }, Import { name: "c", alias: "d" }])
 }
