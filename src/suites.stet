@@ -39,7 +39,9 @@ pub fn Suite.new(sources: [Source], take config: Config) -> Suite {
   for script in parsed {
     for function in script.functions {
       has_check = function.mentions.any(name => checks.has(name) or asserting_names.has(name))
-      if has_check and function.is_decorated { checking_fixtures.add(function.name) }
+      if has_check and function.is_decorated and function.home == :top_level {
+        checking_fixtures.add(function.name)
+      }
     }
   }
 

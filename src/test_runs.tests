@@ -40,6 +40,8 @@ test "patches give a test its first parameters, from the bottom up" {
 
 test "a fixture's value is unknown, unless the verdict may depend on the fixture" {
   source = "def test_a(db): assert db.total == 5"
+  expect verdicts_of("class A:\n  @property\n  def db(self): assert a\n{source}")
+    == ["test_a: effective"]
   expect verdicts_of("@fixture\ndef db():\n  yield connect()\n{source}") == ["test_a: effective"]
   expect verdicts_of("@fixture\ndef db(): return Mock(total=5)\n{source}")[0]
     .starts_with("test_a: ? `db` seems to")
