@@ -34,6 +34,7 @@ const standard_patchers = "patch patch.object mock.patch *.mock.patch *.mock.pat
 const standard_builtins = "abs all any approx bool dict enumerate float int isinstance len list max min print pytest.approx range repr reversed round set sorted str sum tuple type zip"
 
 pub type Config { patterns: Map<Key, List<Pattern>> }
+  claim every key in Key.all { @patterns.has(key) }
 
 // Every call on every path is matched against dozens of patterns, so most names are turned away by
 // `core`, the longest stretch of the pattern that has no wildcard.

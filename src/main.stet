@@ -33,6 +33,9 @@ fn read_settings(file: cli.File?) -> Config {
 }
 
 fn exit_code(listings: [Listing]) -> u8 {
+  claim (result == 0)
+    == not any listed in listings { listed.verdict is :suspect | :never_run | :not_understood }
+
   if listings.all(listed => listed.verdict == :effective) { 0 } else { 1 }
 }
 

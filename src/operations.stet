@@ -66,6 +66,12 @@ pub fn Heap.may_be_empty(edit self, collection: Value) -> Bool {
 }
 
 pub fn Heap.compare(edit self, relation: Relation, left: Value, right: Value) -> Value {
+  // Comparing a value with itself gives a constant, so it can never count as a check.
+  claim if left.shape == right.shape and relation is not (:member | :not_member) {
+    result.shape is :constant(:flag(is_true))
+      and is_true == (relation is :equal | :identical | :at_most | :at_least)
+  }
+
   positive = match relation {
     :equal | :not_equal => @equality("==", left, right)
     :identical | :not_identical => @equality("is", left, right)
@@ -102,6 +108,8 @@ fn Heap.equality(edit self, operation: Str, left: Value, right: Value) -> Value 
 }
 
 fn Heap.are_equal(edit self, left: Value, right: Value, depth: Int) -> (Bool, Basis)? {
+  claim if left.shape == right.shape { result is some((true, _)) }
+
   @work += 1
   basis = basis_of([left, right])
   if @identity(left) == @identity(right) {

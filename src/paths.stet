@@ -39,6 +39,18 @@ pub data Pin { start: Int, fork: Fork }
 
 // Returns the ways to the next path, depth first, without changing the first `kept` of them.
 pub fn next_ways(forks: [Fork], kept: Size) -> List<Bool>? {
+  // The search ends only once every fork has gone both ways.
+  claim (result is none) == every at in kept..forks.size { forks[at].way }
+
+  // It turns at the last fork that has a way left, so it passes over no path and repeats none.
+  claim if result is some(ways) {
+    kept < ways.size <= forks.size
+      and ways[ways.size - 1]
+      and not forks[ways.size - 1].way
+      and (every at in 0..ways.size - 1 { ways[at] == forks[at].way })
+      and (every at in ways.size..forks.size { forks[at].way })
+  }
+
   last_open = try forks.find_last_where(fork => not fork.way)
   if last_open < kept { return none }
   forks[..last_open].map(fork => fork.way) + [true]

@@ -12,6 +12,11 @@ pub type Outcome<Step> =
 
 // Fails with a Problem if the answer depends on a path that's lost.
 pub fn search<Step: Owned>(follow: fn(Plan) -> Path<Step>) -> Outcome<Step> {
+  // The path that's shown for a suspect is one on which the test doesn't fail.
+  claim if succeeds {
+    if result is :unchecked(path) { path.ending is :passed | :skipped }
+  }
+
   start = Plan { stops_at_check: true }
   var plan = copy start, can_fail = false
 

@@ -43,6 +43,11 @@ type Discovery {
 }
 
 pub fn check(suite: Suite, max_work: Int) -> List<Entry> {
+  claim lists_nothing_twice(result)
+  claim every file in 0..suite.scripts.size {
+    lists_tests_of(result, suite, file, suite.scripts[file].functions.size)
+  }
+
   var discovery = Discovery {}
   for file in 0..suite.scripts.size {
     if suite.is_test_file(file) { discovery.collect(suite, file, max_work) }
@@ -50,13 +55,51 @@ pub fn check(suite: Suite, max_work: Int) -> List<Entry> {
 
   var entries = List<Entry>()
   for file, script in suite.scripts {
+    invariant lists_nothing_twice(entries)
+    invariant every entry in entries { entry.test.file < file }
+    invariant every done in 0..file {
+      lists_tests_of(entries, suite, done, suite.scripts[done].functions.size)
+    }
+
     for index in 0..script.functions.size {
+      invariant lists_nothing_twice(entries)
+      invariant every entry in entries {
+        entry.test.file < file or (entry.test.file == file and entry.test.index < index)
+      }
+
+      invariant every done in 0..file {
+        lists_tests_of(entries, suite, done, suite.scripts[done].functions.size)
+      }
+
+      invariant lists_tests_of(entries, suite, file, index)
+
       test = FunctionId { file, index }
       if discovery.verdict(suite, test) is some(verdict) { entries.push(Entry { test, verdict }) }
     }
   }
 
   entries
+}
+
+spec fn lists_nothing_twice(entries: [Entry]) -> Bool {
+  every later in 0..entries.size {
+    every earlier in 0..later { entries[earlier].test != entries[later].test }
+  }
+}
+
+// Each of a file's first `count` functions is listed if it has a test's name.
+spec fn lists_tests_of(entries: [Entry], suite: Suite, file: Int, count: Int) -> Bool {
+  every index in 0..count {
+    if has_test_name(suite, file, index) {
+      any entry in entries { entry.test.file == file and entry.test.index == index }
+    }
+  }
+}
+
+spec fn has_test_name(suite: Suite, file: Int, index: Int) -> Bool {
+  suite.scripts.get(file) is some(script)
+    and script.functions.get(index) is some(function)
+    and suite.config.matches(:test_names, function.name)
 }
 
 // Does as the runner does: loads a file, and takes each function that then has a test's name.
@@ -102,6 +145,8 @@ table concern(verdict: Verdict) -> Int {
 
 // Returns none for a function that isn't a test.
 fn Discovery.verdict(self, suite: Suite, test: FunctionId) -> Verdict? {
+  claim if has_test_name(suite, test.file, test.index) { result is not none }
+
   if @collected.get(test) is some(verdict) { return verdict }
   function = suite.function(test)
   if not suite.config.matches(:test_names, function.name) {
