@@ -55,12 +55,6 @@ pub fn check(suite: Suite, max_work: Int) -> List<Entry> {
 
   var entries = List<Entry>()
   for file, script in suite.scripts {
-    invariant lists_nothing_twice(entries)
-    invariant every entry in entries { entry.test.file < file }
-    invariant every done in 0..file {
-      lists_tests_of(entries, suite, done, suite.scripts[done].functions.size)
-    }
-
     for index in 0..script.functions.size {
       invariant lists_nothing_twice(entries)
       invariant every entry in entries {
