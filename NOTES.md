@@ -9,6 +9,8 @@
   check, since the suite then stays green. One that's skipped on every path is never run.
 
 ## Rules that must always hold
+These hold within the assumptions that SYNTAX.md lists.
+
 1. Every test is listed exactly once, as effective, suspect, never run or not understood.
 2. A test that can pass without checking anything is never called effective.
 3. Every suspect comes with a path on which it really passes, and on which nothing is checked.
@@ -28,3 +30,11 @@
   they don't raise. Around other assertions it isn't, so that it can't hide their faults.
 - Errors are matched by the last part of their name. `Exception`, `BaseException` and a bare
   `except` catch everything, including what `fail()` and `skip()` raise.
+- A test that fails on every path is effective, with a note that says so.
+- Notes on an effective test don't change the exit code. They're left out, with a note to that
+  effect, if it has more than 256 paths.
+- A function that's collected under several names, or by several files, is listed once, with the
+  worst of its verdicts.
+- A link that leads out of a named folder isn't followed. If it's named like a source file, the
+  check stops with exit code 2, since tests might otherwise go unlisted. Add it to `ignore`, and name
+  its target.

@@ -1,0 +1,61 @@
+# The test syntax
+Test files are written in a small subset of Python, with blocks marked by indentation and comments
+by `#`. The checker reads them and never runs them.
+
+## Statements
+| Kind | Forms |
+|-|-|
+| Functions | `def name(a, b=1):`, which may be nested or have `@decorators`. Types are ignored |
+| Imports | `import a.b as c, d`, `from .a import b as c, d`, `from a import *` |
+| Assignments | `a = b = c`, `a, b = c`, `a.b = c`, `a[b] = c`, `a += b` and the like |
+| Branches | `if`, `elif`, `else` |
+| Loops | `for` and `while`, with `break`, `continue` and `else` |
+| Errors | `try`, `except A as e`, `except (A, B)`, `except`, `else`, `finally`, `raise` |
+| Others | `assert a, "why"`, `with a as b, c:`, `return`, `pass`, and any expression |
+
+## Expressions
+- Numbers, strings, `True`, `False`, `None`, and lists, tuples, sets and dicts.
+- Names, `a.b`, `a[b]`, `a[b:c]`, and calls such as `f(a, b=c)`.
+- Arithmetic, comparisons (with `is` and `in`), `not`, `and`, `or`, and `a if b else c`.
+- An f-string is an unknown value, and the calls in it aren't followed.
+
+## What's outside it
+Classes, lambdas, comprehensions, `yield`, `async`, `global`, `nonlocal`, `del`, `*args`, `:=` and
+`;`. A test is *not understood* if it has any of those, or if it needs a helper or a name that has
+one before its first check. So is every test in a file with an unclosed bracket or string, or whose
+top level can't be followed to its end, as when it branches on something unknown.
+
+# How a test is read
+**Discovery.** Each file that matches `test_files` is loaded from top to bottom. Its tests are the
+functions that then have a name that matches `test_names`. Any other function with such a name is
+listed too, with the reason that it wasn't collected. So is a function in a test file that asserts
+and that nothing calls, if it has "test" in its name, or else no parameters and no decorators.
+
+**Helpers.** An import is looked for beside the importing file, and then in each folder above it,
+among the files that the command line names. A file is followed if it matches `test_files` or
+`helper_files`, has an assertion or a stand-in in it, or imports a file that has. Everything else is
+*outside code*, about which nothing is known. If code under test has `assert` statements of its own
+and lies in a folder that you name, add it to `ignore`.
+
+**Checks.** A check is a place where outside code decides whether the test fails:
+- an assertion on a value from outside, unless its failure can be caught and ignored
+- a branch whose other way always fails, as in `if a != b: fail()`
+- an error that has to be raised, as in `with raises(KeyError):`
+
+An assertion that's named only by `assertions` counts unless its two arguments are one value, or it
+only looks at what the test told a stand-in.
+
+**Values.** Assignments, arguments and the test's own collections are followed exactly. Reading
+`a.b` twice gives one value if nothing was called or changed in between. Two calls give two values,
+unless they're `builtins` or `pure_calls`. Once outside code has been given a collection or a
+stand-in, its contents and its record of calls are unknown, but a preset answer stays preset.
+
+**What's assumed.**
+- Conditions are unrelated, unless one is the same as another, its opposite, or a part of it.
+- Where unknown values decide when a loop or a recursion ends, two or three rounds stand for any
+  number. A `range` of over 100 items counts as being of unknown length, but not empty.
+- Outside code may never call a function that it's given, and a `with` that the settings don't name
+  lets errors through.
+- Each test runs alone. Its parameters come from outside. Hooks and fixtures aren't followed, so an
+  assertion in a hook doesn't count, and a test whose fixture has an assertion or a stand-in in it is
+  not understood.
