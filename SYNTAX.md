@@ -17,7 +17,7 @@ by `#`. The checker reads them and never runs them.
 - Numbers, strings, `True`, `False`, `None`, and lists, tuples, sets and dicts.
 - Names, `a.b`, `a[b]`, `a[b:c]`, and calls such as `f(a, b=c)`.
 - Arithmetic, comparisons (with `is` and `in`), `not`, `and`, `or`, and `a if b else c`.
-- An f-string is an unknown value, and the calls in it aren't followed.
+- f-strings, such as `f"{a.b:>5}"`.
 
 ## What's outside it
 Classes, lambdas, comprehensions, `yield`, `async`, `global`, `nonlocal`, `del`, `*args`, `:=` and

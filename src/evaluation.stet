@@ -7,7 +7,11 @@ fn Runner.evaluate(edit self, scope: Int, expr: Expr) -> Value {
   @spend(expr.span)
   match expr.form {
     :constant(known) => values.constant(known)
-    :template => @heap.unknown()
+    :template(frame, holes) => {
+      var filling = List<Value>()
+      for hole in holes { filling.push(@evaluate(scope, hole)) }
+      @heap.derive("format {frame}", filling)
+    }
     :name(name) => @look_up(scope, name)
     :list(items) => @sequence(scope, :list, items)
     :tuple(items) | :slice(items) => @sequence(scope, :tuple, items)

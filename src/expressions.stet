@@ -8,7 +8,7 @@ pub type Constant = nothing | flag(Bool) | number(Int) | text(Text) | spelled(Te
 
 pub type Form =
   | constant(Constant)
-  | template  // f"…"
+  | template(frame: Text, List<Expr>)  // An f-string, as the text around its expressions and those.
   | name(Text)
   | list(List<Expr>)
   | tuple(List<Expr>)
@@ -336,22 +336,45 @@ fn Cursor.braces(edit self) -> Form {
 
 // Reads a string and any that follow it, which are joined.
 fn Cursor.strings(edit self) -> Form {
-  var spelling = "", joined = "", is_plain = true, is_template = false
+  var spelling = "", joined = "", is_plain = true, holes = List<Expr>()
   while @tokens.get(@at) is some(token) and token.kind == :string {
     quote = token.text.find_in(ascii_set(`"'`)) else panic("a string token has a quote")
     prefix = token.text[..quote].lower_ascii()
+    body = between_quotes(token.text[quote..])
+    is_template = prefix.has('f') and body.has('{')
     spelling.add(token.text)
-    if prefix.has('f') and token.text.has('{') { is_template = true }
-    if prefix.has('b') or token.text.has('\\') { is_plain = false }
-    joined.add(between_quotes(token.text[quote..]))
+    if is_template or prefix.has('b') or body.has('\\') { is_plain = false }
+    joined.add(if is_template { cut_holes(body, token.span, edit holes) } else { body })
     @at += 1
   }
 
-  if is_template {
-    :template
-  } else {
-    :constant(if is_plain { :text(joined) } else { :spelled(spelling) })
+  if not holes.is_empty() { return :template(joined, holes) }
+  :constant(if is_plain { :text(joined) } else { :spelled(spelling) })
+}
+
+// Moves an f-string's expressions to `holes`, each with the string's span, and returns the rest.
+fn cut_holes(body: Str, span: Span, edit holes: List<Expr>) -> Text {
+  var frame = "", rest = body
+  while rest.cut('{') is (before, some(after)) {
+    frame.add("{before}\{")
+    if after.starts_with("\{") {
+      rest = after[1..]
+      continue
+    }
+
+    code = after.cut('}').0
+    [line] = lexer.lex(code, span.file).lines
+      else fail Problem { span, message: "this f-string is outside the syntax" }
+    var cursor = Cursor(line.tokens.map(token => Token { ..token, span }))
+    holes.push(cursor.expression())
+    if not (cursor.is_at_end() or cursor.sees("!") or cursor.sees(":") or cursor.sees("=")) {
+      fail cursor.unexpected()
+    }
+
+    rest = after[line.tokens[cursor.at - 1].span.end..]
   }
+
+  frame + rest
 }
 
 fn between_quotes(string: Str) -> Str {

@@ -14,7 +14,7 @@ fn Expr.shown(self) -> Text {
     :constant(:text(text)) => "'{text}'"
     :constant(:number(number)) => "{number}"
     :constant(constant) => "{constant}"
-    :template => "template"
+    :template(frame, holes) => group(frame, holes)
     :name(name) => name
     :list(items) => group("list", items)
     :tuple(items) => group("tuple", items)
@@ -58,7 +58,8 @@ test "calls, indexes and collections" {
 
 test "only plain literals are worked out" {
   expect parse(`'a' """b""" f"c"`).form == :constant(:text("abc"))
-  expect parse(`f"{a}"`).form == :template
+  expect parse(`f"{{a}} {b.c(1)!r} {d:>{e}}"`).shown() == `{a}} {!r} {:>{}}(b.c(1), d, e)`
+  expect parse(each(`f"{}"`, `f"{a b}"`)) fails Problem { .. }
   expect parse("1_000").form == :constant(:number(1000))
   spelled = each("2.5", "0x10", "99999999999999999999", `"a\n"`, "b'a'")
   expect parse(spelled).form == :constant(:spelled(spelled))

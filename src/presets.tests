@@ -3,6 +3,7 @@ import ./trial { verdict_of }
 test "repeating a preset answer checks nothing, even after the code under test has run" {
   (answer, check) = each(
     ("5", "assert m.get(1) == 5"),
+    ("5", "assert f'x\{m.get()}' == 'x5'"),
     ("5", "a = m.get()\nassert_equal(a + 1, 6)"),
     ("5", "assert m.get.return_value == 5"),
     ("5", "assert_greater(m.get(), 1)"),

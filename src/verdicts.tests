@@ -31,6 +31,7 @@ test "a path around the assertions makes a test suspect" {
 test "a value that's compared with itself checks nothing" {
   body = each(
     "a = f()\nassert a == a",
+    "a = f()\nb = a\nassert f'<\{a}>' == f'<\{b}>'",
     "a = f()\nb = a\ng(a)\nassert a == b",
     "a = f()\nassert a.b[0] + 1 == a.b[0] + 1",
     "a = f()\nb = a.total\nassert not a.total != b",
@@ -45,6 +46,7 @@ test "a value that's compared with itself checks nothing" {
 test "values that only look alike are really compared" {
   body = each(
     "assert f() == f()",
+    "a = f()\nassert f'\{a}' == f'\{a!r}'",
     "a = f()\nbefore = a.total\ng()\nassert a.total == before",
     "a = f()\nb = a\na = g()\nassert a == b",
     "a = []\nfill(a)\nassert a == []",
