@@ -1,12 +1,7 @@
 # Notes
 
 ## Open questions
-- **Which syntax?** The spec leaves it open. It's a subset of Python, so that people can read it
-  without learning it, and so that a real interpreter can check the checker.
-- **Is a test effective if only some of its paths check something?** No. It's suspect if there's
-  any path by which it passes without a check, even where another path has one.
-- **Is a test that's only sometimes skipped suspect?** Yes, if the skip can come before its first
-  check, since the suite then stays green. One that's skipped on every path is never run.
+None.
 
 ## Rules that must always hold
 These hold within the assumptions that SYNTAX.md lists.
@@ -20,6 +15,14 @@ These hold within the assumptions that SYNTAX.md lists.
 7. What the checker can't follow is reported as not understood, and never guessed at.
 
 ## Other rules
+The owner has settled the first three.
+
+- The syntax is a subset of Python, so that people can read it without learning it, and so that a
+  real interpreter can check the checker.
+- A test is suspect if there's any path by which it passes without a check, even where another path
+  has one.
+- So is a test whose skip can come before its first check, since the suite then stays green. One
+  that's skipped on every path is never run.
 - Polling with a deadline from outside, as in `while not ready(): if late(): fail()`, is suspect,
   since it has the same shape as `while has_next(): if is_bad(): fail()`. Polling a known number of
   times and then failing is effective.
