@@ -40,6 +40,12 @@ pub fn remarks_on(body: Str, top: Str = "") -> List<Text> {
   (listed.path + listed.notes).map(remark => remark.text)
 }
 
+// Returns all that's printed for a suite of one file.
+pub fn report_on(source: Str) -> Text {
+  suite = suite_of([("tests/test_shop.py", source)], "")
+  report.as_text(verdicts.check(suite, max_work).map(entry => report.listing(suite, entry)))
+}
+
 fn summary(verdict: Verdict) -> Text {
   match verdict {
     :effective(_) => "effective"
