@@ -1,6 +1,6 @@
 // Compares the checker with a model that's written from the spec: break the code under test, so
 // that every real assertion fails, and a test that can still pass checks nothing.
-import ./trial { verdict_of }
+import ./trial { indented, is_suspect, verdict_of }
 
 type Piece =
   | real_check
@@ -36,8 +36,6 @@ fn replacing(exits: Set<Exit>, exit: Exit, others: Set<Exit>) -> Set<Exit> {
   if exits.has(exit) { exits.difference(Set.of([exit])).union(others) } else { exits }
 }
 
-fn indented(code: Str) -> Text { code.lines().map(line => "  {line}").join("\n") }
-
 // Each piece has a name of its own, so that no two conditions are related.
 fn Piece.code(self, name: Str = "v") -> Text {
   match self {
@@ -58,10 +56,6 @@ fn Piece.code(self, name: Str = "v") -> Text {
 }
 
 fn Piece.block(self, name: Str) -> Text { indented(@code(name)) }
-
-fn is_suspect(verdict: Str) -> Bool {
-  verdict is "swallowed" | "echo" | "self_comparison" | "always_true" | "bypassed" | "no_assertion"
-}
 
 test "a test is effective just if broken code fails it, and otherwise is suspect" (piece: Piece) {
   verdict = verdict_of(piece.code())

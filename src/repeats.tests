@@ -1,4 +1,4 @@
-import ./trial { remarks_on, report_on }
+import ./trial { Check, Setting, indented, is_suspect, remarks_on, report_on, verdict_of }
 
 test "an assertion is still a check after a branch that logs, saves a diff or retries" {
   source = """
@@ -52,4 +52,64 @@ test "an assertion is no check if the branch's other way misses it" {
       "`r.code != 200` is false",
       "`assert r.code == 200` holds, since an earlier condition settled that",
     ]
+}
+
+// What a test does about a wrong value, before it checks that value.
+type Reaction =
+  | nothing
+  | log
+  | show_value
+  | retry
+  | leave
+  | skip
+  | both(Reaction, Reaction)
+  | branch(Reaction, Reaction)
+  | repeat(Reaction)
+
+fn Reaction.has_way_out(self) -> Bool {
+  match self {
+    :leave | :skip => true
+    :both(first, second) | :branch(first, second) => first.has_way_out() or second.has_way_out()
+    :repeat(body) => body.has_way_out()
+    :nothing | :log | :show_value | :retry => false
+  }
+}
+
+fn Reaction.code(self, name: Str = "v") -> Text {
+  match self {
+    :nothing => "pass"
+    :log => "log()"
+    :show_value => "print(r.json())"
+    :retry => "r = get()"
+    :leave => "return"
+    :skip => "skip()"
+    :both(first, second) => "{first.code(name + "a")}\n{second.code(name + "b")}"
+    :branch(first, second) =>
+      "if {name}:\n{indented(first.code(name + "a"))}\nelse:\n{indented(second.code(name + "b"))}"
+    :repeat(body) => "for item in {name}:\n{indented(body.code(name + "a"))}"
+  }
+}
+
+table Question | right: Str           | wrong: Str {
+  truth        | "r.ok"               | "not r.ok"
+  equality     | "r.code == 200"      | "200 != r.code"
+  order        | "r.code < 400"       | "r.code >= 400"
+  identity     | "r.error is None"    | "r.error is not None"
+  both         | "r.ok and r.body"    | "not (r.ok and r.body)"
+  either       | "r.ok or r.is_moved" | "not (r.ok or r.is_moved)"
+}
+
+test "a wrong value fails the test, unless there's a way out or the failure is ignored" (
+  question: Question,
+  reaction: Reaction,
+  check: Check,
+  setting: Setting,
+) {
+  asked = "r = get()\nif {question.wrong}:\n{indented(reaction.code())}"
+  verdict = verdict_of(setting.around("{asked}\n{check.of(question.right)}"))
+  if reaction.has_way_out() or setting == :swallowed {
+    expect is_suspect(verdict)
+  } else {
+    expect verdict == "effective"
+  }
 }

@@ -57,3 +57,37 @@ fn summary(verdict: Verdict) -> Text {
     :not_understood(problem) => "? {problem.message}"
   }
 }
+
+pub fn is_suspect(verdict: Str) -> Bool {
+  verdict is "swallowed" | "echo" | "self_comparison" | "always_true" | "skipped" | "bypassed"
+    | "no_assertion"
+}
+
+pub fn indented(code: Str) -> Text { code.lines().map(line => "  {line}").join("\n") }
+
+// The ways to insist that a condition is true.
+pub type Check = statement | call | negated | named | in_helper | by_branch
+
+pub fn Check.of(self, condition: Str) -> Text {
+  match self {
+    :statement => "assert {condition}"
+    :call => "assert_true({condition})"
+    :negated => "assert_false(not ({condition}))"
+    :named => "answer = {condition}\nassert answer"
+    :in_helper => "def insist(answer):\n  assert answer\ninsist({condition})"
+    :by_branch => "if not ({condition}):\n  fail()"
+  }
+}
+
+// The places in a test where some code may stand.
+pub type Setting = plain | helper | repeated | rethrown | swallowed
+
+pub fn Setting.around(self, code: Str) -> Text {
+  match self {
+    :plain => code
+    :helper => "def run():\n{indented(code)}\nrun()"
+    :repeated => "for case in [1, 2]:\n{indented(code)}"
+    :rethrown => "try:\n{indented(code)}\nexcept AssertionError:\n  raise"
+    :swallowed => "try:\n{indented(code)}\nexcept AssertionError:\n  pass"
+  }
+}

@@ -14,6 +14,9 @@ import sys
 TEST_COUNT = int(os.environ.get("TEST_COUNT", 1000))
 MAX_RUNS = 5000
 
+# What a test may do about a wrong result, before it asserts that result.
+REACTIONS = ["pass", "maybe()", "result = is_right()", "return"]
+
 
 class Mock:
     """Enough of a stand-in for these tests, and much faster to make than the real one."""
@@ -81,6 +84,7 @@ def statement(rng, depth, in_loop):
         return rng.choice(
             [["assert is_right()"]] * 5
             + [["result = is_right()", "assert result"], ["return"], ["maybe()"]]
+            + [["result = is_right()", "if not result:", "    " + rng.choice(REACTIONS), "assert result"]]
             + [["a = value()", "b = a", "assert a == b"]]
             + [["m = Mock(return_value=[5])", "assert m()[0] == 5"]]
             + ([["break"], ["continue"]] if in_loop else [])
