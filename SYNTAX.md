@@ -42,6 +42,10 @@ and lies in a folder that you name, add it to `ignore`.
 - a branch whose other way always fails, as in `if a != b: fail()`
 - an error that has to be raised, as in `with raises(KeyError):`
 
+An assertion or a branch is still a check when an earlier branch asked the same question, provided
+that the earlier branch's other way reaches it too, and can fail the test there. So
+`if not ok: log()` and then `assert ok` is a check, and `if ok: assert ok` isn't.
+
 An assertion that's named only by `assertions` counts unless its two arguments are one value, or it
 only looks at what the test told a stand-in.
 
@@ -54,6 +58,7 @@ stand-in, its contents and its record of calls are unknown, but a preset answer 
 - Conditions are unrelated, unless one is the same as another, its opposite, or a part of it.
 - Where unknown values decide when a loop or a recursion ends, two or three rounds stand for any
   number. A `range` of over 100 items counts as being of unknown length, but not empty.
+- A branch's other way is taken to miss an assertion once 16 of its paths have.
 - Outside code may never call a function that it's given, and a `with` that the settings don't name
   lets errors through.
 - Each test runs alone. Its parameters come from outside. Hooks and fixtures aren't followed, so an

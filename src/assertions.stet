@@ -35,9 +35,20 @@ fn Runner.unknown_condition(edit self, call: Call) -> Value {
 
 fn Runner.assert_true(edit self, condition: Value, span: Span) {
   @decide_guards()
-  match @heap.truth(condition, is_strict: true) {
-    :known(true, basis) => @note(span, :held_anyway(basis))
-    :known(false, _) => @break_assertion(span)
+  var truth = @heap.truth(condition, is_strict: true)
+  causes = @heap.causes(condition)
+
+  // A pinned fork mustn't take the credit for a failure that earlier forks brought about.
+  if truth is :known(false, _) and @are_before_pin(causes) { truth = :open(true) }
+  match truth {
+    :known(true, basis) => {
+      @repeat(:assertion, true, causes, span)
+      @note(span, if causes.is_empty() { :held_anyway(basis) } else { :held_again(basis) })
+    }
+    :known(false, _) => {
+      @repeat(:assertion, false, [], span)
+      @break_assertion(span)
+    }
     :open(false) => {
       // The code under test has no say in this, so in a suite that passes, it holds. But after a
       // fork, it may hold only on some other path.
@@ -46,11 +57,14 @@ fn Runner.assert_true(edit self, condition: Value, span: Span) {
     }
     :open(true) => {
       may_be_caught = not @shields.is_empty() and @plan is not none
-      holds = not may_be_caught or @fork(:assertion, span)
+      may_break = may_be_caught or @aim_at(:assertion, span) is not none
+      holds = not may_break or @fork(:assertion, span)
       @heap.settle(condition, holds)
       if not holds { @break_assertion(span) }
       @note(span, :held)
-      if not may_be_caught and @plan?.stops_at_check == true { fail Halt { ending: :checked } }
+      if not may_be_caught and @plan?.stops_at_check == true and not @is_seeking_aim() {
+        fail Halt { ending: :checked }
+      }
     }
   }
 }

@@ -35,9 +35,13 @@ fn Runner.has_another_item(edit self, collection: Value, rounds: Int, span: Span
   if not is_outside { @has_guessed_a_length = true }
 
   // Each round has its own site, or a pin could make a collection endless.
+  at = @forks.size
   has_item =
     @fork(if is_outside { :outside } else { :incidental }, Span { ..span, end: span.end + rounds })
-  if rounds == 0 { @heap.settle(collection, has_item) }
+  if rounds == 0 {
+    @heap.settle(collection, has_item, cause: if is_outside { at } else { none })
+  }
+
   has_item
 }
 

@@ -15,6 +15,14 @@ pub type ForkKind =
 
 pub data Fork { site: Site, kind: ForkKind, way: Bool }
 
+pub fn Fork.turned(self) -> Fork { Fork { ..self, way: not @way } }
+
+pub fn Fork.is_at(self, kind: ForkKind, site: Site) -> Bool { @kind == kind and @site == site }
+
+// A condition or an assertion that would have been this fork, if earlier forks hadn't decided it.
+// `causes` are their positions in the path.
+pub data Repeat { fork: Fork, causes: List<Int>, forks_before: Int }
+
 pub type Ending =
   | passed
   | skipped
@@ -24,18 +32,32 @@ pub type Ending =
   | cut      // It went around a loop more often than is followed.
   | endless  // A pin kept it in a loop.
   | doomed   // It ended by an error that was raised before the pin had any say.
+  | unmoved  // It came to a pin's aim, which could only go the wrong way.
   | lost(Problem)
 
 pub fn Ending.is_green(self) -> Bool { self is :passed | :skipped }
 
-pub data Path<Step> { forks: List<Fork>, steps: List<Step>, ending: Ending }
+pub data Path<Step> {
+  forks: List<Fork>,
+  steps: List<Step>,
+  ending: Ending,
+  repeats: Set<Repeat> = Set(),
+  has_turned: Bool = false,  // It came to a pin's aim, and went the way that was wanted.
+}
 
 // Past the end of `ways`, each fork goes the way `false`.
 pub data Plan { ways: List<Bool> = [], pin: Pin? = none, stops_at_check: Bool = false }
 
 // After the first `start` forks, each fork of this site and kind goes this way, and is left out of
 // the path.
-pub data Pin { start: Int, fork: Fork }
+pub data Pin {
+  start: Int,
+  fork: Fork,
+
+  // A later question, which goes this way if it can. No check stops the path until it has.
+  aim: Fork? = none,
+  kept: List<Fork> = [],  // Forks on the way to the aim, each of which is pinned for one visit.
+}
 
 // Returns the ways to the next path, depth first, without changing the first `kept` of them.
 pub fn next_ways(forks: [Fork], kept: Size) -> List<Bool>? {

@@ -54,6 +54,51 @@ test "an assertion is no check if the branch's other way misses it" {
     ]
 }
 
+test "a loop or the left side of `or` may have asked the question too" {
+  body = each(
+    "errors = f()\nfor error in errors:\n  print(error)\nassert not errors",
+    "r = f()\nfor n in range(100):\n  if r.ok:\n    break\n  r = f()\nassert r.ok",
+    "r = f()\nn = 0\nwhile not r.ok and n < 5:\n  r = f()\n  n += 1\nassert r.ok",
+    "def g():\n  if b:\n    log()\n  return c\nassert a or g()",
+    "if not a:\n  assert f()\nassert a",
+    "if not a:\n  log()\ntry:\n  assert a\nexcept AssertionError:\n  assert f()",
+    "if not a:\n  log()\nassert a\nunreadable()",
+  )
+  expect verdict_of(body, top: "def unreadable(): yield") == "effective"
+}
+
+test "an assertion is no check unless the branch that asked can make it fail" {
+  body = each(
+    "r = f()\nwhile not r.ok:\n  r = f()\nassert r.ok",
+    "a = f()\nif not a:\n  a = True\nassert a",
+    "if not a:\n  assert f()\n  return\nassert a",
+    "if b:\n  if not a:\n    assert f()\n    return\nassert a",
+    "a = f()\nif not a:\n  a = True\nif b:\n  a = g()\nassert a",
+    "if not a:\n  log()\nwith suppress(AssertionError):\n  assert a",
+  )
+  expect verdict_of(body) == "always_true"
+}
+
+test "a way out before the assertion is the path that's shown" {
+  expect remarks_on("if not a:\n  if is_flaky:\n    return\nassert a")
+    == ["`not a` is true", "`is_flaky` is true", "`return` leaves the function"]
+}
+
+test "the branches after an assertion that was missed aren't all tried" {
+  branches = "if f():\n  g()\n".repeat(40)
+  expect verdict_of("if a:\n  assert a\nassert h()\n{branches}") == "effective"
+  expect verdict_of("if not a:\n  log()\nelse:\n  assert a\nassert h()\n{branches}") == "effective"
+  expect verdict_of("if not a:\n  log()\nelse:\n  assert a\n{branches}") == "always_true"
+}
+
+test "an assertion that a branch has decided gets a note only if it's idle or can be missed" {
+  expect remarks_on("assert f()\nif not a:\n  log()\nassert a") == []
+  expect remarks_on("assert f()\nif a:\n  assert a")
+    == ["`assert a` always holds, since an earlier condition settled that"]
+  expect remarks_on("assert f()\nif not a:\n  log()\nif b:\n  assert a")
+    == ["`assert a` can be skipped"]
+}
+
 // What a test does about a wrong value, before it checks that value.
 type Reaction =
   | nothing

@@ -122,7 +122,7 @@ fn event_text(event: Event) -> Text {
     :ran_out(0) => "is empty, so the loop's body never runs"
     :ran_out(rounds) => "has {rounds.with_noun("item", "items")}"
     :held => "holds"
-    :held_anyway(basis) => "holds, {basis_text(basis)}"
+    :held_anyway(basis) | :held_again(basis) => "holds, {basis_text(basis)}"
     :broke => "fails"
     :skipped => "skips the test"
     :raised | :raised_outside => "raises an error"

@@ -1,12 +1,12 @@
 // Follows one path through a test, without running any of it. Code outside the suite gives unknown
 // values, and wherever one of those decides the way, a plan says which way to go.
-part evaluation, execution, loops, calls, assertions, errors, presets, imports, test_runs
+part evaluation, execution, loops, calls, assertions, repeats, errors, presets, imports, test_runs
 
 import ./config { Key }
 import ./expressions { Argument, Expr, Joiner, Relation }
 import ./lexer { Problem, Span }
 import ./modules
-import ./paths { Ending, Fork, ForkKind, Path, Plan, Site }
+import ./paths { Ending, Fork, ForkKind, Path, Plan, Repeat, Site }
 import ./scripts { Code }
 import ./statements { Attempt, Import, Loop, Statement }
 import ./steps { Event, Step }
@@ -37,6 +37,7 @@ pub type Runner {
   max_work: Int,
   plan: Plan? = none,  // There's none while a file is loaded.
   forks: List<Fork> = [],
+  repeats: Set<Repeat> = Set(),
   steps: List<Step> = [],
   frames: List<Frame> = [],
   guards: List<Guard> = [],
@@ -46,6 +47,7 @@ pub type Runner {
   managers: Map<Shape, Manager> = Map(),
   planted: Map<Text, Value> = Map(),  // The stand-ins that have taken the place of outside names.
   pinned_forks: Int = 0,
+  has_turned: Bool = false,
 
   // A loop has gone over the test's own data without knowing its length, so counts may be wrong.
   has_guessed_a_length: Bool = false,
@@ -92,7 +94,13 @@ pub fn Runner.follow(self, test: Closure, plan: Plan, edit budget: Int) -> Path<
   runner.heap.work = runner.heap.size() / 16 + plan.ways.size
   ending = runner.ending_of(@suite.function(test.function).span, inner => inner.run_test(test))
   budget -= runner.heap.work
-  Path { forks: runner.forks, steps: runner.steps, ending }
+  Path {
+    forks: runner.forks,
+    steps: runner.steps,
+    ending,
+    repeats: runner.repeats,
+    has_turned: runner.has_turned,
+  }
 }
 
 fn Runner.ending_of(
@@ -159,17 +167,14 @@ fn Runner.fork(edit self, kind: ForkKind, span: Span) -> Bool { @fork_at(kind, @
 
 // Returns the way that the plan takes at a fork.
 fn Runner.fork_at(edit self, kind: ForkKind, take site: Site, span: Span) -> Bool {
-  plan = @plan
-    else fail Problem { span, message: "the file's top level depends on something unknown" }
-  if plan.pin is some(pin)
-      and @forks.size >= pin.start
-      and pin.fork.site == site
-      and pin.fork.kind == kind {
+  if @pinned_way(kind, site) is some(pinned) {
     @pinned_forks += 1
     if @pinned_forks > max_pinned_forks { fail Halt { ending: :endless } }
-    return pin.fork.way
+    return pinned
   }
 
+  plan = @plan
+    else fail Problem { span, message: "the file's top level depends on something unknown" }
   way = plan.ways.get(@forks.size) == true
   @forks.push(Fork { site, kind, way })
   way
@@ -184,12 +189,14 @@ fn Runner.decide(edit self, condition: Value, span: Span) -> Bool {
         span,
         if @has_guessed_a_length and basis == :plain { :guessed } else { :found(is_true, basis) },
       )
+      @repeat(:outside, is_true == @shields.is_empty(), @heap.causes(condition), span)
       is_true
     }
     :open(is_outside) => {
       // Inside a `try`, true comes first, so that a finding shows `if bad: fail()` being swallowed.
+      at = @forks.size
       way = @fork(if is_outside { :outside } else { :incidental }, span) == @shields.is_empty()
-      @heap.settle(condition, way)
+      @heap.settle(condition, way, cause: if is_outside { at } else { none })
       @note(span, if is_outside { :chose(way) } else { :guessed })
       way
     }

@@ -2,7 +2,9 @@
 //
 // A fork is a check if the test would have failed, had it gone the other way. That one idea covers
 // `if bad: fail()`, an error that's expected, and a failure that's caught and reported later.
-import ./paths { Fork, Path, Pin, Plan }
+//
+// A repeat is a check if one of its causes could have turned it, and failed the test by that.
+import ./paths { Fork, Path, Pin, Plan, Repeat }
 
 pub type Outcome<Step> =
   | unchecked(Path<Step>)
@@ -24,12 +26,11 @@ pub fn search<Step: Owned>(follow: fn(Plan) -> Path<Step>) -> Outcome<Step> {
   var cleared: Size = 0
   loop {
     path = follow(plan)
-    if path.ending is :lost(problem) { fail problem }
     if path.ending is :checked | :failed { can_fail = true }
 
     var settled: Size = path.forks.size
     if path.ending.is_green() {
-      check = first_check(path.forks, cleared, follow) else {
+      check = first_check(path, cleared, follow) else {
         can_run = paths.any_path(start, follow, other => other.ending != :skipped)
         return if path.ending == :passed or can_run {
           :unchecked(path)
@@ -42,6 +43,12 @@ pub fn search<Step: Owned>(follow: fn(Plan) -> Path<Step>) -> Outcome<Step> {
       settled = check + 1
       cleared = check
       can_fail = true
+    } else if first_repeated_assertion(path, plan.ways.size, follow) is some(forks_before) {
+      // What comes after an assertion that's a check doesn't matter, even if it can't be followed.
+      settled = forks_before
+      can_fail = true
+    } else if path.ending is :lost(problem) {
+      fail problem
     }
 
     plan.ways = paths.next_ways(path.forks[..settled], 0) else break
@@ -51,32 +58,104 @@ pub fn search<Step: Owned>(follow: fn(Plan) -> Path<Step>) -> Outcome<Step> {
   if can_fail { :checked } else { :inconclusive }
 }
 
-fn first_check<Step>(forks: [Fork], start: Size, follow: fn(Plan) -> Path<Step>) -> Size? {
-  for at in start..forks.size {
-    if is_check(forks[..at].map(earlier => earlier.way), forks[at], follow) { return at }
+// Returns the first fork that's a check, or that has a repeat right after it that is.
+fn first_check<Step>(path: Path<Step>, start: Size, follow: fn(Plan) -> Path<Step>) -> Size? {
+  for at in start..path.forks.size {
+    if is_check(path.forks, at, follow) { return at }
+    for repeat in path.repeats {
+      if repeat.forks_before == at + 1 and is_repeated_check(path.forks, repeat, follow) {
+        return at
+      }
+    }
   }
 
   none
 }
 
-fn is_check<Step>(ways_to_it: List<Bool>, fork: Fork, follow: fn(Plan) -> Path<Step>) -> Bool {
-  if fork.kind == :incidental or (fork.kind == :raising and not fork.way) { return false }
+// Returns the number of forks before it. The first `known` forks were on an earlier path.
+fn first_repeated_assertion<Step>(
+  path: Path<Step>,
+  known: Size,
+  follow: fn(Plan) -> Path<Step>,
+) -> Size? {
+  for repeat in path.repeats {
+    if repeat.fork.kind != :assertion or repeat.forks_before < known { continue }
 
-  // The other way is taken on each later visit too, so that polling until a timeout is a check.
-  pin = Pin { start: ways_to_it.size, fork: Fork { ..fork, way: not fork.way } }
+    // This only saves work. If the verdict depends on a lost path, the search will come to it.
+    is_a_check = is_repeated_check(path.forks, repeat, follow) catch _ { false }
+    if is_a_check { return repeat.forks_before }
+  }
+
+  none
+}
+
+// The other way is taken on each later visit too, so that polling until a timeout is a check.
+fn pin_other_way(forks: [Fork], at: Int) -> Pin { Pin { start: at, fork: forks[at].turned() } }
+
+fn plan_for(forks: [Fork], take pin: Pin, stops_at_check: Bool = false) -> Plan {
+  Plan { ways: forks[..pin.start].map(earlier => earlier.way), pin, stops_at_check }
+}
+
+fn is_check<Step>(forks: [Fork], at: Int, follow: fn(Plan) -> Path<Step>) -> Bool {
+  fork = forks[at]
+  if fork.kind == :incidental or (fork.kind == :raising and not fork.way) { return false }
+  pin = pin_other_way(forks, at)
 
   // An assertion that held counts if the test could have failed with it. If its failure can also
   // be ignored, the search finds the path on which it is.
   if fork.kind == :assertion and fork.way {
-    failing = Plan { ways: ways_to_it, pin, stops_at_check: true }
+    failing = plan_for(forks, pin, stops_at_check: true)
     return paths.any_path(failing, follow, path => path.ending is :checked | :failed | :doomed)
   }
 
+  always_fails(plan_for(forks, pin), follow)
+}
+
+fn is_repeated_check<Step>(forks: [Fork], repeat: Repeat, follow: fn(Plan) -> Path<Step>) -> Bool {
+  for cause in repeat.causes {
+    // The forks in between stay as they were, or one of them might be what turns the repeat.
+    var pin = Pin { ..pin_other_way(forks, cause), aim: repeat.fork.turned() }
+    for at in cause..repeat.forks_before {
+      if not repeat.causes.has(at) { pin.kept.push(forks[at]) }
+    }
+
+    is_a_check = if repeat.fork.kind == :assertion {
+      can_fail_at_aim(plan_for(forks, pin, stops_at_check: true), follow)
+    } else {
+      always_fails(plan_for(forks, pin), follow)
+    }
+
+    if is_a_check { return true }
+  }
+
+  false
+}
+
+// A path that misses an assertion runs on to the test's end, and each later branch doubles the
+// number of those. After this many, the whole way is taken to miss it.
+const max_misses = 16
+
+fn can_fail_at_aim<Step>(plan: Plan, follow: fn(Plan) -> Path<Step>) -> Bool {
+  var can_fail = false, misses = 0
+  _ = paths.any_path(plan, follow, path => {
+    can_fail = path.has_turned and path.ending is :checked | :failed | :doomed
+    if path.ending != :unmoved { misses += 1 }
+    can_fail or misses == max_misses
+  })
+
+  can_fail
+}
+
+fn always_fails<Step>(plan: Plan, follow: fn(Plan) -> Path<Step>) -> Bool {
+  has_aim = plan.pin?.aim is not none
   var has_failed = false
-  can_avoid_failing = paths.any_path(Plan { ways: ways_to_it, pin }, follow, path => {
+  can_avoid_failing = paths.any_path(plan, follow, path => {
     // A later assertion that happens to fail has nothing to do with this fork.
-    is_by_chance = path.forks[pin.start..].any(later => later.kind == :assertion and not later.way)
-    if path.ending == :failed and not is_by_chance { has_failed = true }
+    is_by_chance =
+      path.forks[plan.ways.size..].any(later => later.kind == :assertion and not later.way)
+    if path.ending == :failed and not is_by_chance and (path.has_turned or not has_aim) {
+      has_failed = true
+    }
 
     // Letting an earlier error go on, as `if strict: raise` does, is no check of its own.
     path.ending.is_green() or path.ending is :endless | :doomed

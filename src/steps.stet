@@ -20,6 +20,7 @@ pub type Event =
   | ran_out(rounds: Int)  // A loop has no more items.
   | held                  // A real assertion holds.
   | held_anyway(Basis)    // An assertion holds whatever the code under test does.
+  | held_again(Basis)     // An assertion holds because of the way that earlier forks went.
   | broke                 // An assertion fails.
   | raised                // By a `raise` in the suite.
   | skipped

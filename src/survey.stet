@@ -54,8 +54,13 @@ fn Survey.add(edit self, path: Path<Step>) {
     place = Place { origin: step.origin, span: step.span }
     @visited.add(step.span)
     match step.event {
-      :held => {
-        @able_to_fail.add(place)
+      :held | :held_again(_) => {
+        if step.event is :held_again(basis) {
+          @idle[place] = basis
+        } else {
+          @able_to_fail.add(place)
+        }
+
         held.add(place)
         _ = caught.swap_remove(place)  // It was tried again.
       }
@@ -90,8 +95,9 @@ fn Survey.notes(self, test: Span, assertions: [Span]) -> List<Note> {
   }
 
   // The two sides of an `if` that both assert are alternatives, and neither is skipped.
-  for fewer in @checks_by_path {
-    for more in @checks_by_path {
+  checks_by_path = @checks_by_path.map(held => held.intersection(@able_to_fail))
+  for fewer in checks_by_path {
+    for more in checks_by_path {
       if more.size <= fewer.size or not more.has_all(fewer) { continue }
       for place in more.difference(fewer).difference(@swallowed) {
         found.push_unique(Note { span: place.origin, remark: :skippable })

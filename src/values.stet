@@ -55,7 +55,9 @@ const certainly: Question = 1
 
 pub type Truth = known(Bool, Basis) | open(is_outside: Bool)
 
-type Answer { is_true: Bool, epoch: Int }
+// `cause` is the position of the fork at which outside code gave the answer, if a branch asked.
+type Answer { is_true: Bool, epoch: Int, cause: Int? }
+
 type Recipe { operation: Text, operands: List<Shape>, epoch: Int? }
 
 pub type Heap {
@@ -267,17 +269,30 @@ fn Heap.answer(self, question: Question, is_strict: Bool, depth: Int) -> Bool? {
 }
 
 // Records which way a condition went.
-pub fn Heap.settle(edit self, value: Value, is_true: Bool) {
+pub fn Heap.settle(edit self, value: Value, is_true: Bool, cause: Int? = none) {
   question = @question(value)
-  @affirm(if is_true { question } else { -question }, conjunction_depth)
+  @affirm(if is_true { question } else { -question }, cause, conjunction_depth)
 }
 
-fn Heap.affirm(edit self, question: Question, depth: Int) {
-  @answers[question.abs()] = Answer { is_true: question > 0, epoch: @epoch }
+fn Heap.affirm(edit self, question: Question, cause: Int?, depth: Int) {
+  @answers[question.abs()] = Answer { is_true: question > 0, epoch: @epoch, cause }
   (left, right) = @conjunctions.get(question) else return
   if depth == 0 { return }
-  @affirm(left, depth - 1)
-  @affirm(right, depth - 1)
+  @affirm(left, cause, depth - 1)
+  @affirm(right, cause, depth - 1)
+}
+
+// Returns the positions of the forks that have decided whether a value is true.
+pub fn Heap.causes(edit self, value: Value) -> List<Int> {
+  question = @question(value)
+  @causes_of_answer(question, conjunction_depth)
+}
+
+fn Heap.causes_of_answer(self, question: Question, depth: Int) -> List<Int> {
+  if @answers.get(question.abs()) is some(answer) { return [answer.cause else return []] }
+  (left, right) = @conjunctions.get(question.abs()) else return []
+  if depth == 0 { return [] }
+  @causes_of_answer(left, depth - 1) + @causes_of_answer(right, depth - 1)
 }
 
 // Returns a Bool that's the answer to a question about these operands.

@@ -1,0 +1,46 @@
+// Conditions and assertions that don't fork, because earlier forks have decided them. The search
+// finds out whether one is a check with a pin that's aimed at it.
+part of runner
+
+// Records that a question could only go one way here, thanks to the forks in `causes`.
+fn Runner.repeat(edit self, kind: ForkKind, way: Bool, causes: [Int], span: Span) {
+  if @aim_at(kind, span) is some(wanted) {
+    if way == wanted {
+      @has_turned = true
+    } else if not causes.is_empty() and not @are_before_pin(causes) {
+      fail Halt { ending: :unmoved }
+    }
+  }
+
+  if not causes.is_empty() and @plan?.pin is none {
+    fork = Fork { site: @site(span), kind, way }
+    @repeats.add(Repeat { fork, causes, forks_before: @forks.size })
+  }
+}
+
+// Returns the way that the pin wants a question to go, if it's aimed at this one.
+fn Runner.aim_at(self, kind: ForkKind, span: Span) -> Bool? {
+  aim = try @plan?.pin?.aim
+  if @pinned_forks > 0 and aim.kind == kind and aim.site == @site(span) { aim.way } else { none }
+}
+
+fn Runner.is_seeking_aim(self) -> Bool { @plan?.pin?.aim is not none and not @has_turned }
+
+fn Runner.are_before_pin(self, causes: [Int]) -> Bool {
+  pin = @plan?.pin else return false
+  @pinned_forks > 0 and not causes.is_empty() and causes.all(cause => cause < pin.start)
+}
+
+// Returns the way that a pin has a fork go, if it has a say in that.
+fn Runner.pinned_way(edit self, kind: ForkKind, site: Site) -> Bool? {
+  edit plan = @plan else return none
+  edit pin = plan.pin else return none
+  if @forks.size < pin.start { return none }
+  if pin.fork.is_at(kind, site) { return pin.fork.way }
+  if pin.aim is some(aim) and aim.is_at(kind, site) {
+    @has_turned = true
+    return aim.way
+  }
+
+  pin.kept.remove(try pin.kept.find_where(fork => fork.is_at(kind, site))).way
+}
