@@ -1,4 +1,4 @@
-import ./trial { report_on }
+import ./trial { Check, Setting, indented, is_suspect, report_on, verdict_of }
 
 test "a helper may choose its answer by `if`" {
   source = """
@@ -52,4 +52,66 @@ test "a helper that answers true because its loop is empty checks nothing" {
     1 test: 0 effective, 1 suspect, 0 never run, 0 not understood
 
     """
+}
+
+// How a helper comes to its answer. No two of its conditions are related.
+type Answer = yes | no | condition | choice(if_true: Answer, if_false: Answer)
+
+fn Answer.joined(self, name: Str = "v") -> Text {
+  match self {
+    :yes => "True"
+    :no => "False"
+    :condition => "{name} > 0"
+    :choice(if_true, if_false) => {
+      first = if_true.joined(name + "a")
+      second = if_false.joined(name + "b")
+      if first == second { first } else { "({name} and {first} or not {name} and {second})" }
+    }
+  }
+}
+
+type Style = early_return | if_else | variable | expression | inner_helper
+
+// Returns the body of a helper that chooses the answer by `if`.
+fn Answer.chosen(self, style: Style, name: Str = "v") -> Text {
+  :choice(if_true, if_false) = self else return "return {@joined(name)}"
+  first = indented(if_true.chosen(style, name + "a"))
+  second = if_false.chosen(style, name + "b")
+  parts = "def {name}_yes():\n{first}\ndef {name}_no():\n{indented(second)}"
+  match style {
+    :early_return => "if {name}:\n{first}\n{second}"
+    :if_else => "if {name}:\n{first}\nelse:\n{indented(second)}"
+    :variable => "{parts}\nif {name}:\n  ok = {name}_yes()\nelse:\n  ok = {name}_no()\nreturn ok"
+    :expression => "{parts}\nreturn {name}_yes() if {name} else {name}_no()"
+    :inner_helper => "def {name}_is():\n  if {name}:\n    return True\n  return False\nif {name}_is():\n{first}\n{second}"
+  }
+}
+
+// What a test does with the answer. Only some of these can make a check of it.
+table Use  | before: Str                                 | condition: Str {
+  direct   | "pass"                                      | "helper()"
+  opposite | "pass"                                      | "not helper()"
+  compared | "pass"                                      | "helper() == True"
+  and_true | "pass"                                      | "helper() and 1 == 1"
+  or_true  | "pass"                                      | "helper() or 1 == 1"
+  listed   | "oks = [True, helper()]"                    | "all(oks)"
+  shown    | "ok = helper()\nif not ok:\n  print(ok)"    | "ok"
+  replaced | "ok = helper()\nif a:\n  ok = True"         | "ok"
+  way_out  | "ok = helper()\nif not ok and a:\n  return" | "ok"
+}
+
+test "a helper that chooses its answer by `if` counts as one that joins the conditions" (
+  answer: Answer,
+  style: Style,
+  use: Use,
+  check: Check,
+  setting: Setting,
+) {
+  // Here the check could only fail, so the way out is either a check or a way around one.
+  if use == :way_out and answer.joined() == "False" { return }
+
+  body = setting.around("{use.before}\n{check.of(use.condition)}")
+  by_if = verdict_of(body, top: "def helper():\n{indented(answer.chosen(style))}")
+  joined = verdict_of(body, top: "def helper():\n  return {answer.joined()}")
+  expect (by_if == "effective", is_suspect(by_if)) == (joined == "effective", is_suspect(joined))
 }

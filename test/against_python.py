@@ -85,6 +85,7 @@ def statement(rng, depth, in_loop):
             [["assert is_right()"]] * 5
             + [["result = is_right()", "assert result"], ["return"], ["maybe()"]]
             + [["result = is_right()", "if not result:", "    " + rng.choice(REACTIONS), "assert result"]]
+            + [["def passes():", "    if is_right():", "        return True", "    return is_right()", "assert passes()"]]
             + [["a = value()", "b = a", "assert a == b"]]
             + [["m = Mock(return_value=[5])", "assert m()[0] == 5"]]
             + ([["break"], ["continue"]] if in_loop else [])
