@@ -33,6 +33,10 @@ The owner has settled the first three.
   they don't raise. Around other assertions it isn't, so that it can't hide their faults.
 - Errors are matched by the last part of their name. `Exception`, `BaseException` and a bare
   `except` catch everything, including what `fail()` and `skip()` raise.
+- A helper that begins with `if not items: return True`, and then loops over the items, still
+  answers true because its loop is empty, so the test is suspect.
+- `None`, a number or a text that a helper chooses by `if` isn't a true-or-false answer. So
+  `assert load() == 1` is suspect if `load` may return a plain 1.
 - A test that fails on every path is effective, with a note that says so.
 - Notes on an effective test don't change the exit code. They're left out, with a note to that
   effect, if it has more than 256 paths.

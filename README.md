@@ -28,6 +28,13 @@ every test is effective, 1 if any isn't, and 2 if something can't be read or the
 `--json` prints a line of JSON for each test. `--max-steps` raises the limit on work for one test,
 which is reached at about 15 unrelated branches before the first check.
 
+A helper that chooses its true-or-false answer by `if` counts just as one that joins the same
+conditions with `and` and `or`. That has limits:
+- A helper that returns early, and so misses its own assertion, makes a test suspect, even if the
+  test asserts its answer. So does one that answers true because its loop may be empty.
+- Each such `if` still counts as a branch, for `--max-steps` and for the 256 paths beyond which an
+  effective test's other assertions aren't examined.
+
 ## Settings
 The settings name the assertions and stand-ins, and say how tests are discovered. Each is a list of
 patterns, in which `*` stands for any text. `=` replaces the standard list, and `+=` adds to it.

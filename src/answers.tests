@@ -54,6 +54,78 @@ test "a helper that answers true because its loop is empty checks nothing" {
     """
 }
 
+const helpers = """
+  def close(x, y, margin=0.001):
+    if x == y:
+      return True
+    return abs(x - y) < margin
+  def succeeded(r):
+    if r.code == 200:
+      return True
+    if r.code == 201:
+      return True
+    return False
+  def always(x):
+    if x > 0:
+      return True
+    return True
+  def all_paid(orders):
+    for order in orders:
+      if not order.paid:
+        return False
+    return True
+  """
+
+test "a helper's answer may be combined with others, or waited for" {
+  body = each(
+    "assert close(f(), 1) and close(g(), 2)",
+    "assert succeeded(f()) or succeeded(g())",
+    "assert (succeeded(f()), succeeded(g())) == (True, False)",
+    "ok = True\nfor n in [1, 2]:\n  ok &= succeeded(f(n))\nassert ok",
+    "bad = []\nfor n in [1, 2]:\n  if not close(f(n), n):\n    bad.append(n)\nassert not bad",
+    "for n in range(50):\n  assert succeeded(f(n))",
+    "for n in range(10):\n  if close(f(), 1):\n    return\nfail()",
+    "n = 0\nwhile not close(f(), 1):\n  n += 1\n  assert n < 50",
+    "r = f()\nn = 0\nwhile not succeeded(r) and n < 5:\n  r = f()\n  n += 1\nassert succeeded(r)",
+    "def near(x, margin):\n  assert margin > 0\n  if x == 0:\n    return True\n  return x < margin\nassert near(f(), 1)",
+  )
+  expect verdict_of(body, helpers) == "effective"
+}
+
+test "an answer that its `if`s couldn't have made false checks nothing" {
+  body = each(
+    "assert always(f())",
+    "assert always(f()) and all_paid(g())",
+    "assert succeeded(f()) or all_paid(g())",
+    "assert succeeded(f()) in [True, False]",
+    "ok = always(f())\nif a:\n  ok = g()\nassert ok",
+    "r = f()\nwhile not succeeded(r):\n  r = f()\nassert succeeded(r)",
+    "def paid(orders):\n  if a:\n    return orders.ok\n  return all_paid(orders)\nassert paid(f())",
+    "def paid(orders):\n  if not orders:\n    return True\n  return all_paid(orders)\nassert paid(f())",
+    "def paid():\n  if a:\n    return b\n  while f():\n    if g():\n      return False\n  return True\nassert paid()",
+  )
+  expect verdict_of(body, helpers) == "always_true"
+  expect verdict_of("a = f()\nassert close(a, a)", helpers) == "self_comparison"
+  expect verdict_of("while not succeeded(f()):\n  g()", helpers) == "no_assertion"
+}
+
+test "only a true-or-false answer counts as a condition" {
+  top = "def load(cached):\n  if a:\n    return cached\n  return f()"
+  expect verdict_of("assert load(1) == 1", top) == "always_true"
+  expect verdict_of("assert load(b) == b", top) == "self_comparison"
+}
+
+test "a helper that returns before its own assertion isn't saved by its answer" {
+  own = each("assert x.ok", "assert_true(x.ok)", "if x.is_bad: raise AssertionError()")
+  top = "def valid(x):\n  if x is None:\n    return True\n  {own}\n  return x.total > 0"
+  expect verdict_of("assert valid(f())", top) == "always_true"
+}
+
+test "an answer whose failure is ignored is shown failing" {
+  expect verdict_of("try:\n  assert close(f(), 1)\nexcept AssertionError:\n  pass", helpers)
+    == "swallowed"
+}
+
 // How a helper comes to its answer. No two of its conditions are related.
 type Answer = yes | no | condition | choice(if_true: Answer, if_false: Answer)
 

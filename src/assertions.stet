@@ -38,15 +38,17 @@ fn Runner.assert_true(edit self, condition: Value, span: Span) {
   var truth = @heap.truth(condition, is_strict: true)
   causes = @heap.causes(condition)
 
-  // A pinned fork mustn't take the credit for a failure that earlier forks brought about.
-  if truth is :known(false, _) and @are_before_pin(causes) { truth = :open(true) }
+  // A way around an assertion is no check just because earlier forks have doomed that assertion.
+  is_missed = @plan?.pin is some(pin) and not pin.asserted.has(span)
+  if truth is :known(false, _) and is_missed and @are_before_pin(causes) { truth = :open(true) }
   match truth {
     :known(true, basis) => {
+      @asserted.add(span)
       @repeat(:assertion, true, causes, span)
       @note(span, if causes.is_empty() { :held_anyway(basis) } else { :held_again(basis) })
     }
     :known(false, _) => {
-      @repeat(:assertion, false, [], span)
+      @repeat(:assertion, false, Set(), span)
       @break_assertion(span)
     }
     :open(false) => {

@@ -17,7 +17,13 @@ fn Call.arguments(self) -> List<Value> { @positional + @labeled.map(((_, value))
 fn Call.labels(self) -> Text { @labeled.map(((label, _)) => " {label}=").join("") }
 
 // A helper that's running, and the number of forks before it began.
-type Frame { span: Span, function: FunctionId, forks_before: Int }
+type Frame {
+  span: Span,
+  function: FunctionId,
+  forks_before: Int,
+  choices: Set<Int> = Set(),  // The forks that have decided its `if`s.
+  is_led_by_loop: Bool = false,
+}
 
 fn Runner.prepare_call(
   edit self,
@@ -145,8 +151,8 @@ fn Runner.call_helper(edit self, helper: Closure, call: Call) -> Value {
   @note(call.span, :entered)
   @frames.push(Frame { span: call.span, function: helper.function, forks_before: @forks.size })
   flow = @execute_block(scope, code.body)
-  _ = @frames.pop()
-  if flow is :returned(value) { value } else { values.nothing() }
+  frame = @frames.pop() else panic("a helper's frame stays until it returns")
+  if flow is :returned(value) { @answer(frame, code.body, value) } else { values.nothing() }
 }
 
 fn Runner.bind_arguments(edit self, scope: Int, helper: Closure, code: Code, call: Call) {

@@ -56,7 +56,11 @@ fn Runner.evaluate(edit self, scope: Int, expr: Expr) -> Value {
     }
     :junction(joiner, parts) => @junction(scope, joiner, parts)
     :choice(condition, if_true, if_false) => {
-      if @holds(scope, condition) { @evaluate(scope, if_true) } else { @evaluate(scope, if_false) }
+      if @chooses(scope, condition) {
+        @evaluate(scope, if_true)
+      } else {
+        @evaluate(scope, if_false)
+      }
     }
   }
 }
@@ -134,7 +138,8 @@ fn Runner.junction(edit self, scope: Int, joiner: Joiner, parts: [Expr]) -> Valu
   for at in 1..parts.size {
     if @heap.truth(result) is :known(is_true, _) {
       if is_true != is_and { break }
-      result = @evaluate(scope, parts[at])
+      right = @evaluate(scope, parts[at])
+      result = @heap.join_known(is_and, result, right)
       continue
     }
 
@@ -155,7 +160,11 @@ fn Runner.junction(edit self, scope: Int, joiner: Joiner, parts: [Expr]) -> Valu
     }
 
     is_undecided = @guards.pop() is not none
-    result = if is_undecided { @heap.join(is_and, result, right) } else { right }
+    result = if is_undecided {
+      @heap.join(is_and, result, right)
+    } else {
+      @heap.join_known(is_and, result, right)
+    }
   }
 
   result

@@ -50,7 +50,7 @@ fn Runner.execute(edit self, scope: Int, statement: Statement) -> Flow {
     }
     :branch(arms, otherwise) => {
       for arm in arms {
-        if @holds(scope, arm.condition) { return @execute_block(scope, arm.body) }
+        if @chooses(scope, arm.condition) { return @execute_block(scope, arm.body) }
       }
 
       return @execute_block(scope, otherwise)

@@ -5,7 +5,7 @@ part of runner
 fn Runner.for_loop(edit self, scope: Int, target: Expr, source: Expr, bodies: Loop) -> Flow {
   collection = @evaluate(scope, source)
   if @heap.items(collection) is some(items) {
-    if items.is_empty() { @note(source.span, :ran_out(0)) }
+    if items.is_empty() { @run_out(source.span, 0) }
     for item in items {
       @assign(scope, target, item)
       if @round(scope, bodies.body) is some(flow) { return flow }
@@ -17,13 +17,19 @@ fn Runner.for_loop(edit self, scope: Int, target: Expr, source: Expr, bodies: Lo
   var rounds = 0
   while @has_another_item(collection, rounds, source.span) {
     if rounds == max_open_rounds { fail Halt { ending: :cut } }
+    @note_open_round()
     @assign(scope, target, @heap.derive("item {rounds}", [collection]))
     if @round(scope, bodies.body) is some(flow) { return flow }
     rounds += 1
   }
 
-  @note(source.span, :ran_out(rounds))
+  @run_out(source.span, rounds)
   @execute_block(scope, bodies.otherwise)
+}
+
+fn Runner.run_out(edit self, span: Span, rounds: Int) {
+  @note(span, :ran_out(rounds))
+  @forget_choices()
 }
 
 fn Runner.has_another_item(edit self, collection: Value, rounds: Int, span: Span) -> Bool {
@@ -47,15 +53,27 @@ fn Runner.has_another_item(edit self, collection: Value, rounds: Int, span: Span
 
 fn Runner.while_loop(edit self, scope: Int, condition: Expr, bodies: Loop) -> Flow {
   pinned_before = @pinned_forks
-  var open_rounds = 0
-  while open_rounds <= max_open_rounds {
+  var open_rounds = 0, chosen_rounds = 0, has_run = false
+  while open_rounds <= max_open_rounds and chosen_rounds <= max_chosen_rounds {
     forks_before = @forks.size
-    if not @holds(scope, condition) { return @execute_block(scope, bodies.otherwise) }
+    pinned_before_round = @pinned_forks
+    if not @holds(scope, condition) {
+      if not has_run { @forget_choices() }
+      return @execute_block(scope, bodies.otherwise)
+    }
+
+    has_run = true
+    if @forks.size > forks_before { @note_open_round() }
 
     // A loop that counts up to a known limit ends by itself, however often its body forks.
     is_counting = @forks.size == forks_before and is_ordering(condition)
     if @round(scope, bodies.body) is some(flow) { return flow }
-    if @forks.size > forks_before and not is_counting { open_rounds += 1 }
+    if @forks.size == forks_before or is_counting { continue }
+
+    // A helper's answer is one condition, so if a pin holds that, its other forks open nothing.
+    is_held = @pinned_forks > pinned_before_round
+      and every at in forks_before..@forks.size { @choices.has(at) }
+    if is_held { chosen_rounds += 1 } else { open_rounds += 1 }
   }
 
   fail Halt { ending: if @pinned_forks > pinned_before { :endless } else { :cut } }

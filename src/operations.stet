@@ -9,6 +9,10 @@ pub data NotFound { error: Text }
 const max_known_text = 4096
 const max_known_range = 100
 
+fn Value.flag(self) -> Bool? {
+  if @shape is :constant(:flag(flag)) { flag } else { none }
+}
+
 fn Value.integer(self) -> Int? {
   match @shape {
     :constant(:number(number)) => number
@@ -81,7 +85,8 @@ pub fn Heap.compare(edit self, relation: Relation, left: Value, right: Value) ->
   }
 
   is_negated = relation is :not_equal | :not_identical | :at_least | :at_most | :not_member
-  if is_negated { @negate(positive) } else { positive }
+  result = if is_negated { @negate(positive) } else { positive }
+  result.caused_by(@causes_in([left, right]))
 }
 
 fn Heap.open_condition(edit self, operation: Str, left: Value, right: Value) -> Value {
@@ -224,7 +229,12 @@ pub fn Heap.calculate(edit self, operator: Str, left: Value, right: Value) -> Va
   if left.integer() is some(a)
       and right.integer() is some(b)
       and integer_result(operator, a, b) is some(result) {
-    return constant(:number(result), basis)
+    return constant(:number(result), basis).caused_by(causes_of([left, right]))
+  }
+
+  if operator is "&" | "|" and left.flag() is some(a) and right.flag() is some(b) {
+    result = if operator == "&" { a and b } else { a or b }
+    return constant(:flag(result), basis).caused_by(causes_of([left, right]))
   }
 
   if operator == "+" and left.shape is :constant(:text(a)) and right.shape is :constant(:text(b)) {
@@ -338,6 +348,7 @@ pub fn Heap.blur(edit self, value: Value, arguments: [Value]) {
 // Returns the result of a call that changes nothing.
 pub fn Heap.call_pure(edit self, name: Str, arguments: [Value]) -> Value {
   if @known_result(name, arguments) is some(result) { return result.based_on(basis_of(arguments)) }
+
   result = @derive("{name}()", arguments)
   if name == "len" and arguments is [counted] and result.shape is :object(id) {
     @objects[id].edit_value(object => object.content = :count(counted))
@@ -351,7 +362,7 @@ fn Heap.known_result(edit self, name: Str, arguments: [Value]) -> Value? {
     ("approx" | "pytest.approx", [value]) => value
     ("dict", []) => @make_dict([])
     ("list" | "tuple" | "set", []) => @make(:sequence(try Sequence.from_name(name), []))
-    ("bool", [value]) => @condition(@question(value), [value])
+    ("bool", [value]) => @condition(@question(value), [value]).caused_by(causes_of([value]))
     ("range", [end]) => @range(0, try end.integer())
     ("range", [start, end]) => @range(try start.integer(), try end.integer())
     (_, [collection]) =>
@@ -372,7 +383,11 @@ fn Heap.result_for_items(edit self, name: Str, items: [Value], is_set: Bool) -> 
     "list" | "tuple" | "set" => @make(:sequence(try Sequence.from_name(name), items))
     "sorted" if items.size <= 1 => @make(:sequence(:list, items))
     "sum" if items.is_empty() => constant(:number(0))
-    "all" | "any" if items.is_empty() => constant(:flag(name == "all"))
+    "all" | "any" if items.all(item => item.flag() is not none) => {
+      count = items.count(item => item.flag() == true)
+      is_true = if name == "all" { count == items.size } else { count > 0 }
+      constant(:flag(is_true), basis_of(items)).caused_by(@causes_in(items))
+    }
     "enumerate" => {
       var pairs = List<Value>()
       for at, item in items {

@@ -42,7 +42,8 @@ pub data Path<Step> {
   steps: List<Step>,
   ending: Ending,
   repeats: Set<Repeat> = Set(),
-  has_turned: Bool = false,  // It came to a pin's aim, and went the way that was wanted.
+  asserted: Set<Span> = Set(),  // The assertions that it came to, and that couldn't fail.
+  has_turned: Bool = false,     // It came to a pin's aim, and went the way that was wanted.
 }
 
 // Past the end of `ways`, each fork goes the way `false`.
@@ -57,6 +58,11 @@ pub data Pin {
   // A later question, which goes this way if it can. No check stops the path until it has.
   aim: Fork? = none,
   kept: List<Fork> = [],  // Forks on the way to the aim, each of which is pinned for one visit.
+  asserted: Set<Span> = Set(),  // As on the path that this one turns off from.
+}
+
+pub fn Pin.target(self) -> read Fork {
+  if @aim is some(aim) { aim } else { @fork }
 }
 
 // Returns the ways to the next path, depth first, without changing the first `kept` of them.

@@ -3,7 +3,7 @@
 part of runner
 
 // Records that a question could only go one way here, thanks to the forks in `causes`.
-fn Runner.repeat(edit self, kind: ForkKind, way: Bool, causes: [Int], span: Span) {
+fn Runner.repeat(edit self, kind: ForkKind, way: Bool, causes: Set<Int>, span: Span) {
   if @aim_at(kind, span) is some(wanted) {
     if way == wanted {
       @has_turned = true
@@ -14,19 +14,19 @@ fn Runner.repeat(edit self, kind: ForkKind, way: Bool, causes: [Int], span: Span
 
   if not causes.is_empty() and @plan?.pin is none {
     fork = Fork { site: @site(span), kind, way }
-    @repeats.add(Repeat { fork, causes, forks_before: @forks.size })
+    @repeats.add(Repeat { fork, causes: causes.keys(), forks_before: @forks.size })
   }
 }
 
 // Returns the way that the pin wants a question to go, if it's aimed at this one.
 fn Runner.aim_at(self, kind: ForkKind, span: Span) -> Bool? {
-  aim = try @plan?.pin?.aim
+  aim = (try @plan?.pin).target()
   if @pinned_forks > 0 and aim.kind == kind and aim.site == @site(span) { aim.way } else { none }
 }
 
 fn Runner.is_seeking_aim(self) -> Bool { @plan?.pin?.aim is not none and not @has_turned }
 
-fn Runner.are_before_pin(self, causes: [Int]) -> Bool {
+fn Runner.are_before_pin(self, causes: Set<Int>) -> Bool {
   pin = @plan?.pin else return false
   @pinned_forks > 0 and not causes.is_empty() and causes.all(cause => cause < pin.start)
 }

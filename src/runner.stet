@@ -1,6 +1,16 @@
 // Follows one path through a test, without running any of it. Code outside the suite gives unknown
 // values, and wherever one of those decides the way, a plan says which way to go.
-part evaluation, execution, loops, calls, assertions, repeats, errors, presets, imports, test_runs
+part evaluation
+part execution
+part loops
+part calls
+part answers
+part assertions
+part repeats
+part errors
+part presets
+part imports
+part test_runs
 
 import ./config { Key }
 import ./expressions { Argument, Expr, Joiner, Relation }
@@ -28,6 +38,9 @@ const max_open_rounds = 2
 // A loop that's held to one way this often is taken to go on forever.
 const max_pinned_forks = 1000
 
+// The same, where a helper's answer holds it. That takes a path for each round, so it's lower.
+const max_chosen_rounds = 100
+
 // The state of one path. Each path starts from a copy of the state in which a file was loaded.
 pub type Runner {
   suite: read Suite,
@@ -48,6 +61,8 @@ pub type Runner {
   planted: Map<Text, Value> = Map(),  // The stand-ins that have taken the place of outside names.
   pinned_forks: Int = 0,
   has_turned: Bool = false,
+  choices: Set<Int> = Set(),  // The forks by which helpers have chosen their answers.
+  asserted: Set<Span> = Set(),
 
   // A loop has gone over the test's own data without knowing its length, so counts may be wrong.
   has_guessed_a_length: Bool = false,
@@ -99,6 +114,7 @@ pub fn Runner.follow(self, test: Closure, plan: Plan, edit budget: Int) -> Path<
     steps: runner.steps,
     ending,
     repeats: runner.repeats,
+    asserted: runner.asserted,
     has_turned: runner.has_turned,
   }
 }

@@ -58,10 +58,35 @@ pub fn search<Step: Owned>(follow: fn(Plan) -> Path<Step>) -> Outcome<Step> {
   if can_fail { :checked } else { :inconclusive }
 }
 
+// Returns an unchecked path on which no assertion is a repeat, if it can find one.
+pub fn path_without_repeats<Step: Owned>(follow: fn(Plan) -> Path<Step>) -> Path<Step>? {
+  claim if result is some(path) { path.ending is :passed | :skipped }
+
+  outcome = search(plan => {
+    var path = follow(plan)
+    for repeat in replace(edit path.repeats, Set()) {
+      if repeat.fork.kind == :assertion {
+        path.forks.truncate(repeat.forks_before)
+        path.ending = :cut
+        break
+      }
+
+      path.repeats.add(repeat)
+    }
+
+    path
+  }) catch _ {
+    return none
+  }
+
+  :unchecked(path) = take outcome else return none
+  path
+}
+
 // Returns the first fork that's a check, or that has a repeat right after it that is.
 fn first_check<Step>(path: Path<Step>, start: Size, follow: fn(Plan) -> Path<Step>) -> Size? {
   for at in start..path.forks.size {
-    if is_check(path.forks, at, follow) { return at }
+    if is_check(path, at, follow) { return at }
     for repeat in path.repeats {
       if repeat.forks_before == at + 1 and is_repeated_check(path.forks, repeat, follow) {
         return at
@@ -96,10 +121,11 @@ fn plan_for(forks: [Fork], take pin: Pin, stops_at_check: Bool = false) -> Plan 
   Plan { ways: forks[..pin.start].map(earlier => earlier.way), pin, stops_at_check }
 }
 
-fn is_check<Step>(forks: [Fork], at: Int, follow: fn(Plan) -> Path<Step>) -> Bool {
+fn is_check<Step>(original: Path<Step>, at: Int, follow: fn(Plan) -> Path<Step>) -> Bool {
+  forks = original.forks
   fork = forks[at]
   if fork.kind == :incidental or (fork.kind == :raising and not fork.way) { return false }
-  pin = pin_other_way(forks, at)
+  pin = Pin { ..pin_other_way(forks, at), asserted: original.asserted }
 
   // An assertion that held counts if the test could have failed with it. If its failure can also
   // be ignored, the search finds the path on which it is.

@@ -1,5 +1,6 @@
 // All the scripts that were read, and the settings to read them by.
 import ./config { Config, Key }
+import ./expressions { Expr }
 import ./lexer { Span }
 import ./modules { Modules }
 import ./scripts { Function, Script }
@@ -98,12 +99,24 @@ pub fn Suite.seems_to_assert(self, names: Set<Text>) -> Bool {
 pub fn Suite.assertions_in(self, block: [Statement]) -> List<Span> {
   block.flat_map(statement => match statement.action {
     :assert(_) => [statement.span]
-    :evaluate(call)
-      if call.form is :call(callee, _) and @asserting_names.has(callee.dotted_name() else "") => [
-        call.span,
-      ]
+    :evaluate(call) if call.form is :call(callee, _) and @names_assertion(callee) => [call.span]
     else => @assertions_in(statement.children())
   })
+}
+
+// Returns whether a block has a statement that asserts, or that seems to call or raise what does.
+pub fn Suite.has_assertion(self, block: [Statement]) -> Bool {
+  block.any(statement => match statement.action {
+    :assert(_) => true
+    :evaluate(expr) | :assign(_, expr) | :give_back(some(expr)) | :manage(expr, _, _)
+      if expr.form is :call(callee, _) and @names_assertion(callee) => true
+    :raise(some(error)) => @names_assertion(if error.form is :call(kind, _) { kind } else { error })
+    else => @has_assertion(statement.children())
+  })
+}
+
+fn Suite.names_assertion(self, expr: Expr) -> Bool {
+  @asserting_names.has(expr.dotted_name() else "")
 }
 
 // Returns whether a decorated function of this name has an assertion or makes a stand-in.

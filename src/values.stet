@@ -5,7 +5,8 @@ part operations, stand_ins
 import ./expressions { Constant, Relation }
 import ./suites { FunctionId }
 
-pub data Value { shape: Shape, basis: Basis = :plain }
+// `causes` are the positions of the forks by which a helper chose this as its answer.
+pub data Value { shape: Shape, basis: Basis = :plain, causes: Frozen<Set<Int>>? = none }
 
 pub type Shape = constant(Constant) | object(Int) | function(Closure) | module(stem: Text)
 pub data Closure { function: FunctionId, scope: Int }
@@ -24,6 +25,20 @@ pub fn constant(take known: Constant, basis: Basis = :plain) -> Value {
 pub fn nothing() -> Value { constant(:nothing) }
 
 fn Value.based_on(self, basis: Basis) -> Value { Value { ..self, basis: @basis.with_also(basis) } }
+
+fn Value.caused_by(take self, more: Set<Int>) -> Value {
+  if not more.is_empty() { @causes = Frozen.of(causes_of([self]).union(more)) }
+  self
+}
+
+fn causes_of(operands: [Value]) -> Set<Int> {
+  var causes = Set<Int>()
+  for operand in operands {
+    if operand.causes is some(own) { causes.add_all(own.value) }
+  }
+
+  causes
+}
 
 pub type Sequence = list | tuple | set  // A set's items may have repeats.
 
@@ -283,10 +298,33 @@ fn Heap.affirm(edit self, question: Question, cause: Int?, depth: Int) {
 }
 
 // Returns the positions of the forks that have decided whether a value is true.
-pub fn Heap.causes(edit self, value: Value) -> List<Int> {
+pub fn Heap.causes(edit self, value: Value) -> Set<Int> {
   question = @question(value)
-  @causes_of_answer(question, conjunction_depth)
+  var causes = causes_of([value])
+  causes.extend(@causes_of_answer(question, conjunction_depth))
+  @work += causes.size
+  causes
 }
+
+// Records that these forks chose a value, if it's one that can stand for true or false.
+pub fn Heap.decided_by(edit self, value: Value, causes: Set<Int>) -> Value {
+  @work += causes.size
+  is_answer = value.shape is :constant(:flag(_)) or @family(value) is none
+  if is_answer { value.caused_by(causes) } else { value }
+}
+
+// Returns the forks that chose the constants among these operands, or among their items.
+fn Heap.causes_in(self, operands: [Value]) -> Set<Int> {
+  var chosen = operands.filter(operand => operand.is_chosen_constant())
+  for operand in operands {
+    some(:sequence(_, items)) = @visible(operand) else continue
+    chosen.append(items.filter(item => item.is_chosen_constant()))
+  }
+
+  causes_of(chosen)
+}
+
+fn Value.is_chosen_constant(self) -> Bool { @causes is not none and @shape is :constant(_) }
 
 fn Heap.causes_of_answer(self, question: Question, depth: Int) -> List<Int> {
   if @answers.get(question.abs()) is some(answer) { return [answer.cause else return []] }
@@ -305,7 +343,7 @@ fn Heap.condition(edit self, question: Question, operands: [Value]) -> Value {
 
 pub fn Heap.negate(edit self, value: Value) -> Value {
   question = @question(value)
-  @condition(-question, [value])
+  @condition(-question, [value]).caused_by(causes_of([value]))
 }
 
 // Returns `left and right`, or else `left or right`, where the truth of `left` is open.
@@ -326,5 +364,12 @@ pub fn Heap.join(edit self, is_and: Bool, left: Value, right: Value) -> Value {
 
   is_outside = @any_outside([left, right])
   object = Object { content: :derived([left, right]), stamp, truth: sign * both, is_outside }
-  @store(object, basis_of([left, right]))
+  @store(object, basis_of([left, right])).caused_by(causes_of([left, right]))
+}
+
+// The same, where `left` is known to leave the result to `right`. If they agree, it took both.
+pub fn Heap.join_known(edit self, is_and: Bool, left: Value, right: Value) -> Value {
+  causes = @causes(left)
+  took_both = not causes.is_empty() and @truth(right) is :known(is_true, _) and is_true == is_and
+  if took_both { @decided_by(right, causes) } else { right }
 }

@@ -201,6 +201,16 @@ fn judge(suite: Suite, loaded: Runner, test: Closure, max_work: Int) -> Verdict 
         return :not_understood(Problem { span: step.span, message })
       }
 
+      // A helper's answer that holds here may fail on another path. If that failure is ignored,
+      // that path shows what's really wrong.
+      if path.steps.any(step => step.event == :held_again(:plain))
+          and search.path_without_repeats(plan => loaded.follow(test, plan, edit budget))
+            is some(other)
+          and weakness_of(other.steps, has_assertion: true) == :swallowed
+          and other.steps.all(step => step.event != :guessed) {
+        return :suspect(:swallowed, other.steps)
+      }
+
       :suspect(weakness_of(path.steps, suite.seems_to_assert(function.mentions)), path.steps)
     }
   }
