@@ -120,6 +120,26 @@ fn Reaction.has_way_out(self) -> Bool {
   }
 }
 
+// A test with very many paths before its first check is rightly given up on.
+const max_paths = 30
+
+type SmallReaction = Reaction where it.paths() <= max_paths
+
+// Stops counting just above `max_paths`.
+fn Reaction.paths(self) -> Int {
+  count = match self {
+    :both(first, second) => first.paths() * second.paths()
+    :branch(first, second) => first.paths() + second.paths()
+    :repeat(body) => {
+      round = body.paths()
+      1 + round + round * round
+    }
+    else => 1
+  }
+
+  min(count, max_paths + 1)
+}
+
 fn Reaction.code(self, name: Str = "v") -> Text {
   match self {
     :nothing => "pass"
@@ -146,7 +166,7 @@ table Question | right: Str           | wrong: Str {
 
 test "a wrong value fails the test, unless there's a way out or the failure is ignored" (
   question: Question,
-  reaction: Reaction,
+  reaction: SmallReaction,
   check: Check,
   setting: Setting,
 ) {
