@@ -1,4 +1,4 @@
-import ./trial { report_on }
+import ./trial { is_suspect, report_on, verdict_of }
 
 test "a table whose keys come from the code under test isn't empty" {
   source = """
@@ -26,4 +26,47 @@ test "a table whose keys come from the code under test isn't empty" {
     3 tests: 3 effective, 0 suspect, 0 never run, 0 not understood
 
     """
+}
+
+table Item | code: Str {
+  text     | "'a'"
+  number   | "1"
+  float    | "2.5"
+  nothing  | "None"
+  pair     | "(1, Size.SMALL)"
+  empty    | "()"
+  member   | "Size.LARGE"
+  made     | "f()"
+}
+
+table View | code: Str {
+  itself   | "TABLE"
+  keys     | "TABLE.keys()"
+  values   | "TABLE.values()"
+  items    | "TABLE.items()"
+  sorted   | "sorted(TABLE.items())"
+  listed   | "list(TABLE)"
+  numbered | "enumerate(TABLE.values())"
+}
+
+// What happens to a table before the loop. None of these takes an entry out.
+table History | code: Str {
+  untouched   | "pass"
+  given_away  | "g(TABLE)"
+  looked_up   | "TABLE.get(g())"
+  added_to    | "TABLE[g()] = 1"
+  looped_over | "for key in TABLE:\n  g(key)"
+}
+
+test "a loop over a table that's written with an entry always runs" (
+  first: (Item, Item),
+  rest: List<(Item, Item)>,
+  view: View,
+  history: History,
+) {
+  entries = ([first] + rest).map(((key, value)) => "{key.code}: {value.code}")
+  top = "TABLE = \{{entries.join(", ")}}"
+  loop_head = "{history.code}\nfor entry in {view.code}:"
+  expect verdict_of("{loop_head}\n  assert h(entry)", top) == "effective"
+  expect is_suspect(verdict_of("{loop_head}\n  assert entry == entry", top))
 }
