@@ -26,8 +26,8 @@ The owner has settled the first three.
 - Polling with a deadline from outside, as in `while not ready(): if late(): fail()`, is suspect,
   since it has the same shape as `while has_next(): if is_bad(): fail()`. Polling a known number of
   times and then failing is effective.
-- A list that the test filled is taken to have items still, even after outside code has seen it.
-  Otherwise every table of cases would be suspect once it had been passed to a call.
+- A list or a dict that the test filled is taken to have items still, even after outside code has
+  seen it. Otherwise every table of cases would be suspect once it had been passed to a call.
 - An error that nothing in the suite catches is a crash and not a check, so a test that only calls
   the code is suspect. A `try` around plain calls, whose handler fails the test, is a check that
   they don't raise. Around other assertions it isn't, so that it can't hide their faults.

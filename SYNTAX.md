@@ -63,6 +63,8 @@ stand-in, its contents and its record of calls are unknown, but a preset answer 
 - Conditions are unrelated, unless one is the same as another, its opposite, or a part of it.
 - Where unknown values decide when a loop or a recursion ends, two or three rounds stand for any
   number. A `range` of over 100 items counts as being of unknown length, but not empty.
+- A dict that's written with an entry isn't empty, whatever its keys are. A loop goes through each
+  entry that's written, even if two keys from outside might be equal.
 - A branch's other way is taken to miss an assertion once 16 of its paths have.
 - Outside code may never call a function that it's given, and a `with` that the settings don't name
   lets errors through.

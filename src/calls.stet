@@ -104,6 +104,12 @@ fn Runner.call(edit self, call: Call) -> Value {
     some(:stand_ins) => @make_stand_in(call)
     some(:builtins) => {
       name = @heap.name_of(call.callee) else panic("only a value with a name is a builtin")
+      if name == "dict" and call.positional.is_empty() {
+        return @heap.make_dict(
+          call.labeled.map(((label, value)) => (values.constant(:text(label)), value))
+        )
+      }
+
       @risky(@heap.call_pure(name + call.labels(), call.arguments()), call.span)
     }
     some(:pure_calls) => {
@@ -187,6 +193,7 @@ fn Runner.call_outside(edit self, call: Call) -> Value {
   given.push(call.receiver else call.callee)
   @note(call.span, :called_outside)
   @give_away(given, call.span)
+  if call.receiver is some(owner) and call.method is some(name) { @heap.note_removal(owner, name) }
   @may_raise(call.span)
   @heap.unknown()
 }

@@ -35,11 +35,17 @@ fn Value.key(self) -> Constant? {
 pub fn Heap.make_dict(edit self, entries: [(Value, Value)]) -> Value {
   var known = Map<Constant, Value>()
   for (key, value) in entries {
-    known_key = key.key() else return @make(:derived(entries.flat_map(((k, v)) => [k, v])))
+    known_key = key.key() else return @make_loose_dict(entries)
     known[known_key] = value
   }
 
   @make(:dict(known))
+}
+
+fn Heap.make_loose_dict(edit self, entries: [(Value, Value)]) -> Value {
+  // Where a key is plainly written twice, the later value wins.
+  distinct = Map.of(entries, entry => (@identity(entry.0), entry))
+  @make(:loose_dict(distinct.values()))
 }
 
 // Returns what a loop over this value would go through, if that's known.
@@ -47,6 +53,7 @@ pub fn Heap.items(edit self, value: Value) -> List<Value>? {
   items = match @visible(value) {
     some(:sequence(_, items)) => items.map(item => item.based_on(value.basis))
     some(:dict(entries)) => entries.map((key, _) => constant(key, value.basis))
+    some(:loose_dict(entries)) => entries.map(((key, _)) => key.based_on(value.basis))
     else => return none
   }
 
@@ -63,7 +70,9 @@ pub fn Heap.may_be_empty(edit self, collection: Value) -> Bool {
     if not seen.add(id) { continue }
     parts = @objects[id].content.parts()
     if parts.is_empty() { return true }
-    if @objects[id].content is not (:sequence(_, _) | :dict(_)) { waiting.extend(parts) }
+    if @objects[id].content is not (:sequence(_, _) | :dict(_) | :loose_dict(_)) {
+      waiting.extend(parts)
+    }
   }
 
   false
@@ -186,6 +195,15 @@ fn Heap.entry(self, dict: Value, key: Value) -> Value? {
   (try entries.get(try key.key())).based_on(dict.basis)
 }
 
+// Returns the value for one of the very keys that a dict was made with.
+fn Heap.loose_entry(edit self, dict: Value, key: Value) -> Value? {
+  some(:loose_dict(entries)) = @visible(dict) else return none
+  size = entries.size
+  found: Value? = entries.first_where(((own, _)) => own.shape == key.shape)?.1
+  @work += size / 16
+  (try found).based_on(dict.basis)
+}
+
 fn Heap.less(edit self, left: Value, right: Value) -> Value {
   basis = basis_of([left, right])
   if left.real() is some(a) and right.real() is some(b) { return constant(:flag(a < b), basis) }
@@ -276,7 +294,7 @@ pub fn Heap.index(edit self, owner: Value, key: Value) -> Value {
         owner.basis
       )
     }
-    else => @derive("[]", [owner, key])
+    else => @loose_entry(owner, key) else @derive("[]", [owner, key])
   }
 }
 
@@ -304,26 +322,71 @@ pub fn Heap.put(edit self, owner: Value, key: Value, value: Value) -> Bool {
 // Calls a method of a collection, and returns none if its effect isn't known.
 pub fn Heap.call_method(edit self, owner: Value, name: Str, arguments: [Value]) -> Value? {
   :object(id) = owner.shape else return none
+  if name is "keys" | "values" | "items" | "copy" and arguments.is_empty() {
+    return @view_of_dict(owner, name)
+  }
+
+  if name == "get" and arguments is [key] and @loose_entry(owner, key) is some(value) {
+    return value
+  }
+
   match (try @family(owner), name, arguments) {
     ("list", "append", [item]) | ("set", "add", [item]) => @add_items(id, [item])
     ("list", "extend", [more]) => @add_items(id, try @items(more))
     ("dict", "get", [key]) if key.key() is not none =>
       @entry(owner, key) else constant(:nothing, owner.basis)
-    ("dict", "keys" | "values" | "items", []) => {
-      var items = List<Value>()
-      for key in try @items(owner) {
-        value = try @entry(owner, key)
-        items.push(match name {
-          "keys" => key
-          "values" => value
-          else => @make(:sequence(:tuple, [key, value])).based_on(owner.basis)
-        })
-      }
-
-      @make(:sequence(:list, items)).based_on(owner.basis)
-    }
     else => none
   }
+}
+
+// Returns a dict's keys with their values, if those are known.
+fn Heap.entries(edit self, dict: Value) -> List<(Value, Value)>? {
+  entries = match @visible(dict) {
+    some(:dict(entries)) => entries.map((key, value) => (constant(key), value))
+    some(:loose_dict(entries)) => copy entries
+    else => return none
+  }
+
+  @work += entries.size
+  entries.map(((key, value)) => (key.based_on(dict.basis), value.based_on(dict.basis)))
+}
+
+// Returns the result of `keys`, `values`, `items` or `copy`.
+fn Heap.view_of_dict(edit self, dict: Value, name: Str) -> Value? {
+  entries = @entries(dict) else {
+    // Outside code may have changed what's in it, but it's taken to have entries still.
+    :object(id) = dict.shape else return none
+    is_filled = @objects[id].content is :dict(_) | :loose_dict(_) and not @may_be_empty(dict)
+    return if is_filled and name != "copy" { @derive(".{name}()", [dict]) } else { none }
+  }
+
+  if name == "copy" { return @make_dict(entries).based_on(dict.basis) }
+  var items = List<Value>()
+  for (key, value) in entries {
+    items.push(match name {
+      "keys" => key
+      "values" => value
+      else => @make(:sequence(:tuple, [key, value])).based_on(dict.basis)
+    })
+  }
+
+  @make(:sequence(:list, items)).based_on(dict.basis)
+}
+
+// Records what a method may have taken out of a dict that outside code has. By then all that
+// matters is how many entries are left.
+pub fn Heap.note_removal(edit self, dict: Value, method: Str) {
+  :object(id) = dict.shape else return
+  if method is not ("clear" | "pop" | "popitem") { return }
+  @change(id, object => match edit object.content {
+    :dict(entries) => if method == "clear" {
+      entries.clear()
+    } else if entries.keys().last() is some(key) {
+      _ = entries.swap_remove(key)
+    }
+    :loose_dict(entries) => if method == "clear" { entries.clear() } else { _ = entries.pop() }
+    else => {}
+  })
 }
 
 fn Heap.add_items(edit self, id: Int, more: [Value]) -> Value {
@@ -360,11 +423,11 @@ pub fn Heap.call_pure(edit self, name: Str, arguments: [Value]) -> Value {
 fn Heap.known_result(edit self, name: Str, arguments: [Value]) -> Value? {
   match (name, arguments) {
     ("approx" | "pytest.approx", [value]) => value
-    ("dict", []) => @make_dict([])
     ("list" | "tuple" | "set", []) => @make(:sequence(try Sequence.from_name(name), []))
     ("bool", [value]) => @condition(@question(value), [value]).caused_by(causes_of([value]))
     ("range", [end]) => @range(0, try end.integer())
     ("range", [start, end]) => @range(try start.integer(), try end.integer())
+    ("len", [collection]) if @visible(collection) is some(:loose_dict([_, _, ..])) => none
     (_, [collection]) =>
       @result_for_items(name, try @items(collection), @family(collection) == "set")
     else => none

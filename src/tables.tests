@@ -28,6 +28,38 @@ test "a table whose keys come from the code under test isn't empty" {
     """
 }
 
+const prices = "PRICES = \{Size.SMALL: 250, Size.LARGE: 400}"
+
+test "a table may also be copied, or written as a call" {
+  source = each("PRICES.copy()", "dict(small=Size.SMALL)")
+  expect verdict_of("for a, b in {source}.items():\n  assert f(a) == b", prices) == "effective"
+}
+
+test "a loop that only looks at the table itself checks nothing" {
+  body = each(
+    "for size, cents in PRICES.items():\n  assert cents > 0",
+    "for size, cents in PRICES.items():\n  assert PRICES[size] == cents",
+    "for size in PRICES:\n  assert PRICES.get(size) > 0",
+    "for cents in \{a: 1, a: 2}.values():\n  if cents == 1:\n    assert f()\nassert True",
+  )
+  expect verdict_of(body, prices) == "always_true"
+
+  // Two of its keys may be equal, which only the code under test can say.
+  expect verdict_of("assert len(PRICES) == 2", prices) == "effective"
+}
+
+test "a table is empty if it's written so, or if the test empties it" {
+  start = each(
+    "a = \{}",
+    "a = \{}\ng(a)",
+    "a = PRICES\na.clear()",
+    "a = \{Size.SMALL: 1}\na.pop(Size.SMALL)",
+    "a = \{'small': Size.SMALL}\na.popitem()",
+  )
+  expect verdict_of("{start}\nfor b in {each("a", "a.items()")}:\n  assert f(b)", prices)
+    == "bypassed"
+}
+
 table Item | code: Str {
   text     | "'a'"
   number   | "1"

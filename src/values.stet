@@ -45,6 +45,7 @@ pub type Sequence = list | tuple | set  // A set's items may have repeats.
 pub type Content =
   | sequence(Sequence, List<Value>)
   | dict(Map<Constant, Value>)
+  | loose_dict(List<(Value, Value)>)  // Not all of its keys are known, so two may be equal.
   | stand_in(StandIn)
   | outside(name: Text)
   | count(of: Value)             // The result of `len`, which is never negative.
@@ -177,6 +178,7 @@ fn Content.parts(self) -> List<Value> {
   match self {
     :sequence(_, parts) | :derived(parts) => parts
     :dict(entries) => entries.values()
+    :loose_dict(entries) => entries.flat_map(((key, value)) => [key, value])
     :count(counted) => [counted]
     :stand_in(stand_in) => stand_in.attributes.values()
     :outside(_) => []
@@ -260,6 +262,7 @@ fn Heap.question(edit self, value: Value) -> Question {
     :object(id) => match @visible(value) {
       some(:sequence(_, items)) => not items.is_empty()
       some(:dict(entries)) => not entries.is_empty()
+      some(:loose_dict(entries)) => not entries.is_empty()
       else => return @objects[id].truth
     }
   }
