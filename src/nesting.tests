@@ -1,4 +1,4 @@
-import ./trial { report_on }
+import ./trial { indented, report_on, verdicts_of }
 
 test "a nested function that's called is a helper, and one that isn't never runs" {
   source = """
@@ -20,4 +20,39 @@ test "a nested function that's called is a helper, and one that isn't never runs
     3 tests: 2 effective, 0 suspect, 1 never run, 0 not understood
 
     """
+}
+
+// The ways in which a function's name may be written.
+table Mention   | code: Str                     | is_call: Bool {
+  statement     | "test_one(1)"                 | true
+  argument      | "log(a=test_one (1))"         | true
+  unreached     | "if False:\n  test_one(1)"    | true
+  in_sibling    | "def other():\n  test_one(1)" | true
+  in_template   | "log(f'a \{test_one(1)}')"    | true
+  beyond_syntax | "[test_one(a) for a in b]"    | true
+  passed        | "run(test_one)"               | false
+  method        | "shop.test_one(1)"            | false
+  longer_name   | "my_test_one(1)"              | false
+  in_text       | "log('\{test_one(1)}', f'test_one(1) \{\{test_one(1)}}')" | false
+  in_comment    | "pass  # test_one(1)"         | false
+}
+
+type Position = before | own_body | after | top_level | other_function
+
+test "a nested function is listed unless the function around it calls it" (
+  mentions: List<(Position, Mention)>,
+) {
+  code = Position.all.map(place => {
+    here = mentions.filter(((position, _)) => position == place)
+    (["pass"[..]] + here.map(((_, mention)) => mention.code)).join("\n")
+  })
+
+  [before, own_body, after, top_level, other_function] = code else panic("there are five positions")
+  outer = "{before}\ndef test_one(a):\n{indented(own_body)}\n{after}"
+  source =
+    "def test_outer():\n{indented(outer)}\n{top_level}\ndef helper():\n{indented(other_function)}"
+  is_helper =
+    mentions.any(((position, mention)) => position is :before | :after and mention.is_call)
+  expect verdicts_of(source).map(line => line.cut(':').0)
+    == if is_helper { ["test_outer"] } else { ["test_outer", "test_one"] }
 }
