@@ -42,6 +42,8 @@ The owner has settled the first three.
   effect, if it has more than 256 paths.
 - A function that's collected under several names, or by several files, is listed once, with the
   worst of its verdicts.
+- A nested function that the runner collects, because it's returned and given a test's name, is a
+  test even if the function around it calls it too.
 - A link that leads out of a named folder isn't followed. If it's named like a source file, the
   check stops with exit code 2, since tests might otherwise go unlisted. Add it to `ignore`, and name
   its target.

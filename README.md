@@ -20,7 +20,7 @@ Each test is listed once, and each suspect comes with the path by which it passe
 |-|-|
 | effective | Every path that passes has a real check. Any idle assertions are noted below it |
 | suspect | It can pass, or be skipped, without checking anything |
-| never run | It's overwritten, misnamed, nested, in the wrong file or always skipped |
+| never run | It's overwritten, misnamed, nested and never called, in the wrong file or always skipped |
 | not understood | It's outside the syntax, or the checker can't follow it. The line and the reason are given |
 
 Name any number of folders and files, including the ones that hold helpers. The exit code is 0 if
@@ -47,8 +47,9 @@ The last command prints every setting, with what it's for.
 
 ## How sure it is
 **Proved**, for calls that return:
-- Every function that was found, and that has a test's name, gets a verdict, and none gets two.
-  Finding the functions and printing the list are only tested.
+- Every function that was found, and that has a test's name, gets a verdict unless it's a local
+  helper, and none gets two. Finding the functions, telling which are local helpers and printing the
+  list are only tested.
 - The search only calls a test suspect for a path that it followed to a pass or a skip. That the path
   is followed as the real test would run, and that it has no check, is only tested.
 - Each move to the next path turns at the last fork that has a way left, and there's no next path

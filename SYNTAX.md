@@ -30,6 +30,8 @@ top level can't be followed to its end, as when it branches on something unknown
 functions that then have a name that matches `test_names`. Any other function with such a name is
 listed too, with the reason that it wasn't collected. So is a function in a test file that asserts
 and that nothing calls, if it has "test" in its name, or else no parameters and no decorators.
+A nested function is a helper, whatever its name, if a call of it by name is written inside the
+function around it, and outside its own body. It isn't listed or counted.
 
 **Helpers.** An import is looked for beside the importing file, and then in each folder above it,
 among the files that the command line names. A file is followed if it matches `test_files` or

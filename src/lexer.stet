@@ -190,3 +190,23 @@ pub fn mentions_in(lines: [Line]) -> Set<Text> {
 
   mentions
 }
+
+// Returns each plain name that a line calls, as in a(b), even if the line is outside the syntax.
+pub fn calls_in(line: Line) -> List<Text> {
+  var names = List<Text>()
+  for at, token in line.tokens {
+    before = if at == 0 { "" } else { line.tokens[at - 1].text[..] }
+    is_call = token.kind == :word and line.tokens.get(at + 1)?.text == "("
+    if is_call and before is not ("." | "def" | "class") { names.push(token.text) }
+    if token.kind == :string { names.append(calls_in_template(token)) }
+  }
+
+  names
+}
+
+fn calls_in_template(string: Token) -> List<Text> {
+  quote = string.text.find_in(ascii_set(`"'`)) else panic("a string token has a quote")
+  if not string.text[..quote].lower_ascii().has('f') { return [] }
+  parts = string.text.replace("\{\{", "").split('{').map(part => "{part.cut('}').0}")
+  parts[1..].flat_map(hole => lex(hole, string.span.file).lines.flat_map(line => calls_in(line)))
+}

@@ -1,4 +1,4 @@
-import ./trial { indented, report_on, verdicts_of }
+import ./trial { indented, report_on, verdicts_in, verdicts_of }
 
 test "a nested function that's called is a helper, and one that isn't never runs" {
   source = """
@@ -20,6 +20,25 @@ test "a nested function that's called is a helper, and one that isn't never runs
     3 tests: 2 effective, 0 suspect, 1 never run, 0 not understood
 
     """
+}
+
+test "a call is of the nearest function with that name" {
+  source = """
+    def test_outer():
+      def test_one(): test_one()
+      def other():
+        def test_one(): assert f()
+        test_one()
+      other()
+    """
+  expect verdicts_of(source) == ["test_outer: effective", "test_one: nested"]
+}
+
+test "a local helper isn't listed in any file, unless the runner collects it" {
+  source = "def make():\n  def test_one(): assert f()\n  if False: test_one()\n  return test_one\n"
+  expect verdicts_in([(each("test_a.py", "checks.py"), source)])
+    .all(line => not line.starts_with("test_one"))
+  expect verdicts_of("{source}test_made = make()") == ["test_one: effective"]
 }
 
 // The ways in which a function's name may be written.

@@ -18,6 +18,7 @@ pub data Function {
   span: Span,
   home: Home,
   is_decorated: Bool,
+  is_local_helper: Bool = false,  // It's nested, and the function around it calls it.
   mentions: Set<Text>,
   code: Parsed,
 }
@@ -40,6 +41,14 @@ pub fn parse(path: Str, source: Str, file: Int) -> Script {
     enclosing.push((line.indent, :in_function(name)))
   }
 
+  if functions.any(function => function.home is :in_function(_)) {
+    var called = Set<Span>()
+    _ = find_calls(lines, edit called)
+    for edit function in functions {
+      function.is_local_helper = function.home is :in_function(_) and called.has(function.span)
+    }
+  }
+
   Script {
     path,
     source,
@@ -48,6 +57,31 @@ pub fn parse(path: Str, source: Str, file: Int) -> Script {
     functions,
     mentions: lexer.mentions_in(lines),
   }
+}
+
+// Adds each function to `called` if the body that defines it has a call of it, outside its own
+// lines. Returns how often this body calls each name that it doesn't define.
+fn find_calls(body: [Line], edit called: Set<Span>) -> Map<Text, Int> {
+  var calls = Map<Text, Int>(), defined = List<(Text, Span, Int)>(), at = 0
+  while body.get(at) is some(line) {
+    name = statements.defined_name(line)
+    end = if name is none { at + 1 } else { statements.end_of_block(body, at) }
+    var own = find_calls(body[at + 1..end], edit called)
+    for callee in lexer.calls_in(line) { own.increment(callee) }
+    for callee, count in own { calls.get_or_insert(callee, 0) += count }
+    if name is some(text) {
+      defined.push((text, line.tokens[0].span, own.get(text) else 0))
+    }
+
+    at = end
+  }
+
+  for (name, span, own_calls) in defined {
+    if calls.get(name) is some(count) and count > own_calls { called.add(span) }
+  }
+
+  for (name, _, _) in defined { _ = calls.swap_remove(name) }
+  calls
 }
 
 // Returns the position of the function that's defined on a line.

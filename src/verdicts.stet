@@ -81,19 +81,20 @@ spec fn lists_nothing_twice(entries: [Entry]) -> Bool {
   }
 }
 
-// Each of a file's first `count` functions is listed if it has a test's name.
+// Each of a file's first `count` functions is listed if it's a test.
 spec fn lists_tests_of(entries: [Entry], suite: Suite, file: Int, count: Int) -> Bool {
   every index in 0..count {
-    if has_test_name(suite, file, index) {
+    if is_test(suite, file, index) {
       any entry in entries { entry.test.file == file and entry.test.index == index }
     }
   }
 }
 
-spec fn has_test_name(suite: Suite, file: Int, index: Int) -> Bool {
+spec fn is_test(suite: Suite, file: Int, index: Int) -> Bool {
   suite.scripts.get(file) is some(script)
     and script.functions.get(index) is some(function)
     and suite.config.matches(:test_names, function.name)
+    and not function.is_local_helper
 }
 
 // Does as the runner does: loads a file, and takes each function that then has a test's name.
@@ -139,10 +140,11 @@ table concern(verdict: Verdict) -> Int {
 
 // Returns none for a function that isn't a test.
 fn Discovery.verdict(self, suite: Suite, test: FunctionId) -> Verdict? {
-  claim if has_test_name(suite, test.file, test.index) { result is not none }
+  claim if is_test(suite, test.file, test.index) { result is not none }
 
   if @collected.get(test) is some(verdict) { return verdict }
   function = suite.function(test)
+  if function.is_local_helper { return none }
   if not suite.config.matches(:test_names, function.name) {
     is_misnamed = suite.is_test_file(test.file) and looks_like_a_test(suite, function)
     return if is_misnamed { :never_run(:not_a_test_name) } else { none }
