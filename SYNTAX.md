@@ -41,13 +41,13 @@ and lies in a folder that you name, add it to `ignore`.
 
 **Checks.** A check is a place where outside code decides whether the test fails:
 - an assertion on a value from outside, unless its failure can be caught and ignored
-- a branch whose other way always fails, as in `if a != b: fail()`, unless the branch only leads
-  around an assertion that an earlier one has doomed
+- a branch whose other way always fails, as in `if a != b: fail()`
 - an error that has to be raised, as in `with raises(KeyError):`
 
 An assertion or a branch is still a check when an earlier branch asked the same question, provided
 that the earlier branch's other way reaches it too, and can fail the test there. So
-`if not ok: log()` and then `assert ok` is a check, and `if ok: assert ok` isn't.
+`if not ok: log()` and then `assert ok` is a check, and `if ok: assert ok` isn't. If that other way
+can also leave before the assertion, as by `if is_flaky: return`, that path is unchecked.
 
 A helper that chooses its true-or-false answer by `if` counts just as one that joins the same
 conditions with `and` and `or`. That doesn't cover an answer that's due to an empty loop, or a

@@ -38,9 +38,7 @@ fn Runner.assert_true(edit self, condition: Value, span: Span) {
   var truth = @heap.truth(condition, is_strict: true)
   causes = @heap.causes(condition)
 
-  // A way around an assertion is no check just because earlier forks have doomed that assertion.
-  is_missed = @plan?.pin is some(pin) and not pin.asserted.has(span)
-  if truth is :known(false, _) and is_missed and @are_before_pin(causes) { truth = :open(true) }
+  if truth is :known(false, _) and @reopens(causes, span) { truth = :open(true) }
   match truth {
     :known(true, basis) => {
       @asserted.add(span)

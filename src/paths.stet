@@ -43,11 +43,17 @@ pub data Path<Step> {
   ending: Ending,
   repeats: Set<Repeat> = Set(),
   asserted: Set<Span> = Set(),  // The assertions that it came to, and that couldn't fail.
+  bypassed: Site? = none,       // A doomed assertion that the pinned fork's own way leads around.
   has_turned: Bool = false,     // It came to a pin's aim, and went the way that was wanted.
 }
 
 // Past the end of `ways`, each fork goes the way `false`.
-pub data Plan { ways: List<Bool> = [], pin: Pin? = none, stops_at_check: Bool = false }
+pub data Plan {
+  ways: List<Bool> = [],
+  pin: Pin? = none,
+  stops_at_check: Bool = false,
+  repeated: Set<Site> = Set(),  // Assertions that are repeats on some path.
+}
 
 // After the first `start` forks, each fork of this site and kind goes this way, and is left out of
 // the path.

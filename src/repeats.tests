@@ -84,6 +84,11 @@ test "a way out before the assertion is the path that's shown" {
     == ["`not a` is true", "`is_flaky` is true", "`return` leaves the function"]
 }
 
+test "an assertion that can only fail where it stands still makes a check of its branch" {
+  body = "r = f()\nif r.code == 200:\n  assert r.body\nelif r.code != 404:\n  assert r.code == 200"
+  expect verdict_of(body) == "effective"
+}
+
 test "the branches after an assertion that was missed aren't all tried" {
   branches = "if f():\n  g()\n".repeat(40)
   expect verdict_of("if a:\n  assert a\nassert h()\n{branches}") == "effective"

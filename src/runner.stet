@@ -63,6 +63,7 @@ pub type Runner {
   has_turned: Bool = false,
   choices: Set<Int> = Set(),  // The forks by which helpers have chosen their answers.
   asserted: Set<Span> = Set(),
+  bypassed: Site? = none,
 
   // A loop has gone over the test's own data without knowing its length, so counts may be wrong.
   has_guessed_a_length: Bool = false,
@@ -115,6 +116,7 @@ pub fn Runner.follow(self, test: Closure, plan: Plan, edit budget: Int) -> Path<
     ending,
     repeats: runner.repeats,
     asserted: runner.asserted,
+    bypassed: runner.bypassed,
     has_turned: runner.has_turned,
   }
 }

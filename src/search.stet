@@ -4,7 +4,7 @@
 // `if bad: fail()`, an error that's expected, and a failure that's caught and reported later.
 //
 // A repeat is a check if one of its causes could have turned it, and failed the test by that.
-import ./paths { Fork, Path, Pin, Plan, Repeat }
+import ./paths { Fork, Path, Pin, Plan, Repeat, Site }
 
 pub type Outcome<Step> =
   | unchecked(Path<Step>)
@@ -15,6 +15,29 @@ pub type Outcome<Step> =
 // Fails with a Problem if the answer depends on a path that's lost.
 pub fn search<Step: Owned>(follow: fn(Plan) -> Path<Step>) -> Outcome<Step> {
   // The path that's shown for a suspect is one on which the test doesn't fail.
+  claim if succeeds {
+    if result is :unchecked(path) { path.ending is :passed | :skipped }
+  }
+
+  var repeated = Set<Site>(), bypassed = Set<Site>()
+  outcome = search_once(plan => {
+    path = follow(plan)
+    if path.bypassed is some(site) { bypassed.add(site) }
+    for repeat in path.repeats {
+      if repeat.fork.kind == :assertion { repeated.add(repeat.fork.site) }
+    }
+
+    path
+  })
+
+  if outcome is not :checked or not repeated.has_any(bypassed) { return outcome }
+
+  // An assertion that's a repeat on one path is doomed on another, where a way around it has
+  // passed for a check. Now that those assertions are known, look again.
+  search_once(plan => follow(Plan { ..plan, repeated }))
+}
+
+fn search_once<Step: Owned>(follow: fn(Plan) -> Path<Step>) -> Outcome<Step> {
   claim if succeeds {
     if result is :unchecked(path) { path.ending is :passed | :skipped }
   }
