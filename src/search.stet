@@ -130,7 +130,7 @@ fn first_repeated_assertion<Step>(
     if repeat.fork.kind != :assertion or repeat.forks_before < known { continue }
 
     // This only saves work. If the verdict depends on a lost path, the search will come to it.
-    is_a_check = is_repeated_check(path.forks, repeat, follow) catch _ { false }
+    is_a_check = is_repeated_check(path.forks, repeat, follow) catch _ { return none }
     if is_a_check { return repeat.forks_before }
   }
 

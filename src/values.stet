@@ -317,11 +317,12 @@ pub fn Heap.decided_by(edit self, value: Value, causes: Set<Int>) -> Value {
 }
 
 // Returns the forks that chose the constants among these operands, or among their items.
-fn Heap.causes_in(self, operands: [Value]) -> Set<Int> {
+fn Heap.causes_in(edit self, operands: [Value]) -> Set<Int> {
   var chosen = operands.filter(operand => operand.is_chosen_constant())
   for operand in operands {
     some(:sequence(_, items)) = @visible(operand) else continue
     chosen.append(items.filter(item => item.is_chosen_constant()))
+    @work += items.size / 16
   }
 
   causes_of(chosen)

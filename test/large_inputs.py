@@ -55,6 +55,18 @@ check_body("long_elif", "if a: pass\n" + "elif f(): pass\n" * 100, "suspect")
 check_body("brackets", "assert " + "(" * 100_000 + "a" + ")" * 100_000, "not_understood")
 check_body("indents", "".join(" " * n + "if a:\n" for n in range(3000)), "not_understood")
 check_body("branches", "if f(): g()\n" * 1000 + "assert f()", "not_understood")
+close = "def close(x, y):\n if x == y: return True\n return abs(x - y) < 0.001\n"
+check_body("many_answers", close + "assert close(f(), 1)\n" * 100_000, "effective")
+check_body("many_repeats", "if a: g()\n" * 100_000 + "assert f()", "effective")
+check_body("asked_first", "r = f()\nif not r.ok: g(r)\nassert r.ok\n" * 30_000, "effective")
+check_body("long_answer", close + "ok = True\n" + "ok = ok and not close(f(), 1)\n" * 100_000, "suspect")
+always = "def always(x):\n if x: return True\n return True\n"
+check_body("idle_answers", always + "assert always(f())\n" * 100_000 + "assert f()", "not_understood")
+check_body("long_comparison", "a = [1]\nfor n in range(19): a += a\nwhile True: a == a", "not_understood")
+table = "{" + "".join(f"Size.S{n}: {n}, " for n in range(100_000)) + "}"
+check_body("long_table", f"for a, b in {table}.items(): assert f(a) == b", "effective")
+nested = "".join(f"def test_{n}(): assert f()\ntest_{n}()\n" for n in range(100_000))
+check_body("local_helpers", nested, "effective")
 check_body("forever", "while True: a = [f()]", "not_understood")
 check_body("doubling_text", "a = 'x'\nwhile True: a = a + a", "not_understood")
 check_body("doubling_list", "a = [1]\nwhile True: a += a", "not_understood")
