@@ -43,7 +43,7 @@ pub data Path<Step> {
   ending: Ending,
   repeats: Set<Repeat> = Set(),
   asserted: Set<Span> = Set(),  // The assertions that it came to, and that couldn't fail.
-  bypassed: Site? = none,       // A doomed assertion that the pinned fork's own way leads around.
+  bypassed: Set<Site> = Set(),  // Doomed assertions that the pinned fork's own way leads around.
   has_turned: Bool = false,     // It came to a pin's aim, and went the way that was wanted.
 }
 

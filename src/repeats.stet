@@ -31,7 +31,7 @@ fn Runner.is_seeking_aim(self) -> Bool { @plan?.pin?.aim is not none and not @ha
 fn Runner.reopens(edit self, causes: Set<Int>, span: Span) -> Bool {
   if not @are_before_pin(causes) or @plan?.pin?.asserted.has(span) == true { return false }
   site = @site(span)
-  @bypassed = site
+  @bypassed.add(site)
   @plan?.repeated.has(site) == true
 }
 

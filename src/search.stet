@@ -22,7 +22,7 @@ pub fn search<Step: Owned>(follow: fn(Plan) -> Path<Step>) -> Outcome<Step> {
   var repeated = Set<Site>(), bypassed = Set<Site>()
   outcome = search_once(plan => {
     path = follow(plan)
-    if path.bypassed is some(site) { bypassed.add(site) }
+    bypassed.add_all(path.bypassed)
     for repeat in path.repeats {
       if repeat.fork.kind == :assertion { repeated.add(repeat.fork.site) }
     }
