@@ -60,7 +60,9 @@ The last command prints every setting, with what it's for.
 
 **Tested:** the verdicts themselves, including that a helper's assertion counts and a swallowed one
 doesn't. They're checked on examples, against a model on generated tests, and against what Python
-really does with 1,000 random tests. The built program is also run on suites of 100,000 tests, which
-take about a second, and on files made to exhaust it.
+really does with 1,000 random tests. Generated tests also cover a branch that asks an assertion's
+question first, helpers that answer by `if`, loops over tables, and nested functions. The built
+program is also run on suites of 100,000 tests, which take about a second, and on files made to
+exhaust it.
 
 **Enforced as it runs:** it can only read what its command line names, and it writes no files.

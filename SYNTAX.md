@@ -68,6 +68,8 @@ stand-in, its contents and its record of calls are unknown, but a preset answer 
 - A dict that's written with an entry isn't empty, whatever its keys are. A loop goes through each
   entry that's written, even if two keys from outside might be equal.
 - A branch's other way is taken to miss an assertion once 16 of its paths have.
+- A `while` that waits for a helper's answer is taken to be endless if it hasn't given up after 100
+  rounds.
 - Outside code may never call a function that it's given, and a `with` that the settings don't name
   lets errors through.
 - Each test runs alone. Its parameters come from outside. Hooks and fixtures aren't followed, so an

@@ -37,7 +37,6 @@ fn Runner.assert_true(edit self, condition: Value, span: Span) {
   @decide_guards()
   var truth = @heap.truth(condition, is_strict: true)
   causes = @heap.causes(condition)
-
   if truth is :known(false, _) and @reopens(causes, span) { truth = :open(true) }
   match truth {
     :known(true, basis) => {

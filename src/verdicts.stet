@@ -225,10 +225,13 @@ fn weakness_of(path: [Step], has_assertion: Bool) -> Weakness {
 }
 
 table weakness_shown_by(event: steps.Event) -> Weakness? {
-  :caught or :dropped => :swallowed
-  :skipped            => :skipped
-  :held_anyway(:preset) or :held_again(:preset) or :found(_, :preset) => :echo
-  :held_anyway(:itself) or :held_again(:itself) or :found(_, :itself) => :self_comparison
-  :held_anyway(_) or :held_again(_) or :expected => :always_true
-  else                => none
+  :caught or :dropped                         => :swallowed
+  :skipped                                    => :skipped
+  :held_anyway(:preset) or :found(_, :preset) => :echo
+  :held_again(:preset)                        => :echo
+  :held_anyway(:itself) or :found(_, :itself) => :self_comparison
+  :held_again(:itself)                        => :self_comparison
+  :held_anyway(_) or :held_again(_)           => :always_true
+  :expected                                   => :always_true
+  else                                        => none
 }
