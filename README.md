@@ -30,8 +30,9 @@ which is reached at about 15 unrelated branches before the first check.
 
 A helper that chooses its true-or-false answer by `if` counts just as one that joins the same
 conditions with `and` and `or`. That has limits:
-- A helper that returns early, and so misses its own assertion, makes a test suspect, even if the
-  test asserts its answer. So does one that answers true because its loop may be empty.
+- The rule doesn't cover a helper that returns early, and so misses its own assertion. Its early
+  `return True` checks nothing, even if the test asserts that answer. Nor does a `True` that's due to
+  a loop that may be empty.
 - Each such `if` still counts as a branch, for `--max-steps` and for the 256 paths beyond which an
   effective test's other assertions aren't examined.
 
