@@ -120,15 +120,18 @@ fn Runner.comparison(edit self, scope: Int, first: Expr, rest: [(Relation, Expr)
 // The right side of `a and b` runs only if a is true. To fork at once would split one condition
 // into two, neither of which is a check. So a is kept as a guard, and is only decided if b turns
 // out to do more than give a value.
-type Guard { id: Int, condition: Value, needs: Bool, span: Span }
+type Guard { id: Int, condition: Value, needs: Bool, span: Span, steps_before: Int }
 
 // Abandons the right side of the `and` or `or` whose guard has this id.
 type ShortCircuit { id: Int }
 
 fn Runner.decide_guards(edit self) {
   if @guards.is_empty() { return }
-  for guard in replace(edit @guards, []) {
+  for earlier_guards, guard in replace(edit @guards, []) {
+    // The path shows a guard where it really comes, and nothing of a side that's abandoned.
+    right_side = @steps.split_off(guard.steps_before + earlier_guards)
     if @decide(guard.condition, guard.span) != guard.needs { fail ShortCircuit { id: guard.id } }
+    @steps.append(right_side)
   }
 }
 
@@ -151,6 +154,7 @@ fn Runner.junction(edit self, scope: Int, joiner: Joiner, parts: [Expr]) -> Valu
       condition: result,
       needs: is_and,
       span: parts[0].span.through(parts[at - 1].span),
+      steps_before: @steps.size,
     })
 
     right = @evaluate(scope, parts[at]) catch ShortCircuit(circuit) {

@@ -1,4 +1,4 @@
-import ./trial { verdict_of }
+import ./trial { remarks_on, verdict_of }
 
 const helpers = """
   def check(actual, expected=1):
@@ -58,6 +58,17 @@ test "a helper on the right of `and` or `or` may not run" {
     == "bypassed"
   expect with_helpers(each("True and check(f())", "assert is_one(f()) or is_one(g())"))
     == "effective"
+}
+
+test "a path doesn't show a call that `and` or `or` leaves out" {
+  top = "def check(a):\n  assert a"
+  expect remarks_on("a and check(f())", top) == ["`a` is false"]
+  expect remarks_on("a or (b or check(1))", top) == [
+    "`a` is false",
+    "`b` is false",
+    "`check(1)` calls a helper",
+    "`assert a` holds, whatever the code under test does",
+  ]
 }
 
 test "outside code may never call a function that it's given" {
