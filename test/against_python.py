@@ -2,76 +2,21 @@
 """Checks the built program's verdicts against a real interpreter.
 
 Each random test is run by Python in every way that the code under test can behave while it's
-broken. It must be called suspect if one of those runs passes, and effective if none does.
+broken. It must be called suspect if one of those runs passes, and effective if none does. A
+suspect's path is then replayed.
 """
-import contextlib
-import json
 import os
 import random
-import subprocess
 import sys
 
+sys.dont_write_bytecode = True
+import replay
+from real_python import TooManyRuns, can_pass_while_broken, listings_for
+
 TEST_COUNT = int(os.environ.get("TEST_COUNT", 1000))
-MAX_RUNS = 5000
 
 # What a test may do about a wrong result, before it asserts that result.
 REACTIONS = ["pass", "maybe()", "result = is_right()", "return"]
-
-
-class Mock:
-    """Enough of a stand-in for these tests, and much faster to make than the real one."""
-
-    def __init__(self, return_value):
-        self.return_value = return_value
-
-    def __call__(self):
-        return self.return_value
-
-
-class BrokenCode:
-    """The code under test. Every call takes its behavior from a list of choices."""
-
-    def __init__(self):
-        self.choices, self.used = [], 0
-
-    def choose(self, values):
-        options = values + [KeyError, AssertionError, OSError]
-        if self.used == len(self.choices):
-            self.choices.append([0, len(options)])
-        chosen = options[self.choices[self.used][0]]
-        self.used += 1
-        if isinstance(chosen, type):
-            raise chosen()
-        return chosen
-
-    def advance(self):
-        """Moves on to the next list of choices, and returns whether there is one."""
-        self.used = 0
-        while self.choices and self.choices[-1][0] + 1 == self.choices[-1][1]:
-            self.choices.pop()
-        if self.choices:
-            self.choices[-1][0] += 1
-        return bool(self.choices)
-
-
-def can_pass(test):
-    """Returns None if there are too many runs to tell."""
-    code = BrokenCode()
-    test.__globals__.update(
-        Mock=Mock,
-        suppress=contextlib.suppress,
-        is_right=lambda: code.choose([False]),
-        maybe=lambda: code.choose([False, True]),
-        rows=lambda: code.choose([[], [1], [1, 2]]),
-        value=lambda: code.choose([object()]),
-    )
-    for _ in range(MAX_RUNS):
-        with contextlib.suppress(KeyError, AssertionError, OSError):
-            test()
-            return True
-        if not code.advance():
-            return False
-    return None
 
 
 def block(rng, depth, in_loop):
@@ -117,7 +62,23 @@ def statement(rng, depth, in_loop):
     )()
 
 
+def fault_in(listed, test):
+    expected = "never_run"
+    if test:
+        expected = "suspect" if can_pass_while_broken(test) else "effective"
+    if listed["verdict"] != expected:
+        return f"it should be {expected}"
+    return replay.fault_in(test, listed["path"]) if expected == "suspect" else None
+
+
+def describe(fault, listed, source):
+    lines = [f"{at:6} {line}" for at, line in enumerate(source.splitlines(), listed["line"])]
+    lines += [f"{remark['line']:6} {remark['text']}" for remark in listed["path"] + listed["notes"]]
+    return "\n".join(lines + [f"is {listed['verdict']}, but {fault}"])
+
+
 def main():
+    replay.test_itself()
     rng = random.Random(int(os.environ.get("SEED", 1)))
 
     # A few names are used twice, so that the earlier test never runs.
@@ -129,35 +90,31 @@ def main():
         first_lines.append(line)
         line += len(lines)
 
-    with open("test_random.py", "w") as file:
-        file.write("".join(sources))
-    run = subprocess.run([os.environ["PROGRAM"], "--json", "test_random.py"], capture_output=True)
-    listings = [json.loads(line) for line in run.stdout.splitlines()]
-    assert run.returncode == 1, run.stderr
+    listings = listings_for({"test_random.py": "".join(sources)})
     assert [listed["line"] for listed in listings] == first_lines, "each test is listed once"
 
-    namespace = {}
-    exec("".join(sources), namespace)
+    namespace = {"__name__": "suite"}
+    exec(replay.compile_reporting("".join(sources), "test_random.py"), namespace)
     collected = {
         test.__code__.co_firstlineno: test
         for name, test in namespace.items()
         if name.startswith("test")
     }
 
-    totals = {"effective": 0, "suspect": 0, "never_run": 0, None: 0}
+    totals, faults = {"effective": 0, "suspect": 0, "never_run": 0, None: 0}, []
     for listed, source in zip(listings, sources):
-        test = collected.get(listed["line"])
-        expected = "never_run"
-        if test:
-            expected = {True: "suspect", False: "effective", None: None}[can_pass(test)]
-        if any("--max-steps" in note["text"] for note in listed["notes"]):
-            if listed["verdict"] == "not_understood":
-                expected = None  # The checker may give up on a tangle, as Python's side does.
-        if expected not in (None, listed["verdict"]):
-            sys.exit(f"{source}\nshould be {expected}, but got {listed}")
-        totals[expected] += 1
+        verdict = listed["verdict"]
+        try:
+            if verdict == "not_understood" and "--max-steps" in listed["notes"][0]["text"]:
+                raise TooManyRuns  # The checker may give up on a tangle, as Python's side does.
+            if fault := fault_in(listed, collected.get(listed["line"])):
+                faults.append(describe(fault, listed, source))
+        except TooManyRuns:
+            verdict = None
+        totals[verdict] = totals.get(verdict, 0) + 1
 
     print(totals)
+    assert not faults, f"{len(faults)} faults, of which the shortest is:\n{min(faults, key=len)}"
     assert totals[None] < TEST_COUNT // 25, "too many tests have too many runs to try"
 
 

@@ -1,0 +1,234 @@
+"""Replays the path that's shown for a suspect, to see that it can happen and checks nothing.
+
+The suite is rewritten so that it reports its steps as it runs, in the checker's own words.
+"""
+import ast
+import builtins
+import collections
+import contextlib
+import re
+
+from real_python import Run, runs
+
+# These explain a path, and don't say which way it goes.
+COMMENTS = re.compile(
+    "gives the same value|is compared, and|calls code outside|is preset on|loses the error"
+)
+
+
+def bare(code):
+    return re.sub(r"[\s()]", "", code)[:40]
+
+
+def step(file, line, words, is_always_shown=True):
+    if Run.current:
+        Run.current.see((file, line, words), is_always_shown)
+
+
+def condition(file, line, code, is_always_shown, value):
+    step(file, line, f"{code} is {str(bool(value)).lower()}", is_always_shown)
+    return value
+
+
+def assertion(file, line, value):
+    step(file, line, "holds" if value else "fails")
+    return value
+
+
+def items(file, line, collection):
+    count = 0
+    for count, item in enumerate(collection, 1):
+        yield item
+    if count == 0:
+        step(file, line, "is empty")
+    else:
+        step(file, line, f"has {count} item{'s' * (count > 1)}", is_always_shown=False)
+
+
+def callee(file, line, function):
+    """The step comes after the arguments have been worked out."""
+    if not getattr(function, "__module__", "").startswith("suite"):
+        return function
+
+    def call(*arguments, **labeled):
+        step(file, line, "calls a helper")
+        return function(*arguments, **labeled)
+
+    return call
+
+
+@contextlib.contextmanager
+def managed(file, line, manager):
+    with manager:
+        yield
+        return
+    step(file, line, "catches that")
+
+
+for report in [step, condition, assertion, items, callee, managed]:
+    setattr(builtins, f"_{report.__name__}", report)
+
+
+class Reporting(ast.NodeTransformer):
+    def __init__(self, file):
+        self.file = file
+
+    def report(self, name, node, *arguments):
+        arguments = [
+            argument if isinstance(argument, ast.AST) else ast.Constant(argument)
+            for argument in [self.file, node.lineno, *arguments]
+        ]
+        return ast.copy_location(ast.Call(ast.Name(f"_{name}", ast.Load()), arguments, []), node)
+
+    def step(self, node, words):
+        return ast.copy_location(ast.Expr(self.report("step", node, words)), node)
+
+    def visit_If(self, node):
+        code = bare(ast.unparse(node.test))
+        self.generic_visit(node)
+        node.test = self.report("condition", node.test, code, True, node.test)
+        return node
+
+    visit_While = visit_IfExp = visit_If
+
+    def visit_BoolOp(self, node):
+        """The left side of `and` or `or` is only shown where it matters."""
+        *rest, last = node.values
+        left = rest[0] if len(rest) == 1 else ast.copy_location(ast.BoolOp(node.op, rest), node)
+        code = bare(ast.unparse(left))
+        left = self.report("condition", node, code, False, self.visit(left))
+        node.values = [left, self.visit(last)]
+        return node
+
+    def visit_Assert(self, node):
+        node.test = self.report("assertion", node, self.visit(node.test))
+        return node
+
+    def visit_For(self, node):
+        self.generic_visit(node)
+        node.iter = self.report("items", node, node.iter)
+        return node
+
+    def visit_Call(self, node):
+        self.generic_visit(node)
+        node.func = self.report("callee", node, node.func)
+        return node
+
+    def visit_Return(self, node):
+        result = ast.Tuple([self.visit(node.value or ast.Constant(None))], ast.Load())
+        result.elts.append(self.report("step", node, "leaves the function"))
+        node.value = ast.Subscript(result, ast.Constant(0), ast.Load())
+        return node
+
+    def visit_Break(self, node):
+        return [self.step(node, "skips the rest of the loop's body"), node]
+
+    visit_Continue = visit_Break
+
+    def visit_ExceptHandler(self, node):
+        self.generic_visit(node)
+        node.body.insert(0, self.step(node, "catches that"))
+        return node
+
+    def visit_With(self, node):
+        self.generic_visit(node)
+        for item in node.items:
+            item.context_expr = self.report("managed", node, item.context_expr)
+        return node
+
+
+def compile_reporting(source, file):
+    tree = Reporting(file).visit(ast.parse(source))
+    return compile(ast.fix_missing_locations(tree), file, "exec")
+
+
+def steps_of(path):
+    """Yields each step of a path, and how often it's taken."""
+    for remark in path:
+        code, words, times = re.fullmatch(
+            r"`(.*?)` (.*?)(?: \((\d+) times\))?", remark["text"]
+        ).groups()
+        if COMMENTS.match(words):
+            continue
+        words = words.split(",")[0]
+        if words in ("is true", "is false"):
+            words = f"{bare(code)} {words}"
+        yield (remark["file"], remark["line"], words), int(times or 1)
+
+
+class InOrder:
+    """Follows a run along a path. A step that needn't be shown may or may not be the next one."""
+
+    def __init__(self, steps):
+        self.steps, self.positions = [step for step, _ in steps], {0}
+
+    def accepts(self, step, is_always_shown):
+        moved = {at + 1 for at in self.positions if self.steps[at : at + 1] == [step]}
+        self.positions = moved if is_always_shown else moved | self.positions
+        return bool(self.positions)
+
+    def is_at_end(self):
+        return len(self.steps) in self.positions
+
+
+class Counted:
+    """The same for a long path, which shows each step once with its count."""
+
+    def __init__(self, steps):
+        self.left = collections.Counter()
+        for step, times in steps:
+            self.left[step] += times
+
+    def accepts(self, step, is_always_shown):
+        self.left[step] -= 1
+        return self.left[step] >= 0 or not is_always_shown
+
+    def is_at_end(self):
+        return not +self.left
+
+
+def checks_something(test, run):
+    """Returns whether the test can't pass once one of this run's right answers is made wrong."""
+    return not all(
+        any(other.is_green() for other in runs(test, False, run.answers | {call: 0}))
+        for call in run.right_answers
+    )
+
+
+def fault_in(test, path):
+    """Returns what's wrong with a suspect's path, if anything is."""
+    steps = list(steps_of(path))
+    is_counted = any(remark["text"].endswith(" times)") for remark in path)
+    fault = "no run that passes takes this path"
+    for run in runs(test, False, new_follower=lambda: (Counted if is_counted else InOrder)(steps)):
+        if run.is_green() and not run.is_lost and run.follower.is_at_end():
+            if not checks_something(test, run):
+                return None
+            fault = "something is checked on this path"
+    return fault
+
+
+def test_itself():
+    """A replay that accepted every path would be one more test that cannot fail."""
+    source = "def test():\n ok = is_right()\n if maybe(): return\n if ok: pass\n assert ok"
+    namespace = {"__name__": "suite"}
+    exec(compile_reporting(source, "a.py"), namespace)
+
+    def fault_for(*steps):
+        path = [{"file": "a.py", "line": line, "text": text} for line, text in steps]
+        return fault_in(namespace["test"], path)
+
+    leaves, stays = (3, "`maybe()` is true"), (3, "`maybe()` is false")
+    returns, holds = (3, "`return` leaves the function"), (5, "`assert ok` holds")
+    assert fault_for(leaves, returns) is None
+    assert fault_for(stays, (4, "`ok` is true"), holds) == "something is checked on this path"
+    for steps in [
+        [leaves],
+        [returns, leaves],
+        [stays, returns],
+        [leaves, returns, holds],
+        [leaves, (3, "`return` leaves the function (2 times)")],
+        [stays, (4, "`ok` is false"), holds],
+        [stays, (4, "`ok` is false"), (5, "`assert ok` fails")],
+    ]:
+        assert fault_for(*steps) == "no run that passes takes this path", steps
