@@ -3,119 +3,95 @@
 
 Each random test is run by Python in every way that the code under test can behave while it's
 broken. It must be called suspect if one of those runs passes, and effective if none does. A
-suspect's path is then replayed.
+suspect's path is then replayed. SEED and SCALE in the environment draw other and more tests.
 """
+import collections
+import inspect
+import multiprocessing
 import os
 import random
+import re
 import sys
 
 sys.dont_write_bytecode = True
+import drawn_tests
 import replay
-from real_python import TooManyRuns, can_pass_while_broken, listings_for
-
-TEST_COUNT = int(os.environ.get("TEST_COUNT", 1000))
-
-# What a test may do about a wrong result, before it asserts that result.
-REACTIONS = ["pass", "maybe()", "result = is_right()", "return"]
+from real_python import TooManyRuns, listings_for, runs
 
 
-def block(rng, depth, in_loop):
-    lines = [line for _ in range(rng.randint(1, 2)) for line in statement(rng, depth, in_loop)]
-    return ["    " + line for line in lines]
+def possible_verdicts(test):
+    if not test:
+        return ["never_run"]
+    if any(run.ending == "passed" for run in runs(test, is_broken=True)):
+        return ["suspect"]
+    if all(run.ending != "skipped" for run in runs(test, is_broken=True)):
+        return ["effective"]
+    if any(run.ending in ("passed", "failed") for run in runs(test, is_broken=False)):
+        return ["suspect"]
 
-
-def statement(rng, depth, in_loop):
-    if depth == 0 or rng.random() < 0.35:
-        return rng.choice(
-            [["assert is_right()"]] * 5
-            + [["result = is_right()", "assert result"], ["return"], ["maybe()"]]
-            + [["result = is_right()", "if not result:", "    " + rng.choice(REACTIONS), "assert result"]]
-            + [["def passes():", "    if is_right():", "        return True", "    return is_right()", "assert passes()"]]
-            + [["a = value()", "b = a", "assert a == b"]]
-            + [["m = Mock(return_value=[5])", "assert m()[0] == 5"]]
-            + ([["break"], ["continue"]] if in_loop else [])
-        )
-
-    def inner(is_loop=in_loop):
-        return block(rng, depth - 1, is_loop)
-
-    def sometimes(clause):
-        return [clause] + inner() if rng.random() < 0.35 else []
-
-    error = rng.choice(["Exception", "AssertionError", "KeyError", "(KeyError, AssertionError)"])
-    helper = f"helper_{depth}"
-    return rng.choice(
-        [
-            lambda: ["if maybe():"] + inner() + sometimes("elif maybe():") + sometimes("else:"),
-            lambda: [f"for row in {rng.choice(['rows()', '[1, 2]', '[]'])}:"]
-            + inner(True)
-            + sometimes("else:"),
-            lambda: ["try:"] + inner() + [f"except {error}:"]
-            + (inner() if rng.random() < 0.6 else ["    raise"])
-            + sometimes("else:")
-            + sometimes("finally:"),
-            lambda: ["try:"] + inner() + ["finally:"] + inner(),
-            lambda: [f"with suppress({error}):"] + inner(),
-            lambda: [f"def {helper}():"] + inner(False)
-            + [rng.choice(["", "", "maybe() and ", "maybe() or "]) + f"{helper}()"],
-        ]
-    )()
+    # It's skipped unless it crashes. The checker only looks for crashes where they might be caught.
+    source = inspect.getsource(test)
+    return ["never_run", "suspect"] if re.search("try:|with |xfail", source) else ["never_run"]
 
 
 def fault_in(listed, test):
-    expected = "never_run"
-    if test:
-        expected = "suspect" if can_pass_while_broken(test) else "effective"
-    if listed["verdict"] != expected:
-        return f"it should be {expected}"
-    return replay.fault_in(test, listed["path"]) if expected == "suspect" else None
+    expected = possible_verdicts(test)
+    if listed["verdict"] not in expected:
+        return f"it should be {' or '.join(expected)}"
+    return replay.fault_in(test, listed["path"]) if listed["verdict"] == "suspect" else None
 
 
-def describe(fault, listed, source):
-    lines = [f"{at:6} {line}" for at, line in enumerate(source.splitlines(), listed["line"])]
-    lines += [f"{remark['line']:6} {remark['text']}" for remark in listed["path"] + listed["notes"]]
-    return "\n".join(lines + [f"is {listed['verdict']}, but {fault}"])
+def describe(fault, listed, first_line, lines):
+    shown = [f"{at:6} {line}" for at, line in enumerate(lines, first_line)]
+    shown += [f"{remark['line']:6} {remark['text']}" for remark in listed["path"] + listed["notes"]]
+    return "\n".join(shown + [f"is {listed['verdict']}, but {fault}"])
 
 
-def main():
-    replay.test_itself()
+def check(kind):
+    """Returns a description of each fault. It has a process to itself."""
+    os.mkdir(kind.__name__)
+    os.chdir(kind.__name__)
     rng = random.Random(int(os.environ.get("SEED", 1)))
+    drawing, count = kind(rng), int(kind.count * float(os.environ.get("SCALE", 1)))
 
     # A few names are used twice, so that the earlier test never runs.
-    sources, first_lines, line = [], [], 1
-    for number in range(TEST_COUNT):
-        name = f"test_{number if rng.random() < 0.97 else rng.randrange(TEST_COUNT)}"
-        lines = [f"def {name}():"] + block(rng, 3, False)
-        sources.append("\n".join(lines) + "\n")
-        first_lines.append(line)
-        line += len(lines)
+    numbers = [at if rng.random() < 0.97 else rng.randrange(count) for at in range(count)]
+    tests = [drawing.test(f"test_{number}") for number in numbers]
+    lines, first_lines, def_lines = list(drawing.imports), [], []
+    for test in tests:
+        first_lines.append(len(lines) + 1)
+        def_lines.append(len(lines) + 1 + sum(line.startswith("@") for line in test))
+        lines += test
 
-    listings = listings_for({"test_random.py": "".join(sources)})
-    assert [listed["line"] for listed in listings] == first_lines, "each test is listed once"
-
-    namespace = {"__name__": "suite"}
-    exec(replay.compile_reporting("".join(sources), "test_random.py"), namespace)
+    files = {"tests/test_random.py": lines} | drawing.other_files
+    listings = listings_for({path: "\n".join(lines) + "\n" for path, lines in files.items()})
+    assert [listed["line"] for listed in listings] == def_lines, "each test is listed once"
     collected = {
         test.__code__.co_firstlineno: test
-        for name, test in namespace.items()
+        for name, test in vars(replay.import_reporting("tests", "test_random")).items()
         if name.startswith("test")
     }
 
-    totals, faults = {"effective": 0, "suspect": 0, "never_run": 0, None: 0}, []
-    for listed, source in zip(listings, sources):
-        verdict = listed["verdict"]
+    totals, faults = collections.Counter(), []
+    for listed, first_line, test in zip(listings, first_lines, tests):
         try:
-            if verdict == "not_understood" and "--max-steps" in listed["notes"][0]["text"]:
+            if listed["verdict"] == "not_understood" and "--max-steps" in listed["notes"][0]["text"]:
                 raise TooManyRuns  # The checker may give up on a tangle, as Python's side does.
-            if fault := fault_in(listed, collected.get(listed["line"])):
-                faults.append(describe(fault, listed, source))
+            if fault := fault_in(listed, collected.get(first_line)):
+                faults.append(describe(fault, listed, first_line, test))
+            totals[listed["verdict"]] += 1
         except TooManyRuns:
-            verdict = None
-        totals[verdict] = totals.get(verdict, 0) + 1
+            totals[None] += 1
 
-    print(totals)
-    assert not faults, f"{len(faults)} faults, of which the shortest is:\n{min(faults, key=len)}"
-    assert totals[None] < TEST_COUNT // 25, "too many tests have too many runs to try"
+    print(kind.__name__, dict(totals), flush=True)
+    assert totals[None] < count // 25, "too many tests have too many runs to try"
+    assert min(totals["effective"], totals["suspect"]) > count // 5, "the draw is lopsided"
+    return faults
 
 
-main()
+if __name__ == "__main__":
+    replay.test_itself()
+    with multiprocessing.Pool(2, maxtasksperchild=1) as pool:
+        faults = sum(pool.map(check, drawn_tests.KINDS, chunksize=1), [])
+    if faults:
+        sys.exit("\n\n".join(sorted(faults, key=len)[:3] + [f"{len(faults)} faults in all"]))

@@ -10,12 +10,17 @@ import json
 import os
 import subprocess
 import sys
+from types import SimpleNamespace
 
 MAX_RUNS = 5000
 ERRORS = [KeyError, AssertionError, OSError]
 
 
 class TooManyRuns(Exception):
+    pass
+
+
+class SkipTest(Exception):
     pass
 
 
@@ -38,6 +43,7 @@ class Run:
         self.choices, self.is_broken, self.fixed, self.follower = choices, is_broken, fixed, follower
         self.used, self.is_lost, self.ending = 0, False, None
         self.visits, self.answers, self.right_answers = collections.Counter(), {}, []
+        self.outside_errors = []
 
     def choose(self, values, is_judged=False):
         caller = sys._getframe(2)
@@ -61,7 +67,8 @@ class Run:
             self.right_answers.append(call)
         if isinstance(chosen, type):
             self.see((caller.f_code.co_filename, caller.f_lineno, "raises an error"))
-            raise chosen()
+            self.outside_errors.append(chosen())
+            raise self.outside_errors[-1]
         return chosen
 
     def see(self, step, is_always_shown=True):
@@ -69,10 +76,62 @@ class Run:
             self.is_lost = True
 
     def is_green(self):
-        return self.ending == "passed"
+        return self.ending in ("passed", "skipped")
 
+
+def place_of_call():
+    caller = sys._getframe(2)
+    return caller.f_code.co_filename, caller.f_lineno
+
+
+def skip_at(place):
+    Run.current.see((*place, "skips the test"))
+    raise SkipTest
+
+
+def skip(reason=None):
+    if callable(reason):
+        return mark(place_of_call(), "skip")(reason)
+    skip_at(place_of_call())
+
+
+def mark(place, kind, condition=lambda: True):
+    """The suite is rewritten to pass a condition as a function, so that each run can ask it."""
+
+    def decorate(test):
+        vars(test).setdefault("marks", []).append((place, kind, condition))
+        return test
+
+    return decorate
+
+
+def call_with_marks(test):
+    """As pytest does, this begins with the decorator that's nearest to the function."""
+    may_fail = None
+    for place, kind, condition in getattr(test, "marks", []):
+        if kind == "xfail":
+            may_fail = place
+        elif condition():
+            skip_at(place)
+    try:
+        test()
+    except tuple(ERRORS):
+        if not may_fail:
+            raise
+        Run.current.see((*may_fail, "catches that"))
+
+
+marks = SimpleNamespace(
+    skip=lambda reason: mark(place_of_call(), "skip"),
+    skipif=lambda condition: mark(place_of_call(), "skip", condition),
+    xfail=lambda test: mark(place_of_call(), "xfail")(test),
+    slow=lambda test: test,
+)
 
 vars(builtins).update(
+    pytest=SimpleNamespace(skip=skip, mark=marks),
+    skip=skip,
+    SkipTest=SkipTest,
     Mock=Mock,
     suppress=contextlib.suppress,
     is_right=lambda: Run.current.choose([False] if Run.current.is_broken else [False, True], True),
@@ -88,10 +147,12 @@ def runs(test, is_broken, fixed={}, new_follower=lambda: None):
     for _ in range(MAX_RUNS):
         run = Run.current = Run(choices, is_broken, fixed, new_follower())
         try:
-            test()
+            call_with_marks(test)
             run.ending = "passed"
-        except tuple(ERRORS):
-            run.ending = "failed"
+        except SkipTest:
+            run.ending = "skipped"
+        except tuple(ERRORS) as error:
+            run.ending = "crashed" if error in run.outside_errors else "failed"
         yield run
 
         del choices[run.used :]
@@ -101,10 +162,6 @@ def runs(test, is_broken, fixed={}, new_follower=lambda: None):
             return
         choices[-1][0] += 1
     raise TooManyRuns
-
-
-def can_pass_while_broken(test):
-    return any(run.is_green() for run in runs(test, is_broken=True))
 
 
 def listings_for(files):

@@ -6,7 +6,10 @@ import ast
 import builtins
 import collections
 import contextlib
+import importlib.machinery
+import os
 import re
+import sys
 
 from real_python import Run, runs
 
@@ -47,7 +50,7 @@ def items(file, line, collection):
 
 def callee(file, line, function):
     """The step comes after the arguments have been worked out."""
-    if not getattr(function, "__module__", "").startswith("suite"):
+    if "is_in_suite" not in getattr(function, "__globals__", {}):
         return function
 
     def call(*arguments, **labeled):
@@ -82,6 +85,21 @@ class Reporting(ast.NodeTransformer):
 
     def step(self, node, words):
         return ast.copy_location(ast.Expr(self.report("step", node, words)), node)
+
+    def visit_FunctionDef(self, node):
+        marks, node.decorator_list = node.decorator_list, []
+        self.generic_visit(node)
+        node.decorator_list = marks
+        for mark in marks:
+            if isinstance(mark, ast.Call) and mark.func.attr == "skipif":
+                asked = mark.args[0]
+                report = self.report("condition", asked, bare(ast.unparse(asked)), True, asked)
+                mark.args[0] = ast.Lambda(ast.arguments([], [], None, [], [], None, []), report)
+        return node
+
+    def visit_Raise(self, node):
+        is_skip = ast.unparse(node) == "raise SkipTest()"
+        return [self.step(node, "skips the test"), node] if is_skip else node
 
     def visit_If(self, node):
         code = bare(ast.unparse(node.test))
@@ -138,8 +156,20 @@ class Reporting(ast.NodeTransformer):
 
 
 def compile_reporting(source, file):
-    tree = Reporting(file).visit(ast.parse(source))
+    tree = Reporting(file).visit(ast.parse(source + "\nis_in_suite = True"))
     return compile(ast.fix_missing_locations(tree), file, "exec")
+
+
+class Loader(importlib.machinery.SourceFileLoader):
+    def get_code(self, name):
+        return compile_reporting(self.get_source(name), os.path.relpath(self.path))
+
+
+def import_reporting(folder, name):
+    """From now on, whatever is imported from a folder that's new to Python reports its steps."""
+    sys.path_hooks.insert(0, importlib.machinery.FileFinder.path_hook((Loader, [".py"])))
+    sys.path.insert(0, os.path.abspath(folder))
+    return importlib.import_module(name)
 
 
 def steps_of(path):
@@ -211,7 +241,7 @@ def fault_in(test, path):
 def test_itself():
     """A replay that accepted every path would be one more test that cannot fail."""
     source = "def test():\n ok = is_right()\n if maybe(): return\n if ok: pass\n assert ok"
-    namespace = {"__name__": "suite"}
+    namespace = {}
     exec(compile_reporting(source, "a.py"), namespace)
 
     def fault_for(*steps):
