@@ -9,9 +9,6 @@ class Plain:
 
     count, depth = 1000, 3
 
-    # A test of this kind is only suspect if it can pass while the code under test is broken.
-    is_exact = True
-
     def __init__(self, rng):
         self.rng = rng
         self.imports, self.other_files = [], {}
@@ -91,4 +88,83 @@ class Skips(Plain):
         return super().simple() + [[skip], ["if maybe():", "    " + skip]] * 2
 
 
-KINDS = [Plain, Skips]
+class Helpers(Plain):
+    """Helpers that take arguments and call each other, in the test's file and in two others."""
+
+    count, depth = 1000, 1
+
+    # The ways for a file to call a helper in another, each with the import that it needs.
+    WAYS = {
+        "tests/checks.py": [("import checks", "checks.{}"), ("from checks import {}", "{}")],
+        "tests/kit/deep.py": [
+            ("import kit.deep", "kit.deep.{}"),
+            ("from kit import deep", "deep.{}"),
+            ("import kit.deep as far", "far.{}"),
+            ("from kit.deep import {0} as my_{0}", "my_{}"),
+        ],
+    }
+
+    def __init__(self, rng):
+        super().__init__(rng)
+        self.other_files = {"tests/kit/__init__.py": [], "tests/checks.py": [], "tests/kit/deep.py": []}
+
+        # A file only calls into itself and the later ones, so that no import is circular.
+        self.files = [("", self.imports)] + [(path, self.other_files[path]) for path in self.WAYS]
+        self.file, self.calls_deep, self.helper_count = 0, 0, 0
+
+    def statement(self, depth, in_loop):
+        if self.rng.random() < [0.5, 0.15, 0][self.calls_deep]:
+            return self.call()
+        return super().statement(depth, in_loop)
+
+    def simple(self):
+        if not self.calls_deep:
+            return super().simple()
+        return super().simple()[4:] + [["assert ok"], ["assert ok == wanted"], ["verify(ok)"]] * 3
+
+    def condition(self):
+        return self.rng.choice(["maybe()"] + ["strict", "not strict"] * self.calls_deep)
+
+    def collection(self):
+        return self.rng.choice([super().collection()] + ["cases"] * 2 * self.calls_deep)
+
+    def helper(self):
+        """Writes a new helper, and returns what the current file calls it."""
+        self.helper_count += 1
+        name, caller = f"check_{self.helper_count}", self.file
+        self.file, self.calls_deep = self.rng.randrange(caller, len(self.files)), self.calls_deep + 1
+        body = self.block(self.depth, False)
+        path, lines = self.files[self.file]
+        lines += [f"def {name}(verify, ok, wanted=True, strict={self.rng.random() < 0.7}, cases=[1]):"]
+        lines += body
+        is_near, self.file, self.calls_deep = self.file == caller, caller, self.calls_deep - 1
+        if is_near:
+            return name
+
+        statement, spelling = self.rng.choice(self.WAYS[path])
+        self.files[caller][1].append(statement.format(name))
+        return spelling.format(name)
+
+    def call(self):
+        rng = self.rng
+        setup, ok, wanted = rng.choice(
+            [([], "is_right()", None)] * 3
+            + [([], "True", None), (["a = is_right()"], "a", "a")]
+            + [(["m = Mock(return_value=5)"], "m()", "5")]
+            + [([], "ok", "wanted")] * 3 * self.calls_deep
+        )
+        labeled = [f"wanted={wanted}"] if wanted else []
+        if rng.random() < 0.5:
+            labeled.append(f"strict={rng.choice(['True', 'False', self.condition()])}")
+        if rng.random() < 0.5:
+            labeled.append(f"cases={self.collection()}")
+        is_by_position = rng.random() < 0.5
+        labeled += [] if is_by_position else [f"ok={ok}"]
+        rng.shuffle(labeled)
+
+        setup = setup + ["def callback(given):", "    " + rng.choice(["assert given", "pass"])]
+        arguments = ["callback"] + [ok] * is_by_position + labeled
+        return setup + [f"{self.helper()}({', '.join(arguments)})"]
+
+
+KINDS = [Plain, Skips, Helpers]
