@@ -37,7 +37,7 @@ fn Runner.assert_true(edit self, condition: Value, span: Span) {
   @decide_guards()
   var truth = @heap.truth(condition, is_strict: true)
   causes = @heap.causes(condition)
-  if truth is :known(false, _) and @reopens(causes, span) { truth = :open(true) }
+  if truth is :known(false, _) and @reopens(:assertion, true, causes, span) { truth = :open(true) }
   match truth {
     :known(true, basis) => {
       @asserted.add(span)
@@ -57,8 +57,9 @@ fn Runner.assert_true(edit self, condition: Value, span: Span) {
     :open(true) => {
       may_be_caught = not @shields.is_empty() and @plan is not none
       may_break = may_be_caught or @aim_at(:assertion, span) is not none
+      at = @forks.size
       holds = not may_break or @fork(:assertion, span)
-      @heap.settle(condition, holds)
+      @heap.settle(condition, holds, cause: if holds { none } else { at })
       if not holds { @break_assertion(span) }
       @note(span, :held)
       if not may_be_caught and @plan?.stops_at_check == true and not @is_seeking_aim() {

@@ -43,8 +43,11 @@ pub data Path<Step> {
   ending: Ending,
   repeats: Set<Repeat> = Set(),
   asserted: Set<Span> = Set(),  // The assertions that it came to, and that couldn't fail.
-  bypassed: Set<Site> = Set(),  // Doomed assertions that the pinned fork's own way leads around.
-  has_turned: Bool = false,     // It came to a pin's aim, and went the way that was wanted.
+
+  // Doomed assertions that the pinned fork's own way leads around, each with the way that it
+  // passes.
+  bypassed: Set<Repeat> = Set(),
+  has_turned: Bool = false,  // It came to a pin's aim, and went the way that was wanted.
 }
 
 // Past the end of `ways`, each fork goes the way `false`.
@@ -52,7 +55,7 @@ pub data Plan {
   ways: List<Bool> = [],
   pin: Pin? = none,
   stops_at_check: Bool = false,
-  repeated: Set<Site> = Set(),  // Assertions that are repeats on some path.
+  repeated: Set<Fork> = Set(),  // Doomed assertions that pass on some other path.
 }
 
 // After the first `start` forks, each fork of this site and kind goes this way, and is left out of

@@ -27,12 +27,18 @@ fn Runner.aim_at(self, kind: ForkKind, span: Span) -> Bool? {
 fn Runner.is_seeking_aim(self) -> Bool { @plan?.pin?.aim is not none and not @has_turned }
 
 // Returns whether to take an assertion for open, although forks before the pin have doomed it. If
-// it's a repeat elsewhere, and the pinned fork only leads around it, its failure isn't that fork's.
-fn Runner.reopens(edit self, causes: Set<Int>, span: Span) -> Bool {
+// it passes elsewhere, and the pinned fork only leads around it, its failure isn't that fork's.
+fn Runner.reopens(
+  edit self,
+  kind: ForkKind,
+  passing_way: Bool,
+  causes: Set<Int>,
+  span: Span,
+) -> Bool {
   if not @are_before_pin(causes) or @plan?.pin?.asserted.has(span) == true { return false }
-  site = @site(span)
-  @bypassed.add(site)
-  @plan?.repeated.has(site) == true
+  fork = Fork { site: @site(span), kind, way: passing_way }
+  @bypassed.add(Repeat { fork, causes: causes.keys(), forks_before: @forks.size })
+  @plan?.repeated.has(fork) == true
 }
 
 fn Runner.are_before_pin(self, causes: Set<Int>) -> Bool {

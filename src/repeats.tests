@@ -84,6 +84,16 @@ test "a way out before the assertion is the path that's shown" {
     == ["`not a` is true", "`is_flaky` is true", "`return` leaves the function"]
 }
 
+test "a way out is no check, however the assertion behind it came to be doomed" {
+  doom = each(
+    "if a:\n  assert f()",
+    "with suppress(AssertionError):\n  assert a",
+    "try:\n  assert a\nexcept AssertionError:\n  pass",
+  )
+  way_out = each("if is_flaky:\n  return\nassert a", "for row in rows:\n  assert a")
+  expect is_suspect(verdict_of("{doom}\n{way_out}"))
+}
+
 test "an assertion that can only fail where it stands still makes a check of its branch" {
   body = "r = f()\nif r.code == 200:\n  assert r.body\nelif r.code != 404:\n  assert r.code == 200"
   expect verdict_of(body) == "effective"

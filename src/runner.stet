@@ -63,7 +63,7 @@ pub type Runner {
   has_turned: Bool = false,
   choices: Set<Int> = Set(),  // The forks by which helpers have chosen their answers.
   asserted: Set<Span> = Set(),
-  bypassed: Set<Site> = Set(),
+  bypassed: Set<Repeat> = Set(),
 
   // A loop has gone over the test's own data without knowing its length, so counts may be wrong.
   has_guessed_a_length: Bool = false,

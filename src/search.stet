@@ -4,7 +4,7 @@
 // `if bad: fail()`, an error that's expected, and a failure that's caught and reported later.
 //
 // A repeat is a check if one of its causes could have turned it, and failed the test by that.
-import ./paths { Fork, Path, Pin, Plan, Repeat, Site }
+import ./paths { Fork, Path, Pin, Plan, Repeat }
 
 pub type Outcome<Step> =
   | unchecked(Path<Step>)
@@ -19,21 +19,33 @@ pub fn search<Step: Owned>(follow: fn(Plan) -> Path<Step>) -> Outcome<Step> {
     if result is :unchecked(path) { path.ending is :passed | :skipped }
   }
 
-  var repeated = Set<Site>(), bypassed = Set<Site>()
+  var repeated = Set<Fork>(), bypassed = Map<(Fork, Fork), Plan>()
   outcome = search_once(plan => {
     path = follow(plan)
-    bypassed.add_all(path.bypassed)
-    for repeat in path.repeats {
-      if repeat.fork.kind == :assertion { repeated.add(repeat.fork.site) }
+    for repeat in path.repeats { repeated.add(repeat.fork) }
+    for doomed in path.bypassed {
+      for cause in doomed.causes {
+        _ = bypassed.get_or_insert_by(
+          (doomed.fork, path.forks[cause]),
+          () => plan_to_undo(path.forks, cause, doomed),
+        )
+      }
     }
 
     path
   })
 
-  if outcome is not :checked or not repeated.has_any(bypassed) { return outcome }
+  if outcome is not :checked { return outcome }
 
-  // An assertion that's a repeat on one path is doomed on another, where a way around it has
-  // passed for a check. Now that those assertions are known, look again.
+  // The search stops at a path's first check, so it may not have seen where an assertion passes.
+  for (doomed, _), plan in bypassed {
+    if not repeated.has(doomed) and can_reach_aim(plan, follow) { repeated.add(doomed) }
+  }
+
+  if not bypassed.any(((doomed, _), _) => repeated.has(doomed)) { return outcome }
+
+  // An assertion that passes on one path is doomed on another, where a way around it has passed
+  // for a check. Now that those assertions are known, look again.
   search_once(plan => follow(Plan { ..plan, repeated }))
 }
 
@@ -193,6 +205,23 @@ fn can_fail_at_aim<Step>(plan: Plan, follow: fn(Plan) -> Path<Step>) -> Bool {
   })
 
   can_fail
+}
+
+// Turns one of the forks that doomed an assertion, and aims for that assertion to pass.
+fn plan_to_undo(forks: [Fork], cause: Int, doomed: Repeat) -> Plan {
+  plan_for(forks, Pin { ..pin_other_way(forks, cause), aim: doomed.fork }, stops_at_check: true)
+}
+
+// A way that can't be followed as far as the aim is taken to miss it.
+fn can_reach_aim<Step>(start: Plan, follow: fn(Plan) -> Path<Step>) -> Bool {
+  var plan = start
+  for _ in 0..max_misses {
+    path = follow(plan)
+    if path.has_turned { return true }
+    plan.ways = paths.next_ways(path.forks, start.ways.size) else break
+  }
+
+  false
 }
 
 fn always_fails<Step>(plan: Plan, follow: fn(Plan) -> Path<Step>) -> Bool {
