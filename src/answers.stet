@@ -4,9 +4,8 @@
 part of runner
 
 // Returns whether the condition of an `if` is true.
-fn Runner.chooses(edit self, scope: Int, condition: Expr) -> Bool {
-  value = @evaluate(scope, condition)
-  is_true = @decide(value, condition.span)
+fn Runner.chooses(edit self, value: Value, span: Span) -> Bool {
+  is_true = @decide(value, span)
   if edit @frames.last() is some(frame) { frame.choices.add_all(@heap.causes(value)) }
   is_true
 }

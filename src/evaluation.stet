@@ -56,7 +56,8 @@ fn Runner.evaluate(edit self, scope: Int, expr: Expr) -> Value {
     }
     :junction(joiner, parts) => @junction(scope, joiner, parts)
     :choice(condition, if_true, if_false) => {
-      if @chooses(scope, condition) {
+      value = @evaluate(scope, condition)
+      if @chooses(value, condition.span) {
         @evaluate(scope, if_true)
       } else {
         @evaluate(scope, if_false)

@@ -48,13 +48,7 @@ fn Runner.execute(edit self, scope: Int, statement: Statement) -> Flow {
       @note(span, :returned)
       return :returned(value)
     }
-    :branch(arms, otherwise) => {
-      for arm in arms {
-        if @chooses(scope, arm.condition) { return @execute_block(scope, arm.body) }
-      }
-
-      return @execute_block(scope, otherwise)
-    }
+    :branch(arms, otherwise) => return @branch(scope, arms, otherwise)
     :define(line) => @define(scope, FunctionId {
       file: span.file,
       index: @suite.scripts[span.file].function_on(line),
@@ -65,6 +59,18 @@ fn Runner.execute(edit self, scope: Int, statement: Statement) -> Flow {
   }
 
   :onward
+}
+
+fn Runner.branch(edit self, scope: Int, arms: [Arm], otherwise: [Statement]) -> Flow {
+  for at, arm in arms {
+    value = @evaluate(scope, arm.condition)
+    var is_true = @chooses(value, arm.condition.span)
+    taken = if is_true { arm.body[..] } else if at == arms.size - 1 { otherwise } else { [] }
+    if @reopens_branch(value, is_true, taken, arm.condition.span) { is_true = not is_true }
+    if is_true { return @execute_block(scope, arm.body) }
+  }
+
+  @execute_block(scope, otherwise)
 }
 
 fn Runner.define(edit self, scope: Int, id: FunctionId) {

@@ -41,6 +41,24 @@ fn Runner.reopens(
   @plan?.repeated.has(fork) == true
 }
 
+// The same for `if not ok: fail()`, which is an assertion in all but name. `taken` is the block
+// that the condition leads to.
+fn Runner.reopens_branch(
+  edit self,
+  condition: Value,
+  is_true: Bool,
+  taken: [Statement],
+  span: Span,
+) -> Bool {
+  if not @suite.ends_by_failing(taken) {
+    @asserted.add(span)
+    return false
+  }
+
+  @pinned_forks > 0
+    and @reopens(:outside, is_true != @shields.is_empty(), @heap.causes(condition), span)
+}
+
 fn Runner.are_before_pin(self, causes: Set<Int>) -> Bool {
   pin = @plan?.pin else return false
   @pinned_forks > 0 and not causes.is_empty() and causes.all(cause => cause < pin.start)

@@ -85,12 +85,17 @@ test "a way out before the assertion is the path that's shown" {
 }
 
 test "a way out is no check, however the assertion behind it came to be doomed" {
+  check = each(Check.all)
   doom = each(
     "if a:\n  assert f()",
     "with suppress(AssertionError):\n  assert a",
     "try:\n  assert a\nexcept AssertionError:\n  pass",
   )
-  way_out = each("if is_flaky:\n  return\nassert a", "for row in rows:\n  assert a")
+  way_out = each(
+    "if is_flaky:\n  return\n{check.of("a")}",
+    "for row in rows:\n{indented(check.of("a"))}",
+    "if is_flaky:\n  return\nif a:\n  log()\nelse:\n  raise Wrong()",
+  )
   expect is_suspect(verdict_of("{doom}\n{way_out}"))
 }
 

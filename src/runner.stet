@@ -18,7 +18,7 @@ import ./lexer { Problem, Span }
 import ./modules
 import ./paths { Ending, Fork, ForkKind, Path, Plan, Repeat, Site }
 import ./scripts { Code }
-import ./statements { Attempt, Import, Loop, Statement }
+import ./statements { Arm, Attempt, Import, Loop, Statement }
 import ./steps { Event, Step }
 import ./suites { FunctionId, Suite }
 import ./values { Closure, Heap, Shape, Slot, StandIn, Value }

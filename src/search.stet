@@ -26,7 +26,7 @@ pub fn search<Step: Owned>(follow: fn(Plan) -> Path<Step>) -> Outcome<Step> {
     for doomed in path.bypassed {
       for cause in doomed.causes {
         _ = bypassed.get_or_insert_by(
-          (doomed.fork, path.forks[cause]),
+          (copy doomed.fork, path.forks[cause]),
           () => plan_to_undo(path.forks, cause, doomed),
         )
       }

@@ -115,6 +115,16 @@ pub fn Suite.has_assertion(self, block: [Statement]) -> Bool {
   })
 }
 
+pub fn Suite.ends_by_failing(self, block: [Statement]) -> Bool {
+  match (block.last() else return false).action {
+    :raise(some(_)) => true
+    :assert(condition) => condition.form is :constant(:flag(false))
+    :evaluate(expr) =>
+      expr.form is :call(callee, _) and @config.matches(:fail_calls, callee.dotted_name() else "")
+    else => false
+  }
+}
+
 fn Suite.names_assertion(self, expr: Expr) -> Bool {
   @asserting_names.has(expr.dotted_name() else "")
 }
