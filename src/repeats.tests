@@ -79,6 +79,12 @@ test "an assertion is no check unless the branch that asked can make it fail" {
   expect verdict_of(body) == "always_true"
 }
 
+test "an assertion right after a branch can't contradict it, even if an earlier one decided that" {
+  asked_long_ago = "if not a:\n  assert f()\nlog()"
+  expect verdict_of("{asked_long_ago}\nif a:\n  assert a") == "always_true"
+  expect verdict_of("{asked_long_ago}\nif not a:\n  assert a") == "effective"
+}
+
 test "a way out before the assertion is the path that's shown" {
   expect remarks_on("if not a:\n  if is_flaky:\n    return\nassert a")
     == ["`not a` is true", "`is_flaky` is true", "`return` leaves the function"]

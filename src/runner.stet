@@ -207,6 +207,7 @@ fn Runner.decide(edit self, condition: Value, span: Span) -> Bool {
         span,
         if @has_guessed_a_length and basis == :plain { :guessed } else { :found(is_true, basis) },
       )
+      @heap.confirm(condition)
       @repeat(:outside, is_true == @shields.is_empty(), @heap.causes(condition), span)
       is_true
     }

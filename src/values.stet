@@ -300,6 +300,21 @@ fn Heap.affirm(edit self, question: Question, cause: Int?, depth: Int) {
   @affirm(right, cause, depth - 1)
 }
 
+// Records that the earlier answers which decide a condition still stand, since a branch has just
+// gone by them.
+pub fn Heap.confirm(edit self, value: Value) {
+  question = @question(value)
+  @renew(question.abs(), conjunction_depth)
+}
+
+fn Heap.renew(edit self, question: Question, depth: Int) {
+  if edit @answers.get(question) is some(answer) { answer.epoch = @epoch }
+  (left, right) = @conjunctions.get(question) else return
+  if depth == 0 { return }
+  @renew(left.abs(), depth - 1)
+  @renew(right.abs(), depth - 1)
+}
+
 // Returns the positions of the forks that have decided whether a value is true.
 pub fn Heap.causes(edit self, value: Value) -> Set<Int> {
   question = @question(value)
