@@ -141,6 +141,7 @@ fn Runner.junction(edit self, scope: Int, joiner: Joiner, parts: [Expr]) -> Valu
   var result = @evaluate(scope, parts[0])
   for at in 1..parts.size {
     if @heap.truth(result) is :known(is_true, _) {
+      @heap.confirm(result)
       if is_true != is_and { break }
       right = @evaluate(scope, parts[at])
       result = @heap.join_known(is_and, result, right)

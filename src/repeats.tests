@@ -81,8 +81,20 @@ test "an assertion is no check unless the branch that asked can make it fail" {
 
 test "an assertion right after a branch can't contradict it, even if an earlier one decided that" {
   asked_long_ago = "if not a:\n  assert f()\nlog()"
-  expect verdict_of("{asked_long_ago}\nif a:\n  assert a") == "always_true"
+  expect verdict_of("{asked_long_ago}\nif {each("a", "a and True")}:\n  assert a") == "always_true"
   expect verdict_of("{asked_long_ago}\nif not a:\n  assert a") == "effective"
+}
+
+test "one part of a condition is known once the whole and the other part are" {
+  expect verdict_of("if a or b:\n  if not a:\n    assert b\n    return\nassert f()")
+    == "always_true"
+  expect verdict_of("if a and b:\n  assert f()\nif a:\n  assert b") == "bypassed"
+  body = each(
+    "if not (a and b):\n  assert a\n  assert a and b",
+    "if a and b:\n  log()\nif a:\n  assert not b\nelse:\n  assert c",
+    "if a and b:\n  log()\nif a:\n  if b:\n    fail()\nelse:\n  assert c",
+  )
+  expect verdict_of(body) == "effective"
 }
 
 test "a way out before the assertion is the path that's shown" {

@@ -71,7 +71,8 @@ const certainly: Question = 1
 
 pub type Truth = known(Bool, Basis) | open(is_outside: Bool)
 
-// `cause` is the position of the fork at which outside code gave the answer, if a branch asked.
+// `cause` is the position of the fork at which outside code gave the answer, unless that was an
+// assertion that held.
 type Answer { is_true: Bool, epoch: Int, cause: Int? }
 
 type Recipe { operation: Text, operands: List<Shape>, epoch: Int? }
@@ -83,6 +84,7 @@ pub type Heap {
   names: Map<Text, Value> = Map(),
   answers: Map<Question, Answer> = Map(),
   conjunctions: Map<Question, (Question, Question)> = Map(),
+  denials: Map<Question, List<Question>> = Map(),  // The false conjunctions that each is a part of.
 
   // Goes up whenever anything may have changed. What's read twice in one epoch is the same.
   epoch: Int = 0,
@@ -289,15 +291,37 @@ fn Heap.answer(self, question: Question, is_strict: Bool, depth: Int) -> Bool? {
 // Records which way a condition went.
 pub fn Heap.settle(edit self, value: Value, is_true: Bool, cause: Int? = none) {
   question = @question(value)
-  @affirm(if is_true { question } else { -question }, cause, conjunction_depth)
+  @affirm(if is_true { question } else { -question }, @epoch, cause, conjunction_depth)
 }
 
-fn Heap.affirm(edit self, question: Question, cause: Int?, depth: Int) {
-  @answers[question.abs()] = Answer { is_true: question > 0, epoch: @epoch, cause }
-  (left, right) = @conjunctions.get(question) else return
+fn Heap.affirm(edit self, question: Question, epoch: Int, cause: Int?, depth: Int) {
+  @answers[question.abs()] = Answer { is_true: question > 0, epoch, cause }
   if depth == 0 { return }
-  @affirm(left, cause, depth - 1)
-  @affirm(right, cause, depth - 1)
+  if @conjunctions.get(question) is some((left, right)) {
+    @affirm(left, epoch, cause, depth - 1)
+    @affirm(right, epoch, cause, depth - 1)
+  }
+
+  if @conjunctions.get(-question) is some((left, right)) {
+    @denials.get_or_insert(left, []).push(-question)
+    @denials.get_or_insert(right, []).push(-question)
+    @blame_a_part(-question, depth - 1)
+  }
+
+  for whole in @denials.swap_remove(question) else [] { @blame_a_part(whole, depth - 1) }
+}
+
+// If `a and b` is false and one of them is true, the other is false. Its cause is that of the
+// whole, so that asking about the first part doesn't pass for a check.
+fn Heap.blame_a_part(edit self, whole: Question, depth: Int) {
+  denial = @answers[whole]
+  if denial.is_true { return }
+  (left, right) = @conjunctions[whole]
+  for (innocent, guilty) in [(left, right), (right, left)] {
+    known = @answers.get(innocent.abs()) else continue
+    if known.is_true != (innocent > 0) or @answers.has(guilty.abs()) { continue }
+    @affirm(-guilty, min(denial.epoch, known.epoch), denial.cause, depth)
+  }
 }
 
 // Records that the earlier answers which decide a condition still stand, since a branch has just
