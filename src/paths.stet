@@ -55,7 +55,7 @@ pub data Plan {
   ways: List<Bool> = [],
   pin: Pin? = none,
   stops_at_check: Bool = false,
-  repeated: Set<Fork> = Set(),  // Doomed assertions that pass on some other path.
+  reopened: Set<Fork> = Set(),  // Doomed assertions that pass on some other path.
 }
 
 // After the first `start` forks, each fork of this site and kind goes this way, and is left out of

@@ -38,7 +38,7 @@ fn Runner.reopens(
   if not @are_before_pin(causes) or @plan?.pin?.asserted.has(span) == true { return false }
   fork = Fork { site: @site(span), kind, way: passing_way }
   @bypassed.add(Repeat { fork, causes: causes.keys(), forks_before: @forks.size })
-  @plan?.repeated.has(fork) == true
+  @plan?.reopened.has(fork) == true
 }
 
 // The same for `if not ok: fail()`, which is an assertion in all but name. `taken` is the block

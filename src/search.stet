@@ -19,34 +19,41 @@ pub fn search<Step: Owned>(follow: fn(Plan) -> Path<Step>) -> Outcome<Step> {
     if result is :unchecked(path) { path.ending is :passed | :skipped }
   }
 
-  var repeated = Set<Fork>(), bypassed = Map<(Fork, Fork), Plan>()
-  outcome = search_once(plan => {
-    path = follow(plan)
-    for repeat in path.repeats { repeated.add(repeat.fork) }
-    for doomed in path.bypassed {
-      for cause in doomed.causes {
-        _ = bypassed.get_or_insert_by(
-          (copy doomed.fork, path.forks[cause]),
-          () => plan_to_undo(path.forks, cause, doomed),
-        )
-      }
+  var reopened = Set<Fork>()
+  loop {
+    var repeated = Set<Fork>(), bypassed = Map<(Fork, Fork), Plan>()
+    outcome = search_once(plan => {
+      path = if reopened.is_empty() { follow(plan) } else { follow(Plan { ..plan, reopened }) }
+      for repeat in path.repeats { repeated.add(repeat.fork) }
+      note_bypassed(path, edit bypassed)
+      path
+    })
+
+    if outcome is not :checked { return outcome }
+
+    // An assertion may pass on one path and be doomed on another, where a way around it has passed
+    // for a check. The search stops at a path's first check, so it may not have seen it pass.
+    known = reopened.size
+    for (doomed, _), plan in bypassed {
+      if reopened.has(doomed) { continue }
+      if repeated.has(doomed) or can_reach_aim(plan, follow) { reopened.add(doomed) }
     }
 
-    path
-  })
-
-  if outcome is not :checked { return outcome }
-
-  // The search stops at a path's first check, so it may not have seen where an assertion passes.
-  for (doomed, _), plan in bypassed {
-    if not repeated.has(doomed) and can_reach_aim(plan, follow) { repeated.add(doomed) }
+    // Look again, since the next doomed assertion may lie behind one of those.
+    if reopened.size == known { return outcome }
   }
+}
 
-  if not bypassed.any(((doomed, _), _) => repeated.has(doomed)) { return outcome }
-
-  // An assertion that passes on one path is doomed on another, where a way around it has passed
-  // for a check. Now that those assertions are known, look again.
-  search_once(plan => follow(Plan { ..plan, repeated }))
+// Keeps a plan for each doomed assertion and each of its causes, which aims for it to pass.
+fn note_bypassed<Step>(path: Path<Step>, edit plans: Map<(Fork, Fork), Plan>) {
+  for doomed in path.bypassed {
+    for cause in doomed.causes {
+      _ = plans.get_or_insert_by(
+        (copy doomed.fork, path.forks[cause]),
+        () => plan_to_undo(path.forks, cause, doomed),
+      )
+    }
+  }
 }
 
 fn search_once<Step: Owned>(follow: fn(Plan) -> Path<Step>) -> Outcome<Step> {
@@ -207,7 +214,6 @@ fn can_fail_at_aim<Step>(plan: Plan, follow: fn(Plan) -> Path<Step>) -> Bool {
   can_fail
 }
 
-// Turns one of the forks that doomed an assertion, and aims for that assertion to pass.
 fn plan_to_undo(forks: [Fork], cause: Int, doomed: Repeat) -> Plan {
   plan_for(forks, Pin { ..pin_other_way(forks, cause), aim: doomed.fork }, stops_at_check: true)
 }
