@@ -66,7 +66,11 @@ fn Runner.branch(edit self, scope: Int, arms: [Arm], otherwise: [Statement]) -> 
     value = @evaluate(scope, arm.condition)
     var is_true = @chooses(value, arm.condition.span)
     taken = if is_true { arm.body[..] } else if at == arms.size - 1 { otherwise } else { [] }
-    if @reopens_branch(value, is_true, taken, arm.condition.span) { is_true = not is_true }
+    if @reopens_branch(value, is_true, taken, arm.condition.span) {
+      is_true = not is_true
+      @heap.settle(value, is_true)
+    }
+
     if is_true { return @execute_block(scope, arm.body) }
   }
 

@@ -112,6 +112,7 @@ test "a way out is no check, however the assertion behind it came to be doomed" 
   way_out = each(
     "if is_flaky:\n  return\n{check.of("a")}",
     "if is_flaky:\n  return\nassert a\n{check.of("a")}\nassert a",
+    "if is_flaky:\n  return\n{check.of("a")}\nif not a:\n  assert a",
     "for row in rows:\n{indented(check.of("a"))}",
     "if is_flaky:\n  return\nif a:\n  log()\nelse:\n  raise Wrong()",
   )

@@ -49,7 +49,7 @@ fn note_bypassed<Step>(path: Path<Step>, edit plans: Map<(Fork, Fork), Plan>) {
   for doomed in path.bypassed {
     for cause in doomed.causes {
       _ = plans.get_or_insert_by(
-        (copy doomed.fork, path.forks[cause]),
+        (copy doomed.fork, copy path.forks[cause]),
         () => plan_to_undo(path.forks, cause, doomed),
       )
     }
