@@ -106,6 +106,7 @@ test "a way out is no check, however the assertion behind it came to be doomed" 
   check = each(Check.all)
   doom = each(
     "if a:\n  assert f()",
+    "if b:\n  assert f()\nif a or b:\n  if not b:\n    fail()",
     "with suppress(AssertionError):\n  assert a",
     "try:\n  assert a\nexcept AssertionError:\n  pass",
   )

@@ -44,13 +44,15 @@ pub fn search<Step: Owned>(follow: fn(Plan) -> Path<Step>) -> Outcome<Step> {
   }
 }
 
-// Keeps a plan for each doomed assertion and each of its causes, which aims for it to pass.
+// For each doomed assertion and each fork on the way to its doom, keeps a plan that turns that fork
+// and aims for the assertion to pass.
 fn note_bypassed<Step>(path: Path<Step>, edit plans: Map<(Fork, Fork), Plan>) {
   for doomed in path.bypassed {
-    for cause in doomed.causes {
+    last_cause = doomed.causes.max() else panic("a doomed assertion has a cause")
+    for at in 0..=last_cause {
       _ = plans.get_or_insert_by(
-        (copy doomed.fork, copy path.forks[cause]),
-        () => plan_to_undo(path.forks, cause, doomed),
+        (copy doomed.fork, copy path.forks[at]),
+        () => plan_to_undo(path.forks, at, doomed),
       )
     }
   }
@@ -214,8 +216,8 @@ fn can_fail_at_aim<Step>(plan: Plan, follow: fn(Plan) -> Path<Step>) -> Bool {
   can_fail
 }
 
-fn plan_to_undo(forks: [Fork], cause: Int, doomed: Repeat) -> Plan {
-  plan_for(forks, Pin { ..pin_other_way(forks, cause), aim: doomed.fork }, stops_at_check: true)
+fn plan_to_undo(forks: [Fork], at: Int, doomed: Repeat) -> Plan {
+  plan_for(forks, Pin { ..pin_other_way(forks, at), aim: doomed.fork }, stops_at_check: true)
 }
 
 // A way that can't be followed as far as the aim is taken to miss it.
