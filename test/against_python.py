@@ -2,11 +2,14 @@
 """Checks the built program's verdicts against a real interpreter.
 
 Each random test is run by Python in every way that the code under test can behave while it's
-broken. It must be called suspect if one of those runs passes, and effective if none does. A
-suspect's path is then replayed. SEED and SCALE in the environment draw other and more tests.
+broken. It must be called suspect if one of those runs passes, and effective if none does, apart
+from what `is_exact` allows. A suspect's path is then replayed.
+
+SEED and SCALE in the environment draw other and more tests.
 """
 import collections
 import inspect
+import linecache
 import multiprocessing
 import os
 import random
@@ -19,13 +22,27 @@ import replay
 from real_python import TooManyRuns, listings_for, runs
 
 
-def possible_verdicts(test):
+def has_fail_in_disguise(test):
+    """Returns whether an assertion can only fail where it stands, as in `if not ok: assert ok`.
+    The branch that leads to it is then a check, which broken code can get through."""
+    steps = {step for run in runs(test, is_broken=False, is_steady=True) for step in run.steps}
+    passed = {(file, line) for file, line, words in steps if words == "holds"}
+    passed |= {
+        (file, line + 1)
+        for file, line, words in steps
+        if words.endswith("is false") and linecache.getline(file, line + 1).strip() == "fail()"
+    }
+    return any(words == "fails" and (file, line) not in passed for file, line, words in steps)
+
+
+def possible_verdicts(test, is_exact):
     if not test:
         return ["never_run"]
     if any(run.ending == "passed" for run in runs(test, is_broken=True)):
-        return ["suspect"]
+        is_in_doubt = not is_exact and has_fail_in_disguise(test)
+        return ["suspect", "effective"] if is_in_doubt else ["suspect"]
     if all(run.ending != "skipped" for run in runs(test, is_broken=True)):
-        return ["effective"]
+        return ["effective"] if is_exact else ["effective", "suspect"]
     if any(run.ending in ("passed", "failed") for run in runs(test, is_broken=False)):
         return ["suspect"]
 
@@ -34,8 +51,8 @@ def possible_verdicts(test):
     return ["never_run", "suspect"] if re.search("try:|with |xfail", source) else ["never_run"]
 
 
-def fault_in(listed, test):
-    expected = possible_verdicts(test)
+def fault_in(listed, test, is_exact):
+    expected = possible_verdicts(test, is_exact)
     if listed["verdict"] not in expected:
         return f"it should be {' or '.join(expected)}"
     return replay.fault_in(test, listed["path"]) if listed["verdict"] == "suspect" else None
@@ -77,7 +94,7 @@ def check(kind):
         try:
             if listed["verdict"] == "not_understood" and "--max-steps" in listed["notes"][0]["text"]:
                 raise TooManyRuns  # The checker may give up on a tangle, as Python's side does.
-            if fault := fault_in(listed, collected.get(first_line)):
+            if fault := fault_in(listed, collected.get(first_line), kind.is_exact):
                 faults.append(describe(fault, listed, first_line, test))
             totals[listed["verdict"]] += 1
         except TooManyRuns:

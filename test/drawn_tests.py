@@ -9,6 +9,9 @@ class Plain:
 
     count, depth = 1000, 3
 
+    # A test of this kind is only suspect if it can pass while the code under test is broken.
+    is_exact = True
+
     def __init__(self, rng):
         self.rng = rng
         self.imports, self.other_files = [], {}
@@ -167,4 +170,40 @@ class Helpers(Plain):
         return setup + [f"{self.helper()}({', '.join(arguments)})"]
 
 
-KINDS = [Plain, Skips, Helpers]
+class Related(Plain):
+    """Conditions that ask what an assertion asks, or its opposite, or a part of it."""
+
+    count, depth = 1500, 2
+
+    # `if ok: return` is unchecked, even if broken code would go on to fail the test.
+    is_exact = False
+
+    # Each of these is false while the code under test is broken.
+    DEMANDS = ["ok", "ok", "other", "ok and other", "ok or other", "not (not ok)", "ok and last"]
+
+    def test(self, name):
+        start = [f"{name} = result()" for name in ["ok", "other", "last"]] + ["flag = maybe()"]
+        return [f"def {name}():"] + ["    " + line for line in start] + self.block(self.depth, False)
+
+    def simple(self):
+        demand = self.rng.choice(self.DEMANDS)
+        return [[f"assert {demand}"]] * 5 + [
+            [f"if not ({demand}):", "    fail()"],
+            ["assert is_right()"],
+            ["return"],
+            ["maybe()"],
+            ["pass"],
+        ]
+
+    def condition(self):
+        asked = self.rng.choice(self.DEMANDS + ["flag", "maybe()"])
+        return self.rng.choice([asked, f"not ({asked})"])
+
+    def compound(self, depth, in_loop):
+        if self.rng.random() < 0.5:
+            return super().compound(depth, in_loop)
+        branch = [f"if {self.condition()}:"] + self.block(depth - 1, in_loop)
+        return branch + self.statement(depth - 1, in_loop)
+
+
+KINDS = [Plain, Skips, Helpers, Related]

@@ -1,10 +1,10 @@
 """Has a real interpreter run drawn tests, in every way that the code under test can behave.
 
-That code is a few functions: `is_right()` is what a test should insist on, while `maybe()`,
-`rows()` and `value()` give answers that are neither right nor wrong. Any of them may raise an error.
+That code is a few functions: `is_right()` and `result()` are what a test should insist on, while
+`maybe()`, `rows()` and `value()` give answers that are neither right nor wrong. Any of them may
+raise an error.
 """
 import builtins
-import collections
 import contextlib
 import json
 import os
@@ -34,44 +34,56 @@ class Mock:
         return self.return_value
 
 
+class Result:
+    """An object that's right or wrong. Any call of the code under test may change which,
+    unless the run is steady."""
+
+    def __init__(self):
+        self.is_right, self.asked_at = None, None
+
+    def __bool__(self):
+        run = Run.current
+        if self.asked_at is None or (self.asked_at != run.calls and not run.is_steady):
+            self.is_right, self.asked_at = run.choose(run.verdicts), run.calls
+            run.is_all_right &= self.is_right
+        return self.is_right
+
+
 class Run:
-    """One run of a test. Each call of the code under test takes its behavior from `choices`."""
+    """One run of a test. The code under test takes its behavior from `choices`."""
 
     current = None
 
-    def __init__(self, choices, is_broken, fixed, follower):
-        self.choices, self.is_broken, self.fixed, self.follower = choices, is_broken, fixed, follower
-        self.used, self.is_lost, self.ending = 0, False, None
-        self.visits, self.answers, self.right_answers = collections.Counter(), {}, []
-        self.outside_errors = []
+    def __init__(self, choices, is_broken, is_steady, follower):
+        self.choices, self.used, self.calls = choices, 0, 0
+        self.verdicts, self.is_steady = [False] if is_broken else [False, True], is_steady
+        self.follower, self.steps, self.is_lost = follower, [], False
+        self.outside_errors, self.ending = [], None
+        self.is_all_right, self.steps_while_right = True, []
 
-    def choose(self, values, is_judged=False):
-        caller = sys._getframe(2)
-        place = (caller.f_code, caller.f_lasti)
-        self.visits[place] += 1
-        call = (place, self.visits[place])
-        options = values + ERRORS
-        if call in self.fixed:
-            position = self.fixed[call]
-        elif self.is_lost:
-            position = 0
-        else:
-            if self.used == len(self.choices):
-                self.choices.append([0, len(options)])
-            position = self.choices[self.used][0]
-            self.used += 1
+    def choose(self, options):
+        if self.is_lost:
+            return options[0]
+        if self.used == len(self.choices):
+            self.choices.append([0, len(options)])
+        self.used += 1
+        return options[self.choices[self.used - 1][0]]
 
-        self.answers[call] = position
-        chosen = options[position]
-        if is_judged and chosen is True:
-            self.right_answers.append(call)
+    def answer(self, values):
+        self.calls += 1
+        chosen = self.choose(values + ERRORS)
         if isinstance(chosen, type):
-            self.see((caller.f_code.co_filename, caller.f_lineno, "raises an error"))
+            self.see((*place_of_call(depth=3), "raises an error"))
+            self.is_all_right = False
             self.outside_errors.append(chosen())
             raise self.outside_errors[-1]
+        self.is_all_right &= values is not self.verdicts or chosen
         return chosen
 
     def see(self, step, is_always_shown=True):
+        if is_always_shown:
+            self.steps.append(step)
+            self.steps_while_right += [step] * self.is_all_right
         if self.follower and not self.follower.accepts(step, is_always_shown):
             self.is_lost = True
 
@@ -79,9 +91,14 @@ class Run:
         return self.ending in ("passed", "skipped")
 
 
-def place_of_call():
-    caller = sys._getframe(2)
+def place_of_call(depth=2):
+    caller = sys._getframe(depth)
     return caller.f_code.co_filename, caller.f_lineno
+
+
+def fail():
+    Run.current.see((*place_of_call(), "fails"))
+    raise AssertionError
 
 
 def skip_at(place):
@@ -130,22 +147,24 @@ marks = SimpleNamespace(
 
 vars(builtins).update(
     pytest=SimpleNamespace(skip=skip, mark=marks),
+    fail=fail,
     skip=skip,
     SkipTest=SkipTest,
     Mock=Mock,
     suppress=contextlib.suppress,
-    is_right=lambda: Run.current.choose([False] if Run.current.is_broken else [False, True], True),
-    maybe=lambda: Run.current.choose([False, True]),
-    rows=lambda: Run.current.choose([[], [1], [1, 2]]),
-    value=lambda: Run.current.choose([object()]),
+    is_right=lambda: Run.current.answer(Run.current.verdicts),
+    result=lambda: Run.current.answer([Result()]),
+    maybe=lambda: Run.current.answer([False, True]),
+    rows=lambda: Run.current.answer([[], [1], [1, 2]]),
+    value=lambda: Run.current.answer([object()]),
 )
 
 
-def runs(test, is_broken, fixed={}, new_follower=lambda: None):
-    """Yields every run in which the calls in `fixed` behave as it says."""
+def runs(test, is_broken, new_follower=lambda: None, is_steady=False):
+    """Yields every run, but doesn't vary one beyond the step at which its follower loses it."""
     choices = []
     for _ in range(MAX_RUNS):
-        run = Run.current = Run(choices, is_broken, fixed, new_follower())
+        run = Run.current = Run(choices, is_broken, is_steady, new_follower())
         try:
             call_with_marks(test)
             run.ending = "passed"

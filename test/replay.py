@@ -217,25 +217,59 @@ class Counted:
         return not +self.left
 
 
-def checks_something(test, run):
-    """Returns whether the test can't pass once one of this run's right answers is made wrong."""
-    return not all(
-        any(other.is_green() for other in runs(test, False, run.answers | {call: 0}))
-        for call in run.right_answers
-    )
+class Beginning:
+    """Follows the runs that begin with these steps, however they go on."""
+
+    def __init__(self, steps):
+        self.left = steps[::-1]
+
+    def accepts(self, step, is_always_shown):
+        return not (is_always_shown and self.left) or self.left.pop() == step
+
+    def is_at_end(self):
+        return not self.left
+
+
+def runs_along(test, is_broken, follower, steps, is_steady=False):
+    for run in runs(test, is_broken, lambda: follower(steps), is_steady):
+        if not run.is_lost and run.follower.is_at_end():
+            yield run
+
+
+OTHER_WAYS = {"holds": "fails", "is true": "is false", "is false": "is true"}
+
+
+def is_sure_to_fail(test, beginning, is_steady):
+    has_failed = False
+    for run in runs_along(test, False, Beginning, beginning, is_steady):
+        if run.is_green():
+            return False
+        has_failed |= run.ending == "failed"
+    return has_failed
+
+
+def has_a_check(test, run):
+    """Returns whether the test is sure to fail if one of a run's steps goes the other way. After
+    a wrong answer or an error, such a failure may be due to that, so those steps are left out."""
+    steps = run.steps_while_right
+    for at, (file, line, words) in enumerate(steps):
+        for way, other_way in OTHER_WAYS.items():
+            turned = steps[:at] + [(file, line, words.removesuffix(way) + other_way)]
+            if words.endswith(way) and all(is_sure_to_fail(test, turned, s) for s in (True, False)):
+                return True
+    return False
 
 
 def fault_in(test, path):
     """Returns what's wrong with a suspect's path, if anything is."""
     steps = list(steps_of(path))
-    is_counted = any(remark["text"].endswith(" times)") for remark in path)
-    fault = "no run that passes takes this path"
-    for run in runs(test, False, new_follower=lambda: (Counted if is_counted else InOrder)(steps)):
-        if run.is_green() and not run.is_lost and run.follower.is_at_end():
-            if not checks_something(test, run):
-                return None
-            fault = "something is checked on this path"
-    return fault
+    follower = Counted if any(remark["text"].endswith(" times)") for remark in path) else InOrder
+    if any(run.is_green() for run in runs_along(test, True, follower, steps)):
+        return None  # What broken code can get through has no check.
+    for run in runs_along(test, False, follower, steps):
+        if run.is_green():
+            return "something is checked on this path" if has_a_check(test, run) else None
+    return "no run that passes takes this path"
 
 
 def test_itself():
