@@ -4,14 +4,10 @@ part of runner
 
 fn Runner.for_loop(edit self, scope: Int, target: Expr, source: Expr, bodies: Loop) -> Flow {
   collection = @evaluate(scope, source)
-  if @heap.items(collection) is some(items) {
-    if items.is_empty() { @run_out(source.span, 0) }
-    for item in items {
-      @assign(scope, target, item)
-      if @round(scope, bodies.body) is some(flow) { return flow }
-    }
-
-    return @execute_block(scope, bodies.otherwise)
+  if @heap.go_through(collection) is some(items) {
+    if items.values.is_empty() { @run_out(source.span, 0) }
+    return @known_rounds(scope, target, collection, items, bodies.body, source.span)
+      else @execute_block(scope, bodies.otherwise)
   }
 
   var rounds = 0
@@ -25,6 +21,42 @@ fn Runner.for_loop(edit self, scope: Int, target: Expr, source: Expr, bodies: Lo
 
   @run_out(source.span, rounds)
   @execute_block(scope, bodies.otherwise)
+}
+
+// Returns how the whole loop ends, or none if it gets through the items.
+fn Runner.known_rounds(
+  edit self,
+  scope: Int,
+  target: Expr,
+  collection: Value,
+  take items: Items,
+  body: [Statement],
+  span: Span,
+) -> Flow? {
+  // Where the order isn't known, any item may be the one that ends the loop before its check.
+  if not items.is_ordered and can_leave(body) {
+    @decide_guards()
+    for at in 1..items.values.size {
+      if not @fork(:incidental, Span { ..span, end: span.end + at }) { continue }
+      items.values.swap(0, at)
+      break
+    }
+  }
+
+  for at, item in items.values {
+    @assign(scope, target, item)
+    flow = @round(scope, body) else continue
+    @heap.leave_in_iterator(collection, Items { ..items, values: items.values[at + 1..] })
+    return flow
+  }
+
+  none
+}
+
+fn can_leave(block: [Statement]) -> Bool {
+  block.any(statement => {
+    statement.action is :leave_loop | :give_back(_) or can_leave(statement.children())
+  })
 }
 
 fn Runner.run_out(edit self, span: Span, rounds: Int) {

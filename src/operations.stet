@@ -5,9 +5,8 @@ part of values
 // A key or an index that's certainly missing.
 pub data NotFound { error: Text }
 
-// Longer texts and ranges are left as derived values, which are cheap however large they are.
+// Longer texts are left as derived values, which are cheap however large they are.
 const max_known_text = 4096
-const max_known_range = 100
 
 fn Value.flag(self) -> Bool? {
   if @shape is :constant(:flag(flag)) { flag } else { none }
@@ -70,7 +69,10 @@ pub fn Heap.may_be_empty(edit self, collection: Value) -> Bool {
     if not seen.add(id) { continue }
     parts = @objects[id].content.parts()
     if parts.is_empty() { return true }
-    if @objects[id].content is not (:sequence(_, _) | :dict(_) | :loose_dict(_)) {
+    if @objects[id].content is not (:sequence(_, _)
+        | :loose_sequence(_, _)
+        | :dict(_)
+        | :loose_dict(_)) {
       waiting.extend(parts)
     }
   }
@@ -229,7 +231,8 @@ fn Heap.membership(edit self, needle: Value, haystack: Value) -> Value {
     return constant(:flag(whole.contains(part)), basis)
   }
 
-  items = @items(haystack) else return @open_condition("in", needle, haystack)
+  if haystack.shape is :constant(_) { return @open_condition("in", needle, haystack) }
+  items = @contents(haystack)?.values else return @open_condition("in", needle, haystack)
   var is_known = true
   for item in items {
     match @are_equal(needle, item, comparison_depth) {
@@ -273,6 +276,7 @@ fn integer_result(operator: Str, a: Int, b: Int) -> Int? {
     "+" => a.checked_add(b)
     "-" => a.checked_sub(b)
     "*" => a.checked_mul(b)
+    "**" if b >= 0 => a.checked_pow(b)
     "//" if b > 0 => a.floor_div(b)
     "%" if b > 0 => a.floor_mod(b)
     else => none
@@ -370,7 +374,8 @@ fn Heap.view_of_dict(edit self, dict: Value, name: Str) -> Value? {
     })
   }
 
-  @make(:sequence(:list, items)).based_on(dict.basis)
+  is_counted = items.size <= 1 or @family(dict) == "dict"
+  @make_sequence(:list, Items { values: items, is_counted }).based_on(dict.basis)
 }
 
 // Records what a method may have taken out of a dict that outside code has. By then all that
@@ -405,60 +410,5 @@ pub fn Heap.blur(edit self, value: Value, arguments: [Value]) {
     parts = @objects[id].content.parts()
     waiting.extend(parts)
     @change(id, object => object.content = :derived(parts + arguments))
-  }
-}
-
-// Returns the result of a call that changes nothing.
-pub fn Heap.call_pure(edit self, name: Str, arguments: [Value]) -> Value {
-  if @known_result(name, arguments) is some(result) { return result.based_on(basis_of(arguments)) }
-
-  result = @derive("{name}()", arguments)
-  if name == "len" and arguments is [counted] and result.shape is :object(id) {
-    @objects[id].edit_value(object => object.content = :count(counted))
-  }
-
-  result
-}
-
-fn Heap.known_result(edit self, name: Str, arguments: [Value]) -> Value? {
-  match (name, arguments) {
-    ("approx" | "pytest.approx", [value]) => value
-    ("list" | "tuple" | "set", []) => @make(:sequence(try Sequence.from_name(name), []))
-    ("bool", [value]) => @condition(@question(value), [value]).caused_by(causes_of([value]))
-    ("range", [end]) => @range(0, try end.integer())
-    ("range", [start, end]) => @range(try start.integer(), try end.integer())
-    ("len", [collection]) if @visible(collection) is some(:loose_dict([_, _, ..])) => none
-    (_, [collection]) =>
-      @result_for_items(name, try @items(collection), @family(collection) == "set")
-    else => none
-  }
-}
-
-fn Heap.range(edit self, start: Int, end: Int) -> Value? {
-  if (try end.checked_sub(start)) > max_known_range { return none }
-  @make(:sequence(:list, List.filled_by(max(end - start, 0), at => constant(:number(start + at)))))
-}
-
-fn Heap.result_for_items(edit self, name: Str, items: [Value], is_set: Bool) -> Value? {
-  if is_set and items.size > 1 { return none }
-  match name {
-    "len" => constant(:number(items.size))
-    "list" | "tuple" | "set" => @make(:sequence(try Sequence.from_name(name), items))
-    "sorted" if items.size <= 1 => @make(:sequence(:list, items))
-    "sum" if items.is_empty() => constant(:number(0))
-    "all" | "any" if items.all(item => item.flag() is not none) => {
-      count = items.count(item => item.flag() == true)
-      is_true = if name == "all" { count == items.size } else { count > 0 }
-      constant(:flag(is_true), basis_of(items)).caused_by(@causes_in(items))
-    }
-    "enumerate" => {
-      var pairs = List<Value>()
-      for at, item in items {
-        pairs.push(@make(:sequence(:tuple, [constant(:number(at)), item])))
-      }
-
-      @make(:sequence(:list, pairs))
-    }
-    else => none
   }
 }

@@ -21,7 +21,7 @@ import ./scripts { Code }
 import ./statements { Arm, Attempt, Import, Loop, Statement }
 import ./steps { Event, Step }
 import ./suites { FunctionId, Suite }
-import ./values { Closure, Heap, Shape, Slot, StandIn, Value }
+import ./values { Closure, Heap, Items, Shape, Slot, StandIn, Value }
 
 type Scope { variables: Map<Text, Binding> = Map(), parent: Int? }
 type Binding = value(Value) | unreadable(Problem)

@@ -1,6 +1,6 @@
 // What's known about the values on one path through a test: which are the same, which depend on
 // code outside the suite, and which conditions the path has already settled.
-part operations, stand_ins
+part operations, collections, builtins, stand_ins
 
 import ./expressions { Constant, Relation }
 import ./suites { FunctionId }
@@ -40,10 +40,12 @@ fn causes_of(operands: [Value]) -> Set<Int> {
   causes
 }
 
-pub type Sequence = list | tuple | set  // A set's items may have repeats.
+// A set's items may have repeats. An iterator, such as `zip` gives, is used up by a loop.
+pub type Sequence = list | tuple | set | iterator
 
 pub type Content =
   | sequence(Sequence, List<Value>)
+  | loose_sequence(Sequence, Items)  // The order or the number of its items isn't known.
   | dict(Map<Constant, Value>)
   | loose_dict(List<(Value, Value)>)  // Not all of its keys are known, so two may be equal.
   | stand_in(StandIn)
@@ -179,6 +181,7 @@ fn Object.is_hidden_from(self, reference: Value) -> Bool {
 fn Content.parts(self) -> List<Value> {
   match self {
     :sequence(_, parts) | :derived(parts) => parts
+    :loose_sequence(_, items) => items.values
     :dict(entries) => entries.values()
     :loose_dict(entries) => entries.flat_map(((key, value)) => [key, value])
     :count(counted) => [counted]
@@ -262,7 +265,8 @@ fn Heap.question(edit self, value: Value) -> Question {
     :function(_) | :module(_) => true
     :object(_) if @stand_in(value)?.is_invented == false => true
     :object(id) => match @visible(value) {
-      some(:sequence(_, items)) => not items.is_empty()
+      some(:sequence(kind, items)) => kind == :iterator or not items.is_empty()
+      some(:loose_sequence(_, _)) => true
       some(:dict(entries)) => not entries.is_empty()
       some(:loose_dict(entries)) => not entries.is_empty()
       else => return @objects[id].truth

@@ -84,8 +84,6 @@ test "a condition that can't be false is known" {
   expect heap.truth(value) == :known(true, :plain)
 }
 
-fn number(value: Int) -> Value { constant(:number(value)) }
-
 fn Heap.verdict(edit self, relation: Relation, left: Value, right: Value) -> Truth {
   result = @compare(relation, left, right)
   @truth(result)

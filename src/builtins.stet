@@ -1,0 +1,164 @@
+// The language's own calls. Each is worked out where that's simple, and is otherwise left as a
+// derived value.
+part of values
+
+// A longer range is left as a derived value, which is cheap however large it is.
+const max_known_range = 100
+
+// Returns the result of a call that changes nothing. Its labels are a part of `name`.
+pub fn Heap.call_pure(edit self, name: Str, arguments: [Value]) -> Value {
+  result = @result_of(name, arguments)
+  if readers.has(name.cut(' ').0) {
+    for argument in arguments { @leave_in_iterator(argument, Items { values: [] }) }
+  }
+
+  result
+}
+
+// These use up an iterator that they're given.
+const readers: List<Text> = [
+  "all", "any", "dict", "enumerate", "list", "max", "min", "set", "sorted", "sum", "tuple", "zip",
+]
+
+fn Heap.result_of(edit self, name: Str, arguments: [Value]) -> Value {
+  if @known_result(name, arguments) is some(result) {
+    // Two such results can't be compared item by item, so their stamp has to say if they're equal.
+    if @visible(result) is some(:loose_sequence(_, _)) and result.shape is :object(id) {
+      stamp = @stamp_for("{name}()", arguments, @epoch)
+      @objects[id].edit_value(object => object.stamp = stamp)
+    }
+
+    return result.based_on(basis_of(arguments))
+  }
+
+  result = @derive("{name}()", arguments)
+  if name == "len" and arguments is [counted] and result.shape is :object(id) {
+    @objects[id].edit_value(object => object.content = :count(counted))
+  }
+
+  result
+}
+
+fn Heap.known_result(edit self, name: Str, arguments: [Value]) -> Value? {
+  match (name, arguments) {
+    ("approx" | "pytest.approx", [value]) => value
+    ("bool", [value]) => @condition(@question(value), [value]).caused_by(causes_of([value]))
+    ("range", [end]) => @range(0, try end.integer(), 1)
+    ("range", [start, end]) => @range(try start.integer(), try end.integer(), 1)
+    ("range", [start, end, step]) =>
+      @range(try start.integer(), try end.integer(), try step.integer())
+    ("list" | "tuple" | "set", []) => @make(:sequence(try Sequence.from_name(name), []))
+    ("list" | "tuple" | "set", [source]) =>
+      @make_sequence(try Sequence.from_name(name), try @contents(source))
+    ("dict", [source]) => @make_dict(try @entries(source))
+    ("len", [source]) => {
+      items = try @contents(source)
+      if items.is_counted { constant(:number(items.values.size)) } else { none }
+    }
+    ("sum", [source]) => if (try @contents(source)).values.is_empty() { number(0) } else { none }
+    ("all" | "any", [source]) => @all_or_any(name == "all", (try @contents(source)).values)
+    ("reversed", [source]) => {
+      items = try @contents(source)
+      @make_sequence(:iterator, Items { ..items, values: items.values.reversed() })
+    }
+    ("enumerate", [source]) => @enumerate(source, 0)
+    ("enumerate" | "enumerate start=", [source, start]) => @enumerate(source, try start.integer())
+    ("zip", [_, ..]) => @zip(arguments)
+    (_, [source, ..]) if name.cut(' ').0 == "sorted" => {
+      items = try @contents(source)
+      @make_sequence(:list, try @sorted(items, name.trim_prefix("sorted"), arguments[1..]))
+    }
+    else => none
+  }
+}
+
+fn number(value: Int) -> Value { constant(:number(value)) }
+
+// Returns how many numbers a range has.
+fn range_size(start: Int, end: Int, step: Int) -> Int? {
+  if step == 0 { return none }
+  distance = try if step > 0 { end.checked_sub(start) } else { start.checked_sub(end) }
+  if distance <= 0 { 0 } else { (distance - 1) / (try step.checked_mul(step.sign())) + 1 }
+}
+
+fn Heap.range(edit self, start: Int, end: Int, step: Int) -> Value? {
+  size = try range_size(start, end, step)
+  if size > max_known_range { return none }
+  @make(:sequence(:list, List.filled_by(size, at => number(start + at * step))))
+}
+
+fn Heap.all_or_any(edit self, is_all: Bool, items: [Value]) -> Value? {
+  var known = List<Value>(), decisive = List<Value>()
+  for item in items {
+    question = @question(item)
+    if question.abs() != certainly { continue }
+    known.push(item)
+    if (question == certainly) != is_all { decisive.push(item) }
+  }
+
+  if known.size < items.size and decisive.is_empty() { return none }
+  constant(:flag(decisive.is_empty() == is_all), basis_of(items)).caused_by(@causes_in(known))
+}
+
+fn Heap.enumerate(edit self, source: Value, start: Int) -> Value? {
+  items = try @contents(source)
+  var pairs = List<Value>()
+  for at, item in items.values {
+    position = if items.is_ordered {
+      number(try start.checked_add(at))
+    } else {
+      @derive("position {at} from {start}", [source])
+    }
+
+    pairs.push(@make(:sequence(:tuple, [position, item])))
+  }
+
+  @make_sequence(:iterator, Items { ..items, values: pairs })
+}
+
+fn Heap.zip(edit self, sources: [Value]) -> Value? {
+  var columns = List<List<Value>>(), is_counted = true
+  for source in sources {
+    items = try @contents(source)
+    is_counted = is_counted and items.is_counted
+    columns.push(
+      if items.is_ordered { items.values } else { @some_items(items.values.size, [source]) }
+    )
+  }
+
+  var rows = List<Value>()
+  for at in 0..(try columns.map(column => column.size).min()) {
+    rows.push(@make(:sequence(:tuple, columns.map(column => column[at]))))
+  }
+
+  @make_sequence(:iterator, Items { values: rows, is_counted })
+}
+
+// `labels` are those of `options`. Returns none if the order is certain, but isn't worked out.
+fn Heap.sorted(edit self, take items: Items, labels: Str, options: [Value]) -> Items? {
+  if items.values.size <= 1 { return items }
+  var ranked = items.values.filter_map(item => (try @rank(item), item))
+  is_reversed = if labels == " reverse=" and options is [flag] { flag.flag() } else { false }
+  is_plain = items.values.all(item => item.shape is :constant(_))
+  is_certain = ranked.size == items.values.size
+    and labels is "" | " reverse="
+    and (is_plain or Set.of(ranked.map(((rank, _)) => rank)).size == ranked.size)
+  if not is_certain or is_reversed is none {
+    return if @any_outside(items.values + options) {
+      Items { ..items, is_ordered: false }
+    } else {
+      none
+    }
+  }
+
+  ranked.sort_by(((rank, _)) => rank)
+  if is_reversed == true { ranked.reverse() }
+  Items { values: ranked.map(((_, item)) => item) }
+}
+
+// Returns what a number or a text is sorted by. A tuple is sorted by its first item, if no other
+// has the same.
+fn Heap.rank(self, item: Value) -> (Int, Text)? {
+  first = if @visible(item) is some(:sequence(:tuple, [head, ..])) { head } else { item }
+  if first.shape is :constant(:text(text)) { (0, text) } else { (try first.integer(), "") }
+}

@@ -1,0 +1,78 @@
+// What's in the test's own collections.
+part of values
+
+// The items of a collection. Unless `is_counted`, some may be equal, and so really be one.
+pub data Items { values: List<Value>, is_ordered: Bool = true, is_counted: Bool = true }
+
+fn Items.is_exact(self) -> Bool {
+  @values.is_empty() or (@is_counted and (@is_ordered or @values.size == 1))
+}
+
+fn Items.held_by(take self, kind: Sequence) -> Content {
+  if kind == :set or @is_exact() { :sequence(kind, @values) } else { :loose_sequence(kind, self) }
+}
+
+fn Heap.make_sequence(edit self, kind: Sequence, take items: Items) -> Value {
+  @make(items.held_by(kind))
+}
+
+fn Heap.kind(self, value: Value) -> Sequence? {
+  if @visible(value) is some(:sequence(kind, _) | :loose_sequence(kind, _)) { kind } else { none }
+}
+
+// Returns what a loop over this value would go through, if that's known.
+fn Heap.contents(edit self, value: Value) -> Items? {
+  var items = match (value.shape, @visible(value)) {
+    (:constant(:text(text)), _) => Items {
+      values: text.char_list().map(letter => constant(:text("{letter}"))),
+    }
+    (_, some(:sequence(:set, values))) => {
+      distinct = Map.of(values, item => (@key_or_identity(item), item)).values()
+      is_counted = distinct.size <= 1 or distinct.all(item => item.key() is not none)
+      Items { is_ordered: distinct.size <= 1, is_counted, values: distinct }
+    }
+    (_, some(:sequence(_, values))) => Items { values }
+    (_, some(:loose_sequence(_, loose))) => copy loose
+    (_, some(:dict(entries))) => Items { values: entries.map((key, _) => constant(key)) }
+    (_, some(:loose_dict(entries))) => Items {
+      values: entries.map(((key, _)) => key),
+      is_counted: entries.size <= 1,
+    }
+    else => return none
+  }
+
+  @work += items.values.size
+  for edit item in items.values { item.basis = item.basis.with_also(value.basis) }
+  items
+}
+
+fn Heap.key_or_identity(self, value: Value) -> Shape {
+  if value.key() is some(key) { :constant(key) } else { @identity(value) }
+}
+
+// The same, and uses an iterator up.
+pub fn Heap.go_through(edit self, value: Value) -> Items? {
+  items = try @contents(value)
+  @leave_in_iterator(value, Items { values: [] })
+  items
+}
+
+// Does nothing to any other collection.
+pub fn Heap.leave_in_iterator(edit self, value: Value, take rest: Items) {
+  if @kind(value) != :iterator { return }
+  :object(id) = value.shape else panic("an iterator is an object")
+  content = rest.held_by(:iterator)
+  stamp = @fresh_stamp()
+  @objects[id].edit_value(object => {
+    object.content = content
+    object.stamp = stamp
+  })
+}
+
+// Returns values that stand for `count` of a collection's items, without saying which.
+fn Heap.some_items(edit self, count: Int, sources: [Value]) -> List<Value> {
+  whole = @derive("items", sources)
+  var values = List<Value>()
+  for at in 0..count { values.push(@derive("item {at}", [whole])) }
+  values
+}
