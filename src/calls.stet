@@ -131,13 +131,24 @@ fn Runner.call_on_own_value(edit self, call: Call) -> Value? {
   if owner.shape is :constant(_) { return @heap.derive(".{name}(){call.labels()}", operands) }
 
   if @heap.is_collection(owner) { @decide_guards() }
-  if @heap.call_method(owner, name, arguments) is some(result) { return result }
-  if operands.any(value => value.shape is :function(_)) or @heap.any_outside(operands) {
-    return none
+  has_function = operands.any(value => value.shape is :function(_))
+  if not (has_function and name == "sort") {
+    is_risky = (name is "remove" | "sort" and @heap.any_outside(operands))
+      or (name == "pop" and @heap.any_outside(arguments))
+    if is_risky and @heap.is_collection(owner) { @may_raise(call.span) }
+    if @call_method(owner, name + call.labels(), arguments) is some(result) { return result }
   }
+
+  if has_function or @heap.any_outside(operands) { return none }
 
   @heap.blur(owner, arguments)
   @heap.derive(".{name}()", operands)
+}
+
+fn Runner.call_method(edit self, owner: Value, name: Str, arguments: [Value]) -> Value? {
+  @heap.call_method(owner, name, arguments) catch missing {
+    fail @error(missing.error, is_deliberate: false)
+  }
 }
 
 fn Runner.call_helper(edit self, helper: Closure, call: Call) -> Value {

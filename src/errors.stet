@@ -113,7 +113,7 @@ fn Runner.catches(edit self, types: Value, edit raised: Raised, span: Span) -> B
 
   @spend(span)
   for named in @heap.items(types) else [types] {
-    if @heap.is_collection(named) {
+    if @heap.has_known_keys(named) {
       if @catches(named, edit raised, span) { return true }
       continue
     }

@@ -29,7 +29,7 @@ fn Runner.evaluate(edit self, scope: Int, expr: Expr) -> Value {
       collection = @evaluate(scope, owner)
       position = @evaluate(scope, key)
       item = @index(collection, position)
-      if @heap.is_collection(collection) and position.shape is :constant(_) {
+      if @heap.has_known_keys(collection) and position.shape is :constant(_) {
         item
       } else {
         @risky(item, expr.span)

@@ -124,6 +124,6 @@ fn Runner.update(edit self, scope: Int, target: Expr, operator: Str, source: Exp
   operand = @evaluate(scope, source)
 
   // `+=` changes a list in place, which its other names see too.
-  if operator == "+" and @heap.call_method(current, "extend", [operand]) is not none { return }
+  if operator == "+" and @call_method(current, "extend", [operand]) is not none { return }
   @assign(scope, target, @heap.calculate(operator, current, operand))
 }

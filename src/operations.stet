@@ -31,20 +31,21 @@ fn Value.key(self) -> Constant? {
   if @shape is :constant(key) and key is not :spelled(_) { key } else { none }
 }
 
-pub fn Heap.make_dict(edit self, entries: [(Value, Value)]) -> Value {
+pub fn Heap.make_dict(edit self, entries: [(Value, Value)]) -> Value { @make(@dict_of(entries)) }
+
+fn Heap.dict_of(self, entries: [(Value, Value)]) -> Content {
   var known = Map<Constant, Value>()
   for (key, value) in entries {
-    known_key = key.key() else return @make_loose_dict(entries)
+    known_key = key.key() else return @loose_dict_of(entries)
     known[known_key] = value
   }
 
-  @make(:dict(known))
+  :dict(known)
 }
 
-fn Heap.make_loose_dict(edit self, entries: [(Value, Value)]) -> Value {
+fn Heap.loose_dict_of(self, entries: [(Value, Value)]) -> Content {
   // Where a key is plainly written twice, the later value wins.
-  distinct = Map.of(entries, entry => (@identity(entry.0), entry))
-  @make(:loose_dict(distinct.values()))
+  :loose_dict(Map.of(entries, entry => (@key_or_identity(entry.0), entry)).values())
 }
 
 // Returns what a loop over this value would go through, if that's known.
@@ -173,8 +174,12 @@ fn Heap.are_all_equal(
   if is_known { (true, basis) } else { none }
 }
 
-pub fn Heap.is_collection(self, value: Value) -> Bool {
+pub fn Heap.has_known_keys(self, value: Value) -> Bool {
   @visible(value) is some(:sequence(_, _) | :dict(_))
+}
+
+pub fn Heap.is_collection(self, value: Value) -> Bool {
+  @visible(value) is some(:sequence(_, _) | :loose_sequence(_, _) | :dict(_) | :loose_dict(_))
 }
 
 // Values of different families are never equal.
@@ -307,108 +312,4 @@ pub fn Heap.attribute(edit self, owner: Value, name: Str) -> Value {
   @work += owner_name.size / 16
   stamp = @stamp_for(".{name}", [owner], @epoch)
   @store(Object { content: :outside("{owner_name}.{name}"), stamp, truth: stamp, is_outside: true })
-}
-
-// Stores `owner[key] = value`, and returns false if the effect of that isn't known.
-pub fn Heap.put(edit self, owner: Value, key: Value, value: Value) -> Bool {
-  :object(id) = owner.shape else return false
-  if @family(owner) == "dict" and key.key() is some(known_key) {
-    @change(id, object => if edit object.content is :dict(entries) { entries[known_key] = value })
-    return true
-  }
-
-  some(:sequence(:list, known_items)) = @visible(owner) else return false
-  at = position(key, known_items.size) else return false
-  @change(id, object => if edit object.content is :sequence(_, items) { items[at] = value })
-  true
-}
-
-// Calls a method of a collection, and returns none if its effect isn't known.
-pub fn Heap.call_method(edit self, owner: Value, name: Str, arguments: [Value]) -> Value? {
-  :object(id) = owner.shape else return none
-  if name is "keys" | "values" | "items" | "copy" and arguments.is_empty() {
-    return @view_of_dict(owner, name)
-  }
-
-  if name == "get" and arguments is [key] and @loose_entry(owner, key) is some(value) {
-    return value
-  }
-
-  match (try @family(owner), name, arguments) {
-    ("list", "append", [item]) | ("set", "add", [item]) => @add_items(id, [item])
-    ("list", "extend", [more]) => @add_items(id, try @items(more))
-    ("dict", "get", [key]) if key.key() is not none =>
-      @entry(owner, key) else constant(:nothing, owner.basis)
-    else => none
-  }
-}
-
-// Returns a dict's keys with their values, if those are known.
-fn Heap.entries(edit self, dict: Value) -> List<(Value, Value)>? {
-  entries = match @visible(dict) {
-    some(:dict(entries)) => entries.map((key, value) => (constant(key), value))
-    some(:loose_dict(entries)) => copy entries
-    else => return none
-  }
-
-  @work += entries.size
-  entries.map(((key, value)) => (key.based_on(dict.basis), value.based_on(dict.basis)))
-}
-
-// Returns the result of `keys`, `values`, `items` or `copy`.
-fn Heap.view_of_dict(edit self, dict: Value, name: Str) -> Value? {
-  entries = @entries(dict) else {
-    // Outside code may have changed what's in it, but it's taken to have entries still.
-    :object(id) = dict.shape else return none
-    is_filled = @objects[id].content is :dict(_) | :loose_dict(_) and not @may_be_empty(dict)
-    return if is_filled and name != "copy" { @derive(".{name}()", [dict]) } else { none }
-  }
-
-  if name == "copy" { return @make_dict(entries).based_on(dict.basis) }
-  var items = List<Value>()
-  for (key, value) in entries {
-    items.push(match name {
-      "keys" => key
-      "values" => value
-      else => @make(:sequence(:tuple, [key, value])).based_on(dict.basis)
-    })
-  }
-
-  is_counted = items.size <= 1 or @family(dict) == "dict"
-  @make_sequence(:list, Items { values: items, is_counted }).based_on(dict.basis)
-}
-
-// Records what a method may have taken out of a dict that outside code has. By then all that
-// matters is how many entries are left.
-pub fn Heap.note_removal(edit self, dict: Value, method: Str) {
-  :object(id) = dict.shape else return
-  if method is not ("clear" | "pop" | "popitem") { return }
-  @change(id, object => match edit object.content {
-    :dict(entries) => if method == "clear" {
-      entries.clear()
-    } else if entries.keys().last() is some(key) {
-      _ = entries.swap_remove(key)
-    }
-    :loose_dict(entries) => if method == "clear" { entries.clear() } else { _ = entries.pop() }
-    else => {}
-  })
-}
-
-fn Heap.add_items(edit self, id: Int, more: [Value]) -> Value {
-  @change(id, object => if edit object.content is :sequence(_, items) { items.extend(more) })
-  nothing()
-}
-
-// Forgets what's in the collections that `value` reaches, after a method that may have changed
-// them.
-pub fn Heap.blur(edit self, value: Value, arguments: [Value]) {
-  var waiting: List<Value> = [value], seen = Set<Int>()
-  while waiting.pop() is some(next) {
-    @work += 1
-    :object(id) = next.shape else continue
-    if not seen.add(id) or @objects[id].content is :stand_in(_) | :outside(_) { continue }
-    parts = @objects[id].content.parts()
-    waiting.extend(parts)
-    @change(id, object => object.content = :derived(parts + arguments))
-  }
 }

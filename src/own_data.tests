@@ -63,3 +63,43 @@ test "any item may come first, unless their order is known" {
   expect verdict_of("for a in {each("\{2, 3}", "sorted([1, 2], reverse=True)")}:{rest}")
     == "effective"
 }
+
+test "a loop over a collection that the test has emptied never runs" {
+  emptied = each(
+    "a = [f(), g()]\na.clear()",
+    "a = [f()]\nb = a\nb.pop()",
+    "a = [f()]\na.remove(g())",
+    "a = [1, 2]\nwhile a:\n  a.pop(0)",
+    "a = \{1, 1}\na.discard(1)",
+    "a = \{f()}\na.pop()",
+    "a = \{'b': 1}\na.clear()",
+    "a = \{'b': 1}\na.pop('b', None)",
+    "a = [1]\nb = a.copy()\na.pop()\nb.append(2)",
+  )
+  expect verdict_of("{emptied}\nfor item in a:\n  assert h(item)") == "bypassed"
+}
+
+test "what the test has done to its own collection is no check" {
+  body = each(
+    "a = [f(), 1]\na.pop(0)\nassert a == [1]",
+    "a = [f()]\na.insert(0, 1)\na.reverse()\nassert a[1] == 1",
+    "a = [f(), g()]\na.sort()\nassert len(a) == 2",
+    "a = [f(), g()]\na.remove(1)\nassert len(a) == 1",
+    "a = [1, 2]\na[f()] = 3\nassert len(a) == 2",
+    "a = \{'b': f()}\na.update(\{'c': 2})\nassert a.setdefault('c', 3) == 2",
+    "a = \{}\na[f()] = 1\nassert a",
+  )
+  expect verdict_of(body) == "always_true"
+}
+
+test "a change is a check where outside code decides its effect" {
+  body = each(
+    "a = [f(), g()]\na.sort()\nassert a.pop() == 1",
+    "a = [1, 2]\na.remove(f())\nassert a == [1]",
+    "a = [0, 0]\na[f()] = 1\nassert a[0] == 0",
+    "a = \{'b': 0}\na[f()] = 1\nassert a['b'] == 0",
+    "a = \{1}\na.discard(f())\nassert not a",
+    "a = [1]\ntry:\n  a.remove(f())\nexcept ValueError:\n  fail()",
+  )
+  expect verdict_of(body) == "effective"
+}

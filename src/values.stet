@@ -1,6 +1,6 @@
 // What's known about the values on one path through a test: which are the same, which depend on
 // code outside the suite, and which conditions the path has already settled.
-part operations, collections, builtins, stand_ins
+part operations, collections, builtins, methods, stand_ins
 
 import ./expressions { Constant, Relation }
 import ./suites { FunctionId }

@@ -1,0 +1,281 @@
+// The methods of the test's own collections.
+part of values
+
+// Calls a method of a collection, and returns none if its effect isn't known. Its labels are a part
+// of `name`.
+pub fn Heap.call_method(edit self, owner: Value, name: Str, arguments: [Value]) -> Value? {
+  if name is "keys" | "values" | "items" | "copy"
+      and arguments.is_empty()
+      and @kind(owner) is none {
+    return @view_of_dict(owner, name)
+  }
+
+  match (@kind(owner), name, arguments) {
+    (some(:list), "append", [item]) | (some(:set), "add", [item]) =>
+      @add_items(owner, Items { values: [item] })
+    (some(:list), "extend", [more]) | (some(:set), "update", [more]) =>
+      @add_items(owner, try @go_through(more))
+    (some(kind), "copy", []) => @make_sequence(kind, try @contents(owner))
+    (some(:list), _, _) => @call_list_method(owner, name, arguments)
+    (some(:set), _, _) => @call_set_method(owner, name, arguments)
+    (some(_), _, _) => none
+    (none, _, _) => @call_dict_method(owner, name, arguments)
+  }
+}
+
+// Changes what's in a collection.
+fn Heap.edit_content(edit self, owner: Value, apply: fn(edit Content)) {
+  :object(id) = owner.shape else panic("a collection is an object")
+  @change(id, object => apply(edit object.content))
+}
+
+fn Heap.refill(edit self, owner: Value, take content: Content) {
+  @edit_content(owner, own => own = copy content)
+}
+
+fn Heap.add_items(edit self, owner: Value, more: Items) -> Value {
+  if more.is_exact() and @visible(owner) is some(:sequence(_, _)) {
+    @edit_content(owner, content => if edit content is :sequence(_, items) {
+      items.extend(more.values)
+    })
+  } else {
+    kind = @kind(owner) else panic("only a sequence is added to")
+    items = @contents(owner) else panic("a sequence has contents")
+    @refill(owner, items.followed_by(more).held_by(kind))
+  }
+
+  nothing()
+}
+
+fn Items.followed_by(take self, more: Items) -> Items {
+  Items {
+    is_ordered: @is_ordered and more.is_ordered,
+    is_counted: @is_counted and more.is_counted,
+    values: @values + more.values,
+  }
+}
+
+fn Heap.call_list_method(edit self, owner: Value, name: Str, arguments: [Value]) -> Value? {
+  var items = try @contents(owner), result = nothing()
+  size = items.values.size
+  match (name, arguments) {
+    ("clear", []) => items.values.clear()
+    ("insert", [before, item]) => if before.integer() is some(at) {
+      items.values.insert(if at < 0 { max(at + size, 0) } else { min(at, size) }, item)
+    } else {
+      items = Items { ..items, values: @some_items(size + 1, [owner] + arguments) }
+    }
+    ("reverse", []) => items.values.reverse()
+    ("pop", [] | [_]) => {
+      key = arguments.first() else number(-1)
+      if key.integer() is none or not items.is_ordered {
+        result = @take_any(edit items, owner, arguments, error: "IndexError")
+      } else {
+        result = items.values.remove(position(key, size) else fail NotFound { error: "IndexError" })
+      }
+    }
+    ("remove", [item]) => match @find_item(items, item) {
+      :at(at) => _ = items.values.remove(at)
+      :absent => fail NotFound { error: "ValueError" }
+      :unsure => _ = @take_any(edit items, owner, arguments, error: "ValueError")
+    }
+    _ if name.cut(' ').0 == "sort" =>
+      items = try @sorted(items, name.trim_prefix("sort"), arguments)
+    else => return none
+  }
+
+  @refill(owner, items.held_by(:list))
+  result
+}
+
+fn Heap.call_set_method(edit self, owner: Value, name: Str, arguments: [Value]) -> Value? {
+  var items = try @contents(owner), result = nothing()
+  match (name, arguments) {
+    ("clear", []) => items.values.clear()
+    ("pop", []) => result = @take_any(edit items, owner, [], error: "KeyError")
+    ("remove" | "discard", [item]) => match (@find_item(items, item), name) {
+      (:at(at), _) => _ = items.values.remove(at)
+      (:absent, "remove") => fail NotFound { error: "KeyError" }
+      (:absent, _) => {}
+      (:unsure, "remove") => _ = @take_any(edit items, owner, arguments, error: "KeyError")
+      (:unsure, _) => return none
+    }
+    else => return none
+  }
+
+  @refill(owner, items.held_by(:set))
+  result
+}
+
+// Takes one item out and returns it, without saying which it was.
+fn Heap.take_any(
+  edit self,
+  edit items: Items,
+  owner: Value,
+  arguments: [Value],
+  error: Str,
+) -> Value {
+  if items.values.size > 1 {
+    items.values = @some_items(items.values.size, [owner] + arguments)
+  }
+
+  items.values.pop() else fail NotFound { error }
+}
+
+type Finding = at(Int) | absent | unsure
+
+// Looks for the first item that's equal to `wanted`. Where equal items would be one, any will do.
+fn Heap.find_item(edit self, items: Items, wanted: Value) -> Finding {
+  var finding = Finding.absent
+  for at, item in items.values {
+    match @are_equal(item, wanted, comparison_depth) {
+      some((true, _)) if finding == :absent or not items.is_counted => return :at(at)
+      some((false, _)) => {}
+      else => finding = :unsure
+    }
+  }
+
+  finding
+}
+
+fn Heap.call_dict_method(edit self, owner: Value, name: Str, arguments: [Value]) -> Value? {
+  if name == "get" and arguments is [key] | [key, _] {
+    if @loose_entry(owner, key) is some(value) { return value }
+    if @family(owner) != "dict" or key.key() is none { return none }
+    return @entry(owner, key) else arguments.get(1) else constant(:nothing, owner.basis)
+  }
+
+  var entries = try @entries(owner), result = nothing()
+  match (name, arguments) {
+    ("clear", []) => entries.clear()
+    ("update", [other]) => entries = try @merged(entries, try @entries(other))
+    ("popitem", []) => {
+      (key, value) = entries.pop() else fail NotFound { error: "KeyError" }
+      result = @make(:sequence(:tuple, [key, value]))
+    }
+    ("pop" | "setdefault", [key] | [key, _]) => {
+      keys = try @contents(owner)
+      match (@find_item(keys, key), name, arguments.get(1)) {
+        (:at(at), "pop", _) => result = entries.remove(at).1
+        (:at(at), _, _) => return entries[at].1
+        (:absent, "pop", fallback) => return fallback else fail NotFound { error: "KeyError" }
+        (:absent, _, fallback) => {
+          result = fallback else nothing()
+          entries.push((key, result))
+        }
+        (:unsure, "pop", none) => {
+          if entries.size > 1 { entries = @some_entries(entries.size, [owner, key]) }
+          result = (entries.pop() else panic("a key can only be in doubt if there is one")).1
+        }
+        (:unsure, _, _) => return none
+      }
+    }
+    else => return none
+  }
+
+  @refill(owner, @dict_of(entries))
+  result
+}
+
+fn Heap.some_entries(edit self, count: Int, sources: [Value]) -> List<(Value, Value)> {
+  @some_items(2 * count, sources).chunks(2).map(pair => (pair[0], pair[1]))
+}
+
+// Returns none if a later entry may or may not replace an earlier one.
+fn Heap.merged(self, earlier: [(Value, Value)], later: [(Value, Value)]) -> List<(Value, Value)>? {
+  entries = earlier + later
+  is_certain =
+    earlier.is_empty() or later.is_empty() or entries.all(((key, _)) => key.key() is not none)
+  if is_certain { entries } else { none }
+}
+
+// Stores `owner[key] = value`, and returns false if the effect of that isn't known.
+pub fn Heap.put(edit self, owner: Value, key: Value, value: Value) -> Bool {
+  if @family(owner) == "dict" and key.key() is some(known_key) {
+    @edit_content(owner, content => if edit content is :dict(entries) {
+      entries[known_key] = value
+    })
+
+    return true
+  }
+
+  if @visible(owner) is some(:sequence(:list, known)) and position(key, known.size) is some(at) {
+    @edit_content(owner, content => if edit content is :sequence(_, items) { items[at] = value })
+    return true
+  }
+
+  if @kind(owner) == :list and @kind(key) != :tuple and @contents(owner) is some(items) {
+    values = @some_items(items.values.size, [owner, key, value])
+    @refill(owner, Items { ..items, values }.held_by(:list))
+    return true
+  }
+
+  merged = @merged(@entries(owner) else return false, [(key, value)]) else return false
+  @refill(owner, @dict_of(merged))
+  true
+}
+
+// Returns a dict's keys with their values, if those are known.
+fn Heap.entries(edit self, dict: Value) -> List<(Value, Value)>? {
+  entries = match @visible(dict) {
+    some(:dict(entries)) => entries.map((key, value) => (constant(key), value))
+    some(:loose_dict(entries)) => copy entries
+    else => return none
+  }
+
+  @work += entries.size
+  entries.map(((key, value)) => (key.based_on(dict.basis), value.based_on(dict.basis)))
+}
+
+// Returns the result of `keys`, `values`, `items` or `copy`.
+fn Heap.view_of_dict(edit self, dict: Value, name: Str) -> Value? {
+  entries = @entries(dict) else {
+    // Outside code may have changed what's in it, but it's taken to have entries still.
+    :object(id) = dict.shape else return none
+    is_filled = @objects[id].content is :dict(_) | :loose_dict(_) and not @may_be_empty(dict)
+    return if is_filled and name != "copy" { @derive(".{name}()", [dict]) } else { none }
+  }
+
+  if name == "copy" { return @make_dict(entries).based_on(dict.basis) }
+  var items = List<Value>()
+  for (key, value) in entries {
+    items.push(match name {
+      "keys" => key
+      "values" => value
+      else => @make(:sequence(:tuple, [key, value])).based_on(dict.basis)
+    })
+  }
+
+  is_counted = items.size <= 1 or @family(dict) == "dict"
+  @make_sequence(:list, Items { values: items, is_counted }).based_on(dict.basis)
+}
+
+// Records what a method may have taken out of a dict that outside code has. By then all that
+// matters is how many entries are left.
+pub fn Heap.note_removal(edit self, dict: Value, method: Str) {
+  :object(id) = dict.shape else return
+  if method is not ("clear" | "pop" | "popitem") { return }
+  @change(id, object => match edit object.content {
+    :dict(entries) => if method == "clear" {
+      entries.clear()
+    } else if entries.keys().last() is some(key) {
+      _ = entries.swap_remove(key)
+    }
+    :loose_dict(entries) => if method == "clear" { entries.clear() } else { _ = entries.pop() }
+    else => {}
+  })
+}
+
+// Forgets what's in the collections that `value` reaches, after a method that may have changed
+// them.
+pub fn Heap.blur(edit self, value: Value, arguments: [Value]) {
+  var waiting: List<Value> = [value], seen = Set<Int>()
+  while waiting.pop() is some(next) {
+    @work += 1
+    :object(id) = next.shape else continue
+    if not seen.add(id) or @objects[id].content is :stand_in(_) | :outside(_) { continue }
+    parts = @objects[id].content.parts()
+    waiting.extend(parts)
+    @change(id, object => object.content = :derived(parts + arguments))
+  }
+}
