@@ -22,12 +22,7 @@ const readers: List<Text> = [
 
 fn Heap.result_of(edit self, name: Str, arguments: [Value]) -> Value {
   if @known_result(name, arguments) is some(result) {
-    // Two such results can't be compared item by item, so their stamp has to say if they're equal.
-    if @visible(result) is some(:loose_sequence(_, _)) and result.shape is :object(id) {
-      stamp = @stamp_for("{name}()", arguments, @epoch)
-      @objects[id].edit_value(object => object.stamp = stamp)
-    }
-
+    if not name.ends_with("approx") { @stamp_if_loose(result, "{name}()", arguments) }
     return result.based_on(basis_of(arguments))
   }
 

@@ -16,7 +16,21 @@ fn Heap.make_sequence(edit self, kind: Sequence, take items: Items) -> Value {
   @make(items.held_by(kind))
 }
 
-fn Heap.kind(self, value: Value) -> Sequence? {
+fn Heap.make_from(edit self, take content: Content, operation: Str, operands: [Value]) -> Value {
+  result = @make(content)
+  @stamp_if_loose(result, operation, operands)
+  result
+}
+
+// Two such results can't be compared item by item, so their stamp has to say if they're equal.
+fn Heap.stamp_if_loose(edit self, result: Value, operation: Str, operands: [Value]) {
+  :object(id) = result.shape else return
+  if @objects[id].content is not (:loose_sequence(_, _) | :sequence(:set, _)) { return }
+  stamp = @stamp_for(operation, operands, @epoch)
+  @objects[id].edit_value(object => object.stamp = stamp)
+}
+
+pub fn Heap.kind(self, value: Value) -> Sequence? {
   if @visible(value) is some(:sequence(kind, _) | :loose_sequence(kind, _)) { kind } else { none }
 }
 

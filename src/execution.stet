@@ -123,7 +123,7 @@ fn Runner.update(edit self, scope: Int, target: Expr, operator: Str, source: Exp
   current = @evaluate(scope, target)
   operand = @evaluate(scope, source)
 
-  // `+=` changes a list in place, which its other names see too.
-  if operator == "+" and @call_method(current, "extend", [operand]) is not none { return }
+  // A list, a set or a dict is changed in place, which its other names see too.
+  if @call_method(current, "{operator}=", [operand]) is not none { return }
   @assign(scope, target, @heap.calculate(operator, current, operand))
 }

@@ -43,11 +43,20 @@ fn Runner.known_rounds(
     }
   }
 
-  for at, item in items.values {
-    @assign(scope, target, item)
-    flow = @round(scope, body) else continue
-    @heap.leave_in_iterator(collection, Items { ..items, values: items.values[at + 1..] })
-    return flow
+  var at = 0
+  while at < items.values.size {
+    before = @heap.version(collection)
+    @assign(scope, target, items.values[at])
+    at += 1
+    if @round(scope, body) is some(flow) {
+      @heap.leave_in_iterator(collection, Items { ..items, values: items.values[at..] })
+      return flow
+    }
+
+    // The body may have changed the very list that it's going through.
+    if @heap.version(collection) != before and @heap.kind(collection) == :list {
+      items = @heap.go_through(collection) else panic("a list has contents")
+    }
   }
 
   none

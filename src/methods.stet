@@ -2,7 +2,7 @@
 part of values
 
 // Calls a method of a collection, and returns none if its effect isn't known. Its labels are a part
-// of `name`.
+// of `name`, and an operator such as += counts as one.
 pub fn Heap.call_method(edit self, owner: Value, name: Str, arguments: [Value]) -> Value? {
   if name is "keys" | "values" | "items" | "copy"
       and arguments.is_empty()
@@ -13,8 +13,10 @@ pub fn Heap.call_method(edit self, owner: Value, name: Str, arguments: [Value]) 
   match (@kind(owner), name, arguments) {
     (some(:list), "append", [item]) | (some(:set), "add", [item]) =>
       @add_items(owner, Items { values: [item] })
-    (some(:list), "extend", [more]) | (some(:set), "update", [more]) =>
+    (some(:list), "extend" | "+=", [more]) | (some(:set), "update", [more]) =>
       @add_items(owner, try @go_through(more))
+    (_, _, [operand]) if name.ends_with("=") and not name.has(' ') =>
+      @update(owner, name.trim_suffix("="), operand)
     (some(kind), "copy", []) => @make_sequence(kind, try @contents(owner))
     (some(:list), _, _) => @call_list_method(owner, name, arguments)
     (some(:set), _, _) => @call_set_method(owner, name, arguments)
@@ -204,7 +206,11 @@ pub fn Heap.put(edit self, owner: Value, key: Value, value: Value) -> Bool {
     return true
   }
 
-  if @kind(owner) == :list and @kind(key) != :tuple and @contents(owner) is some(items) {
+  if @kind(owner) == :list and @kind(key) == :tuple {
+    return @put_slice(owner, key, value) is not none
+  }
+
+  if @kind(owner) == :list and @contents(owner) is some(items) {
     values = @some_items(items.values.size, [owner, key, value])
     @refill(owner, Items { ..items, values }.held_by(:list))
     return true

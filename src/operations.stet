@@ -267,10 +267,8 @@ pub fn Heap.calculate(edit self, operator: Str, left: Value, right: Value) -> Va
     if a.size + b.size <= max_known_text { return constant(:text(a + b), basis) }
   }
 
-  if operator == "+" and @family(left) == "list" and @family(right) == "list" {
-    if @items(left) is some(a) and @items(right) is some(b) {
-      return @make(:sequence(:list, a + b))
-    }
+  if @combine(operator, left, right) is some(content) {
+    return @make_from(content, operator, [left, right])
   }
 
   @derive(operator, [left, right])
@@ -303,7 +301,7 @@ pub fn Heap.index(edit self, owner: Value, key: Value) -> Value {
         owner.basis
       )
     }
-    else => @loose_entry(owner, key) else @derive("[]", [owner, key])
+    else => @slice(owner, key) else @loose_entry(owner, key) else @derive("[]", [owner, key])
   }
 }
 

@@ -103,3 +103,31 @@ test "a change is a check where outside code decides its effect" {
   )
   expect verdict_of(body) == "effective"
 }
+
+test "a loop over what a slice or an operator leaves empty never runs" {
+  emptied = each(
+    "a = [f(), g()][2:]",
+    "a = sorted([f(), g()])[1:][:-1]",
+    "a = 'ab'[1:1]",
+    "a = (1, 2)[0:1:-1]",
+    "a = [1, 2] * 0",
+    "a = \{1} - \{1, 2}",
+    "a = \{1} & \{2}",
+    "a = b = \{1}\nb ^= \{1}",
+    "a = b = [f()]\nb *= 0",
+    "a = [1, 2]\na[:] = []",
+  )
+  expect verdict_of("{emptied}\nfor item in a:\n  assert h(item)") == "bypassed"
+}
+
+test "a slice or an operator's result is the test's own data" {
+  claimed = each("a[1:] == [1]", "a[::-1][0] == 1", "len(2 * a + a) == 6", "set(a) | \{2}")
+  expect verdict_of("a = [f(), 1]\nassert {claimed}") == "always_true"
+  expect verdict_of("a = [f(), 1]\nassert a[:1] == [1]") == "effective"
+}
+
+test "a loop misses the items that its body takes out of its list" {
+  body = "a = [1, 2]\nfor item in {each("a", "a[:]")}:"
+  expected = if body.contains("[:]") { "effective" } else { "bypassed" }
+  expect verdict_of("{body}\n  a.remove(item)\n  if item == 2:\n    assert f()") == expected
+}

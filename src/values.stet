@@ -1,6 +1,6 @@
 // What's known about the values on one path through a test: which are the same, which depend on
 // code outside the suite, and which conditions the path has already settled.
-part operations, collections, builtins, methods, stand_ins
+part operations, collections, builtins, methods, slices, stand_ins
 
 import ./expressions { Constant, Relation }
 import ./suites { FunctionId }
@@ -102,6 +102,11 @@ pub fn Heap.note_change(edit self) { @epoch += 1 }
 fn Heap.fresh_stamp(edit self) -> Int {
   @last_stamp += 1
   @last_stamp
+}
+
+// Changes whenever the value may have.
+pub fn Heap.version(self, value: Value) -> Int? {
+  if value.shape is :object(id) { @objects[id].stamp } else { none }
 }
 
 fn Heap.identity(self, value: Value) -> Shape {
