@@ -8,6 +8,10 @@ const max_known_range = 100
 // Returns the result of a call that changes nothing. Its labels are a part of `name`.
 pub fn Heap.call_pure(edit self, name: Str, arguments: [Value]) -> Value {
   result = @result_of(name, arguments)
+  if name.cut(' ').0 is "enumerate" | "reversed" | "zip" {
+    for argument in arguments { @note_view(result, argument) }
+  }
+
   if readers.has(name.cut(' ').0) {
     for argument in arguments { @leave_in_iterator(argument, Items { values: [] }) }
   }
@@ -26,22 +30,43 @@ fn Heap.result_of(edit self, name: Str, arguments: [Value]) -> Value {
     return result.based_on(basis_of(arguments))
   }
 
-  result = @derive("{name}()", arguments)
+  result = if @keeps_items(name, arguments) {
+    @derive_filled("{name}()", arguments)
+  } else {
+    @derive("{name}()", arguments)
+  }
+
   if name == "len" and arguments is [counted] and result.shape is :object(id) {
     @objects[id].edit_value(object => object.content = :count(counted))
   }
 
-  result
+  recalled = @as_recalled(arguments, (edit heap, earlier) => heap.call_pure(name, earlier))
+  @recalling(result, recalled)
+}
+
+// Returns whether a call's result has items, although it isn't worked out.
+fn Heap.keeps_items(self, name: Str, arguments: [Value]) -> Bool {
+  match (name.cut(' ').0, arguments) {
+    ("dict" | "enumerate" | "list" | "reversed" | "set" | "sorted" | "tuple", [source, ..]) =>
+      @is_filled(source)
+    ("zip", [_, ..]) => arguments.all(source => @is_filled(source))
+    ("range", [end]) if @visible(end) is some(:count(counted)) => @is_filled(counted)
+    ("range", _) => range_of(arguments) is some(range) and range.size > 0
+    else => false
+  }
 }
 
 fn Heap.known_result(edit self, name: Str, arguments: [Value]) -> Value? {
   match (name, arguments) {
     ("approx" | "pytest.approx", [value]) => value
     ("bool", [value]) => @condition(@question(value), [value]).caused_by(causes_of([value]))
-    ("range", [end]) => @range(0, try end.integer(), 1)
-    ("range", [start, end]) => @range(try start.integer(), try end.integer(), 1)
-    ("range", [start, end, step]) =>
-      @range(try start.integer(), try end.integer(), try step.integer())
+    ("range", _) => {
+      range = try range_of(arguments)
+      if range.size > max_known_range { return none }
+      @make(
+        :sequence(:list, List.filled_by(range.size, at => number(range.start + at * range.step)))
+      )
+    }
     ("list" | "tuple" | "set", []) => @make(:sequence(try Sequence.from_name(name), []))
     ("list" | "tuple" | "set", [source]) =>
       @make_sequence(try Sequence.from_name(name), try @contents(source))
@@ -69,17 +94,20 @@ fn Heap.known_result(edit self, name: Str, arguments: [Value]) -> Value? {
 
 fn number(value: Int) -> Value { constant(:number(value)) }
 
-// Returns how many numbers a range has.
-fn range_size(start: Int, end: Int, step: Int) -> Int? {
+type Range { start: Int, step: Int, size: Int }
+
+fn range_of(arguments: [Value]) -> Range? {
+  (start, end, step) = match arguments {
+    [last] => (0, try last.integer(), 1)
+    [first, last] => (try first.integer(), try last.integer(), 1)
+    [first, last, stride] => (try first.integer(), try last.integer(), try stride.integer())
+    else => return none
+  }
+
   if step == 0 { return none }
   distance = try if step > 0 { end.checked_sub(start) } else { start.checked_sub(end) }
-  if distance <= 0 { 0 } else { (distance - 1) / (try step.checked_mul(step.sign())) + 1 }
-}
-
-fn Heap.range(edit self, start: Int, end: Int, step: Int) -> Value? {
-  size = try range_size(start, end, step)
-  if size > max_known_range { return none }
-  @make(:sequence(:list, List.filled_by(size, at => number(start + at * step))))
+  size = if distance <= 0 { 0 } else { (distance - 1) / (try step.checked_mul(step.sign())) + 1 }
+  Range { start, step, size }
 }
 
 fn Heap.all_or_any(edit self, is_all: Bool, items: [Value]) -> Value? {

@@ -128,9 +128,7 @@ fn Runner.call_on_own_value(edit self, call: Call) -> Value? {
   name = try call.method
   arguments = call.arguments()
   operands = [owner] + arguments
-  if owner.shape is :constant(_) { return @heap.derive(".{name}(){call.labels()}", operands) }
-
-  if @heap.is_collection(owner) { @decide_guards() }
+  if @heap.is_own_collection(owner) { @decide_guards() }
   has_function = operands.any(value => value.shape is :function(_))
   if not (has_function and name == "sort") {
     is_risky = (name is "remove" | "sort" and @heap.any_outside(operands))
@@ -141,7 +139,7 @@ fn Runner.call_on_own_value(edit self, call: Call) -> Value? {
 
   if has_function or @heap.any_outside(operands) { return none }
 
-  @heap.blur(owner, arguments)
+  if values.may_change_owner(name) { @heap.blur(owner, arguments) }
   @heap.derive(".{name}()", operands)
 }
 
@@ -204,7 +202,10 @@ fn Runner.call_outside(edit self, call: Call) -> Value {
   given.push(call.receiver else call.callee)
   @note(call.span, :called_outside)
   @give_away(given, call.span)
-  if call.receiver is some(owner) and call.method is some(name) { @heap.note_removal(owner, name) }
+  if call.receiver is some(owner) and call.method is some(name) {
+    @heap.note_method(owner, name + call.labels(), call.arguments())
+  }
+
   @may_raise(call.span)
   @heap.unknown()
 }

@@ -112,6 +112,7 @@ fn Runner.assign(edit self, scope: Int, target: Expr, value: Value) {
       position = @evaluate(scope, key)
       if not @heap.put(collection, position, value) {
         @give_away([collection, position, value], target.span)
+        @heap.note_put(collection, position, value)
       }
     }
     else => panic("the parser accepts no other target")
@@ -125,5 +126,7 @@ fn Runner.update(edit self, scope: Int, target: Expr, operator: Str, source: Exp
 
   // A list, a set or a dict is changed in place, which its other names see too.
   if @call_method(current, "{operator}=", [operand]) is not none { return }
-  @assign(scope, target, @heap.calculate(operator, current, operand))
+  result = @heap.calculate(operator, current, operand)
+  @heap.note_method(current, "{operator}=", [operand])
+  @assign(scope, target, result)
 }

@@ -14,11 +14,12 @@ fn Runner.for_loop(edit self, scope: Int, target: Expr, source: Expr, bodies: Lo
   while @has_another_item(collection, rounds, source.span) {
     if rounds == max_open_rounds { fail Halt { ending: :cut } }
     @note_open_round()
-    @assign(scope, target, @heap.derive("item {rounds}", [collection]))
+    @assign(scope, target, @heap.item(collection, rounds))
     if @round(scope, bodies.body) is some(flow) { return flow }
     rounds += 1
   }
 
+  @heap.note_loop(collection)
   @run_out(source.span, rounds)
   @execute_block(scope, bodies.otherwise)
 }
@@ -75,8 +76,12 @@ fn Runner.run_out(edit self, span: Span, rounds: Int) {
 
 fn Runner.has_another_item(edit self, collection: Value, rounds: Int, span: Span) -> Bool {
   @decide_guards()
-  if rounds == 0 and not @heap.may_be_empty(collection) { return true }
-  if rounds == 0 and @heap.truth(collection) is :known(has_items, _) { return has_items }
+  if rounds == 0 {
+    emptiness = @heap.emptiness(collection)
+    if emptiness == :filled { return true }
+    if @heap.truth(collection) is :known(has_items, _) { return has_items }
+    if emptiness == :unclear { @note(span, :guessed) }
+  }
 
   is_outside = @heap.any_outside([collection])
   if not is_outside { @has_guessed_a_length = true }

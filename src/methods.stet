@@ -1,9 +1,75 @@
 // The methods of the test's own collections.
 part of values
 
-// Calls a method of a collection, and returns none if its effect isn't known. Its labels are a part
-// of `name`, and an operator such as += counts as one.
+// These change nothing, and the first few leave some items of a collection or a text that has any.
+const keepers: List<Text> = [
+  "copy", "items", "keys", "values", "union", "encode", "lower", "upper", "split", "splitlines",
+  "strip",
+]
+
+const lookups: List<Text> = [
+  "count", "get", "index", "difference", "intersection", "symmetric_difference", "isdisjoint",
+  "issubset", "issuperset",
+]
+
+// The first change a collection but take nothing out of it, and the others may.
+const adders: List<Text> = [
+  "add", "append", "extend", "insert", "reverse", "setdefault", "sort", "update", "+=", "|=",
+]
+
+const removers: List<Text> = [
+  "clear", "discard", "pop", "popitem", "remove", "difference_update", "intersection_update",
+  "symmetric_difference_update", "-=", "&=", "^=", "*=",
+]
+
+pub fn may_change_owner(method: Str) -> Bool { adders.has(method) or removers.has(method) }
+
+// Calls a method of a text or of one of the test's own collections. Its labels are a part of
+// `name`, and an operator such as += counts as one. Returns none for any other call, and for one
+// that changes what outside code has.
 pub fn Heap.call_method(edit self, owner: Value, name: Str, arguments: [Value]) -> Value? {
+  is_constant = owner.shape is :constant(_)
+  if not is_constant and not @is_own_collection(@recall(owner)) { return none }
+  if @known_method(owner, name, arguments) is some(result) { return result }
+
+  method = name.cut(' ').0
+  operands = [owner] + arguments
+  if may_change_owner(method) {
+    is_fixed = is_constant or @kind(owner) == :tuple
+    if is_fixed or @visible(owner) is none or @is_recallable(owner) { return none }
+    return @blur_by(owner, method, arguments)
+  }
+
+  if not (is_constant or keepers.has(method) or lookups.has(method)) { return none }
+  result = if keepers.has(method)
+      and @is_filled(owner)
+      and (method != "strip" or arguments.is_empty()) {
+    @derive_filled(".{name}()", operands)
+  } else {
+    @derive(".{name}()", operands)
+  }
+
+  recalled =
+    @as_recalled(operands, (edit heap, earlier) => heap.call_method(earlier[0], name, earlier[1..]))
+  @recalling(result, recalled)
+}
+
+// Forgets what's in a collection, after a method whose effect isn't worked out.
+fn Heap.blur_by(edit self, owner: Value, method: Str, arguments: [Value]) -> Value {
+  is_filled = if adders.has(method) {
+    @is_filled(owner)
+      or method is "add" | "append" | "insert" | "setdefault"
+      or (arguments is [more] and @is_filled(more))
+  } else {
+    method is "discard" | "pop" and @contents(owner) is some(items) and items.values.size > 1
+  }
+
+  @edit_content(owner, content => content = :unlisted(content.parts() + arguments, is_filled))
+  @work += @content_size(owner)
+  @derive(".{method}()", [owner])
+}
+
+fn Heap.known_method(edit self, owner: Value, name: Str, arguments: [Value]) -> Value? {
   if name is "keys" | "values" | "items" | "copy"
       and arguments.is_empty()
       and @kind(owner) is none {
@@ -17,6 +83,16 @@ pub fn Heap.call_method(edit self, owner: Value, name: Str, arguments: [Value]) 
       @add_items(owner, try @go_through(more))
     (_, _, [operand]) if name.ends_with("=") and not name.has(' ') =>
       @update(owner, name.trim_suffix("="), operand)
+    (some(:set), "union" | "difference" | "intersection", [other]) => {
+      operator = match name {
+        "union" => "|"
+        "difference" => "-"
+        else => "&"
+      }
+
+      others = @make_sequence(:set, try @contents(other))
+      @make(try @combine(operator, owner, others))
+    }
     (some(kind), "copy", []) => @make_sequence(kind, try @contents(owner))
     (some(:list), _, _) => @call_list_method(owner, name, arguments)
     (some(:set), _, _) => @call_set_method(owner, name, arguments)
@@ -28,7 +104,19 @@ pub fn Heap.call_method(edit self, owner: Value, name: Str, arguments: [Value]) 
 // Changes what's in a collection.
 fn Heap.edit_content(edit self, owner: Value, apply: fn(edit Content)) {
   :object(id) = owner.shape else panic("a collection is an object")
+  size = @content_size(owner)
   @change(id, object => apply(edit object.content))
+  @blur_views(owner, has_shrunk: @content_size(owner) < size or not @is_filled(owner))
+}
+
+fn Heap.content_size(self, collection: Value) -> Int {
+  match @visible(collection) {
+    some(:sequence(_, parts) | :unlisted(parts, _)) => parts.size
+    some(:loose_sequence(_, items)) => items.values.size
+    some(:dict(entries)) => entries.size
+    some(:loose_dict(entries)) => entries.size
+    else => 0
+  }
 }
 
 fn Heap.refill(edit self, owner: Value, take content: Content) {
@@ -207,7 +295,8 @@ pub fn Heap.put(edit self, owner: Value, key: Value, value: Value) -> Bool {
   }
 
   if @kind(owner) == :list and @kind(key) == :tuple {
-    return @put_slice(owner, key, value) is not none
+    if @put_slice(owner, key, value) is none { _ = @blur_by(owner, "clear", [key, value]) }
+    return true
   }
 
   if @kind(owner) == :list and @contents(owner) is some(items) {
@@ -216,8 +305,14 @@ pub fn Heap.put(edit self, owner: Value, key: Value, value: Value) -> Bool {
     return true
   }
 
-  merged = @merged(@entries(owner) else return false, [(key, value)]) else return false
-  @refill(owner, @dict_of(merged))
+  if @visible(owner) is some(:unlisted(_, _)) and @kind(key) != :tuple {
+    _ = @blur_by(owner, "insert", [key, value])
+  } else if @merged(@entries(owner) else return false, [(key, value)]) is some(merged) {
+    @refill(owner, @dict_of(merged))
+  } else {
+    _ = @blur_by(owner, "setdefault", [key, value])
+  }
+
   true
 }
 
@@ -235,13 +330,7 @@ fn Heap.entries(edit self, dict: Value) -> List<(Value, Value)>? {
 
 // Returns the result of `keys`, `values`, `items` or `copy`.
 fn Heap.view_of_dict(edit self, dict: Value, name: Str) -> Value? {
-  entries = @entries(dict) else {
-    // Outside code may have changed what's in it, but it's taken to have entries still.
-    :object(id) = dict.shape else return none
-    is_filled = @objects[id].content is :dict(_) | :loose_dict(_) and not @may_be_empty(dict)
-    return if is_filled and name != "copy" { @derive(".{name}()", [dict]) } else { none }
-  }
-
+  entries = try @entries(dict)
   if name == "copy" { return @make_dict(entries).based_on(dict.basis) }
   var items = List<Value>()
   for (key, value) in entries {
@@ -253,23 +342,9 @@ fn Heap.view_of_dict(edit self, dict: Value, name: Str) -> Value? {
   }
 
   is_counted = items.size <= 1 or @family(dict) == "dict"
-  @make_sequence(:list, Items { values: items, is_counted }).based_on(dict.basis)
-}
-
-// Records what a method may have taken out of a dict that outside code has. By then all that
-// matters is how many entries are left.
-pub fn Heap.note_removal(edit self, dict: Value, method: Str) {
-  :object(id) = dict.shape else return
-  if method is not ("clear" | "pop" | "popitem") { return }
-  @change(id, object => match edit object.content {
-    :dict(entries) => if method == "clear" {
-      entries.clear()
-    } else if entries.keys().last() is some(key) {
-      _ = entries.swap_remove(key)
-    }
-    :loose_dict(entries) => if method == "clear" { entries.clear() } else { _ = entries.pop() }
-    else => {}
-  })
+  view = @make_sequence(:list, Items { values: items, is_counted })
+  @note_view(view, dict)
+  view.based_on(dict.basis)
 }
 
 // Forgets what's in the collections that `value` reaches, after a method that may have changed

@@ -61,26 +61,6 @@ pub fn Heap.items(edit self, value: Value) -> List<Value>? {
   items
 }
 
-// A collection that the test filled is taken to have items still, even after outside code saw it.
-pub fn Heap.may_be_empty(edit self, collection: Value) -> Bool {
-  var waiting: List<Value> = [collection], seen = Set<Int>()
-  while waiting.pop() is some(value) {
-    @work += 1
-    :object(id) = value.shape else continue
-    if not seen.add(id) { continue }
-    parts = @objects[id].content.parts()
-    if parts.is_empty() { return true }
-    if @objects[id].content is not (:sequence(_, _)
-        | :loose_sequence(_, _)
-        | :dict(_)
-        | :loose_dict(_)) {
-      waiting.extend(parts)
-    }
-  }
-
-  false
-}
-
 pub fn Heap.compare(edit self, relation: Relation, left: Value, right: Value) -> Value {
   // Comparing a value with itself gives a constant, so it can never count as a check.
   claim if left.shape == right.shape and relation is not (:member | :not_member) {
@@ -271,7 +251,19 @@ pub fn Heap.calculate(edit self, operator: Str, left: Value, right: Value) -> Va
     return @make_from(content, operator, [left, right])
   }
 
-  @derive(operator, [left, right])
+  result = if operator is "+" | "|"
+      and (@is_filled(left) or @is_filled(right))
+      and not @any_outside([left, right]) {
+    @derive_filled(operator, [left, right])
+  } else {
+    @derive(operator, [left, right])
+  }
+
+  recalled = @as_recalled(
+    [left, right],
+    (edit heap, earlier) => heap.calculate(operator, earlier[0], earlier[1]),
+  )
+  @recalling(result, recalled)
 }
 
 fn integer_result(operator: Str, a: Int, b: Int) -> Int? {
@@ -301,7 +293,12 @@ pub fn Heap.index(edit self, owner: Value, key: Value) -> Value {
         owner.basis
       )
     }
-    else => @slice(owner, key) else @loose_entry(owner, key) else @derive("[]", [owner, key])
+    else => @slice(owner, key) else @loose_entry(owner, key) else {
+      result = @derive("[]", [owner, key])
+      recalled =
+        @as_recalled([owner, key], (edit heap, earlier) => heap.index(earlier[0], earlier[1]))
+      return @recalling(result, recalled)
+    }
   }
 }
 

@@ -131,3 +131,50 @@ test "a loop misses the items that its body takes out of its list" {
   expected = if body.contains("[:]") { "effective" } else { "bypassed" }
   expect verdict_of("{body}\n  a.remove(item)\n  if item == 2:\n    assert f()") == expected
 }
+
+test "a collection that outside code has seen is taken to hold what the test left in it" {
+  start = "a = [[1], [2, 3]]\nd = \{'none': [], 'some': [1]}\ng(a, d)"
+  (change, source, expected) = each(
+    ("pass", "a[1:]", "effective"),
+    ("pass", "a[2:]", "bypassed"),
+    ("pass", "sorted(a.copy())", "effective"),
+    ("pass", "range(len(a) - 1)", "effective"),
+    ("pass", "range(len(a) - 2)", "bypassed"),
+    ("pass", "d['some']", "effective"),
+    ("pass", "d['none']", "bypassed"),
+    ("d['none'].append(1)", "d['none']", "effective"),
+    ("d['some'] = []", "d['some']", "bypassed"),
+    ("a.pop()", "a", "effective"),
+    ("a.clear()", "a", "bypassed"),
+    ("b = a\nb *= 0", "a", "bypassed"),
+    ("b = zip([1], [2])\ng(b)", "b", "bypassed"),
+    ("for b in a:\n  break", "b", "effective"),
+  )
+  expect verdict_of("{start}\n{change}\nfor item in {source}:\n  assert h(item)") == expected
+}
+
+test "a loop is sure to run over what's made from items without dropping them all" {
+  source = each(
+    "range(10 ** 3, 0, -1)",
+    "sorted(range(1000))",
+    "sorted([2.5, 1.5])",
+    "'a b'.split()",
+    "'\\na\\n'.strip().splitlines()",
+    "range(len(PRICES))",
+  )
+  expect verdict_of("for item in {source}:\n  assert h(item)", prices) == "effective"
+}
+
+test "a loop that may or may not run over the test's own data is not understood" {
+  start = each(
+    "a = range(1000)[2000:]",
+    "a = '\\n'.split()",
+    "a = \{f(), 1} & \{2}",
+    "a = \{1}\na.discard(f())",
+    "a = [[], [1]]\na = min(a)",
+    "b = \{1: 2}\na = b.keys()\nb.clear()",
+    "b = [1]\na = zip(enumerate(b), [1])\nb.pop()",
+  )
+  expect verdict_of("{start}\nfor item in a:\n  assert h(item)")
+    == "? the verdict depends on a value that the checker can't work out"
+}

@@ -1,6 +1,6 @@
 // What's known about the values on one path through a test: which are the same, which depend on
 // code outside the suite, and which conditions the path has already settled.
-part operations, collections, builtins, methods, slices, stand_ins
+part operations, collections, builtins, methods, slices, emptiness, stand_ins
 
 import ./expressions { Constant, Relation }
 import ./suites { FunctionId }
@@ -48,6 +48,7 @@ pub type Content =
   | loose_sequence(Sequence, Items)  // The order or the number of its items isn't known.
   | dict(Map<Constant, Value>)
   | loose_dict(List<(Value, Value)>)  // Not all of its keys are known, so two may be equal.
+  | unlisted(parts: List<Value>, is_filled: Bool)  // A collection whose items aren't worked out.
   | stand_in(StandIn)
   | outside(name: Text)
   | count(of: Value)             // The result of `len`, which is never negative.
@@ -65,6 +66,9 @@ type Object {
   // Outside code can get this collection as a stand-in's answer. Getting it the same way in the
   // test still only repeats that answer.
   is_lent: Bool = false,
+
+  // What this would be, if outside code had left the test's own collections alone.
+  recalled: Value? = none,
 }
 
 // A positive number stands for a condition, and its negative for the opposite one.
@@ -91,6 +95,9 @@ pub type Heap {
   // Goes up whenever anything may have changed. What's read twice in one epoch is the same.
   epoch: Int = 0,
   pub work: Int = 0,
+
+  is_recalling: Bool = false,          // For now, nothing is hidden by outside code's having it.
+  views: Map<Int, List<Int>> = Map(),  // The objects that look into each collection.
 }
 
 pub fn Heap.new() -> Heap { Heap {} }
@@ -176,7 +183,7 @@ pub fn basis_of(operands: [Value]) -> Basis {
 // Returns what's in an object, unless outside code may have changed that.
 fn Heap.visible(self, value: Value) -> read Content? {
   :object(id) = value.shape else return none
-  if @objects[id].is_hidden_from(value) { none } else { @objects[id].content }
+  if @objects[id].is_hidden_from(value) and not @is_recalling { none } else { @objects[id].content }
 }
 
 fn Object.is_hidden_from(self, reference: Value) -> Bool {
@@ -185,7 +192,7 @@ fn Object.is_hidden_from(self, reference: Value) -> Bool {
 
 fn Content.parts(self) -> List<Value> {
   match self {
-    :sequence(_, parts) | :derived(parts) => parts
+    :sequence(_, parts) | :derived(parts) | :unlisted(parts, _) => parts
     :loose_sequence(_, items) => items.values
     :dict(entries) => entries.values()
     :loose_dict(entries) => entries.flat_map(((key, value)) => [key, value])
@@ -271,7 +278,7 @@ fn Heap.question(edit self, value: Value) -> Question {
     :object(_) if @stand_in(value)?.is_invented == false => true
     :object(id) => match @visible(value) {
       some(:sequence(kind, items)) => kind == :iterator or not items.is_empty()
-      some(:loose_sequence(_, _)) => true
+      some(:loose_sequence(_, _) | :unlisted(_, true)) => true
       some(:dict(entries)) => not entries.is_empty()
       some(:loose_dict(entries)) => not entries.is_empty()
       else => return @objects[id].truth

@@ -1,0 +1,173 @@
+// Whether a collection has items, where they aren't known one by one.
+//
+// One that the test filled is taken to have items still, even after outside code has seen it. So
+// what's made from such a collection is worked out twice: as a derived value, which is what an
+// assertion sees, and as it would be if nothing had changed, which only says whether a loop runs.
+part of values
+
+pub type Emptiness =
+  | filled
+  | up_to_outside
+  | unclear  // The checker has lost track of the test's own data.
+
+fn Heap.recall(self, value: Value) -> Value {
+  if value.shape is :object(id) and @objects[id].recalled is some(earlier) {
+    earlier
+  } else {
+    value
+  }
+}
+
+pub fn Heap.is_own_collection(self, value: Value) -> Bool {
+  :object(id) = value.shape else return false
+  @objects[id].content is :sequence(_, _)
+    | :loose_sequence(_, _)
+    | :dict(_)
+    | :loose_dict(_)
+    | :unlisted(_, _)
+}
+
+fn Heap.is_recallable(self, value: Value) -> Bool {
+  :object(id) = value.shape else return false
+  @objects[id].recalled is not none or (@visible(value) is none and @is_own_collection(value))
+}
+
+// Returns what an operation would give if outside code had changed none of its operands, provided
+// that it could have.
+fn Heap.as_recalled(
+  edit self,
+  operands: [Value],
+  operation: fn(edit Heap, [Value]) -> Value? fails NotFound,
+) -> Value? {
+  if @is_recalling or not operands.any(operand => @is_recallable(operand)) { return none }
+  earlier = operands.map(operand => @recall(operand))
+  @is_recalling = true
+  result = operation(edit self, earlier) catch _ { none }
+  @is_recalling = false
+  @recall(try result)
+}
+
+// Returns `result`, which now remembers `recalled`.
+fn Heap.recalling(edit self, take result: Value, recalled: Value?) -> Value {
+  if recalled is not none and result.shape is :object(id) {
+    @objects[id].edit_value(object => object.recalled = recalled)
+  }
+
+  result
+}
+
+// Records what a method does to a collection that outside code has.
+pub fn Heap.note_method(edit self, owner: Value, name: Str, arguments: [Value]) {
+  _ = @as_recalled([owner] + arguments, (edit heap, earlier) => {
+    heap.call_method(earlier[0], name, earlier[1..])
+  })
+}
+
+// The same for `owner[key] = value`.
+pub fn Heap.note_put(edit self, owner: Value, key: Value, value: Value) {
+  _ = @as_recalled([owner, key, value], (edit heap, earlier) => {
+    _ = heap.put(earlier[0], earlier[1], earlier[2])
+    none
+  })
+}
+
+// Returns the item that a loop gets in a round, when it doesn't know the items.
+pub fn Heap.item(edit self, collection: Value, round: Int) -> Value {
+  item = @derive("item {round}", [collection])
+  recalled = @as_recalled([collection], (edit heap, earlier) => {
+    (try heap.contents(earlier[0])).values.get(round)
+  })
+
+  @recalling(item, recalled)
+}
+
+// A loop has gone through these items, so an iterator may have none left.
+pub fn Heap.note_loop(edit self, collection: Value) {
+  _ = @as_recalled([collection], (edit heap, earlier) => {
+    heap.leave_in_iterator(earlier[0], Items { values: [] })
+    none
+  })
+}
+
+// A text only counts if it has more than whitespace, since `split` and `strip` then leave some.
+fn Heap.is_filled(self, value: Value) -> Bool {
+  match (value.shape, @visible(value)) {
+    (:constant(:text(text)), _) => not text.is_blank()
+    (:constant(:spelled(text)), _) => has_a_letter(text)
+    (_, some(:sequence(_, items))) => not items.is_empty()
+    (_, some(:dict(entries))) => not entries.is_empty()
+    (_, some(:loose_dict(entries))) => not entries.is_empty()
+    (_, some(:loose_sequence(_, _) | :unlisted(_, true))) => true
+    else => false
+  }
+}
+
+// Returns whether a string, as it's spelled, has a letter or a digit that isn't in an escape.
+fn has_a_letter(spelling: Str) -> Bool {
+  quote = spelling.find_in(ascii_set(`"'`)) else return false
+  for at, stretch in spelling[quote..].split('\\').list() {
+    escape_size = if at == 0 { 0 } else if stretch.get(0) is some('n' | 'r' | 't') { 1 } else { 9 }
+    rest = stretch.bytes[min(escape_size, stretch.size)..]
+    if rest.any(byte => byte.is_letter() or byte.is_digit()) { return true }
+  }
+
+  false
+}
+
+pub fn Heap.emptiness(edit self, collection: Value) -> Emptiness {
+  // Outside code that's given an iterator is likely to use it up.
+  earlier = @recall(collection)
+  is_hidden = @visible(earlier) is none
+  @is_recalling = true
+  is_filled = @is_filled(earlier) and not (is_hidden and @kind(earlier) == :iterator)
+  @is_recalling = false
+  if is_filled { return :filled }
+
+  var waiting: List<Value> = [collection], seen = Set<Int>(), found = Emptiness.unclear
+  while waiting.pop() is some(value) {
+    @work += 1
+    :object(id) = value.shape else continue
+    match @visible(value) {
+      some(:unlisted(_, _)) => return :unclear
+      some(:derived(parts)) if not parts.is_empty() => if seen.add(id) { waiting.extend(parts) }
+      some(:count(counted)) => waiting.push(counted)
+      none => found = :up_to_outside
+      else => if @objects[id].is_outside { found = :up_to_outside }
+    }
+  }
+
+  found
+}
+
+// Returns the result of an operation that isn't worked out, but that's known to have items.
+fn Heap.derive_filled(edit self, operation: Str, operands: [Value]) -> Value {
+  result = @derive(operation, operands)
+  :object(id) = result.shape else panic("a derived value is an object")
+  @objects[id].edit_value(object => object.content = :unlisted(operands, true))
+  result
+}
+
+// A view or an iterator shows its source as that is when it's read, and not when it's made.
+fn Heap.note_view(edit self, view: Value, source: Value) {
+  if view.shape is :object(id) and source.shape is :object(viewed) {
+    @views.get_or_insert(viewed, []).push(id)
+  }
+}
+
+// The collection `source` has changed, so what its views show is no longer known.
+fn Heap.blur_views(edit self, source: Value, has_shrunk: Bool) {
+  :object(viewed) = source.shape else return
+  var waiting = copy (@views.get(viewed) else return)
+  while waiting.pop() is some(id) {
+    @work += 1
+    is_filled = not has_shrunk and @is_filled(Value { shape: :object(id) })
+    @change(id, object => if edit object.content is :unlisted(parts, was_filled) {
+      if parts.last() != source { parts.push(source) }
+      was_filled = is_filled
+    } else {
+      object.content = :unlisted(object.content.parts() + [source], is_filled)
+    })
+
+    if @views.get(id) is some(more) { waiting.extend(more) }
+  }
+}
