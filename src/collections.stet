@@ -90,3 +90,30 @@ fn Heap.some_items(edit self, count: Int, sources: [Value]) -> List<Value> {
   for at in 0..count { values.push(@derive("item {at}", [whole])) }
   values
 }
+
+// Returns what a loop over this value goes through, one after another.
+pub fn Heap.stretches(edit self, value: Value) -> List<Value> {
+  some(:joined(parts)) = @visible(value) else return [value]
+  stretches = parts.map(part => part.based_on(value.basis))
+  @work += stretches.size
+  stretches
+}
+
+// Returns the content of `left + right`, where the items of one aren't known. Keeping the two
+// apart stops an assertion on a known item from passing for a check on an unknown one.
+fn Heap.joined(edit self, left: Value, right: Value) -> Content {
+  var parts = List<Value>()
+  for operand in [left, right] {
+    if @is_own_collection(@recall(operand)) and @visible(operand) is not some(:joined(_)) {
+      parts.push(@call_pure("list", [operand]))  // A copy, since the original may change.
+    } else {
+      parts.append(@stretches(operand))
+    }
+  }
+
+  :joined(parts)
+}
+
+fn Heap.can_be_joined(self, value: Value) -> Bool {
+  @kind(value) is some(:list | :tuple | :set) or @visible(value) is some(:joined(_))
+}

@@ -25,6 +25,7 @@ pub fn Heap.is_own_collection(self, value: Value) -> Bool {
     | :dict(_)
     | :loose_dict(_)
     | :unlisted(_, _)
+    | :joined(_)
 }
 
 fn Heap.is_recallable(self, value: Value) -> Bool {
@@ -119,7 +120,9 @@ pub fn Heap.emptiness(edit self, collection: Value) -> Emptiness {
   earlier = @recall(collection)
   is_hidden = @visible(earlier) is none
   @is_recalling = true
-  is_filled = @is_filled(earlier) and not (is_hidden and @kind(earlier) == :iterator)
+  is_filled = (if is_hidden { @stretches(earlier) } else { [earlier] }).any(
+    part => @is_filled(@recall(part)) and not (is_hidden and @kind(part) == :iterator)
+  )
   @is_recalling = false
   if is_filled { return :filled }
 
@@ -129,7 +132,10 @@ pub fn Heap.emptiness(edit self, collection: Value) -> Emptiness {
     :object(id) = value.shape else continue
     match @visible(value) {
       some(:unlisted(_, _)) => return :unclear
-      some(:derived(parts)) if not parts.is_empty() => if seen.add(id) { waiting.extend(parts) }
+      some(:joined(parts)) if parts.any(part => @is_filled(@recall(part))) => return :unclear
+      some(:derived(parts) | :joined(parts)) if not parts.is_empty() => if seen.add(id) {
+        waiting.extend(parts)
+      }
       some(:count(counted)) => waiting.push(counted)
       none => found = :up_to_outside
       else => if @objects[id].is_outside { found = :up_to_outside }
@@ -141,9 +147,13 @@ pub fn Heap.emptiness(edit self, collection: Value) -> Emptiness {
 
 // Returns the result of an operation that isn't worked out, but that's known to have items.
 fn Heap.derive_filled(edit self, operation: Str, operands: [Value]) -> Value {
+  @derive_as(:unlisted(operands, true), operation, operands)
+}
+
+fn Heap.derive_as(edit self, take content: Content, operation: Str, operands: [Value]) -> Value {
   result = @derive(operation, operands)
   :object(id) = result.shape else panic("a derived value is an object")
-  @objects[id].edit_value(object => object.content = :unlisted(operands, true))
+  @objects[id].edit_value(object => object.content = copy content)
   result
 }
 

@@ -4,24 +4,45 @@ part of runner
 
 fn Runner.for_loop(edit self, scope: Int, target: Expr, source: Expr, bodies: Loop) -> Flow {
   collection = @evaluate(scope, source)
-  if @heap.go_through(collection) is some(items) {
-    if items.values.is_empty() { @run_out(source.span, 0) }
-    return @known_rounds(scope, target, collection, items, bodies.body, source.span)
-      else @execute_block(scope, bodies.otherwise)
+  var rounds = 0, is_open = false
+  for stretch in @heap.stretches(collection) {
+    flow = if @heap.go_through(stretch) is some(items) {
+      rounds += items.values.size
+      @known_rounds(scope, target, stretch, items, bodies.body, source.span)
+    } else {
+      is_open = true
+      @open_rounds(scope, target, stretch, edit rounds, bodies.body, source.span)
+    }
+
+    if flow is some(ending) { return ending }
   }
 
-  var rounds = 0
-  while @has_another_item(collection, rounds, source.span) {
-    if rounds == max_open_rounds { fail Halt { ending: :cut } }
+  if is_open or rounds == 0 { @run_out(source.span, rounds) }
+  @execute_block(scope, bodies.otherwise)
+}
+
+// The same as `known_rounds`, where the items aren't known. `rounds` counts the whole loop's.
+fn Runner.open_rounds(
+  edit self,
+  scope: Int,
+  target: Expr,
+  collection: Value,
+  edit rounds: Int,
+  body: [Statement],
+  span: Span,
+) -> Flow? {
+  var at = 0
+  while @has_another_item(collection, at == 0, rounds, span) {
+    if at == max_open_rounds { fail Halt { ending: :cut } }
     @note_open_round()
-    @assign(scope, target, @heap.item(collection, rounds))
-    if @round(scope, bodies.body) is some(flow) { return flow }
+    @assign(scope, target, @heap.item(collection, at))
+    if @round(scope, body) is some(flow) { return flow }
+    at += 1
     rounds += 1
   }
 
   @heap.note_loop(collection)
-  @run_out(source.span, rounds)
-  @execute_block(scope, bodies.otherwise)
+  none
 }
 
 // Returns how the whole loop ends, or none if it gets through the items.
@@ -74,9 +95,15 @@ fn Runner.run_out(edit self, span: Span, rounds: Int) {
   @forget_choices()
 }
 
-fn Runner.has_another_item(edit self, collection: Value, rounds: Int, span: Span) -> Bool {
+fn Runner.has_another_item(
+  edit self,
+  collection: Value,
+  is_first: Bool,
+  rounds: Int,
+  span: Span,
+) -> Bool {
   @decide_guards()
-  if rounds == 0 {
+  if is_first {
     emptiness = @heap.emptiness(collection)
     if emptiness == :filled { return true }
     if @heap.truth(collection) is :known(has_items, _) { return has_items }
@@ -90,7 +117,7 @@ fn Runner.has_another_item(edit self, collection: Value, rounds: Int, span: Span
   at = @forks.size
   has_item =
     @fork(if is_outside { :outside } else { :incidental }, Span { ..span, end: span.end + rounds })
-  if rounds == 0 {
+  if is_first {
     @heap.settle(collection, has_item, cause: if is_outside { at } else { none })
   }
 

@@ -37,7 +37,7 @@ pub fn Heap.call_method(edit self, owner: Value, name: Str, arguments: [Value]) 
   if may_change_owner(method) {
     is_fixed = is_constant or @kind(owner) == :tuple
     if is_fixed or @visible(owner) is none or @is_recallable(owner) { return none }
-    return @blur_by(owner, method, arguments)
+    return @join_on(owner, method, arguments) else @blur_by(owner, method, arguments)
   }
 
   if not (is_constant or keepers.has(method) or lookups.has(method)) { return none }
@@ -54,9 +54,31 @@ pub fn Heap.call_method(edit self, owner: Value, name: Str, arguments: [Value]) 
   @recalling(result, recalled)
 }
 
+// Handles a method that adds items, where those or the collection's own aren't all known.
+fn Heap.join_on(edit self, owner: Value, method: Str, arguments: [Value]) -> Value? {
+  [argument] = arguments else return none
+  more = match method {
+    "append" | "add" => @make(:sequence(:list, [argument]))
+    "extend" | "update" | "+=" | "|=" => argument
+    else => return none
+  }
+
+  if @question(owner) == -certainly and not @is_own_collection(@recall(more)) {
+    @refill(owner, :derived([more]))
+  } else if @can_be_joined(owner) {
+    @refill(owner, @joined(owner, more))
+  } else {
+    return none
+  }
+
+  nothing()
+}
+
 // Forgets what's in a collection, after a method whose effect isn't worked out.
 fn Heap.blur_by(edit self, owner: Value, method: Str, arguments: [Value]) -> Value {
-  is_filled = if adders.has(method) {
+  is_filled = if @visible(owner) is some(:joined(_)) {
+    false
+  } else if adders.has(method) {
     @is_filled(owner)
       or method is "add" | "append" | "insert" | "setdefault"
       or (arguments is [more] and @is_filled(more))
@@ -111,7 +133,7 @@ fn Heap.edit_content(edit self, owner: Value, apply: fn(edit Content)) {
 
 fn Heap.content_size(self, collection: Value) -> Int {
   match @visible(collection) {
-    some(:sequence(_, parts) | :unlisted(parts, _)) => parts.size
+    some(:sequence(_, parts) | :unlisted(parts, _) | :joined(parts)) => parts.size
     some(:loose_sequence(_, items)) => items.values.size
     some(:dict(entries)) => entries.size
     some(:loose_dict(entries)) => entries.size
@@ -305,7 +327,7 @@ pub fn Heap.put(edit self, owner: Value, key: Value, value: Value) -> Bool {
     return true
   }
 
-  if @visible(owner) is some(:unlisted(_, _)) and @kind(key) != :tuple {
+  if @visible(owner) is some(:unlisted(_, _) | :joined(_)) and @kind(key) != :tuple {
     _ = @blur_by(owner, "insert", [key, value])
   } else if @merged(@entries(owner) else return false, [(key, value)]) is some(merged) {
     @refill(owner, @dict_of(merged))

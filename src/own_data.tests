@@ -178,3 +178,23 @@ test "a loop that may or may not run over the test's own data is not understood"
   expect verdict_of("{start}\nfor item in a:\n  assert h(item)")
     == "? the verdict depends on a value that the checker can't work out"
 }
+
+test "a list that has outside items added still has its own" {
+  start = each(
+    "a = [1] + rows()",
+    "a = rows() + [1]",
+    "a = [1]\na.extend(rows())",
+    "a = [1]\na += rows()\na.append(2)",
+    "a = \{1} | set(rows())",
+  )
+  expect verdict_of("{start}\n{each("pass", "g(a)")}\nfor item in a:\n  assert f(item)")
+    == "effective"
+  expect verdict_of("{start}\nfor item in a:\n  assert item > 0") == "always_true"
+  expect verdict_of("{start}\nassert a") == "always_true"
+  expect verdict_of("{start}\nassert len(a) == 5") == "effective"
+}
+
+test "an empty collection that has outside items added may stay empty" {
+  start = each("a = [] + rows()", "a = []\na.extend(rows())", "a = \{}\na.update(rows())")
+  expect verdict_of("{start}\nfor item in {each("a", "sorted(a)")}:\n  assert item") == "bypassed"
+}

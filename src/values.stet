@@ -49,6 +49,7 @@ pub type Content =
   | dict(Map<Constant, Value>)
   | loose_dict(List<(Value, Value)>)  // Not all of its keys are known, so two may be equal.
   | unlisted(parts: List<Value>, is_filled: Bool)  // A collection whose items aren't worked out.
+  | joined(parts: List<Value>)  // The items of each of these in turn, not all of which are known.
   | stand_in(StandIn)
   | outside(name: Text)
   | count(of: Value)             // The result of `len`, which is never negative.
@@ -192,7 +193,7 @@ fn Object.is_hidden_from(self, reference: Value) -> Bool {
 
 fn Content.parts(self) -> List<Value> {
   match self {
-    :sequence(_, parts) | :derived(parts) | :unlisted(parts, _) => parts
+    :sequence(_, parts) | :derived(parts) | :unlisted(parts, _) | :joined(parts) => parts
     :loose_sequence(_, items) => items.values
     :dict(entries) => entries.values()
     :loose_dict(entries) => entries.flat_map(((key, value)) => [key, value])
@@ -279,6 +280,7 @@ fn Heap.question(edit self, value: Value) -> Question {
     :object(id) => match @visible(value) {
       some(:sequence(kind, items)) => kind == :iterator or not items.is_empty()
       some(:loose_sequence(_, _) | :unlisted(_, true)) => true
+      some(:joined(parts)) if parts.any(part => @is_filled(part)) => true
       some(:dict(entries)) => not entries.is_empty()
       some(:loose_dict(entries)) => not entries.is_empty()
       else => return @objects[id].truth
