@@ -9,7 +9,11 @@ const max_known_range = 100
 pub fn Heap.call_pure(edit self, name: Str, arguments: [Value]) -> Value {
   result = @result_of(name, arguments)
   if name.cut(' ').0 is "enumerate" | "reversed" | "zip" {
-    for argument in arguments { @note_view(result, argument) }
+    for argument in arguments {
+      // These only use an iterator up as they're read themselves.
+      if @kind(argument) == :iterator { @refill(argument, :unlisted([result], false)) }
+      @note_view(result, argument)
+    }
   }
 
   if readers.has(name.cut(' ').0) {
@@ -21,7 +25,7 @@ pub fn Heap.call_pure(edit self, name: Str, arguments: [Value]) -> Value {
 
 // These use up an iterator that they're given.
 const readers: List<Text> = [
-  "all", "any", "dict", "enumerate", "list", "max", "min", "set", "sorted", "sum", "tuple", "zip",
+  "all", "any", "dict", "list", "max", "min", "set", "sorted", "sum", "tuple",
 ]
 
 fn Heap.result_of(edit self, name: Str, arguments: [Value]) -> Value {

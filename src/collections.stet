@@ -46,6 +46,7 @@ fn Heap.contents(edit self, value: Value) -> Items? {
       Items { is_ordered: distinct.size <= 1, is_counted, values: distinct }
     }
     (_, some(:sequence(_, values))) => Items { values }
+    (_, some(:joined([]))) => Items { values: [] }
     (_, some(:loose_sequence(_, loose))) => copy loose
     (_, some(:dict(entries))) => Items { values: entries.map((key, _) => constant(key)) }
     (_, some(:loose_dict(entries))) => Items {

@@ -31,6 +31,7 @@ pub fn Heap.call_method(edit self, owner: Value, name: Str, arguments: [Value]) 
   is_constant = owner.shape is :constant(_)
   if not is_constant and not @is_own_collection(@recall(owner)) { return none }
   if @known_method(owner, name, arguments) is some(result) { return result }
+  if @text_method(owner, name, arguments) is some(result) { return result }
 
   method = name.cut(' ').0
   operands = [owner] + arguments
@@ -52,6 +53,23 @@ pub fn Heap.call_method(edit self, owner: Value, name: Str, arguments: [Value]) 
   recalled =
     @as_recalled(operands, (edit heap, earlier) => heap.call_method(earlier[0], name, earlier[1..]))
   @recalling(result, recalled)
+}
+
+// Only ASCII is worked out, since other texts have more kinds of whitespace.
+fn Heap.text_method(edit self, owner: Value, name: Str, arguments: [Value]) -> Value? {
+  :constant(:text(text)) = owner.shape else return none
+  @work += text.size / 16
+  if not text.bytes.all(byte => byte is ' '..='~' | '\n' | '\t') { return none }
+  pieces: List<Text> = match (name, arguments) {
+    ("strip", []) => return constant(:text(text.trim()), owner.basis)
+    ("split", []) => text.words().map(word => "{word}")
+    ("splitlines", []) => text.lines().map(line => "{line}")
+    ("split", [Value { shape: :constant(:text(gap)), .. }]) if not gap.is_empty() =>
+      text.split_text(gap).map(piece => "{piece}")
+    else => return none
+  }
+
+  @make(:sequence(:list, pieces.map(piece => constant(:text(piece))))).based_on(owner.basis)
 }
 
 // Handles a method that adds items, where those or the collection's own aren't all known.
@@ -87,6 +105,7 @@ fn Heap.blur_by(edit self, owner: Value, method: Str, arguments: [Value]) -> Val
   }
 
   @edit_content(owner, content => content = :unlisted(content.parts() + arguments, is_filled))
+  if method == "clear" and arguments.is_empty() { @refill(owner, :joined([])) }
   @work += @content_size(owner)
   @derive(".{method}()", [owner])
 }
@@ -293,12 +312,29 @@ fn Heap.some_entries(edit self, count: Int, sources: [Value]) -> List<(Value, Va
   @some_items(2 * count, sources).chunks(2).map(pair => (pair[0], pair[1]))
 }
 
-// Returns none if a later entry may or may not replace an earlier one.
-fn Heap.merged(self, earlier: [(Value, Value)], later: [(Value, Value)]) -> List<(Value, Value)>? {
-  entries = earlier + later
-  is_certain =
-    earlier.is_empty() or later.is_empty() or entries.all(((key, _)) => key.key() is not none)
-  if is_certain { entries } else { none }
+// Beyond this size, a dict isn't followed through a change that may touch any of its entries.
+const max_doubtful_entries = 100
+
+// Where a later key may or may not be an earlier one, that one's value is in doubt.
+fn Heap.merged(
+  edit self,
+  earlier: [(Value, Value)],
+  later: [(Value, Value)],
+) -> List<(Value, Value)>? {
+  var entries = earlier + later
+  if earlier.is_empty() or entries.all(((key, _)) => key.key() is not none) { return entries }
+  if entries.size > max_doubtful_entries { return none }
+  for edit entry in entries[..earlier.size] {
+    for (key, value) in later {
+      is_harmless =
+        value.shape == entry.1.shape or @are_equal(entry.0, key, comparison_depth) is not none
+      if not is_harmless {
+        entry.1 = @derive("replaced", [key, value, entry.0, entry.1])
+      }
+    }
+  }
+
+  entries
 }
 
 // Stores `owner[key] = value`, and returns false if the effect of that isn't known.

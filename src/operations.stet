@@ -256,6 +256,11 @@ pub fn Heap.calculate(edit self, operator: Str, left: Value, right: Value) -> Va
     @derive_as(@joined(left, right), operator, [left, right])
   } else if is_sum and (@is_filled(left) or @is_filled(right)) and not @any_outside([left, right]) {
     @derive_filled(operator, [left, right])
+  } else if [left, right].all(
+    operand => @is_own_collection(operand) and not @is_recallable(operand)
+  ) {
+    is_filled = is_sum and (@is_filled(left) or @is_filled(right))
+    @derive_as(:unlisted([left, right], is_filled), operator, [left, right])
   } else {
     @derive(operator, [left, right])
   }

@@ -73,6 +73,9 @@ test "a loop over a collection that the test has emptied never runs" {
     "a = \{1, 1}\na.discard(1)",
     "a = \{f()}\na.pop()",
     "a = \{'b': 1}\na.clear()",
+    "a = \{f()} - \{g()}\na.clear()",
+    "a = ' '.split()",
+    "a = ' '.strip().splitlines()",
     "a = \{'b': 1}\na.pop('b', None)",
     "a = [1]\nb = a.copy()\na.pop()\nb.append(2)",
   )
@@ -88,6 +91,7 @@ test "what the test has done to its own collection is no check" {
     "a = [1, 2]\na[f()] = 3\nassert len(a) == 2",
     "a = \{'b': f()}\na.update(\{'c': 2})\nassert a.setdefault('c', 3) == 2",
     "a = \{}\na[f()] = 1\nassert a",
+    "a = \{f(): 1} | \{g(): 1}\nfor b in a.values():\n  assert b",
   )
   expect verdict_of(body) == "always_true"
 }
@@ -171,6 +175,7 @@ test "a loop that may or may not run over the test's own data is not understood"
     "a = '\\n'.split()",
     "a = \{f(), 1} & \{2}",
     "a = \{1}\na.discard(f())",
+    "a = reversed([1])\nb = enumerate(a)",
     "a = [[], [1]]\na = min(a)",
     "b = \{1: 2}\na = b.keys()\nb.clear()",
     "b = [1]\na = zip(enumerate(b), [1])\nb.pop()",

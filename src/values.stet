@@ -280,6 +280,7 @@ fn Heap.question(edit self, value: Value) -> Question {
     :object(id) => match @visible(value) {
       some(:sequence(kind, items)) => kind == :iterator or not items.is_empty()
       some(:loose_sequence(_, _) | :unlisted(_, true)) => true
+      some(:joined([])) => false
       some(:joined(parts)) if parts.any(part => @is_filled(part)) => true
       some(:dict(entries)) => not entries.is_empty()
       some(:loose_dict(entries)) => not entries.is_empty()
