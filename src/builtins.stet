@@ -8,10 +8,11 @@ const max_known_range = 100
 // Returns the result of a call that changes nothing. Its labels are a part of `name`.
 pub fn Heap.call_pure(edit self, name: Str, arguments: [Value]) -> Value {
   result = @result_of(name, arguments)
-  if name.cut(' ').0 is "enumerate" | "reversed" | "zip" {
+  if name.cut(' ').0 is "enumerate" | "reversed" | "zip" and result.shape is :object(id) {
+    @objects[id].edit_value(object => object.is_iterator = true)
     for argument in arguments {
-      // These only use an iterator up as they're read themselves.
-      if @kind(argument) == :iterator { @refill(argument, :unlisted([result], false)) }
+      // An iterator that's wrapped is only used up as the new one is read.
+      if argument.shape is :object(inner) and @objects[inner].is_iterator { @spoil(inner) }
       @note_view(result, argument)
     }
   }

@@ -4,9 +4,7 @@ part of values
 // The items of a collection. Unless `is_counted`, some may be equal, and so really be one.
 pub data Items { values: List<Value>, is_ordered: Bool = true, is_counted: Bool = true }
 
-fn Items.is_exact(self) -> Bool {
-  @values.is_empty() or (@is_counted and (@is_ordered or @values.size == 1))
-}
+fn Items.is_exact(self) -> Bool { @values.size <= 1 or (@is_counted and @is_ordered) }
 
 fn Items.held_by(take self, kind: Sequence) -> Content {
   if kind == :set or @is_exact() { :sequence(kind, @values) } else { :loose_sequence(kind, self) }
@@ -74,9 +72,13 @@ pub fn Heap.go_through(edit self, value: Value) -> Items? {
 
 // Does nothing to any other collection.
 pub fn Heap.leave_in_iterator(edit self, value: Value, take rest: Items) {
-  if @kind(value) != :iterator { return }
-  :object(id) = value.shape else panic("an iterator is an object")
-  content = rest.held_by(:iterator)
+  :object(id) = value.shape else return
+  content: Content = match @visible(value) {
+    some(:unlisted(parts, true)) if @objects[id].is_iterator => :unlisted(parts, false)
+    _ if @kind(value) == :iterator => rest.held_by(:iterator)
+    else => return
+  }
+
   stamp = @fresh_stamp()
   @objects[id].edit_value(object => {
     object.content = content

@@ -82,8 +82,9 @@ pub fn Heap.item(edit self, collection: Value, round: Int) -> Value {
   @recalling(item, recalled)
 }
 
-// A loop has gone through these items, so an iterator may have none left.
+// A loop has gone through some of these items, so an iterator may have none left.
 pub fn Heap.note_loop(edit self, collection: Value) {
+  @leave_in_iterator(collection, Items { values: [] })
   _ = @as_recalled([collection], (edit heap, earlier) => {
     heap.leave_in_iterator(earlier[0], Items { values: [] })
     none
@@ -164,20 +165,20 @@ fn Heap.note_view(edit self, view: Value, source: Value) {
   }
 }
 
-// The collection `source` has changed, so what its views show is no longer known.
-fn Heap.blur_views(edit self, source: Value, has_shrunk: Bool) {
-  :object(viewed) = source.shape else return
-  var waiting = copy (@views.get(viewed) else return)
-  while waiting.pop() is some(id) {
+// Gives up on a view, and on any that look into it.
+fn Heap.spoil(edit self, id: Int) {
+  var waiting: List<Int> = [id]
+  while waiting.pop() is some(view) {
     @work += 1
-    is_filled = not has_shrunk and @is_filled(Value { shape: :object(id) })
-    @change(id, object => if edit object.content is :unlisted(parts, was_filled) {
-      if parts.last() != source { parts.push(source) }
-      was_filled = is_filled
-    } else {
-      object.content = :unlisted(object.content.parts() + [source], is_filled)
+    @change(view, object => {
+      object.content = :unlisted(object.content.parts(), false)
+      object.is_spoiled = true
     })
 
-    if @views.get(id) is some(more) { waiting.extend(more) }
+    waiting.append(@views.swap_remove(view) else [])
   }
+}
+
+pub fn Heap.is_spoiled(self, value: Value) -> Bool {
+  value.shape is :object(id) and @objects[id].is_spoiled
 }

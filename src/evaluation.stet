@@ -12,7 +12,15 @@ fn Runner.evaluate(edit self, scope: Int, expr: Expr) -> Value {
       for hole in holes { filling.push(@evaluate(scope, hole)) }
       @heap.derive("format {frame}", filling)
     }
-    :name(name) => @look_up(scope, name)
+    :name(name) => {
+      value = @look_up(scope, name)
+      if @heap.is_spoiled(value) {
+        message = "`{name}` is a view or an iterator, and the checker can't tell what's left in it"
+        fail Problem { span: expr.span, message }
+      }
+
+      value
+    }
     :list(items) => @sequence(scope, :list, items)
     :tuple(items) | :slice(items) => @sequence(scope, :tuple, items)
     :set(items) => @sequence(scope, :set, items)

@@ -31,18 +31,19 @@ fn Runner.open_rounds(
   body: [Statement],
   span: Span,
 ) -> Flow? {
-  var at = 0
+  var at = 0, flow: Flow? = none
   while @has_another_item(collection, at == 0, rounds, span) {
     if at == max_open_rounds { fail Halt { ending: :cut } }
     @note_open_round()
     @assign(scope, target, @heap.item(collection, at))
-    if @round(scope, body) is some(flow) { return flow }
+    flow = @round(scope, body)
+    if flow is not none { break }
     at += 1
     rounds += 1
   }
 
   @heap.note_loop(collection)
-  none
+  flow
 }
 
 // Returns how the whole loop ends, or none if it gets through the items.

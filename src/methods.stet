@@ -104,9 +104,10 @@ fn Heap.blur_by(edit self, owner: Value, method: Str, arguments: [Value]) -> Val
     method is "discard" | "pop" and @contents(owner) is some(items) and items.values.size > 1
   }
 
-  @edit_content(owner, content => content = :unlisted(content.parts() + arguments, is_filled))
+  parts = (@visible(owner) else panic("only a visible collection is blurred")).parts() + arguments
+  @work += parts.size
+  @refill(owner, :unlisted(parts, is_filled))
   if method == "clear" and arguments.is_empty() { @refill(owner, :joined([])) }
-  @work += @content_size(owner)
   @derive(".{method}()", [owner])
 }
 
@@ -145,19 +146,8 @@ fn Heap.known_method(edit self, owner: Value, name: Str, arguments: [Value]) -> 
 // Changes what's in a collection.
 fn Heap.edit_content(edit self, owner: Value, apply: fn(edit Content)) {
   :object(id) = owner.shape else panic("a collection is an object")
-  size = @content_size(owner)
   @change(id, object => apply(edit object.content))
-  @blur_views(owner, has_shrunk: @content_size(owner) < size or not @is_filled(owner))
-}
-
-fn Heap.content_size(self, collection: Value) -> Int {
-  match @visible(collection) {
-    some(:sequence(_, parts) | :unlisted(parts, _) | :joined(parts)) => parts.size
-    some(:loose_sequence(_, items)) => items.values.size
-    some(:dict(entries)) => entries.size
-    some(:loose_dict(entries)) => entries.size
-    else => 0
-  }
+  for view in @views.swap_remove(id) else [] { @spoil(view) }
 }
 
 fn Heap.refill(edit self, owner: Value, take content: Content) {
@@ -363,8 +353,8 @@ pub fn Heap.put(edit self, owner: Value, key: Value, value: Value) -> Bool {
     return true
   }
 
-  if @visible(owner) is some(:unlisted(_, _) | :joined(_)) and @kind(key) != :tuple {
-    _ = @blur_by(owner, "insert", [key, value])
+  if @visible(owner) is some(:unlisted(_, _) | :joined(_)) {
+    _ = @blur_by(owner, if @kind(key) == :tuple { "clear" } else { "insert" }, [key, value])
   } else if @merged(@entries(owner) else return false, [(key, value)]) is some(merged) {
     @refill(owner, @dict_of(merged))
   } else {

@@ -247,6 +247,12 @@ pub fn Heap.calculate(edit self, operator: Str, left: Value, right: Value) -> Va
     if a.size + b.size <= max_known_text { return constant(:text(a + b), basis) }
   }
 
+  if operator == "*" and left.shape is :constant(:text(a)) and right.integer() is some(times) {
+    if a.size <= max_known_text / max(times, 1) and times <= max_known_text {
+      return constant(:text(a.repeat(max(times, 0))), basis)
+    }
+  }
+
   if @combine(operator, left, right) is some(content) {
     return @make_from(content, operator, [left, right])
   }

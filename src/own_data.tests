@@ -115,6 +115,7 @@ test "a loop over what a slice or an operator leaves empty never runs" {
     "a = 'ab'[1:1]",
     "a = (1, 2)[0:1:-1]",
     "a = [1, 2] * 0",
+    "a = 'ab' * 0",
     "a = \{1} - \{1, 2}",
     "a = \{1} & \{2}",
     "a = b = \{1}\nb ^= \{1}",
@@ -175,13 +176,24 @@ test "a loop that may or may not run over the test's own data is not understood"
     "a = '\\n'.split()",
     "a = \{f(), 1} & \{2}",
     "a = \{1}\na.discard(f())",
-    "a = reversed([1])\nb = enumerate(a)",
+    "a = [1] + rows()\na[:] = []",
+    "a = enumerate(range(1000))\nb = list(a)",
     "a = [[], [1]]\na = min(a)",
-    "b = \{1: 2}\na = b.keys()\nb.clear()",
-    "b = [1]\na = zip(enumerate(b), [1])\nb.pop()",
   )
   expect verdict_of("{start}\nfor item in a:\n  assert h(item)")
     == "? the verdict depends on a value that the checker can't work out"
+}
+
+test "a view or an iterator isn't understood once its source has changed or is shared" {
+  start = each(
+    "b = \{1: f()}\na = b.values()\nb.clear()",
+    "b = [1]\na = zip(enumerate(b), [1])\nb.pop()",
+    "a = reversed([f()])\nb = enumerate(a)",
+  )
+  expect verdict_of("{start}\n{each("for item in a:\n  assert h(item)", "assert not list(a)")}")
+    == "? `a` is a view or an iterator, and the checker can't tell what's left in it"
+  expect verdict_of("a = \{1: 2}\nfor b, c in a.items():\n  a[b] = f(c)\nassert a[1]")
+    == "effective"
 }
 
 test "a list that has outside items added still has its own" {

@@ -70,6 +70,8 @@ type Object {
 
   // What this would be, if outside code had left the test's own collections alone.
   recalled: Value? = none,
+  is_iterator: Bool = false,
+  is_spoiled: Bool = false,  // It's a view or an iterator, and its source has changed or shares it.
 }
 
 // A positive number stands for a condition, and its negative for the opposite one.
