@@ -37,6 +37,8 @@ fn Heap.result_of(edit self, name: Str, arguments: [Value]) -> Value {
 
   result = if @keeps_items(name, arguments) {
     @derive_filled("{name}()", arguments)
+  } else if name.cut(' ').0 is "dict" | "list" | "set" | "sorted" {
+    @derive_collection("{name}()", arguments)
   } else {
     @derive("{name}()", arguments)
   }

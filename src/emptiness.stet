@@ -120,11 +120,11 @@ pub fn Heap.emptiness(edit self, collection: Value) -> Emptiness {
   // Outside code that's given an iterator is likely to use it up.
   earlier = @recall(collection)
   is_hidden = @visible(earlier) is none
-  @is_recalling = true
+  was_recalling = replace(edit @is_recalling, true)
   is_filled = (if is_hidden { @stretches(earlier) } else { [earlier] }).any(
     part => @is_filled(@recall(part)) and not (is_hidden and @kind(part) == :iterator)
   )
-  @is_recalling = false
+  @is_recalling = was_recalling
   if is_filled { return :filled }
 
   var waiting: List<Value> = [collection], seen = Set<Int>(), found = Emptiness.unclear
@@ -149,6 +149,13 @@ pub fn Heap.emptiness(edit self, collection: Value) -> Emptiness {
 // Returns the result of an operation that isn't worked out, but that's known to have items.
 fn Heap.derive_filled(edit self, operation: Str, operands: [Value]) -> Value {
   @derive_as(:unlisted(operands, true), operation, operands)
+}
+
+// The same for one that may be empty. It's the test's own unless outside code decides that.
+fn Heap.derive_collection(edit self, operation: Str, operands: [Value]) -> Value {
+  result = @derive(operation, operands)
+  if @emptiness(result) != :unclear { return result }
+  @derive_as(:unlisted(operands, false), operation, operands)
 }
 
 fn Heap.derive_as(edit self, take content: Content, operation: Str, operands: [Value]) -> Value {

@@ -46,6 +46,9 @@ pub fn Heap.call_method(edit self, owner: Value, name: Str, arguments: [Value]) 
       and @is_filled(owner)
       and (method != "strip" or arguments.is_empty()) {
     @derive_filled(".{name}()", operands)
+  } else if not is_constant
+      and (keepers.has(method) or method.ends_with("difference") or method == "intersection") {
+    @derive_collection(".{name}()", operands)
   } else {
     @derive(".{name}()", operands)
   }
@@ -72,8 +75,16 @@ fn Heap.text_method(edit self, owner: Value, name: Str, arguments: [Value]) -> V
   @make(:sequence(:list, pieces.map(piece => constant(:text(piece))))).based_on(owner.basis)
 }
 
-// Handles a method that adds items, where those or the collection's own aren't all known.
+// Handles a method that adds items or sorts them, where those or the collection's own aren't all
+// known.
 fn Heap.join_on(edit self, owner: Value, method: Str, arguments: [Value]) -> Value? {
+  if method is "sort" | "reverse"
+      and @visible(owner) is some(:joined(parts))
+      and not parts.any(part => @is_filled(@recall(part))) {
+    @refill(owner, :joined([@derive(method, copy parts)]))
+    return nothing()
+  }
+
   [argument] = arguments else return none
   more = match method {
     "append" | "add" => @make(:sequence(:list, [argument]))
@@ -81,14 +92,8 @@ fn Heap.join_on(edit self, owner: Value, method: Str, arguments: [Value]) -> Val
     else => return none
   }
 
-  if @question(owner) == -certainly and not @is_own_collection(@recall(more)) {
-    @refill(owner, :derived([more]))
-  } else if @can_be_joined(owner) {
-    @refill(owner, @joined(owner, more))
-  } else {
-    return none
-  }
-
+  if not @can_be_joined(owner) and @question(owner) != -certainly { return none }
+  @refill(owner, @joined(owner, more))
   nothing()
 }
 
@@ -146,7 +151,11 @@ fn Heap.known_method(edit self, owner: Value, name: Str, arguments: [Value]) -> 
 // Changes what's in a collection.
 fn Heap.edit_content(edit self, owner: Value, apply: fn(edit Content)) {
   :object(id) = owner.shape else panic("a collection is an object")
-  @change(id, object => apply(edit object.content))
+  @change(id, object => {
+    apply(edit object.content)
+    object.recalled = none
+  })
+
   for view in @views.swap_remove(id) else [] { @spoil(view) }
 }
 
@@ -213,7 +222,8 @@ fn Heap.call_set_method(edit self, owner: Value, name: Str, arguments: [Value]) 
   var items = try @contents(owner), result = nothing()
   match (name, arguments) {
     ("clear", []) => items.values.clear()
-    ("pop", []) => result = @take_any(edit items, owner, [], error: "KeyError")
+    ("pop", []) if items.values.size <= 1 or @any_outside([owner]) =>
+      result = @take_any(edit items, owner, [], error: "KeyError")
     ("remove" | "discard", [item]) => match (@find_item(items, item), name) {
       (:at(at), _) => _ = items.values.remove(at)
       (:absent, "remove") => fail NotFound { error: "KeyError" }

@@ -306,7 +306,13 @@ pub fn Heap.index(edit self, owner: Value, key: Value) -> Value {
       )
     }
     else => @slice(owner, key) else @loose_entry(owner, key) else {
-      result = @derive("[]", [owner, key])
+      is_slice = @bounds(key) is not none and @visible(owner) is some(:joined(_) | :unlisted(_, _))
+      result = if is_slice {
+        @derive_collection("[]", [owner, key])
+      } else {
+        @derive("[]", [owner, key])
+      }
+
       recalled =
         @as_recalled([owner, key], (edit heap, earlier) => heap.index(earlier[0], earlier[1]))
       return @recalling(result, recalled)

@@ -154,6 +154,7 @@ test "a collection that outside code has seen is taken to hold what the test lef
     ("b = a\nb *= 0", "a", "bypassed"),
     ("b = zip([1], [2])\ng(b)", "b", "bypassed"),
     ("for b in a:\n  break", "b", "effective"),
+    ("b = [] + rows()\ng(b)", "sorted(b)", "bypassed"),
   )
   expect verdict_of("{start}\n{change}\nfor item in {source}:\n  assert h(item)") == expected
 }
@@ -177,11 +178,23 @@ test "a loop that may or may not run over the test's own data is not understood"
     "a = \{f(), 1} & \{2}",
     "a = \{1}\na.discard(f())",
     "a = [1] + rows()\na[:] = []",
+    "b = [1]\ng(b)\na = [] + b\na[:] = []",
+    "a = \{3, 1}\na.pop()\na.add(3)\na.pop()",
     "a = enumerate(range(1000))\nb = list(a)",
     "a = [[], [1]]\na = min(a)",
   )
   expect verdict_of("{start}\nfor item in a:\n  assert h(item)")
     == "? the verdict depends on a value that the checker can't work out"
+}
+
+test "what's made from the test's own collection stays its own, even if its items aren't known" {
+  start = each(
+    "a = \{f()}.difference([1])\na.add(2)",
+    "a = sorted([1] + rows())\na.append(2)",
+    "a = ([1] + rows())[1:]\na.append(2)",
+    "a = []\na.extend(rows())\na.sort()\na.append(2)",
+  )
+  expect verdict_of("{start}\nfor item in a:\n  assert h(item)") == "effective"
 }
 
 test "a view or an iterator isn't understood once its source has changed or is shared" {
