@@ -19,7 +19,7 @@ import sys
 sys.dont_write_bytecode = True
 import drawn_tests
 import replay
-from real_python import TooManyRuns, listings_for, runs
+from real_python import TooManyRuns, describe, listings_for, runs
 
 
 def has_fail_in_disguise(test):
@@ -56,12 +56,6 @@ def fault_in(listed, test, is_exact):
     if listed["verdict"] not in expected:
         return f"it should be {' or '.join(expected)}"
     return replay.fault_in(test, listed["path"]) if listed["verdict"] == "suspect" else None
-
-
-def describe(fault, listed, first_line, lines):
-    shown = [f"{at:6} {line}" for at, line in enumerate(lines, first_line)]
-    shown += [f"{remark['line']:6} {remark['text']}" for remark in listed["path"] + listed["notes"]]
-    return "\n".join(shown + [f"is {listed['verdict']}, but {fault}"])
 
 
 def check(kind):

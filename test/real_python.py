@@ -171,7 +171,10 @@ def runs(test, is_broken, new_follower=lambda: None, is_steady=False):
         except SkipTest:
             run.ending = "skipped"
         except tuple(ERRORS) as error:
-            run.ending = "crashed" if error in run.outside_errors else "failed"
+            is_own_assertion = type(error) is AssertionError and error not in run.outside_errors
+            run.ending = "failed" if is_own_assertion else "crashed"
+        except (LookupError, RuntimeError, TypeError, ValueError):
+            run.ending = "crashed"
         yield run
 
         del choices[run.used :]
@@ -192,3 +195,9 @@ def listings_for(files):
     run = subprocess.run([os.environ["PROGRAM"], "--json", *files], capture_output=True)
     assert run.returncode == 1, run.stderr
     return [json.loads(line) for line in run.stdout.splitlines()]
+
+
+def describe(fault, listed, first_line, lines):
+    shown = [f"{at:6} {line}" for at, line in enumerate(lines, first_line)]
+    shown += [f"{remark['line']:6} {remark['text']}" for remark in listed["path"] + listed["notes"]]
+    return "\n".join(shown + [f"is {listed['verdict']}, but {fault}"])

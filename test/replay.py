@@ -217,6 +217,21 @@ class Counted:
         return not +self.left
 
 
+class InAnyRounds:
+    """Follows a run that takes just these steps, however often a loop has it take each."""
+
+    def __init__(self, steps):
+        self.steps = {step for step, _ in steps if not step[2].startswith("has ")}
+        self.left = set(self.steps)
+
+    def accepts(self, step, is_always_shown):
+        self.left.discard(step)
+        return step in self.steps or not is_always_shown
+
+    def is_at_end(self):
+        return not self.left
+
+
 class Beginning:
     """Follows the runs that begin with these steps, however they go on."""
 
@@ -260,10 +275,11 @@ def has_a_check(test, run):
     return False
 
 
-def fault_in(test, path):
+def fault_in(test, path, follower=InOrder):
     """Returns what's wrong with a suspect's path, if anything is."""
     steps = list(steps_of(path))
-    follower = Counted if any(remark["text"].endswith(" times)") for remark in path) else InOrder
+    if follower is InOrder and any(remark["text"].endswith(" times)") for remark in path):
+        follower = Counted
     if any(run.is_green() for run in runs_along(test, True, follower, steps)):
         return None  # What broken code can get through has no check.
     for run in runs_along(test, False, follower, steps):
