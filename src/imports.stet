@@ -42,20 +42,23 @@ fn Runner.import_module(edit self, scope: Int, imported: Import, span: Span) {
 }
 
 fn Runner.import_names(edit self, scope: Int, source: Str, names: [Import], span: Span) {
-  whole = @find_module(source, span)
+  stem = @suite.modules.resolve(@suite.scripts[span.file].path, source)
+  inner = if stem is some(found) { @scope_of_module(found) } else { none }
   for imported in names {
     if imported.name != "*" {
-      binding: Binding = if whole.shape is :module(stem) {
-        @member(stem, imported.name)
+      binding: Binding = if stem is some(found) {
+        @member(found, imported.name)
       } else {
-        :value(@heap.outside_name("{source}.{imported.name}"))
+        :value(@find_module("{source.trim_suffix(".")}.{imported.name}", span))
       }
 
       @bind(scope, imported.alias else imported.name, binding, span)
-    } else if whole.shape is :module(stem) and @scope_of_module(stem) is some(inner) {
-      for name, binding in copy @scopes[inner].variables {
+    } else if inner is some(loaded) {
+      for name, binding in copy @scopes[loaded].variables {
         if not name.starts_with("_") { @bind(scope, name, binding, span) }
       }
+    } else {
+      @may_raise(span)
     }
   }
 }

@@ -76,7 +76,8 @@ pub fn Modules.file_of(self, stem: Str) -> Int? { @files.get(stem) }
 
 pub fn Modules.has(self, stem: Str) -> Bool { @files.has(stem) or @folders.has(stem) }
 
-// Looks for a module beside the importing file, and then in each folder above that.
+// Looks for a module's file beside the importing file, and then in each folder above that. A bare
+// folder doesn't count, since a folder of tests often has the name of the code that it tests.
 pub fn Modules.resolve(self, importer: Str, name: Str) -> Text? {
   dots = name.skip(0, ".")
   relative = name[dots..].replace(".", "/")
@@ -84,7 +85,7 @@ pub fn Modules.resolve(self, importer: Str, name: Str) -> Text? {
   for _ in 1..dots { folder = try parent(folder) }
   loop {
     stem = inside(folder, relative)
-    if @has(stem) { return stem }
+    if @files.has(stem) { return stem }
     if dots > 0 { return none }
     folder = try parent(folder)
   }

@@ -46,6 +46,13 @@ pub fn report_on(source: Str) -> Text {
   report.as_text(verdicts.check(suite, max_work).map(entry => report.listing(suite, entry)))
 }
 
+// Returns all that's printed for the tests in one of a suite's files.
+pub fn report_in(files: [(Str, Str)], about: Str) -> Text {
+  suite = suite_of(files, "")
+  listings = verdicts.check(suite, max_work).map(entry => report.listing(suite, entry))
+  report.as_text(listings.filter(listed => listed.file == about))
+}
+
 fn summary(verdict: Verdict) -> Text {
   match verdict {
     :effective(_) => "effective"
