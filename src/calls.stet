@@ -222,7 +222,10 @@ fn Runner.give_away_functions(edit self, take waiting: List<Closure>, span: Span
     if not seen.add(closure) { continue }
     _ = readable_code(@suite, closure.function)
     function = @suite.function(closure.function)
-    if @suite.seems_to_assert(function.mentions) { @note(span, :gave_away(function.name)) }
+    if @suite.seems_to_assert(closure.function.file, function.mentions) {
+      @note(span, :gave_away(function.name))
+    }
+
     var reached = List<Value>()
     for name in function.mentions {
       if @find(closure.scope, name) is some(:value(value)) { reached.push(value) }

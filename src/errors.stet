@@ -74,7 +74,12 @@ fn Runner.attempt_and_handle(edit self, scope: Int, span: Span, attempt: Attempt
 
   // `try: f()` with `except: fail()` checks that f doesn't raise. Around other assertions, the same
   // handler only rewords a crash, and mustn't hide that those assertions check nothing.
-  kind: ForkKind = if @suite.seems_to_assert(attempt.mentions) { :raising } else { :outside }
+  kind: ForkKind = if @suite.seems_to_assert(span.file, attempt.mentions) {
+    :raising
+  } else {
+    :outside
+  }
+
   var raised = match @shielded(span, kind, inner => inner.execute_block(scope, attempt.body)) {
     :finished(:onward) => return @execute_block(scope, attempt.otherwise)
     :finished(flow) => return flow

@@ -5,53 +5,84 @@ import ./scripts { Script }
 // A module is known by its stem, which is its path without the extension or a final /__init__.
 pub type Modules { files: Map<Text, Int> = Map(), folders: Set<Text> = Set() }
 
+// For each file, those that import it.
+pub type Importers { by_file: Map<Int, List<Int>> = Map() }
+
+// The runner loads a file of this name for all the tests in its folder and below.
+const shared_fixtures = "conftest"
+
 // Code under test may lie among the tests, and mustn't be taken for their helpers. So a file is
 // followed only if the settings name it, or it has a check, or it imports a file that has one.
-pub fn Modules.find(scripts: [Script], settings: Config, has_check: fn(Script) -> Bool) -> Modules {
-  var everything = Modules {}, checking = Set<Int>()
-  for file, script in scripts {
-    everything.add(script.path, file)
-    if has_check(script) { checking.add(file) }
-  }
+pub fn Modules.find(
+  scripts: [Script],
+  settings: Config,
+  has_check: fn(Script) -> Bool,
+) -> (Modules, Importers) {
+  var everything = Modules {}
+  for file, script in scripts { everything.add(script.path, file) }
 
-  var importers = Map<Int, List<Int>>()
+  var importers = Importers {}
   for file, script in scripts {
     for name in imported_names(script) {
-      stem = everything.resolve(script.path, name) else continue
-      importers.get_or_insert(everything.file_of(stem) else continue, []).push(file)
+      importers.add(everything.files[everything.resolve(script.path, name) else continue], file)
     }
   }
 
-  var waiting = checking.keys()
-  while waiting.pop() is some(file) {
-    for importer in importers.get(file) else [] {
-      if checking.add(importer) { waiting.push(importer) }
-    }
+  var checking = Set<Int>(), followed = Modules {}
+  for file, script in scripts {
+    if has_check(script) { _ = importers.spread(file, edit checking) }
   }
 
-  var followed = Modules {}
   for file, script in scripts {
     is_named = settings.matches_path(:test_files, script.path)
       or settings.matches_path(:helper_files, script.path)
     if is_named or checking.has(file) { followed.add(script.path, file) }
+
+    var folder = parent(script.path.trim_prefix("/"))
+    while folder is some(above) {
+      if everything.file_of(inside(above, shared_fixtures)) is some(shared) {
+        importers.add(shared, file)
+      }
+
+      folder = parent(above)
+    }
   }
 
-  followed
+  (followed, importers)
 }
 
-fn imported_names(script: Script) -> List<Text> {
-  var names = List<Text>()
-  for statement in script.top_level {
-    if statement.action is :import_modules(imports) {
-      names.append(imports.map(imported => imported.name))
-    }
+fn Importers.add(edit self, imported: Int, importer: Int) {
+  @by_file.get_or_insert(imported, []).push(importer)
+}
 
-    :import_names(source, members) = statement.action else continue
-    names.push(source)
-    for member in members { names.push("{source.trim_suffix(".")}.{member.name}") }
+// Adds a file to `reached`, with all that import it, directly or not. Returns those that are new.
+pub fn Importers.spread(self, file: Int, edit reached: Set<Int>) -> List<Int> {
+  var added = List<Int>(), at = 0
+  if reached.add(file) { added.push(file) }
+  while added.get(at) is some(imported) {
+    at += 1
+    for importer in @by_file.get(imported) else continue {
+      if reached.add(importer) { added.push(importer) }
+    }
   }
 
-  names
+  added
+}
+
+// Importing a.b also imports a.
+fn imported_names(script: Script) -> List<Text> {
+  var names = Set<Text>()
+  for imported in script.imports {
+    dots = imported.name.skip(0, ".")
+    if dots > 0 { names.add(imported.name[..dots]) }
+    for at in dots..imported.name.size {
+      if imported.name[at] == '.' { names.add(imported.name[..at]) }
+    }
+
+    names.add(imported.name)
+  }
+
+  names.keys()
 }
 
 fn parent(path: Str) -> Text? {

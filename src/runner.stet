@@ -44,6 +44,7 @@ const max_chosen_rounds = 100
 // The state of one path. Each path starts from a copy of the state in which a file was loaded.
 pub type Runner {
   suite: read Suite,
+  file: Int,  // The one that the tests are collected from.
   heap: Heap = Heap.new(),
   scopes: List<Frozen<Scope>> = [],
   file_scopes: Map<Int, Int> = Map(),
@@ -78,7 +79,7 @@ pub data FileSkipped { span: Span }
 // Runs a file's top level, whose variables are then in the first scope. Fails with a Problem if
 // that can't be followed, or with FileSkipped.
 pub fn load(suite: Suite, file: Int, max_work: Int) -> Runner {
-  var runner = Runner { suite, max_work }
+  var runner = Runner { suite, file, max_work }
   start = Span { file, line: 1, start: 0, end: 0 }
   ending = runner.ending_of(start, inner => {
     _ = inner.load_file(file)

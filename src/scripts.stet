@@ -2,7 +2,7 @@
 // or to unknown syntax around it.
 import ./expressions { Cursor, Expr }
 import ./lexer { Line, Problem, Span }
-import ./statements { Statement }
+import ./statements { Import, Statement }
 
 pub data Script {
   path: Text,
@@ -10,6 +10,7 @@ pub data Script {
   damage: Problem?,
   top_level: List<Statement>,
   functions: List<Function>,  // In the order of their lines.
+  imports: List<Import>,      // From anywhere in the file. `from a import b` imports a.b.
   mentions: Set<Text>,
 }
 
@@ -49,13 +50,41 @@ pub fn parse(path: Str, source: Str, file: Int) -> Script {
     }
   }
 
+  top_level = statements.parse_top_level(lines)
+  var imports = imports_in(top_level)
+  for function in functions {
+    if function.code is :readable(code) and function.mentions.has("import") {
+      imports.append(imports_in(code.body))
+    }
+  }
+
   Script {
     path,
     source,
     damage: lexed.damage,
-    top_level: statements.parse_top_level(lines),
+    top_level,
     functions,
+    imports,
     mentions: lexer.mentions_in(lines),
+  }
+}
+
+fn imports_in(block: [Statement]) -> List<Import> {
+  block.flat_map(statement => match statement.action {
+    :import_modules(imports) => imports
+    :import_names(source, members) =>
+      members.map(member => Import { ..member, name: "{source.trim_suffix(".")}.{member.name}" })
+    :assign([Expr { form: :name("pytest_plugins"), .. }], value) => plugins_in(value)
+    else => imports_in(statement.children())
+  })
+}
+
+// The runner imports the modules that a file lists as its plugins.
+fn plugins_in(listed: Expr) -> List<Import> {
+  match listed.form {
+    :constant(:text(name)) => [Import { name, alias: none }]
+    :list(items) | :tuple(items) => items.flat_map(item => plugins_in(item))
+    else => []
   }
 }
 

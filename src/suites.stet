@@ -2,7 +2,7 @@
 import ./config { Config, Key }
 import ./expressions { Expr }
 import ./lexer { Span }
-import ./modules { Modules }
+import ./modules { Importers, Modules }
 import ./scripts { Function, Script }
 import ./statements { Statement }
 
@@ -15,9 +15,14 @@ pub type Suite {
   pub readonly scripts: List<Script>,
   pub readonly config: Config,
   pub readonly modules: Modules,
+  importers: Importers,
   mentions: Set<Text>,
-  asserting_names: Set<Text>,
-  checking_fixtures: Set<Text>,
+  assertions: Set<Text>,
+
+  // These go by names, so each comes with the files that can see such a function. What's said of a
+  // test mustn't depend on any other file.
+  asserting_functions: Map<Text, Set<Int>>,
+  checking_fixtures: Map<Text, Set<Int>>,
 }
 
 pub fn Suite.new(sources: [Source], take config: Config) -> Suite {
@@ -30,23 +35,25 @@ pub fn Suite.new(sources: [Source], take config: Config) -> Suite {
 
   assertions = mentions.filter(name => is_assertion(name, config))
   checks = assertions.union(mentions.filter(name => config.matches(:stand_ins, name)))
-  modules = Modules.find(parsed, config, script => {
+  (modules, importers) = Modules.find(parsed, config, script => {
     script.mentions.any(name => checks.has(name))
       or script.functions.any(function => is_assertion(function.name, config))
   })
 
-  asserting_names = find_asserting_names(parsed, assertions.keys())
-  var checking_fixtures = Set<Text>()
-  for script in parsed {
-    for function in script.functions {
-      has_check = function.mentions.any(name => checks.has(name) or asserting_names.has(name))
-      if has_check and function.is_decorated and function.home == :top_level {
-        checking_fixtures.add(function.name)
-      }
-    }
+  var suite = Suite {
+    scripts: parsed,
+    config,
+    modules,
+    importers,
+    mentions,
+    assertions,
+    asserting_functions: Map(),
+    checking_fixtures: Map(),
   }
 
-  Suite { scripts: parsed, config, modules, mentions, asserting_names, checking_fixtures }
+  suite.asserting_functions = suite.find_asserting_functions()
+  suite.checking_fixtures = suite.find_checking_fixtures(checks)
+  suite
 }
 
 const assertion_keys: List<Key> = [
@@ -62,37 +69,80 @@ fn is_assertion(name: Str, settings: Config) -> Bool {
   name is "assert" | "AssertionError" or assertion_keys.any(key => settings.matches(key, name))
 }
 
-// Returns the names of assertions, and of the functions that seem to lead to one.
-fn find_asserting_names(parsed: [Script], assertions: [Text]) -> Set<Text> {
-  var users = Map<Text, List<Text>>()
-  for script in parsed {
+// Finds the functions that seem to lead to an assertion. Another name for one counts as one.
+fn Suite.find_asserting_functions(self) -> Map<Text, Set<Int>> {
+  var users = Map<Text, Map<Int, List<Text>>>(), waiting = List<(Int, Text)>()
+  for file, script in @scripts {
+    var uses = List<(Str, Str)>()
     for function in script.functions {
-      for name in function.mentions {
-        users.get_or_insert(name, []).extend([function.name, ".{function.name}"])
+      if not is_mentioned(function.name, @mentions) { continue }
+      for name in function.mentions { uses.push((function.name, name)) }
+    }
+
+    for imported in script.imports {
+      if imported.alias is some(alias) and imported.name.cut_last('.').1 is some(name) {
+        uses.push((alias, name))
+      }
+    }
+
+    for (user, name) in uses {
+      if @assertions.has(name) { waiting.push((file, user)) }
+      users.get_or_insert(name.trim_prefix("."), Map()).get_or_insert(file, []).push(user)
+    }
+  }
+
+  var found = Map<Text, Set<Int>>()
+  while waiting.pop() is some((home, name)) {
+    for file in @importers.spread(home, edit found.get_or_insert(name, Set())) {
+      for user in (users.get(name) else break).get(file) else continue {
+        waiting.push((file, user))
       }
     }
   }
 
-  var found = Set<Text>()
-  var waiting = copy assertions
-  while waiting.pop() is some(name) {
-    if found.add(name) and users.get(name) is some(names) { waiting.extend(names) }
+  found
+}
+
+fn Suite.find_checking_fixtures(self, checks: Set<Text>) -> Map<Text, Set<Int>> {
+  var found = Map<Text, Set<Int>>()
+  for file, script in @scripts {
+    for function in script.functions {
+      if not function.is_decorated or function.home != :top_level { continue }
+      if not @mentions.has(function.name) { continue }
+      if function.mentions.any(name => checks.has(name))
+          or @seems_to_assert(file, function.mentions) {
+        _ = @importers.spread(file, edit found.get_or_insert(function.name, Set()))
+      }
+    }
   }
 
   found
+}
+
+fn is_mentioned(name: Str, mentions: Set<Text>) -> Bool {
+  mentions.has(name) or mentions.has(".{name}")
 }
 
 pub fn Suite.is_test_file(self, file: Int) -> Bool {
   @config.matches_path(:test_files, @scripts[file].path)
 }
 
-pub fn Suite.mentions_name(self, name: Str) -> Bool {
-  @mentions.has(name) or @mentions.has(".{name}")
+// Returns whether a name is written in a file, or in any that imports it.
+pub fn Suite.mentions_name(self, file: Int, name: Str) -> Bool {
+  if not is_mentioned(name, @mentions) { return false }
+  if is_mentioned(name, @scripts[file].mentions) { return true }
+  var reached = Set<Int>()
+  @importers.spread(file, edit reached)
+    .any(importer => is_mentioned(name, @scripts[importer].mentions))
 }
 
 // This goes by names alone, so it's only for guessing what an author meant.
-pub fn Suite.seems_to_assert(self, names: Set<Text>) -> Bool {
-  names.any(name => @asserting_names.has(name))
+pub fn Suite.seems_to_assert(self, file: Int, names: Set<Text>) -> Bool {
+  names.any(name => @is_asserting_name(file, name))
+}
+
+fn Suite.is_asserting_name(self, file: Int, name: Str) -> Bool {
+  @assertions.has(name) or @asserting_functions.get(name.trim_prefix("."))?.has(file) == true
 }
 
 // Returns the statements in a block that are assertions, or that seem to call one.
@@ -126,11 +176,14 @@ pub fn Suite.ends_by_failing(self, block: [Statement]) -> Bool {
 }
 
 fn Suite.names_assertion(self, expr: Expr) -> Bool {
-  @asserting_names.has(expr.dotted_name() else "")
+  @is_asserting_name(expr.span.file, expr.dotted_name() else "")
 }
 
-// Returns whether a decorated function of this name has an assertion or makes a stand-in.
-pub fn Suite.is_checking_fixture(self, name: Str) -> Bool { @checking_fixtures.has(name) }
+// Returns whether a file can see a decorated function of this name that has an assertion or makes a
+// stand-in.
+pub fn Suite.is_checking_fixture(self, file: Int, name: Str) -> Bool {
+  @checking_fixtures.get(name)?.has(file) == true
+}
 
 pub fn Suite.function(self, id: FunctionId) -> read Function {
   @scripts[id.file].functions[id.index]

@@ -47,7 +47,7 @@ fn Runner.run_test(edit self, test: Closure) {
 
 // The runner supplies a test's parameters, so they're values from outside.
 fn Runner.supplied_value(edit self, name: Str, span: Span) -> Value {
-  if @suite.is_checking_fixture(name) {
+  if @suite.is_checking_fixture(@file, name) {
     fail Problem {
       span,
       message: "`{name}` seems to come from a fixture with an assertion or a stand-in, and fixtures aren't followed",

@@ -166,9 +166,9 @@ fn looks_like_a_test(suite: Suite, function: Function) -> Bool {
     function.code is :readable(code) and code.parameters.is_empty() and not function.is_decorated
   function.home == :top_level
     and (is_bare or function.name.lower_ascii().contains("test"))
-    and not suite.mentions_name(function.name)
+    and not suite.mentions_name(function.span.file, function.name)
     and not suite.config.matches(:hook_names, function.name)
-    and suite.seems_to_assert(function.mentions)
+    and suite.seems_to_assert(function.span.file, function.mentions)
 }
 
 fn judge(suite: Suite, loaded: Runner, test: Closure, max_work: Int) -> Verdict {
@@ -213,7 +213,8 @@ fn judge(suite: Suite, loaded: Runner, test: Closure, max_work: Int) -> Verdict 
         return :suspect(:swallowed, other.steps)
       }
 
-      :suspect(weakness_of(path.steps, suite.seems_to_assert(function.mentions)), path.steps)
+      has_assertion = suite.seems_to_assert(test.function.file, function.mentions)
+      :suspect(weakness_of(path.steps, has_assertion), path.steps)
     }
   }
 }
