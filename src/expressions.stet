@@ -57,12 +57,6 @@ pub fn Expr.dotted_name(self) -> Text? {
 // Python itself refuses deeper nesting, and the limit keeps the checker within its stack.
 const max_nesting = 200
 
-const keywords: List<Text> = [
-  "and", "as", "assert", "async", "await", "break", "class", "continue", "def", "del", "elif",
-  "else", "except", "finally", "for", "from", "global", "if", "import", "in", "is", "lambda",
-  "nonlocal", "not", "or", "pass", "raise", "return", "try", "while", "with", "yield",
-]
-
 // From the loosest to the tightest.
 const operator_levels: List<List<Text>> = [
   ["|"],
@@ -111,7 +105,7 @@ pub fn Cursor.since(self, start: Span) -> Span { start.through(@tokens[@at - 1].
 
 pub fn Cursor.name(edit self) -> Text {
   token = @tokens.get(@at) else fail @unexpected()
-  if token.kind != :word or keywords.has(token.text) { fail @unexpected() }
+  if token.kind != :word or lexer.keywords.has(token.text) { fail @unexpected() }
   @at += 1
   token.text
 }

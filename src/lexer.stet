@@ -18,7 +18,14 @@ pub data Problem { span: Span, message: Text }
 pub data Lexed { lines: List<Line>, damage: Problem? }
 
 const word_bytes = ascii_set_where(c => c is 'a'..='z' | 'A'..='Z' | '0'..='9' | '_')
+const form_feed: u8 = 12
 const string_prefixes: List<Text> = ["r", "b", "f", "u", "rb", "br", "rf", "fr"]
+
+pub const keywords: List<Text> = [
+  "and", "as", "assert", "async", "await", "break", "class", "continue", "def", "del", "elif",
+  "else", "except", "finally", "for", "from", "global", "if", "import", "in", "is", "lambda",
+  "nonlocal", "not", "or", "pass", "raise", "return", "try", "while", "with", "yield",
+]
 
 const long_symbols: List<Text> = [
   "**=", "//=", "<<=", ">>=", "==", "!=", "<=", ">=", "+=", "-=", "*=", "/=", "%=", "&=", "|=",
@@ -54,8 +61,13 @@ fn Lexer.report(edit self, span: Span, message: Str) {
 
 fn Lexer.read_indent(edit self) -> Int {
   var indent = 0
-  while @source.get(@at) is some(byte) and byte is ' ' | '\t' {
-    indent = if byte == '\t' { (indent + 1).round_up(8) } else { indent + 1 }
+  while @source.get(@at) is some(byte) and byte is ' ' | '\t' | lexer.form_feed {
+    indent = match byte {
+      ' ' => indent + 1
+      '\t' => (indent + 1).round_up(8)
+      else => 0
+    }
+
     @at += 1
   }
 
@@ -196,7 +208,7 @@ pub fn calls_in(line: Line) -> List<Text> {
   var names = List<Text>()
   for at, token in line.tokens {
     before = if at == 0 { "" } else { line.tokens[at - 1].text[..] }
-    is_call = token.kind == :word and line.tokens.get(at + 1)?.text == "("
+    is_call = token.kind == :word and is_called(line.tokens, at)
     if is_call and before is not ("." | "def" | "class") { names.push(token.text) }
     if token.kind == :string { names.append(calls_in_template(token)) }
   }
@@ -204,9 +216,39 @@ pub fn calls_in(line: Line) -> List<Text> {
   names
 }
 
+// Brackets of its own make no difference, so (a)(b) calls a, while f(a)(b) doesn't.
+fn is_called(tokens: [Token], at: Int) -> Bool {
+  var depth = 0
+  while tokens.get(at - depth - 1)?.text == "(" and tokens.get(at + depth + 1)?.text == ")" {
+    depth += 1
+  }
+
+  if tokens.get(at + depth + 1)?.text != "(" { return false }
+  if depth == 0 { return true }
+  before = tokens.get(at - depth - 1) else return true
+  keywords.has(before.text) or (before.kind == :symbol and before.text is not (")" | "]" | "}"))
+}
+
 fn calls_in_template(string: Token) -> List<Text> {
   quote = string.text.find_in(ascii_set(`"'`)) else panic("a string token has a quote")
   if not string.text[..quote].lower_ascii().has('f') { return [] }
-  parts = string.text.replace("\{\{", "").split('{').map(part => "{part.cut('}').0}")
-  parts[1..].flat_map(hole => lex(hole, string.span.file).lines.flat_map(line => calls_in(line)))
+
+  // A hole may have braces of its own, for a dict or for a hole in its format.
+  text = string.text
+  var names = List<Text>(), depth = 0, start = 0, at = quote
+  while text.get(at) is some(byte) {
+    at += 1
+    if byte == '{' and depth == 0 and text.get(at) == '{' {
+      at += 1
+    } else if byte == '{' {
+      if depth == 0 { start = at }
+      depth += 1
+    } else if byte == '}' and depth > 0 {
+      depth -= 1
+      if depth > 0 { continue }
+      for line in lex(text[start..at - 1], string.span.file).lines { names.append(calls_in(line)) }
+    }
+  }
+
+  names
 }

@@ -34,6 +34,25 @@ test "a call is of the nearest function with that name" {
   expect verdicts_of(source) == ["test_outer: effective", "test_one: nested"]
 }
 
+test "a method doesn't hide a call of a function with its name" {
+  source = """
+    def test_outer():
+      def test_one(): assert f()
+      def other():
+        class A:
+          def test_one(self): pass
+        test_one()
+    """
+  expect verdicts_of(source)
+    == ["test_outer: bypassed", "test_one: ? classes are outside the syntax"]
+}
+
+test "a test is found after any of Python's line breaks, and after a form feed" {
+  end = each("\n", "\r\n", "\r", "\n  \u{c}")
+  expect verdicts_of("def test_a(): assert f()  # why{end}def test_b(): pass")
+    == ["test_a: effective", "test_b: no_assertion"]
+}
+
 test "a local helper isn't listed in any file, unless the runner collects it" {
   source = "def make():\n  def test_one(): assert f()\n  if False: test_one()\n  return test_one\n"
   expect verdicts_in([(each("test_a.py", "checks.py"), source)])
@@ -49,6 +68,9 @@ table Mention   | code: Str                     | is_call: Bool {
   in_sibling    | "def other():\n  test_one(1)" | true
   in_template   | "log(f'a \{test_one(1)}')"    | true
   beyond_syntax | "[test_one(a) for a in b]"    | true
+  in_brackets   | "(test_one)(1)"               | true
+  in_format     | "log(f'\{a:\{test_one(1)}}')" | true
+  passed_on     | "run(test_one)(1)"            | false
   passed        | "run(test_one)"               | false
   method        | "shop.test_one(1)"            | false
   longer_name   | "my_test_one(1)"              | false

@@ -29,7 +29,9 @@ pub type Parsed = readable(Code) | unreadable(Problem)
 pub data Code { decorators: List<Expr>, parameters: List<Parameter>, body: List<Statement> }
 pub data Parameter { name: Text, fallback: Expr? }
 
-pub fn parse(path: Str, source: Str, file: Int) -> Script {
+pub fn parse(path: Str, text: Str, file: Int) -> Script {
+  // To Python, a CR by itself ends a line too.
+  source = if text.has('\r') { text.replace("\r\n", "\n").replace("\r", "\n") } else { "{text}" }
   lexed = lexer.lex(source, file)
   lines = lexed.lines
   var functions = List<Function>(), enclosing = List<(Int, Home)>()
@@ -89,16 +91,18 @@ fn plugins_in(listed: Expr) -> List<Import> {
 }
 
 // Adds each function to `called` if the body that defines it has a call of it, outside its own
-// lines. Returns how often this body calls each name that it doesn't define.
-fn find_calls(body: [Line], edit called: Set<Span>) -> Map<Text, Int> {
+// lines. Returns how often this body calls each name that it doesn't define. A class's methods
+// can't be called by their names alone, so they hide nothing.
+fn find_calls(body: [Line], edit called: Set<Span>, is_class: Bool = false) -> Map<Text, Int> {
   var calls = Map<Text, Int>(), defined = List<(Text, Span, Int)>(), at = 0
   while body.get(at) is some(line) {
     name = statements.defined_name(line)
-    end = if name is none { at + 1 } else { statements.end_of_block(body, at) }
-    var own = find_calls(body[at + 1..end], edit called)
+    opens_class = statements.class_name(line) is not none
+    end = if name is not none or opens_class { statements.end_of_block(body, at) } else { at + 1 }
+    var own = find_calls(body[at + 1..end], edit called, opens_class)
     for callee in lexer.calls_in(line) { own.increment(callee) }
     for callee, count in own { calls.get_or_insert(callee, 0) += count }
-    if name is some(text) {
+    if name is some(text) and not is_class {
       defined.push((text, line.tokens[0].span, own.get(text) else 0))
     }
 
