@@ -37,6 +37,14 @@ table kind_of(verdict: Verdict) -> Kind {
 }
 
 pub fn listing(suite: Suite, entry: Entry) -> Listing {
+  // A test is listed under its own name and place, and with its own verdict.
+  claim result.file == suite.scripts[entry.test.file].path
+  claim result.name == suite.scripts[entry.test.file].functions[entry.test.index].name
+  claim result.line == suite.scripts[entry.test.file].functions[entry.test.index].span.line
+  claim (result.verdict == :effective) == (entry.verdict is :effective(_))
+  claim (result.verdict == :suspect) == (entry.verdict is :suspect(_, _))
+  claim (result.verdict == :never_run) == (entry.verdict is :never_run(_))
+
   function = suite.function(entry.test)
   var listed = Listing {
     name: function.name,

@@ -30,20 +30,16 @@ pub data Code { decorators: List<Expr>, parameters: List<Parameter>, body: List<
 pub data Parameter { name: Text, fallback: Expr? }
 
 pub fn parse(path: Str, text: Str, file: Int) -> Script {
+  // Only a nested function can be left off the list as a local helper.
+  claim every function in result.functions {
+    if function.is_local_helper { function.home is :in_function(_) }
+  }
+
   // To Python, a CR by itself ends a line too.
   source = if text.has('\r') { text.replace("\r\n", "\n").replace("\r", "\n") } else { "{text}" }
   lexed = lexer.lex(source, file)
   lines = lexed.lines
-  var functions = List<Function>(), enclosing = List<(Int, Home)>()
-  for at, line in lines {
-    while enclosing.last() is some((indent, _)) and indent >= line.indent { _ = enclosing.pop() }
-    if statements.class_name(line) is some(name) { enclosing.push((line.indent, :in_class(name))) }
-    name = statements.defined_name(line) else continue
-    home: Home = if enclosing.last() is some((_, nearest)) { nearest } else { :top_level }
-    functions.push(parse_function(lines, at, name, home))
-    enclosing.push((line.indent, :in_function(name)))
-  }
-
+  var functions = find_functions(lines)
   if functions.any(function => function.home is :in_function(_)) {
     var called = Set<Span>()
     _ = find_calls(lines, edit called)
@@ -68,6 +64,35 @@ pub fn parse(path: Str, text: Str, file: Int) -> Script {
     functions,
     imports,
     mentions: lexer.mentions_in(lines),
+  }
+}
+
+fn find_functions(lines: [Line]) -> List<Function> {
+  // Each `def` line gives one function, with its name and its place, whatever is around it.
+  claim result.map(function => (function.name, function.span))
+    == lines.filter_map(line => definition_on(line))
+  claim every function in result { not function.is_local_helper }
+
+  var functions = List<Function>(), enclosing = List<(Int, Home)>()
+  for at, line in lines {
+    while enclosing.last() is some((indent, _)) and indent >= line.indent { _ = enclosing.pop() }
+    if statements.class_name(line) is some(name) { enclosing.push((line.indent, :in_class(name))) }
+    name = statements.defined_name(line) else continue
+    home: Home = if enclosing.last() is some((_, nearest)) { nearest } else { :top_level }
+    functions.push(parse_function(lines, at, name, home))
+    enclosing.push((line.indent, :in_function(name)))
+  }
+
+  functions
+}
+
+spec fn definition_on(line: Line) -> (Text, Span)? {
+  match line.tokens {
+    [first, name, ..] if first.text == "def" and name.kind == :word => (name.text, first.span)
+    [first, second, name, ..]
+      if first.text == "async" and second.text == "def" and name.kind == :word =>
+        (name.text, first.span)
+    else => none
   }
 }
 

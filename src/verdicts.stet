@@ -172,6 +172,11 @@ fn looks_like_a_test(suite: Suite, function: Function) -> Bool {
 }
 
 fn judge(suite: Suite, loaded: Runner, test: Closure, max_work: Int) -> Verdict {
+  // A suspect's path never rests on something that the checker noted as a guess.
+  claim if result is :suspect(_, path) {
+    every step in path { step.event != :guessed }
+  }
+
   function = suite.function(test.function)
   var budget = max_work
   outcome = search.search(plan => loaded.follow(test, plan, edit budget)) catch problem {
