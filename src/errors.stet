@@ -156,6 +156,7 @@ fn Runner.raise(edit self, scope: Int, span: Span, error: Expr?) {
   if @caught.get(value.shape) is some(earlier) { fail earlier }
   full_name = @heap.name_of(value) else "?"
   name = full_name.cut_last('.').1 else full_name
+  if name == skip_error { @skip(span) }
   @note(span, if name == assertion_error { :broke } else { :raised })
   fail @error(if name.starts_with("?") { none } else { name }, is_deliberate: true)
 }

@@ -58,3 +58,8 @@ test "a call that may be of any helper is not understood" {
   expect verdict_of("[check][f()](1)", top: "def check(a): assert g(a)")
     == "? the checker can't tell which function is called"
 }
+
+test "raising the runner's own error for a skip is a skip" {
+  expect verdict_of("raise Skipped('later')") == "always_skipped"
+  expect verdicts_of("raise outcomes.Skipped\ndef test_a(): pass") == ["test_a: always_skipped"]
+}
