@@ -77,6 +77,23 @@ test "what's known about a condition is true" (
   if heap.truth(later) is :known(is_true, _) { expect is_true == asked.holds(first, second) }
 }
 
+test "what's worked out from several conditions together is true" (
+  settled: List<Formula>,
+  first: Bool,
+  second: Bool,
+) {
+  var heap = Heap.new()
+  for formula in settled {
+    value = formula.value(edit heap)
+    heap.settle(value, formula.holds(first, second))
+  }
+
+  for formula in settled + [Formula.first, :second] {
+    value = formula.value(edit heap)
+    if heap.truth(value) is :known(is_true, _) { expect is_true == formula.holds(first, second) }
+  }
+}
+
 test "a condition that can't be false is known" {
   var heap = Heap.new()
   value = Formula.joined(false, :first, each(Formula.truth(true), Formula.opposite(:first)))
