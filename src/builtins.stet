@@ -79,6 +79,8 @@ fn Heap.known_result(edit self, name: Str, arguments: [Value]) -> Value? {
       @make_sequence(try Sequence.from_name(name), try @contents(source))
     ("dict", [source]) => @make_dict(try @entries(source))
     ("len", [source]) => {
+      if @visible(source) is some(:sequence(:list | :tuple, known)) { return number(known.size) }
+      if @visible(source) is some(:dict(entries)) { return number(entries.size) }
       items = try @contents(source)
       if items.is_counted { constant(:number(items.values.size)) } else { none }
     }

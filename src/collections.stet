@@ -102,19 +102,14 @@ pub fn Heap.stretches(edit self, value: Value) -> List<Value> {
   stretches
 }
 
-// Returns the content of `left + right`, where the items of one aren't known. Keeping the two
-// apart stops an assertion on a known item from passing for a check on an unknown one.
-fn Heap.joined(edit self, left: Value, right: Value) -> Content {
-  var parts = List<Value>()
-  for operand in [left, right] {
-    if @is_own_collection(@recall(operand)) and @visible(operand) is not some(:joined(_)) {
-      parts.push(@call_pure("list", [operand]))  // A copy, since the original may change.
-    } else {
-      parts.append(@stretches(operand))
-    }
+// Returns what stands for one side of `a + b`, where the items of either aren't known. Keeping the
+// sides apart stops an assertion on a known item from passing for a check on an unknown one.
+fn Heap.parts_to_join(edit self, side: Value) -> List<Value> {
+  if @is_own_collection(@recall(side)) and @visible(side) is not some(:joined(_)) {
+    [@call_pure("list", [side])]  // A copy, since the original may change.
+  } else {
+    @stretches(side)
   }
-
-  :joined(parts)
 }
 
 fn Heap.can_be_joined(self, value: Value) -> Bool {

@@ -95,7 +95,7 @@ pub fn Heap.note_loop(edit self, collection: Value) {
 fn Heap.is_filled(self, value: Value) -> Bool {
   match (value.shape, @visible(value)) {
     (:constant(:text(text)), _) => not text.is_blank()
-    (:constant(:spelled(text)), _) => has_a_letter(text)
+    (:constant(:spelled(text)), _) => has_a_mark(text)
     (_, some(:sequence(_, items))) => not items.is_empty()
     (_, some(:dict(entries))) => not entries.is_empty()
     (_, some(:loose_dict(entries))) => not entries.is_empty()
@@ -104,13 +104,18 @@ fn Heap.is_filled(self, value: Value) -> Bool {
   }
 }
 
-// Returns whether a string, as it's spelled, has a letter or a digit that isn't in an escape.
-fn has_a_letter(spelling: Str) -> Bool {
+// Returns whether a string, as it's spelled, is sure to have more than whitespace.
+fn has_a_mark(spelling: Str) -> Bool {
   quote = spelling.find_in(ascii_set(`"'`)) else return false
   for at, stretch in spelling[quote..].split('\\').list() {
-    escape_size = if at == 0 { 0 } else if stretch.get(0) is some('n' | 'r' | 't') { 1 } else { 9 }
+    escape_size = match stretch.get(0) {
+      _ if at == 0 => 0
+      some('x' | 'u' | 'U' | 'N' | '0'..='7') => stretch.size
+      else => 1
+    }
+
     rest = stretch.bytes[min(escape_size, stretch.size)..]
-    if rest.any(byte => byte.is_letter() or byte.is_digit()) { return true }
+    if rest.any(byte => byte is '!'..='~' and byte is not ('"' | '\'')) { return true }
   }
 
   false

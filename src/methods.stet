@@ -93,7 +93,13 @@ fn Heap.join_on(edit self, owner: Value, method: Str, arguments: [Value]) -> Val
   }
 
   if not @can_be_joined(owner) and @question(owner) != -certainly { return none }
-  @refill(owner, @joined(owner, more))
+  added = @parts_to_join(more)
+  if @visible(owner) is some(:joined(_)) {
+    @edit_content(owner, content => if edit content is :joined(parts) { parts.extend(added) })
+  } else {
+    @refill(owner, :joined(@parts_to_join(owner) + added))
+  }
+
   nothing()
 }
 
@@ -128,6 +134,16 @@ fn Heap.known_method(edit self, owner: Value, name: Str, arguments: [Value]) -> 
       @add_items(owner, Items { values: [item] })
     (some(:list), "extend" | "+=", [more]) | (some(:set), "update", [more]) =>
       @add_items(owner, try @go_through(more))
+    (some(:list), "insert", [before, item])
+        if @visible(owner) is some(:sequence(_, known)) and before.integer() is some(at) => {
+      size = known.size
+      @work += size / 64
+      @edit_content(owner, content => if edit content is :sequence(_, items) {
+        items.insert(place_of(at, size, is_forward: true), item)
+      })
+
+      nothing()
+    }
     (_, _, [operand]) if name.ends_with("=") and not name.has(' ') =>
       @update(owner, name.trim_suffix("="), operand)
     (some(:set), "union" | "difference" | "intersection", [other]) => {
@@ -191,7 +207,7 @@ fn Heap.call_list_method(edit self, owner: Value, name: Str, arguments: [Value])
   match (name, arguments) {
     ("clear", []) => items.values.clear()
     ("insert", [before, item]) => if before.integer() is some(at) {
-      items.values.insert(if at < 0 { max(at + size, 0) } else { min(at, size) }, item)
+      items.values.insert(place_of(at, size, is_forward: true), item)
     } else {
       items = Items { ..items, values: @some_items(size + 1, [owner] + arguments) }
     }

@@ -259,7 +259,7 @@ pub fn Heap.calculate(edit self, operator: Str, left: Value, right: Value) -> Va
 
   is_sum = operator is "+" | "|"
   result = if is_sum and (@can_be_joined(left) or @can_be_joined(right)) {
-    @derive_as(@joined(left, right), operator, [left, right])
+    @derive_as(:joined(@parts_to_join(left) + @parts_to_join(right)), operator, [left, right])
   } else if is_sum and (@is_filled(left) or @is_filled(right)) and not @any_outside([left, right]) {
     @derive_filled(operator, [left, right])
   } else if [left, right].all(

@@ -166,6 +166,7 @@ test "a loop is sure to run over what's made from items without dropping them al
     "sorted([2.5, 1.5])",
     "'a b'.split()",
     "'\\na\\n'.strip().splitlines()",
+    "'\\\\^-'",
     "range(len(PRICES))",
   )
   expect verdict_of("for item in {source}:\n  assert h(item)", prices) == "effective"

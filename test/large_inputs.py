@@ -76,3 +76,31 @@ check_body("growing_copy", "a = [1]\nwhile True:\n a.append(1)\n a.extend([1])",
 check_body("recursion", "def a(): return " + "[" * 150 + "a()" + "]" * 150 + "\na()", "not_understood")
 check_body("deep_try", "def a():\n try: a()\n finally: pass\na()", "not_understood")
 check_body("holds_itself", "a = []\na.append(a)\ntry: f()\nexcept a: pass\nassert a", "not_understood")
+
+helpers = "".join(f"def check_{n}(a): assert a\n" for n in range(500))
+check(
+    "shared_helpers",
+    {"checks.py": helpers, "conftest.py": "@fixture\ndef db(): return Mock()"}
+    | {
+        f"test_{n}.py": f"from checks import check_{n % 500}\ndef test_a(): check_{n % 500}(f())"
+        for n in range(2000)
+    },
+    effective=2000,
+)
+check_body("long_sort", f"for a, b in sorted({table}.items()): assert f(a) == b", "effective")
+check_body("long_text", "for a in '" + "x" * 1_000_000 + "': pass\nassert f()", "effective")
+long_list, lengths = f"a = {list(range(100_000))}\n", "b = len(a)\n" * 1000
+check_body("long_seen_list", long_list + "g(a)\n" + lengths + "assert f()", "effective")
+check_body("many_lengths", long_list + lengths + "assert f()", "effective")
+denials = "".join(f"if a and b{n}: return\n" for n in range(20_000))
+check_body("many_denials", denials + "assert a", "not_understood")
+check_body("many_dooms", "if not a: g()\nif b: return\n" + "assert a\n" * 20_000, "suspect")
+check_body("many_puts", "a = {}\n" + "a[f()] = 1\n" * 1000 + "assert g(a)", "effective")
+check_body("growing_join", "a = [1]\nwhile True: a += f()", "not_understood")
+check_body("doubling_join", "a = [1] + f()\nwhile True: a = a + a", "not_understood")
+check_body("doubling_product", "a = [1]\nwhile True: a *= 2", "not_understood")
+check_body("doubling_unlisted", "a = range(999)\nwhile True: a = sorted(a + a)[1:]", "not_understood")
+check_body("growing_views", "a = {1: 2}\nwhile True: a[1] = zip(a.keys())", "not_understood")
+check_body("endless_list", "a = [1]\nfor b in a: a.append(b)", "not_understood")
+check_body("waiting_extend", "a = []\nwhile f(): a.extend(g())", "suspect")
+check_body("waiting_insert", "a = []\nwhile f(): a.insert(0, g())", "suspect")
