@@ -75,7 +75,8 @@ fn search_once<Step: Owned>(follow: fn(Plan) -> Path<Step>) -> Outcome<Step> {
     var settled: Size = path.forks.size
     if path.ending.is_green() {
       check = first_check(path, cleared, follow) else {
-        can_run = paths.any_path(start, follow, other => other.ending != :skipped)
+        // The rounds that were followed stand for those of a path that's cut short.
+        can_run = paths.any_path(start, follow, other => other.ending is not (:skipped | :cut))
         return if path.ending == :passed or can_run {
           :unchecked(path)
         } else {

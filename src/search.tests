@@ -75,7 +75,7 @@ fn Tree.unchecked_paths(self) -> List<List<Bool>> {
 
 test "the search agrees with a look at the whole tree" (tree: Tree) {
   expected = tree.unchecked_paths()
-  only_skips = not (tree.has(:pass) or tree.has(:failure) or tree.has(:crash) or tree.has(:cut))
+  only_skips = not (tree.has(:pass) or tree.has(:failure) or tree.has(:crash))
   match tree.outcome() {
     :unchecked(path) => expect expected.has(path.forks.map(fork => fork.way)) and not only_skips
     :always_skipped(_) => expect only_skips

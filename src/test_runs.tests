@@ -63,3 +63,7 @@ test "raising the runner's own error for a skip is a skip" {
   expect verdict_of("raise Skipped('later')") == "always_skipped"
   expect verdicts_of("raise outcomes.Skipped\ndef test_a(): pass") == ["test_a: always_skipped"]
 }
+
+test "a loop before a skip doesn't make the test one that can run" {
+  expect verdict_of("for a in f():\n  g(a)\nskip()") == "always_skipped"
+}
