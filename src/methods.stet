@@ -1,18 +1,19 @@
 // The methods of the test's own collections.
 part of values
 
-// These change nothing, and the first few leave some items of a collection or a text that has any.
+// These change nothing, and their result has items if their collection or text has.
 const keepers: List<Text> = [
   "copy", "items", "keys", "values", "union", "encode", "lower", "upper", "split", "splitlines",
   "strip",
 ]
 
+// These change nothing either.
 const lookups: List<Text> = [
   "count", "get", "index", "difference", "intersection", "symmetric_difference", "isdisjoint",
   "issubset", "issuperset",
 ]
 
-// The first change a collection but take nothing out of it, and the others may.
+// These change a collection, but take nothing out of it.
 const adders: List<Text> = [
   "add", "append", "extend", "insert", "reverse", "setdefault", "sort", "update", "+=", "|=",
 ]

@@ -1,5 +1,5 @@
-// Operators and collections. Each is worked out exactly where that's simple, and is otherwise left
-// as a derived value.
+// Operators, indexes and attributes. Each is worked out exactly where that's simple, and is
+// otherwise left as a derived value.
 part of values
 
 // A key or an index that's certainly missing.

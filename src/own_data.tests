@@ -182,6 +182,7 @@ test "a loop that may or may not run over the test's own data is not understood"
     "b = [1]\ng(b)\na = [] + b\na[:] = []",
     "a = \{3, 1}\na.pop()\na.add(3)\na.pop()",
     "a = enumerate(range(1000))\nb = list(a)",
+    "a = [1]\nmin([a, [2]]).clear()",
     "a = [[], [1]]\na = min(a)",
   )
   expect verdict_of("{start}\nfor item in a:\n  assert h(item)")
