@@ -30,6 +30,9 @@ pub data Code { decorators: List<Expr>, parameters: List<Parameter>, body: List<
 pub data Parameter { name: Text, fallback: Expr? }
 
 pub fn parse(path: Str, text: Str, file: Int) -> Script {
+  claim result.functions.map(function => (function.name, function.span))
+    == lexer.lex(result.source, file).lines.filter_map(line => definition_on(line))
+
   // Only a nested function can be left off the list as a local helper.
   claim every function in result.functions {
     if function.is_local_helper { function.home is :in_function(_) }

@@ -26,6 +26,12 @@ pub type Suite {
 }
 
 pub fn Suite.new(sources: [Source], take config: Config) -> Suite {
+  // No file is lost or changed on its way into the suite.
+  claim result.scripts.size == sources.size
+  claim every file in 0..sources.size {
+    identical(result.scripts[file], scripts.parse(sources[file].path, sources[file].text, file))
+  }
+
   var parsed = List<Script>(), mentions = Set<Text>()
   for file, source in sources {
     script = scripts.parse(source.path, source.text, file)
