@@ -1,7 +1,13 @@
 # Notes
 
 ## Open questions
-None.
+- Should a fixture count if the runner only finds it by a plugin on its command line? The checker
+  can't tell that file from one that has nothing to do with the test, so it takes the parameter for
+  a value from outside. A stand-in from such a fixture then goes unnoticed.
+- Is a branch a check if its other way leads to an assertion that can only fail there? After
+  `if r.code == 200: assert r.body`, an `elif r.code != 404: assert r.code == 200` is read as
+  `fail()`, so the test is effective. If that assertion also passes on some other path, as after
+  `elif r.code == 404: return`, the way around it is unchecked and the test is suspect.
 
 ## Rules that must always hold
 These hold within the assumptions that SYNTAX.md lists.
@@ -13,6 +19,8 @@ These hold within the assumptions that SYNTAX.md lists.
 5. An assertion whose failure is always caught and ignored counts for nothing.
 6. Comparing a value with itself, or with a stand-in's preset answer, counts for nothing.
 7. What the checker can't follow is reported as not understood, and never guessed at.
+8. A file that a test doesn't import, and that doesn't import the test, changes nothing that's said
+   of it. A `conftest.py` beside or above it counts as imported.
 
 ## Other rules
 The owner has settled the first three.
@@ -28,6 +36,10 @@ The owner has settled the first three.
   times and then failing is effective.
 - A list or a dict that the test filled is taken to have items still, even after outside code has
   seen it. Otherwise every table of cases would be suspect once it had been passed to a call.
+  What the test itself takes out or puts in afterward is followed, but an iterator that outside code
+  has seen may be used up.
+- A set, or a list that's sorted by values from outside, may begin with any of its items. So a loop
+  that can leave at one of them before its check is suspect.
 - An error that nothing in the suite catches is a crash and not a check, so a test that only calls
   the code is suspect. A `try` around plain calls, whose handler fails the test, is a check that
   they don't raise. Around other assertions it isn't, so that it can't hide their faults.

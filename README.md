@@ -48,22 +48,41 @@ The last command prints every setting, with what it's for.
 
 ## How sure it is
 **Proved**, for calls that return:
-- Every function that was found, and that has a test's name, gets a verdict unless it's a local
-  helper, and none gets two. Finding the functions, telling which are local helpers and printing the
-  list are only tested.
-- The search only calls a test suspect for a path that it followed to a pass or a skip. That the path
-  is followed as the real test would run, and that it has no check, is only tested.
+- Each line that begins with `def` or `async def` and a name gives one function, with that name and
+  place. Splitting a file into lines and tokens is only tested.
+- Every such function that has a test's name gets a verdict unless it's a local helper, and none gets
+  two. Only a function that was found inside another can be a local helper. Telling what's inside
+  what, and which of those are called, is only tested.
+- A test's entry in the list has its own name, file, line and verdict. Printing the list is only
+  tested.
+- The search only calls a test suspect for a path that it followed to a pass or a skip, and on which
+  it noted no guess. That it notes every guess, that the path is followed as the real test would run,
+  and that it has no check, are only tested.
 - Each move to the next path turns at the last fork that has a way left, and there's no next path
   only when no fork has one.
 - Comparing a value with itself, by `==`, `!=`, `is` or an ordering, gives the right constant.
   Telling that two expressions are one value is only tested.
+- The positions that are worked out for a slice lie inside its list. That they're the right ones is
+  only tested.
 - Given the list of verdicts, the exit code is 0 just when all are effective.
 
 **Tested:** the verdicts themselves, including that a helper's assertion counts and a swallowed one
-doesn't. They're checked on examples, against a model on generated tests, and against what Python
-really does with 1,000 random tests. Generated tests also cover a branch that asks an assertion's
-question first, helpers that answer by `if`, loops over tables, and nested functions. The built
-program is also run on suites of 100,000 tests, which take about a second, and on files made to
-exhaust it.
+doesn't. They're checked on examples and against a model on generated tests, which also cover a
+branch that asks an assertion's question first, helpers that answer by `if`, loops over tables, and
+nested functions. A table of tests is checked beside each of a table of files that they don't import,
+which must change nothing. The built program is run on suites of 100,000 tests, which take a second
+or two, and on files made to exhaust it. It's also compared with Python itself:
+
+| Script in test/ | What it compares |
+|-|-|
+| against_python.py | The verdicts on 5,000 random tests, with skips, helpers in other files, and conditions that are related to an assertion. Each suspect's path is replayed, to see that it can happen and has no check |
+| collections_against_python.py | The verdicts on 4,000 tests of collections that are changed or go through builtins. A path is replayed too, unless outside code has had the collection |
+| functions_against_python.py | The functions that are listed, with what Python's parser finds in 3,000 random files and 200 of its own library's |
+
+`SEED=2 SCALE=10` in a script's environment draws other tests, and ten times as many.
+
+**Known to be wrong:** a `try` around plain calls counts as a check if its handler raises the error
+again, and only sometimes fails the test itself, as by `if is_strict: if bad(): fail()` in that
+handler or in a `finally`. Such a test is called effective, although it may only call the code.
 
 **Enforced as it runs:** it can only read what its command line names, and it writes no files.

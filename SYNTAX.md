@@ -37,7 +37,12 @@ function around it, and outside its own body. It isn't listed or counted.
 among the files that the command line names. A file is followed if it matches `test_files` or
 `helper_files`, has an assertion or a stand-in in it, or imports a file that has. Everything else is
 *outside code*, about which nothing is known. If code under test has `assert` statements of its own
-and lies in a folder that you name, add it to `ignore`.
+and lies in a folder that you name, add it to `ignore`. A folder without an `__init__` is only a way
+to the files in it, and isn't a module itself.
+
+What's said of a test depends only on its file, on what that imports, and on any `conftest.py` beside
+or above it, with what that imports or lists in `pytest_plugins`. The exception is a file that imports
+the test, and so collects it or calls it.
 
 **Checks.** A check is a place where outside code decides whether the test fails:
 - an assertion on a value from outside, unless its failure can be caught and ignored
@@ -59,14 +64,21 @@ only looks at what the test told a stand-in.
 **Values.** Assignments, arguments and the test's own collections are followed exactly. Reading
 `a.b` twice gives one value if nothing was called or changed in between. Two calls give two values,
 unless they're `builtins` or `pure_calls`. Once outside code has been given a collection or a
-stand-in, its contents and its record of calls are unknown, but a preset answer stays preset.
+stand-in, its contents and its record of calls are unknown, but a preset answer stays preset. An
+assertion doesn't rely on what a branch found out if anything has been called since.
+
+A collection is followed through its methods, slices and operators, and through the `builtins`. The
+result of `zip`, `enumerate` or `reversed` is used up once it's been read. A test is not understood if
+it depends on a loop over its own data that may or may not be empty, or if it uses a view or an
+iterator after changing its source. An assertion on a collection counts once outside code has a say
+in which items it has, as in `assert not {f()} - {1}`.
 
 **What's assumed.**
 - Conditions are unrelated, unless one is the same as another, its opposite, or a part of it.
 - Where unknown values decide when a loop or a recursion ends, two or three rounds stand for any
   number. A `range` of over 100 items counts as being of unknown length, but not empty.
 - A dict that's written with an entry isn't empty, whatever its keys are. A loop goes through each
-  entry that's written, even if two keys from outside might be equal.
+  entry that's written, even if two keys from outside might be equal. The same goes for a set.
 - A branch's other way is taken to miss an assertion once 16 of its paths have.
 - A `while` that waits for a helper's answer is taken to be endless if it hasn't given up after 100
   rounds.
