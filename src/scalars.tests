@@ -9,3 +9,17 @@ test "a number is changed by every assignment that has an operator" {
 test "a number can be multiplied by a list" {
   expect verdict_of("a = 2\na *= [f()]\nassert len(a) == 2") == "always_true"
 }
+
+const operators: List<Text> = ["+", "-", "*", "/", "//", "%", "**", "&", "|", "^", "<<", ">>"]
+
+test "for a value that can't change in place, `a += b` and the like mean `a = a + b`" {
+  operator = each(operators)
+  for left in ["3", "True", "1.5", "'%s'", "(1,)"] {
+    for right in ["0", "2", "'b'", "[1]", "(2,)", "f()"] {
+      for use in ["assert a == {left}", "for b in a:\n  assert g()", "if a:\n  assert g()"] {
+        expect verdict_of("a = {left}\na {operator}= {right}\n{use}")
+          == verdict_of("a = {left}\na = a {operator} {right}\n{use}")
+      }
+    }
+  }
+}
