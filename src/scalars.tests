@@ -23,3 +23,12 @@ test "for a value that can't change in place, `a += b` and the like mean `a = a 
     }
   }
 }
+
+test "a message that's asserted by mistake checks nothing" {
+  expect verdict_of("assert f'the total is \{total()}'") == "always_true"
+}
+
+test "a literal after `or` checks nothing, however it's spelled" {
+  expect verdict_of(`assert f() == b"a" or b"b"`) == "always_true"
+  expect verdict_of(`assert f() == "a\n" or "b\n"`) == "always_true"
+}
