@@ -1,5 +1,5 @@
 // The test's own numbers and texts.
-import ./trial { verdict_of }
+import ./trial { Check, verdict_of }
 
 test "a number is changed by every assignment that has an operator" {
   expect verdict_of("rounds = 1\nrounds //= 2\nfor a in range(rounds):\n  assert f()") == "bypassed"
@@ -31,4 +31,57 @@ test "a message that's asserted by mistake checks nothing" {
 test "a literal after `or` checks nothing, however it's spelled" {
   expect verdict_of(`assert f() == b"a" or b"b"`) == "always_true"
   expect verdict_of(`assert f() == "a\n" or "b\n"`) == "always_true"
+}
+
+// The ways for one true value to make a whole condition true.
+fn resting_on(value: Str) -> List<Text> {
+  [
+    value,
+    "f() == 1 or {value}",
+    "{value} or f()",
+    "f() or {value} or g()",
+    "(f() or {value}) and (g() or {value})",
+    "not (f() and not {value})",
+  ]
+}
+
+test "a condition that's true whatever the code under test does is never a check" {
+  value = each(
+    `f"{a} is wrong"`,
+    `f"{a}: {a:>{a}}"`,
+    `"got %s" % a`,
+    `"%(total)5d cents" % a`,
+    `"{}\n".format(a)`,
+    `"{total} cents".format(total=a)`,
+    `"got " + str(a) + str(a)`,
+    `message`,
+    `b"ok"`,
+    `"\n"`,
+    `0x20`,
+    `-1.5`,
+    `2.5 * 2 == 5`,
+    `"b" > "a"`,
+  )
+  start = "a = f()\nmessage = f'got \{a}'\nlog(message)"
+  for condition in resting_on(value) {
+    for check in Check.all {
+      expect verdict_of("{start}\n{check.of(condition)}") != "effective"
+    }
+  }
+}
+
+test "a text or a condition that the code under test can make false is a check" {
+  condition = each(
+    `f"{f()}"`,
+    `f"{f():{g()}}{g()!s}"`,
+    `"%s" % f()`,
+    `"%(a)s%(b)-s" % f()`,
+    `"{}{a}".format(f(), a=g())`,
+    `"" + f()`,
+    `f"got {f()}" == "got 1"`,
+    `f() and 2.5 * 2 == 5`,
+    `(f() or 0x20) and g()`,
+    `(f() or -1.5) == 2`,
+  )
+  expect verdict_of("assert {condition}") == "effective"
 }
