@@ -54,6 +54,7 @@ fn Runner.assert_true(edit self, condition: Value, span: Span) {
       if not @forks.is_empty() and condition.basis == :plain { @note(span, :guessed) }
       @note(span, :held_anyway(condition.basis))
     }
+    :open(true) if @heap.may_be_given(condition, true) => @note(span, :guessed)
     :open(true) => {
       may_be_caught = not @shields.is_empty() and @plan is not none
       may_break = may_be_caught or @aim_at(:assertion, span) is not none

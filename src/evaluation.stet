@@ -10,7 +10,7 @@ fn Runner.evaluate(edit self, scope: Int, expr: Expr) -> Value {
     :template(frame, holes) => {
       var filling = List<Value>()
       for hole in holes { filling.push(@evaluate(scope, hole)) }
-      @heap.derive("format {frame}", filling)
+      @heap.fill_in(frame, filling)
     }
     :name(name) => {
       value = @look_up(scope, name)

@@ -35,6 +35,10 @@ pub fn Heap.call_method(edit self, owner: Value, name: Str, arguments: [Value]) 
   if @text_method(owner, name, arguments) is some(result) { return result }
 
   method = name.cut(' ').0
+  if method == "format" and owner.wording() is some(format) {
+    return @fill_in(format, arguments, labels: name.trim_prefix(method)).based_on(owner.basis)
+  }
+
   operands = [owner] + arguments
   if may_change_owner(method) {
     is_fixed = is_constant or @kind(owner) == :tuple

@@ -271,6 +271,7 @@ pub fn Heap.calculate(edit self, operator: Str, left: Value, right: Value) -> Va
     @derive(operator, [left, right])
   }
 
+  if @gives_words(operator, left, right) { return @always_true(result) }
   recalled = @as_recalled(
     [left, right],
     (edit heap, earlier) => heap.calculate(operator, earlier[0], earlier[1]),

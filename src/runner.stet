@@ -212,7 +212,9 @@ fn Runner.decide(edit self, condition: Value, span: Span) -> Bool {
       @repeat(:outside, is_true == @shields.is_empty(), @heap.causes(condition), span)
       is_true
     }
-    :open(is_outside) => {
+    :open(_) => {
+      is_outside = not (@heap.may_be_given(condition, true) or @heap.may_be_given(condition, false))
+
       // Inside a `try`, true comes first, so that a finding shows `if bad: fail()` being swallowed.
       at = @forks.size
       way = @fork(if is_outside { :outside } else { :incidental }, span) == @shields.is_empty()

@@ -1,6 +1,6 @@
 // What's known about the values on one path through a test: which are the same, which depend on
 // code outside the suite, and which conditions the path has already settled.
-part operations, collections, builtins, methods, slices, emptiness, stand_ins
+part operations, collections, builtins, methods, slices, emptiness, texts, stand_ins
 
 import ./expressions { Constant, Relation }
 import ./suites { FunctionId }
@@ -70,6 +70,7 @@ type Object {
 
   // What this would be, if outside code had left the test's own collections alone.
   recalled: Value? = none,
+  is_always_true: Bool = false,
   is_iterator: Bool = false,
   is_spoiled: Bool = false,  // It's a view or an iterator, and its source has changed or shares it.
 }
@@ -94,6 +95,10 @@ pub type Heap {
   answers: Map<Question, Answer> = Map(),
   conjunctions: Map<Question, (Question, Question)> = Map(),
   denials: Map<Question, List<Question>> = Map(),  // The false conjunctions that each is a part of.
+
+  // Conditions that may hold whatever outside code does, since a part of them is the test's own and
+  // isn't worked out.
+  doubtful: Set<Question> = Set(),
 
   // Goes up whenever anything may have changed. What's read twice in one epoch is the same.
   epoch: Int = 0,
@@ -275,6 +280,7 @@ fn Heap.question(edit self, value: Value) -> Question {
     :constant(:flag(flag)) => flag
     :constant(:number(number)) => number != 0
     :constant(:text(text)) => not text.is_empty()
+    _ if @is_always_true(value) => true
     :constant(:spelled(text)) =>
       (text.to_float() else return @stamp_for("truth", [value], none)) != 0.0
     :function(_) | :module(_) => true
@@ -423,6 +429,8 @@ pub fn Heap.join(edit self, is_and: Bool, left: Value, right: Value) -> Value {
     first
   } else {
     @conjunctions[stamp] = (first, second)
+    if @may_be_given(left, is_and) and @may_be_given(right, is_and) { @doubtful.add(stamp) }
+    if @may_be_given(left, not is_and) or @may_be_given(right, not is_and) { @doubtful.add(-stamp) }
     stamp
   }
 
@@ -436,4 +444,12 @@ pub fn Heap.join_known(edit self, is_and: Bool, left: Value, right: Value) -> Va
   causes = @causes(left)
   took_both = not causes.is_empty() and @truth(right) is :known(is_true, _) and is_true == is_and
   if took_both { @decided_by(right, causes) } else { right }
+}
+
+// Returns whether a condition that's open may go one way whatever outside code does.
+pub fn Heap.may_be_given(edit self, condition: Value, way: Bool) -> Bool {
+  question = @question(condition)
+  wanted = if way { question } else { -question }
+  if question.abs() == certainly { return wanted == certainly }
+  @doubtful.has(wanted) or not @any_outside([condition])
 }
