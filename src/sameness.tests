@@ -1,5 +1,5 @@
 // Comparisons of a value with itself, where it's written out twice or compared loosely.
-import ./trial { verdict_of }
+import ./trial { Check, verdict_of }
 
 test "comparing a value with itself checks nothing, even within a tolerance" {
   check = each("got == approx(wanted, rel=0.01)", "abs(got - wanted) < 0.01")
@@ -8,4 +8,76 @@ test "comparing a value with itself checks nothing, even within a tolerance" {
 
 test "two slices of a value are one value" {
   expect verdict_of("a = f()\nassert a[1:] == a[1:]") == "self_comparison"
+}
+
+// What can be made of a value without calling the code under test. X stands for the value.
+table Wrapping | code: Str {
+  attribute    | "X.total"
+  item         | "X[0]"
+  slice        | "X[1:]"
+  cell         | "X[1, 2]"
+  sum          | "(X + 1)"
+  longer       | "(X + [1])"
+  in_list      | "[X, 1]"
+  in_tuple     | "(X,)"
+  in_set       | "\{X, 1}"
+  as_key       | "\{X: 1}"
+  as_value     | "\{'a': X}"
+  as_text      | "str(X)"
+  in_text      | "'%s' % (X,)"
+  sorted       | "sorted(X)"
+  largest      | "max([X, 1])"
+}
+
+table Comparison | code: Str {
+  equal          | "LEFT == RIGHT"
+  not_different  | "not LEFT != RIGHT"
+  at_most        | "LEFT <= RIGHT"
+  among          | "LEFT in [RIGHT, 1]"
+  near           | "LEFT == approx(RIGHT, abs=0.1)"
+  near_first     | "pytest.approx(LEFT, 0.1) == RIGHT"
+  close          | "abs(LEFT - RIGHT) < 0.001"
+  rounded        | "round(LEFT - RIGHT, 7) == 0"
+  no_gap         | "LEFT - RIGHT == 0"
+}
+
+fn wrapped(name: Str, wrappings: [Wrapping]) -> Text {
+  var code = "{name}"
+  for wrapping in wrappings { code = "({wrapping.code.replace("X", code)})" }
+  code
+}
+
+fn Comparison.of(self, left: Str, right: Str) -> Text {
+  @code.replace("LEFT", left).replace("RIGHT", right)
+}
+
+type Wrappings = List<Wrapping> where it.size <= 8
+
+test "whatever is made of a value, comparing it with the same again is no check" (
+  wrappings: Wrappings,
+  check: Check,
+) {
+  for comparison in Comparison.all {
+    condition = comparison.of(wrapped("a", wrappings), wrapped("b", wrappings))
+    expect verdict_of("a = f()\nb = a\n{check.of(condition)}") != "effective"
+  }
+
+  expect verdict_of("a = f()\nassert_close({wrapped("a", wrappings)}, {wrapped("a", wrappings)})")
+    != "effective"
+}
+
+test "the same comparisons of two values are checks" {
+  (wrapping, comparison) = (each(Wrapping.all), each(Comparison.all))
+  condition = comparison.of(wrapped("a", [wrapping]), wrapped("b", [wrapping]))
+  expect verdict_of("a = f()\nb = f()\nassert {condition}") == "effective"
+}
+
+test "a collection is compared as it is by then" {
+  body = each(
+    "a = [[1]]\nif b == a:\n  a[0].append(2)\nassert b == a",
+    "a = [f()]\nbefore = max(a)\na.append(1)\nassert max(a) == before",
+    "a = [1]\nb = [1]\nrun(a)\nassert str(a) == str(b)",
+    "a = f()\nassert (a - a).is_zero()",
+  )
+  expect verdict_of(body) == "effective"
 }
