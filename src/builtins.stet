@@ -39,6 +39,8 @@ fn Heap.result_of(edit self, name: Str, arguments: [Value]) -> Value {
     @derive_filled("{name}()", arguments)
   } else if name.cut(' ').0 is "dict" | "list" | "set" | "sorted" {
     @derive_collection("{name}()", arguments)
+  } else if name.cut(' ').0 is "approx" | "pytest.approx" {
+    @derive_as(:around(arguments), "{name}()", arguments)
   } else {
     @derive("{name}()", arguments)
   }
@@ -66,6 +68,7 @@ fn Heap.keeps_items(self, name: Str, arguments: [Value]) -> Bool {
 fn Heap.known_result(edit self, name: Str, arguments: [Value]) -> Value? {
   match (name, arguments) {
     ("approx" | "pytest.approx", [value]) => value
+    ("abs" | "round", [value, ..]) => @as_cancelled(value)
     ("bool", [value]) => @condition(@question(value), [value]).caused_by(causes_of([value]))
     ("range", _) => {
       range = try range_of(arguments)

@@ -68,11 +68,12 @@ pub fn Heap.compare(edit self, relation: Relation, left: Value, right: Value) ->
       and is_true == (relation is :equal | :identical | :at_most | :at_least)
   }
 
+  (first, second) = (@as_compared(left, right), @as_compared(right, left))
   positive = match relation {
-    :equal | :not_equal => @equality("==", left, right)
+    :equal | :not_equal => @equality("==", first, second)
     :identical | :not_identical => @equality("is", left, right)
-    :less | :at_least => @less(left, right)
-    :greater | :at_most => @less(right, left)
+    :less | :at_least => @less(first, second)
+    :greater | :at_most => @less(second, first)
     :member | :not_member => @membership(left, right)
   }
 
@@ -91,17 +92,24 @@ const comparison_depth = 4
 
 fn Heap.equality(edit self, operation: Str, left: Value, right: Value) -> Value {
   // Two collections that are equal needn't be one object.
-  depth = if operation == "is" { 0 } else { comparison_depth }
-  if @are_equal(left, right, depth) is some((are_equal, basis)) {
-    return constant(:flag(are_equal), basis)
-  }
+  answer = if operation == "is" { @are_equal(left, right, 0) } else { @equals(left, right) }
+  if answer is some((are_equal, basis)) { return constant(:flag(are_equal), basis) }
 
-  swapped = Recipe { operation, operands: [@identity(right), @identity(left)], epoch: none }
+  swapped = @recipe(operation, [right, left], none)
   if @stamps.has(swapped) {
     @open_condition(operation, right, left)
   } else {
     @open_condition(operation, left, right)
   }
+}
+
+// Returns what `==` gives, and why, if that's known.
+fn Heap.equals(edit self, left: Value, right: Value) -> (Bool, Basis)? {
+  claim if left.shape == right.shape { result is some((true, _)) }
+
+  if @are_equal(left, right, comparison_depth) is some(answer) { return answer }
+  is_same = @is_same_value(left, right) or @is_around(left, right) or @is_around(right, left)
+  if is_same { (true, basis_of([left, right]).with_also(:itself)) } else { none }
 }
 
 fn Heap.are_equal(edit self, left: Value, right: Value, depth: Int) -> (Bool, Basis)? {
@@ -194,7 +202,10 @@ fn Heap.loose_entry(edit self, dict: Value, key: Value) -> Value? {
 fn Heap.less(edit self, left: Value, right: Value) -> Value {
   basis = basis_of([left, right])
   if left.real() is some(a) and right.real() is some(b) { return constant(:flag(a < b), basis) }
-  if @identity(left) == @identity(right) { return constant(:flag(false), basis.with_also(:itself)) }
+  if @identity(left) == @identity(right) or @is_same_value(left, right) {
+    return constant(:flag(false), basis.with_also(:itself))
+  }
+
   if @is_count(left) and right.integer() is some(bound) and bound <= 0 {
     return constant(:flag(false))
   }
@@ -220,7 +231,7 @@ fn Heap.membership(edit self, needle: Value, haystack: Value) -> Value {
   items = @contents(haystack)?.values else return @open_condition("in", needle, haystack)
   var is_known = true
   for item in items {
-    match @are_equal(needle, item, comparison_depth) {
+    match @equals(needle, item) {
       some((true, why)) => return constant(:flag(true), why)
       some((false, _)) => {}
       none => is_known = false
@@ -251,6 +262,10 @@ pub fn Heap.calculate(edit self, operator: Str, left: Value, right: Value) -> Va
     if a.size <= max_known_text / max(times, 1) and times <= max_known_text {
       return constant(:text(a.repeat(max(times, 0))), basis)
     }
+  }
+
+  if operator == "-" and not @is_own_collection(left) and @is_same_value(left, right) {
+    return @derive_as(:cancelled(left), operator, [left, right])
   }
 
   if @combine(operator, left, right) is some(content) {

@@ -36,9 +36,9 @@ table Comparison | code: Str {
   among          | "LEFT in [RIGHT, 1]"
   near           | "LEFT == approx(RIGHT, abs=0.1)"
   near_first     | "pytest.approx(LEFT, 0.1) == RIGHT"
-  close          | "abs(LEFT - RIGHT) < 0.001"
-  rounded        | "round(LEFT - RIGHT, 7) == 0"
-  no_gap         | "LEFT - RIGHT == 0"
+  close          | "abs(float(LEFT) - float(RIGHT)) < 0.001"
+  rounded        | "round(float(LEFT) - float(RIGHT), 7) == 0"
+  no_gap         | "float(LEFT) - float(RIGHT) == 0"
 }
 
 fn wrapped(name: Str, wrappings: [Wrapping]) -> Text {
@@ -62,8 +62,9 @@ test "whatever is made of a value, comparing it with the same again is no check"
     expect verdict_of("a = f()\nb = a\n{check.of(condition)}") != "effective"
   }
 
-  expect verdict_of("a = f()\nassert_close({wrapped("a", wrappings)}, {wrapped("a", wrappings)})")
-    != "effective"
+  // To an assertion that's only named, two equal constants are two values.
+  listed = "[{wrapped("a", wrappings)}]"
+  expect verdict_of("a = f()\nassert_close({listed}, {listed})") != "effective"
 }
 
 test "the same comparisons of two values are checks" {

@@ -82,7 +82,7 @@ pub fn Heap.only_repeats_calls(edit self, owner: Value, expected: [Value]) -> Bo
   @work += seen.size * expected.size
   for (these, those) in [(seen[..], expected), (expected, seen[..])] {
     for value in these {
-      if @any_outside([value]) and not those.any(other => @is_same_object(value, other)) {
+      if @any_outside([value]) and not those.any(other => @is_same_value(value, other)) {
         return false
       }
     }

@@ -1,6 +1,6 @@
 // What's known about the values on one path through a test: which are the same, which depend on
 // code outside the suite, and which conditions the path has already settled.
-part operations, collections, builtins, methods, slices, emptiness, texts, stand_ins
+part operations, collections, builtins, methods, slices, emptiness, sameness, texts, stand_ins
 
 import ./expressions { Constant, Relation }
 import ./suites { FunctionId }
@@ -53,6 +53,8 @@ pub type Content =
   | stand_in(StandIn)
   | outside(name: Text)
   | count(of: Value)             // The result of `len`, which is never negative.
+  | cancelled(Value)             // What's left when this is taken from itself.
+  | around(parts: List<Value>)   // The result of `approx`, for a value and its tolerances.
   | derived(parts: List<Value>)  // It was made from these, in a way that isn't worked out.
 
 // Objects with the same stamp have the same value, so one gets a new stamp whenever it may have
@@ -130,7 +132,21 @@ fn Heap.identity(self, value: Value) -> Shape {
 
 // Gives the same stamp each time that an operation has the same operands in the same epoch.
 fn Heap.stamp_for(edit self, operation: Str, operands: [Value], epoch: Int?) -> Int {
-  recipe = Recipe { operation, operands: operands.map(value => @identity(value)), epoch }
+  recipe = @recipe(operation, operands, epoch)
+  @stamp_of(recipe)
+}
+
+// Only `is` can tell two collections of the same things apart.
+fn Heap.recipe(edit self, operation: Str, operands: [Value], epoch: Int?) -> Recipe {
+  var shapes = List<Shape>()
+  for value in operands {
+    shapes.push(if operation == "is" { @identity(value) } else { @likeness(value) })
+  }
+
+  Recipe { operation, operands: shapes, epoch }
+}
+
+fn Heap.stamp_of(edit self, take recipe: Recipe) -> Int {
   if @stamps.get(recipe) is some(stamp) { return stamp }
   stamp = @fresh_stamp()
   @stamps[recipe] = stamp
@@ -160,10 +176,6 @@ pub fn Heap.outside_name(edit self, name: Str, is_builtin: Bool = false) -> Valu
     @store(Object { content: :outside(name), stamp, truth: stamp, is_outside: not is_builtin })
   @names[name] = value
   value
-}
-
-pub fn Heap.is_same_object(self, first: Value, second: Value) -> Bool {
-  first.shape is :object(_) and @identity(first) == @identity(second)
 }
 
 // Returns a dotted name, which begins with ? if the value came from a call or a parameter.
@@ -201,10 +213,11 @@ fn Object.is_hidden_from(self, reference: Value) -> Bool {
 fn Content.parts(self) -> List<Value> {
   match self {
     :sequence(_, parts) | :derived(parts) | :unlisted(parts, _) | :joined(parts) => parts
+    :around(parts) => parts
     :loose_sequence(_, items) => items.values
     :dict(entries) => entries.values()
     :loose_dict(entries) => entries.flat_map(((key, value)) => [key, value])
-    :count(counted) => [counted]
+    :count(part) | :cancelled(part) => [part]
     :stand_in(stand_in) => stand_in.attributes.values()
     :outside(_) => []
   }

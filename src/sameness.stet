@@ -1,0 +1,63 @@
+// Telling that two values are the same, although they're different objects.
+part of values
+
+// Below this depth, a collection is only like itself.
+const likeness_depth = 50
+
+// Returns a shape that two values share if they're one, or are collections of the same things.
+fn Heap.likeness(edit self, value: Value) -> Shape {
+  if not @is_collection(value) { return @identity(value) }
+  var seen = Map<Shape, Shape>()
+  @likeness_within(value, likeness_depth, edit seen)
+}
+
+fn Heap.likeness_within(
+  edit self,
+  value: Value,
+  depth: Int,
+  edit seen: Map<Shape, Shape>,
+) -> Shape {
+  if depth == 0 or not @is_collection(value) { return @identity(value) }
+  if seen.get(value.shape) is some(known) { return known }
+  (kind, parts): (Text, List<Value>) = match @visible(value) {
+    some(:sequence(kind, items)) if kind != :iterator => (kind.name, items)
+    some(:dict(entries)) =>
+      ("dict", entries.entry_list().flat_map(entry => [constant(entry.key), entry.value]))
+    some(:loose_dict(entries)) => ("dict", entries.flat_map(((key, item)) => [key, item]))
+    else => return @identity(value)
+  }
+
+  seen[value.shape] = @identity(value)  // It may hold itself.
+  @work += parts.size
+  var operands = List<Shape>()
+  for part in parts {
+    operands.push(@likeness_within(part.based_on(value.basis), depth - 1, edit seen))
+  }
+
+  likeness = Shape.object(@stamp_of(Recipe { operation: "a {kind}", operands, epoch: none }))
+  seen[value.shape] = likeness
+  likeness
+}
+
+// Two constants that are equal don't count, since they were written separately.
+pub fn Heap.is_same_value(edit self, first: Value, second: Value) -> Bool {
+  first.shape is :object(_) and second.shape is :object(_) and @likeness(first) == @likeness(second)
+}
+
+// Returns whether `near` is what `approx` makes of this very value.
+fn Heap.is_around(edit self, near: Value, value: Value) -> Bool {
+  :object(id) = near.shape else return false
+  :around([center, ..]) = copy @objects[id].content else return false
+  @is_same_value(center, value)
+}
+
+// Returns 0 for `a - a`. That's only right where it's used as a number.
+fn Heap.as_cancelled(self, value: Value) -> Value? {
+  :object(id) = value.shape else return none
+  if @objects[id].content is :cancelled(_) { constant(:number(0), :itself) } else { none }
+}
+
+// Returns one side of a comparison, as the other side has it used.
+fn Heap.as_compared(self, side: Value, other: Value) -> Value {
+  if other.real() is none { side } else { @as_cancelled(side) else side }
+}
