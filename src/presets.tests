@@ -69,3 +69,25 @@ test "an answer that's computed is not understood" {
   expect verdict_of("m = Mock(side_effect=[1])\nassert m() == 1")
     == "? the test calls a stand-in whose answer is computed"
 }
+
+test "a preset answer is repeated by the name that it was given as" {
+  expect verdict_of("m = Mock(return_value=Status.OK)\nassert m() == Status.OK") == "echo"
+}
+
+test "a stand-in that's patched in knows nothing until the code under test runs" {
+  body = each(
+    "m.return_value.status_code = 200\n  assert requests.get('/').status_code == 200",
+    "requests.get('/')\n  m.assert_called_once_with('/')",
+  )
+  expect verdict_of("with patch('requests.get') as m:\n  {body}") == "echo"
+}
+
+test "a stand-in is one however it's put in place" {
+  body = each(
+    "with patch('shop.rate', new=Mock(return_value=5)):\n  assert shop.rate() == 5",
+    "patch('shop.rate', return_value=5).start()\nassert shop.rate() == 5",
+    "m = mocker.patch('shop.rate')\nm.return_value = 5\nassert m() == 5",
+    "m = Mock()\nm.__enter__.return_value.get.return_value = 5\nwith m as a:\n  assert a.get() == 5",
+  )
+  expect verdict_of(body) == "echo"
+}
