@@ -1,0 +1,81 @@
+// Every way to put a stand-in in place, with every way to preset it and to ask it.
+import ./trial { indented, verdicts_of }
+
+// In each of these, `m` is the stand-in, and the test reaches it as the code under test would.
+type Placing = by_with | by_object | by_new | by_start | by_assignment | by_decorator
+
+fn Placing.verdict_of(self, body: Str) -> Text {
+  code = match self {
+    :by_with => "with patch('shop.mail.send') as m:\n{indented(body)}"
+    :by_object => "with patch.object(shop.mail, 'send') as m:\n{indented(body)}"
+    :by_new => "m = Mock()\nwith patch('shop.mail.send', new=m):\n{indented(body)}"
+    :by_start => "patcher = patch('shop.mail.send')\nm = patcher.start()\n{body}\npatcher.stop()"
+    :by_assignment => "m = Mock()\nshop.mail.send = m\n{body}"
+    :by_decorator => body
+  }
+
+  header = if self == :by_decorator {
+    "@mock.patch('shop.log')\n@mock.patch('shop.mail.send')\ndef test_a(m, log, cart):"
+  } else {
+    "def test_a(cart):"
+  }
+
+  verdicts_of("{header}\n{indented(code)}")[0].trim_prefix("test_a: ")
+}
+
+// Where an answer is preset on `m`, and how it's got back from a call of `m`.
+table Route   | preset: Str                                         | read: Str {
+  answer      | "m.return_value = X"                                | ""
+  in_list     | "m.return_value = [\{'a': X}]"                      | "[0]['a']"
+  attribute   | "m.return_value.status = X"                         | ".status"
+  made_apart  | "m.return_value = Mock(status=X)"                   | ".status"
+  method      | "m.return_value.json.return_value = X"              | ".json()"
+  of_a_method | "m.return_value.json.return_value = Mock(status=X)" | ".json().status"
+}
+
+test "a preset answer checks nothing, however it's placed, preset and read" {
+  (placing, route) = (each(Placing.all), each(Route.all))
+  for answer in ["200", "'ok'", "Status.OK", "cart", "[Status.OK, 1]"] {
+    preset = route.preset.replace("X", answer)
+    for callee in ["m", "shop.mail.send"] {
+      expect placing.verdict_of("{preset}\nassert {callee}(URL){route.read} == {answer}") == "echo"
+    }
+
+    expect placing.verdict_of("{preset}\nassert notify(){route.read} == {answer}") == "effective"
+  }
+}
+
+const records: List<Text> = [
+  "m.assert_called_once_with(cart)",
+  "assert m.call_count == 1",
+  "m.return_value.close.assert_not_called()",
+]
+
+test "a record of the test's own calls checks nothing" {
+  expect each(Placing.all).verdict_of("shop.mail.send(cart)\n{each(records)}") == "echo"
+}
+
+test "that record is a check once outside code may have run, even without a call" {
+  placing = each(Placing.all)
+  use = each(
+    "notify()",
+    "a = cart.total",
+    "a = shop.cart.total",
+    "cart.total = 1",
+    "a = cart[0]",
+    "a = cart + 1",
+    "a = cart == 1",
+    "a, b = cart",
+    "a = list(cart)",
+    "a = ' '.join(cart)",
+    "for a in cart:\n  pass",
+    "with cart:\n  pass",
+    "import plugin",
+  )
+  for record in records { expect placing.verdict_of("{use}\n{record}") == "effective" }
+}
+
+test "the code under test may change a stand-in's attribute" {
+  expect each(Placing.all).verdict_of("m.return_value.status = 0\nnotify()\nassert m().status == 0")
+    == "effective"
+}
