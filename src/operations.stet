@@ -121,6 +121,7 @@ fn Heap.are_equal(edit self, left: Value, right: Value, depth: Int) -> (Bool, Ba
     return (true, if left.shape is :constant(_) { basis } else { basis.with_also(:itself) })
   }
 
+  if @repeats_a_name(left, right) { return (true, basis) }
   if left.key() is some(a) and right.key() is some(b) { return (a == b, basis) }
   if left.real() is some(a) and right.real() is some(b) { return (a == b, basis) }
   if (try @family(left)) != (try @family(right)) { return (false, basis) }

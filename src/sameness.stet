@@ -41,7 +41,16 @@ fn Heap.likeness_within(
 
 // Two constants that are equal don't count, since they were written separately.
 pub fn Heap.is_same_value(edit self, first: Value, second: Value) -> Bool {
-  first.shape is :object(_) and second.shape is :object(_) and @likeness(first) == @likeness(second)
+  if first.shape is not :object(_) or second.shape is not :object(_) { return false }
+  @repeats_a_name(first, second) or @likeness(first) == @likeness(second)
+}
+
+// Returns whether a stand-in was told an imported name, such as Status.OK, that's now read again.
+fn Heap.repeats_a_name(self, first: Value, second: Value) -> Bool {
+  basis_of([first, second]) == :preset
+    and @name_of(first) is some(name)
+    and not name.starts_with("?")
+    and @name_of(second) == name
 }
 
 // Returns whether `near` is what `approx` makes of this very value.
