@@ -42,7 +42,8 @@ fn Runner.prepare_call(
 
     @attribute(value, name, is_on_the_way: true)
   } else {
-    @evaluate(scope, target)
+    value = @evaluate(scope, target)
+    @as_adopted(value)
   }
 
   role = @role_of(callee, target, call_roles)
@@ -118,7 +119,7 @@ fn Runner.call(edit self, call: Call) -> Value {
       @heap.derive("call{call.labels()}", [call.callee] + call.arguments())
     }
     _ if @heap.stand_in(call.callee) is not none => @call_stand_in(call)
-    else => @call_on_own_value(call) else @call_outside(call)
+    else => @call_on_patch(call) else @call_on_own_value(call) else @call_outside(call)
   }
 }
 

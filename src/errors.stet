@@ -196,11 +196,8 @@ fn Runner.manage(edit self, scope: Int, source: Expr, target: Expr?, body: [Stat
   handle = @evaluate(scope, source)
   manager: Manager? = @managers.get(handle.shape)
   if target is some(name) {
-    @assign(
-      scope,
-      name,
-      if manager is some(:patches(_, value, _)) { value } else { @heap.unknown() },
-    )
+    entered = if manager is some(:patches(_, value, _)) { value } else { @enter(handle) }
+    @assign(scope, name, entered)
   }
 
   match manager {

@@ -37,6 +37,10 @@ fn Runner.attribute(edit self, owner: Value, name: Str, is_on_the_way: Bool) -> 
     }
   }
 
+  if @adopted.get(owner.shape) is some(stand_in) and @slot(name) == :answer {
+    return @heap.answer_of(stand_in)
+  }
+
   if @heap.stand_in(owner) is not none {
     if @slot(name) == :answer { return @heap.answer_of(owner) }
     return @heap.stand_in_attribute(owner, name, is_on_the_way)
@@ -63,14 +67,18 @@ fn Runner.set_attribute(edit self, owner: Value, name: Str, value: Value, span: 
     return @bind(scope, name, :value(value), span)
   }
 
-  @give_away([owner, value], span)
-  owner_name = @heap.name_of(owner) else return
+  @give_away([owner], span)
+  owner_name = @heap.name_of(owner) else return @give_away([value], span)
 
   // An outside value that's given a preset answer must be a stand-in that was made elsewhere.
-  if @slot(name) == :answer {
+  if @slot(name) == :answer and not @adopted.has(owner.shape) {
     stand_in = @heap.make(:stand_in(StandIn {}))
+    @adopted[owner.shape] = stand_in
     @plant(owner_name, stand_in, span)
-    @preset(stand_in, name, value, span)
+  }
+
+  if @slot(name) is not :attribute(_) and @adopted.has(owner.shape) {
+    @preset(@as_adopted(owner), name, value, span)
   } else {
     @plant("{owner_name}.{name}", value, span)
   }
@@ -89,17 +97,41 @@ fn Runner.plant(edit self, name: Str, value: Value, span: Span) {
 
 // Reads `patch("a.b")` or `patch.object(a, "b")`. One more argument replaces the stand-in.
 fn Runner.patcher(edit self, call: Call) -> Manager {
-  (name, replacement) = match call.positional {
+  (name, by_position) = match call.positional {
     [Value { shape: :constant(:text(name)), .. }, ..] => ("{name}", call.positional.get(1))
     [owner, Value { shape: :constant(:text(name)), .. }, ..] =>
       ("{@heap.name_of(owner) else "?"}.{name}", call.positional.get(2))
     else => fail Problem { span: call.span, message: "the checker can't tell what's patched" }
   }
 
+  replacement: Value? = by_position else call.labeled.first_where(((label, _)) => label == "new")?.1
   value = if replacement is some(given) { given } else { @make_stand_in(call) }
   @give_away([value], call.span)
   :patches(name, value, is_made: replacement is none)
 }
+
+// Handles a patch that's started and stopped by hand. Returns none for any other call.
+fn Runner.call_on_patch(edit self, call: Call) -> Value? {
+  some(:patches(name, value, _)) = copy @managers.get((try call.receiver).shape) else return none
+  match try call.method {
+    "start" => @plant(name, value, call.span)
+    "stop" => @unpatch(name, none)
+    else => return none
+  }
+
+  value
+}
+
+// Returns the `b` of `with a as b`, where the settings don't name `a`.
+fn Runner.enter(edit self, manager: Value) -> Value {
+  if @heap.stand_in(manager) is none { return @heap.unknown() }
+  method = @attribute(manager, "__enter__", is_on_the_way: true)
+  is_preset = @heap.stand_in(method)?.computes_answer == false
+  if is_preset { @heap.call_stand_in(method, []) } else { @heap.unknown() }
+}
+
+// Returns the stand-in that an outside value has turned out to be, or else that value.
+fn Runner.as_adopted(self, value: Value) -> Value { @adopted.get(value.shape) else value }
 
 fn Runner.with_patch(
   edit self,

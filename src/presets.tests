@@ -87,6 +87,7 @@ test "a stand-in is one however it's put in place" {
     "with patch('shop.rate', new=Mock(return_value=5)):\n  assert shop.rate() == 5",
     "patch('shop.rate', return_value=5).start()\nassert shop.rate() == 5",
     "m = mocker.patch('shop.rate')\nm.return_value = 5\nassert m() == 5",
+    "m = mocker.patch('shop.rate')\nm.return_value = [5]\nassert m.return_value == [5]",
     "m = Mock()\nm.__enter__.return_value.get.return_value = 5\nwith m as a:\n  assert a.get() == 5",
   )
   expect verdict_of(body) == "echo"

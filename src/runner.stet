@@ -59,7 +59,8 @@ pub type Runner {
   handling: Raised? = none,  // What a bare `raise` raises again.
   caught: Map<Shape, Raised> = Map(),
   managers: Map<Shape, Manager> = Map(),
-  planted: Map<Text, Value> = Map(),  // The stand-ins that have taken the place of outside names.
+  planted: Map<Text, Value> = Map(),   // The stand-ins that have taken the place of outside names.
+  adopted: Map<Shape, Value> = Map(),  // Those for outside values that were given a preset answer.
   pinned_forks: Int = 0,
   has_turned: Bool = false,
   choices: Set<Int> = Set(),  // The forks by which helpers have chosen their answers.
