@@ -67,6 +67,9 @@ unless they're `builtins` or `pure_calls`. Once outside code has been given a co
 stand-in, its contents and its record of calls are unknown, but a preset answer stays preset. An
 assertion doesn't rely on what a branch found out if anything has been called since.
 
+A stand-in that's patched in is given to outside code when any is next called. Until then its preset
+attributes stand, and so does its record of calls, unless the test looks at a value from outside.
+
 A collection is followed through its methods, slices and operators, and through the `builtins`. The
 result of `zip`, `enumerate` or `reversed` is used up once it's been read. A test is not understood if
 it depends on a loop over its own data that may or may not be empty, or if it uses a view or an

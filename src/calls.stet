@@ -42,14 +42,14 @@ fn Runner.prepare_call(
 
     @attribute(value, name, is_on_the_way: true)
   } else {
-    value = @evaluate(scope, target)
+    value = @evaluate_passed(scope, target)
     @as_adopted(value)
   }
 
   role = @role_of(callee, target, call_roles)
   var call = Call { span, callee, role, method, receiver, positional: [], labeled: [] }
   for argument in arguments {
-    value = @evaluate(scope, argument.value)
+    value = @evaluate_passed(scope, argument.value)
     if argument.label is some(label) {
       call.labeled.push((label, value))
     } else {
@@ -111,10 +111,12 @@ fn Runner.call(edit self, call: Call) -> Value {
         )
       }
 
+      @look_at(call.arguments())
       @risky(@heap.call_pure(name + call.labels(), call.arguments()), call.span)
     }
     some(:pure_calls) => {
       @note(call.span, :called_outside)
+      @heap.note_possible_calls(@within_reach)
       @may_raise(call.span)
       @heap.derive("call{call.labels()}", [call.callee] + call.arguments())
     }
@@ -129,6 +131,7 @@ fn Runner.call_on_own_value(edit self, call: Call) -> Value? {
   name = try call.method
   arguments = call.arguments()
   operands = [owner] + arguments
+  @look_at(operands)
   if @heap.is_own_collection(owner) { @decide_guards() }
   has_function = operands.any(value => value.shape is :function(_))
   if not (has_function and name == "sort") {
@@ -203,6 +206,7 @@ fn Runner.call_outside(edit self, call: Call) -> Value {
   given.push(call.receiver else call.callee)
   @note(call.span, :called_outside)
   @give_away(given, call.span)
+  @give_away_within_reach(call.span)
   if call.receiver is some(owner) and call.method is some(name) {
     @heap.note_method(owner, name + call.labels(), call.arguments())
   }

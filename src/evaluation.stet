@@ -13,12 +13,8 @@ fn Runner.evaluate(edit self, scope: Int, expr: Expr) -> Value {
       @heap.fill_in(frame, filling)
     }
     :name(name) => {
-      value = @look_up(scope, name)
-      if @heap.is_spoiled(value) {
-        message = "`{name}` is a view or an iterator, and the checker can't tell what's left in it"
-        fail Problem { span: expr.span, message }
-      }
-
+      value = @look_up(scope, name, expr.span)
+      @look_at([value])
       value
     }
     :list(items) => @sequence(scope, :list, items)
@@ -31,7 +27,9 @@ fn Runner.evaluate(edit self, scope: Int, expr: Expr) -> Value {
     }
     :attribute(owner, name) => {
       value = @evaluate_owner(scope, owner)
-      @risky(@attribute(value, name, is_on_the_way: false), expr.span)
+      result = @attribute(value, name, is_on_the_way: false)
+      if @heap.stand_in(value) is none { @look_at([result]) }
+      @risky(result, expr.span)
     }
     :index(owner, key) => {
       collection = @evaluate(scope, owner)
@@ -80,9 +78,14 @@ fn Runner.holds(edit self, scope: Int, condition: Expr) -> Bool {
 }
 
 // A name that the suite doesn't define is outside code, whether or not it was imported.
-fn Runner.look_up(edit self, scope: Int, name: Str) -> Value {
+fn Runner.look_up(edit self, scope: Int, name: Str, span: Span) -> Value {
   match @find(scope, name) {
     some(:value(value)) => {
+      if @heap.is_spoiled(value) {
+        message = "`{name}` is a view or an iterator, and the checker can't tell what's left in it"
+        fail Problem { span, message }
+      }
+
       if @plan is none and value.shape is :function(closure) {
         @used.edit_value(used => _ = used.add(closure.function))
       }

@@ -34,7 +34,7 @@ fn Runner.execute(edit self, scope: Int, statement: Statement) -> Flow {
       if expr.form is :comparison(_, _) { @note(span, :discarded) }
     }
     :assign(targets, source) => {
-      value = @evaluate(scope, source)
+      value = @evaluate_passed(scope, source)
       if source.dotted_name() is not none { @note(span, :copied) }
       for target in targets { @assign(scope, target, value) }
     }
@@ -95,6 +95,7 @@ fn Runner.assign(edit self, scope: Int, target: Expr, value: Value) {
     :name(name) => @bind(scope, name, :value(value), target.span)
     :tuple(targets) | :list(targets) => {
       items = @heap.items(value)
+      if items is none { @look_at([value]) }
       for at, inner in targets {
         item = match items {
           some(known) if known.size == targets.size => known[at]

@@ -18,6 +18,7 @@ fn Runner.scope_of_module(edit self, stem: Str) -> Int? {
 
 fn Runner.find_module(edit self, name: Str, span: Span) -> Value {
   stem = @suite.modules.resolve(@suite.scripts[span.file].path, name) else {
+    @give_away_within_reach(span)
     @may_raise(span)
     return @heap.outside_name(name)
   }

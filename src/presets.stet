@@ -56,7 +56,7 @@ fn Runner.attribute(edit self, owner: Value, name: Str, is_on_the_way: Bool) -> 
 
 // Evaluates the a.b in `a.b.c`.
 fn Runner.evaluate_owner(edit self, scope: Int, expr: Expr) -> Value {
-  :attribute(inner, name) = expr.form else return @evaluate(scope, expr)
+  :attribute(inner, name) = expr.form else return @evaluate_passed(scope, expr)
   owner = @evaluate_owner(scope, inner)
   @attribute(owner, name, is_on_the_way: true)
 }
@@ -67,6 +67,7 @@ fn Runner.set_attribute(edit self, owner: Value, name: Str, value: Value, span: 
     return @bind(scope, name, :value(value), span)
   }
 
+  if @heap.stand_in(value) is none { @look_at([owner]) }
   @give_away([owner], span)
   owner_name = @heap.name_of(owner) else return @give_away([value], span)
 
@@ -75,6 +76,7 @@ fn Runner.set_attribute(edit self, owner: Value, name: Str, value: Value, span: 
     stand_in = @heap.make(:stand_in(StandIn {}))
     @adopted[owner.shape] = stand_in
     @plant(owner_name, stand_in, span)
+    @give_away([stand_in], span)
   }
 
   if @slot(name) is not :attribute(_) and @adopted.has(owner.shape) {
@@ -87,7 +89,7 @@ fn Runner.set_attribute(edit self, owner: Value, name: Str, value: Value, span: 
 // Gives an outside name a new value. Only a stand-in is remembered there, since reading back any
 // other value checks the code that keeps it.
 fn Runner.plant(edit self, name: Str, value: Value, span: Span) {
-  @give_away([value], span)
+  @put_within_reach(value, span)
   if @heap.stand_in(value) is none {
     _ = @planted.swap_remove(name)
   } else {
@@ -106,7 +108,7 @@ fn Runner.patcher(edit self, call: Call) -> Manager {
 
   replacement: Value? = by_position else call.labeled.first_where(((label, _)) => label == "new")?.1
   value = if replacement is some(given) { given } else { @make_stand_in(call) }
-  @give_away([value], call.span)
+  @put_within_reach(value, call.span)  // Outside code may be what starts the patch.
   :patches(name, value, is_made: replacement is none)
 }
 

@@ -9,6 +9,7 @@ part assertions
 part repeats
 part errors
 part presets
+part reach
 part imports
 part test_runs
 
@@ -59,8 +60,9 @@ pub type Runner {
   handling: Raised? = none,  // What a bare `raise` raises again.
   caught: Map<Shape, Raised> = Map(),
   managers: Map<Shape, Manager> = Map(),
-  planted: Map<Text, Value> = Map(),   // The stand-ins that have taken the place of outside names.
+  planted: Map<Text, Value> = Map(),  // The stand-ins that have taken the place of outside names.
   adopted: Map<Shape, Value> = Map(),  // Those for outside values that were given a preset answer.
+  within_reach: List<Value> = [],  // Those that were planted since outside code was last called.
   pinned_forks: Int = 0,
   has_turned: Bool = false,
   choices: Set<Int> = Set(),  // The forks by which helpers have chosen their answers.
@@ -85,6 +87,7 @@ pub fn load(suite: Suite, file: Int, max_work: Int) -> Runner {
   ending = runner.ending_of(start, inner => {
     _ = inner.load_file(file)
     inner.give_away_hooks(start)
+    inner.give_away_within_reach(start)
   })
 
   match ending {

@@ -7,6 +7,8 @@ pub data StandIn {
   answer: Value? = none,
   computes_answer: Bool = false,
   arguments_seen: List<Value> = [],
+  // Outside code may have called it, although it wasn't given away.
+  has_unseen_calls: Bool = false,
 
   // It was made up when an attribute was read. It may be a method, or a record such as `called`.
   is_invented: Bool = false,
@@ -40,11 +42,29 @@ pub fn Heap.preset(edit self, owner: Value, slot: Slot, value: Value) -> List<Cl
     :attribute(name) => stand_in.attributes[name] = value
   })
 
+  if @stand_in(owner)?.has_unseen_calls == true { @note_possible_calls([value]) }
+
   // What computes an answer can be run by any call, so it's given away at once.
   if slot == :computed_answer or @is_shared(owner) {
     @hand_over([(value, slot == :answer)])
   } else {
     []
+  }
+}
+
+// Outside code may have called any of the stand-ins that these lead to.
+pub fn Heap.note_possible_calls(edit self, values: [Value]) {
+  var waiting = copy values, seen = Set<Int>()
+  while waiting.pop() is some(value) {
+    @work += 1
+    :object(id) = value.shape else continue
+    if not seen.add(id) or @stand_in(value)?.has_unseen_calls == true { continue }
+    waiting.append(@objects[id].content.parts())
+    if @stand_in(value) is none { continue }
+    if @stand_in(value)?.answer is some(answer) { waiting.push(answer) }
+    @objects[id].edit_value(object => if edit object.content is :stand_in(stand_in) {
+      stand_in.has_unseen_calls = true
+    })
   }
 }
 
@@ -71,13 +91,20 @@ pub fn Heap.stand_in_attribute(edit self, owner: Value, name: Str, is_on_the_way
   leads_on =
     is_on_the_way and (known is none or (known is some(value) and @stand_in(value) is not none))
   if @is_shared(owner) and not leads_on { return @derive(".{name}", [owner]) }
+  is_record =
+    not is_on_the_way and (known is not some(preset) or @stand_in(preset)?.is_invented == true)
+  if is_record and @stand_in(owner)?.has_unseen_calls == true {
+    calls = @outside_name("?calls of {@version(owner) else panic("a stand-in is an object")}")
+    return @attribute(calls, name)
+  }
+
   (known else @invent(owner, :attribute(name))).based_on(:preset)
 }
 
 // Returns whether an assertion about a stand-in's calls can only repeat what the test itself did.
 pub fn Heap.only_repeats_calls(edit self, owner: Value, expected: [Value]) -> Bool {
   seen: List<Value> = (@stand_in(owner) else return false).arguments_seen
-  if @is_shared(owner) { return false }
+  if @is_shared(owner) or @stand_in(owner)?.has_unseen_calls == true { return false }
   if expected.is_empty() { return true }
   @work += seen.size * expected.size
   for (these, those) in [(seen[..], expected), (expected, seen[..])] {

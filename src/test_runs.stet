@@ -59,7 +59,7 @@ fn Runner.supplied_value(edit self, name: Str, span: Span) -> Value {
 
 fn Runner.role_of_mark(edit self, scope: Int, decorator: Expr) -> Key? {
   named = if decorator.form is :call(callee, _) { callee } else { decorator }
-  @role_of(@evaluate(scope, named), named, mark_roles)
+  @role_of(@evaluate_owner(scope, named), named, mark_roles)
 }
 
 fn unknown_mark(decorator: Expr) -> Problem {

@@ -1,0 +1,28 @@
+// Stand-ins that have taken the place of outside code. Such a one is within that code's reach, but
+// nothing can happen to it until that code runs.
+part of runner
+
+fn Runner.put_within_reach(edit self, value: Value, span: Span) {
+  if @heap.stand_in(value) is none { return @give_away([value], span) }
+  @heap.note_change()
+  @within_reach.push(value)
+}
+
+// Outside code is called, and may do anything to them.
+fn Runner.give_away_within_reach(edit self, span: Span) {
+  if not @within_reach.is_empty() { @give_away(replace(edit @within_reach, []), span) }
+}
+
+// The test looks at these values. That changes nothing, but one from outside may have a property or
+// an operator that calls a stand-in.
+fn Runner.look_at(edit self, values: [Value]) {
+  if @within_reach.is_empty() or not @heap.any_outside(values) { return }
+  @heap.note_possible_calls(@within_reach)
+}
+
+// Evaluates something that's only passed on. If it's a name, its value isn't looked at.
+fn Runner.evaluate_passed(edit self, scope: Int, expr: Expr) -> Value {
+  :name(name) = expr.form else return @evaluate(scope, expr)
+  @spend(expr.span)
+  @look_up(scope, name, expr.span)
+}
