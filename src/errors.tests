@@ -96,3 +96,8 @@ test "errors that can't be followed are not understood" {
     .starts_with("? the verdict depends on a value")
   expect verdict_of("raise") == "? there's no error to raise again"
 }
+
+test "managers count when they're written in brackets" {
+  expect verdict_of("with (suppress(AssertionError), open('a')):\n  assert f()") == "swallowed"
+  expect verdict_of("with (open('a'), raises(KeyError)):\n  f()") == "effective"
+}
