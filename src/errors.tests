@@ -101,3 +101,19 @@ test "managers count when they're written in brackets" {
   expect verdict_of("with (suppress(AssertionError), open('a')):\n  assert f()") == "swallowed"
   expect verdict_of("with (open('a'), raises(KeyError)):\n  f()") == "effective"
 }
+
+test "every way to write several managers means one `with` inside another" {
+  managers = [
+    "suppress(AssertionError)",
+    "raises(KeyError) as error",
+    "patch('shop.rate', return_value=5)",
+    "(lock)",
+    "(a or b).open() as file",
+  ]
+  (first, second) = (each(managers), each(managers))
+  body = each("assert shop.rate() == 5", "f()")
+  nested = verdict_of("with {first}:\n  with {second}:\n    {body}")
+  for header in ["{first}, {second}", "({first}, {second})", "(\n{first},\n{second},\n)"] {
+    expect verdict_of("with {header}:\n  {body}") == nested
+  }
+}
