@@ -11,7 +11,7 @@ by `#`. The checker reads them and never runs them.
 | Branches | `if`, `elif`, `else` |
 | Loops | `for` and `while`, with `break`, `continue` and `else` |
 | Errors | `try`, `except A as e`, `except (A, B)`, `except`, `else`, `finally`, `raise` |
-| Others | `assert a, "why"`, `with a as b, c:`, `return`, `pass`, and any expression |
+| Others | `assert a, "why"`, `with a as b, c:`, also in brackets, `return`, `pass`, and any expression |
 
 ## Expressions
 - Numbers, strings, `True`, `False`, `None`, and lists, tuples, sets and dicts.

@@ -186,7 +186,8 @@ fn Parser.statement(edit self) -> Statement {
   } else if cursor.eat("try") {
     :attempt(@attempt(edit cursor, indent))
   } else if cursor.eat("with") {
-    @manage(edit cursor, indent)
+    has_brackets = are_managers_in_brackets(line) and cursor.eat("(")
+    @manage(edit cursor, indent, has_brackets)
   } else {
     simple_statement(edit cursor).action
   }
@@ -232,19 +233,35 @@ fn Parser.attempt(edit self, edit cursor: Cursor, indent: Int) -> Attempt {
   Attempt { body, mentions, handlers, otherwise, cleanup: @optional_body("finally", indent) }
 }
 
+// Tells `with (a, b):` from `with (a or b).open():`.
+fn are_managers_in_brackets(line: Line) -> Bool {
+  var depth = 0
+  for at in 1..line.tokens.size {
+    text = line.tokens[at].text
+    if text is "(" | "[" | "\{" { depth += 1 }
+    if text is ")" | "]" | "}" { depth -= 1 }
+    if depth == 0 { return text == ")" and line.tokens.get(at + 1)?.text == ":" }
+  }
+
+  false
+}
+
 // Reads `with a, b:` as one `with` inside another.
-fn Parser.manage(edit self, edit cursor: Cursor, indent: Int) -> Action {
+fn Parser.manage(edit self, edit cursor: Cursor, indent: Int, has_brackets: Bool) -> Action {
   if @depth == max_block_depth {
     fail Problem { span: cursor.here(), message: "it's nested too deeply" }
   }
 
   manager = cursor.expression()
   target: Expr? = if cursor.eat("as") { as_target(cursor.postfix()) } else { none }
-  if not cursor.eat(",") { return :manage(manager, target, @body(edit cursor, indent)) }
+  if not cursor.eat(",") or (has_brackets and cursor.sees(")")) {
+    if has_brackets { cursor.need(")") }
+    return :manage(manager, target, @body(edit cursor, indent))
+  }
 
   span = cursor.here()
   @depth += 1
-  inner = Statement { span, action: @manage(edit cursor, indent) }
+  inner = Statement { span, action: @manage(edit cursor, indent, has_brackets) }
   @depth -= 1
   :manage(manager, target, [inner])
 }
