@@ -67,3 +67,18 @@ test "raising the runner's own error for a skip is a skip" {
 test "a loop before a skip doesn't make the test one that can run" {
   expect verdict_of("for a in f():\n  g(a)\nskip()") == "always_skipped"
 }
+
+test "a mark for the whole file counts for each of its tests" {
+  expect verdict_of("assert f()", top: "pytestmark = pytest.mark.skip('later')") == "always_skipped"
+  expect verdict_of("assert f()", top: "pytestmark = [pytest.mark.xfail]") == "swallowed"
+}
+
+test "the runner's other calls that end a test count as skips" {
+  expect verdict_of("pytest.xfail('later')\nassert f()") == "always_skipped"
+  expect verdict_of("pytest.importorskip('numpy')\nassert f()") == "skipped"
+}
+
+test "an import at the top of a file may fail" {
+  top = "try:\n  import numpy\n  HAS = True\nexcept ImportError:\n  HAS = False\n@skipif(not HAS)"
+  expect verdict_of("assert f()", top) == "skipped"
+}
