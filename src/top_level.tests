@@ -1,0 +1,62 @@
+// What a file's top level does to its tests.
+import ./trial { verdict_of, verdicts_in }
+
+// The ways to find out whether something is there. Each leaves the answer in `found`.
+const probes: List<Text> = [
+  "found = has_numpy()",
+  "try:\n  import numpy\n  found = True\nexcept ImportError:\n  found = False",
+  "found = False\ntry:\n  import numpy\n  found = True\nexcept ImportError:\n  pass",
+  "found = True\ntry:\n  connect()\nexcept OSError:\n  found = False",
+  "try:\n  import numpy\nexcept ImportError:\n  found = 0\nelse:\n  found = 1",
+  "try:\n  import numpy as found\nexcept ImportError:\n  found = None",
+  "found = False\nwith suppress(ImportError):\n  import numpy\n  found = True",
+  "missing = []\ntry:\n  import numpy\nexcept ImportError:\n  missing.append(1)\nfound = not missing",
+  "def probe():\n  try:\n    import numpy\n  except ImportError:\n    return False\n  return True\nfound = probe()",
+]
+
+// The ways to turn a test off unless `found` is true: at the top of the file, and in the test.
+const switches: List<(Text, Text)> = [
+  ("@pytest.mark.skipif(not found)", ""),
+  ("pytestmark = pytest.mark.skipif(not found)", ""),
+  ("pytestmark = [pytest.mark.slow, pytest.mark.skipif(not found, reason='why')]", ""),
+  ("", "if not found:\n  pytest.skip()"),
+  ("", "if not found:\n  pytest.xfail()"),
+]
+
+test "a test that may be turned off is suspect, wherever that's decided" {
+  (probe, (top, start)) = (each(probes), each(switches))
+  expect verdict_of("{start}\nassert f()", top: "{probe}\n{top}") == "skipped"
+  expect verdict_of("{start}\nassert f()", top: "found = True\n{top}") == "effective"
+  expect verdict_of("assert f()", top: probe) == "effective"
+}
+
+test "a skip counts the same at the top of a file as at the start of a test" {
+  code = each(
+    "numpy = pytest.importorskip('numpy')",
+    "try:\n  import numpy\nexcept ImportError:\n  pytest.skip('why')",
+    "try:\n  connect()\nexcept OSError:\n  raise SkipTest",
+    "try:\n  connect()\nexcept OSError:\n  log()\n  raise",
+    "def need():\n  skip()\ntry:\n  connect()\nexcept OSError:\n  need()",
+  )
+  expect (verdict_of("assert f()", top: code) == "effective")
+    == (verdict_of("{code}\nassert f()") == "effective")
+}
+
+test "marks or helpers that the top level leaves in doubt are not understood" {
+  optional = "try:\n  import numpy\nexcept ImportError:\n"
+  top = each(
+    "{optional}  pytestmark = pytest.mark.skip",
+    "{optional}  def check(a): pass",
+    "pytestmark = []\npytestmark.append(pytest.mark.skip)",
+    "from marks import pytestmark",
+  )
+  expect verdict_of("check(f())", top: "def check(a): assert a\n{top}").starts_with("?")
+}
+
+test "a second way to import a helper leaves it in no doubt" {
+  top = "try:\n  from checks import check\nexcept ImportError:\n  from .checks import check"
+  expect verdicts_in([
+    ("checks.py", "import shop\ndef check(a): assert a"),
+    ("test_a.py", "{top}\ndef test_a(): check(f())"),
+  ]) == ["test_a: effective"]
+}
