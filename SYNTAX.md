@@ -33,6 +33,11 @@ and that nothing calls, if it has "test" in its name, or else no parameters and 
 A nested function is a helper, whatever its name, if a call of it by name is written inside the
 function around it, and outside its own body. It isn't listed or counted.
 
+**The top level.** The marks in `pytestmark` count for every test in the file. If outside code could
+raise an error that the top level catches, as when a package is missing, the flags that this would
+change are values from outside, and a skip in the handler is one that any test may take. A test is
+not understood if it needs a helper or a table that the handler replaces, other than by an import.
+
 **Helpers.** An import is looked for beside the importing file, and then in each folder above it,
 among the files that the command line names. A file is followed if it matches `test_files` or
 `helper_files`, has an assertion or a stand-in in it, or imports a file that has. Everything else is

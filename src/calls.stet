@@ -23,6 +23,7 @@ type Frame {
   forks_before: Int,
   choices: Set<Int> = Set(),  // The forks that have decided its `if`s.
   is_led_by_loop: Bool = false,
+  is_in_doubt: Bool = false,  // As a file was loaded, an error could have changed its result.
 }
 
 fn Runner.prepare_call(
@@ -68,6 +69,7 @@ const call_roles: List<Key> = [
   :assert_raises,
   :fail_calls,
   :skip_calls,
+  :may_skip_calls,
   :suppressors,
   :stand_ins,
   :patchers,
@@ -101,6 +103,10 @@ fn Runner.call(edit self, call: Call) -> Value {
     some(:skip_calls) => {
       @skip(call.span)
       values.nothing()
+    }
+    some(:may_skip_calls) => {
+      @may_skip(call.span)
+      @call_outside(call)
     }
     some(:stand_ins) => @make_stand_in(call)
     some(:builtins) => {
@@ -171,7 +177,13 @@ fn Runner.call_helper(edit self, helper: Closure, call: Call) -> Value {
   @frames.push(Frame { span: call.span, function: helper.function, forks_before: @forks.size })
   flow = @execute_block(scope, code.body)
   frame = @frames.pop() else panic("a helper's frame stays until it returns")
-  if flow is :returned(value) { @answer(frame, code.body, value) } else { values.nothing() }
+  result = if flow is :returned(value) {
+    @answer(frame, code.body, value)
+  } else {
+    values.nothing()
+  }
+
+  if frame.is_in_doubt and result.shape is :constant(_) { @heap.unknown() } else { result }
 }
 
 fn Runner.bind_arguments(edit self, scope: Int, helper: Closure, code: Code, call: Call) {

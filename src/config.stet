@@ -13,13 +13,15 @@ pub table Key      | standard: Str                            | about: Str {
   skip_if_marks    | "skipif skip_if *.skipif *.skipIf"       | "Decorators that do so if their first argument is true"
   may_fail_marks   | "xfail *.xfail"                          | "Decorators that have the runner ignore a failure"
   harmless_marks   | "*.mark.*"                               | "Decorators that change nothing about passing or failing"
+  file_marks       | "pytestmark"                             | "Variables that hold decorators for every test in their file"
   assert_true      | "assert_true"                            | "Assertions that their first argument is true"
   assert_false     | "assert_false"                           | "Assertions that their first argument is false"
   assert_equal     | "assert_equal"                           | "Assertions that their first two arguments are equal"
   assert_raises    | "assert_raises raises pytest.raises"     | "Assertions that the body of a `with` raises an error"
   assertions       | "assert_* *.assert_*"                    | "All other assertions"
   fail_calls       | "fail pytest.fail"                       | "Calls that fail a test"
-  skip_calls       | "skip pytest.skip SkipTest *.SkipTest"   | "Calls that skip the rest of a test"
+  skip_calls       | standard_skips                           | "Calls that skip the rest of a test"
+  may_skip_calls   | "importorskip pytest.importorskip"       | "Calls that do so if outside code says so"
   suppressors      | "suppress contextlib.suppress"           | "Calls that have a `with` ignore the errors that they name"
   stand_ins        | "Mock MagicMock Stub *.Mock *.MagicMock" | "Calls that make a stand-in"
   patchers         | standard_patchers                        | "Calls that have a `with` put a stand-in in a name's place"
@@ -28,6 +30,8 @@ pub table Key      | standard: Str                            | about: Str {
   builtins         | standard_builtins                        | "The language's own calls, which change nothing and aren't under test"
   pure_calls       | ""                                       | "Calls under test that change nothing, so that the same arguments give the same result"
 }
+
+const standard_skips = "skip pytest.skip pytest.xfail SkipTest *.SkipTest"
 
 const standard_patchers = "patch patch.object mock.patch *.mock.patch *.mock.patch.object"
 

@@ -24,7 +24,12 @@ type Manager =
 
 fn Runner.may_raise(edit self, span: Span) {
   shield: Shield = @shields.last() else return
-  if @plan is none or not @fork_at(shield.kind, shield.site, span) { return }
+  if @plan is none {
+    @unfollowed_errors += 1
+    return
+  }
+
+  if not @fork_at(shield.kind, shield.site, span) { return }
   @note(span, :raised_outside)
   fail @error(none, is_deliberate: false)
 }
@@ -80,9 +85,16 @@ fn Runner.attempt_and_handle(edit self, scope: Int, span: Span, attempt: Attempt
     :outside
   }
 
+  start = @start(scope)
   var raised = match @shielded(span, kind, inner => inner.execute_block(scope, attempt.body)) {
-    :finished(:onward) => return @execute_block(scope, attempt.otherwise)
-    :finished(flow) => return flow
+    :finished(ended) => {
+      flow = if ended == :onward { @execute_block(scope, attempt.otherwise) } else { ended }
+      if start is some(began) {
+        @doubt(scope, began, attempt.handlers.map(handler => handler.body), span)
+      }
+
+      return flow
+    }
     :raised(raised) => raised
   }
 
@@ -205,8 +217,12 @@ fn Runner.manage(edit self, scope: Int, source: Expr, target: Expr?, body: [Stat
     some(:patches(name, value, _)) => @with_patch(scope, name, value, source.span, body)
     some(:expects(types)) =>
       @expect_error(types, source.span, inner => inner.execute_block(scope, body))
-    some(:ignores(types)) =>
-      @ignore_errors(types, source.span, inner => inner.execute_block(scope, body))
+    some(:ignores(types)) => {
+      start = @start(scope)
+      flow = @ignore_errors(types, source.span, inner => inner.execute_block(scope, body))
+      if start is some(began) { @doubt(scope, began, [[]], source.span) }
+      flow
+    }
   }
 }
 

@@ -36,7 +36,10 @@ fn Runner.execute(edit self, scope: Int, statement: Statement) -> Flow {
     :assign(targets, source) => {
       value = @evaluate_passed(scope, source)
       if source.dotted_name() is not none { @note(span, :copied) }
-      for target in targets { @assign(scope, target, value) }
+      for target in targets {
+        @assign(scope, target, value)
+        @note_assignment(scope, target, source, value)
+      }
     }
     :update(target, operator, source) => @update(scope, target, operator, source)
     :assert(condition) => {

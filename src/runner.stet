@@ -12,6 +12,7 @@ part presets
 part reach
 part imports
 part test_runs
+part top_level
 
 import ./config { Key }
 import ./expressions { Argument, Expr, Joiner, Relation }
@@ -72,6 +73,12 @@ pub type Runner {
   // A loop has gone over the test's own data without knowing its length, so counts may be wrong.
   has_guessed_a_length: Bool = false,
 
+  // What the top level does to each test, and the places where it could have had an error.
+  assigned_marks: FileMarks? = none,
+  file_marks: Frozen<List<Expr>> = Frozen.of(List<Expr>()),
+  possible_skip: Span? = none,
+  unfollowed_errors: Int = 0,
+
   // What became of functions as the file was loaded.
   pub readonly overwritten: Frozen<Map<FunctionId, Span>> = Frozen.of(Map<FunctionId, Span>()),
   pub readonly used: Frozen<Set<FunctionId>> = Frozen.of(Set<FunctionId>()),
@@ -86,6 +93,7 @@ pub fn load(suite: Suite, file: Int, max_work: Int) -> Runner {
   start = Span { file, line: 1, start: 0, end: 0 }
   ending = runner.ending_of(start, inner => {
     _ = inner.load_file(file)
+    inner.file_marks = Frozen.of(inner.find_file_marks(start))
     inner.give_away_hooks(start)
     inner.give_away_within_reach(start)
   })

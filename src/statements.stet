@@ -53,6 +53,8 @@ pub fn Statement.children(self) -> List<Statement> {
   }
 }
 
+pub fn Statement.is_import(self) -> Bool { @action is :import_modules(_) | :import_names(_, _) }
+
 const update_operators: List<Text> = [
   "+=", "-=", "*=", "/=", "//=", "%=", "**=", "&=", "|=", "^=", "<<=", ">>=",
 ]

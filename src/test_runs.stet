@@ -18,8 +18,10 @@ type Marks { may_fail: Span? = none, stand_ins: List<Value> = [] }
 fn Runner.run_test(edit self, test: Closure) {
   code = readable_code(@suite, test.function)
   span = @suite.function(test.function).span
+  if @possible_skip is some(place) { @may_skip(place) }
   var marks = Marks {}
   for decorator in reverse code.decorators { @apply_mark(test.scope, decorator, edit marks) }
+  for mark in copy @file_marks.value { @apply_mark(0, mark, edit marks) }
 
   scope = @new_scope(test.scope)
   for at, parameter in code.parameters {
