@@ -1,4 +1,4 @@
-import ./trial { remarks_on, verdict_of }
+import ./trial { remarks_on, verdict_of, verdicts_of }
 
 const helpers = """
   def check(actual, expected=1):
@@ -84,4 +84,13 @@ test "a helper that can't be followed is not understood, unless a check comes fi
   expect with_helpers(each("check()", "check(1, 2, 3)", "check(1, other=2)", "check(1, actual=2)"))
     == "? the arguments don't fit the helper's parameters"
   expect with_helpers("check(f())\nunreadable()") == "effective"
+}
+
+test "a default or a decorator is worked out where its function is defined" {
+  top = "STRICT = False\ndef check(a, strict=STRICT):\n  if strict:\n    assert a\nSTRICT = True"
+  expect verdict_of("check(f())", top) == "bypassed"
+  expect verdict_of("def check(before=cart.total):\n  assert cart.total == before\nadd()\ncheck()")
+    == "effective"
+  expect verdicts_of("OFF = True\n@skipif(OFF)\ndef test_a(): assert f()\nOFF = False")
+    == ["test_a: always_skipped"]
 }
