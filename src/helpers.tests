@@ -94,3 +94,26 @@ test "a default or a decorator is worked out where its function is defined" {
   expect verdicts_of("OFF = True\n@skipif(OFF)\ndef test_a(): assert f()\nOFF = False")
     == ["test_a: always_skipped"]
 }
+
+test "a default means the same as a variable that's set just before the `def`" {
+  default = each("on", "not on", "[]", "cases", "len(cases)", "cart.total", "f()")
+  later = each("pass", "on = not on", "cases = []", "cases.clear()", "cart.add()")
+  for use in [
+    "if kept:\n    assert f()",
+    "assert kept == cart.total",
+    "if kept == []:\n    kept.append(1)\n  else:\n    assert f()",
+  ] {
+    start = "on = False\ncases = [1]"
+    by_default = "{start}\ndef check(kept={default}):\n  {use}\n{later}"
+    by_variable = "{start}\nkept = {default}\ndef check():\n  {use}\n{later}"
+    calls = "check()\ncheck()"
+    expect verdict_of("{by_default}\n{calls}") == verdict_of("{by_variable}\n{calls}")
+    expect verdict_of(calls, top: by_default) == verdict_of(calls, top: by_variable)
+  }
+}
+
+test "a default that can't be followed only matters where it's needed" {
+  top = "ROWS = [a for a in b]\ndef check(a, rows=ROWS): assert a == rows"
+  expect verdict_of("check(f(), 1)", top) == "effective"
+  expect verdict_of("check(f())", top) == "? `for` is outside the syntax here"
+}
