@@ -197,7 +197,7 @@ fn Runner.bind_arguments(edit self, scope: Int, helper: Closure, code: Code, cal
       labels_used += 1
       given
     } else {
-      @evaluate(helper.scope, parameter.fallback else fail mismatch)
+      @default_of(helper, parameter.name) else fail mismatch
     }
 
     @bind(scope, parameter.name, :value(value), call.span)
@@ -243,7 +243,7 @@ fn Runner.give_away_functions(edit self, take waiting: List<Closure>, span: Span
       @note(span, :gave_away(function.name))
     }
 
-    var reached = List<Value>()
+    var reached = @defaults_of(closure)
     for name in function.mentions {
       if @find(closure.scope, name) is some(:value(value)) { reached.push(value) }
     }

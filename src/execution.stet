@@ -82,7 +82,7 @@ fn Runner.branch(edit self, scope: Int, arms: [Arm], otherwise: [Statement]) -> 
 
 fn Runner.define(edit self, scope: Int, id: FunctionId) {
   function = @suite.function(id)
-  closure = Closure { function: id, scope }
+  closure = Closure { function: id, scope, header: @read_header(scope, function.code) }
   @bind(scope, function.name, :value(Value { shape: :function(closure) }), function.span)
 
   // A decorator such as @app.route may register the function, for outside code to call.

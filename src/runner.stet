@@ -4,6 +4,7 @@ part evaluation
 part execution
 part loops
 part calls
+part headers
 part answers
 part assertions
 part repeats
@@ -19,7 +20,7 @@ import ./expressions { Argument, Expr, Joiner, Relation }
 import ./lexer { Problem, Span }
 import ./modules
 import ./paths { Ending, Fork, ForkKind, Path, Plan, Repeat, Site }
-import ./scripts { Code }
+import ./scripts { Code, Parsed }
 import ./statements { Arm, Attempt, Import, Loop, Statement }
 import ./steps { Event, Step }
 import ./suites { FunctionId, Suite }
@@ -49,6 +50,7 @@ pub type Runner {
   file: Int,  // The one that the tests are collected from.
   heap: Heap = Heap.new(),
   scopes: List<Frozen<Scope>> = [],
+  headers: Frozen<List<Header>> = Frozen.of(List<Header>()),
   file_scopes: Map<Int, Int> = Map(),
   max_work: Int,
   plan: Plan? = none,  // There's none while a file is loaded.

@@ -26,7 +26,14 @@ pub data Function {
 
 pub type Home = top_level | in_function(Text) | in_class(Text)
 pub type Parsed = readable(Code) | unreadable(Problem)
-pub data Code { decorators: List<Expr>, parameters: List<Parameter>, body: List<Statement> }
+
+pub data Code {
+  decorators: List<Expr>,
+  decorator_mentions: Set<Text>,
+  parameters: List<Parameter>,
+  body: List<Statement>,
+}
+
 pub data Parameter { name: Text, fallback: Expr? }
 
 pub fn parse(path: Str, text: Str, file: Int) -> Script {
@@ -188,7 +195,12 @@ fn parse_code(decorator_lines: [Line], lines: [Line]) -> Code {
   }
 
   if cursor.eat("->") { _ = cursor.expression() }
-  Code { decorators, parameters, body: statements.parse_function_body(lines, edit cursor) }
+  Code {
+    decorators,
+    decorator_mentions: lexer.mentions_in(decorator_lines),
+    parameters,
+    body: statements.parse_function_body(lines, edit cursor),
+  }
 }
 
 fn parse_decorator(line: Line) -> Expr {

@@ -2,6 +2,7 @@ test "a function's parts are read" {
   script = parse("a.py", "@a\n@b(1)\ndef f(x: int, y=2) -> None:\n  z.w()\n  pass", 0)
   expect script.functions is [function] and function.span.line == 3
   expect script.functions[0].code is :readable(Code {
+    decorator_mentions: _,
     decorators: [_, _],
     parameters: [Parameter { name: "x", fallback: none }, Parameter { fallback: some(_), .. }],
     body: [_, _],

@@ -20,15 +20,16 @@ fn Runner.run_test(edit self, test: Closure) {
   span = @suite.function(test.function).span
   if @possible_skip is some(place) { @may_skip(place) }
   var marks = Marks {}
-  for decorator in reverse code.decorators { @apply_mark(test.scope, decorator, edit marks) }
+  outer = @scope_of_decorators(test)
+  for decorator in reverse code.decorators { @apply_mark(outer, decorator, edit marks) }
   for mark in copy @file_marks.value { @apply_mark(0, mark, edit marks) }
 
   scope = @new_scope(test.scope)
   for at, parameter in code.parameters {
     value = if marks.stand_ins.get(at) is some(stand_in) {
       stand_in
-    } else if parameter.fallback is some(fallback) {
-      @evaluate(test.scope, fallback)
+    } else if @default_of(test, parameter.name) is some(fallback) {
+      fallback
     } else {
       @supplied_value(parameter.name, span)
     }

@@ -9,7 +9,9 @@ import ./suites { FunctionId }
 pub data Value { shape: Shape, basis: Basis = :plain, causes: Frozen<Set<Int>>? = none }
 
 pub type Shape = constant(Constant) | object(Int) | function(Closure) | module(stem: Text)
-pub data Closure { function: FunctionId, scope: Int }
+
+// `header` is the position of what its defaults and decorators were, if it has any.
+pub data Closure { function: FunctionId, scope: Int, header: Int? }
 
 // Why a value is what it is, to explain a check that can't fail. A later case says more.
 pub type Basis = plain | settled | itself | preset

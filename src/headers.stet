@@ -1,0 +1,52 @@
+// A function's defaults and decorators, which see the variables as they are when it's defined.
+part of runner
+
+// A decorator may fork, so it's only worked out as its test runs. `variables` are those it names.
+type Header { defaults: Map<Text, Binding> = Map(), variables: Map<Text, Binding> = Map() }
+
+// Returns the position of a new header, if the function needs one.
+fn Runner.read_header(edit self, scope: Int, function: Parsed) -> Int? {
+  :readable(code) = function else return none
+  var header = Header {}
+  for name in code.decorator_mentions {
+    if @find(scope, name) is some(binding) { header.variables[name] = binding }
+  }
+
+  for parameter in code.parameters {
+    if parameter.fallback is some(expr) { header.defaults[parameter.name] = @default(scope, expr) }
+  }
+
+  if header.defaults.is_empty() and header.variables.is_empty() { return none }
+  @headers.edit_value(headers => headers.push(header))
+  @headers.size - 1
+}
+
+// A default that can't be followed only matters to a call that needs it.
+fn Runner.default(edit self, scope: Int, expr: Expr) -> Binding {
+  (frames, guards, shields) = (@frames.size, @guards.size, @shields.size)
+  Binding.value(@evaluate(scope, expr)) catch Problem(problem) {
+    @frames.truncate(frames)
+    @guards.truncate(guards)
+    @shields.truncate(shields)
+    Binding.unreadable(problem)
+  }
+}
+
+fn Runner.default_of(self, function: Closure, name: Str) -> Value? {
+  match try @headers[try function.header].defaults.get(name) {
+    :value(value) => value
+    :unreadable(problem) => fail problem
+  }
+}
+
+fn Runner.defaults_of(self, function: Closure) -> List<Value> {
+  @headers[function.header else return []].defaults.filter_map((_, binding) => {
+    if binding is :value(value) { value } else { none }
+  })
+}
+
+fn Runner.scope_of_decorators(edit self, function: Closure) -> Int {
+  variables = copy @headers[function.header else return function.scope].variables
+  @scopes.push(Frozen.of(Scope { variables, parent: function.scope }))
+  @scopes.size - 1
+}
