@@ -82,3 +82,9 @@ test "an import at the top of a file may fail" {
   top = "try:\n  import numpy\n  HAS = True\nexcept ImportError:\n  HAS = False\n@skipif(not HAS)"
   expect verdict_of("assert f()", top) == "skipped"
 }
+
+test "a fixture that patches or skips isn't taken for a plain value" {
+  body = each("with patch('shop.rate', return_value=5) as m:\n    yield m", "pytest.skip('later')")
+  expect verdicts_of("@fixture\ndef rate():\n  {body}\ndef test_a(rate): assert rate() == 5")[0]
+    .starts_with("test_a: ? `rate` seems to")
+}
