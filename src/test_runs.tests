@@ -1,4 +1,4 @@
-import ./trial { verdict_of, verdicts_of }
+import ./trial { verdict_of, verdicts_in, verdicts_of }
 
 test "a test that's skipped on every path never runs" {
   top = each(
@@ -87,4 +87,34 @@ test "a fixture that patches or skips isn't taken for a plain value" {
   body = each("with patch('shop.rate', return_value=5) as m:\n    yield m", "pytest.skip('later')")
   expect verdicts_of("@fixture\ndef rate():\n  {body}\ndef test_a(rate): assert rate() == 5")[0]
     .starts_with("test_a: ? `rate` seems to")
+}
+
+test "whatever would decide a verdict is noticed in a fixture, however it's reached" {
+  (source, name) = each(
+    ("checks", "assert_true"),
+    ("pytest", "fail"),
+    ("unittest.mock", "Mock"),
+    ("unittest.mock", "patch"),
+    ("pytest", "skip"),
+    ("pytest", "importorskip"),
+  )
+  for fixture in [
+    "from {source} import {name}\n@fixture\ndef db(): return {name}('a')",
+    "from {source} import {name} as other\n@fixture\ndef db(): return other('a')",
+    "def make(): return {name}('a')\n@fixture\ndef db(): return make()",
+    "@fixture\ndef base(): return {name}('a')\n@fixture\ndef db(base): return base",
+  ] {
+    expect verdict_with_db([("conftest.py", fixture)]).starts_with("test_a: ? `db` seems to")
+  }
+}
+
+test "the words in the code under test say nothing of a fixture that calls it" {
+  expect verdict_with_db([
+    ("conftest.py", "from shop import connect\n@fixture\ndef db(): return connect()"),
+    ("shop.py", "def connect(skip=0, patch=1): return open_db(skip, patch)"),
+  ]) == "test_a: effective"
+}
+
+fn verdict_with_db(others: [(Str, Str)]) -> Text {
+  verdicts_in(others + [("test_a.py", "def test_a(db): assert db.size() == 1"[..])]).join(", ")
 }
