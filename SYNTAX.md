@@ -93,5 +93,5 @@ in which items it has, as in `assert not {f()} - {1}`.
 - Outside code may never call a function that it's given, and a `with` that the settings don't name
   lets errors through.
 - Each test runs alone. Its parameters come from outside. Hooks and fixtures aren't followed, so an
-  assertion in a hook doesn't count, and a test whose fixture has an assertion or a stand-in in it is
-  not understood.
+  assertion in a hook doesn't count, and a test whose fixture has an assertion, a stand-in, a patch
+  or a skip in it is not understood.

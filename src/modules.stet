@@ -3,7 +3,11 @@ import ./config { Config }
 import ./scripts { Script }
 
 // A module is known by its stem, which is its path without the extension or a final /__init__.
-pub type Modules { files: Map<Text, Int> = Map(), folders: Set<Text> = Set() }
+pub type Modules {
+  files: Map<Text, Int> = Map(),
+  folders: Set<Text> = Set(),
+  pub readonly all_files: Set<Int> = Set(),
+}
 
 // For each file, those that import it.
 pub type Importers { by_file: Map<Int, List<Int>> = Map() }
@@ -99,6 +103,7 @@ fn Modules.add(edit self, path: Str, file: Int) {
   // A leading slash is dropped, here and in `resolve`, so that every path has the parent "".
   stem = path.trim_prefix("/").cut_last('.').0.trim_suffix("/__init__")
   @files[stem] = file
+  @all_files.add(file)
   var folder = parent(stem)
   while folder is some(path_above) and @folders.add(path_above) { folder = parent(path_above) }
 }

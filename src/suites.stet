@@ -23,6 +23,7 @@ pub type Suite {
   // test mustn't depend on any other file.
   asserting_functions: Map<Text, Set<Int>>,
   checking_fixtures: Map<Text, Set<Int>>,
+  skipping_fixtures: Map<Text, Set<Int>>,
 }
 
 pub fn Suite.new(sources: [Source], take config: Config) -> Suite {
@@ -55,10 +56,12 @@ pub fn Suite.new(sources: [Source], take config: Config) -> Suite {
     assertions,
     asserting_functions: Map(),
     checking_fixtures: Map(),
+    skipping_fixtures: Map(),
   }
 
-  suite.asserting_functions = suite.find_asserting_functions()
-  suite.checking_fixtures = suite.find_checking_fixtures(checks)
+  suite.asserting_functions = suite.find_users(assertions)
+  suite.checking_fixtures = suite.find_fixtures(checks.union(suite.names_for([:patchers])))
+  suite.skipping_fixtures = suite.find_fixtures(suite.names_for([:skip_calls, :may_skip_calls]))
   suite
 }
 
@@ -75,10 +78,15 @@ fn is_assertion(name: Str, settings: Config) -> Bool {
   name is "assert" | "AssertionError" or assertion_keys.any(key => settings.matches(key, name))
 }
 
-// Finds the functions that seem to lead to an assertion. Another name for one counts as one.
-fn Suite.find_asserting_functions(self) -> Map<Text, Set<Int>> {
+fn Suite.names_for(self, keys: [Key]) -> Set<Text> {
+  @mentions.filter(name => keys.any(key => @config.matches(key, name)))
+}
+
+// Finds the functions that seem to lead to one of these names. Another name for one counts as one.
+fn Suite.find_users(self, names: Set<Text>) -> Map<Text, Set<Int>> {
   var users = Map<Text, Map<Int, List<Text>>>(), waiting = List<(Int, Text)>()
-  for file, script in @scripts {
+  for file in @modules.all_files {
+    script = @scripts[file]
     var uses = List<(Str, Str)>()
     for function in script.functions {
       if not is_mentioned(function.name, @mentions) { continue }
@@ -92,7 +100,7 @@ fn Suite.find_asserting_functions(self) -> Map<Text, Set<Int>> {
     }
 
     for (user, name) in uses {
-      if @assertions.has(name) { waiting.push((file, user)) }
+      if names.has(name) { waiting.push((file, user)) }
       users.get_or_insert(name.trim_prefix("."), Map()).get_or_insert(file, []).push(user)
     }
   }
@@ -109,20 +117,25 @@ fn Suite.find_asserting_functions(self) -> Map<Text, Set<Int>> {
   found
 }
 
-fn Suite.find_checking_fixtures(self, checks: Set<Text>) -> Map<Text, Set<Int>> {
+// Finds the decorated functions that seem to lead to one of these names.
+fn Suite.find_fixtures(self, names: Set<Text>) -> Map<Text, Set<Int>> {
+  users = @find_users(names)
   var found = Map<Text, Set<Int>>()
   for file, script in @scripts {
     for function in script.functions {
       if not function.is_decorated or function.home != :top_level { continue }
       if not @mentions.has(function.name) { continue }
-      if function.mentions.any(name => checks.has(name))
-          or @seems_to_assert(file, function.mentions) {
+      if function.mentions.any(name => names.has(name) or is_seen_from(file, name, users)) {
         _ = @importers.spread(file, edit found.get_or_insert(function.name, Set()))
       }
     }
   }
 
   found
+}
+
+fn is_seen_from(file: Int, name: Str, functions: Map<Text, Set<Int>>) -> Bool {
+  functions.get(name.trim_prefix("."))?.has(file) == true
 }
 
 fn is_mentioned(name: Str, mentions: Set<Text>) -> Bool {
@@ -148,7 +161,7 @@ pub fn Suite.seems_to_assert(self, file: Int, names: Set<Text>) -> Bool {
 }
 
 fn Suite.is_asserting_name(self, file: Int, name: Str) -> Bool {
-  @assertions.has(name) or @asserting_functions.get(name.trim_prefix("."))?.has(file) == true
+  @assertions.has(name) or is_seen_from(file, name, @asserting_functions)
 }
 
 // Returns the statements in a block that are assertions, or that seem to call one.
@@ -188,7 +201,12 @@ fn Suite.names_assertion(self, expr: Expr) -> Bool {
 // Returns whether a file can see a decorated function of this name that has an assertion or makes a
 // stand-in.
 pub fn Suite.is_checking_fixture(self, file: Int, name: Str) -> Bool {
-  @checking_fixtures.get(name)?.has(file) == true
+  is_seen_from(file, name, @checking_fixtures)
+}
+
+// The same for one that may skip a test.
+pub fn Suite.is_skipping_fixture(self, file: Int, name: Str) -> Bool {
+  is_seen_from(file, name, @skipping_fixtures)
 }
 
 pub fn Suite.function(self, id: FunctionId) -> read Function {

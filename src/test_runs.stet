@@ -50,14 +50,18 @@ fn Runner.run_test(edit self, test: Closure) {
 
 // The runner supplies a test's parameters, so they're values from outside.
 fn Runner.supplied_value(edit self, name: Str, span: Span) -> Value {
-  if @suite.is_checking_fixture(@file, name) {
-    fail Problem {
-      span,
-      message: "`{name}` seems to come from a fixture with an assertion or a stand-in, and fixtures aren't followed",
-    }
+  reason = if @suite.is_checking_fixture(@file, name) {
+    "with an assertion or a stand-in"
+  } else if @suite.is_skipping_fixture(@file, name) {
+    "that may skip the test"
+  } else {
+    return @heap.unknown()
   }
 
-  @heap.unknown()
+  fail Problem {
+    span,
+    message: "`{name}` seems to come from a fixture {reason}, and fixtures aren't followed",
+  }
 }
 
 fn Runner.role_of_mark(edit self, scope: Int, decorator: Expr) -> Key? {
