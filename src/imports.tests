@@ -63,3 +63,20 @@ test "an import can bring a test in, or overwrite one" {
     ("test_y.py", "from shared import *"),
   ]) == ["test_a: effective", "test_b: effective"]
 }
+
+test "a second import from a package leaves its helpers in sight" {
+  expect verdict_beside_others("import app.spec.checks\nimport app.shop", "app.spec.checks.check(f())")
+    == "effective"
+}
+
+test "`import *` takes the names that a file lists" {
+  expect verdicts_in([
+    ("checks.py", "__all__ = ['other']\ndef other(a): assert a\ndef check(a): assert a"),
+    ("test_a.py", "def check(a): pass\nfrom checks import *\ndef test_a(): check(f())"),
+  ]) == ["test_a: bypassed"]
+}
+
+test "a line that's outside the syntax may set more than one name" {
+  top = each("ON = True\nother = 1; ON = False", "ON = True\nother = ON = any(a for a in [])")
+  expect verdict_of("if ON:\n  assert f()", top).starts_with("?")
+}
