@@ -6,6 +6,7 @@ fn verdict_beside_others(top: Str, body: Str, settings: Str = "") -> Text {
     ("app/spec/checks.py", "ON = True\ndef check(a):\n  if ON:\n    assert a"),
     ("app/spec/kit/__init__.py", "from ..checks import check as verify"),
     ("app/spec/kit/loop.py", "import kit.loop\ndef assert_nothing(a): pass"),
+    ("app/spec/listed.py", "__all__ = ['_idle']\ndef _idle(a): assert 1\ndef check(a): pass"),
     ("app/spec/cases.py", "CASES = [1, 2]"),
     ("app/spec/broken.py", "def check(a): assert (a"),
     ("app/shop.py", "def total(): return 5"),
@@ -65,8 +66,10 @@ test "an import can bring a test in, or overwrite one" {
 }
 
 test "a second import from a package leaves its helpers in sight" {
-  expect verdict_beside_others("import app.spec.checks\nimport app.shop", "app.spec.checks.check(f())")
-    == "effective"
+  expect verdict_beside_others(
+    "import app.spec.checks\nimport app.shop",
+    "app.spec.checks.check(f())",
+  ) == "effective"
 }
 
 test "`import *` takes the names that a file lists" {
@@ -79,4 +82,40 @@ test "`import *` takes the names that a file lists" {
 test "a line that's outside the syntax may set more than one name" {
   top = each("ON = True\nother = 1; ON = False", "ON = True\nother = ON = any(a for a in [])")
   expect verdict_of("if ON:\n  assert f()", top).starts_with("?")
+}
+
+test "a line that doesn't name a helper leaves it as it was, before or after its import" {
+  (own, body) = each(
+    ("import app.spec.checks", "app.spec.checks.check(f())"),
+    ("from app.spec import checks", "checks.check(f())"),
+    ("from checks import check", "check(f())"),
+  )
+  for other in [
+    "import app",
+    "import app.shop",
+    "import app.spec.missing",
+    "import app.shop as shop",
+    "from app import shop",
+    "from listed import *",
+    "other = [a for a in f(b=1)]",
+    "other = lambda a=1: a",
+  ] {
+    for top in ["{own}\n{other}", "{other}\n{own}"] {
+      expect verdict_beside_others(top, body) == "effective"
+    }
+  }
+}
+
+test "a line that replaces a helper is never passed over" {
+  line = each(
+    "from listed import _idle as check",
+    "from listed import *\ncheck = _idle",
+    "check = lambda a: a",
+    "other = check = lambda a: a",
+    "other, check = 1, lambda a: a",
+    "other = 1; check = print",
+    "other = [a for a in b]; check = print",
+    "other = lambda a=1: a; check = print",
+  )
+  expect verdict_beside_others("from checks import check\n{line}", "check(f())") != "effective"
 }
