@@ -31,6 +31,11 @@ fn Runner.import_module(edit self, scope: Int, imported: Import, span: Span) {
   whole = @find_module(imported.name, span)
   (first, rest) = imported.name.cut('.')
 
+  // A package that has helpers in it stays in sight when its code under test is imported too.
+  is_known = @find(scope, first) is some(:value(Value { shape: :module(stem), .. }))
+    and "/{stem}".ends_with("/{first}")
+  if is_known and imported.alias is none and whole.shape is not :module(_) { return }
+
   // `import a.b` defines a, and `import a.b as c` defines c as a.b.
   value = match (whole.shape, rest) {
     _ if imported.alias is not none => whole
@@ -55,13 +60,27 @@ fn Runner.import_names(edit self, scope: Int, source: Str, names: [Import], span
 
       @bind(scope, imported.alias else imported.name, binding, span)
     } else if inner is some(loaded) {
-      for name, binding in copy @scopes[loaded].variables {
-        if not name.starts_with("_") { @bind(scope, name, binding, span) }
+      for name in @exported_names(loaded, span) {
+        if @find(loaded, name) is some(binding) { @bind(scope, name, binding, span) }
       }
     } else {
       @may_raise(span)
     }
   }
+}
+
+// Returns the names that `import *` takes from a file.
+fn Runner.exported_names(edit self, scope: Int, span: Span) -> List<Text> {
+  if @find(scope, "__all__") is none {
+    return @scopes[scope].variables.keys().filter(name => not name.starts_with("_"))
+  }
+
+  unclear = Problem { span, message: "the checker can't tell which names this imports" }
+  listed = @look_up(scope, "__all__", span)
+  (@heap.items(listed) else fail unclear).map(item => {
+    :constant(:text(name)) = item.shape else fail unclear
+    name
+  })
 }
 
 fn Runner.member(edit self, stem: Str, name: Str) -> Binding {

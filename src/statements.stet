@@ -1,6 +1,6 @@
 // The syntax of statements, and the parser for blocks of them.
 import ./expressions { Cursor, Expr }
-import ./lexer { Line, Problem, Span }
+import ./lexer { Line, Problem, Span, Token }
 
 // A compound statement's span is its first line.
 pub data Statement { span: Span, action: Action }
@@ -99,6 +99,27 @@ pub fn class_name(line: Line) -> Text? {
   if keyword.text == "class" { name.text } else { none }
 }
 
+// Returns the name that a line assigns to, if it has just one.
+fn assigned_name(line: Line) -> Text? {
+  if line.tokens.get(1)?.text != "=" or line.tokens.any(token => token.text == ";") { return none }
+  var depth = 0
+  for token in line.tokens[2..] {
+    depth += depth_change(token)
+    if depth == 0 and token.text == "lambda" { break }
+    if depth == 0 and token.text == "=" { return none }
+  }
+
+  line.tokens[0].text
+}
+
+fn depth_change(token: Token) -> Int {
+  match token.text {
+    "(" | "[" | "\{" => 1
+    ")" | "]" | "}" => -1
+    else => 0
+  }
+}
+
 fn span_of(line: Line) -> Span {
   line.tokens[0].span.through(line.tokens[line.tokens.size - 1].span)
 }
@@ -117,10 +138,9 @@ fn Parser.block(edit self, indent: Int) -> List<Statement> {
       if not @recovers { fail problem }
       @at = end_of_block(@lines, start)
       @depth = depth
-      assigned: Text? = if line.tokens.get(1)?.text == "=" { line.tokens[0].text } else { none }
       Statement {
         span: span_of(line),
-        action: :unreadable(problem, class_name(line) else assigned),
+        action: :unreadable(problem, class_name(line) else assigned_name(line)),
       }
     }
 
@@ -239,10 +259,10 @@ fn Parser.attempt(edit self, edit cursor: Cursor, indent: Int) -> Attempt {
 fn are_managers_in_brackets(line: Line) -> Bool {
   var depth = 0
   for at in 1..line.tokens.size {
-    text = line.tokens[at].text
-    if text is "(" | "[" | "\{" { depth += 1 }
-    if text is ")" | "]" | "}" { depth -= 1 }
-    if depth == 0 { return text == ")" and line.tokens.get(at + 1)?.text == ":" }
+    depth += depth_change(line.tokens[at])
+    if depth == 0 {
+      return line.tokens[at].text == ")" and line.tokens.get(at + 1)?.text == ":"
+    }
   }
 
   false
