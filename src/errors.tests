@@ -117,3 +117,8 @@ test "every way to write several managers means one `with` inside another" {
     expect verdict_of("with {header}:\n  {body}") == nested
   }
 }
+
+test "asserting that a caught failure is one still ignores it" {
+  check = each("isinstance(e, AssertionError)", "e is not None")
+  expect verdict_of("try:\n  assert f()\nexcept Exception as e:\n  assert {check}") == "swallowed"
+}
