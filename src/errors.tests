@@ -1,4 +1,4 @@
-import ./trial { verdict_of }
+import ./trial { Check, indented, verdict_of }
 
 test "an assertion whose failure is caught and ignored counts for nothing" {
   assertion = each(
@@ -121,4 +121,28 @@ test "every way to write several managers means one `with` inside another" {
 test "asserting that a caught failure is one still ignores it" {
   check = each("isinstance(e, AssertionError)", "e is not None")
   expect verdict_of("try:\n  assert f()\nexcept Exception as e:\n  assert {check}") == "swallowed"
+}
+
+test "nothing that's sure of a caught error makes up for ignoring it" {
+  (caught, check) = (each("AssertionError", "Exception"), each(Check.all))
+  for sure in [
+    "e",
+    "e is not None",
+    "e != None",
+    "isinstance(e, Exception)",
+    "isinstance(e, (KeyError, AssertionError))",
+  ] {
+    for start in ["try:\n  assert f()", "try:\n  check(f())"] {
+      body = "{start}\nexcept {caught} as e:\n  log(e)\n{indented(check.of(sure))}"
+      expect verdict_of(body, top: "def check(a): assert a") == "swallowed"
+    }
+  }
+}
+
+test "a handler that can still fail the test isn't ignoring the error" {
+  check = each("e is None", "not e", "isinstance(e, KeyError)", "'total' in str(e)")
+  expect verdict_of("try:\n  assert f()\nexcept Exception as e:\n  assert {check}") == "effective"
+  expect verdict_of(
+    "try:\n  f()\nexcept Exception as e:\n  assert isinstance(e, KeyError)\nelse:\n  fail()"
+  ) == "effective"
 }
