@@ -117,6 +117,7 @@ fn Runner.call(edit self, call: Call) -> Value {
         )
       }
 
+      if @is_sure_of_error(name, call.positional) { return values.constant(:flag(true)) }
       @look_at(call.arguments())
       @risky(@heap.call_pure(name + call.labels(), call.arguments()), call.span)
     }

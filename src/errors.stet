@@ -107,7 +107,7 @@ fn Runner.attempt_and_handle(edit self, scope: Int, span: Span, attempt: Attempt
 
     if not @catches(types, edit raised, handler.span) { continue }
     @note(handler.span, :caught)
-    error = @heap.unknown()
+    error = @heap.always_true(@heap.unknown())
     @caught[error.shape] = raised
     if handler.name is some(name) { @bind(scope, name, :value(error), handler.span) }
 
@@ -137,8 +137,8 @@ fn Runner.catches(edit self, types: Value, edit raised: Raised, span: Span) -> B
 
     full_name = @heap.name_of(named)
       else fail Problem { span, message: "this isn't the name of an error" }
-    name = full_name.cut_last('.').1 else full_name
-    if name is "BaseException" | "Exception" or raised.name == name { return true }
+    name = last_part(full_name)
+    if raised.is_surely(name) { return true }
     if raised.ruled_out.has(name) or (raised.name is not none and not name.starts_with("?")) {
       continue
     }
@@ -156,6 +156,21 @@ fn Runner.catches(edit self, types: Value, edit raised: Raised, span: Span) -> B
   false
 }
 
+// Returns whether a call is an `isinstance` that a caught error is sure to pass.
+fn Runner.is_sure_of_error(edit self, name: Str, arguments: [Value]) -> Bool {
+  [error, types] = arguments else return false
+  raised: Raised = @caught.get(error.shape) else return false
+  name == "isinstance" and (@heap.items(types) else [types]).any(named => {
+    @heap.name_of(named) is some(full_name) and raised.is_surely(last_part(full_name))
+  })
+}
+
+fn Raised.is_surely(self, kind: Str) -> Bool {
+  kind is "BaseException" | "Exception" or @name == kind
+}
+
+fn last_part(name: Str) -> Str { name.cut_last('.').1 else name }
+
 fn Runner.raise(edit self, scope: Int, span: Span, error: Expr?) {
   @decide_guards()
   expr = error else {
@@ -167,7 +182,7 @@ fn Runner.raise(edit self, scope: Int, span: Span, error: Expr?) {
   if @role_of(value, named, [:skip_calls]) is not none { @skip(span) }
   if @caught.get(value.shape) is some(earlier) { fail earlier }
   full_name = @heap.name_of(value) else "?"
-  name = full_name.cut_last('.').1 else full_name
+  name = last_part(full_name)
   if name == skip_error { @skip(span) }
   @note(span, if name == assertion_error { :broke } else { :raised })
   fail @error(if name.starts_with("?") { none } else { name }, is_deliberate: true)

@@ -67,6 +67,7 @@ test "an expected error is a check" {
     "assert_raises(KeyError, f, 1)",
     "try:\n  f()\n  fail()\nexcept KeyError:\n  pass",
     "try:\n  f()\nexcept Exception:\n  return\nfail()",
+    "error = None\ntry:\n  f()\nexcept KeyError as e:\n  error = e\nassert error is not None",
     "try:\n  f()\nexcept KeyError:\n  fail()",
   )
   expect verdict_of(body) == "effective"

@@ -124,6 +124,10 @@ fn Heap.are_equal(edit self, left: Value, right: Value, depth: Int) -> (Bool, Ba
   if @repeats_a_name(left, right) { return (true, basis) }
   if left.key() is some(a) and right.key() is some(b) { return (a == b, basis) }
   if left.real() is some(a) and right.real() is some(b) { return (a == b, basis) }
+  for (one, other) in [(left, right), (right, left)] {
+    if one.shape == :constant(:nothing) and @is_always_true(other) { return (false, basis) }
+  }
+
   if (try @family(left)) != (try @family(right)) { return (false, basis) }
 
   first = try @items(left)

@@ -44,7 +44,7 @@ fn Heap.is_always_true(self, value: Value) -> Bool {
 }
 
 // Returns `value`, which from now on counts as true.
-fn Heap.always_true(edit self, take value: Value) -> Value {
+pub fn Heap.always_true(edit self, take value: Value) -> Value {
   if value.shape is :object(id) {
     @objects[id].edit_value(object => object.is_always_true = true)
   }
