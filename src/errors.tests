@@ -147,3 +147,8 @@ test "a handler that can still fail the test isn't ignoring the error" {
     "try:\n  f()\nexcept Exception as e:\n  assert isinstance(e, KeyError)\nelse:\n  fail()"
   ) == "effective"
 }
+
+test "a lookup on the right of `and` only fails if it's reached" {
+  body = "seen = \{}\ntry:\n  a = f() and seen['a']\nexcept KeyError:\n  assert g()"
+  expect verdict_of(body) == "bypassed"
+}

@@ -85,3 +85,7 @@ test "a text or a condition that the code under test can make false is a check" 
   )
   expect verdict_of("assert {condition}") == "effective"
 }
+
+test "1 is equal to True, but isn't it" {
+  expect verdict_of("strict = 1\nif strict is True:\n  assert f()") == "bypassed"
+}
