@@ -152,3 +152,28 @@ test "a lookup on the right of `and` only fails if it's reached" {
   body = "seen = \{}\ntry:\n  a = f() and seen['a']\nexcept KeyError:\n  assert g()"
   expect verdict_of(body) == "bypassed"
 }
+
+test "`a and b` does just what `if a: b` does" {
+  action = each(
+    "rows[3]",
+    "seen['a']",
+    "seen.pop('a')",
+    "rows.remove(9)",
+    "rows.append(2)",
+    "split(rows)",
+    "fail()",
+    "skip()",
+  )
+  top = "def split(rows):\n  a, b = rows"
+  for ending in [
+    "assert g()\nelse:\n  pass",
+    "pass\nelse:\n  assert g()",
+    "assert g()\nassert rows[1]",
+  ] {
+    (start, end) = ("rows = [1]\nseen = \{}\ntry:", "except Exception:\n  {ending}")
+    by_branch = verdict_of("{start}\n  if a:\n    {action}\n{end}", top)
+    for joined in ["a and {action}", "not a or {action}"] {
+      expect verdict_of("{start}\n  {joined}\n{end}", top) == by_branch
+    }
+  }
+}

@@ -89,3 +89,11 @@ test "a text or a condition that the code under test can make false is a check" 
 test "1 is equal to True, but isn't it" {
   expect verdict_of("strict = 1\nif strict is True:\n  assert f()") == "bypassed"
 }
+
+test "None, True and False are only themselves" {
+  (single, other) =
+    (each("None", "True", "False"), each("None", "True", "False", "0", "1", "1.0", "''"))
+  for asked in ["{single} is {other}", "{other} is {single}"] {
+    expect (verdict_of("if {asked}:\n  assert f()") == "effective") == (single == other)
+  }
+}
