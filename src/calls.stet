@@ -155,9 +155,7 @@ fn Runner.call_on_own_value(edit self, call: Call) -> Value? {
 }
 
 fn Runner.call_method(edit self, owner: Value, name: Str, arguments: [Value]) -> Value? {
-  @heap.call_method(owner, name, arguments) catch missing {
-    fail @error(missing.error, is_deliberate: false)
-  }
+  @heap.call_method(owner, name, arguments) catch missing { fail @crash(missing.error) }
 }
 
 fn Runner.call_helper(edit self, helper: Closure, call: Call) -> Value {

@@ -10,6 +10,12 @@ fn Runner.error(self, take name: Text?, is_deliberate: Bool) -> Raised {
   Raised { name, is_deliberate, is_before_pin: @plan?.pin is not none and @pinned_forks == 0 }
 }
 
+// Returns an error of the language's own. On the right of `and` or `or`, it may not be reached.
+fn Runner.crash(edit self, name: Str) -> Raised {
+  @decide_guards()
+  @error(name, is_deliberate: false)
+}
+
 // A block that's running, and whose errors may be caught. Outside code that raises in it forks at
 // `site`. Anywhere else, such an error just ends the test, so it needs no path of its own.
 type Shield { site: Site, kind: ForkKind }

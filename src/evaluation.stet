@@ -105,9 +105,7 @@ fn Runner.sequence(edit self, scope: Int, kind: values.Sequence, items: [Expr]) 
 }
 
 fn Runner.index(edit self, collection: Value, position: Value) -> Value {
-  @heap.index(collection, position) catch missing {
-    fail @error(missing.error, is_deliberate: false)
-  }
+  @heap.index(collection, position) catch missing { fail @crash(missing.error) }
 }
 
 // `a < b < c` is `a < b and b < c`.

@@ -102,7 +102,7 @@ fn Runner.assign(edit self, scope: Int, target: Expr, value: Value) {
       for at, inner in targets {
         item = match items {
           some(known) if known.size == targets.size => known[at]
-          some(_) => fail @error("ValueError", is_deliberate: false)
+          some(_) => fail @crash("ValueError")
           none => @index(value, values.constant(:number(at)))
         }
 

@@ -91,8 +91,7 @@ fn Heap.open_condition(edit self, operation: Str, left: Value, right: Value) -> 
 const comparison_depth = 4
 
 fn Heap.equality(edit self, operation: Str, left: Value, right: Value) -> Value {
-  // Two collections that are equal needn't be one object.
-  answer = if operation == "is" { @are_equal(left, right, 0) } else { @equals(left, right) }
+  answer = if operation == "is" { @are_identical(left, right) } else { @equals(left, right) }
   if answer is some((are_equal, basis)) { return constant(:flag(are_equal), basis) }
 
   swapped = @recipe(operation, [right, left], none)
@@ -101,6 +100,15 @@ fn Heap.equality(edit self, operation: Str, left: Value, right: Value) -> Value 
   } else {
     @open_condition(operation, left, right)
   }
+}
+
+// Two values that are equal needn't be one, as with two lists, or with 1 and True.
+fn Heap.are_identical(edit self, left: Value, right: Value) -> (Bool, Basis)? {
+  claim if left.shape == right.shape { result is some((true, _)) }
+
+  are_constants = left.shape is :constant(_) and right.shape is :constant(_)
+  if are_constants and left.flag() != right.flag() { return (false, basis_of([left, right])) }
+  @are_equal(left, right, 0)
 }
 
 // Returns what `==` gives, and why, if that's known.
