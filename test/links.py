@@ -30,3 +30,14 @@ alone = [("tests/test_cart.py", "effective")]
 assert verdicts([]) == alone
 assert verdicts([("tests/api/checks.py", "tests/checks.py")]) == alone
 assert verdicts([("tests/latest.py", "tests/test_cart.py")]) == alone
+
+# No other name for a file changes what's said, wherever it sorts. The runner collects a test under
+# each name that's a test file's, so the listing may have either.
+for target in ["tests/checks.py", "tests/test_cart.py"]:
+    for folder in ["tests", "tests/api", "tests/web"]:
+        for name in ["a.py", "z.py", "test_a.py", "test_z.py"]:
+            link = f"{folder}/{name}"
+            assert verdicts([(link, target)]) == alone, (link, target)
+            hard = verdicts([(link, target)], os.link)
+            is_collected = name.startswith("test_") and target == "tests/test_cart.py"
+            assert hard == alone or (is_collected and hard == [(link, "effective")]), (link, target)
