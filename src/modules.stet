@@ -19,11 +19,12 @@ const shared_fixtures = "conftest"
 // followed only if the settings name it, or it has a check, or it imports a file that has one.
 pub fn Modules.find(
   scripts: [Script],
+  paths: [List<Text>],  // For each script, all of its own.
   settings: Config,
   has_check: fn(Script) -> Bool,
 ) -> (Modules, Importers) {
   var everything = Modules {}
-  for file, script in scripts { everything.add(script.path, file) }
+  for file, own in paths { everything.add(own, file) }
 
   var importers = Importers {}
   for file, script in scripts {
@@ -38,9 +39,11 @@ pub fn Modules.find(
   }
 
   for file, script in scripts {
-    is_named = settings.matches_path(:test_files, script.path)
-      or settings.matches_path(:helper_files, script.path)
-    if is_named or checking.has(file) { followed.add(script.path, file) }
+    is_named = paths[file].any(path => {
+      settings.matches_path(:test_files, path) or settings.matches_path(:helper_files, path)
+    })
+
+    if is_named or checking.has(file) { followed.add(paths[file], file) }
 
     var folder = parent(script.path.trim_prefix("/"))
     while folder is some(above) {
@@ -99,13 +102,15 @@ pub fn inside(folder: Str, name: Str) -> Text {
   if folder.is_empty() or name.is_empty() { folder + name } else { "{folder}/{name}" }
 }
 
-fn Modules.add(edit self, path: Str, file: Int) {
-  // A leading slash is dropped, here and in `resolve`, so that every path has the parent "".
-  stem = path.trim_prefix("/").cut_last('.').0.trim_suffix("/__init__")
-  @files[stem] = file
+fn Modules.add(edit self, paths: [Text], file: Int) {
   @all_files.add(file)
-  var folder = parent(stem)
-  while folder is some(path_above) and @folders.add(path_above) { folder = parent(path_above) }
+  for path in paths {
+    // A leading slash is dropped, here and in `resolve`, so that every path has the parent "".
+    stem = path.trim_prefix("/").cut_last('.').0.trim_suffix("/__init__")
+    @files[stem] = file
+    var folder = parent(stem)
+    while folder is some(path_above) and @folders.add(path_above) { folder = parent(path_above) }
+  }
 }
 
 pub fn Modules.file_of(self, stem: Str) -> Int? { @files.get(stem) }

@@ -6,7 +6,10 @@ import ./modules { Importers, Modules }
 import ./scripts { Function, Script }
 import ./statements { Statement }
 
-pub data Source { path: Text, text: Text }
+// A file can be imported by any of its paths.
+pub data Source { path: Text, text: Text, other_paths: List<Text> = [] }
+
+pub fn Source.paths(self) -> List<Text> { [@path] + @other_paths }
 
 // A function, by the position of its script in the suite and its own position in that script.
 pub data FunctionId { file: Int, index: Int }
@@ -42,10 +45,15 @@ pub fn Suite.new(sources: [Source], take config: Config) -> Suite {
 
   assertions = mentions.filter(name => is_assertion(name, config))
   checks = assertions.union(mentions.filter(name => config.matches(:stand_ins, name)))
-  (modules, importers) = Modules.find(parsed, config, script => {
-    script.mentions.any(name => checks.has(name))
-      or script.functions.any(function => is_assertion(function.name, config))
-  })
+  (modules, importers) = Modules.find(
+    parsed,
+    sources.map(source => source.paths()),
+    config,
+    script => {
+      script.mentions.any(name => checks.has(name))
+        or script.functions.any(function => is_assertion(function.name, config))
+    },
+  )
 
   var suite = Suite {
     scripts: parsed,
