@@ -15,10 +15,11 @@ const operators: List<Text> = ["+", "-", "*", "/", "//", "%", "**", "&", "|", "^
 test "for a value that can't change in place, `a += b` and the like mean `a = a + b`" {
   operator = each(operators)
   for left in ["3", "True", "1.5", "'%s'", "(1,)"] {
-    for right in ["0", "2", "'b'", "[1]", "(2,)", "f()"] {
+    start = "a = {left}\nseen = [1]\nlog(seen)"
+    for right in ["0", "2", "'b'", "[1]", "(2,)", "f()", "seen"] {
       for use in ["assert a == {left}", "for b in a:\n  assert g()", "if a:\n  assert g()"] {
-        expect verdict_of("a = {left}\na {operator}= {right}\n{use}")
-          == verdict_of("a = {left}\na = a {operator} {right}\n{use}")
+        expect verdict_of("{start}\na {operator}= {right}\n{use}")
+          == verdict_of("{start}\na = a {operator} {right}\n{use}")
       }
     }
   }
