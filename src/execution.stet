@@ -129,8 +129,7 @@ fn Runner.update(edit self, scope: Int, target: Expr, operator: Str, source: Exp
   operand = @evaluate(scope, source)
 
   // A list, a set or a dict is changed in place, which its other names see too.
-  is_fixed = current.shape is :constant(_)
-  if not is_fixed and @call_method(current, "{operator}=", [operand]) is not none { return }
+  if @call_method(current, "{operator}=", [operand]) is not none { return }
   result = @heap.calculate(operator, current, operand)
   @heap.note_method(current, "{operator}=", [operand])
   @assign(scope, target, result)

@@ -25,12 +25,15 @@ const removers: List<Text> = [
 
 pub fn may_change_owner(method: Str) -> Bool { adders.has(method) or removers.has(method) }
 
+fn is_operator(method: Str) -> Bool { method.ends_with("=") and not method.has(' ') }
+
 // Calls a method of a text or of one of the test's own collections. Its labels are a part of
 // `name`, and an operator such as += counts as one. Returns none for any other call, and for one
 // that changes what outside code has.
 pub fn Heap.call_method(edit self, owner: Value, name: Str, arguments: [Value]) -> Value? {
   is_constant = owner.shape is :constant(_)
   if not is_constant and not @is_own_collection(@recall(owner)) { return none }
+  if is_constant and is_operator(name) { return none }  // It can't change in place.
   if @known_method(owner, name, arguments) is some(result) { return result }
   if @text_method(owner, name, arguments) is some(result) { return result }
 
@@ -149,8 +152,7 @@ fn Heap.known_method(edit self, owner: Value, name: Str, arguments: [Value]) -> 
 
       nothing()
     }
-    (_, _, [operand]) if name.ends_with("=") and not name.has(' ') =>
-      @update(owner, name.trim_suffix("="), operand)
+    (_, _, [operand]) if is_operator(name) => @update(owner, name.trim_suffix("="), operand)
     (some(:set), "union" | "difference" | "intersection", [other]) => {
       operator = match name {
         "union" => "|"
