@@ -70,12 +70,21 @@ test "that record is a check once outside code may have run, even without a call
     "a = ' '.join(cart)",
     "for a in cart:\n  pass",
     "with cart:\n  pass",
+    "cart.mailer = Mock()",
     "import plugin",
+    "from plugin import *",
   )
   for record in records { expect placing.verdict_of("{use}\n{record}") == "effective" }
 }
 
 test "the code under test may change a stand-in's attribute" {
-  expect each(Placing.all).verdict_of("m.return_value.status = 0\nnotify()\nassert m().status == 0")
+  use = each("notify()", "cart.total = 1", "cart[0] = 1", "import plugin")
+  expect each(Placing.all).verdict_of("m.return_value.status = 0\n{use}\nassert m().status == 0")
     == "effective"
+}
+
+test "a patch that's been stopped answers nothing" {
+  start = "def test_a():\n  patcher = patch('shop.rate', return_value=5)\n  patcher.start()"
+  stop = each("patcher.stop()", "patch.stopall()")
+  expect verdicts_of("{start}\n  {stop}\n  assert shop.rate() == 5") == ["test_a: effective"]
 }
