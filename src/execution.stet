@@ -116,6 +116,7 @@ fn Runner.assign(edit self, scope: Int, target: Expr, value: Value) {
       position = @evaluate(scope, key)
       if not @heap.put(collection, position, value) {
         @give_away([collection, position, value], target.span)
+        @give_away_within_reach(target.span)
         @heap.note_put(collection, position, value)
       }
     }

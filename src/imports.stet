@@ -64,6 +64,7 @@ fn Runner.import_names(edit self, scope: Int, source: Str, names: [Import], span
         if @find(loaded, name) is some(binding) { @bind(scope, name, binding, span) }
       }
     } else {
+      @give_away_within_reach(span)
       @may_raise(span)
     }
   }

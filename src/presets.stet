@@ -67,7 +67,9 @@ fn Runner.set_attribute(edit self, owner: Value, name: Str, value: Value, span: 
     return @bind(scope, name, :value(value), span)
   }
 
-  if @heap.stand_in(value) is none { @look_at([owner]) }
+  // A setter may run, but isn't taken to do more than look while stand-ins are being set up.
+  is_setup = @heap.stand_in(value) is not none or @slot(name) is not :attribute(_)
+  if is_setup { @look_at([owner]) } else { @give_away_within_reach(span) }
   @give_away([owner], span)
   owner_name = @heap.name_of(owner) else return @give_away([value], span)
 
@@ -114,9 +116,16 @@ fn Runner.patcher(edit self, call: Call) -> Manager {
 
 // Handles a patch that's started and stopped by hand. Returns none for any other call.
 fn Runner.call_on_patch(edit self, call: Call) -> Value? {
+  if call.method == "stopall" {
+    for name in replace(edit @started, []) { @unpatch(name, none) }
+  }
+
   some(:patches(name, value, _)) = copy @managers.get((try call.receiver).shape) else return none
   match try call.method {
-    "start" => @plant(name, value, call.span)
+    "start" => {
+      @plant(name, value, call.span)
+      @started.push(name)
+    }
     "stop" => @unpatch(name, none)
     else => return none
   }
