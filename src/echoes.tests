@@ -26,6 +26,7 @@ fn Placing.verdict_of(self, body: Str) -> Text {
 // Where an answer is preset on `m`, and how it's got back from a call of `m`.
 table Route   | preset: Str                                         | read: Str {
   answer      | "m.return_value = X"                                | ""
+  configured  | "m.configure_mock(return_value=X)"                  | ""
   in_list     | "m.return_value = [\{'a': X}]"                      | "[0]['a']"
   attribute   | "m.return_value.status = X"                         | ".status"
   made_apart  | "m.return_value = Mock(status=X)"                   | ".status"

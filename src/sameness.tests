@@ -82,3 +82,8 @@ test "a collection is compared as it is by then" {
   )
   expect verdict_of(body) == "effective"
 }
+
+test "a named assertion's two arguments may be one value, with or without labels" {
+  arguments = each("a, a", "a, right=a", "left=a, right=a", "a, a, check_names=False")
+  expect verdict_of("a = f()\nassert_frame_equal({arguments})") == "self_comparison"
+}
