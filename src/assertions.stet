@@ -19,7 +19,8 @@ fn Runner.unknown_condition(edit self, call: Call) -> Value {
   // In spy.assert_called_with(a, a), the arguments aren't compared with each other.
   has_subject =
     call.receiver is some(receiver) and (@heap.name_of(receiver) else "?").starts_with("?")
-  if not has_subject and call.positional is [left, right] and @heap.is_same_value(left, right) {
+  compared = if call.positional.size == 2 { call.positional } else { call.arguments() }
+  if not has_subject and compared is [left, right] and @heap.is_same_value(left, right) {
     return values.constant(:flag(true), values.basis_of([left, right]).with_also(:itself))
   }
 

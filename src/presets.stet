@@ -26,6 +26,10 @@ fn Runner.call_stand_in(edit self, call: Call) -> Value {
     fail Problem { span: call.span, message: "the test calls a stand-in whose answer is computed" }
   }
 
+  if call.method == "configure_mock" and call.receiver is some(owner) {
+    for (label, value) in call.labeled { @set_attribute(owner, label, value, call.span) }
+  }
+
   @heap.call_stand_in(call.callee, call.arguments())
 }
 
