@@ -1,8 +1,9 @@
 // Telling that two values are the same, although they're different objects.
 part of values
 
-// Below this depth, a collection is only like itself.
+// A collection that's deeper or longer than this is only like itself, which is cheap to tell.
 const likeness_depth = 50
+const likeness_size = 100
 
 // Returns a shape that two values share if they're one, or are collections of the same things.
 fn Heap.likeness(edit self, value: Value) -> Shape {
@@ -20,10 +21,12 @@ fn Heap.likeness_within(
   if depth == 0 or not @is_collection(value) { return @identity(value) }
   if seen.get(value.shape) is some(known) { return known }
   (kind, parts): (Text, List<Value>) = match @visible(value) {
-    some(:sequence(kind, items)) if kind != :iterator => (kind.name, items)
-    some(:dict(entries)) =>
+    some(:sequence(kind, items)) if kind != :iterator and items.size <= likeness_size =>
+      (kind.name, items)
+    some(:dict(entries)) if entries.size <= likeness_size =>
       ("dict", entries.entry_list().flat_map(entry => [constant(entry.key), entry.value]))
-    some(:loose_dict(entries)) => ("dict", entries.flat_map(((key, item)) => [key, item]))
+    some(:loose_dict(entries)) if entries.size <= likeness_size =>
+      ("dict", entries.flat_map(((key, item)) => [key, item]))
     else => return @identity(value)
   }
 

@@ -92,6 +92,12 @@ check_body("long_text", "for a in '" + "x" * 1_000_000 + "': pass\nassert f()", 
 long_list, lengths = f"a = {list(range(100_000))}\n", "b = len(a)\n" * 1000
 check_body("long_seen_list", long_list + "g(a)\n" + lengths + "assert f()", "effective")
 check_body("many_lengths", long_list + lengths + "assert f()", "effective")
+check_body("many_lookups", long_list + "b = a[f()]\n" * 1000 + "assert f()", "effective")
+check_body("many_patches", "shop.a = Mock()\nb = cart.total\n" * 1000 + "assert f()", "effective")
+optional = "".join(f"try:\n import a{n}\n b{n} = True\nexcept ImportError:\n b{n} = False\n" for n in range(1000))
+check("many_optional_imports", {"test_a.py": optional + "def test_a(): assert f()"}, effective=1)
+marked = "".join(f"@pytest.mark.slow\ndef test_{n}(a=1): assert f(a)\n" for n in range(100_000))
+check("many_headers", {"test_a.py": "import pytest\n" + marked}, effective=100_000)
 denials = "".join(f"if a and b{n}: return\n" for n in range(20_000))
 check_body("many_denials", denials + "assert a", "not_understood")
 check_body("many_dooms", "if not a: g()\nif b: return\n" + "assert a\n" * 20_000, "suspect")
