@@ -8,6 +8,23 @@
   `if r.code == 200: assert r.body`, an `elif r.code != 404: assert r.code == 200` is read as
   `fail()`, so the test is effective. If that assertion also passes on some other path, as after
   `elif r.code == 404: return`, the way around it is unchecked and the test is suspect.
+- Is a `try` around plain calls a check, if its handler only sometimes fails the test itself and
+  otherwise raises the error again? It counts as one, since `if e.code == 500: fail()` and then `raise`
+  is a common shape. Yet the test fails on just the errors that it would without the `try`.
+- Should hooks, fixtures and `parametrize` be followed? They aren't, so these are all effective: a
+  test that `setup_module` or an autouse fixture skips, one that repeats what an autouse fixture
+  patched in, one that only asserts on its own parameters, and one with an empty list of cases.
+  Calling them not understood would also take in many sound tests.
+- Is a plain value or function that's put in the place of outside code a stand-in? Only what the
+  settings name is. So `assert shop.RATE == 5` is effective after `patch("shop.RATE", 5)`, as it is
+  after `shop.RATE = 5`, where it may check a setter.
+- Should a file be followed because it names `patch`, `skip` or `suppress`? It isn't, since code under
+  test has those words too. A helper with nothing else in it has to be in `helper_files`, or what it
+  hides goes unnoticed.
+- Should paths be taken from the project's top, and how would the checker find that? They're taken as
+  the command line spells them. From inside tests/, a helper file with no assertion is outside code,
+  and `from tests.checks import` isn't found. In a project that lies below some other folder named
+  tests, an absolute path makes every file a helper.
 
 ## Rules that must always hold
 These hold within the assumptions that SYNTAX.md lists.
@@ -56,6 +73,10 @@ The owner has settled the first three.
   worst of its verdicts.
 - A nested function that the runner collects, because it's returned and given a test's name, is a
   test even if the function around it calls it too.
+- A stand-in's answer that was preset to an imported name, such as `Status.OK`, is taken to equal
+  that name for the rest of the test.
+- A file with several names, as by a link, is read once and can be imported by any of them. It's
+  listed under one that the runner collects.
 - A link that leads out of a named folder isn't followed. If it's named like a source file, the
   check stops with exit code 2, since tests might otherwise go unlisted. Add it to `ignore`, and name
   its target.

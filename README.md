@@ -23,8 +23,9 @@ Each test is listed once, and each suspect comes with the path by which it passe
 | never run | It's overwritten, misnamed, nested and never called, in the wrong file or always skipped |
 | not understood | It's outside the syntax, or the checker can't follow it. The line and the reason are given |
 
-Name any number of folders and files, including the ones that hold helpers. The exit code is 0 if
-every test is effective, 1 if any isn't, and 2 if something can't be read or there are no tests.
+Name any number of folders and files, including the ones that hold helpers. Run it from the project's
+top, since settings and imports go by the paths as you spell them. The exit code is 0 if every test
+is effective, 1 if any isn't, and 2 if something can't be read or there are no tests.
 `--json` prints a line of JSON for each test. `--max-steps` raises the limit on work for one test,
 which is reached at about 15 unrelated branches before the first check.
 
@@ -66,12 +67,17 @@ The last command prints every setting, with what it's for.
   only tested.
 - Given the list of verdicts, the exit code is 0 just when all are effective.
 
+Nothing is proved about which tests are effective. A checker that called every test that it collects
+effective would meet all of these claims.
+
 **Tested:** the verdicts themselves, including that a helper's assertion counts and a swallowed one
-doesn't. They're checked on examples and against a model on generated tests, which also cover a
-branch that asks an assertion's question first, helpers that answer by `if`, loops over tables, and
-nested functions. A table of tests is checked beside each of a table of files that they don't import,
-which must change nothing. The built program is run on suites of 100,000 tests, which take a second
-or two, and on files made to exhaust it. It's also compared with Python itself:
+doesn't. They're checked on examples and against a model on generated tests, which also cover a branch
+that asks an assertion's question first, helpers that answer by `if`, loops over tables, and nested
+functions. Drawn expressions are compared with themselves, and tables cross the ways to preset and
+patch a stand-in, and to turn a test off. A table of tests is checked beside each of a table of files
+that they don't import, which must change nothing. The built program is run on suites of 100,000
+tests, which take a second or two, and on files made to exhaust it. It's also compared with Python
+itself:
 
 | Script in test/ | What it compares |
 |-|-|
@@ -81,8 +87,13 @@ or two, and on files made to exhaust it. It's also compared with Python itself:
 
 `SEED=2 SCALE=10` in a script's environment draws other tests, and ten times as many.
 
-**Known to be wrong:** a `try` around plain calls counts as a check if its handler raises the error
-again, and only sometimes fails the test itself, as by `if is_strict: if bad(): fail()` in that
-handler or in a `finally`. Such a test is called effective, although it may only call the code.
+**Known to be wrong:** these are called effective, although they may check nothing. The open questions
+in [NOTES.md](NOTES.md) have more.
+- A `try` around plain calls, whose handler raises the error again and only sometimes fails the test.
+- A test that's turned off by `__test__ = False`, by a hook or by an empty `parametrize`.
+- A comparison with itself by a call that the checker doesn't know, such as `math.isclose(a, a)` or
+  `assert_almost_equal(a, a, 3)`, or after the test has changed a collection between the two reads.
+- A preset answer that's got through an instance of a patched class, as in `Cart().total()` after
+  `patch.object(Cart, "total")`.
 
 **Enforced as it runs:** it can only read what its command line names, and it writes no files.

@@ -72,6 +72,9 @@ unless they're `builtins` or `pure_calls`. Once outside code has been given a co
 stand-in, its contents and its record of calls are unknown, but a preset answer stays preset. An
 assertion doesn't rely on what a branch found out if anything has been called since.
 
+A value is also compared with itself by `approx`, or where `a - a` is rounded, given to `abs` or
+compared with a number. A text with words of its own, such as `f"got {a}"`, is always true.
+
 A stand-in that's patched in is given to outside code when any is next called. Until then its preset
 attributes stand, and so does its record of calls, unless the test looks at a value from outside.
 
