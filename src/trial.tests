@@ -40,11 +40,13 @@ pub fn remarks_on(body: Str, top: Str = "") -> List<Text> {
   (listed.path + listed.notes).map(remark => remark.text)
 }
 
-// Returns all that's printed for a suite of one file.
-pub fn report_on(source: Str) -> Text {
-  suite = suite_of([("tests/test_shop.py", source)], "")
+// Returns all that's printed for a suite.
+pub fn report_of(files: [(Str, Str)]) -> Text {
+  suite = suite_of(files, "")
   report.as_text(verdicts.check(suite, max_work).map(entry => report.listing(suite, entry)))
 }
+
+pub fn report_on(source: Str) -> Text { report_of([("tests/test_shop.py", source)]) }
 
 // Returns all that's printed for the tests in one of a suite's files.
 pub fn report_in(files: [(Str, Str)], about: Str) -> Text {
