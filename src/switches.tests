@@ -1,5 +1,5 @@
 // Tests that are turned off.
-import ./trial { report_of, report_on }
+import ./trial { report_of, report_on, verdict_of, verdicts_in, verdicts_of }
 
 test "a file or a test is turned off by `__test__`" {
   off = """
@@ -57,4 +57,107 @@ test "a test with an empty list of cases is turned off" {
     3 tests: 2 effective, 0 suspect, 1 never run, 0 not understood
 
     """
+}
+
+// Where a value X decides whether test_a runs. TEST stands for its definition.
+table Switch | code: Str {
+  file       | "__test__ = X\nTEST"
+  file_later | "__test__ = True\nTEST\n__test__ = X"
+  function   | "TEST\ntest_a.__test__ = X"
+  again      | "TEST\ntest_a.__test__ = False\ntest_a.__test__ = X"
+  other_name | "TEST\nold = test_a\nold.__test__ = X"
+  in_loop    | "TEST\nfor old in [test_a]:\n  old.__test__ = X"
+  in_helper  | "def retire(old):\n  old.__test__ = X\nTEST\nretire(test_a)"
+}
+
+const sound_test = "def test_a(): assert f()"
+
+fn Switch.verdicts(self, value: Str, definition: Str = sound_test) -> List<Text> {
+  verdicts_of("OFF = False\n{@code.replace("X", value).replace("TEST", definition)}")
+}
+
+test "a test runs just when its `__test__` and its file's are true, however they're set" {
+  switch = each(Switch.all)
+  for value in ["False", "0", "None", "OFF", "1 > 2"] {
+    for definition in [sound_test, "def test_a(): pass", "def test_a(): f(lambda: 1)"] {
+      expect switch.verdicts(value, definition) == ["test_a: turned_off"]
+    }
+  }
+
+  for value in ["True", "1", "not OFF"] { expect switch.verdicts(value) == ["test_a: effective"] }
+  expect switch.verdicts("has_db()") == ["test_a: skipped"]
+}
+
+test "a test that's turned off when a package is missing may be skipped" {
+  owner = each("", "test_a.")
+  (start, handler) = ("{sound_test}\ntry:\n  import numpy", "except ImportError:")
+  (on, off) = ("{owner}__test__ = True", "{owner}__test__ = False")
+  expect verdicts_of("{start}\n{handler}\n  {off}") == ["test_a: skipped"]
+  expect verdicts_of("{start}\n  {off}\n{handler}\n  pass") == ["test_a: skipped"]
+  expect verdicts_of("{start}\n  {on}\n{handler}\n  {off}") == ["test_a: skipped"]
+  expect verdicts_of("{sound_test}\n{off}\ntry:\n  import numpy\n  {on}\n{handler}\n  pass")
+    == ["test_a: skipped"]
+  expect verdicts_of("{start}\n  {on}\n{handler}\n  pass") == ["test_a: effective"]
+  expect verdicts_of("{start}\n  {off}\n{handler}\n  {off}") == ["test_a: turned_off"]
+}
+
+test "a switch turns off nothing but its own file or function" {
+  off = ("test_a.py", "__test__ = False\n{sound_test}"[..])
+  importer = each("from test_a import test_a", "from test_a import *")
+  expect verdicts_in([off, ("test_b.py", importer)]) == ["test_a: effective"]
+  expect verdicts_of("{sound_test}\ntest_a.__test__ = False\n{sound_test}")[1]
+    == "test_a: effective"
+  expect verdict_of("__test__ = False\ntest_it.__test__ = False\nassert f()") == "effective"
+  expect verdict_of("test_a()", top: "{sound_test}\ntest_a.__test__ = False") == "effective"
+}
+
+// The ways to give a test the cases X.
+const parametrizations: List<Text> = [
+  "@pytest.mark.parametrize('a', X)",
+  "@pytest.mark.parametrize('a', ids=str, argvalues=X)",
+  "from pytest import mark\n@mark.parametrize('a', X, ids=[])",
+  "cases = pytest.mark.parametrize\n@cases('a', X)",
+  "@pytest.mark.parametrize('b', [1])\n@pytest.mark.parametrize('a', X)\n@pytest.mark.slow",
+  "CASES = X\n@pytest.mark.parametrize('a', CASES)",
+  "def cases(): return X\n@pytest.mark.parametrize('a', cases())",
+  "pytestmark = [pytest.mark.parametrize('a', X)]",
+]
+
+fn verdict_with_cases(top: Str, bottom: Str = "") -> Text {
+  verdicts_of("{top}\ndef test_a(a): assert f(a)\n{bottom}")[0].trim_prefix("test_a: ")
+}
+
+test "a test runs unless it's sure to have no cases, however it's given them" {
+  top = each(parametrizations)
+  for cases in ["[]", "()", "\{}.items()", "range(0)", "[1][1:]", "zip([1], [])", "sorted(set())"] {
+    expect verdict_with_cases(top.replace("X", cases)) == "turned_off"
+  }
+
+  for cases in ["[0]", "[[]]", "range(999)", "zip([1], [2])", "load()", "shop.ALL", "[] + load()"] {
+    expect verdict_with_cases(top.replace("X", cases)) == "effective"
+  }
+}
+
+test "the cases are worked out at the def, and read once the file is loaded" {
+  (start, cases, later, verdict) = each(
+    ("[]", "CASES", "CASES.append(1)", "effective"),
+    ("[]", "CASES", "fill(CASES)", "effective"),
+    ("[]", "CASES", "CASES = [1]", "turned_off"),
+    ("[]", "CASES[:]", "CASES.append(1)", "turned_off"),
+    ("[]", "CASES", "def setup_module(): fill(CASES)", "turned_off"),
+    ("[1]", "CASES", "CASES.clear()", "turned_off"),
+    ("[1]", "list(CASES)", "CASES.clear()", "effective"),
+    ("\{}", "CASES.items()", "CASES[1] = 2", "effective"),
+  )
+  top = "CASES = {start}\n@pytest.mark.parametrize('a', {cases})"
+  expect verdict_with_cases(top, later) == verdict
+}
+
+test "working out the cases changes nothing else that's said of a test" {
+  cases = each("[1] if f() else []", "LONG", "checked(1)", "load(seen)", "[][0]")
+  top = "seen = []\nLONG = [a for a in f()]\ndef checked(a):\n  assert g()\n  return [1]"
+  for body in ["pass", "assert not seen", "assert f()"] {
+    expect report_on("{top}\n@pytest.mark.parametrize('a', {cases})\ndef test_a(a): {body}")
+      == report_on("{top}\n@pytest.mark.slow\ndef test_a(a): {body}")
+  }
 }
