@@ -59,6 +59,14 @@ fn Heap.contents(edit self, value: Value) -> Items? {
   items
 }
 
+pub fn Heap.is_empty_collection(self, value: Value) -> Bool {
+  match @visible(value) {
+    some(:sequence(_, parts) | :joined(parts)) => parts.is_empty()
+    some(:dict(entries)) => entries.is_empty()
+    else => value.shape == :constant(:text(""))
+  }
+}
+
 fn Heap.key_or_identity(self, value: Value) -> Shape {
   if value.key() is some(key) { :constant(key) } else { @identity(value) }
 }

@@ -56,6 +56,7 @@ fn Runner.execute(edit self, scope: Int, statement: Statement) -> Flow {
       file: span.file,
       index: @suite.scripts[span.file].function_on(line),
     })
+    :decorate(head, mentions) => @note_decorator(scope, head, mentions)
     :unreadable(problem, name) => @bind(scope, name else fail problem, :unreadable(problem), span)
     :import_modules(imports) => for imported in imports { @import_module(scope, imported, span) }
     :import_names(source, names) => @import_names(scope, source, names, span)

@@ -2,12 +2,17 @@
 part of runner
 
 // A decorator may fork, so it's only worked out as its test runs. `variables` are those it names.
-type Header { defaults: Map<Text, Binding> = Map(), variables: Map<Text, Binding> = Map() }
+type Header {
+  defaults: Map<Text, Binding> = Map(),
+  variables: Map<Text, Binding> = Map(),
+  cases: List<Cases> = [],
+}
 
 // Returns the position of a new header, if the function needs one.
 fn Runner.read_header(edit self, scope: Int, function: Parsed) -> Int? {
   :readable(code) = function else return none
   var header = Header {}
+  if @plan is none { header.cases = @read_cases(scope, code.decorators) }
   for name in code.decorator_mentions {
     if @find(scope, name) is some(binding) { header.variables[name] = binding }
   }
@@ -16,7 +21,10 @@ fn Runner.read_header(edit self, scope: Int, function: Parsed) -> Int? {
     if parameter.fallback is some(expr) { header.defaults[parameter.name] = @default(scope, expr) }
   }
 
-  if header.defaults.is_empty() and header.variables.is_empty() { return none }
+  if header.defaults.is_empty() and header.variables.is_empty() and header.cases.is_empty() {
+    return none
+  }
+
   @headers.edit_value(headers => headers.push(header))
   @headers.size - 1
 }
@@ -43,6 +51,10 @@ fn Runner.defaults_of(self, function: Closure) -> List<Value> {
   @headers[function.header else return []].defaults.filter_map((_, binding) => {
     if binding is :value(value) { value } else { none }
   })
+}
+
+fn Runner.cases_of(self, function: Closure) -> List<Cases> {
+  @headers[function.header else return []].cases
 }
 
 fn Runner.scope_of_decorators(edit self, function: Closure) -> Int {

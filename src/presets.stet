@@ -71,6 +71,10 @@ fn Runner.set_attribute(edit self, owner: Value, name: Str, value: Value, span: 
     return @bind(scope, name, :value(value), span)
   }
 
+  if owner.shape is :function(closure) and name == switch_name {
+    return @set_switch(closure, :value(value), span)
+  }
+
   // A setter may run, but isn't taken to do more than look while stand-ins are being set up.
   is_setup = @heap.stand_in(value) is not none or @slot(name) is not :attribute(_)
   if is_setup { @look_at([owner]) } else { @give_away_within_reach(span) }

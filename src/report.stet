@@ -73,6 +73,7 @@ fn absence_text(suite: Suite, absence: Absence) -> Text {
     :nested(outer) => "it's defined inside {outer}, where the runner doesn't look"
     :overwritten(span) => "its name is overwritten on line {span.line}"
     :skipped(span) => "it's always skipped, on line {span.line} of {suite.scripts[span.file].path}"
+    :turned_off(span) => "it's turned off, on line {span.line} of {suite.scripts[span.file].path}"
     :never_defined => "its definition isn't reached when the file is loaded"
   }
 }

@@ -14,6 +14,7 @@ part reach
 part imports
 part test_runs
 part top_level
+part switches
 
 import ./config { Key }
 import ./expressions { Argument, Expr, Joiner, Relation }
@@ -80,29 +81,34 @@ pub type Runner {
   assigned_marks: FileMarks? = none,
   file_marks: Frozen<List<Expr>> = Frozen.of(List<Expr>()),
   possible_skip: Span? = none,
+  switches: Switches = Frozen.of(Map<Closure?, Switch>()),
   unfollowed_errors: Int = 0,
 
   // What became of functions as the file was loaded.
   pub readonly overwritten: Frozen<Map<FunctionId, Span>> = Frozen.of(Map<FunctionId, Span>()),
   pub readonly used: Frozen<Set<FunctionId>> = Frozen.of(Set<FunctionId>()),
+  pub readonly turned_off: Frozen<Map<Closure, Span>> = Frozen.of(Map<Closure, Span>()),
 }
 
 pub data FileSkipped { span: Span }
+pub data FileTurnedOff { span: Span }
 
 // Runs a file's top level, whose variables are then in the first scope. Fails with a Problem if
-// that can't be followed, or with FileSkipped.
+// that can't be followed, or with FileSkipped or FileTurnedOff.
 pub fn load(suite: Suite, file: Int, max_work: Int) -> Runner {
   var runner = Runner { suite, file, max_work }
   start = Span { file, line: 1, start: 0, end: 0 }
   ending = runner.ending_of(start, inner => {
     _ = inner.load_file(file)
+    if inner.place_turned_off(none) is not none { return }
     inner.file_marks = Frozen.of(inner.find_file_marks(start))
+    inner.turned_off = Frozen.of(inner.find_turned_off())
     inner.give_away_hooks(start)
     inner.give_away_within_reach(start)
   })
 
   match ending {
-    :passed => {}
+    :passed => if runner.place_turned_off(none) is some(span) { fail FileTurnedOff { span } }
     :skipped => fail FileSkipped { span: steps.place_of_skip(runner.steps) }
     :lost(problem) => fail problem
     else => fail Problem { span: start, message: "the file fails as it's loaded" }
@@ -176,6 +182,7 @@ fn Runner.bind(edit self, scope: Int, name: Str, take binding: Binding, span: Sp
     }
   }
 
+  if scope == 0 and name == switch_name { @set_switch(none, binding, span) }
   @scopes[scope].edit_value(inner => inner.variables[name] = binding)
 }
 

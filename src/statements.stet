@@ -21,6 +21,7 @@ pub type Action =
   | attempt(Attempt)
   | manage(manager: Expr, target: Expr?, body: List<Statement>)
   | define(line: Int)  // The function is parsed by itself, and found by its line.
+  | decorate(head: Text, mentions: Set<Text>)  // The decorator is parsed with its function.
   | import_modules(List<Import>)
   | import_names(module_name: Text, List<Import>)
   // `name` is all that the statement can define, if that much is known.
@@ -195,7 +196,7 @@ fn Parser.statement(edit self) -> Statement {
   @at += 1
   var cursor = Cursor.new(line.tokens)
   action: Action = if cursor.eat("@") {
-    :pass  // A decorator is parsed with its function.
+    :decorate(line.tokens.get(1)?.text else "", lexer.mentions_in([line]))
   } else if cursor.eat("if") {
     @branch(edit cursor, indent)
   } else if cursor.eat("for") {

@@ -60,32 +60,32 @@ test "a test with an empty list of cases is turned off" {
 }
 
 // Where a value X decides whether test_a runs. TEST stands for its definition.
-table Switch | code: Str {
-  file       | "__test__ = X\nTEST"
-  file_later | "__test__ = True\nTEST\n__test__ = X"
-  function   | "TEST\ntest_a.__test__ = X"
-  again      | "TEST\ntest_a.__test__ = False\ntest_a.__test__ = X"
-  other_name | "TEST\nold = test_a\nold.__test__ = X"
-  in_loop    | "TEST\nfor old in [test_a]:\n  old.__test__ = X"
-  in_helper  | "def retire(old):\n  old.__test__ = X\nTEST\nretire(test_a)"
+table Placing | code: Str {
+  file        | "__test__ = X\nTEST"
+  file_later  | "__test__ = True\nTEST\n__test__ = X"
+  function    | "TEST\ntest_a.__test__ = X"
+  again       | "TEST\ntest_a.__test__ = False\ntest_a.__test__ = X"
+  other_name  | "TEST\nold = test_a\nold.__test__ = X"
+  in_loop     | "TEST\nfor old in [test_a]:\n  old.__test__ = X"
+  in_helper   | "def retire(old):\n  old.__test__ = X\nTEST\nretire(test_a)"
 }
 
 const sound_test = "def test_a(): assert f()"
 
-fn Switch.verdicts(self, value: Str, definition: Str = sound_test) -> List<Text> {
+fn Placing.verdicts(self, value: Str, definition: Str = sound_test) -> List<Text> {
   verdicts_of("OFF = False\n{@code.replace("X", value).replace("TEST", definition)}")
 }
 
 test "a test runs just when its `__test__` and its file's are true, however they're set" {
-  switch = each(Switch.all)
+  placing = each(Placing.all)
   for value in ["False", "0", "None", "OFF", "1 > 2"] {
     for definition in [sound_test, "def test_a(): pass", "def test_a(): f(lambda: 1)"] {
-      expect switch.verdicts(value, definition) == ["test_a: turned_off"]
+      expect placing.verdicts(value, definition) == ["test_a: turned_off"]
     }
   }
 
-  for value in ["True", "1", "not OFF"] { expect switch.verdicts(value) == ["test_a: effective"] }
-  expect switch.verdicts("has_db()") == ["test_a: skipped"]
+  for value in ["True", "1", "not OFF"] { expect placing.verdicts(value) == ["test_a: effective"] }
+  expect placing.verdicts("has_db()") == ["test_a: skipped"]
 }
 
 test "a test that's turned off when a package is missing may be skipped" {
@@ -160,4 +160,21 @@ test "working out the cases changes nothing else that's said of a test" {
     expect report_on("{top}\n@pytest.mark.parametrize('a', {cases})\ndef test_a(a): {body}")
       == report_on("{top}\n@pytest.mark.slow\ndef test_a(a): {body}")
   }
+}
+
+test "a list that code which isn't followed may have filled is taken to have cases" {
+  start = "CASES = []\ndef add(a): CASES.append(a)\ndef register(a, b=None): return add(a)"
+  filling = each(
+    "@register\ndef case(): pass",
+    "@register\nclass Case: pass",
+    "@CASES.append\ndef case(): pass",
+    "def into(*lists): pass\n@into(CASES)\ndef case(): pass",
+  )
+  cases = each("CASES", "sorted(CASES)")
+  expect verdict_with_cases("{start}\n{filling}\n@pytest.mark.parametrize('a', {cases})")
+    == "effective"
+  expect verdict_with_cases("{start}\n@pytest.mark.parametrize('a', add(1) or CASES)")
+    == "effective"
+  expect verdict_with_cases("{start}\n@pytest.mark.parametrize('a', {cases}, ids=register)")
+    == "turned_off"
 }

@@ -19,6 +19,8 @@ fn Runner.run_test(edit self, test: Closure) {
   code = readable_code(@suite, test.function)
   span = @suite.function(test.function).span
   if @possible_skip is some(place) { @may_skip(place) }
+  @obey_switch(none)
+  @obey_switch(test)
   var marks = Marks {}
   outer = @scope_of_decorators(test)
   for decorator in reverse code.decorators { @apply_mark(outer, decorator, edit marks) }
@@ -67,6 +69,24 @@ fn Runner.supplied_value(edit self, name: Str, span: Span) -> Value {
 fn Runner.role_of_mark(edit self, scope: Int, decorator: Expr) -> Key? {
   named = if decorator.form is :call(callee, _) { callee } else { decorator }
   @role_of(@evaluate_owner(scope, named), named, mark_roles)
+}
+
+// Returns no arguments unless the decorator is a call of the runner's mark of this name.
+fn Runner.arguments_of_mark(self, scope: Int, decorator: Expr, wanted: Str) -> List<Argument> {
+  :call(callee, arguments) = decorator.form else return []
+  name = if callee.form is :name(written) and @find(scope, written) is some(:value(value)) {
+    @heap.name_of(value)
+  } else {
+    callee.dotted_name()
+  }
+
+  if last_part(name else return []) == wanted { arguments } else { [] }
+}
+
+// Returns the value of a mark's argument, if that can be worked out. Working it out is no part of
+// any test, so this is called on a copy of the state.
+fn Runner.preview(edit self, scope: Int, expr: Expr) -> Value? {
+  @evaluate(scope, expr) catch _ { none }
 }
 
 fn unknown_mark(decorator: Expr) -> Problem {

@@ -6,11 +6,11 @@ part of runner
 type FileMarks { source: Expr, value: Value, version: Int? }
 
 // The state in which a `try` or the like began, as a file was loaded.
-type Start { scope: Frozen<Scope>, unfollowed_errors: Int }
+type Start { scope: Frozen<Scope>, switches: Switches, unfollowed_errors: Int }
 
 fn Runner.start(self, scope: Int) -> Start? {
   if @plan is not none { return none }
-  Start { scope: @scopes[scope], unfollowed_errors: @unfollowed_errors }
+  Start { scope: @scopes[scope], switches: @switches, unfollowed_errors: @unfollowed_errors }
 }
 
 // A block has ended without an error. If outside code could have raised one, whatever that would
@@ -38,7 +38,9 @@ fn Runner.doubt(edit self, scope: Int, start: Start, handlers: [List<Statement>]
 // `other` has gone on to run a handler.
 fn Runner.doubt_differences(edit self, scope: Int, start: Start, other: Runner, span: Span) {
   if edit @frames.last() is some(frame) { frame.is_in_doubt = true }
+  @doubt_switches(start.switches, other.switches)
   for name, handled in other.scopes[scope].variables {
+    if name == switch_name { continue }
     own: Binding? = @scopes[scope].variables.get(name)
     earlier: Binding? = start.scope.variables.get(name)
     if own != handled or (earlier is not none and earlier != own) {

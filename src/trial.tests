@@ -61,6 +61,7 @@ fn summary(verdict: Verdict) -> Text {
     :suspect(weakness, _) => weakness.name
     :never_run(:overwritten(span)) => "overwritten on line {span.line}"
     :never_run(:skipped(_)) => "always_skipped"
+    :never_run(:turned_off(_)) => "turned_off"
     :never_run(:nested(_)) => "nested"
     :never_run(absence) => "{absence}"
     :not_understood(problem) => "? {problem.message}"

@@ -116,6 +116,11 @@ pub fn Heap.new() -> Heap { Heap {} }
 
 pub fn Heap.size(self) -> Int { @objects.size + @stamps.size }
 
+// Returns false for an object that was made later, in a copy of this heap.
+pub fn Heap.holds(self, value: Value) -> Bool {
+  value.shape is not :object(id) or id < @objects.size
+}
+
 pub fn Heap.note_change(edit self) { @epoch += 1 }
 
 fn Heap.fresh_stamp(edit self) -> Int {

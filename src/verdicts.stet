@@ -32,6 +32,7 @@ pub type Absence =
   | overwritten(Span)
   | never_defined
   | skipped(Span)
+  | turned_off(Span)
 
 pub data Entry { test: FunctionId, verdict: Verdict }
 
@@ -103,6 +104,7 @@ fn Discovery.collect(edit self, suite: Suite, file: Int, max_work: Int) {
     @unloaded[file] = match failure {
       Problem(problem) => :not_understood(problem)
       runner.FileSkipped(skipped) => :never_run(:skipped(skipped.span))
+      runner.FileTurnedOff(off) => :never_run(:turned_off(off.span))
     }
 
     return
@@ -177,6 +179,7 @@ fn judge(suite: Suite, loaded: Runner, test: Closure, max_work: Int) -> Verdict 
     every step in path { step.event != :guessed }
   }
 
+  if loaded.turned_off.get(test) is some(span) { return :never_run(:turned_off(span)) }
   function = suite.function(test.function)
   var budget = max_work
   outcome = search.search(plan => loaded.follow(test, plan, edit budget)) catch problem {

@@ -1,0 +1,114 @@
+// What turns a test off as it's collected: a false `__test__` on it or on its file, or having no
+// cases.
+part of runner
+
+const switch_name = "__test__"
+
+// The last value that a `__test__` was given.
+type Switch { binding: Binding, span: Span }
+
+// By function, and under none for the file.
+type Switches = Frozen<Map<Closure?, Switch>>
+
+// The list of a `parametrize`, and that decorator's place.
+type Cases { list: Value, span: Span }
+
+// Setting one has no effect once the tests are running.
+fn Runner.set_switch(edit self, owner: Closure?, binding: Binding, span: Span) {
+  if @plan is not none { return }
+  @switches.edit_value(switches => switches[owner] = Switch { binding, span })
+}
+
+// Returns none if that isn't known.
+fn Runner.is_on(edit self, switch: Switch?) -> Bool? {
+  :value(value) = (switch else return true).binding else return none
+  if @heap.truth(value) is :known(is_true, _) { is_true } else { none }
+}
+
+// `handled` are the switches after a handler that outside code may or may not make run.
+fn Runner.doubt_switches(edit self, earlier: Switches, handled: Switches) {
+  for owner, switch in handled.value {
+    own: Switch? = @switches.get(owner)
+    other: Switch? = if own == switch { earlier.get(owner) } else { switch }
+    if own == other { continue }
+    (is_on, is_other_on) = (@is_on(own), @is_on(other))
+    if is_on is not none and is_on == is_other_on { continue }
+    span = (if is_on == true { other } else { own })?.span else switch.span
+    @set_switch(owner, :value(@heap.unknown()), span)
+  }
+}
+
+// Returns those lists of cases that may be empty by the time that the file is loaded.
+fn Runner.read_cases(edit self, scope: Int, marks: [Expr]) -> List<Cases> {
+  var found = List<Cases>()
+  for mark in marks {
+    arguments = @arguments_of_mark(scope, mark, "parametrize")
+    at = arguments.find_where(argument => argument.label == "argvalues") else 1
+    expr = (arguments.get(at) else continue).value
+    if expr.form is :list([_, ..]) | :tuple([_, ..]) { continue }
+
+    var trial = copy self
+    list = trial.preview(scope, expr) else continue
+    if @heap.holds(list) and @heap.version(list) == trial.heap.version(list) {
+      found.push(Cases { list, span: mark.span })
+    } else if trial.heap.is_empty_collection(list) {
+      found.push(Cases { list: @evaluate(scope, expr), span: mark.span })
+    }
+  }
+
+  found
+}
+
+// A decorator isn't followed. If it's the suite's own, it may fill any empty list that it can
+// reach, as one that registers cases does.
+fn Runner.note_decorator(edit self, scope: Int, head: Str, mentions: Set<Text>) {
+  some(:value(decorator)) = @find(scope, head) else return
+  if @plan is not none or @heap.name_of(decorator) is not none { return }
+  var waiting = mentions.map(name => (scope, name)), seen = Set<Shape>()
+  while waiting.pop() is some((home, name)) {
+    @heap.work += 1
+    some(:value(value)) = copy @find(home, name) else continue
+    if not seen.add(value.shape) { continue }
+    match value.shape {
+      :function(closure) => waiting.append(
+        @suite.function(closure.function).mentions.map(inner => (closure.scope, inner))
+      )
+      :module(stem) => if @scope_of_module(stem) is some(loaded) {
+        waiting.append(mentions.map(inner => (loaded, "{last_part(inner)}")))
+      }
+      else => if @heap.is_empty_collection(value) { _ = @heap.share([value]) }
+    }
+  }
+}
+
+// Returns the loaded file's functions that are sure to be turned off, each with the place where.
+fn Runner.find_turned_off(edit self) -> Map<Closure, Span> {
+  cases = @read_cases(0, copy @file_marks.value)
+  for_file = @place_without_cases(cases)
+  var found = Map<Closure, Span>()
+  for (_, test) in @named_functions() {
+    place = @place_turned_off(test) else @place_without_cases(@cases_of(test)) else for_file
+    found[test] = place else continue
+  }
+
+  found
+}
+
+fn Runner.place_without_cases(self, lists: [Cases]) -> Span? {
+  lists.first_where(cases => @heap.is_empty_collection(cases.list))?.span
+}
+
+fn Runner.place_turned_off(edit self, owner: Closure?) -> Span? {
+  switch: Switch = try @switches.get(owner)
+  if @is_on(switch) == false { switch.span } else { none }
+}
+
+// Where outside code decides whether a test is turned off, that's like a skip.
+fn Runner.obey_switch(edit self, owner: Closure?) {
+  switch: Switch = @switches.get(owner) else return
+  if @is_on(switch) == true { return }
+  match switch.binding {
+    :value(value) => if not @decide(value, switch.span) { @skip(switch.span) }
+    :unreadable(problem) => fail problem
+  }
+}
