@@ -12,6 +12,7 @@ table Subject  | code: Str {
   no_error     | "def test_a():\n  try:\n    save()\n  except Exception:\n    fail()"
   answered     | "def is_ok(a):\n  if a:\n    return True\n  save()\n  return False\ndef test_a(): assert is_ok(f())"
   no_assertion | "def test_a(): save()"
+  with_hook    | "def setup_module(): save()\n@pytest.mark.usefixtures('db')\ndef test_a(): assert f()"
   misnamed     | "def tset_a(): assert f()"
 }
 
@@ -31,6 +32,7 @@ table Contents | code: Str {
   damage       | "def check(a): assert (a"
   skipped      | "import checks\nchecks.check = None\nskip()"
   fixture      | "@fixture\ndef db(): return Mock()\ndef test_b(db): pass"
+  skipping     | "import shop as pt\nsave = skip\ndef setup_module(): skip()\n@fixture(autouse=True)\ndef db(): skip()"
   namesakes    | "def save(): assert f()\ndef test_b():\n  save()\n  tset_a()"
 }
 
