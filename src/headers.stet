@@ -6,13 +6,18 @@ type Header {
   defaults: Map<Text, Binding> = Map(),
   variables: Map<Text, Binding> = Map(),
   cases: List<Cases> = [],
+  fixtures: List<Text> = [],  // Those that `usefixtures` names.
 }
 
 // Returns the position of a new header, if the function needs one.
 fn Runner.read_header(edit self, scope: Int, function: Parsed) -> Int? {
   :readable(code) = function else return none
   var header = Header {}
-  if @plan is none { header.cases = @read_cases(scope, code.decorators) }
+  if @plan is none {
+    header.cases = @read_cases(scope, code.decorators)
+    header.fixtures = @read_fixtures(scope, code.decorators)
+  }
+
   for name in code.decorator_mentions {
     if @find(scope, name) is some(binding) { header.variables[name] = binding }
   }
@@ -21,9 +26,7 @@ fn Runner.read_header(edit self, scope: Int, function: Parsed) -> Int? {
     if parameter.fallback is some(expr) { header.defaults[parameter.name] = @default(scope, expr) }
   }
 
-  if header.defaults.is_empty() and header.variables.is_empty() and header.cases.is_empty() {
-    return none
-  }
+  if header == (Header {}) { return none }
 
   @headers.edit_value(headers => headers.push(header))
   @headers.size - 1
@@ -55,6 +58,23 @@ fn Runner.defaults_of(self, function: Closure) -> List<Value> {
 
 fn Runner.cases_of(self, function: Closure) -> List<Cases> {
   @headers[function.header else return []].cases
+}
+
+fn Runner.read_fixtures(self, scope: Int, marks: [Expr]) -> List<Text> {
+  marks.flat_map(mark => @arguments_of_mark(scope, mark, "usefixtures")).filter_map(argument => {
+    if argument.value.form is :constant(:text(name)) { return name }
+    var trial = copy self
+    if (try trial.preview(scope, argument.value)).shape is :constant(:text(name)) {
+      name
+    } else {
+      none
+    }
+  })
+}
+
+pub fn Runner.fixtures_used_by(self, test: Closure) -> List<Text> {
+  own = if test.header is some(at) { @headers[at].fixtures[..] } else { [] }
+  own + @read_fixtures(0, @file_marks.value)
 }
 
 fn Runner.scope_of_decorators(edit self, function: Closure) -> Int {

@@ -203,6 +203,26 @@ pub fn mentions_in(lines: [Line]) -> Set<Text> {
   mentions
 }
 
+// Returns the names that are assigned to at the start of a line, and those that are only labels.
+pub fn variables_and_labels_in(lines: [Line]) -> Set<Text> {
+  var variables = Set<Text>(), labels = Set<Text>()
+  for line in lines {
+    for at, token in line.tokens {
+      if token.kind != :word or line.tokens.get(at + 1)?.text != "=" { continue }
+      if at == 0 { variables.add(token.text) } else { labels.add(token.text) }
+    }
+  }
+
+  if labels.is_empty() { return variables }
+  for line in lines {
+    for at, token in line.tokens {
+      if line.tokens.get(at + 1)?.text != "=" { _ = labels.swap_remove(token.text) }
+    }
+  }
+
+  variables.union(labels)
+}
+
 // Returns each plain name that a line calls, as in a(b), even if the line is outside the syntax.
 pub fn calls_in(line: Line) -> List<Text> {
   var names = List<Text>()

@@ -17,12 +17,13 @@ const shared_fixtures = "conftest"
 
 // Code under test may lie among the tests, and mustn't be taken for their helpers. So a file is
 // followed only if the settings name it, or it has a check, or it imports a file that has one.
+// Returns those that are followed, and then all.
 pub fn Modules.find(
   scripts: [Script],
   paths: [List<Text>],  // For each script, all of its own.
   settings: Config,
   has_check: fn(Script) -> Bool,
-) -> (Modules, Importers) {
+) -> (Modules, Modules, Importers) {
   var everything = Modules {}
   for file, own in paths { everything.add(own, file) }
 
@@ -44,18 +45,21 @@ pub fn Modules.find(
     })
 
     if is_named or checking.has(file) { followed.add(paths[file], file) }
-
-    var folder = parent(script.path.trim_prefix("/"))
-    while folder is some(above) {
-      if everything.file_of(inside(above, shared_fixtures)) is some(shared) {
-        importers.add(shared, file)
-      }
-
-      folder = parent(above)
-    }
+    for shared in everything.shared_files_above(script.path) { importers.add(shared, file) }
   }
 
-  (followed, importers)
+  (followed, everything, importers)
+}
+
+// Returns the files that the runner loads for a test at this path, beginning with the nearest.
+pub fn Modules.shared_files_above(self, path: Str) -> List<Int> {
+  var found = List<Int>(), folder = parent(path.trim_prefix("/"))
+  while folder is some(above) {
+    if @file_of(inside(above, shared_fixtures)) is some(shared) { found.push(shared) }
+    folder = parent(above)
+  }
+
+  found
 }
 
 fn Importers.add(edit self, imported: Int, importer: Int) {

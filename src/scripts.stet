@@ -11,6 +11,7 @@ pub data Script {
   top_level: List<Statement>,
   functions: List<Function>,  // In the order of their lines.
   imports: List<Import>,      // From anywhere in the file. `from a import b` imports a.b.
+  plugins: List<Text>,        // The modules that it has the runner import.
   mentions: Set<Text>,
 }
 
@@ -21,7 +22,17 @@ pub data Function {
   is_decorated: Bool,
   is_local_helper: Bool = false,  // It's nested, and the function around it calls it.
   mentions: Set<Text>,
+  own_words: Set<Text>,  // The mentions that are only its parameters, variables or labels.
+  fixture: Fixture?,
   code: Parsed,
+}
+
+// What the runner makes of a decorated function at the top level, if that's a fixture. This is read
+// from tokens, since most fixtures have a `yield`, which is outside the syntax.
+pub data Fixture {
+  name: Text?,  // In place of the function's own.
+  is_automatic: Bool,
+  requests: List<Text>,  // The other fixtures that it asks for.
 }
 
 pub type Home = top_level | in_function(Text) | in_class(Text)
@@ -59,7 +70,8 @@ pub fn parse(path: Str, text: Str, file: Int) -> Script {
   }
 
   top_level = statements.parse_top_level(lines)
-  var imports = imports_in(top_level)
+  plugins = plugins_in(top_level)
+  var imports = imports_in(top_level) + plugins.map(name => Import { name, alias: none })
   for function in functions {
     if function.code is :readable(code) and function.mentions.has("import") {
       imports.append(imports_in(code.body))
@@ -73,6 +85,7 @@ pub fn parse(path: Str, text: Str, file: Int) -> Script {
     top_level,
     functions,
     imports,
+    plugins,
     mentions: lexer.mentions_in(lines),
   }
 }
@@ -111,18 +124,48 @@ fn imports_in(block: [Statement]) -> List<Import> {
     :import_modules(imports) => imports
     :import_names(source, members) =>
       members.map(member => Import { ..member, name: "{source.trim_suffix(".")}.{member.name}" })
-    :assign([Expr { form: :name("pytest_plugins"), .. }], value) => plugins_in(value)
     else => imports_in(statement.children())
   })
 }
 
-// The runner imports the modules that a file lists as its plugins.
-fn plugins_in(listed: Expr) -> List<Import> {
+fn plugins_in(block: [Statement]) -> List<Text> {
+  block.flat_map(statement => match statement.action {
+    :assign([Expr { form: :name("pytest_plugins"), .. }], value) => texts_in(value)
+    else => plugins_in(statement.children())
+  })
+}
+
+fn texts_in(listed: Expr) -> List<Text> {
   match listed.form {
-    :constant(:text(name)) => [Import { name, alias: none }]
-    :list(items) | :tuple(items) => items.flat_map(item => plugins_in(item))
+    :constant(:text(name)) => [name]
+    :list(items) | :tuple(items) => items.flat_map(item => texts_in(item))
     else => []
   }
+}
+
+// Returns each name that stands for another, with that other. After `import c as a`, a.b stands for
+// c.b, and so does b after `from c import b` or `b = c.b`.
+pub fn Script.other_names(self) -> List<(Text, Text)> {
+  origins = Map.of_pairs(@imports.filter_map(imported => {
+    (imported.alias else (try imported.source_and_member()).1, imported.name)
+  }))
+
+  var pairs = assigned_names(@top_level) + origins.map((name, origin) => (name, origin))
+  for name in @mentions {
+    (first, some(rest)) = name.cut('.') else continue
+    pairs.push((name, "{origins.get(first) else continue}.{rest}"))
+  }
+
+  pairs
+}
+
+fn assigned_names(block: [Statement]) -> List<(Text, Text)> {
+  block.flat_map(statement => match statement.action {
+    :assign([Expr { form: :name(name), .. }], value) if value.dotted_name() is some(other) => [
+      (name, other),
+    ]
+    else => assigned_names(statement.children())
+  })
 }
 
 // Adds each function to `called` if the body that defines it has a call of it, outside its own
@@ -165,15 +208,59 @@ fn parse_function(lines: [Line], at: Int, name: Str, take home: Home) -> Functio
     Parsed.unreadable(problem)
   }
 
+  parameters = parameters_on(lines[at])
+  var own_words = lexer.variables_and_labels_in(own_lines)
+  for (parameter, _) in parameters { own_words.add(parameter) }
+  may_be_fixture = first < at and home == :top_level
   Function {
     name,
     span: lines[at].tokens[0].span,
     home,
     is_decorated: first < at,
     mentions: lexer.mentions_in(own_lines),
+    own_words,
+    fixture: if may_be_fixture { read_fixture(lines[first..at], parameters) } else { none },
     code,
   }
 }
+
+// Returns each parameter of a `def`, with whether it has a default.
+fn parameters_on(line: Line) -> List<(Text, Bool)> {
+  var parameters = List<(Text, Bool)>(), depth = 0
+  for at, token in line.tokens {
+    if depth == 1 and token.kind == :word and line.tokens[at - 1].text is "(" | "," {
+      parameters.push((token.text, false))
+    }
+
+    if depth == 1 and token.text == "=" and edit parameters.last() is some(last) { last.1 = true }
+    depth += statements.depth_change(token)
+    if depth == 0 and token.text == ")" { break }
+  }
+
+  parameters
+}
+
+fn read_fixture(decorators: [Line], parameters: [(Text, Bool)]) -> Fixture {
+  var name: Text? = none, is_automatic = false
+  for line in decorators {
+    for at in 0..line.tokens.size {
+      [label, sign, value, next, ..] = line.tokens[at..] else break
+      if sign.text != "=" { continue }
+      is_whole = next.text is "," | ")"
+      if label.text == "autouse" {
+        is_automatic = not (is_whole and value.text is "False" | "None" | "0")
+      } else if label.text == "name" and is_whole and value.kind == :string {
+        name = value.text.trim_chars(ascii_set(`"'`))
+      }
+    }
+  }
+
+  requests = parameters.filter(((_, has_default)) => not has_default).map(((wanted, _)) => wanted)
+  Fixture { name, is_automatic, requests }
+}
+
+// Returns the names by which a function can reach something outside itself.
+pub fn Function.outer_names(self) -> Set<Text> { @mentions.difference(@own_words) }
 
 fn parse_code(decorator_lines: [Line], lines: [Line]) -> Code {
   var decorators = List<Expr>()

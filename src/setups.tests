@@ -91,6 +91,7 @@ const skips: List<(Text, Text)> = [
   ("", "raise unittest.SkipTest"),
   ("", "raise Skipped('why')"),
   ("from pytest import skip as leave", "leave()"),
+  ("from pytest import xfail", "xfail()"),
   ("import pytest as pt", "pt.skip()"),
   ("leave = pytest.skip", "leave()"),
   ("def need(a): skip()\ndef need_db(): need(1)", "need_db()"),

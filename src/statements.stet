@@ -32,6 +32,12 @@ pub data Loop { body: List<Statement>, otherwise: List<Statement> }
 pub data Handler { span: Span, types: Expr?, name: Text?, body: List<Statement> }
 pub data Import { name: Text, alias: Text? }
 
+// Returns a and b for the a.b of `from a import b`.
+pub fn Import.source_and_member(self) -> (Text, Text)? {
+  (before, some(member)) = @name.cut_last('.') else return none
+  (if before.skip(0, ".") == before.size { "{before}." } else { before }, member)
+}
+
 pub data Attempt {
   body: List<Statement>,
   mentions: Set<Text>,  // The names in the body.
@@ -113,7 +119,7 @@ fn assigned_name(line: Line) -> Text? {
   line.tokens[0].text
 }
 
-fn depth_change(token: Token) -> Int {
+pub fn depth_change(token: Token) -> Int {
   match token.text {
     "(" | "[" | "\{" => 1
     ")" | "]" | "}" => -1

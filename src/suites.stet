@@ -18,13 +18,17 @@ pub type Suite {
   pub readonly scripts: List<Script>,
   pub readonly config: Config,
   pub readonly modules: Modules,
+  all_modules: Modules,  // With those that aren't followed.
   importers: Importers,
   mentions: Set<Text>,
   assertions: Set<Text>,
+  skips: Set<Text>,
+  files_near_skips: Set<Int>,  // Those that have one, or import a file that has.
 
   // These go by names, so each comes with the files that can see such a function. What's said of a
   // test mustn't depend on any other file.
   asserting_functions: Map<Text, Set<Int>>,
+  skipping_functions: Map<Text, Set<Int>>,
   checking_fixtures: Map<Text, Set<Int>>,
   skipping_fixtures: Map<Text, Set<Int>>,
 }
@@ -45,7 +49,7 @@ pub fn Suite.new(sources: [Source], take config: Config) -> Suite {
 
   assertions = mentions.filter(name => is_assertion(name, config))
   checks = assertions.union(mentions.filter(name => config.matches(:stand_ins, name)))
-  (modules, importers) = Modules.find(
+  (modules, all_modules, importers) = Modules.find(
     parsed,
     sources.map(source => source.paths()),
     config,
@@ -59,17 +63,21 @@ pub fn Suite.new(sources: [Source], take config: Config) -> Suite {
     scripts: parsed,
     config,
     modules,
+    all_modules,
     importers,
     mentions,
     assertions,
+    skips: Set(),
+    files_near_skips: Set(),
     asserting_functions: Map(),
+    skipping_functions: Map(),
     checking_fixtures: Map(),
     skipping_fixtures: Map(),
   }
 
-  suite.asserting_functions = suite.find_users(assertions)
-  suite.checking_fixtures = suite.find_fixtures(checks.union(suite.names_for([:patchers])))
-  suite.skipping_fixtures = suite.find_fixtures(suite.names_for([:skip_calls, :may_skip_calls]))
+  suite.asserting_functions = suite.find_users(assertions, script => suite.uses_in(script))
+  suite.checking_fixtures = suite.find_checking_fixtures(checks.union(suite.names_for([:patchers])))
+  suite.find_skips()
   suite
 }
 
@@ -90,17 +98,27 @@ fn Suite.names_for(self, keys: [Key]) -> Set<Text> {
   @mentions.filter(name => keys.any(key => @config.matches(key, name)))
 }
 
+// Returns each function that's mentioned anywhere, with each name that it mentions.
+fn Suite.uses_in(self, script: Script) -> List<(Text, Text)> {
+  var uses = List<(Text, Text)>()
+  for function in script.functions {
+    if not is_mentioned(function.name, @mentions) { continue }
+    for name in function.mentions { uses.push((function.name, name)) }
+  }
+
+  uses
+}
+
 // Finds the functions that seem to lead to one of these names. Another name for one counts as one.
-fn Suite.find_users(self, names: Set<Text>) -> Map<Text, Set<Int>> {
+fn Suite.find_users(
+  self,
+  names: Set<Text>,
+  uses_in: fn(Script) -> List<(Text, Text)>,
+) -> Map<Text, Set<Int>> {
   var users = Map<Text, Map<Int, List<Text>>>(), waiting = List<(Int, Text)>()
   for file in @modules.all_files {
     script = @scripts[file]
-    var uses = List<(Str, Str)>()
-    for function in script.functions {
-      if not is_mentioned(function.name, @mentions) { continue }
-      for name in function.mentions { uses.push((function.name, name)) }
-    }
-
+    var uses = uses_in(script)
     for imported in script.imports {
       if imported.alias is some(alias) and imported.name.cut_last('.').1 is some(name) {
         uses.push((alias, name))
@@ -125,21 +143,81 @@ fn Suite.find_users(self, names: Set<Text>) -> Map<Text, Set<Int>> {
   found
 }
 
-// Finds the decorated functions that seem to lead to one of these names.
-fn Suite.find_fixtures(self, names: Set<Text>) -> Map<Text, Set<Int>> {
-  users = @find_users(names)
+// Finds the fixtures that `is_wanted` holds for, given their files.
+fn Suite.find_fixtures(self, is_wanted: fn(Int, Function) -> Bool) -> Map<Text, Set<Int>> {
   var found = Map<Text, Set<Int>>()
   for file, script in @scripts {
     for function in script.functions {
-      if not function.is_decorated or function.home != :top_level { continue }
-      if not @mentions.has(function.name) { continue }
-      if function.mentions.any(name => names.has(name) or is_seen_from(file, name, users)) {
-        _ = @importers.spread(file, edit found.get_or_insert(function.name, Set()))
+      name = (function.fixture else continue).name else function.name
+      if @mentions.has(name) and is_wanted(file, function) {
+        _ = @importers.spread(file, edit found.get_or_insert(name, Set()))
       }
     }
   }
 
   found
+}
+
+fn Suite.find_checking_fixtures(self, names: Set<Text>) -> Map<Text, Set<Int>> {
+  users = @find_users(names, script => @uses_in(script))
+  @find_fixtures((file, function) => {
+    function.mentions.any(name => names.has(name) or is_seen_from(file, name, users))
+  })
+}
+
+// `skip` is a common word, so it doesn't count as the name of a variable or of an argument.
+fn Suite.find_skips(edit self) {
+  other_names = @scripts.map(script => script.other_names().map(((_, other)) => other))
+  @skips = @mentions.union(Set.of(other_names.flat_map(names => names))).filter(name => {
+    name is "Skipped" | "outcomes.Skipped"
+      or @config.matches(:skip_calls, name)
+      or @config.matches(:may_skip_calls, name)
+  })
+
+  if @skips.is_empty() { return }
+  for file, script in @scripts {
+    if script.mentions.has_any(@skips) or other_names[file].any(name => @skips.has(name)) {
+      _ = @importers.spread(file, edit @files_near_skips)
+    }
+  }
+
+  @skipping_functions = @find_users(@skips, script => {
+    var uses = script.other_names()
+    for function in script.functions {
+      if not is_mentioned(function.name, @mentions) { continue }
+      for name in ways_to_skip(function) { uses.push((function.name, name)) }
+    }
+
+    uses
+  })
+
+  @skipping_fixtures = @find_fixtures((file, function) => {
+    ways_to_skip(function).any(name => @is_skipping_name(file, name))
+  })
+}
+
+fn ways_to_skip(function: Function) -> List<Text> {
+  function.outer_names().keys() + (function.fixture?.requests else [])
+}
+
+fn Suite.is_skipping_name(self, file: Int, name: Str) -> Bool {
+  @skips.has(name) or is_seen_from(file, name, @skipping_functions)
+}
+
+pub fn Suite.sees_a_skip(self, file: Int) -> Bool { @files_near_skips.has(file) }
+
+// Returns whether a function has a skip in it, or seems to call one that has.
+pub fn Suite.seems_to_skip(self, id: FunctionId) -> Bool {
+  @function(id).outer_names().any(name => @is_skipping_name(id.file, name))
+}
+
+pub fn Suite.shared_files_of(self, file: Int) -> List<Int> {
+  @all_modules.shared_files_above(@scripts[file].path)
+}
+
+// Returns the file that an import names, whether or not it's followed.
+pub fn Suite.imported_file(self, importer: Int, name: Str) -> Int? {
+  @all_modules.file_of(try @all_modules.resolve(@scripts[importer].path, name))
 }
 
 fn is_seen_from(file: Int, name: Str, functions: Map<Text, Set<Int>>) -> Bool {

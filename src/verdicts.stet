@@ -3,6 +3,7 @@ import ./lexer { Problem, Span }
 import ./runner { Runner }
 import ./scripts { Function }
 import ./search
+import ./setups { Setups }
 import ./steps { Step }
 import ./suites { FunctionId, Suite }
 import ./survey { Note }
@@ -120,9 +121,14 @@ fn Discovery.collect(edit self, suite: Suite, file: Int, max_work: Int) {
     }
   }
 
+  setups = Setups(suite, file, loaded)
   for (name, test) in loaded.named_functions() {
     if not suite.config.matches(:test_names, name) { continue }
-    verdict = judge(suite, loaded, test, max_work)
+    var verdict = judge(suite, loaded, test, max_work)
+    if verdict is not :never_run(_) and setups.skipping(suite, loaded, test) is some(setup) {
+      message = "`{setup}` may skip the test, and isn't followed"
+      verdict = :not_understood(Problem { span: suite.function(test.function).span, message })
+    }
 
     // A function that's collected under several names is listed once, by the worst of them.
     if @collected.get(test.function) is some(other) and concern(other) >= concern(verdict) {

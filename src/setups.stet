@@ -1,0 +1,130 @@
+// Finds the hooks and fixtures that run before a test, and that may skip it. They aren't followed,
+// so this goes by what's written in them.
+import ./runner { Runner }
+import ./suites { FunctionId, Suite }
+import ./values { Closure }
+
+// What runs before the tests of one file.
+pub type Setups {
+  // For each name, the nearest fixture comes first, and hides those in other files.
+  fixtures: Map<Text, List<FunctionId>> = Map(),
+  skipping_all: Text? = none,
+}
+
+pub fn Setups.new(suite: Suite, file: Int, loaded: Runner) -> Setups {
+  var setups = Setups {}
+  if not suite.sees_a_skip(file) { return setups }
+  homes = [file] + suite.shared_files_of(file)
+  for home in homes + plugins_of(suite, homes) { setups.add_fixtures(suite, home) }
+
+  automatic = setups.fixtures.filter_map((name, found) => {
+    if found.any(id => suite.function(id).fixture?.is_automatic == true) { name } else { none }
+  })
+
+  setups.skipping_all = skipping_hook(suite, file, loaded)
+    else automatic.first_where(name => setups.may_skip(suite, name))
+  setups
+}
+
+// Returns the name of a hook or a fixture that may skip a test of this file.
+pub fn Setups.skipping(self, suite: Suite, loaded: Runner, test: Closure) -> Text? {
+  if @skipping_all is some(name) { return name }
+  loaded.fixtures_used_by(test).first_where(name => @may_skip(suite, name))
+}
+
+// No other function is called these.
+const sure_hooks: List<Text> = ["setup_module", "setUpModule", "setup_function"]
+
+// Any other name in `hook_names` may also be that of a fixture or of a helper.
+fn skipping_hook(suite: Suite, file: Int, loaded: Runner) -> Text? {
+  for (name, hook) in loaded.named_functions() {
+    is_sure = sure_hooks.has(name)
+    is_named = suite.config.matches(:hook_names, name) and not name.starts_with("tear")
+    if not ((is_sure or is_named) and suite.seems_to_skip(hook.function)) { continue }
+    is_called = loaded.used.has(hook.function)
+      or [file, hook.function.file].any(
+        home => suite.scripts[home].functions.any(function => function.mentions.has(name))
+      )
+
+    if is_sure or not (is_called or suite.function(hook.function).is_decorated) { return name }
+  }
+
+  none
+}
+
+fn plugins_of(suite: Suite, homes: [Int]) -> List<Int> {
+  var plugins = Set<Int>(), waiting = copy homes
+  while waiting.pop() is some(home) {
+    for name in suite.scripts[home].plugins {
+      plugin = suite.imported_file(home, name) else continue
+      if plugins.add(plugin) { waiting.push(plugin) }
+    }
+  }
+
+  plugins.keys()
+}
+
+// Which of a file's names are looked at.
+type Wanted = all | exported | one(name: Text, imported_as: Text)
+
+// Returns the name under which one of them is wanted.
+fn Wanted.name_for(self, name: Str, lists_exports: Bool) -> Text? {
+  match self {
+    :all => name
+    :exported => if lists_exports or not name.starts_with("_") { name } else { none }
+    :one(wanted, imported_as) => if name == wanted { imported_as } else { none }
+  }
+}
+
+// Adds those that a file defines or imports.
+fn Setups.add_fixtures(edit self, suite: Suite, home: Int) {
+  var waiting: List<(Int, Wanted)> = [(home, :all)], seen = Set<(Int, Wanted)>()
+  while waiting.pop() is some((file, wanted)) {
+    if not seen.add((file, copy wanted)) { continue }
+    script = suite.scripts[file]
+    lists_exports = script.mentions.has("__all__")
+    for index, function in script.functions {
+      fixture = function.fixture else continue
+      name = wanted.name_for(function.name, lists_exports) else continue
+      @fixtures.get_or_insert(fixture.name else name, []).push_unique(FunctionId { file, index })
+    }
+
+    for imported in script.imports {
+      (source, member) = imported.source_and_member() else continue
+      inner: Wanted = if member != "*" {
+        :one(member, wanted.name_for(imported.alias else member, lists_exports) else continue)
+      } else if wanted == :all {
+        :exported
+      } else {
+        copy wanted
+      }
+
+      waiting.push((suite.imported_file(file, source) else continue, inner))
+    }
+  }
+}
+
+// Returns whether a fixture has a skip in it, or asks for one that has.
+fn Setups.may_skip(self, suite: Suite, wanted: Str) -> Bool {
+  var waiting: List<Text> = ["{wanted}"], seen = Set<Text>()
+  while waiting.pop() is some(name) {
+    if not seen.add(name) { continue }
+    found = @fixtures.get(name) else continue
+
+    // One that asks for its own name gets the one that it hides.
+    var file = found[0].file, goes_on = false
+    for id in found {
+      if id.file != file {
+        if not replace(edit goes_on, false) { break }
+        file = id.file
+      }
+
+      if suite.seems_to_skip(id) { return true }
+      fixture = suite.function(id).fixture else panic("only fixtures are kept")
+      if fixture.requests.has(name) { goes_on = true }
+      waiting.extend(fixture.requests)
+    }
+  }
+
+  false
+}
