@@ -1,4 +1,4 @@
-import ./trial { verdict_of }
+import ./trial { report_on, verdict_of }
 
 test "repeating a preset answer checks nothing, even after the code under test has run" {
   (answer, check) = each(
@@ -91,4 +91,36 @@ test "a stand-in is one however it's put in place" {
     "m = Mock()\nm.__enter__.return_value.get.return_value = 5\nwith m as a:\n  assert a.get() == 5",
   )
   expect verdict_of(body) == "echo"
+}
+
+test "a stand-in's assertion checks nothing without its brackets" {
+  source = """
+    from unittest.mock import Mock
+
+    def test_forgot():
+        m = Mock()
+        send(m)
+        assert m.assert_called_once
+
+    def test_called():
+        m = Mock()
+        send(m)
+        assert m.called
+
+    def test_brackets():
+        m = Mock()
+        send(m)
+        m.assert_called_once()
+    """
+
+  expect report_on(source) == """
+    suspect         tests/test_shop.py:3 test_forgot: passes by repeating a stand-in's preset answer
+        line 6: `assert m.assert_called_once` holds, since it only repeats what a stand-in was told
+        the test ends without failing
+    effective       tests/test_shop.py:8 test_called
+    effective       tests/test_shop.py:13 test_brackets
+
+    3 tests: 2 effective, 1 suspect, 0 never run, 0 not understood
+
+    """
 }
