@@ -1,5 +1,5 @@
 // Every way to put a stand-in in place, with every way to preset it and to ask it.
-import ./trial { indented, verdicts_of }
+import ./trial { Check, indented, verdict_of, verdicts_of }
 
 // In each of these, `m` is the stand-in, and the test reaches it as the code under test would.
 type Placing = by_with | by_object | by_new | by_start | by_assignment | by_decorator
@@ -88,4 +88,30 @@ test "a patch that's been stopped answers nothing" {
   start = "def test_a():\n  patcher = patch('shop.rate', return_value=5)\n  patcher.start()"
   stop = each("patcher.stop()", "patch.stopall()")
   expect verdicts_of("{start}\n  {stop}\n  assert shop.rate() == 5") == ["test_a: effective"]
+}
+
+test "a stand-in's assertion is a check just when it's called, whoever has had the stand-in" {
+  (placing, use) = (each(Placing.all), each("notify()", "run(m)", "a = cart.total"))
+  for owner in ["m", "shop.mail.send", "m.save", "m().close", "part"] {
+    start = "{use}\npart = m.save\nmethod = {owner}.assert_called_once"
+    for read in ["{owner}.assert_not_called", "method", "method is not None"] {
+      expect placing.verdict_of("{start}\nassert {read}") == "echo"
+    }
+
+    for asked in ["{owner}.assert_not_called()", "method()", "assert {owner}.called"] {
+      expect placing.verdict_of("{start}\n{asked}") == "effective"
+    }
+  }
+}
+
+test "only the settings say which of a stand-in's attributes are assertions" {
+  check = each(Check.all)
+  start = "m = Mock(assert_mode=0)\nrun(m)"
+  expect verdict_of("{start}\n{check.of("m.assert_called")}") == "echo"
+  expect verdict_of("{start}\n{check.of("m.verify")}", settings: "assertions += *.verify") == "echo"
+  for read in ["m.verify", "m.assert_mode", "f().assert_called"] {
+    expect verdict_of("{start}\n{check.of(read)}") == "effective"
+  }
+
+  expect verdict_of("m = Mock()\nm()\nmethod = m.assert_called\nmethod()") == "echo"
 }
