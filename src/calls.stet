@@ -47,7 +47,12 @@ fn Runner.prepare_call(
     @as_adopted(value)
   }
 
-  role = @role_of(callee, target, call_roles)
+  var role = @role_of(callee, target, call_roles)
+  if @assertion_owners.get(callee.shape) is some(spy) {
+    role = :assertions
+    receiver = spy
+  }
+
   var call = Call { span, callee, role, method, receiver, positional: [], labeled: [] }
   for argument in arguments {
     value = @evaluate_passed(scope, argument.value)

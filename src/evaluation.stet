@@ -27,6 +27,7 @@ fn Runner.evaluate(edit self, scope: Int, expr: Expr) -> Value {
     }
     :attribute(owner, name) => {
       value = @evaluate_owner(scope, owner)
+      if @uncalled_assertion(value, name, expr) is some(method) { return method }
       result = @attribute(value, name, is_on_the_way: false)
       if @heap.stand_in(value) is none { @look_at([result]) }
       @risky(result, expr.span)

@@ -350,6 +350,15 @@ pub fn Heap.index(edit self, owner: Value, key: Value) -> Value {
 }
 
 pub fn Heap.attribute(edit self, owner: Value, name: Str) -> Value {
+  found = @unknown_attribute(owner, name)
+  if owner.shape is :object(id) and @objects[id].is_from_stand_in {
+    @from_stand_in(found)
+  } else {
+    found
+  }
+}
+
+fn Heap.unknown_attribute(edit self, owner: Value, name: Str) -> Value {
   owner_name = @name_of(owner) else return @derive(".{name}", [owner])
   @work += owner_name.size / 16
   stamp = @stamp_for(".{name}", [owner], @epoch)

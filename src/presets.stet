@@ -58,6 +58,16 @@ fn Runner.attribute(edit self, owner: Value, name: Str, is_on_the_way: Bool) -> 
   @heap.attribute(owner, name)
 }
 
+// Returns what `m.assert_called` gives without its brackets, which outside code has no say in.
+fn Runner.uncalled_assertion(edit self, owner: Value, name: Str, written: Expr) -> Value? {
+  spy = @as_adopted(owner)
+  if not @heap.may_have_method(spy, name) { return none }
+  if not @suite.config.matches(:assertions, written.dotted_name() else "?.{name}") { return none }
+  method = @heap.make(:stand_in(StandIn {}))
+  @assertion_owners[method.shape] = spy
+  Value { ..method, basis: :preset }
+}
+
 // Evaluates the a.b in `a.b.c`.
 fn Runner.evaluate_owner(edit self, scope: Int, expr: Expr) -> Value {
   :attribute(inner, name) = expr.form else return @evaluate_passed(scope, expr)

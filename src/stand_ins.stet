@@ -22,6 +22,15 @@ pub fn Heap.stand_in(self, value: Value) -> read StandIn? {
   if @objects[id].content is :stand_in(stand_in) { stand_in } else { none }
 }
 
+// Returns whether a value is a stand-in, or was read from one, and the test hasn't set this name on
+// it.
+pub fn Heap.may_have_method(self, value: Value, name: Str) -> Bool {
+  :object(id) = value.shape else return false
+  @objects[id].is_from_stand_in
+    or (@stand_in(value) is some(owner)
+      and (owner.attributes.get(name) is not some(known) or @stand_in(known)?.is_invented == true))
+}
+
 pub fn Heap.is_shared(self, value: Value) -> Bool {
   value.shape is :object(id) and @objects[id].is_shared
 }
@@ -90,15 +99,22 @@ pub fn Heap.stand_in_attribute(edit self, owner: Value, name: Str, is_on_the_way
   known: Value? = @stand_in(owner)?.attributes.get(name)
   leads_on =
     is_on_the_way and (known is none or (known is some(value) and @stand_in(value) is not none))
-  if @is_shared(owner) and not leads_on { return @derive(".{name}", [owner]) }
+  if @is_shared(owner) and not leads_on { return @from_stand_in(@derive(".{name}", [owner])) }
   is_record =
     not is_on_the_way and (known is not some(preset) or @stand_in(preset)?.is_invented == true)
   if is_record and @stand_in(owner)?.has_unseen_calls == true {
     calls = @outside_name("?calls of {@version(owner) else panic("a stand-in is an object")}")
-    return @attribute(calls, name)
+    return @from_stand_in(@attribute(calls, name))
   }
 
   (known else @invent(owner, :attribute(name))).based_on(:preset)
+}
+
+// Returns `attribute`, which isn't known, but may be another stand-in.
+fn Heap.from_stand_in(edit self, take attribute: Value) -> Value {
+  :object(id) = attribute.shape else panic("an unknown value is an object")
+  @objects[id].edit_value(object => object.is_from_stand_in = true)
+  attribute
 }
 
 // Returns whether an assertion about a stand-in's calls can only repeat what the test itself did.

@@ -75,6 +75,7 @@ type Object {
   // What this would be, if outside code had left the test's own collections alone.
   recalled: Value? = none,
   is_always_true: Bool = false,
+  is_from_stand_in: Bool = false,
   is_iterator: Bool = false,
   is_spoiled: Bool = false,  // It's a view or an iterator, and its source has changed or shares it.
 }
