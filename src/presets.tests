@@ -124,3 +124,55 @@ test "a stand-in's assertion checks nothing without its brackets" {
 
     """
 }
+
+test "an answer is repeated from any stand-in, after a late preset and through an instance" {
+  source = """
+    from unittest.mock import AsyncMock, Mock, patch
+    from shop import Cart, send
+
+    def test_async():
+        m = AsyncMock(rate=5)
+        assert m.rate == 5
+
+    def test_set_late():
+        m = Mock()
+        send(m)
+        m.rate = 5
+        assert m.rate == 5
+
+    def test_sent_again():
+        m = Mock()
+        send(m)
+        m.rate = 5
+        send(m)
+        assert m.rate == 5
+
+    def test_instance():
+        with patch.object(Cart, "total", return_value=5):
+            assert Cart().total() == 5
+
+    def test_other_method():
+        with patch.object(Cart, "total", return_value=5):
+            assert Cart().total_with_tax() == 6
+    """
+
+  expect report_on(source) == """
+    suspect         tests/test_shop.py:4 test_async: passes by repeating a stand-in's preset answer
+        line 5: `AsyncMock(rate=5)` is preset on a stand-in
+        line 6: `assert m.rate == 5` holds, since it only repeats what a stand-in was told
+        the test ends without failing
+    suspect         tests/test_shop.py:8 test_set_late: passes by repeating a stand-in's preset answer
+        line 11: `m.rate` is preset on a stand-in
+        line 12: `assert m.rate == 5` holds, since it only repeats what a stand-in was told
+        the test ends without failing
+    effective       tests/test_shop.py:14 test_sent_again
+    suspect         tests/test_shop.py:21 test_instance: passes by repeating a stand-in's preset answer
+        line 22: `patch.object(Cart, "total", return_value=5)` is preset on a stand-in
+        line 23: `assert Cart().total() == 5` holds, since it only repeats what a stand-in was told
+        the test ends without failing
+    effective       tests/test_shop.py:25 test_other_method
+
+    5 tests: 2 effective, 3 suspect, 0 never run, 0 not understood
+
+    """
+}
