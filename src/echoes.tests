@@ -115,3 +115,117 @@ test "only the settings say which of a stand-in's attributes are assertions" {
 
   expect verdict_of("m = Mock()\nm()\nmethod = m.assert_called\nmethod()") == "echo"
 }
+
+test "every kind of stand-in is read as a Mock is" {
+  maker = each("MagicMock(", "AsyncMock(", "create_autospec(Cart, ")
+  for body in [
+    "assert m.rate == 5",
+    "run(m)\nassert m.rate == 5",
+    "m.save()\nm.save.assert_called_once()",
+    "run(m)\nm.save.assert_called_once()",
+    "assert total(m) == 5",
+  ] {
+    wanted = verdict_of("m = Mock(rate=5)\n{body}")
+    for prefix in ["", "mock.", "unittest.mock.", "mocker."] {
+      expect verdict_of("m = {prefix}{maker}rate=5)\n{body}") == wanted
+    }
+  }
+}
+
+test "outside code decides whether the test's own call is awaited" {
+  start = "m = AsyncMock()\njob = m.save(1)"
+  record =
+    each("m.save.assert_awaited_once()", "m.save.assert_not_awaited()", "assert m.save.await_count")
+  expect verdict_of("{start}\nschedule(job)\n{record}") == "effective"
+  expect verdict_of("{start}\n{record}") == "echo"
+}
+
+// Where X is set on `m`, and how it's read back.
+const late_presets: List<(Text, Text)> = [
+  ("m.rate = X", "m.rate"),
+  ("m.configure_mock(rate=X)", "m.rate"),
+  ("m.rate = [\{'a': X}]", "m.rate[0]['a']"),
+  ("m.shop.rate = X", "m.shop.rate"),
+  ("m.shop = Mock(rate=X)", "m.shop.rate"),
+  ("m.return_value.rate = X", "m().rate"),
+  ("m.return_value = Mock(shop=Mock(rate=X))", "m().shop.rate"),
+]
+
+fn verdict_after_late(preset: Str, value: Str, between: Str, read: Str) -> Text {
+  start = "m = Mock()\ncart = make(m)"
+  verdict_of("{start}\n{preset.replace("X", value)}\n{between}\nassert {read} == {value}")
+}
+
+test "what's set on a stand-in stands until outside code is next called" {
+  (preset, read) = each(late_presets)
+  for value in ["5", "[1, 2]", "Status.OK", "cart"] {
+    for between in ["", "m.other = 1", "m.save(1)", "print(m, len(cart))", "a = cart.total"] {
+      expect verdict_after_late(preset, value, between, read) == "echo"
+    }
+  }
+}
+
+test "and it's in doubt after that, however outside code comes to run" {
+  (preset, read) = each(late_presets)
+  for between in [
+    "send(m)",
+    "cart.update()",
+    "cart.total = 1",
+    "cart[0] = 1",
+    "import plugin",
+    "with cart:\n  pass",
+    "for a in cart:\n  pass",
+    "a, b = cart",
+    "a = list(cart)",
+  ] {
+    for value in ["5", "[1, 2]"] {
+      expect verdict_after_late(preset, value, between, read) == "effective"
+    }
+  }
+}
+
+test "what outside code can do without being called is still a check" {
+  body = each(
+    "with cart:\n  m.rate = 5\nassert m.rate == 5",
+    "with suppress(KeyError):\n  with cart:\n    m.rate = 5\n    raise KeyError\nassert m.rate == 5",
+    "m.rate = 5\nfor a in cart:\n  m.rate = 5\nassert m.rate == 5",
+    "m.called = False\na = cart.total\nassert not m.called",
+    "m.save = Mock()\na = cart.total\nm.save.assert_not_called()",
+    "seen = []\nm.log = seen\na = cart.total\nassert seen == []",
+    "m.rate += 1\nassert m.rate == 5",
+    "m.rate = 5\nassert m.other == 5",
+  )
+  expect verdict_of("m = Mock()\ncart = make(m)\n{body}") == "effective"
+}
+
+// The ways to patch Cart.total around BODY.
+const method_patches: List<Text> = [
+  "with patch.object(Cart, 'total', return_value=5):\n  BODY",
+  "with patch('shop.Cart.total') as m:\n  m.return_value = 5\n  BODY",
+  "patch.object(shop.Cart, 'total', return_value=5).start()\nBODY",
+  "Cart.total = Mock(return_value=5)\nBODY",
+]
+
+fn verdict_with_cart(body: Str) -> Text {
+  verdict_of("early = Cart()\nother = Basket()\n{body}", top: "import shop\nfrom shop import Cart")
+}
+
+test "a patched method answers for each instance of its class, and for nothing else" {
+  patching = each(method_patches)
+  for call in ["Cart().total()", "shop.Cart(1).total(2)", "early.total()"] {
+    expect verdict_with_cart(patching.replace("BODY", "assert {call} == 5")) == "echo"
+  }
+
+  for call in ["Cart().tax()", "other.total()", "Cart.make().total()", "early.copy().total()"] {
+    expect verdict_with_cart(patching.replace("BODY", "assert {call} == 5")) == "effective"
+  }
+
+  hidden = "early.total = other.total\n{patching.replace("BODY", "assert early.total() == 5")}"
+  expect verdict_with_cart(hidden) == "effective"
+}
+
+test "a patched property gives its answer, and a patch that has ended gives none" {
+  start = "with patch.object(Cart, 'total', new_callable=PropertyMock, return_value=5):"
+  expect verdict_with_cart("{start}\n  assert Cart().total == 5") == "echo"
+  expect verdict_with_cart("{start}\n  cart = Cart()\nassert cart.total == 5") == "effective"
+}
