@@ -27,6 +27,7 @@ fn Runner.unknown_condition(edit self, call: Call) -> Value {
   arguments = call.arguments()
   is_echo = if call.receiver is some(spy) and @heap.stand_in(spy) is not none {
     @heap.only_repeats_calls(spy, arguments)
+      and not @heap.has_unseen_awaits(spy, call.method else "")
   } else {
     not has_subject and values.basis_of(arguments) == :preset and not @heap.any_outside(arguments)
   }

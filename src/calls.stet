@@ -48,9 +48,10 @@ fn Runner.prepare_call(
   }
 
   var role = @role_of(callee, target, call_roles)
-  if @assertion_owners.get(callee.shape) is some(spy) {
+  if @uncalled.get(callee.shape) is some((spy, name)) {
     role = :assertions
     receiver = spy
+    method = name
   }
 
   var call = Call { span, callee, role, method, receiver, positional: [], labeled: [] }

@@ -2,36 +2,39 @@
 // patterns, in which `*` stands for any text and `?` for one character.
 import glob
 
-pub table Key      | standard: Str                            | about: Str {
-  source_files     | "*.py"                                   | "Files to read, when a folder is searched"
-  ignore           | ".* __pycache__ node_modules venv"       | "Files and folders to leave out of the search"
-  test_files       | "test_*.py *_test.py"                    | "Files in which the runner looks for tests"
-  helper_files     | "tests/* conftest.py"                    | "Files whose functions are followed, even with no assertion in them"
-  test_names       | "test*"                                  | "Functions that the runner takes for tests"
-  hook_names       | "setup* teardown*"                       | "Functions that the runner calls, and that aren't tests"
-  skip_marks       | "skip *.skip"                            | "Decorators that turn a test off"
-  skip_if_marks    | "skipif skip_if *.skipif *.skipIf"       | "Decorators that do so if their first argument is true"
-  may_fail_marks   | "xfail *.xfail"                          | "Decorators that have the runner ignore a failure"
-  harmless_marks   | "*.mark.*"                               | "Decorators that change nothing about passing or failing"
-  file_marks       | "pytestmark"                             | "Variables that hold decorators for every test in their file"
-  assert_true      | "assert_true"                            | "Assertions that their first argument is true"
-  assert_false     | "assert_false"                           | "Assertions that their first argument is false"
-  assert_equal     | "assert_equal"                           | "Assertions that their first two arguments are equal"
-  assert_raises    | "assert_raises raises pytest.raises"     | "Assertions that the body of a `with` raises an error"
-  assertions       | "assert_* *.assert_*"                    | "All other assertions"
-  fail_calls       | "fail pytest.fail"                       | "Calls that fail a test"
-  skip_calls       | standard_skips                           | "Calls that skip the rest of a test"
-  may_skip_calls   | "importorskip pytest.importorskip"       | "Calls that do so if outside code says so"
-  suppressors      | "suppress contextlib.suppress"           | "Calls that have a `with` ignore the errors that they name"
-  stand_ins        | "Mock MagicMock Stub *.Mock *.MagicMock" | "Calls that make a stand-in"
-  patchers         | standard_patchers                        | "Calls that have a `with` put a stand-in in a name's place"
-  preset_answers   | "return_value"                           | "Attributes that hold a stand-in's answer"
-  computed_answers | "side_effect wraps"                      | "Attributes that have a stand-in work its answer out"
-  builtins         | standard_builtins                        | "The language's own calls, which change nothing and aren't under test"
-  pure_calls       | ""                                       | "Calls under test that change nothing, so that the same arguments give the same result"
+pub table Key      | standard: Str                        | about: Str {
+  source_files     | "*.py"                               | "Files to read, when a folder is searched"
+  ignore           | ".* __pycache__ node_modules venv"   | "Files and folders to leave out of the search"
+  test_files       | "test_*.py *_test.py"                | "Files in which the runner looks for tests"
+  helper_files     | "tests/* conftest.py"                | "Files whose functions are followed, even with no assertion in them"
+  test_names       | "test*"                              | "Functions that the runner takes for tests"
+  hook_names       | "setup* teardown*"                   | "Functions that the runner calls, and that aren't tests"
+  skip_marks       | "skip *.skip"                        | "Decorators that turn a test off"
+  skip_if_marks    | "skipif skip_if *.skipif *.skipIf"   | "Decorators that do so if their first argument is true"
+  may_fail_marks   | "xfail *.xfail"                      | "Decorators that have the runner ignore a failure"
+  harmless_marks   | "*.mark.*"                           | "Decorators that change nothing about passing or failing"
+  file_marks       | "pytestmark"                         | "Variables that hold decorators for every test in their file"
+  assert_true      | "assert_true"                        | "Assertions that their first argument is true"
+  assert_false     | "assert_false"                       | "Assertions that their first argument is false"
+  assert_equal     | "assert_equal"                       | "Assertions that their first two arguments are equal"
+  assert_raises    | "assert_raises raises pytest.raises" | "Assertions that the body of a `with` raises an error"
+  assertions       | "assert_* *.assert_*"                | "All other assertions"
+  fail_calls       | "fail pytest.fail"                   | "Calls that fail a test"
+  skip_calls       | standard_skips                       | "Calls that skip the rest of a test"
+  may_skip_calls   | "importorskip pytest.importorskip"   | "Calls that do so if outside code says so"
+  suppressors      | "suppress contextlib.suppress"       | "Calls that have a `with` ignore the errors that they name"
+  stand_ins        | standard_stand_ins                   | "Calls that make a stand-in"
+  patchers         | standard_patchers                    | "Calls that have a `with` put a stand-in in a name's place"
+  preset_answers   | "return_value"                       | "Attributes that hold a stand-in's answer"
+  computed_answers | "side_effect wraps"                  | "Attributes that have a stand-in work its answer out"
+  builtins         | standard_builtins                    | "The language's own calls, which change nothing and aren't under test"
+  pure_calls       | ""                                   | "Calls under test that change nothing, so that the same arguments give the same result"
 }
 
 const standard_skips = "skip pytest.skip pytest.xfail SkipTest *.SkipTest"
+
+const standard_stand_ins =
+  "Mock MagicMock AsyncMock create_autospec Stub *.Mock *.MagicMock *.AsyncMock *.create_autospec"
 
 const standard_patchers = "patch patch.object mock.patch *.mock.patch *.mock.patch.object"
 

@@ -64,7 +64,7 @@ fn Runner.uncalled_assertion(edit self, owner: Value, name: Str, written: Expr) 
   if not @heap.may_have_method(spy, name) { return none }
   if not @suite.config.matches(:assertions, written.dotted_name() else "?.{name}") { return none }
   method = @heap.make(:stand_in(StandIn {}))
-  @assertion_owners[method.shape] = spy
+  @uncalled[method.shape] = (spy, name)
   Value { ..method, basis: :preset }
 }
 

@@ -10,6 +10,7 @@ fn Runner.put_within_reach(edit self, value: Value, span: Span) {
 
 // Outside code is called, and may do anything to them.
 fn Runner.give_away_within_reach(edit self, span: Span) {
+  @heap.note_outside_run()
   if not @within_reach.is_empty() { @give_away(replace(edit @within_reach, []), span) }
 }
 

@@ -66,7 +66,7 @@ pub type Runner {
   managers: Map<Shape, Manager> = Map(),
   planted: Map<Text, Value> = Map(),  // The stand-ins that have taken the place of outside names.
   adopted: Map<Shape, Value> = Map(),  // Those for outside values that were given a preset answer.
-  assertion_owners: Map<Shape, Value> = Map(),  // For each `m.assert_called` that was read, m.
+  uncalled: Map<Shape, (Value, Text)> = Map(),  // The two parts of each `m.assert_called`.
   within_reach: List<Value> = [],  // Those that were planted since outside code was last called.
   started: List<Text> = [],  // The names that were patched without a `with`.
   pinned_forks: Int = 0,

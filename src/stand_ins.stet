@@ -9,6 +9,7 @@ pub data StandIn {
   arguments_seen: List<Value> = [],
   // Outside code may have called it, although it wasn't given away.
   has_unseen_calls: Bool = false,
+  first_called: Int? = none,  // How often outside code had run, when the test itself called it.
 
   // It was made up when an attribute was read. It may be a method, or a record such as `called`.
   is_invented: Bool = false,
@@ -89,9 +90,22 @@ pub fn Heap.answer_of(edit self, owner: Value) -> Value {
 }
 
 pub fn Heap.call_stand_in(edit self, owner: Value, arguments: [Value]) -> Value {
-  @edit_stand_in(owner, stand_in => stand_in.arguments_seen.extend(arguments))
+  runs = @outside_runs
+  @edit_stand_in(owner, stand_in => {
+    stand_in.arguments_seen.extend(arguments)
+    stand_in.first_called = stand_in.first_called else runs
+  })
+
   @answer_of(owner)
 }
+
+// Returns whether this is a record of awaits, and outside code may have awaited the test's own
+// call.
+pub fn Heap.has_unseen_awaits(self, owner: Value, record: Str) -> Bool {
+  record.contains("await") and @stand_in(owner)?.first_called is some(runs) and runs < @outside_runs
+}
+
+pub fn Heap.note_outside_run(edit self) { @outside_runs += 1 }
 
 // Once outside code has a stand-in, it may set attributes and it changes records such as `called`.
 // But where the attribute is only a step on the way, as in `a.b.c()`, it's still a stand-in.
@@ -102,7 +116,7 @@ pub fn Heap.stand_in_attribute(edit self, owner: Value, name: Str, is_on_the_way
   if @is_shared(owner) and not leads_on { return @from_stand_in(@derive(".{name}", [owner])) }
   is_record =
     not is_on_the_way and (known is not some(preset) or @stand_in(preset)?.is_invented == true)
-  if is_record and @stand_in(owner)?.has_unseen_calls == true {
+  if is_record and (@stand_in(owner)?.has_unseen_calls == true or @has_unseen_awaits(owner, name)) {
     calls = @outside_name("?calls of {@version(owner) else panic("a stand-in is an object")}")
     return @from_stand_in(@attribute(calls, name))
   }

@@ -108,6 +108,7 @@ pub type Heap {
   // Goes up whenever anything may have changed. What's read twice in one epoch is the same.
   epoch: Int = 0,
   pub work: Int = 0,
+  outside_runs: Int = 0,
 
   is_recalling: Bool = false,          // For now, nothing is hidden by outside code's having it.
   views: Map<Int, List<Int>> = Map(),  // The objects that look into each collection.
