@@ -17,7 +17,7 @@ pub fn Heap.call_pure(edit self, name: Str, arguments: [Value]) -> Value {
     }
   }
 
-  if readers.has(name.cut(' ').0) {
+  if reads_items(name) {
     for argument in arguments { @leave_in_iterator(argument, Items { values: [] }) }
   }
 
@@ -28,6 +28,8 @@ pub fn Heap.call_pure(edit self, name: Str, arguments: [Value]) -> Value {
 const readers: List<Text> = [
   "all", "any", "dict", "list", "max", "min", "set", "sorted", "sum", "tuple",
 ]
+
+pub fn reads_items(name: Str) -> Bool { readers.has(name.cut(' ').0) }
 
 fn Heap.result_of(edit self, name: Str, arguments: [Value]) -> Value {
   if @known_result(name, arguments) is some(result) {

@@ -125,11 +125,13 @@ fn Runner.call(edit self, call: Call) -> Value {
 
       if @is_sure_of_error(name, call.positional) { return values.constant(:flag(true)) }
       @look_at(call.arguments())
+      if values.reads_items(name) { @draw_from(call.positional, call.span) }
       @risky(@heap.call_pure(name + call.labels(), call.arguments()), call.span)
     }
     some(:pure_calls) => {
       @note(call.span, :called_outside)
       @heap.note_possible_calls(@within_reach)
+      @heap.forget_records()
       @may_raise(call.span)
       @heap.derive("call{call.labels()}", [call.callee] + call.arguments())
     }
@@ -145,6 +147,7 @@ fn Runner.call_on_own_value(edit self, call: Call) -> Value? {
   arguments = call.arguments()
   operands = [owner] + arguments
   @look_at(operands)
+  if name is "join" | "extend" | "update" { @draw_from(arguments, call.span) }
   if @heap.is_own_collection(owner) { @decide_guards() }
   has_function = operands.any(value => value.shape is :function(_))
   if not (has_function and name == "sort") {

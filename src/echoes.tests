@@ -177,6 +177,7 @@ test "and it's in doubt after that, however outside code comes to run" {
     "for a in cart:\n  pass",
     "a, b = cart",
     "a = list(cart)",
+    "a = ' '.join(cart)",
   ] {
     for value in ["5", "[1, 2]"] {
       expect verdict_after_late(preset, value, between, read) == "effective"
@@ -192,6 +193,7 @@ test "what outside code can do without being called is still a check" {
     "m.called = False\na = cart.total\nassert not m.called",
     "m.save = Mock()\na = cart.total\nm.save.assert_not_called()",
     "seen = []\nm.log = seen\na = cart.total\nassert seen == []",
+    "m.rows = []\nrows = m.rows\nsend(m)\nassert rows == []",
     "m.rate += 1\nassert m.rate == 5",
     "m.rate = 5\nassert m.other == 5",
   )

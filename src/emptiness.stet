@@ -28,6 +28,11 @@ pub fn Heap.is_own_collection(self, value: Value) -> Bool {
     | :joined(_)
 }
 
+// Returns whether outside code may have to run, to give this value's items.
+pub fn Heap.may_generate(self, value: Value) -> Bool {
+  value.shape is :object(id) and @objects[id].is_outside and not @is_own_collection(@recall(value))
+}
+
 fn Heap.is_recallable(self, value: Value) -> Bool {
   :object(id) = value.shape else return false
   @objects[id].recalled is not none or (@visible(value) is none and @is_own_collection(value))

@@ -234,7 +234,8 @@ fn Runner.manage(edit self, scope: Int, source: Expr, target: Expr?, body: [Stat
   }
 
   match manager {
-    none => @execute_block(scope, body)
+    none if @heap.stand_in(handle) is not none => @execute_block(scope, body)
+    none => @manage_outside(scope, source.span, body)
     some(:patches(name, value, _)) => @with_patch(scope, name, value, source.span, body)
     some(:expects(types)) =>
       @expect_error(types, source.span, inner => inner.execute_block(scope, body))
@@ -245,6 +246,17 @@ fn Runner.manage(edit self, scope: Int, source: Expr, target: Expr?, body: [Stat
       flow
     }
   }
+}
+
+fn Runner.manage_outside(edit self, scope: Int, span: Span, body: [Statement]) -> Flow {
+  @note_outside_run(span)
+  flow = @execute_block(scope, body) catch Raised(raised) {
+    @note_outside_run(span)
+    fail raised
+  }
+
+  @note_outside_run(span)
+  flow
 }
 
 fn Runner.expect_error(

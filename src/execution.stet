@@ -100,6 +100,7 @@ fn Runner.assign(edit self, scope: Int, target: Expr, value: Value) {
     :tuple(targets) | :list(targets) => {
       items = @heap.items(value)
       if items is none { @look_at([value]) }
+      @draw_from([value], target.span)
       for at, inner in targets {
         item = match items {
           some(known) if known.size == targets.size => known[at]

@@ -32,7 +32,9 @@ fn Runner.open_rounds(
   span: Span,
 ) -> Flow? {
   var at = 0, flow: Flow? = none
-  while @has_another_item(collection, at == 0, rounds, span) {
+  loop {
+    @draw_from([collection], span)
+    if not @has_another_item(collection, at == 0, rounds, span) { break }
     if at == max_open_rounds { fail Halt { ending: :cut } }
     @note_open_round()
     @assign(scope, target, @heap.item(collection, at))

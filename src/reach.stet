@@ -10,13 +10,24 @@ fn Runner.put_within_reach(edit self, value: Value, span: Span) {
 
 // Outside code is called, and may do anything to them.
 fn Runner.give_away_within_reach(edit self, span: Span) {
-  @heap.note_outside_run()
+  @note_outside_run(span)
   if not @within_reach.is_empty() { @give_away(replace(edit @within_reach, []), span) }
+}
+
+// Outside code runs, if only to enter a `with` or to give a loop its items.
+fn Runner.note_outside_run(edit self, span: Span) {
+  @give_away_functions(@heap.note_outside_run(), span)
+}
+
+// The test takes items from these values, and one from outside may be a generator.
+fn Runner.draw_from(edit self, sources: [Value], span: Span) {
+  if sources.any(source => @heap.may_generate(source)) { @note_outside_run(span) }
 }
 
 // The test looks at these values. That changes nothing, but one from outside may have a property or
 // an operator that calls a stand-in.
 fn Runner.look_at(edit self, values: [Value]) {
+  if @heap.has_standing_records() and @heap.any_outside(values) { @heap.forget_records() }
   if @within_reach.is_empty() or not @heap.any_outside(values) { return }
   @heap.note_possible_calls(@within_reach)
 }

@@ -55,12 +55,43 @@ pub fn Heap.preset(edit self, owner: Value, slot: Slot, value: Value) -> List<Cl
   if @stand_in(owner)?.has_unseen_calls == true { @note_possible_calls([value]) }
 
   // What computes an answer can be run by any call, so it's given away at once.
-  if slot == :computed_answer or @is_shared(owner) {
-    @hand_over([(value, slot == :answer)])
+  if slot == :computed_answer { return @share([value]) }
+  if not @is_shared(owner) { return [] }
+  if slot is :attribute(name) { @let_stand(owner, name) }
+  @hand_over([(value, true)], is_late: true)
+}
+
+// An attribute stays as the test has set it until outside code runs, although that has its owner.
+fn Heap.let_stand(edit self, owner: Value, name: Str) {
+  value: Value = @stand_in(owner)?.attributes.get(name) else panic("the attribute is set")
+  if @stand_in(value)?.is_invented == true { return }
+  key = (owner.shape, "{name}")
+  if not records.has(name) {
+    @standing[key] = value
+  } else if value.shape is :constant(_) {
+    @standing_records[key] = value
   } else {
-    []
+    _ = @standing_records.swap_remove(key)
   }
 }
+
+// Any call of a stand-in may change these, even one by a property that the test reads.
+const records: List<Text> = [
+  "called", "call_count", "call_args", "call_args_list", "mock_calls", "method_calls",
+  "await_count", "await_args", "await_args_list",
+]
+
+// Returns the functions that outside code can now reach, as `share` does.
+pub fn Heap.note_outside_run(edit self) -> List<Closure> {
+  @outside_runs += 1
+  @forget_records()
+  if @standing.is_empty() { return [] }
+  @share(replace(edit @standing, Map()).values().filter(value => value.shape is :object(_)))
+}
+
+pub fn Heap.has_standing_records(self) -> Bool { not @standing_records.is_empty() }
+
+pub fn Heap.forget_records(edit self) { @standing_records.clear() }
 
 // Outside code may have called any of the stand-ins that these lead to.
 pub fn Heap.note_possible_calls(edit self, values: [Value]) {
@@ -90,6 +121,7 @@ pub fn Heap.answer_of(edit self, owner: Value) -> Value {
 }
 
 pub fn Heap.call_stand_in(edit self, owner: Value, arguments: [Value]) -> Value {
+  @forget_records()
   runs = @outside_runs
   @edit_stand_in(owner, stand_in => {
     stand_in.arguments_seen.extend(arguments)
@@ -105,18 +137,22 @@ pub fn Heap.has_unseen_awaits(self, owner: Value, record: Str) -> Bool {
   record.contains("await") and @stand_in(owner)?.first_called is some(runs) and runs < @outside_runs
 }
 
-pub fn Heap.note_outside_run(edit self) { @outside_runs += 1 }
-
 // Once outside code has a stand-in, it may set attributes and it changes records such as `called`.
 // But where the attribute is only a step on the way, as in `a.b.c()`, it's still a stand-in.
 pub fn Heap.stand_in_attribute(edit self, owner: Value, name: Str, is_on_the_way: Bool) -> Value {
+  key = (owner.shape, "{name}")
+  if (@standing.get(key) else @standing_records.get(key)) is some(value) {
+    return value.based_on(:preset)
+  }
+
   known: Value? = @stand_in(owner)?.attributes.get(name)
   leads_on =
     is_on_the_way and (known is none or (known is some(value) and @stand_in(value) is not none))
   if @is_shared(owner) and not leads_on { return @from_stand_in(@derive(".{name}", [owner])) }
-  is_record =
+  may_be_record =
     not is_on_the_way and (known is not some(preset) or @stand_in(preset)?.is_invented == true)
-  if is_record and (@stand_in(owner)?.has_unseen_calls == true or @has_unseen_awaits(owner, name)) {
+  if may_be_record
+      and (@stand_in(owner)?.has_unseen_calls == true or @has_unseen_awaits(owner, name)) {
     calls = @outside_name("?calls of {@version(owner) else panic("a stand-in is an object")}")
     return @from_stand_in(@attribute(calls, name))
   }

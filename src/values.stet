@@ -110,6 +110,10 @@ pub type Heap {
   pub work: Int = 0,
   outside_runs: Int = 0,
 
+  // The attributes that were set on shared stand-ins since outside code last ran.
+  standing: Map<(Shape, Text), Value> = Map(),
+  standing_records: Map<(Shape, Text), Value> = Map(),
+
   is_recalling: Bool = false,          // For now, nothing is hidden by outside code's having it.
   views: Map<Int, List<Int>> = Map(),  // The objects that look into each collection.
 }
@@ -255,8 +259,13 @@ pub fn Heap.share(edit self, values: [Value]) -> List<Closure> {
   @hand_over(values.map(value => (value, false)))
 }
 
-// Each value comes with whether it's only handed over as a stand-in's answer.
-fn Heap.hand_over(edit self, take waiting: List<(Value, Bool)>) -> List<Closure> {
+// Each value comes with whether it's only handed over as a stand-in's answer. With `is_late`, they
+// are preset on one that outside code has, and that code isn't running.
+fn Heap.hand_over(
+  edit self,
+  take waiting: List<(Value, Bool)>,
+  is_late: Bool = false,
+) -> List<Closure> {
   var closures = List<Closure>()
   while waiting.pop() is some((value, is_answer)) {
     @work += 1
@@ -264,7 +273,11 @@ fn Heap.hand_over(edit self, take waiting: List<(Value, Bool)>) -> List<Closure>
     :object(id) = value.shape else continue
     only_lends = is_answer and @stand_in(value) is none
     if not (@objects[id].is_shared or (only_lends and @objects[id].is_lent)) {
-      for part in @objects[id].content.parts() { waiting.push((part, only_lends)) }
+      for part in @objects[id].content.parts() { waiting.push((part, only_lends or is_late)) }
+      if is_late {
+        for name in @stand_in(value)?.attributes.keys() else [] { @let_stand(value, name) }
+      }
+
       if @stand_in(value)?.answer is some(answer) { waiting.push((answer, true)) }
     }
 
