@@ -133,7 +133,8 @@ fn Runner.call(edit self, call: Call) -> Value {
       @heap.note_possible_calls(@within_reach)
       @heap.forget_records()
       @may_raise(call.span)
-      @heap.derive("call{call.labels()}", [call.callee] + call.arguments())
+      result = @heap.derive("call{call.labels()}", [call.callee] + call.arguments())
+      @heap.made_by(result, call.callee)
     }
     _ if @heap.stand_in(call.callee) is not none => @call_stand_in(call)
     else => @call_on_patch(call) else @call_on_own_value(call) else @call_outside(call)
@@ -232,7 +233,7 @@ fn Runner.call_outside(edit self, call: Call) -> Value {
   }
 
   @may_raise(call.span)
-  @heap.unknown()
+  @heap.made_by(@heap.unknown(), call.callee)
 }
 
 fn Runner.give_away(edit self, given: [Value], span: Span) {

@@ -55,7 +55,23 @@ fn Runner.attribute(edit self, owner: Value, name: Str, is_on_the_way: Bool) -> 
     return stand_in
   }
 
-  @heap.attribute(owner, name)
+  @patched_member(owner, name) else @heap.attribute(owner, name)
+}
+
+// Calling a class whose method is patched is taken to give an instance of it.
+fn Runner.patched_member(edit self, instance: Value, name: Str) -> Value? {
+  if @planted.is_empty() { return none }
+  member: Value = try @planted.get("{try @heap.name_of_maker(instance)}.{name}")
+  if @heap.name_of(instance) is some(own) and @replaced.has("{own}.{name}") { return none }
+
+  // A property is called as it's read.
+  kind: Value? = @heap.stand_in(member)?.attributes.get("new_callable")
+  if kind is some(made) and @heap.name_of(made)?.ends_with("PropertyMock") == true {
+    if @heap.stand_in(member)?.computes_answer == true { return none }
+    return @heap.call_stand_in(member, [])
+  }
+
+  member
 }
 
 // Returns what `m.assert_called` gives without its brackets, which outside code has no say in.
@@ -112,6 +128,7 @@ fn Runner.plant(edit self, name: Str, value: Value, span: Span) {
   @put_within_reach(value, span)
   if @heap.stand_in(value) is none {
     _ = @planted.swap_remove(name)
+    if name.starts_with("?") { @replaced.add(name) }
   } else {
     @planted[name] = value
   }

@@ -65,6 +65,7 @@ pub type Runner {
   caught: Map<Shape, Raised> = Map(),
   managers: Map<Shape, Manager> = Map(),
   planted: Map<Text, Value> = Map(),  // The stand-ins that have taken the place of outside names.
+  replaced: Set<Text> = Set(),  // Attributes of instances that were given any other value.
   adopted: Map<Shape, Value> = Map(),  // Those for outside values that were given a preset answer.
   uncalled: Map<Shape, (Value, Text)> = Map(),  // The two parts of each `m.assert_called`.
   within_reach: List<Value> = [],  // Those that were planted since outside code was last called.

@@ -76,6 +76,7 @@ type Object {
   recalled: Value? = none,
   is_always_true: Bool = false,
   is_from_stand_in: Bool = false,
+  maker: Int? = none,  // The outside code that was called to give this, which may be its class.
   is_iterator: Bool = false,
   is_spoiled: Bool = false,  // It's a view or an iterator, and its source has changed or shares it.
 }
@@ -195,6 +196,20 @@ pub fn Heap.outside_name(edit self, name: Str, is_builtin: Bool = false) -> Valu
 pub fn Heap.name_of(self, value: Value) -> Text? {
   :object(id) = value.shape else return none
   if @objects[id].content is :outside(name) { name } else { none }
+}
+
+// Returns `result`, which now remembers what was called to give it.
+pub fn Heap.made_by(edit self, take result: Value, callee: Value) -> Value {
+  if result.shape is :object(id) and callee.shape is :object(maker) {
+    @objects[id].edit_value(object => object.maker = maker)
+  }
+
+  result
+}
+
+pub fn Heap.name_of_maker(self, value: Value) -> Text? {
+  :object(id) = value.shape else return none
+  @name_of(Value { shape: :object(try @objects[id].maker) })
 }
 
 // Returns the result of an operation that changes nothing, without working it out.
