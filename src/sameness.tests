@@ -1,5 +1,5 @@
 // Comparisons of a value with itself, where it's written out twice or compared loosely.
-import ./trial { Check, verdict_of }
+import ./trial { Check, report_on, verdict_of }
 
 test "comparing a value with itself checks nothing, even within a tolerance" {
   check = each("got == approx(wanted, rel=0.01)", "abs(got - wanted) < 0.01")
@@ -86,4 +86,39 @@ test "a collection is compared as it is by then" {
 test "a named assertion's two arguments may be one value, with or without labels" {
   arguments = each("a, a", "a, right=a", "left=a, right=a", "a, a, check_names=False")
   expect verdict_of("a = f()\nassert_frame_equal({arguments})") == "self_comparison"
+}
+
+test "a value is compared with itself by the calls in `comparisons`" {
+  source = """
+    import math
+
+    def test_close():
+        a = tax(100)
+        assert math.isclose(a, a)
+
+    def test_almost():
+        a = tax(100)
+        assert_almost_equal(a, a, 3)
+
+    def test_near():
+        assert math.isclose(tax(100), 8.25)
+
+    def test_distance():
+        a = place("Oslo")
+        assert_distance(a, a, 0)
+    """
+
+  expect report_on(source) == """
+    suspect         tests/test_shop.py:3 test_close: passes by comparing a value with itself
+        line 5: `assert math.isclose(a, a)` holds, since it compares a value with itself
+        the test ends without failing
+    suspect         tests/test_shop.py:7 test_almost: passes by comparing a value with itself
+        line 9: `assert_almost_equal(a, a, 3)` holds, since it compares a value with itself
+        the test ends without failing
+    effective       tests/test_shop.py:11 test_near
+    effective       tests/test_shop.py:14 test_distance
+
+    4 tests: 2 effective, 2 suspect, 0 never run, 0 not understood
+
+    """
 }
