@@ -122,3 +122,48 @@ test "a value is compared with itself by the calls in `comparisons`" {
 
     """
 }
+
+const comparing_calls: List<Text> = [
+  "assert isclose(LEFT, RIGHT)",
+  "assert math.isclose(LEFT, RIGHT, rel_tol=tolerance)",
+  "assert math.isclose(a=LEFT, b=RIGHT)",
+  "assert numpy.isclose(LEFT, RIGHT).all()",
+  "if not numpy.allclose(LEFT, RIGHT, 0.1):\n  fail()",
+  "from math import isclose as near\nassert near(LEFT, RIGHT)",
+  "assert_almost_equal(LEFT, RIGHT, 3)",
+  "assert_allclose(LEFT, desired=RIGHT, rtol=0.1)",
+  "numpy.testing.assert_almost_equal(LEFT, RIGHT, 3)",
+  "checker().assert_almost_equal(LEFT, RIGHT)",
+]
+
+test "a call in `comparisons` is a check just when its first two arguments may differ" {
+  call = each(comparing_calls)
+  for wrapping in Wrapping.all {
+    code =
+      call.replace("LEFT", wrapped("[a]", [wrapping])).replace("RIGHT", wrapped("[b]", [wrapping]))
+    expect verdict_of("a = f()\nb = a\n{code}") != "effective"
+  }
+
+  code = call.replace("LEFT", "a").replace("RIGHT", "b")
+  expect verdict_of("a = f()\nb = a\n{code}") == "self_comparison"
+  expect verdict_of("a = f()\nb = f()\n{code}") == "effective"
+  expect verdict_of("a = Mock(rate=5).rate\nb = 5\n{code}") == "echo"
+  expect verdict_of("a = 5\n{call.replace("LEFT", "a").replace("RIGHT", "a")}") == "self_comparison"
+}
+
+test "any other call of one value may be a check" {
+  body = each(
+    "assert_distance(a, a, 0)",
+    "assert distance(a, a) == 0",
+    "assert math.isclose(f(), a, a)",
+    "with raises(TypeError):\n  math.isclose(a, a)",
+    "count = 0\nfor b in a:\n  count += 1\nassert_almost_equal(count, 0, 3)",
+  )
+  expect verdict_of("a = f()\n{body}") == "effective"
+}
+
+test "the settings say which calls are comparisons" {
+  expect verdict_of("assert same(a, a)", settings: "comparisons += same") == "self_comparison"
+  expect verdict_of("assert isclose(a, a)", settings: "comparisons =") == "effective"
+  expect verdict_of("assert isclose(a, a)", top: "def isclose(a, b): return f(a)") == "effective"
+}
