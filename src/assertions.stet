@@ -16,6 +16,8 @@ fn Runner.call_assertion(edit self, call: Call) {
 // The checker doesn't know what this assertion asks, so it counts unless its arguments show that
 // it can't ask anything.
 fn Runner.unknown_condition(edit self, call: Call) -> Value {
+  if call.foregone is some(result) { return result }
+
   // In spy.assert_called_with(a, a), the arguments aren't compared with each other.
   has_subject =
     call.receiver is some(receiver) and (@heap.name_of(receiver) else "?").starts_with("?")

@@ -10,6 +10,7 @@ type Call {
   receiver: Value?,
   positional: List<Value>,
   labeled: List<(Text, Value)>,
+  foregone: Value? = none,  // The result of a comparison that's sure to hold.
 }
 
 fn Call.arguments(self) -> List<Value> { @positional + @labeled.map(((_, value)) => value) }
@@ -64,7 +65,23 @@ fn Runner.prepare_call(
     }
   }
 
+  if arguments is [first, second, ..] and @role_of(callee, target, [:comparisons]) is not none {
+    is_written_twice =
+      first.value.dotted_name() is some(name) and second.value.dotted_name() == name
+    call.foregone = @foregone_result(call, is_written_twice)
+  }
+
   call
+}
+
+// Two equal constants are only one value if they have one name, or if one is a preset answer.
+fn Runner.foregone_result(edit self, call: Call, is_written_twice: Bool) -> Value? {
+  [left, right, ..] = call.arguments() else return none
+  if @heap.stand_in(call.callee) is not none { return none }
+  basis = values.basis_of([left, right]).with_also(:itself)
+  is_one_value = @heap.is_same_value(left, right)
+    or (left.shape == right.shape and (is_written_twice or basis == :preset))
+  if is_one_value { values.constant(:flag(true), basis) } else { none }
 }
 
 // The first of these that matches a call decides what it does.
@@ -100,6 +117,12 @@ fn Runner.role_of(self, value: Value, written: Expr, roles: [Key]) -> Key? {
 
 fn Runner.call(edit self, call: Call) -> Value {
   if call.callee.shape is :function(helper) { return @call_helper(helper, call) }
+  if call.foregone is some(result) and call.role is none | some(:pure_calls | :builtins) {
+    @note(call.span, :called_outside)
+    @may_raise(call.span)
+    return result
+  }
+
   match call.role {
     some(:assert_true | :assert_false | :assert_equal | :fail_calls | :assertions) => {
       @call_assertion(call)

@@ -19,6 +19,7 @@ pub table Key      | standard: Str                        | about: Str {
   assert_equal     | "assert_equal"                       | "Assertions that their first two arguments are equal"
   assert_raises    | "assert_raises raises pytest.raises" | "Assertions that the body of a `with` raises an error"
   assertions       | "assert_* *.assert_*"                | "All other assertions"
+  comparisons      | standard_comparisons                 | "Calls that hold whenever their first two arguments are one value"
   fail_calls       | "fail pytest.fail"                   | "Calls that fail a test"
   skip_calls       | standard_skips                       | "Calls that skip the rest of a test"
   may_skip_calls   | "importorskip pytest.importorskip"   | "Calls that do so if outside code says so"
@@ -30,6 +31,8 @@ pub table Key      | standard: Str                        | about: Str {
   builtins         | standard_builtins                    | "The language's own calls, which change nothing and aren't under test"
   pure_calls       | ""                                   | "Calls under test that change nothing, so that the same arguments give the same result"
 }
+
+const standard_comparisons = "isclose *.isclose *allclose assert_almost_equal *.assert_almost_equal"
 
 const standard_skips = "skip pytest.skip pytest.xfail SkipTest *.SkipTest"
 
