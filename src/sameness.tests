@@ -167,3 +167,32 @@ test "the settings say which calls are comparisons" {
   expect verdict_of("assert isclose(a, a)", settings: "comparisons =") == "effective"
   expect verdict_of("assert isclose(a, a)", top: "def isclose(a, b): return f(a)") == "effective"
 }
+
+test "a value stays the same while the test changes a list of its own" {
+  source = """
+    def test_own_list():
+        seen = []
+        r = order()
+        a = r.total
+        seen.append(1)
+        assert a == r.total
+
+    def test_shared_list():
+        items = []
+        r = order(items)
+        a = r.total
+        items.append(1)
+        assert a == r.total
+    """
+
+  expect report_on(source) == """
+    suspect         tests/test_shop.py:1 test_own_list: passes by comparing a value with itself
+        line 4: `a = r.total` gives the same value another name
+        line 6: `assert a == r.total` holds, since it compares a value with itself
+        the test ends without failing
+    effective       tests/test_shop.py:8 test_shared_list
+
+    2 tests: 1 effective, 1 suspect, 0 never run, 0 not understood
+
+    """
+}
