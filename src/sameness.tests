@@ -196,3 +196,51 @@ test "a value stays the same while the test changes a list of its own" {
 
     """
 }
+
+// Something of the test's own, and a change to it.
+table Change | own: Str          | code: Str {
+  appended   | "[]"              | "own.append(1)"
+  extended   | "[1]"             | "own += [r]"
+  stored     | "\{}"             | "own[r.id] = 1"
+  added      | "set()"           | "own.add(1)"
+  inner      | "\{'a': [[]]}"    | "own['a'][0].append(1)"
+  sorted     | "[r.low, r.high]" | "own.sort()"
+  preset     | "Mock()"          | "own.rate = 5"
+  called     | "Mock()"          | "own.save(1)"
+}
+
+fn Change.verdict(self, start: Str, read: Str) -> Text {
+  verdict_of("r = order()\nown = {@own}\n{start}\na = {read}\n{@code}\nassert a == {read}")
+}
+
+test "what outside code has never had can't change what it says" (wrappings: Wrappings) {
+  for change in Change.all {
+    expect change.verdict("print(own)", wrapped("r.total", wrappings)) != "effective"
+  }
+}
+
+test "what outside code can reach may change what it says, however it got there" {
+  change = each(Change.all)
+  for start in [
+    "r = order(own)",
+    "r = order(\{'rows': [own]})",
+    "r.rows = own",
+    "def rows(): return own\nr = order(rows)",
+    "r = order(Mock(return_value=own))",
+    "m = Mock()\nr = order(m)\nm.rows = own",
+    "m = Mock(return_value=[])\nr = order(m)\nm().append(own)",
+    "patch('shop.ROWS', own).start()",
+    "patch('shop.rows', return_value=own).start()",
+    "shop.db = Mock(rows=[own])",
+    "r = r + own",
+  ] {
+    expect change.verdict(start, "r.total") == "effective"
+  }
+}
+
+test "what's made from a collection changes with it, however deep or long that is" {
+  own = each("[inner]", "[inner] * 500", "[" + "[".repeat(60) + "inner" + "]".repeat(60) + "]")
+  read = each("f(own)", "r[own]", "str([r, own])", "(r + own).total")
+  body = "inner = []\nown = {own}\nr = order()\na = {read}\ninner.append(1)\nassert a == {read}"
+  expect verdict_of(body, settings: "pure_calls = f") == "effective"
+}
