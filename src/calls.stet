@@ -153,7 +153,7 @@ fn Runner.call(edit self, call: Call) -> Value {
     }
     some(:pure_calls) => {
       @note(call.span, :called_outside)
-      @heap.note_possible_calls(@within_reach)
+      @heap.note_possible_calls(@heap.within_reach)
       @heap.forget_records()
       @may_raise(call.span)
       result = @heap.derive("call{call.labels()}", [call.callee] + call.arguments())

@@ -24,7 +24,7 @@ fn Heap.make_from(edit self, take content: Content, operation: Str, operands: [V
 fn Heap.stamp_if_loose(edit self, result: Value, operation: Str, operands: [Value]) {
   :object(id) = result.shape else return
   if @objects[id].content is not (:loose_sequence(_, _) | :sequence(:set, _)) { return }
-  stamp = @stamp_for(operation, operands, @epoch)
+  stamp = @stamp_for(operation, operands, @epoch_of(operands))
   @objects[id].edit_value(object => object.stamp = stamp)
 }
 

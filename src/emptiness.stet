@@ -28,8 +28,8 @@ pub fn Heap.is_own_collection(self, value: Value) -> Bool {
     | :joined(_)
 }
 
-// Returns whether outside code may have to run, to give this value's items.
-pub fn Heap.may_generate(self, value: Value) -> Bool {
+// Returns whether a value's operators and its items may be up to outside code.
+pub fn Heap.is_outside_object(self, value: Value) -> Bool {
   value.shape is :object(id) and @objects[id].is_outside and not @is_own_collection(@recall(value))
 }
 

@@ -179,6 +179,7 @@ fn Heap.edit_content(edit self, owner: Value, apply: fn(edit Content)) {
     object.recalled = none
   })
 
+  if @objects[id].is_lent { @exposed.add(owner.shape) }
   for view in @views.swap_remove(id) else [] { @spoil(view) }
 }
 

@@ -285,6 +285,8 @@ pub fn Heap.calculate(edit self, operator: Str, left: Value, right: Value) -> Va
     return @make_from(content, operator, [left, right])
   }
 
+  // An outside value's operator may keep the collection that it's given.
+  if @is_outside_object(left) and @is_own_collection(right) { @exposed.add(right.shape) }
   is_sum = operator is "+" | "|"
   result = if is_sum and (@can_be_joined(left) or @can_be_joined(right)) {
     @derive_as(:joined(@parts_to_join(left) + @parts_to_join(right)), operator, [left, right])
@@ -361,6 +363,6 @@ pub fn Heap.attribute(edit self, owner: Value, name: Str) -> Value {
 fn Heap.unknown_attribute(edit self, owner: Value, name: Str) -> Value {
   owner_name = @name_of(owner) else return @derive(".{name}", [owner])
   @work += owner_name.size / 16
-  stamp = @stamp_for(".{name}", [owner], @epoch)
+  stamp = @stamp_for(".{name}", [owner], @epoch_of([owner]))
   @store(Object { content: :outside("{owner_name}.{name}"), stamp, truth: stamp, is_outside: true })
 }

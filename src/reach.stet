@@ -5,13 +5,13 @@ part of runner
 fn Runner.put_within_reach(edit self, value: Value, span: Span) {
   if @heap.stand_in(value) is none { return @give_away([value], span) }
   @heap.note_change()
-  @within_reach.push(value)
+  @heap.within_reach.push(value)
 }
 
 // Outside code is called, and may do anything to them.
 fn Runner.give_away_within_reach(edit self, span: Span) {
   @note_outside_run(span)
-  if not @within_reach.is_empty() { @give_away(replace(edit @within_reach, []), span) }
+  if not @heap.within_reach.is_empty() { @give_away(replace(edit @heap.within_reach, []), span) }
 }
 
 // Outside code runs, if only to enter a `with` or to give a loop its items.
@@ -21,15 +21,15 @@ fn Runner.note_outside_run(edit self, span: Span) {
 
 // The test takes items from these values, and one from outside may be a generator.
 fn Runner.draw_from(edit self, sources: [Value], span: Span) {
-  if sources.any(source => @heap.may_generate(source)) { @note_outside_run(span) }
+  if sources.any(source => @heap.is_outside_object(source)) { @note_outside_run(span) }
 }
 
 // The test looks at these values. That changes nothing, but one from outside may have a property or
 // an operator that calls a stand-in.
 fn Runner.look_at(edit self, values: [Value]) {
   if @heap.has_standing_records() and @heap.any_outside(values) { @heap.forget_records() }
-  if @within_reach.is_empty() or not @heap.any_outside(values) { return }
-  @heap.note_possible_calls(@within_reach)
+  if @heap.within_reach.is_empty() or not @heap.any_outside(values) { return }
+  @heap.note_possible_calls(@heap.within_reach)
 }
 
 // Evaluates something that's only passed on. If it's a name, its value isn't looked at.

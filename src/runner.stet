@@ -68,7 +68,6 @@ pub type Runner {
   replaced: Set<Text> = Set(),  // Attributes of instances that were given any other value.
   adopted: Map<Shape, Value> = Map(),  // Those for outside values that were given a preset answer.
   uncalled: Map<Shape, (Value, Text)> = Map(),  // The two parts of each `m.assert_called`.
-  within_reach: List<Value> = [],  // Those that were planted since outside code was last called.
   started: List<Text> = [],  // The names that were patched without a `with`.
   pinned_forks: Int = 0,
   has_turned: Bool = false,

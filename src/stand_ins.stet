@@ -38,7 +38,7 @@ pub fn Heap.is_shared(self, value: Value) -> Bool {
 
 fn Heap.edit_stand_in(edit self, owner: Value, apply: fn(edit StandIn)) {
   :object(id) = owner.shape else panic("a stand-in is an object")
-  @note_change()
+  @note_change_to(id)
   @objects[id].edit_value(object => if edit object.content is :stand_in(stand_in) {
     apply(edit stand_in)
   })

@@ -1,6 +1,7 @@
 // What's known about the values on one path through a test: which are the same, which depend on
 // code outside the suite, and which conditions the path has already settled.
 part operations, collections, builtins, methods, slices, emptiness, sameness, texts, stand_ins
+part epochs
 
 import ./expressions { Constant, Relation }
 import ./suites { FunctionId }
@@ -106,8 +107,15 @@ pub type Heap {
   // isn't worked out.
   doubtful: Set<Question> = Set(),
 
-  // Goes up whenever anything may have changed. What's read twice in one epoch is the same.
+  // Goes up whenever anything may have changed.
   epoch: Int = 0,
+  outside_epoch: Int = 0,  // The last that began with a change that outside code can see.
+  changed_in: Map<Int, Int> = Map(),  // The same for each object that's the test's alone.
+
+  // Outside code can get at what these hold, although that hasn't been given away.
+  pub within_reach: List<Value> = [],  // Stand-ins that were planted since it was last called.
+  exposed: Set<Shape> = Set(),         // Collections that its operators had, or changed once lent.
+
   pub work: Int = 0,
   outside_runs: Int = 0,
 
@@ -127,8 +135,6 @@ pub fn Heap.size(self) -> Int { @objects.size + @stamps.size }
 pub fn Heap.holds(self, value: Value) -> Bool {
   value.shape is not :object(id) or id < @objects.size
 }
-
-pub fn Heap.note_change(edit self) { @epoch += 1 }
 
 fn Heap.fresh_stamp(edit self) -> Int {
   @last_stamp += 1
@@ -214,7 +220,7 @@ pub fn Heap.name_of_maker(self, value: Value) -> Text? {
 
 // Returns the result of an operation that changes nothing, without working it out.
 pub fn Heap.derive(edit self, operation: Str, operands: [Value]) -> Value {
-  stamp = @stamp_for(operation, operands, @epoch)
+  stamp = @stamp_for(operation, operands, @epoch_of(operands))
   is_outside = @any_outside(operands)
   @store(
     Object { content: :derived(operands), stamp, truth: stamp, is_outside },
@@ -304,12 +310,13 @@ fn Heap.hand_over(
 
 fn Heap.change(edit self, id: Int, apply: fn(edit Object)) {
   stamp = @fresh_stamp()
-  @note_change()
   @objects[id].edit_value(object => {
     apply(edit object)
     object.stamp = stamp
     object.truth = stamp
   })
+
+  @note_change_to(id)
 }
 
 // Says whether a value counts as true. With `is_strict`, an earlier answer is only trusted if
