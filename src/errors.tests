@@ -1,4 +1,4 @@
-import ./trial { Check, indented, verdict_of }
+import ./trial { Check, indented, report_on, verdict_of }
 
 test "an assertion whose failure is caught and ignored counts for nothing" {
   assertion = each(
@@ -176,4 +176,11 @@ test "`a and b` does just what `if a: b` does" {
       expect verdict_of("{start}\n  {joined}\n{end}", top) == by_branch
     }
   }
+}
+
+test "an error that's expected of a builtin is no check of the code under test" {
+  expect report_on("def test_int():\n    assert_raises(ValueError, int, \"a\")").starts_with("""
+    not understood  tests/test_shop.py:1 test_int
+        line 2: no code under test runs here, and the checker can't tell what else raises
+    """)
 }
