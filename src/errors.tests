@@ -184,3 +184,37 @@ test "an error that's expected of a builtin is no check of the code under test" 
         line 2: no code under test runs here, and the checker can't tell what else raises
     """)
 }
+
+test "`assert_raises(E, f, a)` does just what `f(a)` does under `with assert_raises(E)`" {
+  (callee, arguments) = each(
+    ("parse", "'a'"),
+    ("shop.parse", "a, strict=True"),
+    ("int", "'a'"),
+    ("int", "a"),
+    ("number", "'a'"),
+    ("sorted", "rows, key=a"),
+    ("rows.remove", "9"),
+    ("rows.remove", "a"),
+    ("'ab'.index", "'c'"),
+    ("a.get", "1"),
+    ("m.save", "1"),
+    ("m.assert_called_with", "1"),
+    ("assert_equal", "a, 1"),
+    ("assert_equal", "1, 2"),
+    ("assert_almost_equal", "a, a, 3"),
+    ("fail", "'why'"),
+    ("check", "a"),
+    ("check", "0"),
+    ("assert_raises", "KeyError, int, 'a'"),
+  )
+  top = "number = int\ndef check(a): assert a"
+  start = "a = f()\nrows = [1]\nm = Mock()"
+  for error in ["ValueError", "AssertionError"] {
+    expect verdict_of("{start}\nassert_raises({error}, {callee}, {arguments})", top)
+      == verdict_of("{start}\nwith assert_raises({error}):\n  {callee}({arguments})", top)
+  }
+}
+
+test "the arguments of `assert_raises` are worked out before the error is expected" {
+  expect verdict_of("assert_raises(KeyError, str, \{}['a'])").starts_with("? no path")
+}
