@@ -10,7 +10,8 @@ type Call {
   receiver: Value?,
   positional: List<Value>,
   labeled: List<(Text, Value)>,
-  foregone: Value? = none,  // The result of a comparison that's sure to hold.
+  foregone: Value? = none,   // The result of a comparison that's sure to hold.
+  inner: Box<Call>? = none,  // The f(a) that `assert_raises(E, f, a)` makes.
 }
 
 fn Call.arguments(self) -> List<Value> { @positional + @labeled.map(((_, value)) => value) }
@@ -34,6 +35,8 @@ fn Runner.prepare_call(
   target: Expr,
   arguments: [Argument],
 ) -> Call {
+  max_depth max_recursion
+
   var receiver: Value? = none, method: Text? = none
   callee = if target.form is :attribute(owner, name) {
     value = @evaluate_owner(scope, owner)
@@ -56,6 +59,12 @@ fn Runner.prepare_call(
   }
 
   var call = Call { span, callee, role, method, receiver, positional: [], labeled: [] }
+  if role == :assert_raises and arguments is [types, function, ..] and function.label is none {
+    call.positional.push(@evaluate_passed(scope, types.value))
+    call.inner = Box.of(@prepare_call(scope, span, function.value, arguments[2..]))
+    return call
+  }
+
   for argument in arguments {
     value = @evaluate_passed(scope, argument.value)
     if argument.label is some(label) {

@@ -198,24 +198,15 @@ fn Runner.call_manager(edit self, call: Call) -> Value {
   manager: Manager = match (call.role, call.positional) {
     (some(:patchers), _) => @patcher(call)
     (some(:suppressors), types) => :ignores(@heap.make(:sequence(:tuple, types)))
-    (_, [types]) => :expects(types)
-    (_, [types, callee, ..]) => {
-      direct = Call {
-        ..call,
-        callee,
-        role: none,
-        method: none,
-        receiver: none,
-        positional: call.positional[2..],
-      }
-
+    (_, [types]) if call.inner is some(direct) => {
       _ = @expect_error(types, call.span, inner => {
-        _ = inner.call(direct)
+        _ = inner.call(direct.value)
         :onward
       })
 
       return @heap.unknown()
     }
+    (_, [types]) => :expects(types)
     else => fail Problem { span: call.span, message: "the assertion has too few arguments" }
   }
 
