@@ -1,5 +1,5 @@
 // The test's own numbers and texts.
-import ./trial { Check, verdict_of }
+import ./trial { Check, report_on, verdict_of }
 
 test "a number is changed by every assignment that has an operator" {
   expect verdict_of("rounds = 1\nrounds //= 2\nfor a in range(rounds):\n  assert f()") == "bypassed"
@@ -97,4 +97,40 @@ test "None, True and False are only themselves" {
   for asked in ["{single} is {other}", "{other} is {single}"] {
     expect (verdict_of("if {asked}:\n  assert f()") == "effective") == (single == other)
   }
+}
+
+test "what only plain values decide is no check" {
+  source = """
+    def test_int():
+        assert_raises(ValueError, int, "a")
+
+    def test_parse():
+        assert_raises(ValueError, parse, "a")
+
+    def test_brace():
+        assert f"}}" == "}"
+
+    def test_range():
+        assert range(0) != []
+    """
+
+  expect report_on(source) == """
+    not understood  tests/test_shop.py:1 test_int
+        line 2: no code under test runs here, and the checker can't tell what else raises
+    effective       tests/test_shop.py:4 test_parse
+    suspect         tests/test_shop.py:7 test_brace: passes by an assertion that can't fail on this path
+        line 8: `assert f"}}" == "}"` holds, whatever the code under test does
+        the test ends without failing
+    suspect         tests/test_shop.py:10 test_range: passes by an assertion that can't fail on this path
+        line 11: `assert range(0) != []` holds, whatever the code under test does
+        the test ends without failing
+
+    4 tests: 1 effective, 2 suspect, 0 never run, 1 not understood
+
+    """
+}
+
+test "a set may be unpacked in any order" {
+  expect verdict_of(`a, b = {"x", "y"}` + "\nif a == 'x':\n  assert f()")
+    == "? the verdict depends on a value that the checker can't work out"
 }
