@@ -134,3 +134,21 @@ test "a set may be unpacked in any order" {
   expect verdict_of(`a, b = {"x", "y"}` + "\nif a == 'x':\n  assert f()")
     == "? the verdict depends on a value that the checker can't work out"
 }
+
+test "no verdict depends on the order in which a set is written" {
+  unpacking = each("a, b = SET", "[a, b] = SET", "for a, b in [SET]:\n  pass", "c, (a, b) = 1, SET")
+  (one, other) = each(("'x'", "'y'"), ("'x'", "'y', 'x'"), ("'x'", "g()"), ("''", "g()"))
+  for use in ["if a == 'x':\n  assert f()", "if b:\n  assert f()", "assert a", "assert f(a) != b"] {
+    expect verdict_of("{unpacking.replace("SET", "\{{one}, {other}}")}\n{use}")
+      == verdict_of("{unpacking.replace("SET", "\{{other}, {one}}")}\n{use}")
+  }
+}
+
+test "a check that holds for any order of a set is still one" {
+  body = each(
+    "a, b = \{'x', 'y', 'x'}\nassert f(a) != b",
+    "a, b = \{f(), g()}\nassert a < b",
+    "a, = \{'x'}\nif a == 'x':\n  assert f()",
+  )
+  expect verdict_of(body) == "effective"
+}
