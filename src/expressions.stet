@@ -8,7 +8,7 @@ pub type Constant = nothing | flag(Bool) | number(Int) | text(Text) | spelled(Te
 
 pub type Form =
   | constant(Constant)
-  | template(frame: Text, List<Expr>)  // An f-string, as the text around its expressions and those.
+  | template(frame: Text, List<Expr>)  // An f-string, as a format and the expressions that fill it.
   | name(Text)
   | list(List<Expr>)
   | tuple(List<Expr>)
@@ -330,20 +330,27 @@ fn Cursor.braces(edit self) -> Form {
 
 // Reads a string and any that follow it, which are joined.
 fn Cursor.strings(edit self) -> Form {
-  var spelling = "", joined = "", is_plain = true, holes = List<Expr>()
+  var spelling = "", frame = "", is_plain = true, holes = List<Expr>()
   while @tokens.get(@at) is some(token) and token.kind == :string {
     quote = token.text.find_in(ascii_set(`"'`)) else panic("a string token has a quote")
     prefix = token.text[..quote].lower_ascii()
     body = between_quotes(token.text[quote..])
-    is_template = prefix.has('f') and body.has('{')
     spelling.add(token.text)
-    if is_template or prefix.has('b') or body.has('\\') { is_plain = false }
-    joined.add(if is_template { cut_holes(body, token.span, edit holes) } else { body })
+    if prefix.has('b') or body.has('\\') { is_plain = false }
+    frame.add(
+      if prefix.has('f') {
+        cut_holes(body, token.span, edit holes)
+      } else {
+        body.replace("\{", "\{\{").replace("}", "}}")
+      }
+    )
+
     @at += 1
   }
 
-  if not holes.is_empty() { return :template(joined, holes) }
-  :constant(if is_plain { :text(joined) } else { :spelled(spelling) })
+  if not holes.is_empty() { return :template(frame, holes) }
+  if not is_plain { return :constant(:spelled(spelling)) }
+  :constant(:text(frame.replace("\{\{", "\{").replace("}}", "}")))
 }
 
 // Moves an f-string's expressions to `holes`, each with the string's span, and returns the rest.
@@ -352,6 +359,7 @@ fn cut_holes(body: Str, span: Span, edit holes: List<Expr>) -> Text {
   while rest.cut('{') is (before, some(after)) {
     frame.add("{before}\{")
     if after.starts_with("\{") {
+      frame.add("\{")
       rest = after[1..]
       continue
     }

@@ -58,7 +58,7 @@ test "calls, indexes and collections" {
 
 test "only plain literals are worked out" {
   expect parse(`'a' """b""" f"c"`).form == :constant(:text("abc"))
-  expect parse(`f"{{a}} {b.c(1)!r} {d:>{e}}"`).shown() == `{a}} {!r} {:>{}}(b.c(1), d, e)`
+  expect parse(`f"{{a}} {b.c(1)!r} {d:>{e}}"`).shown() == `{{a}} {!r} {:>{}}(b.c(1), d, e)`
   expect parse(each(`f"{}"`, `f"{a b}"`)) fails Problem { .. }
   expect parse("1_000").form == :constant(:number(1000))
   spelled = each("2.5", "0x10", "99999999999999999999", `"a\n"`, "b'a'")

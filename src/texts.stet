@@ -12,13 +12,13 @@ fn Value.wording(self) -> Str? {
   }
 }
 
-// Returns whether a format has any text of its own, outside its braces.
+// Returns whether a format has any text of its own, outside its holes. Two braces stand for one.
 fn has_words_around_holes(format: Str) -> Bool {
   var depth = 0
-  for byte in format.bytes {
+  for at, byte in format.bytes {
     match byte {
-      '{' => depth += 1
-      '}' => depth -= 1
+      '{' if depth > 0 or format.get(at + 1) != '{' => depth += 1
+      '}' if depth > 0 => depth -= 1
       else => if depth == 0 { return true }
     }
   }
