@@ -76,7 +76,7 @@ fn Heap.known_result(edit self, name: Str, arguments: [Value]) -> Value? {
       range = try range_of(arguments)
       if range.size > max_known_range { return none }
       @make(
-        :sequence(:list, List.filled_by(range.size, at => number(range.start + at * range.step)))
+        :sequence(:range, List.filled_by(range.size, at => number(range.start + at * range.step)))
       )
     }
     ("list" | "tuple" | "set", []) => @make(:sequence(try Sequence.from_name(name), []))
@@ -84,7 +84,10 @@ fn Heap.known_result(edit self, name: Str, arguments: [Value]) -> Value? {
       @make_sequence(try Sequence.from_name(name), try @contents(source))
     ("dict", [source]) => @make_dict(try @entries(source))
     ("len", [source]) => {
-      if @visible(source) is some(:sequence(:list | :tuple, known)) { return number(known.size) }
+      if @visible(source) is some(:sequence(:list | :tuple | :range, known)) {
+        return number(known.size)
+      }
+
       if @visible(source) is some(:dict(entries)) { return number(entries.size) }
       items = try @contents(source)
       if items.is_counted { constant(:number(items.values.size)) } else { none }

@@ -44,7 +44,7 @@ pub fn Heap.call_method(edit self, owner: Value, name: Str, arguments: [Value]) 
 
   operands = [owner] + arguments
   if may_change_owner(method) {
-    is_fixed = is_constant or @kind(owner) == :tuple
+    is_fixed = is_constant or @kind(owner) is some(:tuple | :range)
     if is_fixed or @visible(owner) is none or @is_recallable(owner) { return none }
     return @join_on(owner, method, arguments) else @blur_by(owner, method, arguments)
   }
@@ -424,7 +424,11 @@ fn Heap.view_of_dict(edit self, dict: Value, name: Str) -> Value? {
   }
 
   is_counted = items.size <= 1 or @family(dict) == "dict"
-  view = @make_sequence(:list, Items { values: items, is_counted })
+  view = @make_sequence(if name == "values" { :values } else { :keys }, Items {
+    values: items,
+    is_counted,
+  })
+
   @note_view(view, dict)
   view.based_on(dict.basis)
 }

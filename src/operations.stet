@@ -137,6 +137,7 @@ fn Heap.are_equal(edit self, left: Value, right: Value, depth: Int) -> (Bool, Ba
   }
 
   if (try @family(left)) != (try @family(right)) { return (false, basis) }
+  if @kind(left) is some(:iterator | :values) { return (left.shape == right.shape, basis) }
 
   first = try @items(left)
   second = try @items(right)
@@ -191,6 +192,7 @@ fn Heap.family(self, value: Value) -> Text? {
     :function(_) | :module(_) => "code"
     :object(_) if @stand_in(value)?.is_invented == false => "stand-in"
     :object(_) => match @visible(value) {
+      some(:sequence(:keys, _)) => "set"
       some(:sequence(kind, _)) => kind.name
       some(:dict(_)) => "dict"
       else => none
@@ -331,7 +333,7 @@ pub fn Heap.index(edit self, owner: Value, key: Value) -> Value {
   match @visible(owner) {
     some(:dict(_)) if key.key() is not none => @entry(owner, key)
       else fail NotFound { error: "KeyError" }
-    some(:sequence(:list | :tuple, items)) if key.integer() is not none => {
+    some(:sequence(:list | :tuple | :range, items)) if key.integer() is not none => {
       items[position(key, items.size) else fail NotFound { error: "IndexError" }].based_on(
         owner.basis
       )

@@ -43,8 +43,9 @@ fn causes_of(operands: [Value]) -> Set<Int> {
   causes
 }
 
-// A set's items may have repeats. An iterator, such as `zip` gives, is used up by a loop.
-pub type Sequence = list | tuple | set | iterator
+// A set's items may have repeats. An iterator, such as `zip` gives, is used up by a loop. A dict
+// gives `keys`, which its items count as too, and `values`.
+pub type Sequence = list | tuple | set | iterator | range | keys | values
 
 pub type Content =
   | sequence(Sequence, List<Value>)
