@@ -102,6 +102,21 @@ fn Heap.some_items(edit self, count: Int, sources: [Value]) -> List<Value> {
   values
 }
 
+// Returns values that stand for a set's items, of which there may be as few as `wanted`. Returns
+// none if outside code has a say in only some, since a check of one of them might then be none.
+pub fn Heap.in_any_order(edit self, set: Value, wanted: Int) -> List<Value>? {
+  items = @contents(set) else panic("a set has contents")
+  if items.is_ordered { return items.values }
+  var outside = 0
+  for item in items.values {
+    if @any_outside([item]) { outside += 1 }
+  }
+
+  if 0 < outside < items.values.size { return none }
+  size = items.values.size
+  @some_items(if items.is_counted { size } else { wanted.clamp(1, size) }, [set])
+}
+
 // Returns what a loop over this value goes through, one after another.
 pub fn Heap.stretches(edit self, value: Value) -> List<Value> {
   some(:joined(parts)) = @visible(value) else return [value]

@@ -98,7 +98,7 @@ fn Runner.assign(edit self, scope: Int, target: Expr, value: Value) {
   match target.form {
     :name(name) => @bind(scope, name, :value(value), target.span)
     :tuple(targets) | :list(targets) => {
-      items = @heap.items(value)
+      items = @unpacked(value, targets.size, target.span)
       if items is none { @look_at([value]) }
       @draw_from([value], target.span)
       for at, inner in targets {
@@ -124,6 +124,13 @@ fn Runner.assign(edit self, scope: Int, target: Expr, value: Value) {
     }
     else => panic("the parser accepts no other target")
   }
+}
+
+// Returns the items that `count` names are given, if their number is known.
+fn Runner.unpacked(edit self, value: Value, count: Int, span: Span) -> List<Value>? {
+  if @heap.kind(value) != :set { return @heap.items(value) }
+  @heap.in_any_order(value, count)
+    else fail Problem { span, message: "the checker can't tell which of the set's items is which" }
 }
 
 fn Runner.update(edit self, scope: Int, target: Expr, operator: Str, source: Expr) {
