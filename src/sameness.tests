@@ -244,3 +244,23 @@ test "what's made from a collection changes with it, however deep or long that i
   body = "inner = []\nown = {own}\nr = order()\na = {read}\ninner.append(1)\nassert a == {read}"
   expect verdict_of(body, settings: "pure_calls = f") == "effective"
 }
+
+test "outside code that runs without a call may change a value too" {
+  between = each(
+    "with r:\n  seen.append(1)",
+    "seen.append(1)\nwith r:\n  pass",
+    "seen.extend(r)",
+    "for b in r:\n  seen.append(b)\nif not seen:\n  assert g()",
+    "while r.is_busy:\n  seen.append(1)\nassert g()",
+  )
+  expect verdict_of("seen = []\nr = f()\na = r.total\n{between}\nassert a == r.total")
+    == "effective"
+  expect verdict_of(
+    "seen = []\nwith f() as r:\n  a = r.total\n  seen.append(1)\n  assert a == r.total"
+  ) == "self_comparison"
+}
+
+test "a comparison of two equal constants can't fail either" {
+  body = each("a = 8.25\nb = a\nassert isclose(a, b)", "assert_almost_equal(5, 5, 3)")
+  expect verdict_of(body) == "self_comparison"
+}
