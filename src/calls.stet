@@ -83,13 +83,13 @@ fn Runner.prepare_call(
   call
 }
 
-// Two equal constants are only one value if they have one name, or if one is a preset answer.
+// Two constants may only be equal because of an earlier fork, and so be checking that.
 fn Runner.foregone_result(edit self, call: Call, is_written_twice: Bool) -> Value? {
   [left, right, ..] = call.arguments() else return none
   if @heap.stand_in(call.callee) is not none { return none }
   basis = values.basis_of([left, right]).with_also(:itself)
-  is_one_value = @heap.is_same_value(left, right)
-    or (left.shape == right.shape and (is_written_twice or basis == :preset))
+  is_on_any_path = is_written_twice or basis == :preset or @forks.size + @pinned_forks == 0
+  is_one_value = @heap.is_same_value(left, right) or (left.shape == right.shape and is_on_any_path)
   if is_one_value { values.constant(:flag(true), basis) } else { none }
 }
 
@@ -157,7 +157,10 @@ fn Runner.call(edit self, call: Call) -> Value {
 
       if @is_sure_of_error(name, call.positional) { return values.constant(:flag(true)) }
       @look_at(call.arguments())
-      if values.reads_items(name) { @draw_from(call.positional, call.span) }
+      if values.reads_items(name) and call.positional.any(value => @heap.is_outside_object(value)) {
+        @note_outside_run(call.span)
+      }
+
       @risky(@heap.call_pure(name + call.labels(), call.arguments()), call.span)
     }
     some(:pure_calls) => {

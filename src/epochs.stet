@@ -2,16 +2,31 @@
 // one result unless a change in between could have reached it.
 part of values
 
+// What has happened since something was read, in this outside epoch.
+type Unrest = calm | own_change | stir
+
 // Anything may have changed.
 pub fn Heap.note_change(edit self) {
   @epoch += 1
   @outside_epoch = @epoch
+  @earlier_recipes = @stamps.size
+  @unrest = :calm
 }
 
 fn Heap.note_change_to(edit self, id: Int) {
   if @objects[id].is_shared or @objects[id].is_lent { return @note_change() }
   @epoch += 1
   @changed_in[id] = @epoch
+  @note_unrest(:own_change)
+}
+
+// Outside code runs without a call, as in a `with` or a loop.
+pub fn Heap.stir(edit self) { @note_unrest(:stir) }
+
+// Neither kind is taken to change outside values, but the two together are.
+fn Heap.note_unrest(edit self, kind: Unrest) {
+  if @stamps.size == @earlier_recipes { return }
+  if @unrest == :calm { @unrest = kind } else if @unrest != kind { @note_change() }
 }
 
 // What reaches more values than this is taken to reach every change, which is cheap to tell.

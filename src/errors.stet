@@ -240,13 +240,13 @@ fn Runner.manage(edit self, scope: Int, source: Expr, target: Expr?, body: [Stat
 }
 
 fn Runner.manage_outside(edit self, scope: Int, span: Span, body: [Statement]) -> Flow {
-  @note_outside_run(span)
+  @run_without_call(span)
   flow = @execute_block(scope, body) catch Raised(raised) {
-    @note_outside_run(span)
+    @run_without_call(span)
     fail raised
   }
 
-  @note_outside_run(span)
+  @run_without_call(span)
   flow
 }
 

@@ -133,13 +133,15 @@ fn Runner.while_loop(edit self, scope: Int, condition: Expr, bodies: Loop) -> Fl
   while open_rounds <= max_open_rounds and chosen_rounds <= max_chosen_rounds {
     forks_before = @forks.size
     pinned_before_round = @pinned_forks
-    if not @holds(scope, condition) {
+    value = @evaluate(scope, condition)
+    if not @decide(value, condition.span) {
       if not has_run { @forget_choices() }
       return @execute_block(scope, bodies.otherwise)
     }
 
     has_run = true
     if @forks.size > forks_before { @note_open_round() }
+    if @heap.is_outside_object(value) { @heap.stir() }
 
     // A loop that counts up to a known limit ends by itself, however often its body forks.
     is_counting = @forks.size == forks_before and is_ordering(condition)

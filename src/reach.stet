@@ -14,14 +14,19 @@ fn Runner.give_away_within_reach(edit self, span: Span) {
   if not @heap.within_reach.is_empty() { @give_away(replace(edit @heap.within_reach, []), span) }
 }
 
-// Outside code runs, if only to enter a `with` or to give a loop its items.
 fn Runner.note_outside_run(edit self, span: Span) {
   @give_away_functions(@heap.note_outside_run(), span)
 }
 
+// Outside code runs, if only to enter a `with` or to give a loop its items.
+fn Runner.run_without_call(edit self, span: Span) {
+  @heap.stir()
+  @note_outside_run(span)
+}
+
 // The test takes items from these values, and one from outside may be a generator.
 fn Runner.draw_from(edit self, sources: [Value], span: Span) {
-  if sources.any(source => @heap.is_outside_object(source)) { @note_outside_run(span) }
+  if sources.any(source => @heap.is_outside_object(source)) { @run_without_call(span) }
 }
 
 // The test looks at these values. That changes nothing, but one from outside may have a property or

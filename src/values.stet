@@ -112,6 +112,8 @@ pub type Heap {
   epoch: Int = 0,
   outside_epoch: Int = 0,  // The last that began with a change that outside code can see.
   changed_in: Map<Int, Int> = Map(),  // The same for each object that's the test's alone.
+  earlier_recipes: Int = 0,  // The number of stamps as the outside epoch began.
+  unrest: Unrest = :calm,
 
   // Outside code can get at what these hold, although that hasn't been given away.
   pub within_reach: List<Value> = [],  // Stand-ins that were planted since it was last called.
