@@ -10,8 +10,8 @@ type Switch { binding: Binding, span: Span }
 // By function, and under none for the file.
 type Switches = Frozen<Map<Closure?, Switch>>
 
-// The list of a `parametrize`, and that decorator's place.
-type Cases { list: Value, span: Span }
+// The list of a `parametrize`, and that decorator's place. There's no list if it's empty for good.
+type Cases { list: Value?, span: Span }
 
 // Setting one has no effect once the tests are running.
 fn Runner.set_switch(edit self, owner: Closure?, binding: Binding, span: Span) {
@@ -52,7 +52,11 @@ fn Runner.read_cases(edit self, scope: Int, marks: [Expr]) -> List<Cases> {
     if @heap.holds(list) and @heap.version(list) == trial.heap.version(list) {
       found.push(Cases { list, span: mark.span })
     } else if trial.heap.is_empty_collection(list) {
-      found.push(Cases { list: @evaluate(scope, expr), span: mark.span })
+      is_view = trial.heap.kind(list) is some(:keys | :values | :iterator)
+      found.push(Cases {
+        list: if is_view { @evaluate(scope, expr) } else { none },
+        span: mark.span,
+      })
     }
   }
 
@@ -95,7 +99,7 @@ fn Runner.find_turned_off(edit self) -> Map<Closure, Span> {
 }
 
 fn Runner.place_without_cases(self, lists: [Cases]) -> Span? {
-  lists.first_where(cases => @heap.is_empty_collection(cases.list))?.span
+  lists.first_where(cases => cases.list is not some(list) or @heap.is_empty_collection(list))?.span
 }
 
 fn Runner.place_turned_off(edit self, owner: Closure?) -> Span? {

@@ -110,3 +110,15 @@ check_body("growing_views", "a = {1: 2}\nwhile True: a[1] = zip(a.keys())", "not
 check_body("endless_list", "a = [1]\nfor b in a: a.append(b)", "not_understood")
 check_body("waiting_extend", "a = []\nwhile f(): a.extend(g())", "suspect")
 check_body("waiting_insert", "a = []\nwhile f(): a.insert(0, g())", "suspect")
+check_body("many_own_changes", "a = []\nb = f()\n" + "a.append(b.total)\nb = b + 1\n" * 1000 + "assert b", "effective")
+check_body("many_late_presets", "m = Mock()\ng(m)\n" + "".join(f"m.a{n} = [{n}]\n" for n in range(20_000)) + "assert m.a0", "suspect")
+check_body("deep_raises", "assert_raises(A, " + "assert_raises, A, " * 10_000 + "f)", "not_understood")
+cases = "".join(f"@pytest.mark.parametrize('a', {c}({n}))\ndef test_{c}{n}(a): assert f(a)\n" for n in range(10_000) for c in ["load", "cases"])
+check("many_cases", {"test_a.py": "def cases(n): return [1][n:]\n" + cases}, effective=10_001, never_run=9_999)
+fixtures = "".join(f"@fixture\ndef db{n}(db{n + 1}): yield\n" for n in range(500))
+check(
+    "many_fixtures",
+    {"conftest.py": fixtures + "@fixture\ndef db500(): skip()\n@fixture(autouse=True)\ndef app(db0): pass"}
+    | {f"test_{n}.py": "def test_a(): assert f()" for n in range(2000)},
+    not_understood=2000,
+)
