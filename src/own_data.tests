@@ -230,3 +230,8 @@ test "an empty collection that has outside items added may stay empty" {
   start = each("a = [] + rows()", "a = []\na.extend(rows())", "a = \{}\na.update(rows())")
   expect verdict_of("{start}\nfor item in {each("a", "sorted(a)")}:\n  assert item") == "bypassed"
 }
+
+test "a list that outside code has seen is filled by any collection that has items" {
+  more = each("[1]", "range(1)", "\{1: 2}.keys()", "\{1: 2}.values()")
+  expect verdict_of("a = []\nlog(a)\na += {more}\nfor b in a:\n  assert f(b)") == "effective"
+}

@@ -156,6 +156,7 @@ test "any other call of one value may be a check" {
     "assert_distance(a, a, 0)",
     "assert distance(a, a) == 0",
     "assert math.isclose(f(), a, a)",
+    "with patch('shop.log') as m:\n  assert shop.isclose(a, a)\nm.assert_called()",
     "with raises(TypeError):\n  math.isclose(a, a)",
     "count = 0\nfor b in a:\n  count += 1\nassert_almost_equal(count, 0, 3)",
   )
