@@ -127,8 +127,7 @@ fn Runner.role_of(self, value: Value, written: Expr, roles: [Key]) -> Key? {
 fn Runner.call(edit self, call: Call) -> Value {
   if call.callee.shape is :function(helper) { return @call_helper(helper, call) }
   if call.foregone is some(result) and call.role is none | some(:pure_calls | :builtins) {
-    @note(call.span, :called_outside)
-    @may_raise(call.span)
+    @note_pure_call(call.span)
     return result
   }
 
@@ -164,16 +163,21 @@ fn Runner.call(edit self, call: Call) -> Value {
       @risky(@heap.call_pure(name + call.labels(), call.arguments()), call.span)
     }
     some(:pure_calls) => {
-      @note(call.span, :called_outside)
-      @heap.note_possible_calls(@heap.within_reach)
-      @heap.forget_records()
-      @may_raise(call.span)
+      @note_pure_call(call.span)
       result = @heap.derive("call{call.labels()}", [call.callee] + call.arguments())
       @heap.made_by(result, call.callee)
     }
     _ if @heap.stand_in(call.callee) is not none => @call_stand_in(call)
     else => @call_on_patch(call) else @call_on_own_value(call) else @call_outside(call)
   }
+}
+
+// Outside code runs, and changes nothing but the records of the stand-ins that it calls.
+fn Runner.note_pure_call(edit self, span: Span) {
+  @note(span, :called_outside)
+  @heap.note_possible_calls(@heap.within_reach)
+  @heap.forget_records()
+  @may_raise(span)
 }
 
 // Handles a method of a value that the test made. Returns none if outside code is involved.

@@ -136,5 +136,5 @@ fn Heap.parts_to_join(edit self, side: Value) -> List<Value> {
 }
 
 fn Heap.can_be_joined(self, value: Value) -> Bool {
-  @kind(value) is some(:list | :tuple | :set | :keys) or @visible(value) is some(:joined(_))
+  (@kind(value) is some(kind) and kind != :iterator) or @visible(value) is some(:joined(_))
 }
