@@ -1,37 +1,15 @@
 # Notes
 
 ## Open questions
-- Should a fixture count if the runner only finds it by a plugin on its command line? The checker
-  can't tell that file from one that has nothing to do with the test, so it takes the parameter for
-  a value from outside. A stand-in from such a fixture then goes unnoticed.
-- Is a branch a check if its other way leads to an assertion that can only fail there? After
-  `if r.code == 200: assert r.body`, an `elif r.code != 404: assert r.code == 200` is read as
-  `fail()`, so the test is effective. If that assertion also passes on some other path, as after
-  `elif r.code == 404: return`, the way around it is unchecked and the test is suspect.
-- Is a `try` around plain calls a check, if its handler only sometimes fails the test itself and
-  otherwise raises the error again? It counts as one, since `if e.code == 500: fail()` and then `raise`
-  is a common shape. Yet the test fails on just the errors that it would without the `try`.
-- Should hooks, fixtures and `parametrize` be followed? They aren't, so these are all effective: a
-  test that `setup_module` or an autouse fixture skips, one that repeats what an autouse fixture
-  patched in, one that only asserts on its own parameters, and one with an empty list of cases.
-  Calling them not understood would also take in many sound tests.
-- Is a plain value or function that's put in the place of outside code a stand-in? Only what the
-  settings name is. So `assert shop.RATE == 5` is effective after `patch("shop.RATE", 5)`, as it is
-  after `shop.RATE = 5`, where it may check a setter.
-- Should a file be followed because it names `patch`, `skip` or `suppress`? It isn't, since code under
-  test has those words too. A helper with nothing else in it has to be in `helper_files`, or what it
-  hides goes unnoticed.
-- Should paths be taken from the project's top, and how would the checker find that? They're taken as
-  the command line spells them. From inside tests/, a helper file with no assertion is outside code,
-  and `from tests.checks import` isn't found. In a project that lies below some other folder named
-  tests, an absolute path makes every file a helper.
+There are none.
 
 ## Rules that must always hold
-These hold within the assumptions that SYNTAX.md lists.
+These hold within the limits that README.md gives, and the assumptions that SYNTAX.md lists.
 
 1. Every test is listed exactly once, as effective, suspect, never run or not understood.
-2. A test that can pass without checking anything is never called effective.
-3. Every suspect comes with a path on which it really passes, and on which nothing is checked.
+2. A test that's turned off, or that can pass without checking anything, is never called effective.
+3. A sound test isn't suspect. Every suspect comes with a path on which it really passes, and on
+   which nothing is checked.
 4. An assertion in a called helper counts just as one written in the test does.
 5. An assertion whose failure is always caught and ignored counts for nothing.
 6. Comparing a value with itself, or with a stand-in's preset answer, counts for nothing.
@@ -40,7 +18,7 @@ These hold within the assumptions that SYNTAX.md lists.
    of it. A `conftest.py` beside or above it counts as imported.
 
 ## Other rules
-The owner has settled the first three.
+The owner has settled the first five.
 
 - The syntax is a subset of Python, so that people can read it without learning it, and so that a
   real interpreter can check the checker.
@@ -48,6 +26,24 @@ The owner has settled the first three.
   has one.
 - So is a test whose skip can come before its first check, since the suite then stays green. One
   that's skipped on every path is never run.
+- An assertion that can only fail where it stands is read as `fail()`. So after
+  `if r.code == 200: assert r.body`, an `elif r.code != 404: assert r.code == 200` makes its branch a
+  check. If that assertion also passes on some other path, the way around it is unchecked.
+- A `try` around plain calls is a check if its handler sometimes fails the test, and otherwise raises
+  the error again.
+- Any false `__test__` turns a test off, and the last one that's set counts. If outside code decides
+  it, the test is suspect, as with `skipif`. A file that imports the test still runs it, unless the
+  `__test__` is the function's own.
+- A test that a hook or a fixture may skip is not understood even if it would be suspect. One that's
+  never run stays so.
+- `setup_module`, `setUpModule` and `setup_function` are hooks that can skip a test. So is any other
+  function in `hook_names`, unless it's a teardown, has a decorator or is called as a helper.
+- An outside `with`, a loop over an outside value, a setter and an import count as calls of outside
+  code, for how long an attribute stands on a stand-in. Reading a property doesn't, except for
+  records such as `called`.
+- To a call in `comparisons`, two equal constants are one value, unless an earlier branch may be
+  why they're equal.
+- A test that unpacks a set is not understood if only some of its items come from outside.
 - Polling with a deadline from outside, as in `while not ready(): if late(): fail()`, is suspect,
   since it has the same shape as `while has_next(): if is_bad(): fail()`. Polling a known number of
   times and then failing is effective.

@@ -20,8 +20,8 @@ Each test is listed once, and each suspect comes with the path by which it passe
 |-|-|
 | effective | Every path that passes has a real check. Any idle assertions are noted below it |
 | suspect | It can pass, or be skipped, without checking anything |
-| never run | It's overwritten, misnamed, nested and never called, in the wrong file or always skipped |
-| not understood | It's outside the syntax, or the checker can't follow it. The line and the reason are given |
+| never run | It's overwritten, misnamed, nested and never called, in the wrong file, turned off or always skipped |
+| not understood | It's outside the syntax, or the checker can't follow it or a hook or fixture that may skip it. The line and the reason are given |
 
 Name any number of folders and files, including the ones that hold helpers. Run it from the project's
 top, since settings and imports go by the paths as you spell them. The exit code is 0 if every test
@@ -74,26 +74,46 @@ effective would meet all of these claims.
 doesn't. They're checked on examples and against a model on generated tests, which also cover a branch
 that asks an assertion's question first, helpers that answer by `if`, loops over tables, and nested
 functions. Drawn expressions are compared with themselves, and tables cross the ways to preset and
-patch a stand-in, and to turn a test off. A table of tests is checked beside each of a table of files
-that they don't import, which must change nothing. The built program is run on suites of 100,000
-tests, which take a second or two, and on files made to exhaust it. It's also compared with Python
-itself:
+patch a stand-in, to turn a test off, and to skip it from a hook or a fixture. What the runner does
+with those was written from pytest's rules, and isn't compared with pytest. A table of tests is checked
+beside each of a table of files that they don't import, which must change nothing. The built program
+is run on suites of 100,000 tests, which take a second or two, and on files made to exhaust it. It's
+also compared with Python itself:
 
 | Script in test/ | What it compares |
 |-|-|
 | against_python.py | The verdicts on 5,000 random tests, with skips, helpers in other files, and conditions that are related to an assertion. Each suspect's path is replayed, to see that it can happen and has no check |
 | collections_against_python.py | The verdicts on 4,000 tests of collections that are changed or go through builtins. A path is replayed too, unless outside code has had the collection |
+| values_against_python.py | Which way `==` and `in` go on each pair from a table of plain values, and which f-strings can be empty |
 | functions_against_python.py | The functions that are listed, with what Python's parser finds in 3,000 random files and 200 of its own library's |
 
-`SEED=2 SCALE=10` in a script's environment draws other tests, and ten times as many.
-
-**Known to be wrong:** these are called effective, although they may check nothing. The open questions
-in [NOTES.md](NOTES.md) have more.
-- A `try` around plain calls, whose handler raises the error again and only sometimes fails the test.
-- A test that's turned off by `__test__ = False`, by a hook or by an empty `parametrize`.
-- A comparison with itself by a call that the checker doesn't know, such as `math.isclose(a, a)` or
-  `assert_almost_equal(a, a, 3)`, or after the test has changed a collection between the two reads.
-- A preset answer that's got through an instance of a patched class, as in `Cart().total()` after
-  `patch.object(Cart, "total")`.
+`SEED=2 SCALE=10` in the environment of the other three draws other tests, and ten times as many.
 
 **Enforced as it runs:** it can only read what its command line names, and it writes no files.
+
+## Limits
+Beyond these, a test may be called effective although it's turned off or checks nothing.
+[SYNTAX.md](SYNTAX.md) lists what else is assumed.
+- **Paths** are taken as they're spelled. From inside tests/, a helper file with no assertion is
+  outside code, and `from tests.checks import` isn't found. Below some other folder named tests, an
+  absolute path makes every file a helper.
+- **A file** isn't followed just because it names `patch`, `skip` or `suppress`. Add a helper that has
+  nothing else in it to `helper_files`.
+- **Hooks and fixtures** aren't followed. A skip in one that runs before the test is found by its
+  name, as is an assertion or a stand-in in a parameter's fixture. What an autouse fixture patches
+  goes unnoticed, and so does a skip by a `pytest_` hook, by a package's `__init__.py` or through
+  `getfixturevalue`. A fixture from a plugin on the runner's command line comes from outside.
+- **The values of `parametrize`** aren't followed, so a test that only asserts on its parameters is
+  effective. Its cases are taken to exist if they come from outside or can't be worked out, or if
+  outside code, a fixture or a decorator could have filled their list. A fixture's `params` and a
+  case's own marks aren't read.
+- **`__test__`** is only seen where it's assigned or imported, and not through `setattr` or the like.
+- **A stand-in** is only what the settings name. So `assert shop.RATE == 5` is effective after
+  `patch("shop.RATE", 5)`. An answer that comes back through outside code is a value from outside, as
+  in `asyncio.run(m())`. Only a direct call of a patched class is taken for an instance of it, and not
+  a fixture's value, a factory's result or the `b` of `with Cart() as b`.
+- **A comparison with itself** by a call is only known if `comparisons` names the call, or if it's an
+  assertion of just those two arguments. Any other counts, since `assert_distance(a, a, 0)` is a real
+  check.
+- **A change to the test's own data** makes two reads of an outside value differ if there's also an
+  outside `with` or loop between them, or if that value is made from over 200 others.

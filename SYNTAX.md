@@ -33,6 +33,11 @@ and that nothing calls, if it has "test" in its name, or else no parameters and 
 A nested function is a helper, whatever its name, if a call of it by name is written inside the
 function around it, and outside its own body. It isn't listed or counted.
 
+**Turning off.** A test is never run if its own `__test__` or its file's is false once the file is
+loaded, or if a `parametrize` gives it no cases. It's not understood if there's a skip in a setup hook,
+in an autouse fixture, in one that `usefixtures` names, or in one that those ask for. Fixtures are
+looked for in the test's file, then in each `conftest.py` from the nearest, and then in their plugins.
+
 **The top level.** The marks in `pytestmark` count for every test in the file. If outside code could
 raise an error that the top level catches, as when a package is missing, the flags that this would
 change are values from outside, and a skip in the handler is one that any test may take. A test is
@@ -64,12 +69,15 @@ conditions with `and` and `or`. That doesn't cover an answer that's due to an em
 helper that has an assertion of its own in or after its first branch.
 
 An assertion that's named only by `assertions` counts unless its two arguments are one value, or it
-only looks at what the test told a stand-in.
+only looks at what the test told a stand-in. A call in `comparisons` holds if its first two arguments
+are one value. A stand-in's assertion that's read without its brackets is always true.
+`assert_raises(E, f, a)` is read as `f(a)` under `with assert_raises(E):`.
 
 **Values.** Assignments, arguments and the test's own collections are followed exactly. Reading
-`a.b` twice gives one value if nothing was called or changed in between. Two calls give two values,
-unless they're `builtins` or `pure_calls`. Once outside code has been given a collection or a
-stand-in, its contents and its record of calls are unknown, but a preset answer stays preset. An
+`a.b` twice gives one value if nothing was called in between, and nothing changed that outside code
+can reach. Two calls give two values, unless they're `builtins` or `pure_calls`. Once outside code has
+been given a collection or a stand-in, its contents and its record of calls are unknown. But a preset
+answer stays preset, and an attribute that's set later stands until outside code is next called. An
 assertion doesn't rely on what a branch found out if anything has been called since.
 
 A value is also compared with itself by `approx`, or where `a - a` is rounded, given to `abs` or
@@ -77,6 +85,7 @@ compared with a number. A text with words of its own, such as `f"got {a}"`, is a
 
 A stand-in that's patched in is given to outside code when any is next called. Until then its preset
 attributes stand, and so does its record of calls, unless the test looks at a value from outside.
+Calling a class whose method is patched is taken to give an instance of it.
 
 A collection is followed through its methods, slices and operators, and through the `builtins`. The
 result of `zip`, `enumerate` or `reversed` is used up once it's been read. A test is not understood if
