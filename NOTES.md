@@ -16,6 +16,11 @@ These hold within the limits that README.md gives, and the assumptions that SYNT
 7. What the checker can't follow is reported as not understood, and never guessed at.
 8. A file that a test doesn't import, and that doesn't import the test, changes nothing that's said
    of it. A `conftest.py` beside or above it counts as imported.
+9. A method gets the verdict that it would get as a function that does the same.
+10. A method is listed once, however many classes inherit it, and is effective only if it's effective
+    in every class that runs it.
+11. A method that some class runs, or may run for all that the checker can tell, is never listed as
+    never run.
 
 ## Other rules
 The owner has settled the first five.
@@ -76,3 +81,14 @@ The owner has settled the first five.
 - A link that leads out of a named folder isn't followed. If it's named like a source file, the
   check stops with exit code 2, since tests might otherwise go unlisted. Add it to `ignore`, and name
   its target.
+
+### Classes
+- A class that a test file defines or imports is collected if its name matches `test_classes`, or if
+  it descends from an outside class in `test_bases`. If it only descends from some other outside
+  class than `object` or `ABC`, its tests are not understood.
+- A method is listed where it's written, with the worst verdict among the classes that run it, and on
+  a tie with that of the first by path and line. One that its override calls counts as inherited.
+- A class's marks and `__test__` apply to its tests and to its heirs'. An heir can set `__test__` again.
+- `setUpClass`, `setup_class`, `setUp` and `setup_method` are followed before each test. A skip in one
+  is the test's own, and a check in one doesn't count.
+- Something outside the syntax affects only the tests that need it, and not the whole class.
