@@ -243,7 +243,8 @@ pub fn Cursor.end_item(edit self, closer: Str) {
   if not @sees(closer) { @need(",") }
 }
 
-fn Cursor.arguments(edit self) -> List<Argument> {
+// Reads what follows the opening bracket of a call.
+pub fn Cursor.arguments(edit self) -> List<Argument> {
   var arguments = List<Argument>()
   while not @eat(")") {
     var label: Text? = none

@@ -2,6 +2,7 @@
 import json { Json }
 import printf
 import ./lexer { Span }
+import ./scripts { Function }
 import ./steps { Event, Step }
 import ./suites { Suite }
 import ./survey { Note }
@@ -39,7 +40,7 @@ table kind_of(verdict: Verdict) -> Kind {
 pub fn listing(suite: Suite, entry: Entry) -> Listing {
   // A test is listed under its own name and place, and with its own verdict.
   claim result.file == suite.scripts[entry.test.file].path
-  claim result.name == suite.scripts[entry.test.file].functions[entry.test.index].name
+  claim result.name == listed_name(suite.scripts[entry.test.file].functions[entry.test.index])
   claim result.line == suite.scripts[entry.test.file].functions[entry.test.index].span.line
   claim (result.verdict == :effective) == (entry.verdict is :effective(_))
   claim (result.verdict == :suspect) == (entry.verdict is :suspect(_, _))
@@ -47,7 +48,7 @@ pub fn listing(suite: Suite, entry: Entry) -> Listing {
 
   function = suite.function(entry.test)
   var listed = Listing {
-    name: function.name,
+    name: function.full_name(),
     file: suite.scripts[entry.test.file].path,
     line: function.span.line,
     verdict: kind_of(entry.verdict),
@@ -64,6 +65,13 @@ pub fn listing(suite: Suite, entry: Entry) -> Listing {
   }
 
   listed
+}
+
+spec fn listed_name(function: Function) -> Text {
+  match function.home {
+    :in_class(class, _) => class + "." + function.name
+    :top_level | :in_function(_) => function.name
+  }
 }
 
 fn absence_text(suite: Suite, absence: Absence) -> Text {

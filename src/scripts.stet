@@ -1,7 +1,9 @@
 // A parsed file. Its functions are found from the `def` lines alone, so none is lost to a mistake
 // or to unknown syntax around it.
+part class_syntax
+
 import ./expressions { Cursor, Expr }
-import ./lexer { Line, Problem, Span }
+import ./lexer { Line, Problem, Span, Token }
 import ./statements { Import, Statement }
 
 pub data Script {
@@ -10,6 +12,7 @@ pub data Script {
   damage: Problem?,
   top_level: List<Statement>,
   functions: List<Function>,  // In the order of their lines.
+  classes: List<Class>,       // Likewise.
   imports: List<Import>,      // From anywhere in the file. `from a import b` imports a.b.
   plugins: List<Text>,        // The modules that it has the runner import.
   mentions: Set<Text>,
@@ -35,7 +38,7 @@ pub data Fixture {
   requests: List<Text>,  // The other fixtures that it asks for.
 }
 
-pub type Home = top_level | in_function(Text) | in_class(Text)
+pub type Home = top_level | in_function(Text) | in_class(name: Text, position: Int)
 pub type Parsed = readable(Code) | unreadable(Problem)
 
 pub data Code {
@@ -69,7 +72,8 @@ pub fn parse(path: Str, text: Str, file: Int) -> Script {
     }
   }
 
-  top_level = statements.parse_top_level(lines)
+  top_level = statements.parse_block(lines, 0)
+  classes = find_classes(lines)
   plugins = plugins_in(top_level)
   var imports = imports_in(top_level) + plugins.map(name => Import { name, alias: none })
   for function in functions {
@@ -84,6 +88,7 @@ pub fn parse(path: Str, text: Str, file: Int) -> Script {
     damage: lexed.damage,
     top_level,
     functions,
+    classes,
     imports,
     plugins,
     mentions: lexer.mentions_in(lines),
@@ -96,10 +101,14 @@ fn find_functions(lines: [Line]) -> List<Function> {
     == lines.filter_map(line => definition_on(line))
   claim every function in result { not function.is_local_helper }
 
-  var functions = List<Function>(), enclosing = List<(Int, Home)>()
+  var functions = List<Function>(), enclosing = List<(Int, Home)>(), classes = 0
   for at, line in lines {
     while enclosing.last() is some((indent, _)) and indent >= line.indent { _ = enclosing.pop() }
-    if statements.class_name(line) is some(name) { enclosing.push((line.indent, :in_class(name))) }
+    if statements.class_name(line) is some(name) {
+      enclosing.push((line.indent, :in_class(name, classes)))
+      classes += 1
+    }
+
     name = statements.defined_name(line) else continue
     home: Home = if enclosing.last() is some((_, nearest)) { nearest } else { :top_level }
     functions.push(parse_function(lines, at, name, home))
@@ -200,9 +209,19 @@ pub fn Script.function_on(self, line: Int) -> Int {
   @functions.partition_point(function => function.span.line < line)
 }
 
-fn parse_function(lines: [Line], at: Int, name: Str, take home: Home) -> Function {
-  var first = at
+fn first_decorator(lines: [Line], definition: Int) -> Int {
+  var first = definition
   while first > 0 and lines[first - 1].tokens[0].text == "@" { first -= 1 }
+  first
+}
+
+// Returns a function's name, after that of its class if it's a method.
+pub fn Function.full_name(self) -> Text {
+  if @home is :in_class(class, _) { class + "." + @name } else { @name }
+}
+
+fn parse_function(lines: [Line], at: Int, name: Str, take home: Home) -> Function {
+  first = first_decorator(lines, at)
   own_lines = lines[at..statements.end_of_block(lines, at)]
   code = Parsed.readable(parse_code(lines[first..at], own_lines)) catch problem {
     Parsed.unreadable(problem)

@@ -66,15 +66,18 @@ const update_operators: List<Text> = [
   "+=", "-=", "*=", "/=", "//=", "%=", "**=", "&=", "|=", "^=", "<<=", ">>=",
 ]
 
+pub fn is_assignment_sign(text: Str) -> Bool { text == "=" or update_operators.has(text) }
+
 // Python's own limit.
 const max_block_depth = 100
 
 type Parser { lines: [Line], at: Int, depth: Int, recovers: Bool }
 
-// Parses a file's top level. A statement that's outside the syntax becomes `:unreadable`.
-pub fn parse_top_level(lines: [Line]) -> List<Statement> {
+// Parses a file's top level or a class's body. A statement that's outside the syntax becomes
+// `:unreadable`.
+pub fn parse_block(lines: [Line], indent: Int) -> List<Statement> {
   var parser = Parser { lines, at: 0, depth: 0, recovers: true }
-  parser.block(0) catch problem {
+  parser.block(indent) catch problem {
     [Statement { span: problem.span, action: :unreadable(problem, none) }]
   }
 }

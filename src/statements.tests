@@ -1,6 +1,6 @@
 import ./lexer
 
-fn parse(source: Str) -> List<Statement> { parse_top_level(lexer.lex(source, 0).lines) }
+fn parse(source: Str) -> List<Statement> { parse_block(lexer.lex(source, 0).lines, 0) }
 
 fn action_of(source: Str) -> Action {
   statements = parse(source)

@@ -15,7 +15,7 @@ fn suite_of(files: [(Str, Str)], settings: Str) -> Suite {
 pub fn verdicts_in(files: [(Str, Str)], settings: Str = "") -> List<Text> {
   suite = suite_of(files, settings)
   verdicts.check(suite, max_work)
-    .map(entry => "{suite.function(entry.test).name}: {summary(entry.verdict)}")
+    .map(entry => "{suite.function(entry.test).full_name()}: {summary(entry.verdict)}")
 }
 
 pub fn verdicts_of(source: Str, settings: Str = "") -> List<Text> {

@@ -161,7 +161,7 @@ fn Discovery.verdict(self, suite: Suite, test: FunctionId) -> Verdict? {
   if not suite.is_test_file(test.file) { return :never_run(:not_a_test_file) }
   if @unloaded.get(test.file) is some(verdict) { return verdict }
   match function.home {
-    :in_class(_) =>
+    :in_class(_, _) =>
       :not_understood(Problem { span: function.span, message: "classes are outside the syntax" })
     :in_function(name) => :never_run(:nested(name))
     :top_level => @overwritten.get(test) else Verdict.never_run(:never_defined)

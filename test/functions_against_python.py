@@ -41,14 +41,22 @@ def calls_in(node, name, left_out):
 
 def expected_in(source):
     """Returns the line and the name of each function that isn't a local helper, as SYNTAX.md says."""
-    functions = [node for node in ast.walk(ast.parse(source)) if isinstance(node, FUNCTIONS)]
+    tree = ast.parse(source)
+    functions = [node for node in ast.walk(tree) if isinstance(node, FUNCTIONS)]
     helpers = {
         inner
         for outer in functions
         for inner in defined_in(outer)
         if any(calls_in(statement, inner.name, left_out=inner) for statement in outer.body)
     }
-    return sorted((node.lineno, node.name) for node in functions if node not in helpers)
+    prefixes = {
+        method: f"{node.name}."
+        for node in ast.walk(tree)
+        if isinstance(node, ast.ClassDef)
+        for method in defined_in(node)
+    }
+    listed = [node for node in functions if node not in helpers]
+    return sorted((node.lineno, prefixes.get(node, "") + node.name) for node in listed)
 
 
 # In these, N stands for a function's name.

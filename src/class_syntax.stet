@@ -1,0 +1,150 @@
+// A file's classes. Like its functions, they're found from their first lines alone.
+part of scripts
+
+pub data Class {
+  name: Text,
+  span: Span,                 // Of the name.
+  is_nested: Bool,            // In a function or in another class.
+  bases: List<Expr>? = none,  // There are none if its first line can't be read.
+  base_mentions: Set<Text>,
+  decorators: List<Expr> = [],
+  decorator_mentions: Set<Text>,
+  problem: Problem? = none,  // What keeps the class as a whole from being followed.
+  body: List<Member>,
+}
+
+// A statement that's directly in a class. If it can't be followed, only what it names is in doubt.
+pub data Member { statement: Statement, binds: Set<Text>, mentions: Set<Text> }
+
+// Returns the position of the class that's defined on a line.
+pub fn Script.class_on(self, line: Int) -> Int {
+  @classes.partition_point(class => class.span.line < line)
+}
+
+fn find_classes(lines: [Line]) -> List<Class> {
+  var classes = List<Class>(), indents = List<Int>()
+  for at, line in lines {
+    while indents.last() is some(indent) and indent >= line.indent { _ = indents.pop() }
+    opens_class = statements.class_name(line) is not none
+    if opens_class {
+      classes.push(parse_class(lines, at, is_nested: not indents.is_empty()))
+    }
+
+    if opens_class or statements.defined_name(line) is not none { indents.push(line.indent) }
+  }
+
+  classes
+}
+
+pub fn nested_class(span: Span) -> Problem {
+  Problem { span, message: "nested classes are outside the syntax" }
+}
+
+fn parse_class(lines: [Line], at: Int, is_nested: Bool) -> Class {
+  line = lines[at]
+  colon = outermost(line.tokens, token => token.text == ":").first() else line.tokens.size
+  head = line.tokens[..colon]
+  decorator_lines = lines[first_decorator(lines, at)..at]
+  var class = Class {
+    name: line.tokens[1].text,
+    span: Span { ..line.tokens[1].span, line: line.tokens[0].span.line },
+    is_nested,
+    base_mentions: lexer.mentions_in([
+      Line { indent: 0, tokens: head.last_items(max(colon - 2, 0)) },
+    ]),
+    decorator_mentions: lexer.mentions_in(decorator_lines),
+    body: if colon + 1 < line.tokens.size {
+      members_in([Line { indent: line.indent, tokens: line.tokens[colon + 1..] }])
+    } else {
+      members_in(lines[at + 1..statements.end_of_block(lines, at)])
+    },
+  }
+
+  class.read_head(line, decorator_lines) catch problem { class.problem = problem }
+  if is_nested { class.problem = nested_class(class.span) }
+  class
+}
+
+fn Class.read_head(edit self, line: Line, decorator_lines: [Line]) {
+  var cursor = Cursor.new(line.tokens)
+  cursor.need("class")
+  _ = cursor.name()
+  arguments = if cursor.eat("(") { cursor.arguments() } else { [] }
+  cursor.need(":")
+  @bases = arguments.filter(argument => argument.label is none).map(argument => argument.value)
+  if arguments.first_where(argument => argument.label is not none) is some(option) {
+    fail Problem { span: option.value.span, message: "metaclasses are outside the syntax" }
+  }
+
+  for decorator in decorator_lines { @decorators.push(parse_decorator(decorator)) }
+}
+
+// Returns the positions of the wanted tokens that aren't in brackets.
+fn outermost(tokens: [Token], is_wanted: fn(Token) -> Bool) -> List<Int> {
+  var found = List<Int>(), depth = 0
+  for at, token in tokens {
+    if depth == 0 and is_wanted(token) { found.push(at) }
+    depth += statements.depth_change(token)
+  }
+
+  found
+}
+
+fn members_in(lines: [Line]) -> List<Member> {
+  block = statements.parse_block(lines, lines.map(line => line.indent).min() else return [])
+  var members = List<Member>(), start = 0
+  for at, statement in block {
+    end = match block.get(at + 1) {
+      some(next) => lines.partition_point(line => line.tokens[0].span.start < next.span.start)
+      none => lines.size
+    }
+
+    own = without_bodies(lines[start..end])
+    members.push(Member {
+      statement,
+      binds: Set.of(own.flat_map(line => names_bound_on(line))),
+      mentions: if statement.action is :define(_) { Set() } else { lexer.mentions_in(own) },
+    })
+
+    start = end
+  }
+
+  members
+}
+
+fn without_bodies(lines: [Line]) -> List<Line> {
+  var kept = List<Line>(), at = 0
+  while lines.get(at) is some(line) {
+    kept.push(line)
+    has_body = (statements.defined_name(line) else statements.class_name(line)) is not none
+    at = if has_body { statements.end_of_block(lines, at) } else { at + 1 }
+  }
+
+  kept
+}
+
+// Returns the names that a line may give a value, even if it's outside the syntax.
+fn names_bound_on(line: Line) -> List<Text> {
+  if (statements.defined_name(line) else statements.class_name(line)) is some(name) {
+    return [name]
+  }
+
+  tokens = line.tokens
+  signs = outermost(tokens, token => statements.is_assignment_sign(token.text))
+  end = match tokens[0].text {
+    "del" | "import" | "from" => tokens.size
+    "for" => max(tokens.find_where(token => token.text == "in") else 0, signs.last() else 0)
+    else => signs.last() else 0
+  }
+
+  var names = List<Text>()
+  for at, token in tokens {
+    (before, after) = (tokens.get(at - 1)?.text else "", tokens.get(at + 1)?.text else "")
+    if token.kind != :word or before == "." or after is "." | "(" | "[" { continue }
+    if (at < end or before == "as" or after == ":=") and not lexer.keywords.has(token.text) {
+      names.push(token.text)
+    }
+  }
+
+  names
+}
