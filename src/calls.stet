@@ -40,7 +40,7 @@ fn Runner.prepare_call(
   var receiver: Value? = none, method: Text? = none
   callee = if target.form is :attribute(owner, name) {
     value = @evaluate_owner(scope, owner)
-    if value.shape is not :module(_) {
+    if value.shape is not (:module(_) | :subject(_)) {
       receiver = value
       method = name
     }
@@ -126,6 +126,7 @@ fn Runner.role_of(self, value: Value, written: Expr, roles: [Key]) -> Key? {
 
 fn Runner.call(edit self, call: Call) -> Value {
   if call.callee.shape is :function(helper) { return @call_helper(helper, call) }
+  if @call_about_class(call) is some(result) { return result }
   if call.foregone is some(result) and call.role is none | some(:pure_calls | :builtins) {
     @note_pure_call(call.span)
     return result
@@ -234,11 +235,16 @@ fn Runner.call_helper(edit self, helper: Closure, call: Call) -> Value {
   if frame.is_in_doubt and result.shape is :constant(_) { @heap.unknown() } else { result }
 }
 
+fn first_argument_of(method: Closure) -> List<Value> {
+  if method.attachment is :bound(subject) { [Value { shape: :subject(subject) }] } else { [] }
+}
+
 fn Runner.bind_arguments(edit self, scope: Int, helper: Closure, code: Code, call: Call) {
   mismatch = Problem { span: call.span, message: "the arguments don't fit the helper's parameters" }
+  positional = first_argument_of(helper) + call.positional
   var labels_used = 0
   for at, parameter in code.parameters {
-    value = if call.positional.get(at) is some(given) {
+    value = if positional.get(at) is some(given) {
       given
     } else if call.labeled.first_where(((label, _)) => label == parameter.name)
         is some((_, given)) {
@@ -251,9 +257,7 @@ fn Runner.bind_arguments(edit self, scope: Int, helper: Closure, code: Code, cal
     @bind(scope, parameter.name, :value(value), call.span)
   }
 
-  if call.positional.size > code.parameters.size or labels_used != call.labeled.size {
-    fail mismatch
-  }
+  if positional.size > code.parameters.size or labels_used != call.labeled.size { fail mismatch }
 }
 
 fn Runner.call_outside(edit self, call: Call) -> Value {
@@ -281,9 +285,10 @@ fn Runner.give_away(edit self, given: [Value], span: Span) {
 
 // Outside code may call a function that it's given, or may not. So no assertion in one counts, and
 // whatever it could change is given away with it.
-fn Runner.give_away_functions(edit self, take waiting: List<Closure>, span: Span) {
+fn Runner.give_away_functions(edit self, take waiting: List<Shape>, span: Span) {
   var seen = Set<Closure>()
-  while waiting.pop() is some(closure) {
+  while waiting.pop() is some(shape) {
+    :function(closure) = shape else fail own_instance(span)
     if not seen.add(closure) { continue }
     _ = readable_code(@suite, closure.function)
     function = @suite.function(closure.function)
@@ -293,7 +298,9 @@ fn Runner.give_away_functions(edit self, take waiting: List<Closure>, span: Span
 
     var reached = @defaults_of(closure)
     for name in function.mentions {
-      if @find(closure.scope, name) is some(:value(value)) { reached.push(value) }
+      if @find(closure.scope, name) is some(:value(value)) and value.shape is not :subject(_) {
+        reached.push(value)
+      }
     }
 
     @heap.work += function.mentions.size

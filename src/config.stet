@@ -8,6 +8,8 @@ pub table Key      | standard: Str                        | about: Str {
   test_files       | "test_*.py *_test.py"                | "Files in which the runner looks for tests"
   helper_files     | "tests/* conftest.py"                | "Files whose functions are followed, even with no assertion in them"
   test_names       | "test*"                              | "Functions that the runner takes for tests"
+  test_classes     | "Test*"                              | "Classes in which it looks for tests"
+  test_bases       | "*TestCase"                          | "Outside classes in whose heirs it does so, whatever their names"
   hook_names       | "setup* teardown*"                   | "Functions that the runner calls, and that aren't tests"
   skip_marks       | "skip *.skip"                        | "Decorators that turn a test off"
   skip_if_marks    | "skipif skip_if *.skipif *.skipIf"   | "Decorators that do so if their first argument is true"

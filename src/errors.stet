@@ -185,6 +185,7 @@ fn Runner.raise(edit self, scope: Int, span: Span, error: Expr?) {
 
   named = if expr.form is :call(callee, _) { callee } else { expr }
   value = @evaluate(scope, named)
+  if value.shape is :subject(_) { fail own_instance(span) }
   if @role_of(value, named, [:skip_calls]) is not none { @skip(span) }
   if @caught.get(value.shape) is some(earlier) { fail earlier }
   full_name = @heap.name_of(value) else "?"

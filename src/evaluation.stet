@@ -87,11 +87,8 @@ fn Runner.look_up(edit self, scope: Int, name: Str, span: Span) -> Value {
         fail Problem { span, message }
       }
 
-      if @plan is none and value.shape is :function(closure) {
-        @used.edit_value(used => _ = used.add(closure.function))
-      }
-
-      value
+      @note_use(value)
+      @admitted(value)
     }
     some(:unreadable(problem)) => fail problem
     none if name == "__name__" => values.constant(:text("imported"))

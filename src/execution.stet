@@ -56,6 +56,10 @@ fn Runner.execute(edit self, scope: Int, statement: Statement) -> Flow {
       file: span.file,
       index: @suite.scripts[span.file].function_on(line),
     })
+    :define_class(line) => @define_class(scope, ClassId {
+      file: span.file,
+      index: @suite.scripts[span.file].class_on(line),
+    })
     :decorate(head, mentions) => @note_decorator(scope, head, mentions)
     :unreadable(problem, name) => @bind(scope, name else fail problem, :unreadable(problem), span)
     :import_modules(imports) => for imported in imports { @import_module(scope, imported, span) }
@@ -83,13 +87,21 @@ fn Runner.branch(edit self, scope: Int, arms: [Arm], otherwise: [Statement]) -> 
 
 fn Runner.define(edit self, scope: Int, id: FunctionId) {
   function = @suite.function(id)
-  closure = Closure { function: id, scope, header: @read_header(scope, function.code) }
+  attachment: Attachment = match function.kind {
+    :plain => :plain
+    :static => :static
+    :for_class => :for_class
+  }
+
+  header = @read_header(scope, function.code)
+  closure = Closure { function: id, scope: @home_of(scope), header, attachment }
   @bind(scope, function.name, :value(Value { shape: :function(closure) }), function.span)
+  if @scopes[scope].class is not none { return }
 
   // A decorator such as @app.route may register the function, for outside code to call.
   is_decorated = function.code is :readable(code) and not code.decorators.is_empty()
   if is_decorated and not @suite.config.matches(:test_names, function.name) {
-    @give_away_functions([closure], function.span)
+    @give_away_functions([:function(closure)], function.span)
   }
 }
 

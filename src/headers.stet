@@ -34,20 +34,13 @@ fn Runner.read_header(edit self, scope: Int, function: Parsed) -> Int? {
 
 // A default that can't be followed only matters to a call that needs it.
 fn Runner.default(edit self, scope: Int, expr: Expr) -> Binding {
-  (frames, guards, shields) = (@frames.size, @guards.size, @shields.size)
-  Binding.value(@evaluate(scope, expr)) catch Problem(problem) {
-    @frames.truncate(frames)
-    @guards.truncate(guards)
-    @shields.truncate(shields)
-    Binding.unreadable(problem)
-  }
+  var value = values.nothing()
+  trouble = @trouble_in(inner => value = inner.evaluate(scope, expr))
+  if trouble is some(problem) { :unreadable(problem) } else { :value(value) }
 }
 
 fn Runner.default_of(self, function: Closure, name: Str) -> Value? {
-  match try @headers[try function.header].defaults.get(name) {
-    :value(value) => value
-    :unreadable(problem) => fail problem
-  }
+  (try @headers[try function.header].defaults.get(name)).needed()
 }
 
 fn Runner.defaults_of(self, function: Closure) -> List<Value> {

@@ -129,6 +129,7 @@ fn Heap.are_equal(edit self, left: Value, right: Value, depth: Int) -> (Bool, Ba
     return (true, if left.shape is :constant(_) { basis } else { basis.with_also(:itself) })
   }
 
+  if left.shape is :subject(_) and right.shape is :subject(_) { return (false, basis) }
   if @repeats_a_name(left, right) { return (true, basis) }
   if left.key() is some(a) and right.key() is some(b) { return (a == b, basis) }
   if left.real() is some(a) and right.real() is some(b) { return (a == b, basis) }
@@ -189,7 +190,7 @@ fn Heap.family(self, value: Value) -> Text? {
   match value.shape {
     :constant(:nothing) => "none"
     :constant(_) => "literal"
-    :function(_) | :module(_) => "code"
+    :function(_) | :module(_) | :subject(_) => "code"
     :object(_) if @stand_in(value)?.is_invented == false => "stand-in"
     :object(_) => match @visible(value) {
       some(:sequence(:keys, _)) => "set"

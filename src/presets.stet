@@ -34,13 +34,8 @@ fn Runner.call_stand_in(edit self, call: Call) -> Value {
 }
 
 fn Runner.attribute(edit self, owner: Value, name: Str, is_on_the_way: Bool) -> Value {
-  if owner.shape is :module(stem) {
-    return match @member(stem, name) {
-      :value(value) => value
-      :unreadable(problem) => fail problem
-    }
-  }
-
+  if owner.shape is :module(stem) { return @admitted(@member(stem, name).needed()) }
+  if owner.shape is :subject(subject) { return @subject_attribute(subject, name) }
   if @adopted.get(owner.shape) is some(stand_in) and @slot(name) == :answer {
     return @heap.answer_of(stand_in)
   }
@@ -93,6 +88,7 @@ fn Runner.evaluate_owner(edit self, scope: Int, expr: Expr) -> Value {
 
 fn Runner.set_attribute(edit self, owner: Value, name: Str, value: Value, span: Span) {
   if @heap.stand_in(owner) is not none { return @preset(owner, name, value, span) }
+  if owner.shape is :subject(subject) { return @store(subject, name, value, span) }
   if owner.shape is :module(stem) and @scope_of_module(stem) is some(scope) {
     return @bind(scope, name, :value(value), span)
   }
@@ -138,7 +134,7 @@ fn Runner.plant(edit self, name: Str, value: Value, span: Span) {
 fn Runner.patcher(edit self, call: Call) -> Manager {
   (name, by_position) = match call.positional {
     [Value { shape: :constant(:text(name)), .. }, ..] => ("{name}", call.positional.get(1))
-    [owner, Value { shape: :constant(:text(name)), .. }, ..] =>
+    [owner, Value { shape: :constant(:text(name)), .. }, ..] if owner.shape is not :subject(_) =>
       ("{@heap.name_of(owner) else "?"}.{name}", call.positional.get(2))
     else => fail Problem { span: call.span, message: "the checker can't tell what's patched" }
   }

@@ -15,20 +15,30 @@ part imports
 part test_runs
 part top_level
 part switches
+part classes
+part subjects
 
 import ./config { Key }
 import ./expressions { Argument, Expr, Joiner, Relation }
 import ./lexer { Problem, Span }
 import ./modules
 import ./paths { Ending, Fork, ForkKind, Path, Plan, Repeat, Site }
-import ./scripts { Code, Parsed }
+import ./scripts { Code, Member, Parsed }
 import ./statements { Arm, Attempt, Import, Loop, Statement }
 import ./steps { Event, Step }
-import ./suites { FunctionId, Suite }
-import ./values { Closure, Heap, Items, Shape, Slot, StandIn, Value }
+import ./suites { ClassId, FunctionId, Suite }
+import ./values { Attachment, Closure, Heap, Items, Shape, Slot, StandIn, Subject, Value }
 
-type Scope { variables: Map<Text, Binding> = Map(), parent: Int? }
+// `class` is the one whose body this is.
+type Scope { variables: Map<Text, Binding> = Map(), parent: Int?, class: Int? = none }
 type Binding = value(Value) | unreadable(Problem)
+
+fn Binding.needed(self) -> Value {
+  match self {
+    :value(value) => value
+    :unreadable(problem) => fail problem
+  }
+}
 
 // Ends a path at once.
 type Halt { ending: Ending }
@@ -52,6 +62,8 @@ pub type Runner {
   heap: Heap = Heap.new(),
   scopes: List<Frozen<Scope>> = [],
   headers: Frozen<List<Header>> = Frozen.of(List<Header>()),
+  pub readonly classes: Frozen<List<Frozen<Class>>> = Frozen.of(List<Frozen<Class>>()),
+  class_changes: Map<(Int, Text), Value> = Map(),  // What this path has set on them.
   file_scopes: Map<Int, Int> = Map(),
   max_work: Int,
   plan: Plan? = none,  // There's none while a file is loaded.
@@ -164,6 +176,22 @@ fn Runner.ending_of(
   :passed
 }
 
+// Returns what kept `run` from being followed, if anything did. The path goes on either way.
+fn Runner.trouble_in(
+  edit self,
+  run: fn(edit Runner) fails Raised | Halt | Problem | TooDeep | ShortCircuit,
+) -> Problem? {
+  (frames, guards, shields) = (@frames.size, @guards.size, @shields.size)
+  run(edit self) catch Problem(problem) {
+    @frames.truncate(frames)
+    @guards.truncate(guards)
+    @shields.truncate(shields)
+    return problem
+  }
+
+  none
+}
+
 fn readable_code(suite: Suite, function: FunctionId) -> read Code {
   match suite.function(function).code {
     :readable(code) => code
@@ -177,14 +205,25 @@ fn Runner.new_scope(edit self, parent: Int?) -> Int {
 }
 
 fn Runner.bind(edit self, scope: Int, name: Str, take binding: Binding, span: Span) {
-  if @plan is none and @scopes[scope].variables.get(name) is some(:value(earlier)) {
-    if earlier.shape is :function(closure) and @suite.function(closure.function).name == name {
-      @overwritten.edit_value(spans => spans[closure.function] = span)
-    }
+  if @plan is none {
+    @note_overwritten(copy @scopes[scope].variables.get(name), name, span)
   }
 
   if scope == 0 and name == switch_name { @set_switch(none, binding, span) }
   @scopes[scope].edit_value(inner => inner.variables[name] = binding)
+}
+
+fn Runner.note_overwritten(edit self, earlier: Binding?, name: Str, span: Span) {
+  some(:value(value)) = earlier else return
+  if value.shape is :function(closure) and @suite.function(closure.function).name == name {
+    @overwritten.edit_value(spans => spans[closure.function] = span)
+  }
+}
+
+fn Runner.note_use(edit self, value: Value) {
+  if @plan is none and value.shape is :function(closure) {
+    @used.edit_value(used => _ = used.add(closure.function))
+  }
 }
 
 fn Runner.find(self, scope: Int, name: Str) -> Binding? {

@@ -22,6 +22,7 @@ pub data Function {
   name: Text,
   span: Span,
   home: Home,
+  kind: MethodKind,
   is_decorated: Bool,
   is_local_helper: Bool = false,  // It's nested, and the function around it calls it.
   mentions: Set<Text>,
@@ -39,6 +40,7 @@ pub data Fixture {
 }
 
 pub type Home = top_level | in_function(Text) | in_class(name: Text, position: Int)
+pub type MethodKind = plain | static | for_class
 pub type Parsed = readable(Code) | unreadable(Problem)
 
 pub data Code {
@@ -80,6 +82,10 @@ pub fn parse(path: Str, text: Str, file: Int) -> Script {
     if function.code is :readable(code) and function.mentions.has("import") {
       imports.append(imports_in(code.body))
     }
+  }
+
+  for class in classes {
+    for member in class.body { imports.append(imports_in([member.statement])) }
   }
 
   Script {
@@ -223,7 +229,16 @@ pub fn Function.full_name(self) -> Text {
 fn parse_function(lines: [Line], at: Int, name: Str, take home: Home) -> Function {
   first = first_decorator(lines, at)
   own_lines = lines[at..statements.end_of_block(lines, at)]
-  code = Parsed.readable(parse_code(lines[first..at], own_lines)) catch problem {
+  var kind = MethodKind.plain, decorators = List<Line>()
+  for line in lines[first..at] {
+    match (home, line.tokens) {
+      (:in_class(_, _), [_, word]) if word.text == "staticmethod" => kind = :static
+      (:in_class(_, _), [_, word]) if word.text == "classmethod" => kind = :for_class
+      else => decorators.push(line)
+    }
+  }
+
+  code = Parsed.readable(parse_code(decorators, own_lines)) catch problem {
     Parsed.unreadable(problem)
   }
 
@@ -235,6 +250,7 @@ fn parse_function(lines: [Line], at: Int, name: Str, take home: Home) -> Functio
     name,
     span: lines[at].tokens[0].span,
     home,
+    kind,
     is_decorated: first < at,
     mentions: lexer.mentions_in(own_lines),
     own_words,

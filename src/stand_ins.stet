@@ -45,7 +45,7 @@ fn Heap.edit_stand_in(edit self, owner: Value, apply: fn(edit StandIn)) {
 }
 
 // Returns the functions that outside code can now reach, as `share` does.
-pub fn Heap.preset(edit self, owner: Value, slot: Slot, value: Value) -> List<Closure> {
+pub fn Heap.preset(edit self, owner: Value, slot: Slot, value: Value) -> List<Shape> {
   @edit_stand_in(owner, stand_in => match slot {
     :answer => stand_in.answer = value
     :computed_answer => stand_in.computes_answer = value.shape != :constant(:nothing)
@@ -82,7 +82,7 @@ const records: List<Text> = [
 ]
 
 // Returns the functions that outside code can now reach, as `share` does.
-pub fn Heap.note_outside_run(edit self) -> List<Closure> {
+pub fn Heap.note_outside_run(edit self) -> List<Shape> {
   @outside_runs += 1
   @forget_records()
   if @standing.is_empty() { return [] }

@@ -21,6 +21,7 @@ pub type Action =
   | attempt(Attempt)
   | manage(manager: Expr, target: Expr?, body: List<Statement>)
   | define(line: Int)  // The function is parsed by itself, and found by its line.
+  | define_class(line: Int)  // Likewise.
   | decorate(head: Text, mentions: Set<Text>)  // The decorator is parsed with its function.
   | import_modules(List<Import>)
   | import_names(module_name: Text, List<Import>)
@@ -148,10 +149,7 @@ fn Parser.block(edit self, indent: Int) -> List<Statement> {
       if not @recovers { fail problem }
       @at = end_of_block(@lines, start)
       @depth = depth
-      Statement {
-        span: span_of(line),
-        action: :unreadable(problem, class_name(line) else assigned_name(line)),
-      }
+      Statement { span: span_of(line), action: :unreadable(problem, assigned_name(line)) }
     }
 
     statements.push(statement)
@@ -200,6 +198,12 @@ fn Parser.statement(edit self) -> Statement {
   if defined_name(line) is not none {
     @at = end_of_block(@lines, @at)
     return Statement { span, action: :define(span.line) }
+  }
+
+  // A class in a function is outside the syntax.
+  if @recovers and class_name(line) is not none {
+    @at = end_of_block(@lines, @at)
+    return Statement { span, action: :define_class(span.line) }
   }
 
   @at += 1

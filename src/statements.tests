@@ -38,13 +38,8 @@ test "an else belongs to the statement with its indent" {
 test "the top level goes on after a statement that's outside the syntax" {
   actions = parse("class A:\n  b = 1\nc = lambda: 1\ndel d\nasync def e():\n  yield\nf")
     .map(statement => statement.action)
-  expect actions is [
-    :unreadable(_, some("A")),
-    :unreadable(_, some("c")),
-    :unreadable(_, none),
-    :define(5),
-    :evaluate(_),
-  ]
+  expect actions
+    is [:define_class(1), :unreadable(_, some("c")), :unreadable(_, none), :define(5), :evaluate(_)]
 }
 
 test "mistakes are named" {

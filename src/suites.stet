@@ -3,7 +3,7 @@ import ./config { Config, Key }
 import ./expressions { Expr }
 import ./lexer { Span }
 import ./modules { Importers, Modules }
-import ./scripts { Function, Script }
+import ./scripts { Class, Function, Script }
 import ./statements { Statement }
 
 // A file can be imported by any of its paths.
@@ -13,6 +13,9 @@ pub fn Source.paths(self) -> List<Text> { [@path] + @other_paths }
 
 // A function, by the position of its script in the suite and its own position in that script.
 pub data FunctionId { file: Int, index: Int }
+
+// The same for a class.
+pub data ClassId { file: Int, index: Int }
 
 pub type Suite {
   pub readonly scripts: List<Script>,
@@ -298,3 +301,5 @@ pub fn Suite.is_skipping_fixture(self, file: Int, name: Str) -> Bool {
 pub fn Suite.function(self, id: FunctionId) -> read Function {
   @scripts[id.file].functions[id.index]
 }
+
+pub fn Suite.class(self, id: ClassId) -> read Class { @scripts[id.file].classes[id.index] }

@@ -19,7 +19,10 @@ test "an effective test's idle assertions are pointed out" {
       "if g():\n  h()\n".repeat(9)[..],
       "its other assertions weren't examined: it has too many paths",
     ),
-    ("A()", "its other assertions weren't examined: `class` is outside the syntax here"),
+    (
+      "A()",
+      "its other assertions weren't examined: instances of the suite's own classes aren't followed",
+    ),
   )
   expect remarks_on(
     "a = f()\nassert a\n{rest}",

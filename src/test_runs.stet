@@ -121,5 +121,5 @@ fn Runner.skip(edit self, span: Span) {
 // Hooks aren't followed, so whatever they could change is unknown by the time that a test runs.
 fn Runner.give_away_hooks(edit self, span: Span) {
   hooks = @named_functions().filter(((name, _)) => @suite.config.matches(:hook_names, name))
-  @give_away_functions(hooks.map(((_, hook)) => hook), span)
+  @give_away_functions(hooks.map(((_, hook)) => Shape.function(hook)), span)
 }

@@ -9,10 +9,21 @@ import ./suites { FunctionId }
 // `causes` are the positions of the forks by which a helper chose this as its answer.
 pub data Value { shape: Shape, basis: Basis = :plain, causes: Frozen<Set<Int>>? = none }
 
-pub type Shape = constant(Constant) | object(Int) | function(Closure) | module(stem: Text)
+pub type Shape =
+  | constant(Constant)
+  | object(Int)
+  | function(Closure)
+  | module(stem: Text)
+  | subject(Subject)
+
+// What a method can be called on.
+pub type Subject = class(Int)
+
+// What a function is given as its first argument. One that's `for_class` is bound as it's read.
+pub type Attachment = plain | static | for_class | bound(Subject)
 
 // `header` is the position of what its defaults and decorators were, if it has any.
-pub data Closure { function: FunctionId, scope: Int, header: Int? }
+pub data Closure { function: FunctionId, scope: Int, header: Int?, attachment: Attachment }
 
 // Why a value is what it is, to explain a check that can't fail. A later case says more.
 pub type Basis = plain | settled | itself | preset
@@ -278,8 +289,8 @@ pub fn Heap.any_outside(edit self, values: [Value]) -> Bool {
 }
 
 // Gives values to outside code, which may then change them at any time. Returns the functions
-// among them, since what those can reach is given away too.
-pub fn Heap.share(edit self, values: [Value]) -> List<Closure> {
+// and the classes among them, since what those can reach is given away too.
+pub fn Heap.share(edit self, values: [Value]) -> List<Shape> {
   @hand_over(values.map(value => (value, false)))
 }
 
@@ -289,11 +300,11 @@ fn Heap.hand_over(
   edit self,
   take waiting: List<(Value, Bool)>,
   is_late: Bool = false,
-) -> List<Closure> {
-  var closures = List<Closure>()
+) -> List<Shape> {
+  var code = List<Shape>()
   while waiting.pop() is some((value, is_answer)) {
     @work += 1
-    if value.shape is :function(closure) { closures.push(closure) }
+    if value.shape is :function(_) | :subject(_) { code.push(value.shape) }
     :object(id) = value.shape else continue
     only_lends = is_answer and @stand_in(value) is none
     if not (@objects[id].is_shared or (only_lends and @objects[id].is_lent)) {
@@ -308,7 +319,7 @@ fn Heap.hand_over(
     @change(id, object => if only_lends { object.is_lent = true } else { object.is_shared = true })
   }
 
-  closures
+  code
 }
 
 fn Heap.change(edit self, id: Int, apply: fn(edit Object)) {
@@ -343,7 +354,7 @@ fn Heap.question(edit self, value: Value) -> Question {
     _ if @is_always_true(value) => true
     :constant(:spelled(text)) =>
       (text.to_float() else return @stamp_for("truth", [value], none)) != 0.0
-    :function(_) | :module(_) => true
+    :function(_) | :module(_) | :subject(_) => true
     :object(_) if @stand_in(value)?.is_invented == false => true
     :object(id) => match @visible(value) {
       some(:sequence(kind, items)) => kind == :iterator or not items.is_empty()

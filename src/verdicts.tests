@@ -70,7 +70,9 @@ test "an assertion that's true regardless checks nothing" {
 
 test "what can't be followed is not understood" {
   expect verdict_of("assert [a for a in b]") == "? `for` is outside the syntax here"
-  expect verdict_of("assert A()", top: "class A: pass") == "? `class` is outside the syntax here"
+  expect verdict_of("assert A()", top: "class A: pass")
+    == "? instances of the suite's own classes aren't followed"
+  expect verdict_of("class A: pass\nassert f()") == "? `class` is outside the syntax here"
   expect verdict_of("assert f()", top: "class A: pass") == "effective"
   expect verdict_of("assert \{}['a']") == "? no path through it passes or reaches a check"
   expect verdict_of(
