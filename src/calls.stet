@@ -40,12 +40,14 @@ fn Runner.prepare_call(
   var receiver: Value? = none, method: Text? = none
   callee = if target.form is :attribute(owner, name) {
     value = @evaluate_owner(scope, owner)
-    if value.shape is not (:module(_) | :subject(_)) {
+    is_variable = value.shape is :module(_) or subject_in(value) is not none
+    if not is_variable {
       receiver = value
       method = name
     }
 
-    @attribute(value, name, is_on_the_way: true)
+    found = @attribute(value, name, is_on_the_way: true)
+    if subject_in(value) is none { found } else { @as_adopted(found) }
   } else {
     value = @evaluate_passed(scope, target)
     @as_adopted(value)
@@ -220,8 +222,9 @@ fn Runner.call_helper(edit self, helper: Closure, call: Call) -> Value {
     fail Halt { ending: :cut }
   }
 
-  scope = @new_scope(helper.scope)
-  @bind_arguments(scope, helper, code, call)
+  positional = first_argument_of(helper) + call.positional
+  scope = @scope_for_call(helper, positional.first(), call.span)
+  @bind_arguments(scope, helper, code, positional, call)
   @note(call.span, :entered)
   @frames.push(Frame { span: call.span, function: helper.function, forks_before: @forks.size })
   flow = @execute_block(scope, code.body)
@@ -239,9 +242,15 @@ fn first_argument_of(method: Closure) -> List<Value> {
   if method.attachment is :bound(subject) { [Value { shape: :subject(subject) }] } else { [] }
 }
 
-fn Runner.bind_arguments(edit self, scope: Int, helper: Closure, code: Code, call: Call) {
+fn Runner.bind_arguments(
+  edit self,
+  scope: Int,
+  helper: Closure,
+  code: Code,
+  positional: [Value],
+  call: Call,
+) {
   mismatch = Problem { span: call.span, message: "the arguments don't fit the helper's parameters" }
-  positional = first_argument_of(helper) + call.positional
   var labels_used = 0
   for at, parameter in code.parameters {
     value = if positional.get(at) is some(given) {
@@ -298,7 +307,7 @@ fn Runner.give_away_functions(edit self, take waiting: List<Shape>, span: Span) 
 
     var reached = @defaults_of(closure)
     for name in function.mentions {
-      if @find(closure.scope, name) is some(:value(value)) and value.shape is not :subject(_) {
+      if @find(closure.scope, name) is some(:value(value)) and subject_in(value) is none {
         reached.push(value)
       }
     }

@@ -3,7 +3,8 @@ part of scripts
 
 pub data Class {
   name: Text,
-  span: Span,                 // Of the name.
+  span: Span,  // Of the name.
+  last_line: Int,
   is_nested: Bool,            // In a function or in another class.
   bases: List<Expr>? = none,  // There are none if its first line can't be read.
   base_mentions: Set<Text>,
@@ -43,11 +44,13 @@ pub fn nested_class(span: Span) -> Problem {
 fn parse_class(lines: [Line], at: Int, is_nested: Bool) -> Class {
   line = lines[at]
   colon = outermost(line.tokens, token => token.text == ":").first() else line.tokens.size
+  end = statements.end_of_block(lines, at)
   head = line.tokens[..colon]
   decorator_lines = lines[first_decorator(lines, at)..at]
   var class = Class {
     name: line.tokens[1].text,
     span: Span { ..line.tokens[1].span, line: line.tokens[0].span.line },
+    last_line: lines[end - 1].tokens[0].span.line,
     is_nested,
     base_mentions: lexer.mentions_in([
       Line { indent: 0, tokens: head.last_items(max(colon - 2, 0)) },
@@ -56,7 +59,7 @@ fn parse_class(lines: [Line], at: Int, is_nested: Bool) -> Class {
     body: if colon + 1 < line.tokens.size {
       members_in([Line { indent: line.indent, tokens: line.tokens[colon + 1..] }])
     } else {
-      members_in(lines[at + 1..statements.end_of_block(lines, at)])
+      members_in(lines[at + 1..end])
     },
   }
 

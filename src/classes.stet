@@ -178,9 +178,20 @@ fn merged(orders: [List<Ancestor>]) -> List<Ancestor>? {
   }
 }
 
-// Returns what a class has under a name, or none if that comes from outside.
-fn Runner.inherited(self, class: Int, name: Str) -> Binding? {
-  for ancestor in @classes[class].order {
+// Returns what a class has under a name, or none if that comes from outside. `super()` only looks
+// `after` one of its ancestors.
+fn Runner.inherited(self, class: Int, name: Str, after: Int? = none) -> Binding? {
+  order = @classes[class].order
+  if name.starts_with("__") and not name.ends_with("__") and @definitions(class, name).size > 1 {
+    span = @suite.class(@classes[class].id).span
+    return :unreadable(Problem {
+      span,
+      message: "the checker can't tell which class's `{name}` is meant",
+    })
+  }
+
+  start = if after is some(heir) { (try order.find(:own(heir))) + 1 } else { 0 }
+  for ancestor in order[start..] {
     :own(at) = ancestor else continue
     if @class_changes.get((at, "{name}")) is some(changed) { return :value(changed) }
     if @classes[at].members.get(name) is some(binding) { return binding }
@@ -189,10 +200,95 @@ fn Runner.inherited(self, class: Int, name: Str) -> Binding? {
   none
 }
 
+// Returns all that a class and its ancestors have under a name, beginning with the nearest.
+fn Runner.definitions(self, class: Int, name: Str) -> List<Binding> {
+  @classes[class].lineage().filter_map(at => @classes[at].members.get(name))
+}
+
+pub fn Runner.has_member(self, class: Int, name: Str) -> Bool {
+  @inherited(class, name) is not none
+}
+
+fn Binding.function(self) -> Closure? {
+  if self is :value(Value { shape: :function(closure), .. }) { closure } else { none }
+}
+
+pub fn Class.own_methods(self) -> List<Closure> {
+  @members.filter_map((_, binding) => binding.function())
+}
+
+// Returns the classes that the runner may look at, each with the name that it sees.
+pub fn Runner.candidate_classes(self) -> List<(Text, Int)> {
+  var found = List<(Text, Int)>()
+  for name, binding in @scopes[0].variables {
+    if binding is :value(Value { shape: :subject(:class(at)), .. }) { found.push((name, at)) }
+  }
+
+  for at, class in @classes.value {
+    written = @suite.class(class.id)
+    if written.is_nested { found.push((written.name, at)) }
+  }
+
+  found
+}
+
+// Returns what a class has or inherits under a test's name.
+fn Runner.test_members(self, class: Int) -> Map<Text, Binding> {
+  var found = Map<Text, Binding>()
+  for at in @classes[class].lineage() {
+    for name, binding in @classes[at].members {
+      if not found.has(name) and @suite.config.matches(:test_names, name) { found[name] = binding }
+    }
+  }
+
+  found
+}
+
+pub fn Runner.tests_of(self, class: Int) -> List<Closure> {
+  @test_members(class).filter_map((_, binding) => binding.function())
+}
+
+// Where it isn't known what a class has under a test's name, that may be any method of this name.
+pub fn Runner.unfollowed_tests_of(self, class: Int) -> List<(FunctionId, Problem)> {
+  unfollowed = @test_members(class).filter((_, binding) => binding is :unreadable(_))
+  if unfollowed.is_empty() { return [] }
+  @classes[class].lineage()
+    .flat_map(at => @suite.methods_in(@classes[at].id))
+    .filter_map(method => {
+      :unreadable(problem) = try unfollowed.get(@suite.function(method).name) else return none
+      (method, problem)
+    })
+}
+
+// Returns the methods of the test's class that code with these names in it may lead to.
+fn Runner.methods_reached(self, names: Set<Text>) -> List<FunctionId> {
+  class = @instance?.class else return []
+  var waiting = names.keys(), seen = Set<Text>(), found = List<FunctionId>()
+  while waiting.pop() is some(mention) {
+    name = mention.strip_prefix(".") else continue
+    if not seen.add(name) { continue }
+    for binding in @definitions(class, name) {
+      method = (binding.function() else continue).function
+      found.push(method)
+      waiting.append(@suite.function(method).mentions.keys())
+    }
+  }
+
+  found
+}
+
+// A base class may call a helper that only its heir has, in a file that the base can't see.
+pub fn Runner.seems_to_assert(self, file: Int, names: Set<Text>) -> Bool {
+  @suite.seems_to_assert(file, names) or @methods_reached(names).any(method => {
+    @suite.seems_to_assert(method.file, @suite.function(method).mentions)
+  })
+}
+
 // Returns `value`, unless it's a class that may do more than its body says, as an enum does.
 fn Runner.admitted(self, take value: Value) -> Value {
   :subject(:class(at)) = value.shape else return value
   class = @classes[at]
+  if @is_test_class(at) { return value }
   if class.problem is some(problem) { fail problem }
   written = @suite.class(class.id)
   holds_tests = class.has_test_base() or @suite.config.matches(:test_classes, written.name)

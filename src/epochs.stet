@@ -40,7 +40,7 @@ fn Heap.epoch_of(self, operands: [Value]) -> Int {
   var waiting = (operands + @within_reach).map(value => value.shape) + @exposed.keys()
   var seen = Set<Int>(), latest = @outside_epoch
   while waiting.pop() is some(shape) {
-    if shape is :function(_) | :module(_) | :subject(_) { return @epoch }
+    if shape is :function(_) | :module(_) | :subject(_) | :parent(_, _) { return @epoch }
     :object(id) = shape else continue
     if @objects[id].is_shared or not seen.add(id) { continue }
     if @changed_in.get(id) is some(epoch) { latest = max(latest, epoch) }

@@ -85,11 +85,7 @@ fn Runner.attempt_and_handle(edit self, scope: Int, span: Span, attempt: Attempt
 
   // `try: f()` with `except: fail()` checks that f doesn't raise. Around other assertions, the same
   // handler only rewords a crash, and mustn't hide that those assertions check nothing.
-  kind: ForkKind = if @suite.seems_to_assert(span.file, attempt.mentions) {
-    :raising
-  } else {
-    :outside
-  }
+  kind: ForkKind = if @seems_to_assert(span.file, attempt.mentions) { :raising } else { :outside }
 
   start = @start(scope)
   var raised = match @shielded(span, kind, inner => inner.execute_block(scope, attempt.body)) {

@@ -27,6 +27,11 @@ fn Runner.evaluate(edit self, scope: Int, expr: Expr) -> Value {
     }
     :attribute(owner, name) => {
       value = @evaluate_owner(scope, owner)
+      if @look_up_attribute(value, name, expr.span) is some(own) {
+        @look_at([own])
+        return own
+      }
+
       if @uncalled_assertion(value, name, expr) is some(method) { return method }
       result = @attribute(value, name, is_on_the_way: false)
       if @heap.stand_in(value) is none { @look_at([result]) }
@@ -82,11 +87,7 @@ fn Runner.holds(edit self, scope: Int, condition: Expr) -> Bool {
 fn Runner.look_up(edit self, scope: Int, name: Str, span: Span) -> Value {
   match @find(scope, name) {
     some(:value(value)) => {
-      if @heap.is_spoiled(value) {
-        message = "`{name}` is a view or an iterator, and the checker can't tell what's left in it"
-        fail Problem { span, message }
-      }
-
+      @need_unspoiled(value, name, span)
       @note_use(value)
       @admitted(value)
     }
@@ -94,6 +95,12 @@ fn Runner.look_up(edit self, scope: Int, name: Str, span: Span) -> Value {
     none if name == "__name__" => values.constant(:text("imported"))
     none => @heap.outside_name(name, is_builtin: @suite.config.matches(:builtins, name))
   }
+}
+
+fn Runner.need_unspoiled(self, value: Value, name: Str, span: Span) {
+  if not @heap.is_spoiled(value) { return }
+  message = "`{name}` is a view or an iterator, and the checker can't tell what's left in it"
+  fail Problem { span, message }
 }
 
 fn Runner.sequence(edit self, scope: Int, kind: values.Sequence, items: [Expr]) -> Value {

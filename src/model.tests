@@ -1,6 +1,6 @@
 // Compares the checker with a model that's written from the spec: break the code under test, so
 // that every real assertion fails, and a test that can still pass checks nothing.
-import ./trial { indented, is_suspect, verdict_of }
+import ./trial { indented, is_suspect, method_verdict, verdict_of }
 
 type Piece =
   | real_check
@@ -73,4 +73,12 @@ test "moving a test's body into a helper doesn't change its verdict" (piece: Pie
 
 test "nothing counts inside a try that ignores every failure" (piece: Piece) {
   expect is_suspect(verdict_of("try:\n{piece.block("v")}\nexcept AssertionError:\n  pass"))
+}
+
+test "a method gets the verdict of a function that does the same" (piece: Piece) {
+  verdict = verdict_of(piece.code())
+  expect method_verdict(piece.code()) == verdict
+  base = "class Base:\n{indented("def helper(self):\n{piece.block("v")}")}"
+  call = each("self.helper()", "super().helper()", "Base.helper(self)")
+  expect method_verdict(call, top: base, bases: "Base") == verdict
 }

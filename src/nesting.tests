@@ -44,7 +44,7 @@ test "a method doesn't hide a call of a function with its name" {
         test_one()
     """
   expect verdicts_of(source)
-    == ["test_outer: bypassed", "A.test_one: ? classes are outside the syntax"]
+    == ["test_outer: bypassed", "A.test_one: ? nested classes are outside the syntax"]
 }
 
 test "a test is found after any of Python's line breaks, and after a form feed" {

@@ -190,7 +190,7 @@ fn Heap.family(self, value: Value) -> Text? {
   match value.shape {
     :constant(:nothing) => "none"
     :constant(_) => "literal"
-    :function(_) | :module(_) | :subject(_) => "code"
+    :function(_) | :module(_) | :subject(_) | :parent(_, _) => "code"
     :object(_) if @stand_in(value)?.is_invented == false => "stand-in"
     :object(_) => match @visible(value) {
       some(:sequence(:keys, _)) => "set"

@@ -35,7 +35,10 @@ fn Runner.call_stand_in(edit self, call: Call) -> Value {
 
 fn Runner.attribute(edit self, owner: Value, name: Str, is_on_the_way: Bool) -> Value {
   if owner.shape is :module(stem) { return @admitted(@member(stem, name).needed()) }
-  if owner.shape is :subject(subject) { return @subject_attribute(subject, name) }
+  if subject_in(owner) is some((subject, _)) {
+    return @own_attribute(owner, name) else @outside_attribute(subject, name)
+  }
+
   if @adopted.get(owner.shape) is some(stand_in) and @slot(name) == :answer {
     return @heap.answer_of(stand_in)
   }

@@ -37,8 +37,16 @@ fn Runner.look_at(edit self, values: [Value]) {
   @heap.note_possible_calls(@heap.within_reach)
 }
 
-// Evaluates something that's only passed on. If it's a name, its value isn't looked at.
+// Evaluates something that's only passed on. If it's a name, or stored on `self`, its value isn't
+// looked at.
 fn Runner.evaluate_passed(edit self, scope: Int, expr: Expr) -> Value {
+  if expr.form is :attribute(Expr { form: :name(owner), .. }, attribute)
+      and copy @find(scope, owner) is some(:value(value))
+      and @look_up_attribute(value, attribute, expr.span) is some(own) {
+    @spend(expr.span)
+    return own
+  }
+
   :name(name) = expr.form else return @evaluate(scope, expr)
   @spend(expr.span)
   @look_up(scope, name, expr.span)

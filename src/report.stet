@@ -80,6 +80,9 @@ fn absence_text(suite: Suite, absence: Absence) -> Text {
     :not_a_test_name => "its name doesn't match test_names, and nothing calls it"
     :nested(outer) => "it's defined inside {outer}, where the runner doesn't look"
     :overwritten(span) => "its name is overwritten on line {span.line}"
+    :class_overwritten(span) => "its class is overwritten on line {span.line}"
+    :has_init => "its class has an `__init__`"
+    :no_collected_class => "no collected class has it"
     :skipped(span) => "it's always skipped, on line {span.line} of {suite.scripts[span.file].path}"
     :turned_off(span) => "it's turned off, on line {span.line} of {suite.scripts[span.file].path}"
     :never_defined => "its definition isn't reached when the file is loaded"
@@ -125,6 +128,7 @@ fn step_remark(suite: Suite, step: Step, suffix: Str) -> Remark {
 
 fn event_text(event: Event) -> Text {
   match event {
+    :inherited => "inherits the test"
     :chose(way) => "is {way}"
     :found(way, basis) => "is {way}, {basis_text(basis)}"
     :guessed => "can't be worked out"

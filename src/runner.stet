@@ -64,6 +64,7 @@ pub type Runner {
   headers: Frozen<List<Header>> = Frozen.of(List<Header>()),
   pub readonly classes: Frozen<List<Frozen<Class>>> = Frozen.of(List<Frozen<Class>>()),
   class_changes: Map<(Int, Text), Value> = Map(),  // What this path has set on them.
+  instance: Instance? = none,
   file_scopes: Map<Int, Int> = Map(),
   max_work: Int,
   plan: Plan? = none,  // There's none while a file is loaded.
@@ -97,7 +98,8 @@ pub type Runner {
   switches: Switches = Frozen.of(Map<Closure?, Switch>()),
   unfollowed_errors: Int = 0,
 
-  // What became of functions as the file was loaded.
+  // What became of functions and classes as the file was loaded.
+  pub readonly overwritten_classes: Frozen<Map<Int, Span>> = Frozen.of(Map<Int, Span>()),
   pub readonly overwritten: Frozen<Map<FunctionId, Span>> = Frozen.of(Map<FunctionId, Span>()),
   pub readonly used: Frozen<Set<FunctionId>> = Frozen.of(Set<FunctionId>()),
   pub readonly turned_off: Frozen<Map<Closure, Span>> = Frozen.of(Map<Closure, Span>()),
@@ -217,6 +219,10 @@ fn Runner.note_overwritten(edit self, earlier: Binding?, name: Str, span: Span) 
   some(:value(value)) = earlier else return
   if value.shape is :function(closure) and @suite.function(closure.function).name == name {
     @overwritten.edit_value(spans => spans[closure.function] = span)
+  }
+
+  if value.shape is :subject(:class(at)) and @suite.class(@classes[at].id).name == name {
+    @overwritten_classes.edit_value(spans => if span.file == @file { spans[at] = span })
   }
 }
 

@@ -6,6 +6,7 @@ import ./values { Basis }
 pub data Step { span: Span, origin: Span, event: Event }
 
 pub type Event =
+  | inherited           // The test is run by an heir of its class.
   | chose(Bool)         // A condition that could have gone either way.
   | found(Bool, Basis)  // A condition that couldn't.
   | guessed             // The checker couldn't work something out, so the path may be impossible.

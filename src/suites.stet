@@ -257,7 +257,7 @@ fn Suite.is_asserting_name(self, file: Int, name: Str) -> Bool {
 pub fn Suite.assertions_in(self, block: [Statement]) -> List<Span> {
   block.flat_map(statement => match statement.action {
     :assert(_) => [statement.span]
-    :evaluate(call) if call.form is :call(callee, _) and @names_assertion(callee) => [call.span]
+    :evaluate(call) if @calls_assertion(call) => [call.span]
     else => @assertions_in(statement.children())
   })
 }
@@ -267,7 +267,7 @@ pub fn Suite.has_assertion(self, block: [Statement]) -> Bool {
   block.any(statement => match statement.action {
     :assert(_) => true
     :evaluate(expr) | :assign(_, expr) | :give_back(some(expr)) | :manage(expr, _, _)
-      if expr.form is :call(callee, _) and @names_assertion(callee) => true
+      if @calls_assertion(expr) => true
     :raise(some(error)) => @names_assertion(if error.form is :call(kind, _) { kind } else { error })
     else => @has_assertion(statement.children())
   })
@@ -281,6 +281,18 @@ pub fn Suite.ends_by_failing(self, block: [Statement]) -> Bool {
       expr.form is :call(callee, _) and @config.matches(:fail_calls, callee.dotted_name() else "")
     else => false
   }
+}
+
+fn Suite.calls_assertion(self, expr: Expr) -> Bool {
+  :call(callee, arguments) = expr.form else return false
+  if @names_assertion(callee) { return true }
+
+  // A method is known by its own name, in `self.a()`, `super().a()` and `Base.a(self)`.
+  :attribute(owner, name) = callee.form else return false
+  subject = if owner.form is :call(inner, _) { inner } else { owner }
+  is_method = subject.form is :name("self" | "cls" | "super")
+    or arguments.first()?.value.form is some(:name("self"))
+  is_method and @is_asserting_name(expr.span.file, ".{name}")
 }
 
 fn Suite.names_assertion(self, expr: Expr) -> Bool {
@@ -303,3 +315,24 @@ pub fn Suite.function(self, id: FunctionId) -> read Function {
 }
 
 pub fn Suite.class(self, id: ClassId) -> read Class { @scripts[id.file].classes[id.index] }
+
+// Returns the class that a function is written in.
+pub fn Suite.class_of(self, id: FunctionId) -> ClassId? {
+  if @function(id).home is :in_class(_, index) { ClassId { file: id.file, index } } else { none }
+}
+
+pub fn Suite.methods_in(self, id: ClassId) -> List<FunctionId> {
+  script = @scripts[id.file]
+  class = @class(id)
+  var methods = List<FunctionId>()
+  for index in script.function_on(class.span.line)..script.function_on(class.last_line + 1) {
+    method = FunctionId { file: id.file, index }
+    if @class_of(method) == id { methods.push(method) }
+  }
+
+  methods
+}
+
+pub fn Suite.place_of(self, id: ClassId) -> (Text, Int) {
+  (@scripts[id.file].path, @class(id).span.line)
+}

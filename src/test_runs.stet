@@ -26,19 +26,13 @@ fn Runner.run_test(edit self, test: Closure) {
   for decorator in reverse code.decorators { @apply_mark(outer, decorator, edit marks) }
   for mark in copy @file_marks.value { @apply_mark(0, mark, edit marks) }
 
-  scope = @new_scope(test.scope)
-  for at, parameter in code.parameters {
-    value = if marks.stand_ins.get(at) is some(stand_in) {
-      stand_in
-    } else if @default_of(test, parameter.name) is some(fallback) {
-      fallback
-    } else {
-      @supplied_value(parameter.name, span)
-    }
-
-    @bind(scope, parameter.name, :value(value), span)
+  method = if @instance is some(instance) {
+    attached(test, :instance, instance.class)
+  } else {
+    test
   }
 
+  scope = @scope_of_run(method, marks.stand_ins, span)
   mark = marks.may_fail else {
     _ = @execute_block(scope, code.body)
     return
@@ -48,6 +42,31 @@ fn Runner.run_test(edit self, test: Closure) {
     @shielded(mark, :raising, inner => inner.execute_block(scope, code.body)) else return
   if raised.name == skip_error { fail raised }
   @note(mark, :caught)
+}
+
+// Returns a scope with the parameters of a function that the runner calls.
+fn Runner.scope_of_run(edit self, function: Closure, stand_ins: [Value], span: Span) -> Int {
+  parameters = readable_code(@suite, function.function).parameters
+  first = first_argument_of(function)
+  if parameters.size < first.size {
+    fail Problem { span, message: "the test has no parameter for `self`" }
+  }
+
+  scope = @scope_for_call(function, first.first(), span)
+  given = first + stand_ins
+  for at, parameter in parameters {
+    value = if given.get(at) is some(known) {
+      known
+    } else if @default_of(function, parameter.name) is some(fallback) {
+      fallback
+    } else {
+      @supplied_value(parameter.name, span)
+    }
+
+    @bind(scope, parameter.name, :value(value), span)
+  }
+
+  scope
 }
 
 // The runner supplies a test's parameters, so they're values from outside.

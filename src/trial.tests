@@ -33,7 +33,18 @@ pub fn verdict_of(body: Str, top: Str = "", settings: Str = "") -> Text {
     .join(" and ")
 }
 
-// Returns the lines that the report has below such a test.
+fn class_with(body: Str, members: Str, top: Str, bases: Str) -> Text {
+  "{top}\nclass TestIt({bases}):\n{indented("{members}\ndef test_it(self):\n{indented(body)}")}"
+}
+
+// Returns the verdict on a method with this body, in a class that also has `members`.
+pub fn method_verdict(body: Str, members: Str = "", top: Str = "", bases: Str = "") -> Text {
+  verdicts_of(class_with(body, members, top, bases))
+    .filter_map(line => line.strip_prefix("TestIt.test_it: "))
+    .join(" and ")
+}
+
+// Returns the lines that the report has below a function with this body.
 pub fn remarks_on(body: Str, top: Str = "") -> List<Text> {
   suite = suite_of([("test_a.py", file_with(body, top))], "")
   listed = report.listing(suite, verdicts.check(suite, max_work)[0])
@@ -60,6 +71,7 @@ fn summary(verdict: Verdict) -> Text {
     :effective(_) => "effective"
     :suspect(weakness, _) => weakness.name
     :never_run(:overwritten(span)) => "overwritten on line {span.line}"
+    :never_run(:class_overwritten(span)) => "class overwritten on line {span.line}"
     :never_run(:skipped(_)) => "always_skipped"
     :never_run(:turned_off(_)) => "turned_off"
     :never_run(:nested(_)) => "nested"

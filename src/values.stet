@@ -15,9 +15,10 @@ pub type Shape =
   | function(Closure)
   | module(stem: Text)
   | subject(Subject)
+  | parent(after: Int, Subject)  // What `super()` gives in a method of the class `after`.
 
-// What a method can be called on.
-pub type Subject = class(Int)
+// What a method can be called on. The only instance is the test's own `self`.
+pub type Subject = class(Int) | instance
 
 // What a function is given as its first argument. One that's `for_class` is bound as it's read.
 pub type Attachment = plain | static | for_class | bound(Subject)
@@ -304,7 +305,7 @@ fn Heap.hand_over(
   var code = List<Shape>()
   while waiting.pop() is some((value, is_answer)) {
     @work += 1
-    if value.shape is :function(_) | :subject(_) { code.push(value.shape) }
+    if value.shape is :function(_) | :subject(_) | :parent(_, _) { code.push(value.shape) }
     :object(id) = value.shape else continue
     only_lends = is_answer and @stand_in(value) is none
     if not (@objects[id].is_shared or (only_lends and @objects[id].is_lent)) {
@@ -354,7 +355,7 @@ fn Heap.question(edit self, value: Value) -> Question {
     _ if @is_always_true(value) => true
     :constant(:spelled(text)) =>
       (text.to_float() else return @stamp_for("truth", [value], none)) != 0.0
-    :function(_) | :module(_) | :subject(_) => true
+    :function(_) | :module(_) | :subject(_) | :parent(_, _) => true
     :object(_) if @stand_in(value)?.is_invented == false => true
     :object(id) => match @visible(value) {
       some(:sequence(kind, items)) => kind == :iterator or not items.is_empty()

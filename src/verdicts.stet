@@ -1,11 +1,13 @@
 // Gives each test in a suite its one verdict.
+part heirs
+
 import ./lexer { Problem, Span }
 import ./runner { Runner }
 import ./scripts { Function }
 import ./search
 import ./setups { Setups }
 import ./steps { Step }
-import ./suites { FunctionId, Suite }
+import ./suites { ClassId, FunctionId, Suite }
 import ./survey { Note }
 import ./values { Closure }
 
@@ -31,6 +33,9 @@ pub type Absence =
   | not_a_test_name
   | nested(in_function: Text)
   | overwritten(Span)
+  | class_overwritten(Span)
+  | has_init
+  | no_collected_class
   | never_defined
   | skipped(Span)
   | turned_off(Span)
@@ -40,8 +45,11 @@ pub data Entry { test: FunctionId, verdict: Verdict }
 // What loading the test files showed.
 type Discovery {
   collected: Map<FunctionId, Verdict> = Map(),
-  overwritten: Map<FunctionId, Verdict> = Map(),
+  judged_in: Map<FunctionId, ClassId> = Map(),  // The class in which a method got that verdict.
+  uncollected: Map<FunctionId, Verdict> = Map(),  // For those that were overwritten or passed on.
+  unclaimed: Map<FunctionId, Absence> = Map(),  // For the other methods that were defined.
   unloaded: Map<Int, Verdict> = Map(),  // By file.
+  test_classes: Set<ClassId> = Set(),  // Those that may be collected, and their ancestors.
 }
 
 pub fn check(suite: Suite, max_work: Int) -> List<Entry> {
@@ -111,32 +119,60 @@ fn Discovery.collect(edit self, suite: Suite, file: Int, max_work: Int) {
     return
   }
 
-  for function, span in loaded.overwritten.value {
-    if function.file != file { continue }
-    message = "it's overwritten here, by something that may still call it"
-    @overwritten[function] = if loaded.used.has(function) {
-      :not_understood(Problem { span, message })
-    } else {
-      :never_run(:overwritten(span))
-    }
-  }
-
   setups = Setups(suite, file, loaded)
   for (name, test) in loaded.named_functions() {
     if not suite.config.matches(:test_names, name) { continue }
-    var verdict = judge(suite, loaded, test, max_work)
-    if verdict is not :never_run(_) and setups.skipping(suite, loaded, test) is some(setup) {
-      message = "`{setup}` may skip the test, and isn't followed"
-      verdict = :not_understood(Problem { span: suite.function(test.function).span, message })
-    }
-
-    // A function that's collected under several names is listed once, by the worst of them.
-    if @collected.get(test.function) is some(other) and concern(other) >= concern(verdict) {
-      continue
-    }
-
-    @collected[test.function] = verdict
+    @record(suite, test.function, judge_after(setups, suite, loaded, test, max_work), none)
   }
+
+  @collect_classes(suite, loaded, setups, max_work)
+  for function, span in loaded.overwritten.value {
+    is_inherited = suite.class_of(function) is some(class) and @test_classes.has(class)
+    if function.file != file and not is_inherited { continue }
+    if loaded.used.has(function) {
+      message = "it's overwritten here, by something that may still call it"
+      @uncollected[function] = :not_understood(Problem { span, message })
+    } else {
+      _ = @uncollected.get_or_insert(function, :never_run(:overwritten(span)))
+    }
+  }
+
+  @note_unclaimed(suite, file, loaded)
+}
+
+fn judge_after(
+  setups: Setups,
+  suite: Suite,
+  loaded: Runner,
+  test: Closure,
+  max_work: Int,
+) -> Verdict {
+  verdict = judge(suite, loaded, test, max_work)
+  if verdict is :never_run(_) { return verdict }
+  setup = setups.skipping(suite, loaded, test) else return verdict
+  message = "`{setup}` may skip the test, and isn't followed"
+  :not_understood(Problem { span: suite.function(test.function).span, message })
+}
+
+// A function that's collected under several names or in several classes is listed once, by the
+// worst of its verdicts. On a tie, that's the first class's by path and line.
+fn Discovery.record(
+  edit self,
+  suite: Suite,
+  test: FunctionId,
+  take verdict: Verdict,
+  class: ClassId?,
+) {
+  if @collected.get(test) is some(other) {
+    comes_first = class is some(own)
+      and @judged_in.get(test) is some(earlier)
+      and suite.place_of(own) < suite.place_of(earlier)
+    is_tie = concern(verdict) == concern(other)
+    if concern(verdict) < concern(other) or (is_tie and not comes_first) { return }
+  }
+
+  @collected[test] = verdict
+  if class is some(own) { @judged_in[test] = own }
 }
 
 table concern(verdict: Verdict) -> Int {
@@ -158,14 +194,11 @@ fn Discovery.verdict(self, suite: Suite, test: FunctionId) -> Verdict? {
     return if is_misnamed { :never_run(:not_a_test_name) } else { none }
   }
 
+  if suite.class_of(test) is some(class) { return @unclaimed_verdict(suite, test, class) }
   if not suite.is_test_file(test.file) { return :never_run(:not_a_test_file) }
   if @unloaded.get(test.file) is some(verdict) { return verdict }
-  match function.home {
-    :in_class(_, _) =>
-      :not_understood(Problem { span: function.span, message: "classes are outside the syntax" })
-    :in_function(name) => :never_run(:nested(name))
-    :top_level => @overwritten.get(test) else Verdict.never_run(:never_defined)
-  }
+  if function.home is :in_function(name) { return :never_run(:nested(name)) }
+  @uncollected.get(test) else Verdict.never_run(:never_defined)
 }
 
 // A function that asserts, and that nothing calls, was probably meant as a test.
@@ -227,7 +260,7 @@ fn judge(suite: Suite, loaded: Runner, test: Closure, max_work: Int) -> Verdict 
         return :suspect(:swallowed, other.steps)
       }
 
-      has_assertion = suite.seems_to_assert(test.function.file, function.mentions)
+      has_assertion = loaded.seems_to_assert(test.function.file, function.mentions)
       :suspect(weakness_of(path.steps, has_assertion), path.steps)
     }
   }

@@ -118,7 +118,7 @@ test "a test that the runner doesn't find is still listed" {
     "tset_typo: not_a_test_name",
     "Test_capital: not_a_test_name",
     "test_hidden: never_defined",
-    "TestCart.test_method: ? classes are outside the syntax",
+    "TestCart.test_method: effective",
   ]
 }
 

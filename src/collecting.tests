@@ -1,0 +1,158 @@
+// Which classes are collected, and how their methods are listed.
+import ./trial { report_of, report_on, verdicts_in, verdicts_of }
+
+test "a method is followed, with the helpers of its class" {
+  source = """
+    class TestCart:
+        def check(self, order, cents):
+            assert order.total == cents
+
+        @staticmethod
+        def check_paid(order):
+            assert order.paid
+
+        def test_total(self):
+            self.check(place("pen"), 250)
+
+        def test_paid(self):
+            self.check_paid(place("pen"))
+
+        def test_receipt(self):
+            order = place("pen")
+            if order.paid:
+                self.check(order, 250)
+
+        def test_history(self):
+            assert [o.total for o in find("ann")] == [250]
+
+    def test_tax():
+        assert tax(100) == 8
+    """
+  expect report_on(source) == """
+    effective       tests/test_shop.py:9 TestCart.test_total
+    effective       tests/test_shop.py:12 TestCart.test_paid
+    suspect         tests/test_shop.py:15 TestCart.test_receipt: passes without reaching an assertion
+        line 17: `order.paid` is false
+        the test ends without failing
+    not understood  tests/test_shop.py:20 TestCart.test_history
+        line 21: `for` is outside the syntax here
+    effective       tests/test_shop.py:23 test_tax
+
+    5 tests: 3 effective, 1 suspect, 0 never run, 1 not understood
+
+    """
+}
+
+test "a method is judged in each heir, with that heir's helpers" {
+  source = """
+    class Base:
+        def check(self, order):
+            assert order.total == 250
+
+        def test_total(self):
+            self.check(place("pen"))
+
+    class Quiet(Base):
+        def check(self, order):
+            try:
+                super().check(order)
+            except AssertionError:
+                pass
+
+    class Plain(Base):
+        pass
+
+    class TestPlain(Plain):
+        pass
+
+    class TestBoth(Plain, Quiet):
+        pass
+    """
+  expect report_on(source) == """
+    suspect         tests/test_shop.py:5 Base.test_total: passes although a failure is caught and ignored
+        line 21: `TestBoth` inherits the test
+        line 6: `self.check(place("pen"))` calls a helper
+        line 11: `super().check(order)` calls a helper
+        line 3: `assert order.total == 250` fails
+        line 12: `except AssertionError` catches that
+        the test ends without failing
+
+    1 test: 0 effective, 1 suspect, 0 never run, 0 not understood
+
+    """
+}
+
+const method = "def test_a(self): assert f()"
+
+test "a class is collected by its name or by its base, and an unknown base leaves that in doubt" {
+  (header, verdict) = each(
+    ("class TestA:", "effective"),
+    ("class TestA(web.Mixin):", "effective"),
+    ("class A(unittest.TestCase):", "effective"),
+    ("from web import APITestCase as Base\nclass B(Base): pass\nclass A(B):", "effective"),
+    ("class A:", "no_collected_class"),
+    ("class A(object):", "no_collected_class"),
+    ("import abc\nclass A(abc.ABC):", "no_collected_class"),
+    ("class A(web.Case):", "? `A` has an outside base"),
+    ("class B(make()): pass\nclass A(B):", "? `A` has an outside base"),
+    ("class A(metaclass=Meta):", "? metaclasses"),
+    ("@register\nclass A:", "? the settings don't say"),
+    ("class TestB:\n class A:", "? nested classes"),
+    ("if False:\n class A:", "never_defined"),
+  )
+  expect verdicts_of("{header}\n  {method}") is [line] and line.contains("A.test_a: {verdict}")
+}
+
+test "a class is collected under the name that a test file has for it" {
+  expect verdicts_of("class A:\n  {method}\nTestB = A") == ["A.test_a: effective"]
+  (top, verdict) = each(
+    ("from base import TestA", "effective"),
+    ("from base import *", "effective"),
+    ("import base\nclass TestB(base.TestA): pass", "effective"),
+    ("from base import TestA as A", "not_a_test_file"),
+    ("import base", "not_a_test_file"),
+  )
+  expect verdicts_in([("base.py", "class TestA:\n  {method}"), ("test_a.py", top)])
+    == ["TestA.test_a: {verdict}"]
+}
+
+test "a method that never runs is given the reason" {
+  init = "def __init__(self): pass"
+  (before, after, verdict) = each(
+    ("class TestA:", "  test_a = None", "overwritten on line 3"),
+    ("class TestA:", "TestA.test_a = None", "overwritten on line 3"),
+    ("class TestA:", "class TestA: pass", "class overwritten on line 3"),
+    ("class TestA:", "TestA = None", "class overwritten on line 3"),
+    ("class TestA:", "class TestA(TestA): pass", "effective"),
+    ("class TestA:", "  {init}", "has_init"),
+    ("class B:\n  {init}\nclass TestA(B):", "", "has_init"),
+    ("class A:", "class TestB(A):\n  {init}", "has_init"),
+    ("class A(TestCase):", "  {init}", "effective"),
+    ("class TestA(web.Case):", "  {init}", "? `TestA` has an outside base"),
+    ("class A:", "class TestB(A):\n  test_a = None", "no_collected_class"),
+    ("class TestA:", "  test_a = wrap(test_a)", "? it's overwritten here"),
+    ("class A:", "class TestB(A):\n  test_a = wrap(A.test_a)", "? it's used as a value"),
+    ("class A:", "class TestB(A):\n  if f():\n    test_a = None", "? the file's top level"),
+    ("class A:", "class TestB:\n  class TestC(A): pass", "? nested classes"),
+    ("class A:", "class TestB:\n  test_b = A.test_a", "effective"),
+  )
+  expect verdicts_of("{before}\n  {method}\n{after}") is [line]
+    and line.contains("A.test_a: {verdict}")
+}
+
+test "the worst verdict is shown, and on a tie the first by file and line" {
+  base = "class Base:\n  on = False\n  def test_a(self):\n    if self.on: assert f()"
+  heirs = "from base import Base\nclass TestOn(Base): on = True\nclass TestY(Base): pass"
+  files: List<(Str, Str)> = [
+    ("base.py", base),
+    ("test_b.py", heirs),
+    (
+      "test_a.py",
+      "TestX = 1\n{heirs}\nclass TestX(Base): pass\nclass TestZ(Base): on = [a for a in b]",
+    ),
+  ]
+  expect report_of(files).lines().first_items(2) == [
+    "suspect         base.py:3 Base.test_a: passes without reaching an assertion",
+    "    test_a.py:4: `TestY` inherits the test",
+  ]
+}

@@ -1,0 +1,85 @@
+// Collects the tests in classes. A method may be run by several, and is judged in each of them.
+part of verdicts
+
+fn Discovery.collect_classes(
+  edit self,
+  suite: Suite,
+  loaded: Runner,
+  setups: Setups,
+  max_work: Int,
+) {
+  for (name, at) in loaded.candidate_classes() {
+    class = loaded.classes[at]
+    is_collected = class.has_test_base() or suite.config.matches(:test_classes, name)
+    if not (is_collected or class.has_unknown_base() or class.problem is not none) { continue }
+    for ancestor in class.lineage() { @test_classes.add(loaded.classes[ancestor].id) }
+    for (method, problem) in loaded.unfollowed_tests_of(at) {
+      @record(suite, method, :not_understood(problem), class.id)
+    }
+
+    obstacle = obstacle_in(suite, loaded, at, is_collected)
+    runner = loaded.for_class(at)
+    for test in loaded.tests_of(at) {
+      verdict = obstacle else judge_after(setups, suite, runner, test, max_work)
+      @record(suite, test.function, as_run_by(suite, class.id, test.function, verdict), class.id)
+    }
+  }
+}
+
+// Returns the verdict that all of a class's tests get, if it keeps them from being followed.
+fn obstacle_in(suite: Suite, loaded: Runner, at: Int, is_collected: Bool) -> Verdict? {
+  class = loaded.classes[at]
+  if class.problem is some(problem) { return :not_understood(problem) }
+  if class.has_test_base() { return none }
+  has_init = loaded.has_member(at, "__init__")
+  if is_collected and not has_init { return none }
+  if not class.has_unknown_base() { return :never_run(:has_init) }
+  written = suite.class(class.id)
+  :not_understood(Problem {
+    span: written.span,
+    message: "`{written.name}` has an outside base that isn't in test_bases, so its tests may or may not run",
+  })
+}
+
+// A suspect's path begins with the heir, if that's the class in which it passes.
+fn as_run_by(suite: Suite, class: ClassId, test: FunctionId, take verdict: Verdict) -> Verdict {
+  if suite.class_of(test) != class and edit verdict is :suspect(_, path) {
+    span = suite.class(class).span
+    path.insert(0, Step { span, origin: span, event: :inherited })
+  }
+
+  verdict
+}
+
+// Notes why a method wouldn't be run, in case no class turns out to run it.
+fn Discovery.note_unclaimed(edit self, suite: Suite, file: Int, loaded: Runner) {
+  for at, class in loaded.classes.value {
+    if class.id.file != file { continue }
+    absence: Absence = if loaded.overwritten_classes.get(at) is some(span) {
+      :class_overwritten(span)
+    } else {
+      :no_collected_class
+    }
+
+    for method in class.own_methods() { @unclaimed[method.function] = absence }
+  }
+
+  for method in loaded.used.value {
+    if suite.class_of(method) is none { continue }
+    message =
+      "it's used as a value here or in a file that imports it, by something that may call it"
+    _ = @uncollected.get_or_insert(method, :not_understood(Problem {
+      span: suite.function(method).span,
+      message,
+    }))
+  }
+}
+
+// Returns the verdict on a method that has a test's name, and that no class was found to run.
+fn Discovery.unclaimed_verdict(self, suite: Suite, test: FunctionId, class: ClassId) -> Verdict {
+  if @uncollected.get(test) is some(verdict) { return verdict }
+  if not suite.is_test_file(test.file) { return :never_run(:not_a_test_file) }
+  if @unloaded.get(test.file) is some(verdict) { return verdict }
+  if suite.class(class).problem is some(problem) { return :not_understood(problem) }
+  :never_run(@unclaimed.get(test) else Absence.never_defined)
+}
