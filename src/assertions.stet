@@ -2,15 +2,44 @@
 part of runner
 
 fn Runner.call_assertion(edit self, call: Call) {
-  match (call.role, call.arguments()) {
-    (some(:assert_true), [condition, ..]) => @assert_true(condition, call.span)
-    (some(:assert_false), [condition, ..]) => @assert_true(@heap.negate(condition), call.span)
-    (some(:assert_equal), [left, right, ..]) =>
-      @assert_true(@heap.compare(:equal, left, right), call.span)
-    (some(:fail_calls), _) => @assert_true(values.constant(:flag(false)), call.span)
-    (some(:assertions), _) => @assert_true(@unknown_condition(call), call.span)
+  condition = match (call.role, call.operands()) {
+    (some(:assert_true), [value, ..]) => value
+    (some(:assert_false), [value, ..]) => @heap.negate(value)
+    (some(:assert_none), [value, ..]) => @heap.compare(:identical, value, values.nothing())
+    (some(:assert_not_none), [value, ..]) => @heap.compare(:not_identical, value, values.nothing())
+    (some(role), [left, right, ..]) if relation_of(role) is some(relation) =>
+      @heap.compare(relation, left, right)
+    (some(:fail_calls), _) => values.constant(:flag(false))
+    (some(:assertions), _) => @unknown_condition(call)
     else => fail Problem { span: call.span, message: "the assertion has too few arguments" }
   }
+
+  @assert_true(condition, call.span)
+}
+
+table relation_of(role: Key) -> Relation? {
+  :assert_equal     => :equal
+  :assert_not_equal => :not_equal
+  :assert_is        => :identical
+  :assert_is_not    => :not_identical
+  :assert_in        => :member
+  :assert_not_in    => :not_member
+  :assert_less      => :less
+  :assert_at_most   => :at_most
+  :assert_greater   => :greater
+  :assert_at_least  => :at_least
+  else              => none
+}
+
+// Returns an assertion's arguments in the order of its parameters, as unittest labels them.
+fn Call.operands(self) -> List<Value> {
+  labeled = @labeled.sorted_by(((label, _)) => match label {
+    "second" | "b" | "container" | "expr2" => 1
+    "msg" => 2
+    else => 0
+  })
+
+  @positional + labeled.map(((_, value)) => value)
 }
 
 // The checker doesn't know what this assertion asks, so it counts unless its arguments show that

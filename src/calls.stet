@@ -33,13 +33,18 @@ fn Runner.prepare_call(
   scope: Int,
   span: Span,
   target: Expr,
-  arguments: [Argument],
+  written: [Argument],
 ) -> Call {
   max_depth max_recursion
 
-  var receiver: Value? = none, method: Text? = none
+  var receiver: Value? = none, method: Text? = none, arguments = written
   callee = if target.form is :attribute(owner, name) {
-    value = @evaluate_owner(scope, owner)
+    var value = @evaluate_owner(scope, owner)
+    if @is_outside_base_call(scope, value, name, arguments) {
+      value = Value { shape: :parent(@classes[@class_of(:instance)].last_own(), :instance) }
+      arguments = arguments[1..]
+    }
+
     is_variable = value.shape is :module(_) or subject_in(value) is not none
     if not is_variable {
       receiver = value
@@ -60,10 +65,21 @@ fn Runner.prepare_call(
     method = name
   }
 
+  var skipped = 0
+  if role == :assert_raises_text {
+    role = :assert_raises
+    if arguments is [_, pattern, ..] and pattern.label is none { skipped = 1 }
+  }
+
   var call = Call { span, callee, role, method, receiver, positional: [], labeled: [] }
-  if role == :assert_raises and arguments is [types, function, ..] and function.label is none {
-    call.positional.push(@evaluate_passed(scope, types.value))
-    call.inner = Box.of(@prepare_call(scope, span, function.value, arguments[2..]))
+  if role == :assert_raises
+      and arguments.get(1 + skipped) is some(function)
+      and function.label is none {
+    for argument in arguments[..=skipped] {
+      call.positional.push(@evaluate_passed(scope, argument.value))
+    }
+
+    call.inner = Box.of(@prepare_call(scope, span, function.value, arguments[2 + skipped..]))
     return call
   }
 
@@ -87,7 +103,7 @@ fn Runner.prepare_call(
 
 // Two constants may only be equal because of an earlier fork, and so be checking that.
 fn Runner.foregone_result(edit self, call: Call, is_written_twice: Bool) -> Value? {
-  [left, right, ..] = call.arguments() else return none
+  [left, right, ..] = call.operands() else return none
   if @heap.stand_in(call.callee) is not none { return none }
   basis = values.basis_of([left, right]).with_also(:itself)
   is_on_any_path = is_written_twice or basis == :preset or @forks.size + @pinned_forks == 0
@@ -96,15 +112,14 @@ fn Runner.foregone_result(edit self, call: Call, is_written_twice: Bool) -> Valu
 }
 
 // The first of these that matches a call decides what it does.
-const call_roles: List<Key> = [
-  :assert_true,
-  :assert_false,
-  :assert_equal,
+const call_roles: List<Key> = config.plain_assertions + [
   :assert_raises,
+  :assert_raises_text,
   :fail_calls,
   :skip_calls,
   :may_skip_calls,
   :suppressors,
+  :sub_tests,
   :stand_ins,
   :patchers,
   :assertions,
@@ -116,14 +131,22 @@ const call_roles: List<Key> = [
 // suite defines is read for what it does, whatever its name.
 fn Runner.role_of(self, value: Value, written: Expr, roles: [Key]) -> Key? {
   if value.shape is :function(_) { return none }
-  origin = @heap.name_of(value)
-  spelling = written.dotted_name()
-    else if written.form is :attribute(_, name) { "?.{name}" } else { "?" }
+  origin = @heap.name_of(value).map(name => as_in_settings(name))
+  spelling = as_in_settings(
+    written.dotted_name() else if written.form is :attribute(_, name) { "?.{name}" } else { "?" }
+  )
   roles.first_where(role => {
     // A `sum` that's imported from the code under test isn't the builtin.
     (origin is some(name) and @suite.config.matches(role, name))
       or (role != :builtins and @suite.config.matches(role, spelling))
   })
+}
+
+// The test's `self` has that name in the settings, whatever a helper calls it. But `self.assert*`
+// isn't meant to match `self.assertions.append`.
+fn as_in_settings(take name: Text) -> Text {
+  rest = name.trim_prefix("?").strip_prefix("self.") else return name
+  if rest.starts_with("assert") and rest.has('.') { "?.{rest}" } else { "self.{rest}" }
 }
 
 fn Runner.call(edit self, call: Call) -> Value {
@@ -135,11 +158,11 @@ fn Runner.call(edit self, call: Call) -> Value {
   }
 
   match call.role {
-    some(:assert_true | :assert_false | :assert_equal | :fail_calls | :assertions) => {
+    some(role) if role is :fail_calls | :assertions or config.plain_assertions.has(role) => {
       @call_assertion(call)
       values.nothing()
     }
-    some(:assert_raises | :suppressors | :patchers) => @call_manager(call)
+    some(:assert_raises | :suppressors | :sub_tests | :patchers) => @call_manager(call)
     some(:skip_calls) => {
       @skip(call.span)
       values.nothing()

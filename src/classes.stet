@@ -17,6 +17,8 @@ pub fn Class.lineage(self) -> List<Int> {
   @order.filter_map(ancestor => if ancestor is :own(at) { at } else { none })
 }
 
+fn Class.last_own(self) -> Int { @lineage().last() else panic("a class is in its own order") }
+
 pub fn Class.has_test_base(self) -> Bool { @order.any(ancestor => ancestor is :outside(_, true)) }
 
 pub fn Class.has_unknown_base(self) -> Bool {

@@ -22,11 +22,12 @@ type Shield { site: Site, kind: ForkKind }
 
 type Completion = finished(Flow) | raised(Raised)
 
-// What `raises(…)`, `suppress(…)` and `patch(…)` have a `with` do.
+// What `raises(…)`, `suppress(…)`, `patch(…)` and `subTest(…)` have a `with` do.
 type Manager =
   | expects(types: Value)
   | ignores(types: Value)
   | patches(name: Text, Value, is_made: Bool)
+  | changes_nothing
 
 fn Runner.may_raise(edit self, span: Span) {
   shield: Shield = @shields.last() else return
@@ -195,7 +196,8 @@ fn Runner.call_manager(edit self, call: Call) -> Value {
   manager: Manager = match (call.role, call.positional) {
     (some(:patchers), _) => @patcher(call)
     (some(:suppressors), types) => :ignores(@heap.make(:sequence(:tuple, types)))
-    (_, [types]) if call.inner is some(direct) => {
+    (some(:sub_tests), _) => :changes_nothing
+    (_, [types, ..]) if call.inner is some(direct) => {
       _ = @expect_error(types, call.span, inner => {
         _ = inner.call(direct.value)
         :onward
@@ -203,7 +205,7 @@ fn Runner.call_manager(edit self, call: Call) -> Value {
 
       return @heap.unknown()
     }
-    (_, [types]) => :expects(types)
+    (_, [types, ..]) => :expects(types)
     else => fail Problem { span: call.span, message: "the assertion has too few arguments" }
   }
 
@@ -224,6 +226,7 @@ fn Runner.manage(edit self, scope: Int, source: Expr, target: Expr?, body: [Stat
   match manager {
     none if @heap.stand_in(handle) is not none => @execute_block(scope, body)
     none => @manage_outside(scope, source.span, body)
+    some(:changes_nothing) => @execute_block(scope, body)
     some(:patches(name, value, _)) => @with_patch(scope, name, value, source.span, body)
     some(:expects(types)) =>
       @expect_error(types, source.span, inner => inner.execute_block(scope, body))

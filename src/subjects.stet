@@ -72,6 +72,7 @@ fn Runner.look_up_attribute(edit self, owner: Value, name: Str, span: Span) -> V
 const outside_self = "?self"
 
 fn Runner.outside_attribute(edit self, subject: Subject, name: Str) -> Value {
+  if name == "failureException" { return @heap.outside_name(assertion_error) }
   class = @class_of(subject)
   owner = if @is_test_class(class) { outside_self } else { "?class {class}" }
   @attribute(@heap.outside_name(owner), name, is_on_the_way: false)
@@ -80,6 +81,26 @@ fn Runner.outside_attribute(edit self, subject: Subject, name: Str) -> Value {
 // Returns whether the test's `self` is an instance of a class.
 fn Runner.is_test_class(self, class: Int) -> Bool {
   @instance is some(instance) and @classes[instance.class].order.has(:own(class))
+}
+
+// Returns whether a call is like `TestCase.fail(self)`, of a method that an outside base gives
+// `self`.
+fn Runner.is_outside_base_call(
+  self,
+  scope: Int,
+  owner: Value,
+  name: Str,
+  arguments: [Argument],
+) -> Bool {
+  class = @instance?.class else return false
+  [Argument { label: none, value: Expr { form: :name(first), .. } }, ..] =
+    arguments else return false
+  if @find(scope, first) is not some(:value(Value { shape: :subject(:instance), .. })) {
+    return false
+  }
+
+  if owner.shape is :subject(:class(base)) { return not @has_member(base, name) }
+  @classes[class].order.any(base => base is :outside(known, _) and @heap.name_of(owner) == known)
 }
 
 fn Runner.store(edit self, subject: Subject, name: Str, value: Value, span: Span) {

@@ -59,6 +59,7 @@ pub fn Suite.new(sources: [Source], take config: Config) -> Suite {
     script => {
       script.mentions.any(name => checks.has(name))
         or script.functions.any(function => is_assertion(function.name, config))
+        or script.classes.any(class => has_test_base(class, config))
     },
   )
 
@@ -84,17 +85,23 @@ pub fn Suite.new(sources: [Source], take config: Config) -> Suite {
   suite
 }
 
-const assertion_keys: List<Key> = [
-  :assert_true,
-  :assert_false,
-  :assert_equal,
-  :assert_raises,
-  :assertions,
-  :fail_calls,
-]
+const assertion_keys: List<Key> =
+  config.plain_assertions + [:assert_raises, :assert_raises_text, :assertions, :fail_calls]
 
 fn is_assertion(name: Str, settings: Config) -> Bool {
-  name is "assert" | "AssertionError" or assertion_keys.any(key => settings.matches(key, name))
+  if name is "assert" | "AssertionError" { return true }
+
+  // A helper may have `self` under any name. And `self.assertions` is more likely data than a call.
+  if name.starts_with(".assert") and name.get(".assert".size) is some('A'..='Z') {
+    return is_assertion("self{name}", settings)
+  }
+
+  is_data = name.starts_with("self.assert") and name.get("self.assert".size) is some('a'..='z')
+  not is_data and assertion_keys.any(key => settings.matches(key, name))
+}
+
+fn has_test_base(class: Class, settings: Config) -> Bool {
+  class.base_mentions.any(name => settings.matches(:test_bases, name.trim_prefix(".")))
 }
 
 fn Suite.names_for(self, keys: [Key]) -> Set<Text> {

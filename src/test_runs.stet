@@ -6,6 +6,7 @@ const skip_error = "Skipped"
 // The first of these that matches a decorator decides what it does.
 const mark_roles: List<Key> = [
   :skip_if_marks,
+  :skip_unless_marks,
   :skip_marks,
   :may_fail_marks,
   :patchers,
@@ -119,6 +120,9 @@ fn Runner.apply_mark(edit self, scope: Int, decorator: Expr, edit marks: Marks) 
     (some(:skip_if_marks), :call(_, [first, ..]))
         if first.value.form is not :constant(:text(_)) => {
       if @holds(scope, first.value) { @skip(decorator.span) }
+    }
+    (some(:skip_unless_marks), :call(_, [first, ..])) if first.label != "reason" => {
+      if not @holds(scope, first.value) { @skip(decorator.span) }
     }
     (some(:may_fail_marks), _) => marks.may_fail = decorator.span
     (some(:patchers), :call(callee, arguments)) => {
