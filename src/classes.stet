@@ -10,6 +10,7 @@ pub type Class {
   pub readonly order: List<Ancestor>,  // Where an attribute is looked for, beginning with itself.
   pub readonly problem: Problem?,      // Its own, or that of an ancestor.
   members: Map<Text, Binding> = Map(),
+  markings: List<Marking>,
 }
 
 // Returns the suite's own classes in its order.
@@ -56,8 +57,9 @@ fn Runner.define_class(edit self, scope: Int, id: ClassId) {
     Set.of(lines.flat_map(line => line)).keys()
   }
 
+  markings = @read_marking(scope, written.decorators.reversed(), written.decorator_mentions)
   at = @classes.size
-  class = Class { id, order: [Ancestor.own(at)] + ancestors, problem }
+  class = Class { id, order: [Ancestor.own(at)] + ancestors, problem, markings }
   @classes.edit_value(classes => classes.push(Frozen.of(class)))
   @fill_class(at, @home_of(scope))
   @bind(scope, written.name, :value(class_value(at)), written.span)
@@ -95,9 +97,18 @@ fn Runner.fill_class(edit self, at: Int, home: Int) {
     message: "a class that has `{name}` isn't followed",
   })
 
+  var markings = List<Marking>()
+  trouble = @trouble_in(inner => {
+    marks = inner.take_assigned_marks(scope, written.span)
+    if marks.is_empty() { return }
+    names = Set.of(written.body.flat_map(member => member.mentions.keys()))
+    markings = inner.read_marking(scope, marks, names)
+  })
+
   @edit_class(at, class => {
     class.members = copy members
-    class.problem = class.problem else reshaping
+    class.markings.extend(markings)
+    class.problem = class.problem else reshaping else trouble
   })
 
   // Every path starts from a copy of the scopes, so none is kept that nothing refers to.

@@ -16,7 +16,7 @@ pub table Key        | standard: Str                      | about: Str {
   skip_unless_marks  | "skipUnless *.skipUnless"          | "Decorators that do so if it's false"
   may_fail_marks     | standard_may_fails                 | "Decorators that have the runner ignore a failure"
   harmless_marks     | "*.mark.*"                         | "Decorators that change nothing about passing or failing"
-  file_marks         | "pytestmark"                       | "Variables that hold decorators for every test in their file"
+  file_marks         | "pytestmark"                       | "Variables that hold decorators for every test in their file or class"
   assert_true        | "assert_true self.assertTrue"      | "Assertions that their first argument is true"
   assert_false       | "assert_false self.assertFalse"    | "Assertions that their first argument is false"
   assert_none        | "self.assertIsNone"                | "Assertions that their first argument is None"

@@ -93,7 +93,7 @@ fn Runner.define(edit self, scope: Int, id: FunctionId) {
     :for_class => :for_class
   }
 
-  header = @read_header(scope, function.code)
+  header = if function.code is :readable(code) { @read_header(scope, code) } else { none }
   closure = Closure { function: id, scope: @home_of(scope), header, attachment }
   @bind(scope, function.name, :value(Value { shape: :function(closure) }), function.span)
   if @scopes[scope].class is not none { return }

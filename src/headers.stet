@@ -1,4 +1,5 @@
-// A function's defaults and decorators, which see the variables as they are when it's defined.
+// A function's defaults and decorators, which see the variables as they are when it's defined. A
+// class's marks are kept in the same way.
 part of runner
 
 // A decorator may fork, so it's only worked out as its test runs. `variables` are those it names.
@@ -10,8 +11,7 @@ type Header {
 }
 
 // Returns the position of a new header, if the function needs one.
-fn Runner.read_header(edit self, scope: Int, function: Parsed) -> Int? {
-  :readable(code) = function else return none
+fn Runner.read_header(edit self, scope: Int, code: Code) -> Int? {
   var header = Header {}
   if @plan is none {
     header.cases = @read_cases(scope, code.decorators)
@@ -49,8 +49,20 @@ fn Runner.defaults_of(self, function: Closure) -> List<Value> {
   })
 }
 
-fn Runner.cases_of(self, function: Closure) -> List<Cases> {
-  @headers[function.header else return []].cases
+fn Runner.cases_in(self, header: Int?) -> List<Cases> { @headers[header else return []].cases }
+
+// Some of a class's marks, in the order in which they apply, and the scope around that class.
+type Marking { marks: List<Expr>, scope: Int, header: Int? }
+
+fn Runner.read_marking(edit self, scope: Int, marks: [Expr], names: Set<Text>) -> List<Marking> {
+  if marks.is_empty() { return [] }
+  code = Code { decorators: marks, decorator_mentions: names, parameters: [], body: [] }
+  [Marking { marks, scope: @home_of(scope), header: @read_header(scope, code) }]
+}
+
+// Returns a class's own marks and those that it inherits.
+fn Runner.markings_of(self, class: Int) -> List<Marking> {
+  @classes[class].lineage().flat_map(at => @classes[at].markings)
 }
 
 fn Runner.read_fixtures(self, scope: Int, marks: [Expr]) -> List<Text> {
@@ -66,12 +78,17 @@ fn Runner.read_fixtures(self, scope: Int, marks: [Expr]) -> List<Text> {
 }
 
 pub fn Runner.fixtures_used_by(self, test: Closure) -> List<Text> {
-  own = if test.header is some(at) { @headers[at].fixtures[..] } else { [] }
-  own + @read_fixtures(0, @file_marks.value)
+  var headers: List<Int?> = [test.header]
+  if @instance is some(instance) {
+    headers.append(@markings_of(instance.class).map(marking => marking.header))
+  }
+
+  headers.flat_map(header => @headers[header else return []].fixtures)
+    + @read_fixtures(0, @file_marks.value)
 }
 
-fn Runner.scope_of_decorators(edit self, function: Closure) -> Int {
-  variables = copy @headers[function.header else return function.scope].variables
-  @scopes.push(Frozen.of(Scope { variables, parent: function.scope }))
+fn Runner.scope_of_decorators(edit self, outer: Int, header: Int?) -> Int {
+  variables = copy @headers[header else return outer].variables
+  @scopes.push(Frozen.of(Scope { variables, parent: outer }))
   @scopes.size - 1
 }

@@ -97,7 +97,14 @@ fn Runner.set_attribute(edit self, owner: Value, name: Str, value: Value, span: 
   }
 
   if owner.shape is :function(closure) and name == switch_name {
-    return @set_switch(closure, :value(value), span)
+    // A class method is kept in its class unbound.
+    kept = if closure.attachment is :bound(_) {
+      Closure { ..closure, attachment: :for_class }
+    } else {
+      closure
+    }
+
+    return @set_switch(Shape.function(kept), :value(value), span)
   }
 
   // A setter may run, but isn't taken to do more than look while stand-ins are being set up.

@@ -23,7 +23,7 @@ import ./expressions { Argument, Expr, Joiner, Relation }
 import ./lexer { Problem, Span }
 import ./modules
 import ./paths { Ending, Fork, ForkKind, Path, Plan, Repeat, Site }
-import ./scripts { Code, Member, Parsed }
+import ./scripts { Code, Member }
 import ./statements { Arm, Attempt, Import, Loop, Statement }
 import ./steps { Event, Step }
 import ./suites { ClassId, FunctionId, Suite }
@@ -92,17 +92,17 @@ pub type Runner {
   has_guessed_a_length: Bool = false,
 
   // What the top level does to each test, and the places where it could have had an error.
-  assigned_marks: FileMarks? = none,
+  assigned_marks: Map<Int, AssignedMarks> = Map(),  // By scope.
   file_marks: Frozen<List<Expr>> = Frozen.of(List<Expr>()),
   possible_skip: Span? = none,
-  switches: Switches = Frozen.of(Map<Closure?, Switch>()),
+  switches: Switches = Frozen.of(Map<Shape?, Switch>()),
   unfollowed_errors: Int = 0,
 
   // What became of functions and classes as the file was loaded.
   pub readonly overwritten_classes: Frozen<Map<Int, Span>> = Frozen.of(Map<Int, Span>()),
   pub readonly overwritten: Frozen<Map<FunctionId, Span>> = Frozen.of(Map<FunctionId, Span>()),
   pub readonly used: Frozen<Set<FunctionId>> = Frozen.of(Set<FunctionId>()),
-  pub readonly turned_off: Frozen<Map<Closure, Span>> = Frozen.of(Map<Closure, Span>()),
+  turned_off: Frozen<Map<Shape, Span>> = Frozen.of(Map<Shape, Span>()),
 }
 
 pub data FileSkipped { span: Span }
@@ -116,7 +116,7 @@ pub fn load(suite: Suite, file: Int, max_work: Int) -> Runner {
   ending = runner.ending_of(start, inner => {
     _ = inner.load_file(file)
     if inner.place_turned_off(none) is not none { return }
-    inner.file_marks = Frozen.of(inner.find_file_marks(start))
+    inner.file_marks = Frozen.of(inner.take_assigned_marks(0, start))
     inner.turned_off = Frozen.of(inner.find_turned_off())
     inner.give_away_hooks(start)
     inner.give_away_within_reach(start)
@@ -211,7 +211,11 @@ fn Runner.bind(edit self, scope: Int, name: Str, take binding: Binding, span: Sp
     @note_overwritten(copy @scopes[scope].variables.get(name), name, span)
   }
 
-  if scope == 0 and name == switch_name { @set_switch(none, binding, span) }
+  if name == switch_name {
+    if scope == 0 { @set_switch(none, binding, span) }
+    if @scopes[scope].class is some(class) { @set_switch(class_value(class).shape, binding, span) }
+  }
+
   @scopes[scope].edit_value(inner => inner.variables[name] = binding)
 }
 

@@ -115,6 +115,11 @@ fn Runner.store(edit self, subject: Subject, name: Str, value: Value, span: Span
   } else if @plan is not none {
     @class_changes[(class, "{name}")] = value
   } else {
+    if @suite.config.matches(:file_marks, name) {
+      fail Problem { span, message: "a class's `{name}` is only followed in its body" }
+    }
+
+    if name == switch_name { @set_switch(Shape.subject(subject), :value(value), span) }
     @note_overwritten(copy @classes[class].members.get(name), name, span)
     @edit_class(class, changed => changed.members[name] = :value(value))
   }

@@ -1,5 +1,5 @@
-// What turns a test off as it's collected: a false `__test__` on it or on its file, or having no
-// cases.
+// What turns a test off as it's collected: a false `__test__` on it, its class or its file, or
+// having no cases.
 part of runner
 
 const switch_name = "__test__"
@@ -7,14 +7,14 @@ const switch_name = "__test__"
 // The last value that a `__test__` was given.
 type Switch { binding: Binding, span: Span }
 
-// By function, and under none for the file.
-type Switches = Frozen<Map<Closure?, Switch>>
+// By function or class, and under none for the file.
+type Switches = Frozen<Map<Shape?, Switch>>
 
 // The list of a `parametrize`, and that decorator's place. There's no list if it's empty for good.
 type Cases { list: Value?, span: Span }
 
 // Setting one has no effect once the tests are running.
-fn Runner.set_switch(edit self, owner: Closure?, binding: Binding, span: Span) {
+fn Runner.set_switch(edit self, owner: Shape?, binding: Binding, span: Span) {
   if @plan is not none { return }
   @switches.edit_value(switches => switches[owner] = Switch { binding, span })
 }
@@ -85,30 +85,53 @@ fn Runner.note_decorator(edit self, scope: Int, head: Str, mentions: Set<Text>) 
   }
 }
 
-// Returns the loaded file's functions that are sure to be turned off, each with the place where.
-fn Runner.find_turned_off(edit self) -> Map<Closure, Span> {
+// Returns the functions and the classes that are sure to be turned off, each with the place where.
+fn Runner.find_turned_off(edit self) -> Map<Shape, Span> {
   cases = @read_cases(0, copy @file_marks.value)
   for_file = @place_without_cases(cases)
-  var found = Map<Closure, Span>()
-  for (_, test) in @named_functions() {
-    place = @place_turned_off(test) else @place_without_cases(@cases_of(test)) else for_file
-    found[test] = place else continue
+  var found = Map<Shape, Span>(), tests = @named_functions().map(((_, test)) => test)
+  for class in 0..@classes.size {
+    tests.append(@classes[class].own_methods())
+    lists = @markings_of(class).flat_map(marking => @cases_in(marking.header))
+    place = @place_turned_off(@switch_owner_of(class)) else @place_without_cases(lists)
+    found[class_value(class).shape] = place else continue
+  }
+
+  for test in tests {
+    shape = Shape.function(test)
+    place = @place_turned_off(shape) else @place_without_cases(@cases_in(test.header)) else for_file
+    found[shape] = place else continue
   }
 
   found
+}
+
+// Returns the class whose `__test__` a class has, or else that class itself.
+fn Runner.switch_owner_of(self, class: Int) -> Shape {
+  owners = @classes[class].lineage().map(at => class_value(at).shape)
+  owners.first_where(owner => @switches.has(owner)) else owners[0]
+}
+
+pub fn Runner.where_turned_off(self, test: Closure) -> Span? {
+  if @instance is some(instance)
+      and @turned_off.get(class_value(instance.class).shape) is some(span) {
+    return span
+  }
+
+  @turned_off.get(:function(test))
 }
 
 fn Runner.place_without_cases(self, lists: [Cases]) -> Span? {
   lists.first_where(cases => cases.list is not some(list) or @heap.is_empty_collection(list))?.span
 }
 
-fn Runner.place_turned_off(edit self, owner: Closure?) -> Span? {
+fn Runner.place_turned_off(edit self, owner: Shape?) -> Span? {
   switch: Switch = try @switches.get(owner)
   if @is_on(switch) == false { switch.span } else { none }
 }
 
 // Where outside code decides whether a test is turned off, that's like a skip.
-fn Runner.obey_switch(edit self, owner: Closure?) {
+fn Runner.obey_switch(edit self, owner: Shape?) {
   switch: Switch = @switches.get(owner) else return
   if @is_on(switch) == true { return }
   match switch.binding {

@@ -21,10 +21,12 @@ fn Runner.run_test(edit self, test: Closure) {
   span = @suite.function(test.function).span
   if @possible_skip is some(place) { @may_skip(place) }
   @obey_switch(none)
-  @obey_switch(test)
+  if @instance is some(instance) { @obey_switch(@switch_owner_of(instance.class)) }
+  @obey_switch(Shape.function(test))
   var marks = Marks {}
-  outer = @scope_of_decorators(test)
+  outer = @scope_of_decorators(test.scope, test.header)
   for decorator in reverse code.decorators { @apply_mark(outer, decorator, edit marks) }
+  @apply_class_marks(test, edit marks)
   for mark in copy @file_marks.value { @apply_mark(0, mark, edit marks) }
 
   method = if @instance is some(instance) {
@@ -43,6 +45,23 @@ fn Runner.run_test(edit self, test: Closure) {
     @shielded(mark, :raising, inner => inner.execute_block(scope, code.body)) else return
   if raised.name == skip_error { fail raised }
   @note(mark, :caught)
+}
+
+fn Runner.apply_class_marks(edit self, test: Closure, edit marks: Marks) {
+  lineage = @classes[@instance?.class else return].lineage()
+  home = lineage.first_where(class => @suite.class_of(test.function) == @classes[class].id)
+  for class in lineage {
+    for marking in copy @classes[class].markings {
+      // A patch wraps the tests that its class has as it's defined, and not an heir's own.
+      is_wrapped = home is not some(own) or @classes[class].order.has(:own(own))
+      scope = @scope_of_decorators(marking.scope, marking.header)
+      for mark in marking.marks {
+        if is_wrapped or @role_of_mark(scope, mark) != :patchers {
+          @apply_mark(scope, mark, edit marks)
+        }
+      }
+    }
+  }
 }
 
 // Returns a scope with the parameters of a function that the runner calls.

@@ -3,7 +3,7 @@
 part of runner
 
 // The last assignment to a name in `file_marks`, and the version of the value that it gave.
-type FileMarks { source: Expr, value: Value, version: Int? }
+type AssignedMarks { source: Expr, value: Value, version: Int? }
 
 // The state in which a `try` or the like began, as a file was loaded.
 type Start { scope: Frozen<Scope>, switches: Switches, unfollowed_errors: Int }
@@ -73,19 +73,21 @@ fn Runner.may_skip(edit self, span: Span) {
 }
 
 fn Runner.note_assignment(edit self, scope: Int, target: Expr, source: Expr, value: Value) {
-  if scope == 0 and target.form is :name(name) and @suite.config.matches(:file_marks, name) {
-    @assigned_marks = FileMarks { source, value, version: @heap.version(value) }
+  if scope != 0 and @scopes[scope].class is none { return }
+  if target.form is :name(name) and @suite.config.matches(:file_marks, name) {
+    @assigned_marks[scope] = AssignedMarks { source, value, version: @heap.version(value) }
   }
 }
 
-// Returns the decorators that the loaded file has for all of its tests.
-fn Runner.find_file_marks(self, span: Span) -> List<Expr> {
+// Returns the decorators that the loaded file, or a class's body, has for all of its tests.
+fn Runner.take_assigned_marks(edit self, scope: Int, span: Span) -> List<Expr> {
+  assigned = @assigned_marks.swap_remove(scope)
   var found = List<Expr>()
-  for name, binding in @scopes[0].variables {
+  for name, binding in @scopes[scope].variables {
     if not @suite.config.matches(:file_marks, name) { continue }
     if binding is :unreadable(problem) { fail problem }
     unclear = Problem { span, message: "`{name}` isn't just assigned its marks, in this file" }
-    marks = @assigned_marks else fail unclear
+    marks = assigned else fail unclear
     if binding != :value(marks.value) or @heap.version(marks.value) != marks.version {
       fail unclear
     }

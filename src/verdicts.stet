@@ -218,7 +218,7 @@ fn judge(suite: Suite, loaded: Runner, test: Closure, max_work: Int) -> Verdict 
     every step in path { step.event != :guessed }
   }
 
-  if loaded.turned_off.get(test) is some(span) { return :never_run(:turned_off(span)) }
+  if loaded.where_turned_off(test) is some(span) { return :never_run(:turned_off(span)) }
   function = suite.function(test.function)
   var budget = max_work
   outcome = search.search(plan => loaded.follow(test, plan, edit budget)) catch problem {
