@@ -69,11 +69,13 @@ fn Runner.unknown_condition(edit self, call: Call) -> Value {
 fn Runner.assert_true(edit self, condition: Value, span: Span) {
   @decide_guards()
   var truth = @heap.truth(condition, is_strict: true)
-  causes = @heap.causes(condition)
+  if @is_in_hook and truth == :open(true) { return @assert_in_hook(condition, span) }
+  causes = if @is_in_hook { Set<Int>() } else { @heap.causes(condition) }
   if truth is :known(false, _) and @reopens(:assertion, true, causes, span) { truth = :open(true) }
   match truth {
     :known(true, basis) => {
       @asserted.add(span)
+      if @is_in_hook { @heap.settle_for_branches(condition, true) }
       @repeat(:assertion, true, causes, span)
       @note(span, if causes.is_empty() { :held_anyway(basis) } else { :held_again(basis) })
     }

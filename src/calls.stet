@@ -235,9 +235,7 @@ fn Runner.call_method(edit self, owner: Value, name: Str, arguments: [Value]) ->
 
 fn Runner.call_helper(edit self, helper: Closure, call: Call) -> Value {
   code = readable_code(@suite, helper.function)
-  for decorator in code.decorators {
-    if @role_of_mark(helper.scope, decorator) != :harmless_marks { fail unknown_mark(decorator) }
-  }
+  @need_harmless_marks(helper, code)
 
   // Recursion on unknown data is followed as far as a loop over it would be.
   active = @frames.filter(frame => frame.function == helper.function)
@@ -259,6 +257,12 @@ fn Runner.call_helper(edit self, helper: Closure, call: Call) -> Value {
   }
 
   if frame.is_in_doubt and result.shape is :constant(_) { @heap.unknown() } else { result }
+}
+
+fn Runner.need_harmless_marks(edit self, helper: Closure, code: Code) {
+  for decorator in code.decorators {
+    if @role_of_mark(helper.scope, decorator) != :harmless_marks { fail unknown_mark(decorator) }
+  }
 }
 
 fn first_argument_of(method: Closure) -> List<Value> {

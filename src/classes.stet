@@ -204,7 +204,9 @@ fn Runner.inherited(self, class: Int, name: Str, after: Int? = none) -> Binding?
   }
 
   start = if after is some(heir) { (try order.find(:own(heir))) + 1 } else { 0 }
-  for ancestor in order[start..] {
+  case = order.find_last_where(ancestor => ancestor is :outside(_, true)) else order.size
+  end = if start <= case < order.size - 1 and @is_case_method(name) { case } else { order.size }
+  for ancestor in order[start..end] {
     :own(at) = ancestor else continue
     if @class_changes.get((at, "{name}")) is some(changed) { return :value(changed) }
     if @classes[at].members.get(name) is some(binding) { return binding }

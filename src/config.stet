@@ -2,50 +2,50 @@
 // patterns, in which `*` stands for any text and `?` for one character.
 import glob
 
-pub table Key        | standard: Str                      | about: Str {
-  source_files       | "*.py"                             | "Files to read, when a folder is searched"
-  ignore             | ".* __pycache__ node_modules venv" | "Files and folders to leave out of the search"
-  test_files         | "test_*.py *_test.py"              | "Files in which the runner looks for tests"
-  helper_files       | "tests/* conftest.py"              | "Files whose functions are followed, even with no assertion in them"
-  test_names         | "test*"                            | "Functions that the runner takes for tests"
-  test_classes       | "Test*"                            | "Classes in which it looks for tests"
-  test_bases         | "*TestCase"                        | "Outside classes in whose heirs it does so, whatever their names"
-  hook_names         | "setup* teardown*"                 | "Functions that the runner calls, and that aren't tests"
-  skip_marks         | "skip *.skip"                      | "Decorators that turn a test off"
-  skip_if_marks      | standard_skip_ifs                  | "Decorators that do so if their first argument is true"
-  skip_unless_marks  | "skipUnless *.skipUnless"          | "Decorators that do so if it's false"
-  may_fail_marks     | standard_may_fails                 | "Decorators that have the runner ignore a failure"
-  harmless_marks     | "*.mark.*"                         | "Decorators that change nothing about passing or failing"
-  file_marks         | "pytestmark"                       | "Variables that hold decorators for every test in their file or class"
-  assert_true        | "assert_true self.assertTrue"      | "Assertions that their first argument is true"
-  assert_false       | "assert_false self.assertFalse"    | "Assertions that their first argument is false"
-  assert_none        | "self.assertIsNone"                | "Assertions that their first argument is None"
-  assert_not_none    | "self.assertIsNotNone"             | "Assertions that their first argument isn't None"
-  assert_equal       | "assert_equal self.assertEqual"    | "Assertions that their first two arguments are equal"
-  assert_not_equal   | "self.assertNotEqual"              | "Assertions that a != b, for their first two arguments"
-  assert_is          | "self.assertIs"                    | "Assertions that a is b"
-  assert_is_not      | "self.assertIsNot"                 | "Assertions that a is not b"
-  assert_in          | "self.assertIn"                    | "Assertions that a is in b"
-  assert_not_in      | "self.assertNotIn"                 | "Assertions that a is not in b"
-  assert_less        | "self.assertLess"                  | "Assertions that a < b"
-  assert_at_most     | "self.assertLessEqual"             | "Assertions that a <= b"
-  assert_greater     | "self.assertGreater"               | "Assertions that a > b"
-  assert_at_least    | "self.assertGreaterEqual"          | "Assertions that a >= b"
-  assert_raises      | standard_raises                    | "Assertions that the body of a `with` raises an error"
-  assert_raises_text | "self.assertRaisesRegex"           | "The same, with a pattern for the error's text as the second argument"
-  assertions         | "assert_* *.assert_* self.assert*" | "All other assertions"
-  comparisons        | standard_comparisons               | "Calls that hold whenever their first two arguments are one value"
-  fail_calls         | "fail pytest.fail self.fail"       | "Calls that fail a test"
-  skip_calls         | standard_skips                     | "Calls that skip the rest of a test"
-  may_skip_calls     | "importorskip pytest.importorskip" | "Calls that do so if outside code says so"
-  suppressors        | "suppress contextlib.suppress"     | "Calls that have a `with` ignore the errors that they name"
-  sub_tests          | "self.subTest"                     | "Calls that have a `with` change nothing"
-  stand_ins          | standard_stand_ins                 | "Calls that make a stand-in"
-  patchers           | standard_patchers                  | "Calls that have a `with` put a stand-in in a name's place"
-  preset_answers     | "return_value"                     | "Attributes that hold a stand-in's answer"
-  computed_answers   | "side_effect wraps"                | "Attributes that have a stand-in work its answer out"
-  builtins           | standard_builtins                  | "The language's own calls, which change nothing and aren't under test"
-  pure_calls         | ""                                 | "Calls under test that change nothing, so that the same arguments give the same result"
+pub table Key        | standard: Str                       | about: Str {
+  source_files       | "*.py"                              | "Files to read, when a folder is searched"
+  ignore             | ".* __pycache__ node_modules venv"  | "Files and folders to leave out of the search"
+  test_files         | "test_*.py *_test.py"               | "Files in which the runner looks for tests"
+  helper_files       | "tests/* conftest.py"               | "Files whose functions are followed, even with no assertion in them"
+  test_names         | "test*"                             | "Functions that the runner takes for tests"
+  test_classes       | "Test*"                             | "Classes in which it looks for tests"
+  test_bases         | "*TestCase"                         | "Outside classes in whose heirs it does so, whatever their names"
+  hook_names         | "setup* teardown* setUp* tearDown*" | "Functions that the runner calls, and that aren't tests"
+  skip_marks         | "skip *.skip"                       | "Decorators that turn a test off"
+  skip_if_marks      | standard_skip_ifs                   | "Decorators that do so if their first argument is true"
+  skip_unless_marks  | "skipUnless *.skipUnless"           | "Decorators that do so if it's false"
+  may_fail_marks     | standard_may_fails                  | "Decorators that have the runner ignore a failure"
+  harmless_marks     | "*.mark.*"                          | "Decorators that change nothing about passing or failing"
+  file_marks         | "pytestmark"                        | "Variables that hold decorators for every test in their file or class"
+  assert_true        | "assert_true self.assertTrue"       | "Assertions that their first argument is true"
+  assert_false       | "assert_false self.assertFalse"     | "Assertions that their first argument is false"
+  assert_none        | "self.assertIsNone"                 | "Assertions that their first argument is None"
+  assert_not_none    | "self.assertIsNotNone"              | "Assertions that their first argument isn't None"
+  assert_equal       | "assert_equal self.assertEqual"     | "Assertions that their first two arguments are equal"
+  assert_not_equal   | "self.assertNotEqual"               | "Assertions that a != b, for their first two arguments"
+  assert_is          | "self.assertIs"                     | "Assertions that a is b"
+  assert_is_not      | "self.assertIsNot"                  | "Assertions that a is not b"
+  assert_in          | "self.assertIn"                     | "Assertions that a is in b"
+  assert_not_in      | "self.assertNotIn"                  | "Assertions that a is not in b"
+  assert_less        | "self.assertLess"                   | "Assertions that a < b"
+  assert_at_most     | "self.assertLessEqual"              | "Assertions that a <= b"
+  assert_greater     | "self.assertGreater"                | "Assertions that a > b"
+  assert_at_least    | "self.assertGreaterEqual"           | "Assertions that a >= b"
+  assert_raises      | standard_raises                     | "Assertions that the body of a `with` raises an error"
+  assert_raises_text | "self.assertRaisesRegex"            | "The same, with a pattern for the error's text as the second argument"
+  assertions         | "assert_* *.assert_* self.assert*"  | "All other assertions"
+  comparisons        | standard_comparisons                | "Calls that hold whenever their first two arguments are one value"
+  fail_calls         | "fail pytest.fail self.fail"        | "Calls that fail a test"
+  skip_calls         | standard_skips                      | "Calls that skip the rest of a test"
+  may_skip_calls     | "importorskip pytest.importorskip"  | "Calls that do so if outside code says so"
+  suppressors        | "suppress contextlib.suppress"      | "Calls that have a `with` ignore the errors that they name"
+  sub_tests          | "self.subTest"                      | "Calls that have a `with` change nothing"
+  stand_ins          | standard_stand_ins                  | "Calls that make a stand-in"
+  patchers           | standard_patchers                   | "Calls that have a `with` put a stand-in in a name's place"
+  preset_answers     | "return_value"                      | "Attributes that hold a stand-in's answer"
+  computed_answers   | "side_effect wraps"                 | "Attributes that have a stand-in work its answer out"
+  builtins           | standard_builtins                   | "The language's own calls, which change nothing and aren't under test"
+  pure_calls         | ""                                  | "Calls under test that change nothing, so that the same arguments give the same result"
 }
 
 const standard_skip_ifs = "skipif skip_if skipIf *.skipif *.skipIf"

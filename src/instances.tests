@@ -50,7 +50,7 @@ test "a test is given self, its class or nothing, and then its parameters" {
     ("@classmethod\n  def test_a(cls): assert cls.rate", "always_true"),
     ("@staticmethod\n  def test_a(a): assert a.rate", "effective"),
     ("@patch('a.b', return_value=5)\n  def test_a(self, m): assert m() == self.rate", "echo"),
-    ("def test_a(): assert f()", "? the test has no parameter for `self`"),
+    ("def test_a(): assert f()", "? the method has no parameter for `self`"),
   )
   expect verdicts_of("class TestA:\n  rate = 5\n  {header}") == ["TestA.test_a: {verdict}"]
 }

@@ -17,6 +17,7 @@ part top_level
 part switches
 part classes
 part subjects
+part hooks
 
 import ./config { Key }
 import ./expressions { Argument, Expr, Joiner, Relation }
@@ -65,6 +66,7 @@ pub type Runner {
   pub readonly classes: Frozen<List<Frozen<Class>>> = Frozen.of(List<Frozen<Class>>()),
   class_changes: Map<(Int, Text), Value> = Map(),  // What this path has set on them.
   instance: Instance? = none,
+  is_in_hook: Bool = false,
   file_scopes: Map<Int, Int> = Map(),
   max_work: Int,
   plan: Plan? = none,  // There's none while a file is loaded.
@@ -242,7 +244,12 @@ fn Runner.find(self, scope: Int, name: Str) -> Binding? {
 }
 
 fn Runner.note(edit self, span: Span, take event: Event) {
-  @steps.push(Step { span, origin: @frames.first()?.span else span, event })
+  @steps.push(Step {
+    span,
+    origin: @frames.first()?.span else span,
+    event,
+    is_in_hook: @is_in_hook,
+  })
 }
 
 fn Runner.spend(edit self, span: Span) {

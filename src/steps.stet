@@ -3,7 +3,7 @@ import ./lexer { Span }
 import ./values { Basis }
 
 // For a step in a helper, `origin` is the call in the test's own body. Otherwise it's `span`.
-pub data Step { span: Span, origin: Span, event: Event }
+pub data Step { span: Span, origin: Span, event: Event, is_in_hook: Bool = false }
 
 pub type Event =
   | inherited           // The test is run by an heir of its class.

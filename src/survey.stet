@@ -51,6 +51,7 @@ pub fn notes(test: Span, assertions: [Span], follow: fn(Plan) -> Path<Step>) -> 
 fn Survey.add(edit self, path: Path<Step>) {
   var held = Set<Place>(), caught = Set<Place>(), failing: Place? = none
   for step in path.steps {
+    if step.is_in_hook and step.event != :guessed { continue }
     place = Place { origin: step.origin, span: step.span }
     @visited.add(step.span)
     match step.event {

@@ -14,7 +14,11 @@ const mark_roles: List<Key> = [
 ]
 
 // What a test's decorators ask for.
-type Marks { may_fail: Span? = none, stand_ins: List<Value> = [] }
+type Marks {
+  may_fail: Span? = none,
+  stand_ins: List<Value> = [],
+  patches: List<(Int, Expr)> = [],  // With their scopes. A method's only begin after its hooks.
+}
 
 fn Runner.run_test(edit self, test: Closure) {
   code = readable_code(@suite, test.function)
@@ -29,6 +33,8 @@ fn Runner.run_test(edit self, test: Closure) {
   @apply_class_marks(test, edit marks)
   for mark in copy @file_marks.value { @apply_mark(0, mark, edit marks) }
 
+  if @instance?.class is some(class) { @run_hooks(class) }
+  for (home, patch) in replace(edit marks.patches, []) { @start_patch(home, patch, edit marks) }
   method = if @instance is some(instance) {
     attached(test, :instance, instance.class)
   } else {
@@ -69,7 +75,7 @@ fn Runner.scope_of_run(edit self, function: Closure, stand_ins: [Value], span: S
   parameters = readable_code(@suite, function.function).parameters
   first = first_argument_of(function)
   if parameters.size < first.size {
-    fail Problem { span, message: "the test has no parameter for `self`" }
+    fail Problem { span, message: "the method has no parameter for `self`" }
   }
 
   scope = @scope_for_call(function, first.first(), span)
@@ -79,6 +85,8 @@ fn Runner.scope_of_run(edit self, function: Closure, stand_ins: [Value], span: S
       known
     } else if @default_of(function, parameter.name) is some(fallback) {
       fallback
+    } else if @is_in_hook {
+      @heap.unknown()
     } else {
       @supplied_value(parameter.name, span)
     }
@@ -144,14 +152,19 @@ fn Runner.apply_mark(edit self, scope: Int, decorator: Expr, edit marks: Marks) 
       if not @holds(scope, first.value) { @skip(decorator.span) }
     }
     (some(:may_fail_marks), _) => marks.may_fail = decorator.span
-    (some(:patchers), :call(callee, arguments)) => {
-      patcher = @patcher(@prepare_call(scope, decorator.span, callee, arguments))
-      :patches(name, value, is_made) = patcher else panic("a patcher patches")
-      @plant(name, value, decorator.span)
-      if is_made { marks.stand_ins.push(value) }
-    }
+    (some(:patchers), :call(_, _)) if @instance is none =>
+      @start_patch(scope, decorator, edit marks)
+    (some(:patchers), :call(_, _)) => marks.patches.push((scope, decorator))
     else => fail unknown_mark(decorator)
   }
+}
+
+fn Runner.start_patch(edit self, scope: Int, decorator: Expr, edit marks: Marks) {
+  :call(callee, arguments) = decorator.form else panic("a patch is a call")
+  patcher = @patcher(@prepare_call(scope, decorator.span, callee, arguments))
+  :patches(name, value, is_made) = patcher else panic("a patcher patches")
+  @plant(name, value, decorator.span)
+  if is_made { marks.stand_ins.push(value) }
 }
 
 fn Runner.skip(edit self, span: Span) {
@@ -160,7 +173,8 @@ fn Runner.skip(edit self, span: Span) {
   fail @error(skip_error, is_deliberate: false)
 }
 
-// Hooks aren't followed, so whatever they could change is unknown by the time that a test runs.
+// A file's hooks aren't followed, so whatever they could change is unknown by the time that a test
+// runs.
 fn Runner.give_away_hooks(edit self, span: Span) {
   hooks = @named_functions().filter(((name, _)) => @suite.config.matches(:hook_names, name))
   @give_away_functions(hooks.map(((_, hook)) => Shape.function(hook)), span)

@@ -393,6 +393,12 @@ pub fn Heap.settle(edit self, value: Value, is_true: Bool, cause: Int? = none) {
   @affirm(if is_true { question } else { -question }, @epoch, cause, conjunction_depth)
 }
 
+// The same, where an assertion isn't to rely on that.
+pub fn Heap.settle_for_branches(edit self, value: Value, is_true: Bool) {
+  question = @question(value)
+  @affirm(if is_true { question } else { -question }, @epoch - 1, none, conjunction_depth)
+}
+
 fn Heap.affirm(edit self, question: Question, epoch: Int, cause: Int?, depth: Int) {
   @answers[question.abs()] = Answer { is_true: question > 0, epoch, cause }
   if depth == 0 { return }

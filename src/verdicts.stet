@@ -267,7 +267,9 @@ fn judge(suite: Suite, loaded: Runner, test: Closure, max_work: Int) -> Verdict 
 }
 
 fn weakness_of(path: [Step], has_assertion: Bool) -> Weakness {
-  shown = path.filter_map(step => weakness_shown_by(step.event))
+  // A hook's assertions wouldn't count even if they were sound.
+  own = path.filter(step => not step.is_in_hook or step.event == :skipped)
+  shown = own.filter_map(step => weakness_shown_by(step.event))
   shown.min_by(weakness => Int(weakness))
     else if has_assertion { Weakness.bypassed } else { Weakness.no_assertion }
 }
