@@ -194,7 +194,10 @@ fn Runner.call(edit self, call: Call) -> Value {
       @heap.made_by(result, call.callee)
     }
     _ if @heap.stand_in(call.callee) is not none => @call_stand_in(call)
-    else => @call_on_patch(call) else @call_on_own_value(call) else @call_outside(call)
+    else => @call_base_method(call)
+      else @call_on_patch(call)
+      else @call_on_own_value(call)
+      else @call_outside(call)
   }
 }
 
@@ -321,25 +324,61 @@ fn Runner.give_away(edit self, given: [Value], span: Span) {
 
 // Outside code may call a function that it's given, or may not. So no assertion in one counts, and
 // whatever it could change is given away with it.
-fn Runner.give_away_functions(edit self, take waiting: List<Shape>, span: Span) {
-  var seen = Set<Closure>()
-  while waiting.pop() is some(shape) {
-    :function(closure) = shape else fail own_instance(span)
-    if not seen.add(closure) { continue }
-    _ = readable_code(@suite, closure.function)
-    function = @suite.function(closure.function)
-    if @suite.seems_to_assert(closure.function.file, function.mentions) {
-      @note(span, :gave_away(function.name))
+fn Runner.give_away_functions(edit self, given: [Shape], span: Span) {
+  if not given.is_empty() { @give_away_code(given.map(shape => (shape, true)), span) }
+}
+
+// The same for what outside code can get at, but wasn't passed. That needn't be in the syntax.
+fn Runner.give_away_unseen(edit self, reached: [Value], span: Span) {
+  @give_away_code(@heap.share(reached).map(shape => (shape, false)), span)
+}
+
+// Each function or class comes with whether it was passed.
+fn Runner.give_away_code(edit self, take waiting: List<(Shape, Bool)>, span: Span) {
+  var seen = Set<(Shape, Bool)>(), reaches_self = false
+  while waiting.pop() is some((shape, is_passed)) {
+    if not seen.add((shape, is_passed)) { continue }
+    :function(closure) = shape else {
+      if is_passed and subject_in(Value { shape }) is some((subject, _)) {
+        waiting.append(@heap.share(@give_away_subject(subject, span)).map(inner => (inner, false)))
+      }
+
+      continue
     }
 
+    function = @suite.function(closure.function)
+    if is_passed {
+      _ = readable_code(@suite, closure.function)
+      if @seems_to_assert(closure.function.file, function.mentions) {
+        @note(span, :gave_away(function.name))
+      }
+    }
+
+    var named = first_argument_of(closure)
     var reached = @defaults_of(closure)
+    var subjects = Set<Subject>()
     for name in function.mentions {
-      if @find(closure.scope, name) is some(:value(value)) and subject_in(value) is none {
+      if @find(closure.scope, name) is some(:value(value)) { named.push(value) }
+    }
+
+    for value in named {
+      if subject_in(value) is some((subject, _)) {
+        subjects.add(subject)
+      } else {
         reached.push(value)
       }
     }
 
     @heap.work += function.mentions.size
-    waiting.append(@heap.share(reached))
+    waiting.append(@heap.share(reached).map(inner => (inner, is_passed)))
+
+    // A function that has `self` may pass it on to those that it calls.
+    if reaches_self { subjects.add(:instance) }
+    for subject in subjects {
+      if subject == :instance { reaches_self = true }
+      keeps = is_passed and @is_test_class(@class_of(subject))
+      exposed = @expose_to(closure.function, subject, keeps)
+      waiting.append(@heap.share(exposed).map(inner => (inner, keeps)))
+    }
   }
 }

@@ -133,13 +133,7 @@ fn names_bound_on(line: Line) -> List<Text> {
   }
 
   tokens = line.tokens
-  signs = outermost(tokens, token => statements.is_assignment_sign(token.text))
-  end = match tokens[0].text {
-    "del" | "import" | "from" => tokens.size
-    "for" => max(tokens.find_where(token => token.text == "in") else 0, signs.last() else 0)
-    else => signs.last() else 0
-  }
-
+  end = end_of_targets(tokens)
   var names = List<Text>()
   for at, token in tokens {
     (before, after) = (tokens.get(at - 1)?.text else "", tokens.get(at + 1)?.text else "")
@@ -150,4 +144,33 @@ fn names_bound_on(line: Line) -> List<Text> {
   }
 
   names
+}
+
+// This goes by tokens, so that it can be said of a function that's outside the syntax.
+fn attributes_set_in(lines: [Line]) -> Set<Text> {
+  var names = Set<Text>()
+  for line in lines {
+    tokens = line.tokens
+    if not tokens.any(token => token.text == ".") { continue }
+    end = end_of_targets(tokens)
+    for at in 2..tokens.size {
+      if tokens[at - 1].text != "." or tokens.get(at + 1)?.text is some("." | "(" | "[") {
+        continue
+      }
+
+      if at < end or tokens.get(at - 3)?.text == "as" { names.add(tokens[at].text) }
+    }
+  }
+
+  names
+}
+
+// Returns the position before which a line has all that it assigns to.
+fn end_of_targets(tokens: [Token]) -> Int {
+  last_sign = outermost(tokens, token => statements.is_assignment_sign(token.text)).last() else 0
+  match tokens[0].text {
+    "del" | "import" | "from" => tokens.size
+    "for" => max(tokens.find_where(token => token.text == "in") else 0, last_sign)
+    else => last_sign
+  }
 }

@@ -10,6 +10,7 @@ pub type Class {
   pub readonly order: List<Ancestor>,  // Where an attribute is looked for, beginning with itself.
   pub readonly problem: Problem?,      // Its own, or that of an ancestor.
   members: Map<Text, Binding> = Map(),
+  other_names: Set<Text> = Set(),  // The members that aren't tests, of which there are far fewer.
   markings: List<Marking>,
 }
 
@@ -105,8 +106,14 @@ fn Runner.fill_class(edit self, at: Int, home: Int) {
     markings = inner.read_marking(scope, marks, names)
   })
 
+  other_names = Set.of(members.filter_map((name, binding) => {
+    is_test = binding.function() is not none and @suite.config.matches(:test_names, name)
+    if is_test { none } else { copy name }
+  }))
+
   @edit_class(at, class => {
     class.members = copy members
+    class.other_names = copy other_names
     class.markings.extend(markings)
     class.problem = class.problem else reshaping else trouble
   })
@@ -208,7 +215,7 @@ fn Runner.inherited(self, class: Int, name: Str, after: Int? = none) -> Binding?
   end = if start <= case < order.size - 1 and @is_case_method(name) { case } else { order.size }
   for ancestor in order[start..end] {
     :own(at) = ancestor else continue
-    if @class_changes.get((at, "{name}")) is some(changed) { return :value(changed) }
+    if @class_changes.get((at, "{name}")) is some(changed) { return :value(try changed) }
     if @classes[at].members.get(name) is some(binding) { return binding }
   }
 

@@ -11,6 +11,7 @@ fn Runner.put_within_reach(edit self, value: Value, span: Span) {
 // Outside code is called, and may do anything to them.
 fn Runner.give_away_within_reach(edit self, span: Span) {
   @note_outside_run(span)
+  @give_away_stored(span)
   if not @heap.within_reach.is_empty() { @give_away(replace(edit @heap.within_reach, []), span) }
 }
 

@@ -18,9 +18,10 @@ part switches
 part classes
 part subjects
 part hooks
+part exposure
 
 import ./config { Key }
-import ./expressions { Argument, Expr, Joiner, Relation }
+import ./expressions { Argument, Constant, Expr, Joiner, Relation }
 import ./lexer { Problem, Span }
 import ./modules
 import ./paths { Ending, Fork, ForkKind, Path, Plan, Repeat, Site }
@@ -64,7 +65,7 @@ pub type Runner {
   scopes: List<Frozen<Scope>> = [],
   headers: Frozen<List<Header>> = Frozen.of(List<Header>()),
   pub readonly classes: Frozen<List<Frozen<Class>>> = Frozen.of(List<Frozen<Class>>()),
-  class_changes: Map<(Int, Text), Value> = Map(),  // What this path has set on them.
+  class_changes: Map<(Int, Text), Value?> = Map(),  // None is for what now comes from outside.
   instance: Instance? = none,
   is_in_hook: Bool = false,
   file_scopes: Map<Int, Int> = Map(),

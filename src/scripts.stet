@@ -26,7 +26,8 @@ pub data Function {
   is_decorated: Bool,
   is_local_helper: Bool = false,  // It's nested, and the function around it calls it.
   mentions: Set<Text>,
-  own_words: Set<Text>,  // The mentions that are only its parameters, variables or labels.
+  own_words: Set<Text>,       // The mentions that are only its parameters, variables or labels.
+  attributes_set: Set<Text>,  // The b of each `a.b = c`.
   fixture: Fixture?,
   code: Parsed,
 }
@@ -254,6 +255,7 @@ fn parse_function(lines: [Line], at: Int, name: Str, take home: Home) -> Functio
     is_decorated: first < at,
     mentions: lexer.mentions_in(own_lines),
     own_words,
+    attributes_set: attributes_set_in(own_lines),
     fixture: if may_be_fixture { read_fixture(lines[first..at], parameters) } else { none },
     code,
   }

@@ -67,7 +67,9 @@ const update_operators: List<Text> = [
   "+=", "-=", "*=", "/=", "//=", "%=", "**=", "&=", "|=", "^=", "<<=", ">>=",
 ]
 
-pub fn is_assignment_sign(text: Str) -> Bool { text == "=" or update_operators.has(text) }
+pub fn is_assignment_sign(text: Str) -> Bool {
+  text.ends_with("=") and (text == "=" or update_operators.has(text))
+}
 
 // Python's own limit.
 const max_block_depth = 100

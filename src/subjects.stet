@@ -2,7 +2,13 @@
 part of runner
 
 // The test's `self`. Its attributes are followed as a function's variables are.
-type Instance { class: Int, attributes: Map<Text, Value> = Map() }
+type Instance {
+  class: Int,
+  attributes: Map<Text, Value> = Map(),
+  is_given_away: Bool = false,
+  watched: Map<Text, Bool> = Map(),  // What its callbacks name, and whether they may set that.
+  unseen: Set<Text> = Set(),  // What outside code can get at, and was stored since that last ran.
+}
 
 // Returns the state from which the tests of a class are followed.
 pub fn Runner.for_class(self, class: Int) -> Runner {
@@ -110,6 +116,10 @@ fn Runner.store(edit self, subject: Subject, name: Str, value: Value, span: Span
     @need_plain_method(method)
   }
 
+  if edit @instance is some(instance) and (instance.is_given_away or instance.watched.has(name)) {
+    instance.unseen.add(name)
+  }
+
   if subject == :instance and edit @instance is some(instance) {
     instance.attributes[name] = value
   } else if @plan is not none {
@@ -121,7 +131,11 @@ fn Runner.store(edit self, subject: Subject, name: Str, value: Value, span: Span
 
     if name == switch_name { @set_switch(Shape.subject(subject), :value(value), span) }
     @note_overwritten(copy @classes[class].members.get(name), name, span)
-    @edit_class(class, changed => changed.members[name] = :value(value))
+    _ = @class_changes.swap_remove((class, "{name}"))
+    @edit_class(class, changed => {
+      changed.members[name] = :value(value)
+      changed.other_names.add(name)
+    })
   }
 }
 
