@@ -19,11 +19,12 @@ fn Discovery.collect_classes(
 
     obstacle = obstacle_in(suite, loaded, at, is_collected)
     runner = loaded.for_class(at)
+    extended = setups.for_class(suite, runner)
     for test in loaded.tests_of(at) {
       is_off = class.problem is none and runner.where_turned_off(test) is not none
       verdict = match obstacle {
         some(common) if not is_off => copy common
-        else => judge_after(setups, suite, runner, test, max_work)
+        else => judge_after(extended else setups, suite, runner, test, max_work)
       }
 
       @record(suite, test.function, as_run_by(suite, class.id, test.function, verdict), class.id)

@@ -1,20 +1,23 @@
 // The methods that the runner calls before a test in a class.
 part of runner
 
-// In the order in which they're called.
 const class_hooks: List<Text> = ["setUpClass", "setup_class"]
-const instance_hooks: List<Text> = ["setup_method", "setUp"]
 
-fn Runner.run_hooks(edit self, class: Int) {
+// Fixtures may run before any of these, but not after `setUp`.
+fn Runner.run_hooks(edit self, class: Int, test: Closure, span: Span) {
   @is_in_hook = true
+  @give_away_preparers(test, span)
   for name in class_hooks { @run_hook(:class(class), name) }
-  for name in instance_hooks { @run_hook(:instance, name) }
+  @run_hook(:instance, "setup_method")
+  @give_away_preparers(test, span)
+  @run_hook(:instance, "setUp")
   @is_in_hook = false
 }
 
 fn Runner.run_hook(edit self, subject: Subject, name: Str) {
   class = @class_of(subject)
   :function(hook) = (@inherited(class, name) else return).needed().shape else return
+  if @suite.function(hook.function).fixture?.is_automatic == true { return }
   code = readable_code(@suite, hook.function)
   @need_harmless_marks(hook, code)
   method = if hook.attachment == :plain {

@@ -18,6 +18,7 @@ part switches
 part classes
 part subjects
 part hooks
+part class_fixtures
 part exposure
 
 import ./config { Key }

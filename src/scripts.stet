@@ -32,8 +32,8 @@ pub data Function {
   code: Parsed,
 }
 
-// What the runner makes of a decorated function at the top level, if that's a fixture. This is read
-// from tokens, since most fixtures have a `yield`, which is outside the syntax.
+// What the runner makes of a decorated function that isn't nested, if that's a fixture. This is
+// read from tokens, since most fixtures have a `yield`, which is outside the syntax.
 pub data Fixture {
   name: Text?,  // In place of the function's own.
   is_automatic: Bool,
@@ -246,7 +246,13 @@ fn parse_function(lines: [Line], at: Int, name: Str, take home: Home) -> Functio
   parameters = parameters_on(lines[at])
   var own_words = lexer.variables_and_labels_in(own_lines)
   for (parameter, _) in parameters { own_words.add(parameter) }
-  may_be_fixture = first < at and home == :top_level
+  is_property = decorators.any(
+    line => line.tokens.last()?.text is some("property" | "cached_property" | "setter")
+  )
+  is_method = home is :in_class(_, _)
+  may_be_fixture =
+    not decorators.is_empty() and (home == :top_level or (is_method and not is_property))
+  supplied = parameters[min(if is_method and kind != :static { 1 } else { 0 }, parameters.size)..]
   Function {
     name,
     span: lines[at].tokens[0].span,
@@ -256,7 +262,7 @@ fn parse_function(lines: [Line], at: Int, name: Str, take home: Home) -> Functio
     mentions: lexer.mentions_in(own_lines),
     own_words,
     attributes_set: attributes_set_in(own_lines),
-    fixture: if may_be_fixture { read_fixture(lines[first..at], parameters) } else { none },
+    fixture: if may_be_fixture { read_fixture(decorators, supplied) } else { none },
     code,
   }
 }

@@ -4,26 +4,53 @@ import ./runner { Runner }
 import ./suites { FunctionId, Suite }
 import ./values { Closure }
 
-// What runs before the tests of one file.
+// What runs before the tests of one file, or of one of its classes.
 pub type Setups {
-  // For each name, the nearest fixture comes first, and hides those in other files.
+  file: Int,
+
+  // For each name, the nearest fixture comes first, and hides those of other files and classes.
   fixtures: Map<Text, List<FunctionId>> = Map(),
+  skipping_hook: Text? = none,
   skipping_all: Text? = none,
 }
 
 pub fn Setups.new(suite: Suite, file: Int, loaded: Runner) -> Setups {
-  var setups = Setups {}
+  var setups = Setups { file }
   if not suite.sees_a_skip(file) { return setups }
   homes = [file] + suite.shared_files_of(file)
   for home in homes + plugins_of(suite, homes) { setups.add_fixtures(suite, home) }
 
-  automatic = setups.fixtures.filter_map((name, found) => {
+  setups.skipping_hook = skipping_hook(suite, file, loaded)
+  setups.find_skipping_all(suite)
+  setups
+}
+
+// Returns what runs before the tests of the class that `runner` is for, if it adds anything.
+pub fn Setups.for_class(self, suite: Suite, runner: Runner) -> Setups? {
+  own = try runner.preparation()
+  if not suite.sees_a_skip(@file) or (own.fixtures.is_empty() and own.hooks.is_empty()) {
+    return none
+  }
+
+  var setups = copy self
+  for name, method in own.fixtures {
+    setups.fixtures.get_or_insert(name, []).insert(0, method.function)
+  }
+
+  if own.hooks.first_where(hook => suite.seems_to_skip(hook.function, @file)) is some(hook) {
+    setups.skipping_hook = @skipping_hook else suite.function(hook.function).name
+  }
+
+  setups.find_skipping_all(suite)
+  setups
+}
+
+fn Setups.find_skipping_all(edit self, suite: Suite) {
+  automatic = @fixtures.filter_map((name, found) => {
     if found.any(id => suite.function(id).fixture?.is_automatic == true) { name } else { none }
   })
 
-  setups.skipping_all = skipping_hook(suite, file, loaded)
-    else automatic.first_where(name => setups.may_skip(suite, name))
-  setups
+  @skipping_all = @skipping_hook else automatic.first_where(name => @may_skip(suite, name))
 }
 
 // Returns the name of a hook or a fixture that may skip a test of this file.
@@ -40,7 +67,7 @@ fn skipping_hook(suite: Suite, file: Int, loaded: Runner) -> Text? {
   for (name, hook) in loaded.named_functions() {
     is_sure = sure_hooks.has(name)
     is_named = suite.config.matches(:hook_names, name) and not name.starts_with("tear")
-    if not ((is_sure or is_named) and suite.seems_to_skip(hook.function)) { continue }
+    if not ((is_sure or is_named) and suite.seems_to_skip(hook.function, file)) { continue }
     is_called = loaded.used.has(hook.function)
       or [file, hook.function.file].any(
         home => suite.scripts[home].functions.any(function => function.mentions.has(name))
@@ -83,10 +110,9 @@ fn Setups.add_fixtures(edit self, suite: Suite, home: Int) {
     if not seen.add((file, copy wanted)) { continue }
     script = suite.scripts[file]
     lists_exports = script.mentions.has("__all__")
-    for index, function in script.functions {
-      fixture = function.fixture else continue
-      name = wanted.name_for(function.name, lists_exports) else continue
-      @fixtures.get_or_insert(fixture.name else name, []).push_unique(FunctionId { file, index })
+    for id in suite.fixtures_in(file) {
+      name = wanted.name_for(suite.function(id).name, lists_exports) else continue
+      @fixtures.get_or_insert(suite.function(id).fixture?.name else name, []).push_unique(id)
     }
 
     for imported in script.imports {
@@ -112,14 +138,14 @@ fn Setups.may_skip(self, suite: Suite, wanted: Str) -> Bool {
     found = @fixtures.get(name) else continue
 
     // One that asks for its own name gets the one that it hides.
-    var file = found[0].file, goes_on = false
+    var home = (found[0].file, suite.class_of(found[0])), goes_on = false
     for id in found {
-      if id.file != file {
+      if (id.file, suite.class_of(id)) != home {
         if not replace(edit goes_on, false) { break }
-        file = id.file
+        home = (id.file, suite.class_of(id))
       }
 
-      if suite.seems_to_skip(id) { return true }
+      if suite.seems_to_skip(id, @file) { return true }
       fixture = suite.function(id).fixture else panic("only fixtures are kept")
       if fixture.requests.has(name) { goes_on = true }
       waiting.extend(fixture.requests)

@@ -4,6 +4,7 @@ part of runner
 // The test's `self`. Its attributes are followed as a function's variables are.
 type Instance {
   class: Int,
+  preparation: Frozen<Preparation>,
   attributes: Map<Text, Value> = Map(),
   is_given_away: Bool = false,
   watched: Map<Text, Bool> = Map(),  // What its callbacks name, and whether they may set that.
@@ -12,7 +13,7 @@ type Instance {
 
 // Returns the state from which the tests of a class are followed.
 pub fn Runner.for_class(self, class: Int) -> Runner {
-  Runner { ..self, instance: Instance { class } }
+  Runner { ..self, instance: Instance { class, preparation: Frozen.of(@find_preparation(class)) } }
 }
 
 fn Runner.class_of(self, subject: Subject) -> Int {

@@ -25,15 +25,18 @@ pub type Suite {
   importers: Importers,
   mentions: Set<Text>,
   assertions: Set<Text>,
+  checks: Set<Text>,  // With the stand-ins and the patchers.
   skips: Set<Text>,
   files_near_skips: Set<Int>,  // Those that have one, or import a file that has.
 
   // These go by names, so each comes with the files that can see such a function. What's said of a
   // test mustn't depend on any other file.
   asserting_functions: Map<Text, Set<Int>>,
+  checking_functions: Map<Text, Set<Int>>,
   skipping_functions: Map<Text, Set<Int>>,
   checking_fixtures: Map<Text, Set<Int>>,
   skipping_fixtures: Map<Text, Set<Int>>,
+  instance_fixtures: Map<FunctionId, Set<Int>>,  // Those that get at a test's class or its `self`.
 }
 
 pub fn Suite.new(sources: [Source], take config: Config) -> Suite {
@@ -71,17 +74,21 @@ pub fn Suite.new(sources: [Source], take config: Config) -> Suite {
     importers,
     mentions,
     assertions,
+    checks,
     skips: Set(),
     files_near_skips: Set(),
     asserting_functions: Map(),
+    checking_functions: Map(),
     skipping_functions: Map(),
     checking_fixtures: Map(),
     skipping_fixtures: Map(),
+    instance_fixtures: Map(),
   }
 
   suite.asserting_functions = suite.find_users(assertions, script => suite.uses_in(script))
-  suite.checking_fixtures = suite.find_checking_fixtures(checks.union(suite.names_for([:patchers])))
+  suite.find_checks()
   suite.find_skips()
+  suite.find_instance_fixtures()
   suite
 }
 
@@ -153,13 +160,25 @@ fn Suite.find_users(
   found
 }
 
-// Finds the fixtures that `is_wanted` holds for, given their files.
-fn Suite.find_fixtures(self, is_wanted: fn(Int, Function) -> Bool) -> Map<Text, Set<Int>> {
+// Returns a file's own fixtures, and not those of its classes.
+pub fn Suite.fixtures_in(self, file: Int) -> List<FunctionId> {
+  var found = List<FunctionId>()
+  for index, function in @scripts[file].functions {
+    if function.fixture is not none and function.home == :top_level {
+      found.push(FunctionId { file, index })
+    }
+  }
+
+  found
+}
+
+// Finds the fixtures that `is_wanted` holds for.
+fn Suite.find_fixtures(self, is_wanted: fn(FunctionId) -> Bool) -> Map<Text, Set<Int>> {
   var found = Map<Text, Set<Int>>()
-  for file, script in @scripts {
-    for function in script.functions {
-      name = (function.fixture else continue).name else function.name
-      if @mentions.has(name) and is_wanted(file, function) {
+  for file in 0..@scripts.size {
+    for id in @fixtures_in(file) {
+      name = @function(id).fixture?.name else @function(id).name
+      if @mentions.has(name) and is_wanted(id) {
         _ = @importers.spread(file, edit found.get_or_insert(name, Set()))
       }
     }
@@ -168,11 +187,31 @@ fn Suite.find_fixtures(self, is_wanted: fn(Int, Function) -> Bool) -> Map<Text, 
   found
 }
 
-fn Suite.find_checking_fixtures(self, names: Set<Text>) -> Map<Text, Set<Int>> {
-  users = @find_users(names, script => @uses_in(script))
-  @find_fixtures((file, function) => {
-    function.mentions.any(name => names.has(name) or is_seen_from(file, name, users))
+fn Suite.find_checks(edit self) {
+  @checks.add_all(@names_for([:patchers]))
+  @checking_functions = @find_users(@checks, script => @uses_in(script))
+  @checking_fixtures = @find_fixtures(id => @seems_to_check(id.file, id))
+}
+
+// Returns whether a function seems to lead to an assertion or a stand-in, as a file sees it.
+pub fn Suite.seems_to_check(self, file: Int, id: FunctionId) -> Bool {
+  @function(id).mentions.any(name => {
+    @checks.has(name) or is_seen_from(file, name, @checking_functions)
   })
+}
+
+fn Suite.find_instance_fixtures(edit self) {
+  for file in 0..@scripts.size {
+    for id in @fixtures_in(file) {
+      if @function(id).mentions.has_any(Set.of(["request.cls", "request.instance"])) {
+        _ = @importers.spread(file, edit @instance_fixtures.get_or_insert(id, Set()))
+      }
+    }
+  }
+}
+
+pub fn Suite.fixtures_with_test_instance(self, file: Int) -> List<FunctionId> {
+  @instance_fixtures.filter_map((id, files) => if files.has(file) { id } else { none })
 }
 
 // `skip` is a common word, so it doesn't count as the name of a variable or of an argument.
@@ -201,9 +240,12 @@ fn Suite.find_skips(edit self) {
     uses
   })
 
-  @skipping_fixtures = @find_fixtures((file, function) => {
-    ways_to_skip(function).any(name => @is_skipping_name(file, name))
-  })
+  @skipping_fixtures = @find_fixtures(id => @may_lead_to_skip(id.file, id))
+}
+
+// Returns whether a fixture seems to skip, or to ask for one that does, as a file sees it.
+pub fn Suite.may_lead_to_skip(self, file: Int, id: FunctionId) -> Bool {
+  ways_to_skip(@function(id)).any(name => @is_skipping_name(file, name))
 }
 
 fn ways_to_skip(function: Function) -> List<Text> {
@@ -216,9 +258,11 @@ fn Suite.is_skipping_name(self, file: Int, name: Str) -> Bool {
 
 pub fn Suite.sees_a_skip(self, file: Int) -> Bool { @files_near_skips.has(file) }
 
-// Returns whether a function has a skip in it, or seems to call one that has.
-pub fn Suite.seems_to_skip(self, id: FunctionId) -> Bool {
-  @function(id).outer_names().any(name => @is_skipping_name(id.file, name))
+// Returns whether a function has a skip in it, or seems to call one that has. A method may call
+// what only the test's own file can see.
+pub fn Suite.seems_to_skip(self, id: FunctionId, test_file: Int) -> Bool {
+  file = if @class_of(id) is none { id.file } else { test_file }
+  @function(id).outer_names().any(name => @is_skipping_name(file, name))
 }
 
 pub fn Suite.shared_files_of(self, file: Int) -> List<Int> {

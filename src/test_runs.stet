@@ -33,7 +33,7 @@ fn Runner.run_test(edit self, test: Closure) {
   @apply_class_marks(test, edit marks)
   for mark in copy @file_marks.value { @apply_mark(0, mark, edit marks) }
 
-  if @instance?.class is some(class) { @run_hooks(class) }
+  if @instance?.class is some(class) { @run_hooks(class, test, span) }
   for (home, patch) in replace(edit marks.patches, []) { @start_patch(home, patch, edit marks) }
   method = if @instance is some(instance) {
     attached(test, :instance, instance.class)
@@ -99,9 +99,15 @@ fn Runner.scope_of_run(edit self, function: Closure, stand_ins: [Value], span: S
 
 // The runner supplies a test's parameters, so they're values from outside.
 fn Runner.supplied_value(edit self, name: Str, span: Span) -> Value {
-  reason = if @suite.is_checking_fixture(@file, name) {
+  (checks, skips) = match @preparation()?.fixtures.get(name) {
+    some(own) =>
+      (@suite.seems_to_check(@file, own.function), @suite.may_lead_to_skip(@file, own.function))
+    none => (@suite.is_checking_fixture(@file, name), @suite.is_skipping_fixture(@file, name))
+  }
+
+  reason = if checks {
     "with an assertion or a stand-in"
-  } else if @suite.is_skipping_fixture(@file, name) {
+  } else if skips {
     "that may skip the test"
   } else {
     return @heap.unknown()
