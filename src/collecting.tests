@@ -156,3 +156,92 @@ test "the worst verdict is shown, and on a tie the first by file and line" {
     "    test_a.py:4: `TestY` inherits the test",
   ]
 }
+
+test "a method is listed once, where it's written, and counts as inherited if its override calls it" {
+  base = """
+    class PriceChecks:
+        names = ["pen", "ink"]
+
+        def test_open(self):
+            assert is_open()
+
+        def test_prices(self):
+            for name in self.names:
+                assert price(name) > 0
+    """
+
+  shop = """
+    from base import PriceChecks
+
+    class TestShop(PriceChecks):
+        pass
+
+    class TestSale(PriceChecks):
+        names = []
+
+    class RefundChecks:
+        def test_refund(self):
+            assert refund("pen") == 250
+
+        def test_late(self):
+            assert refund("ink") == 0
+
+    class TestRefund(RefundChecks):
+        def test_refund(self):
+            assert refund("pen") == 200
+
+        def test_late(self):
+            wait(90)
+            super().test_late()
+    """
+
+  expect report_of([("tests/base.py", base), ("tests/test_shop.py", shop)]) == """
+    effective       tests/base.py:4 PriceChecks.test_open
+    suspect         tests/base.py:7 PriceChecks.test_prices: passes without reaching an assertion
+        tests/test_shop.py:6: `TestSale` inherits the test
+        line 8: `self.names` is empty, so the loop's body never runs
+        the test ends without failing
+    never run       tests/test_shop.py:10 RefundChecks.test_refund: no collected class has it
+    effective       tests/test_shop.py:13 RefundChecks.test_late
+    effective       tests/test_shop.py:17 TestRefund.test_refund
+    effective       tests/test_shop.py:20 TestRefund.test_late
+
+    6 tests: 4 effective, 1 suspect, 1 never run, 0 not understood
+
+    """
+}
+
+// Returns the verdicts on the two methods that an override hides, the farther one first.
+fn overridden(override: Str, middle: Str = "assert f()") -> List<Text> {
+  base = "class A:\n  {method}\nclass B(A):\n  def test_a(self): {middle}"
+  heir = "import base\nfrom base import A, B\nclass TestC(B):\n{trial.indented(override)}"
+  verdicts_in([("base.py", base), ("test_a.py", heir)]).first_items(2).map(line => {
+    if line.ends_with("effective") {
+      "runs"
+    } else {
+      line.replace("not_a_test_file", "never")[10..]
+    }
+  })
+}
+
+test "only the method that's really called counts, however that's written" {
+  (override, verdicts) = each(
+    ("def test_a(self): super().test_a()", ["never", "runs"]),
+    ("def test_a(self): super(TestC, self).test_a()", ["never", "runs"]),
+    ("def test_a(self): super(B, self).test_a()", ["runs", "never"]),
+    ("def test_a(self): B.test_a(self)", ["never", "runs"]),
+    ("def test_a(self): base.A.test_a(self)", ["runs", "never"]),
+    ("def test_a(self, *a):\n  assert f()\n  super().test_a(*a)", ["never", "runs"]),
+    ("def test_a(self): self.old()\ndef old(self): super().test_a()", ["never", "runs"]),
+    ("test_a = None\ndef test_b(self): super().test_a()", ["never", "runs"]),
+    ("def test_a(self): shop.test_a()", ["never", "never"]),
+    ("def test_a(self): super().check()", ["never", "never"]),
+    ("@skip\ndef test_a(self): super().test_a()", ["never", "never"]),
+  )
+  expect overridden(override).join(" ") == verdicts.join(" ")
+}
+
+test "a call is followed up through each override" {
+  expect overridden("def test_a(self): super().test_a()", middle: "super().test_a()")
+    == ["runs", "runs"]
+}

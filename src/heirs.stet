@@ -20,14 +20,23 @@ fn Discovery.collect_classes(
     obstacle = obstacle_in(suite, loaded, at, is_collected)
     runner = loaded.for_class(at)
     extended = setups.for_class(suite, runner)
-    for test in loaded.tests_of(at) {
-      is_off = class.problem is none and runner.where_turned_off(test) is not none
-      verdict = match obstacle {
-        some(common) if not is_off => copy common
-        else => judge_after(extended else setups, suite, runner, test, max_work)
+    var tests = loaded.tests_of(at)
+
+    // A method that its override calls counts as inherited.
+    for are_own in [true, false] {
+      var running = List<Closure>()
+      for test in tests {
+        is_off = class.problem is none and runner.where_turned_off(test) is not none
+        verdict = match obstacle {
+          some(common) if not is_off => copy common
+          else => judge_after(extended else setups, suite, runner, test, max_work)
+        }
+
+        if verdict is not :never_run(_) { running.push(test) }
+        @record(suite, test.function, as_run_by(suite, class.id, test.function, verdict), class.id)
       }
 
-      @record(suite, test.function, as_run_by(suite, class.id, test.function, verdict), class.id)
+      if are_own { tests = runner.tests_called_by(running) }
     }
   }
 }

@@ -17,6 +17,7 @@ part top_level
 part switches
 part classes
 part subjects
+part overrides
 part hooks
 part class_fixtures
 part exposure
