@@ -245,3 +245,76 @@ test "a call is followed up through each override" {
   expect overridden("def test_a(self): super().test_a()", middle: "super().test_a()")
     == ["runs", "runs"]
 }
+
+test "a method is listed for a reason of its own, or of its class" {
+  source = """
+    class TestCart:
+        def test_total(self):
+            assert total() == 200
+
+        def test_total(self):
+            assert total() == 250
+
+        def tset_tax(self):
+            assert tax(100) == 8
+
+    class TestRefund:
+        def test_early(self):
+            assert refund(1) == 250
+
+    class TestRefund:
+        def test_late(self):
+            assert refund(90) == 0
+
+    class CouponTests:
+        def test_half(self):
+            assert total("HALF") == 125
+
+    class TestStock:
+        def __init__(self):
+            self.name = "pen"
+
+        def test_count(self):
+            assert stock(self.name) == 3
+    """
+  expect report_on(source) == """
+    never run       tests/test_shop.py:2 TestCart.test_total: its name is overwritten on line 5
+    effective       tests/test_shop.py:5 TestCart.test_total
+    never run       tests/test_shop.py:8 TestCart.tset_tax: its name doesn't match test_names, and nothing calls it
+    never run       tests/test_shop.py:12 TestRefund.test_early: its class is overwritten on line 15
+    effective       tests/test_shop.py:16 TestRefund.test_late
+    never run       tests/test_shop.py:20 CouponTests.test_half: no collected class has it
+    never run       tests/test_shop.py:27 TestStock.test_count: its class has an `__init__`
+
+    7 tests: 2 effective, 0 suspect, 5 never run, 0 not understood
+
+    """
+}
+
+test "a misnamed method is listed as a function is, not counting self" {
+  definition = each(
+    "def verify(SELF): assert f()",
+    "def verify(SELF a): assert a",
+    "def Test_a(SELF a): assert a",
+    "@slow\ndef verify(SELF): assert f()",
+    "def verify(SELF): f()",
+    "def setUpAll(SELF): assert f()",
+    "def verify(SELF): assert f()\ndef other(SELF a): a.verify()",
+  )
+  header = each("class TestA:", "class A(TestCase):", "class ATests:")
+  expect verdicts_of("{header}\n{trial.indented(definition.replace("SELF", "self,"))}").size
+    == verdicts_of(definition.replace("SELF", "")).size
+}
+
+test "a method that something else may call isn't taken for a misnamed test" {
+  verify = "def verify(self): self.assertTrue(f())"
+  base = ("base.py", "class Base:\n  def check(self): self.verify(assert_true)"[..])
+  source = each(
+    "class Fake:\n  {verify}",
+    "class Handler(web.Handler):\n  {verify}",
+    "from base import Base\nclass TestA(Base):\n  {verify}",
+    "class A(TestCase):\n  def __init__(self): assert f()\n  def runTest(self): assert f()",
+  )
+  expect verdicts_in([base, ("test_a.py", source)]) == []
+  expect verdicts_of("class TestA(web.Checks):\n  {verify}")[0].starts_with("TestA.verify: ?")
+}

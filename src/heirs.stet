@@ -12,7 +12,9 @@ fn Discovery.collect_classes(
     class = loaded.classes[at]
     is_collected = class.has_test_base() or suite.config.matches(:test_classes, name)
     if not (is_collected or class.has_unknown_base() or class.problem is not none) { continue }
-    for ancestor in class.lineage() { @test_classes.add(loaded.classes[ancestor].id) }
+    lineage = class.lineage().map(ancestor => loaded.classes[ancestor].id)
+    if is_collected or not loaded.tests_of(at).is_empty() { @test_classes.extend(lineage) }
+    if class.has_unknown_base() { @with_unknown_base.extend(lineage) }
     for (method, problem) in loaded.unfollowed_tests_of(at) {
       @record(suite, method, :not_understood(problem), class.id)
     }
@@ -97,4 +99,30 @@ fn Discovery.unclaimed_verdict(self, suite: Suite, test: FunctionId, class: Clas
   if @unloaded.get(test.file) is some(verdict) { return verdict }
   if suite.class(class).problem is some(problem) { return :not_understood(problem) }
   :never_run(@unclaimed.get(test) else Absence.never_defined)
+}
+
+// unittest calls these itself.
+const runner_methods: List<Text> = [
+  "run", "runTest", "asyncSetUp", "asyncTearDown", "doCleanups", "skipTest", "subTest",
+]
+
+// Returns the verdict on a method that looks like a test, but hasn't a test's name. One in a class
+// that has nothing to do with tests, such as a fake, is there for the code under test to call.
+fn Discovery.misnamed_method(self, suite: Suite, method: Function, class: ClassId) -> Verdict? {
+  written = suite.class(class)
+  is_special = runner_methods.has(method.name)
+    or (method.name.starts_with("__") and method.name.ends_with("__"))
+  if is_special or written.is_nested or suite.mentions_method(class.file, method.name) {
+    return none
+  }
+
+  holds_tests = written.name.lower_ascii().contains("test")
+    or suite.config.matches(:test_classes, written.name)
+    or suites.has_test_base(written, suite.config)
+    or @test_classes.has(class)
+    or suite.methods_in(class).any(id => suite.config.matches(:test_names, suite.function(id).name))
+  if not holds_tests { return none }
+  if not @with_unknown_base.has(class) { return :never_run(:not_a_test_name) }
+  message = "its name doesn't match test_names, but an outside base of its class may call it"
+  :not_understood(Problem { span: method.span, message })
 }

@@ -111,3 +111,32 @@ test "--json has a line for each test" with scenarios {
     expect lines[2].contains(`"path":[{"file":"tests/test_cart.py","line":8,"text":`)
   })
 }
+
+test "the settings say which classes are collected" with scenarios {
+  source = """
+    from web import WebCase
+
+    class CartSpec:
+        def test_total(self):
+            assert total() == 250
+
+    class Pages(WebCase):
+        def test_home(self):
+            self.assertEqual(self.client.get("/").status, 200)
+    """
+
+  listed = """
+    \{"name":"CartSpec.test_total","file":"tests/test_shop.py","line":4,"verdict":"effective","path":[],"notes":[]}
+    \{"name":"Pages.test_home","file":"tests/test_shop.py","line":8,"verdict":"effective","path":[],"notes":[]}
+
+    """
+
+  settings = "test_classes += *Spec\ntest_bases += WebCase\n"
+  scenarios.run(
+    main,
+    autostart: false,
+    files: [("tests/test_shop.py", source), ("ours.conf", settings)],
+    () => expect run_command("tests --settings ours.conf --json")
+      == CommandResult { stdout: listed },
+  )
+}

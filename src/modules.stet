@@ -9,8 +9,8 @@ pub type Modules {
   pub readonly all_files: Set<Int> = Set(),
 }
 
-// For each file, those that import it.
-pub type Importers { by_file: Map<Int, List<Int>> = Map() }
+// For each file, those that import it, and those that it imports.
+pub type Importers { by_file: Map<Int, List<Int>> = Map(), imported: Map<Int, List<Int>> = Map() }
 
 // The runner loads a file of this name for all the tests in its folder and below.
 const shared_fixtures = "conftest"
@@ -64,6 +64,19 @@ pub fn Modules.shared_files_above(self, path: Str) -> List<Int> {
 
 fn Importers.add(edit self, imported: Int, importer: Int) {
   @by_file.get_or_insert(imported, []).push(importer)
+  @imported.get_or_insert(importer, []).push(imported)
+}
+
+// Returns these files, with all that they import, directly or not.
+pub fn Importers.seen_from(self, files: [Int]) -> Set<Int> {
+  var seen = Set.of(files), at = 0
+  while at < seen.size {
+    file = seen.key_at(at)
+    at += 1
+    for imported in @imported.get(file) else continue { seen.add(imported) }
+  }
+
+  seen
 }
 
 // Adds a file to `reached`, with all that import it, directly or not. Returns those that are new.

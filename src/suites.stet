@@ -107,7 +107,7 @@ fn is_assertion(name: Str, settings: Config) -> Bool {
   not is_data and assertion_keys.any(key => settings.matches(key, name))
 }
 
-fn has_test_base(class: Class, settings: Config) -> Bool {
+pub fn has_test_base(class: Class, settings: Config) -> Bool {
   class.base_mentions.any(name => settings.matches(:test_bases, name.trim_prefix(".")))
 }
 
@@ -293,6 +293,17 @@ pub fn Suite.mentions_name(self, file: Int, name: Str) -> Bool {
   var reached = Set<Int>()
   @importers.spread(file, edit reached)
     .any(importer => is_mentioned(name, @scripts[importer].mentions))
+}
+
+// The same for a method, which a base class in an imported file may call too.
+pub fn Suite.mentions_method(self, file: Int, name: Str) -> Bool {
+  if @mentions_name(file, name) { return true }
+  attribute = ".{name}"
+  if not @mentions.has(attribute) { return false }
+  var heirs = Set<Int>()
+  @importers.seen_from(@importers.spread(file, edit heirs)).any(other => {
+    @modules.all_files.has(other) and @scripts[other].mentions.has(attribute)
+  })
 }
 
 // This goes by names alone, so it's only for guessing what an author meant.

@@ -50,6 +50,7 @@ type Discovery {
   unclaimed: Map<FunctionId, Absence> = Map(),  // For the other methods that were defined.
   unloaded: Map<Int, Verdict> = Map(),  // By file.
   test_classes: Set<ClassId> = Set(),  // Those that may be collected, and their ancestors.
+  with_unknown_base: Set<ClassId> = Set(),  // Those of them that such a base may call into.
 }
 
 pub fn check(suite: Suite, max_work: Int) -> List<Entry> {
@@ -190,8 +191,9 @@ fn Discovery.verdict(self, suite: Suite, test: FunctionId) -> Verdict? {
   function = suite.function(test)
   if function.is_local_helper { return none }
   if not suite.config.matches(:test_names, function.name) {
-    is_misnamed = suite.is_test_file(test.file) and looks_like_a_test(suite, function)
-    return if is_misnamed { :never_run(:not_a_test_name) } else { none }
+    if not (suite.is_test_file(test.file) and looks_like_a_test(suite, function)) { return none }
+    if suite.class_of(test) is some(class) { return @misnamed_method(suite, function, class) }
+    return :never_run(:not_a_test_name)
   }
 
   if suite.class_of(test) is some(class) { return @unclaimed_verdict(suite, test, class) }
@@ -203,9 +205,11 @@ fn Discovery.verdict(self, suite: Suite, test: FunctionId) -> Verdict? {
 
 // A function that asserts, and that nothing calls, was probably meant as a test.
 fn looks_like_a_test(suite: Suite, function: Function) -> Bool {
-  is_bare =
-    function.code is :readable(code) and code.parameters.is_empty() and not function.is_decorated
-  function.home == :top_level
+  own_parameters = if function.home is :in_class(_, _) { 1 } else { 0 }
+  is_bare = function.code is :readable(code)
+    and code.parameters.size <= own_parameters
+    and not function.is_decorated
+  function.home is not :in_function(_)
     and (is_bare or function.name.lower_ascii().contains("test"))
     and not suite.mentions_name(function.span.file, function.name)
     and not suite.config.matches(:hook_names, function.name)
