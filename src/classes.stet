@@ -8,7 +8,8 @@ pub type Ancestor = own(Int) | outside(name: Text, is_test_base: Bool)
 pub type Class {
   pub readonly id: ClassId,
   pub readonly order: List<Ancestor>,  // Where an attribute is looked for, beginning with itself.
-  pub readonly problem: Problem?,      // Its own, or that of an ancestor.
+  pub readonly problem: Problem?,  // Its own, or that of an ancestor.
+  pub readonly unread_bases: List<Span>,  // Those that may be the suite's own, but aren't known.
   members: Map<Text, Binding> = Map(),
   other_names: Set<Text> = Set(),  // The members that aren't tests, of which there are far fewer.
   markings: List<Marking>,
@@ -36,14 +37,16 @@ fn Runner.define_class(edit self, scope: Int, id: ClassId) {
     return @bind(scope, written.name, :unreadable(unread), written.span)
   }
 
-  var problem = written.problem, lines = List<List<Ancestor>>()
+  var problem = written.problem, lines = List<List<Ancestor>>(), unread_bases = List<Span>()
   for base in bases {
     trouble = @trouble_in(inner => {
       line = inner.order_of_base(scope, base)
       if line.first() is some(:own(at)) { problem = problem else inner.classes[at].problem }
+      if line is [:outside(name, _)] and name.starts_with("?") { unread_bases.push(base.span) }
       if not line.is_empty() { lines.push(line) }
     })
 
+    if trouble is not none { unread_bases.push(base.span) }
     problem = problem else trouble
   }
 
@@ -60,7 +63,7 @@ fn Runner.define_class(edit self, scope: Int, id: ClassId) {
 
   markings = @read_marking(scope, written.decorators.reversed(), written.decorator_mentions)
   at = @classes.size
-  class = Class { id, order: [Ancestor.own(at)] + ancestors, problem, markings }
+  class = Class { id, order: [Ancestor.own(at)] + ancestors, problem, unread_bases, markings }
   @classes.edit_value(classes => classes.push(Frozen.of(class)))
   @fill_class(at, @home_of(scope))
   @bind(scope, written.name, :value(class_value(at)), written.span)

@@ -19,6 +19,7 @@ fn Discovery.collect_classes(
       @record(suite, method, :not_understood(problem), class.id)
     }
 
+    @doubt_bases(suite, loaded, at)
     obstacle = obstacle_in(suite, loaded, at, is_collected)
     runner = loaded.for_class(at)
     extended = setups.for_class(suite, runner)

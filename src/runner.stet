@@ -105,6 +105,7 @@ pub type Runner {
 
   // What became of functions and classes as the file was loaded.
   pub readonly overwritten_classes: Frozen<Map<Int, Span>> = Frozen.of(Map<Int, Span>()),
+  pub readonly given_classes: Frozen<Map<Int, Span>> = Frozen.of(Map<Int, Span>()),
   pub readonly overwritten: Frozen<Map<FunctionId, Span>> = Frozen.of(Map<FunctionId, Span>()),
   pub readonly used: Frozen<Set<FunctionId>> = Frozen.of(Set<FunctionId>()),
   turned_off: Frozen<Map<Shape, Span>> = Frozen.of(Map<Shape, Span>()),
@@ -143,6 +144,23 @@ pub fn Runner.named_functions(self) -> List<(Text, Closure)> {
   @scopes[0].variables.filter_map((name, binding) => {
     :value(Value { shape: :function(closure), .. }) = binding else return none
     (name, closure)
+  })
+}
+
+// Returns the loaded file's names whose values couldn't be followed.
+pub fn Runner.unreadable_names(self) -> List<(Text, Problem)> {
+  @scopes[0].variables.filter_map((name, binding) => {
+    :unreadable(problem) = binding else return none
+    (name, problem)
+  })
+}
+
+// Returns its names for what a call gave, or for anything else that's neither imported nor code.
+pub fn Runner.names_of_unknown_values(self) -> List<Text> {
+  @scopes[0].variables.filter_map((name, binding) => {
+    :value(value) = binding else return none
+    is_unknown = value.shape is :object(_) and (@heap.name_of(value) else "?").starts_with("?")
+    if is_unknown { name } else { none }
   })
 }
 

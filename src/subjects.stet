@@ -161,6 +161,10 @@ fn Runner.call_about_class(edit self, call: Call) -> Value? {
   if call.callee.shape is :subject(_) { fail own_instance(call.span) }
   is_super = call.callee.shape is :parent(_, _)
   first = call.positional.first() else return if is_super { call.callee } else { none }
+  if call.positional is [_, bases, _] and @heap.name_of(call.callee) == "type" {
+    @give_away([bases], call.span)
+  }
+
   if first.shape is not (:function(_) | :subject(_)) { return none }
   name = if is_super { "super" } else { try @heap.name_of(call.callee) }
   match (name, call.positional.map(value => value.shape)) {

@@ -295,14 +295,24 @@ pub fn Suite.mentions_name(self, file: Int, name: Str) -> Bool {
     .any(importer => is_mentioned(name, @scripts[importer].mentions))
 }
 
-// The same for a method, which a base class in an imported file may call too.
+pub fn Suite.is_followed(self, file: Int) -> Bool { @modules.all_files.has(file) }
+
+// Returns these files, with all that import them, directly or not.
+pub fn Suite.with_importers(self, files: [Int]) -> Set<Int> {
+  var reached = Set<Int>()
+  for file in files { _ = @importers.spread(file, edit reached) }
+  reached
+}
+
+pub fn Suite.files_seen_from(self, file: Int) -> Set<Int> { @importers.seen_from([file]) }
+
+// Returns whether a method's name is written in any file that an heir of its class can see.
 pub fn Suite.mentions_method(self, file: Int, name: Str) -> Bool {
   if @mentions_name(file, name) { return true }
   attribute = ".{name}"
   if not @mentions.has(attribute) { return false }
-  var heirs = Set<Int>()
-  @importers.seen_from(@importers.spread(file, edit heirs)).any(other => {
-    @modules.all_files.has(other) and @scripts[other].mentions.has(attribute)
+  @importers.seen_from(@with_importers([file]).keys()).any(other => {
+    @is_followed(other) and @scripts[other].mentions.has(attribute)
   })
 }
 

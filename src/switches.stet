@@ -112,6 +112,8 @@ fn Runner.switch_owner_of(self, class: Int) -> Shape {
   owners.first_where(owner => @switches.has(owner)) else owners[0]
 }
 
+pub fn Runner.is_turned_off(self, class: Int) -> Bool { @turned_off.has(class_value(class).shape) }
+
 pub fn Runner.where_turned_off(self, test: Closure) -> Span? {
   if @instance is some(instance)
       and @turned_off.get(class_value(instance.class).shape) is some(span) {

@@ -43,7 +43,10 @@ fn Runner.doubt_differences(edit self, scope: Int, start: Start, other: Runner, 
     if name == switch_name { continue }
     own: Binding? = @scopes[scope].variables.get(name)
     earlier: Binding? = start.scope.variables.get(name)
-    if own != handled or (earlier is not none and earlier != own) {
+    is_in_class = @scopes[scope].class is not none
+    if own is none and (is_in_class or handled is :value(Value { shape: :subject(_), .. })) {
+      @bind(scope, name, :unreadable(depends_on_error(span)), span)
+    } else if own != handled or (earlier is not none and earlier != own) {
       @doubt_name(scope, name, span)
     } else if handled is :value(value) and other.heap.version(value) != @heap.version(value) {
       @give_away([value], span)
@@ -51,9 +54,13 @@ fn Runner.doubt_differences(edit self, scope: Int, start: Start, other: Runner, 
   }
 }
 
+fn depends_on_error(span: Span) -> Problem {
+  Problem { span, message: "a name depends on whether outside code raises an error here" }
+}
+
 // A flag becomes a value from outside. A helper or a table can't be followed any more.
 fn Runner.doubt_name(edit self, scope: Int, name: Str, span: Span) {
-  problem = Problem { span, message: "a name depends on whether outside code raises an error here" }
+  problem = depends_on_error(span)
   if @suite.config.matches(:file_marks, name) {
     return @bind(scope, name, :unreadable(problem), span)
   }
@@ -62,7 +69,7 @@ fn Runner.doubt_name(edit self, scope: Int, name: Str, span: Span) {
   if value.shape is :constant(_) {
     @bind(scope, name, :value(@heap.unknown()), span)
   } else if @heap.is_own_collection(value) or not @heap.any_outside([value]) {
-    _ = @look_up(scope, name, span)  // A test then counts as used, and isn't called never run.
+    @note_use(value)  // A test then counts as used, and isn't called never run.
     @bind(scope, name, :unreadable(problem), span)
   }
 }

@@ -1,6 +1,7 @@
 // Gives each test in a suite its one verdict.
-part heirs
+part heirs, doubts
 
+import ./kinship { Kinship }
 import ./lexer { Problem, Span }
 import ./runner { Runner }
 import ./scripts { Function }
@@ -44,6 +45,7 @@ pub data Entry { test: FunctionId, verdict: Verdict }
 
 // What loading the test files showed.
 type Discovery {
+  kinship: Kinship,
   collected: Map<FunctionId, Verdict> = Map(),
   judged_in: Map<FunctionId, ClassId> = Map(),  // The class in which a method got that verdict.
   uncollected: Map<FunctionId, Verdict> = Map(),  // For those that were overwritten or passed on.
@@ -59,7 +61,7 @@ pub fn check(suite: Suite, max_work: Int) -> List<Entry> {
     lists_tests_of(result, suite, file, suite.scripts[file].functions.size)
   }
 
-  var discovery = Discovery {}
+  var discovery = Discovery { kinship: Kinship(suite) }
   for file in 0..suite.scripts.size {
     if suite.is_test_file(file) { discovery.collect(suite, file, max_work) }
   }
@@ -112,7 +114,10 @@ spec fn is_test(suite: Suite, file: Int, index: Int) -> Bool {
 fn Discovery.collect(edit self, suite: Suite, file: Int, max_work: Int) {
   loaded = runner.load(suite, file, max_work) catch failure {
     @unloaded[file] = match failure {
-      Problem(problem) => :not_understood(problem)
+      Problem(problem) => {
+        @doubt_unloaded(suite, file, problem)
+        :not_understood(problem)
+      }
       runner.FileSkipped(skipped) => :never_run(:skipped(skipped.span))
       runner.FileTurnedOff(off) => :never_run(:turned_off(off.span))
     }
@@ -139,6 +144,7 @@ fn Discovery.collect(edit self, suite: Suite, file: Int, max_work: Int) {
   }
 
   @note_unclaimed(suite, file, loaded)
+  @doubt_loaded(suite, file, loaded)
 }
 
 fn judge_after(
