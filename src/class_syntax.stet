@@ -10,7 +10,8 @@ pub data Class {
   base_mentions: Set<Text>,
   decorators: List<Expr> = [],
   decorator_mentions: Set<Text>,
-  problem: Problem? = none,  // What keeps the class as a whole from being followed.
+  problem: Problem? = none,   // What keeps the class as a whole from being followed.
+  reads_any_attribute: Bool,  // It has a `getattr(self, name)`, and so may call any of its methods.
   body: List<Member>,
 }
 
@@ -56,6 +57,7 @@ fn parse_class(lines: [Line], at: Int, is_nested: Bool) -> Class {
       Line { indent: 0, tokens: head.last_items(max(colon - 2, 0)) },
     ]),
     decorator_mentions: lexer.mentions_in(decorator_lines),
+    reads_any_attribute: lines[at..end].any(inner => has_open_getattr(inner.tokens)),
     body: if colon + 1 < line.tokens.size {
       members_in([Line { indent: line.indent, tokens: line.tokens[colon + 1..] }])
     } else {
@@ -80,6 +82,17 @@ fn Class.read_head(edit self, line: Line, decorator_lines: [Line]) {
   }
 
   for decorator in decorator_lines { @decorators.push(parse_decorator(decorator)) }
+}
+
+fn has_open_getattr(tokens: [Token]) -> Bool {
+  for at, token in tokens {
+    if token.text != "getattr" { continue }
+    [_, _, owner, _, name, next, ..] = tokens[at..] else break
+    is_fixed = name.kind == :string and not name.text.has('{') and next.text is "," | ")"
+    if owner.text is "self" | "cls" and not is_fixed { return true }
+  }
+
+  false
 }
 
 // Returns the positions of the wanted tokens that aren't in brackets.

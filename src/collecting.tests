@@ -317,4 +317,8 @@ test "a method that something else may call isn't taken for a misnamed test" {
   )
   expect verdicts_in([base, ("test_a.py", source)]) == []
   expect verdicts_of("class TestA(web.Checks):\n  {verify}")[0].starts_with("TestA.verify: ?")
+  for (name, verdict) in [("name", "?"), ("'_' + name", "?"), ("'other'", "not_a_test_name")] {
+    calling = "class TestA:\n  {verify}\n  def run_one(self, name): getattr(self, {name})()"
+    expect verdicts_of(calling)[0].starts_with("TestA.verify: {verdict}")
+  }
 }

@@ -14,7 +14,10 @@ fn Discovery.collect_classes(
     if not (is_collected or class.has_unknown_base() or class.problem is not none) { continue }
     lineage = class.lineage().map(ancestor => loaded.classes[ancestor].id)
     if is_collected or not loaded.tests_of(at).is_empty() { @test_classes.extend(lineage) }
-    if class.has_unknown_base() { @with_unknown_base.extend(lineage) }
+    if class.has_unknown_base() or lineage.any(id => suite.class(id).reads_any_attribute) {
+      @with_unseen_calls.extend(lineage)
+    }
+
     for (method, problem) in loaded.unfollowed_tests_of(at) {
       @record(suite, method, :not_understood(problem), class.id)
     }
@@ -123,7 +126,7 @@ fn Discovery.misnamed_method(self, suite: Suite, method: Function, class: ClassI
     or @test_classes.has(class)
     or suite.methods_in(class).any(id => suite.config.matches(:test_names, suite.function(id).name))
   if not holds_tests { return none }
-  if not @with_unknown_base.has(class) { return :never_run(:not_a_test_name) }
-  message = "its name doesn't match test_names, but an outside base of its class may call it"
+  if not @with_unseen_calls.has(class) { return :never_run(:not_a_test_name) }
+  message = "its name doesn't match test_names, but an outside base or a `getattr` may call it"
   :not_understood(Problem { span: method.span, message })
 }

@@ -52,7 +52,8 @@ type Discovery {
   unclaimed: Map<FunctionId, Absence> = Map(),  // For the other methods that were defined.
   unloaded: Map<Int, Verdict> = Map(),  // By file.
   test_classes: Set<ClassId> = Set(),  // Those that may be collected, and their ancestors.
-  with_unknown_base: Set<ClassId> = Set(),  // Those of them that such a base may call into.
+  // Those whose methods may be called without being named.
+  with_unseen_calls: Set<ClassId> = Set(),
 }
 
 pub fn check(suite: Suite, max_work: Int) -> List<Entry> {
