@@ -122,3 +122,43 @@ check(
     | {f"test_{n}.py": "def test_a(): assert f()" for n in range(2000)},
     not_understood=2000,
 )
+
+
+def classes(count, size):
+    setup = " def setUp(self):\n  self.db = Mock()\n  self.open()\n"
+    methods = "".join(
+        f" def test_a{n}(self):\n  self.check(f({n}))\n def test_b{n}(self):\n  if g():\n   self.check(f({n}))\n"
+        for n in range(size // 2)
+    )
+    return "import base\n" + "".join(
+        f"@pytest.mark.slow\nclass A{n}(base.Base, web.Mixin):\n{setup}{methods}" for n in range(count)
+    )
+
+
+base = {
+    "base.py": "class Base(unittest.TestCase):\n @classmethod\n def setUpClass(cls): cls.rate = 1\n"
+    " def check(self, a):\n  self.assertEqual(a, self.rate)\n"
+}
+half_sound = dict(effective=50_000, suspect=50_000)
+check("many_files_of_classes", base | {f"test_{n}.py": classes(5, 10) for n in range(2000)}, **half_sound)
+check("many_classes", base | {"test_a.py": classes(50_000, 2)}, **half_sound)
+check("one_class", base | {"test_a.py": classes(1, 100_000)}, **half_sound)
+shared = "class Base:\n" + "".join(f" def test_{n}(self): assert f()\n" for n in range(100))
+heirs = "".join(f"class Test{n}(Base): pass\n" for n in range(1000))
+check("many_heirs", {"test_a.py": shared + heirs}, effective=100)
+
+
+def lineage(count, bases, body):
+    first = "class Test0:\n def test_a(self): assert f()\nclass Test1(Test0): pass\n"
+    return {"test_a.py": first + "".join(f"class Test{n}({bases(n)}):{body}\n" for n in range(2, count))}
+
+
+check("long_lineage", lineage(1000, lambda n: f"Test{n - 1}", " pass"), effective=1)
+check("diamonds", lineage(500, lambda n: f"Test{n - 1}, Test{n - 2}", " pass"), effective=1)
+check("endless_lineage", lineage(100_000, lambda n: f"Test{n - 1}", " pass"), not_understood=1)
+calls_up = "\n def test_a(self): super().test_a()"
+check("many_overrides", lineage(100, lambda n: f"Test{n - 1}", calls_up), effective=99)
+nest = "".join(" " * n + "class TestA:\n" for n in range(3000)) + " " * 3000 + "def test_a(self): assert f()"
+check("nested_classes", {"test_a.py": nest}, not_understood=1)
+odd = "".join(f"class Test{n}(make({n})):\n test_b = lambda: 1\n def test_a(self): assert f()\n" for n in range(5000))
+check("odd_classes", {"test_a.py": odd}, effective=5000)
