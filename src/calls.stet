@@ -135,10 +135,11 @@ fn Runner.role_of(self, value: Value, written: Expr, roles: [Key]) -> Key? {
   spelling = as_in_settings(
     written.dotted_name() else if written.form is :attribute(_, name) { "?.{name}" } else { "?" }
   )
+  is_respelled = origin != spelling
   roles.first_where(role => {
     // A `sum` that's imported from the code under test isn't the builtin.
     (origin is some(name) and @suite.config.matches(role, name))
-      or (role != :builtins and @suite.config.matches(role, spelling))
+      or (is_respelled and role != :builtins and @suite.config.matches(role, spelling))
   })
 }
 
