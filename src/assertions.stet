@@ -31,14 +31,18 @@ table relation_of(role: Key) -> Relation? {
   else              => none
 }
 
+// Returns how many arguments come before the message, in an assertion on `self` that stands for an
+// `assert`.
+fn Runner.count_of_operands(self, callee: Value, role: Key?) -> Int? {
+  key = try role
+  if not config.plain_assertions.has(key) { return none }
+  if not as_in_settings(try @heap.name_of(callee)).starts_with("self.") { return none }
+  if relation_of(key) is none { 1 } else { 2 }
+}
+
 // Returns an assertion's arguments in the order of its parameters, as unittest labels them.
 fn Call.operands(self) -> List<Value> {
-  labeled = @labeled.sorted_by(((label, _)) => match label {
-    "second" | "b" | "container" | "expr2" => 1
-    "msg" => 2
-    else => 0
-  })
-
+  labeled = @labeled.sorted_by(((label, _)) => label is "second" | "b" | "container" | "expr2")
   @positional + labeled.map(((_, value)) => value)
 }
 

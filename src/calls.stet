@@ -83,7 +83,14 @@ fn Runner.prepare_call(
     return call
   }
 
-  for argument in arguments {
+  count = @count_of_operands(callee, role)
+  for at, argument in arguments {
+    // A message is passed over, as that of an `assert` is.
+    if count is some(wanted)
+        and (argument.label == "msg" or (argument.label is none and at >= wanted)) {
+      continue
+    }
+
     value = @evaluate_passed(scope, argument.value)
     if argument.label is some(label) {
       call.labeled.push((label, value))

@@ -95,6 +95,12 @@ test "each counts as the assert that it stands for" {
   }
 }
 
+test "a further argument is only a message" {
+  label = each("", "msg=")
+  expect case_verdict("a = []\nself.assertEqual(a, [], {label}describe(a))") == "always_true"
+  expect case_verdict("self.assertTrue(f(), {label}Fake())", top: "class Fake: pass") == "effective"
+}
+
 test "assertRaises is read as assert_raises is" {
   (setting, body) = (each(Setting.all), each("f()", "pass", "raise KeyError", "\{}[1]"))
   top = "def act():\n  {body}"
