@@ -21,6 +21,7 @@ test "a method that needs no instance is a helper" {
     "def check(a): assert a",
     "def verify(cls, a): assert a == cls.rate\n  check = classmethod(verify)",
     "check = staticmethod(helper)",
+    "check = staticmethod(assert_true)",
   )
   top = "def helper(a): assert a\nclass A:\n  {method}\nclass B(A):\n  rate = 5"
   expect verdict_of("B.check(f())", top) == "effective"
@@ -49,6 +50,7 @@ test "what can't be followed in a class only matters to a test that needs it" {
     "a = 1\n  del a",
     "@property\n  def a(self): return 1",
     "class a: pass",
+    "a = skip('why')(f)",
   )
   top = "class A:\n  {statement}\n  rate = 5"
   expect verdict_of("assert A.a == 1", top).starts_with("?")

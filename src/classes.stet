@@ -90,7 +90,7 @@ fn Runner.fill_class(edit self, at: Int, home: Int) {
   scope = @scopes.size
   @scopes.push(Frozen.of(Scope { parent: home, class: at }))
   for member in written.body {
-    if @trouble_in(inner => _ = inner.execute(scope, member.statement)) is some(problem) {
+    if @trouble_in(inner => inner.execute_member(scope, member.statement)) is some(problem) {
       @give_up_on(scope, member, problem)
     }
   }
@@ -123,6 +123,14 @@ fn Runner.fill_class(edit self, at: Int, home: Int) {
 
   // Every path starts from a copy of the scopes, so none is kept that nothing refers to.
   if scope == @scopes.size - 1 { _ = @scopes.pop() }
+}
+
+// In `test_a = skip("why")(test_a)`, the `skip` is a decorator, and doesn't skip the whole file.
+fn Runner.execute_member(edit self, scope: Int, statement: Statement) {
+  _ = @execute(scope, statement) catch Raised(raised) {
+    if raised.name != skip_error or statement.action is not :assign(_, _) { fail raised }
+    fail Problem { span: statement.span, message: "the checker can't tell what's skipped here" }
+  }
 }
 
 // The statement may have gone on to change any collection that it names.
@@ -275,14 +283,23 @@ pub fn Runner.tests_of(self, class: Int) -> List<Closure> {
 
 // Where it isn't known what a class has under a test's name, that may be any method of this name.
 pub fn Runner.unfollowed_tests_of(self, class: Int) -> List<(FunctionId, Problem)> {
-  unfollowed = @test_members(class).filter((_, binding) => binding is :unreadable(_))
-  if unfollowed.is_empty() { return [] }
-  @classes[class].lineage()
-    .flat_map(at => @suite.methods_in(@classes[at].id))
-    .filter_map(method => {
-      :unreadable(problem) = try unfollowed.get(@suite.function(method).name) else return none
-      (method, problem)
-    })
+  unknown = @test_members(class).filter((_, binding) => {
+    binding is :unreadable(_) | :value(Value { shape: :object(_), .. })
+  })
+
+  if unknown.is_empty() { return [] }
+  methods = @classes[class].lineage().flat_map(at => @suite.methods_in(@classes[at].id))
+  methods.filter_map(method => match try unknown.get(@suite.function(method).name) {
+    :unreadable(problem) => (method, problem)
+    :value(_) if @used.has(method) and not @overwritten.has(method) => (
+      method,
+      Problem {
+        span: @suite.class(@classes[class].id).span,
+        message: "this class overrides the test by something that may still call it",
+      },
+    )
+    :value(_) => none
+  })
 }
 
 // Returns the methods of the test's class that code with these names in it may lead to.

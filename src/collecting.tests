@@ -131,7 +131,8 @@ test "a method that never runs is given the reason" {
     ("class TestA(web.Case):", "  {init}", "? `TestA` has an outside base"),
     ("class A:", "class TestB(A):\n  test_a = None", "no_collected_class"),
     ("class TestA:", "  test_a = wrap(test_a)", "? it's overwritten here"),
-    ("class A:", "class TestB(A):\n  test_a = wrap(A.test_a)", "? it's used as a value"),
+    ("class A:", "class TestB(A):\n  test_a = wrap(A.test_a)", "? this class overrides"),
+    ("class A:", "class TestB:\n  test_b = wrap(A.test_a)", "? it's used as a value"),
     ("class A:", "class TestB(A):\n  if f():\n    test_a = None", "? the file's top level"),
     ("class A:", "class TestB:\n  class TestC(A): pass", "? nested classes"),
     ("class A:", "class TestB:\n  test_b = A.test_a", "effective"),

@@ -8,6 +8,8 @@ const heirs: List<Text> = [
   "class TestA(Base): pass\nif f(): pass",
   "class Middle(Base): pass\nif f():\n  class TestA(Middle): pass",
   "class TestA(Base): pass\na = (",
+  "class TestA(Base):\n  test_a = expectedFailure(Base.test_a)",
+  "class TestA(Base):\n  test_a = skip('why')(Base.test_a)",
   "class TestA(Base, metaclass=Meta): pass",
   "@retry\nclass TestA(Base): pass",
   "class A(Base, web.Case): pass",

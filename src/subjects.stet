@@ -165,6 +165,7 @@ fn Runner.call_about_class(edit self, call: Call) -> Value? {
     @give_away([bases], call.span)
   }
 
+  if first.shape is :object(_) and @heap.name_of(call.callee) == "staticmethod" { return first }
   if first.shape is not (:function(_) | :subject(_)) { return none }
   name = if is_super { "super" } else { try @heap.name_of(call.callee) }
   match (name, call.positional.map(value => value.shape)) {
