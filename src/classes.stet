@@ -246,7 +246,7 @@ fn Binding.function(self) -> Closure? {
   if self is :value(Value { shape: :function(closure), .. }) { closure } else { none }
 }
 
-pub fn Class.own_methods(self) -> List<Closure> {
+fn Class.own_methods(self) -> List<Closure> {
   @members.filter_map((_, binding) => binding.function())
 }
 

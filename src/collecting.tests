@@ -98,7 +98,7 @@ test "a class is collected by its name or by its base, and an unknown base leave
     ("class A(metaclass=Meta):", "? metaclasses"),
     ("@register\nclass A:", "? the settings don't say"),
     ("class TestB:\n class A:", "? nested classes"),
-    ("if False:\n class A:", "never_defined"),
+    ("if False:\n class A:", "no_collected_class"),
   )
   expect verdicts_of("{header}\n  {method}") is [line] and line.contains("A.test_a: {verdict}")
 }

@@ -23,28 +23,47 @@ fn Discovery.collect_classes(
     }
 
     @doubt_bases(suite, loaded, at)
-    obstacle = obstacle_in(suite, loaded, at, is_collected)
     runner = loaded.for_class(at)
     extended = setups.for_class(suite, runner)
-    var tests = loaded.tests_of(at)
+    obstacle = obstacle_in(suite, loaded, at, is_collected)
+    trial = Trial { class, runner, setups: extended else setups, obstacle, max_work }
+    running = @judge_methods(suite, trial, loaded.tests_of(at))
 
     // A method that its override calls counts as inherited.
-    for are_own in [true, false] {
-      var running = List<Closure>()
-      for test in tests {
-        is_off = class.problem is none and runner.where_turned_off(test) is not none
-        verdict = match obstacle {
-          some(common) if not is_off => copy common
-          else => judge_after(extended else setups, suite, runner, test, max_work)
-        }
-
-        if verdict is not :never_run(_) { running.push(test) }
-        @record(suite, test.function, as_run_by(suite, class.id, test.function, verdict), class.id)
-      }
-
-      if are_own { tests = runner.tests_called_by(running) }
-    }
+    _ = @judge_methods(suite, trial, runner.tests_called_by(running))
   }
+}
+
+// How the tests of one class are judged.
+type Trial {
+  class: read Class,
+  runner: read Runner,
+  setups: read Setups,
+  obstacle: Verdict?,
+  max_work: Int,
+}
+
+// Returns those of the tests that the class may run.
+fn Discovery.judge_methods(
+  edit self,
+  suite: Suite,
+  trial: Trial,
+  tests: [Closure],
+) -> List<Closure> {
+  var running = List<Closure>()
+  for test in tests {
+    is_off = trial.class.problem is none and trial.runner.where_turned_off(test) is not none
+    verdict = match trial.obstacle {
+      some(common) if not is_off => copy common
+      else => judge_after(trial.setups, suite, trial.runner, test, trial.max_work)
+    }
+
+    if verdict is not :never_run(_) { running.push(test) }
+    id = trial.class.id
+    @record(suite, test.function, as_run_by(suite, id, test.function, verdict), id)
+  }
+
+  running
 }
 
 // Returns the verdict that all of a class's tests get, if it keeps them from being followed.
@@ -74,15 +93,8 @@ fn as_run_by(suite: Suite, class: ClassId, test: FunctionId, take verdict: Verdi
 
 // Notes why a method wouldn't be run, in case no class turns out to run it.
 fn Discovery.note_unclaimed(edit self, suite: Suite, file: Int, loaded: Runner) {
-  for at, class in loaded.classes.value {
-    if class.id.file != file { continue }
-    absence: Absence = if loaded.overwritten_classes.get(at) is some(span) {
-      :class_overwritten(span)
-    } else {
-      :no_collected_class
-    }
-
-    for method in class.own_methods() { @unclaimed[method.function] = absence }
+  for at, span in loaded.overwritten_classes.value {
+    if loaded.classes[at].id.file == file { @overwritten_classes[loaded.classes[at].id] = span }
   }
 
   for method in loaded.used.value {
@@ -102,7 +114,8 @@ fn Discovery.unclaimed_verdict(self, suite: Suite, test: FunctionId, class: Clas
   if not suite.is_test_file(test.file) { return :never_run(:not_a_test_file) }
   if @unloaded.get(test.file) is some(verdict) { return verdict }
   if suite.class(class).problem is some(problem) { return :not_understood(problem) }
-  :never_run(@unclaimed.get(test) else Absence.never_defined)
+  span = @overwritten_classes.get(class) else return :never_run(:no_collected_class)
+  :never_run(:class_overwritten(span))
 }
 
 // unittest calls these itself.

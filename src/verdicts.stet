@@ -3,7 +3,7 @@ part heirs, doubts
 
 import ./kinship { Kinship }
 import ./lexer { Problem, Span }
-import ./runner { Runner }
+import ./runner { Class, Runner }
 import ./scripts { Function }
 import ./search
 import ./setups { Setups }
@@ -47,11 +47,11 @@ pub data Entry { test: FunctionId, verdict: Verdict }
 type Discovery {
   kinship: Kinship,
   collected: Map<FunctionId, Verdict> = Map(),
-  judged_in: Map<FunctionId, ClassId> = Map(),  // The class in which a method got that verdict.
+  judged_in: Map<FunctionId, ClassId> = Map(),    // The class in which a method got that verdict.
   uncollected: Map<FunctionId, Verdict> = Map(),  // For those that were overwritten or passed on.
-  unclaimed: Map<FunctionId, Absence> = Map(),  // For the other methods that were defined.
+  overwritten_classes: Map<ClassId, Span> = Map(),
   unloaded: Map<Int, Verdict> = Map(),  // By file.
-  test_classes: Set<ClassId> = Set(),  // Those that may be collected, and their ancestors.
+  test_classes: Set<ClassId> = Set(),   // Those that may be collected, and their ancestors.
   // Those whose methods may be called without being named.
   with_unseen_calls: Set<ClassId> = Set(),
 }
