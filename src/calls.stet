@@ -83,6 +83,12 @@ fn Runner.prepare_call(
     return call
   }
 
+  // `self.addCleanup(patcher.stop)` only names what's to be called after the test.
+  if @base_method(callee) is some(name) and cleanups.has(name) {
+    for argument in arguments { _ = @evaluate_owner(scope, argument.value) }
+    return call
+  }
+
   count = @count_of_operands(callee, role)
   for at, argument in arguments {
     // A message is passed over, as that of an `assert` is.

@@ -112,12 +112,18 @@ fn Runner.give_away_stored(edit self, span: Span) {
 // What's given to these only runs after the test.
 const cleanups: List<Text> = ["addCleanup", "addClassCleanup", "addAsyncCleanup"]
 
-// Handles a call of a method that `self` has from outside. Returns none if the rest of it is like
+// Returns the name of a method that `self` has from outside.
+fn Runner.base_method(self, callee: Value) -> Text? {
+  if @instance is none { return none }
+  dotted = try @heap.name_of(callee)
+  (owner, some(name)) = dotted.cut_last('.') else return none
+  if owner == outside_self { name } else { none }
+}
+
+// Handles a call of such a method. Returns none if the rest of it is like
 // any other outside call.
 fn Runner.call_base_method(edit self, call: Call) -> Value? {
-  callee = try @heap.name_of(call.callee)
-  name = try callee.strip_prefix("{outside_self}.")
-  if name.has('.') { return none }
+  name = try @base_method(call.callee)
   if name is "enterContext" | "enterClassContext" and call.positional is [manager] {
     return @call_on_patch(Call { ..call, receiver: manager, method: "start" })
   }

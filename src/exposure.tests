@@ -73,9 +73,19 @@ test "unittest's own methods change nothing" {
   expect method_verdict("f()\nassert self.a == 0", members, bases: "TestCase") == "always_true"
 }
 
-test "a patch may be started by enterContext" {
-  members = "def setUp(self): self.enterContext(patch('shop.rate', return_value=5))"
-  expect method_verdict("assert shop.rate() == 5", members, bases: "TestCase") == "echo"
+test "a patch that's to be stopped after the test is followed" {
+  start = each(
+    "self.rate = self.enterContext(patcher)",
+    "self.rate = patcher.start()\n  self.addCleanup(patcher.stop)",
+  )
+  members = "def setUp(self):\n  patcher = patch('shop.rate', return_value=5)\n  {start}"
+  for (body, verdict) in [
+    ("assert shop.rate() == 5", "echo"),
+    ("self.rate(1)\nself.rate.assert_called_with(1)", "echo"),
+    ("total()\nself.rate.assert_called_with(1)", "effective"),
+  ] {
+    expect method_verdict(body, members, bases: "TestCase") == verdict
+  }
 }
 
 test "a function that's given away may change a class that it names" {
