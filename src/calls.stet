@@ -98,6 +98,7 @@ fn Runner.prepare_call(
     }
 
     value = @evaluate_passed(scope, argument.value)
+    if count is not none { @look_at([value]) }
     if argument.label is some(label) {
       call.labeled.push((label, value))
     } else {

@@ -95,6 +95,12 @@ test "each counts as the assert that it stands for" {
   }
 }
 
+test "an operand is looked at, which may call a patched stand-in" {
+  start = "m, a = Mock(), f()\na.get = m\nwith suppress(AssertionError):"
+  expect case_verdict("{start} self.assertIsNone(a)\nassert not m.called")
+    == verdict_of("{start} assert a is None\nassert not m.called")
+}
+
 test "a further argument is only a message" {
   label = each("", "msg=")
   expect case_verdict("a = []\nself.assertEqual(a, [], {label}describe(a))") == "always_true"
