@@ -76,6 +76,9 @@ fn Class.read_head(edit self, line: Line, decorator_lines: [Line]) {
   _ = cursor.name()
   arguments = if cursor.eat("(") { cursor.arguments() } else { [] }
   cursor.need(":")
+
+  // Only the start of a line can define something.
+  if cursor.sees("def") or cursor.sees("async") or cursor.sees("class") { fail cursor.unexpected() }
   @bases = arguments.filter(argument => argument.label is none).map(argument => argument.value)
   if arguments.first_where(argument => argument.label is not none) is some(option) {
     fail Problem { span: option.value.span, message: "metaclasses are outside the syntax" }

@@ -70,6 +70,7 @@ test "a class that may do more than its body says is not understood" {
     "@dataclass\nclass A: rate = 5",
     "class B(metaclass=Meta): pass\nclass A(B): rate = 5",
     "class A(*bases): rate = 5",
+    "class A: class B: rate = 5",
     "class A:\n  rate = 5\n  def __init_subclass__(cls): pass",
   )
   expect verdict_of("assert A.rate == 5", top).starts_with("?")

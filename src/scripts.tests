@@ -93,6 +93,7 @@ test "what keeps a class from being followed is named" {
     ("class A(*bases): pass", "`*` is outside the syntax here"),
     ("@a(lambda: 1)\nclass A: pass", "`lambda` is outside the syntax here"),
     ("def a():\n  class B: pass", "nested classes are outside the syntax"),
+    ("class A: def b(self): pass", "`def` is outside the syntax here"),
     ("class :", "`:` is outside the syntax here"),
   )
   expect class_in(source).problem?.message == message
