@@ -1,7 +1,10 @@
 # Notes
 
 ## Open questions
-There are none.
+- Should `__test__ = True` collect a class that neither setting matches? pytest runs such a class. The
+  ticket's rule for collection doesn't, so its tests are listed as never run.
+- Should `setUp` and `setUpClass` be followed in a class that doesn't descend from `test_bases`? pytest
+  doesn't call them there. The ticket names no exception, so they are.
 
 ## Rules that must always hold
 These hold within the limits that README.md gives, and the assumptions that SYNTAX.md lists.
@@ -83,12 +86,31 @@ The owner has settled the first five.
   its target.
 
 ### Classes
-- A class that a test file defines or imports is collected if its name matches `test_classes`, or if
-  it descends from an outside class in `test_bases`. If it only descends from some other outside
-  class than `object` or `ABC`, its tests are not understood.
-- A method is listed where it's written, with the worst verdict among the classes that run it, and on
-  a tie with that of the first by path and line. One that its override calls counts as inherited.
-- A class's marks and `__test__` apply to its tests and to its heirs'. An heir can set `__test__` again.
-- `setUpClass`, `setup_class`, `setUp` and `setup_method` are followed before each test. A skip in one
-  is the test's own, and a check in one doesn't count.
-- Something outside the syntax affects only the tests that need it, and not the whole class.
+SYNTAX.md has the ticket's rules. These are the ones that it left open.
+
+- A class with an `__init__` is not understood, and not never run, if it has an outside base that
+  isn't in `test_bases`, since that base may be a `TestCase`. A false `__test__` still turns it off.
+- A method of a nested class is listed under the innermost class's name.
+- A method whose definition isn't reached is one that no collected class has.
+- A method counts as inherited if any test that the class runs calls it, even through a helper or
+  under another name. A call from a test that's never run doesn't count.
+- A misnamed method is only listed in a class that has tests or looks as if it should, and so not in a
+  fake. It's not understood if an unknown outside base or a `getattr(self, name)` may call it. Names
+  such as `__init__` and `run`, which Python or unittest calls, are never misnamed.
+- `TestCase` hides the `setUp`, the `setUpClass` and the standard assertions of a base that comes after
+  it, as it really does.
+- A `patch` on a class wraps the tests that the class has, and not an heir's own. A method's patches
+  begin after its hooks.
+- A failure in a hook is a crash. The test's own assertion counts even if a hook has made the same one.
+  A hook's assertions get no notes.
+- A `TestCase`'s `__init__`, `run` and `asyncSetUp`, and a class's other hooks, are treated as autouse
+  fixtures. What a fixture sets on `self` comes from outside, even if the class has a value for it. That
+  includes a file's fixture that uses `request.cls`.
+- A method of an outside base, other than unittest's own, may change what's stored on `self`. It may
+  also set a plain value that the test or a hook stored, or a class attribute that's `None`. The class's
+  other plain values stand.
+- `self.addCleanup` changes nothing, so an assertion in a cleanup doesn't count. `self.enterContext`
+  starts a patch.
+- A class with `__new__`, `__init_subclass__`, `__getattr__`, `__getattribute__` or `__setattr__` is not
+  understood, like one with a metaclass. So is a private name, such as `__check`, that two of a class's
+  ancestors define.

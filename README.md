@@ -20,8 +20,11 @@ Each test is listed once, and each suspect comes with the path by which it passe
 |-|-|
 | effective | Every path that passes has a real check. Any idle assertions are noted below it |
 | suspect | It can pass, or be skipped, without checking anything |
-| never run | It's overwritten, misnamed, nested and never called, in the wrong file, turned off or always skipped |
+| never run | It's overwritten, misnamed, nested and never called, in the wrong file, in no class that's collected, turned off or always skipped |
 | not understood | It's outside the syntax, or the checker can't follow it or a hook or fixture that may skip it. The line and the reason are given |
+
+A test in a class is listed once, where it's written, as `TestCart.test_total`. It has the worst of its
+verdicts in the classes that run it.
 
 Name any number of folders and files, including the ones that hold helpers. Run it from the project's
 top, since settings and imports go by the paths as you spell them. The exit code is 0 if every test
@@ -54,8 +57,8 @@ The last command prints every setting, with what it's for.
 - Every such function that has a test's name gets a verdict unless it's a local helper, and none gets
   two. Only a function that was found inside another can be a local helper. Telling what's inside
   what, and which of those are called, is only tested.
-- A test's entry in the list has its own name, file, line and verdict. Printing the list is only
-  tested.
+- A test's entry in the list has its own name, file, line and verdict, and a method's name comes after
+  that of the class it was found in. Finding that class and printing the list are only tested.
 - The search only calls a test suspect for a path that it followed to a pass or a skip, and on which
   it noted no guess. That it notes every guess, that the path is followed as the real test would run,
   and that it has no check, are only tested.
@@ -68,26 +71,31 @@ The last command prints every setting, with what it's for.
 - Given the list of verdicts, the exit code is 0 just when all are effective.
 
 Nothing is proved about which tests are effective. A checker that called every test that it collects
-effective would meet all of these claims.
+effective would meet all of these claims. Which classes run a method, and that it gets the worst of
+its verdicts in them, are only tested too.
 
 **Tested:** the verdicts themselves, including that a helper's assertion counts and a swallowed one
 doesn't. They're checked on examples and against a model on generated tests, which also cover a branch
 that asks an assertion's question first, helpers that answer by `if`, loops over tables, and nested
 functions. Drawn expressions are compared with themselves, and tables cross the ways to preset and
-patch a stand-in, to turn a test off, and to skip it from a hook or a fixture. What the runner does
-with those was written from pytest's rules, and isn't compared with pytest. A table of tests is checked
-beside each of a table of files that they don't import, which must change nothing. The built program
-is run on suites of 100,000 tests, which take a second or two, and on files made to exhaust it. It's
-also compared with Python itself:
+patch a stand-in, to turn a test off, and to skip it from a hook or a fixture. Others cross the hooks,
+marks and fixtures of a class, and the ways in which an heir may be out of sight. What the runner does
+with those was written from pytest's rules, and isn't compared with pytest. A table of tests is
+checked beside each of a table of files that they don't import, which must change nothing. The built
+program is run on suites of 100,000 tests, which take a second or two, or about five in classes, and
+on files made to exhaust it. It's also compared with Python itself:
 
 | Script in test/ | What it compares |
 |-|-|
 | against_python.py | The verdicts on 5,000 random tests, with skips, helpers in other files, and conditions that are related to an assertion. Each suspect's path is replayed, to see that it can happen and has no check |
 | collections_against_python.py | The verdicts on 4,000 tests of collections that are changed or go through builtins. A path is replayed too, unless outside code has had the collection |
+| classes_against_unittest.py | The verdicts on the methods of 800 random families of classes, with what unittest does when it runs them, and which heir is blamed |
+| methods_against_functions.py | The verdicts on 5,000 random tests, with those on the same tests rewritten as methods. Nothing is run |
 | values_against_python.py | Which way `==` and `in` go on each pair from a table of plain values, and which f-strings can be empty |
 | functions_against_python.py | The functions that are listed, with what Python's parser finds in 3,000 random files and 200 of its own library's |
 
-`SEED=2 SCALE=10` in the environment of the other three draws other tests, and ten times as many.
+`SEED=2 SCALE=10` in the environment of a script with random tests draws other tests, and ten times as
+many.
 
 **Enforced as it runs:** it can only read what its command line names, and it writes no files.
 
@@ -99,10 +107,23 @@ Beyond these, a test may be called effective although it's turned off or checks 
   absolute path makes every file a helper.
 - **A file** isn't followed just because it names `patch`, `skip` or `suppress`. Add a helper that has
   nothing else in it to `helper_files`.
-- **Hooks and fixtures** aren't followed. A skip in one that runs before the test is found by its
-  name, as is an assertion or a stand-in in a parameter's fixture. What an autouse fixture patches
-  goes unnoticed, and so does a skip by a `pytest_` hook, by a package's `__init__.py` or through
-  `getfixturevalue`. A fixture from a plugin on the runner's command line comes from outside.
+- **Hooks and fixtures** aren't followed, apart from a class's four setup hooks. A skip in one that
+  runs before the test is found by its name, as is an assertion or a stand-in in a parameter's
+  fixture. What an autouse fixture patches goes unnoticed, and so does a skip by a `pytest_` hook, by
+  a package's `__init__.py` or through `getfixturevalue`. A fixture from a plugin on the runner's
+  command line comes from outside.
+- **An outside base class** is taken to leave its heir's tests alone. What its own hooks skip or set
+  goes unnoticed, and so does what a `run` that the suite overrides does with a failure.
+- **A base class** has to be in a file that its import leads to, among those that you name. If it
+  isn't, its methods are listed as though nothing inherited them.
+- **Only the settings collect a class.** `__test__ = True` doesn't collect a misnamed one, as it does
+  in pytest, and `load_tests` isn't read. A `runTest` is only listed if you add it to `test_names`.
+- **A class that's made as a file loads,** as by `type(…)` or a factory, is traced to its bases by
+  their names. Outside code that's given a collected class is taken to run it as it is.
+- **A call of an overridden test** is found by how it's written, whether or not it's reached.
+- **The suite's other classes** are only followed for their attributes, static methods and class
+  methods. A test that needs an instance, an error class, an enum or a property is not understood, as
+  is one that gives such a class to outside code. So is a whole file whose top level makes an instance.
 - **The values of `parametrize`** aren't followed, so a test that only asserts on its parameters is
   effective. Its cases are taken to exist if they come from outside or can't be worked out, or if
   outside code, a fixture or a decorator could have filled their list. A fixture's `params` and a

@@ -6,6 +6,7 @@ by `#`. The checker reads them and never runs them.
 | Kind | Forms |
 |-|-|
 | Functions | `def name(a, b=1):`, which may be nested or have `@decorators`. Types are ignored |
+| Classes | `class Name(A, b.C):`, at a file's top level, with any of these statements in it and with `@decorators` |
 | Imports | `import a.b as c, d`, `from .a import b as c, d`, `from a import *` |
 | Assignments | `a = b = c`, `a, b = c`, `a.b = c`, `a[b] = c`, `a += b` and the like |
 | Branches | `if`, `elif`, `else` |
@@ -20,10 +21,11 @@ by `#`. The checker reads them and never runs them.
 - f-strings, such as `f"{a.b:>5}"`.
 
 ## What's outside it
-Classes, lambdas, comprehensions, `yield`, `async`, `global`, `nonlocal`, `del`, `*args`, `:=` and
-`;`. A test is *not understood* if it has any of those, or if it needs a helper or a name that has
-one before its first check. So is every test in a file with an unclosed bracket or string, or whose
-top level can't be followed to its end, as when it branches on something unknown.
+Nested classes, metaclasses, instances of the suite's own classes, lambdas, comprehensions, `yield`,
+`async`, `global`, `nonlocal`, `del`, `*args`, `:=` and `;`. A test is *not understood* if it has any
+of those, or if it needs a helper or a name that has one before its first check. So is every test in
+a file with an unclosed bracket or string, or whose top level can't be followed to its end, as when it
+branches on something unknown. In a class, such a statement only affects the names that it binds.
 
 # How a test is read
 **Discovery.** Each file that matches `test_files` is loaded from top to bottom. Its tests are the
@@ -45,10 +47,10 @@ not understood if it needs a helper or a table that the handler replaces, other 
 
 **Helpers.** An import is looked for beside the importing file, and then in each folder above it,
 among the files that the command line names. A file is followed if it matches `test_files` or
-`helper_files`, has an assertion or a stand-in in it, or imports a file that has. Everything else is
-*outside code*, about which nothing is known. If code under test has `assert` statements of its own
-and lies in a folder that you name, add it to `ignore`. A folder without an `__init__` is only a way
-to the files in it, and isn't a module itself.
+`helper_files`, has an assertion, a stand-in or an heir of `test_bases` in it, or imports a file that
+has. Everything else is *outside code*, about which nothing is known. If code under test has `assert`
+statements or a `self.fail` of its own and lies in a folder that you name, add it to `ignore`. A folder
+without an `__init__` is only a way to the files in it, and isn't a module itself.
 
 What's said of a test depends only on its file, on what that imports, and on any `conftest.py` beside
 or above it, with what that imports or lists in `pytest_plugins`. The exception is a file that imports
@@ -104,6 +106,54 @@ in which items it has, as in `assert not {f()} - {1}`.
   rounds.
 - Outside code may never call a function that it's given, and a `with` that the settings don't name
   lets errors through.
-- Each test runs alone. Its parameters come from outside. Hooks and fixtures aren't followed, so an
-  assertion in a hook doesn't count, and a test whose fixture has an assertion, a stand-in, a patch
-  or a skip in it is not understood.
+- Each test runs alone. Its parameters come from outside. Fixtures and a file's hooks aren't followed,
+  so an assertion in a hook doesn't count, and a test whose fixture has an assertion, a stand-in, a
+  patch or a skip in it is not understood.
+
+# Tests in classes
+**Collection.** A class that a test file's top level defines or imports is collected if its name there
+matches `test_classes`, or if it descends from an outside class in `test_bases`. Its tests are its
+methods that match `test_names`, its own or inherited. Bases are followed across files, in Python's
+order. If neither setting matches, but it descends from an outside class other than `object` or `ABC`,
+its tests are not understood. So are those of a class with a metaclass, or with a decorator that the
+settings don't name.
+
+**Listing.** A method is listed once, where it's written, as `TestCart.test_total`. It has the worst
+verdict among the classes that run it, and on a tie that of the first by path and line. If that's an
+heir, a suspect's path begins at the heir's line. A method that its override calls counts as inherited.
+Misnamed methods are listed as misnamed functions are, not counting `self`.
+
+| A method is never run if | The reason that's given |
+|-|-|
+| Its class gives its name to something else | its name is overwritten on line N |
+| Its class's name is given to something else, and no heir runs it | its class is overwritten on line N |
+| Its class has or inherits an `__init__`, and doesn't descend from `test_bases` | its class has an `__init__` |
+| Its class isn't collected, or every heir overrides it | no collected class has it |
+
+Outside test files, the last of those is "its file's name doesn't match test_files". A method is not
+understood, and never effective or never run, if an heir that can't be followed may run it.
+
+A class's decorators, its `pytestmark` and its `__test__` apply to its tests, and its heirs inherit
+them. An heir can set `__test__` again. A class's fixtures are treated as a file's are.
+
+**Following a method.** Each test has a fresh `self`. The class's attributes are followed. So are
+`setUpClass`, `setup_class`, `setup_method` and `setUp`, in that order, with what they store, preset
+and patch. Any other attribute comes from outside. A skip in one of those hooks is the test's own. A
+check in one doesn't count, though a path shows that it holds.
+
+`self.check(x)`, `super().check(x)` and `Base.check(self, x)` call helpers, as the collected class
+resolves them. `classmethod`, `staticmethod` and `type(self)` work as usual, and so do `getattr`,
+`hasattr` and `setattr` with a known name.
+
+Outside code that's given a method may change or set the attributes that the method names. If it's
+given `self`, it may change all that's stored there, and set any plain value.
+
+**Assertions on `self`** are in the standard settings, under whatever name a helper has for `self`.
+
+| Call on `self` | How it's read |
+|-|-|
+| `assertTrue`, `assertFalse`, `assertIsNone`, `assertIsNotNone`, `assertEqual`, `assertNotEqual`, `assertIs`, `assertIsNot`, `assertIn`, `assertNotIn`, `assertLess`, `assertLessEqual`, `assertGreater`, `assertGreaterEqual` | As the `assert` that it stands for. A further argument is only a message |
+| `assertRaises`, `assertRaisesRegex` | As `assert_raises` is |
+| `assertAlmostEqual` | As one of the `comparisons` |
+| Any other `assert*` | As one of the `assertions`, or as a helper if the suite defines it |
+| `fail`, `skipTest`, `subTest` | It fails, skips or changes nothing |
