@@ -118,9 +118,10 @@ fn Discovery.unclaimed_verdict(self, suite: Suite, test: FunctionId, class: Clas
   :never_run(:class_overwritten(span))
 }
 
-// unittest calls these itself.
+// The runner calls these itself, whatever `hook_names` says.
 const runner_methods: List<Text> = [
-  "run", "runTest", "asyncSetUp", "asyncTearDown", "doCleanups", "skipTest", "subTest",
+  "run", "runTest", "asyncSetUp", "asyncTearDown", "doCleanups", "skipTest", "subTest", "setUp",
+  "setUpClass", "setup_class", "setup_method",
 ]
 
 // Returns the verdict on a method that looks like a test, but hasn't a test's name. One in a class

@@ -137,4 +137,5 @@ test "a test's marks skip it before its hooks, and patch after them" {
 
 test "unittest's hooks aren't taken for misnamed tests" {
   expect verdicts_of("def setUpModule(): assert f()\ndef tearDownModule(): assert f()") == []
+  expect verdicts_of("class TestA:\n  def setUp(self): assert f()", settings: "hook_names =") == []
 }
