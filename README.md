@@ -82,7 +82,7 @@ patch a stand-in, to turn a test off, and to skip it from a hook or a fixture. O
 marks and fixtures of a class, and the ways in which an heir may be out of sight. What the runner does
 with those was written from pytest's rules, and isn't compared with pytest. A table of tests is
 checked beside each of a table of files that they don't import, which must change nothing. The built
-program is run on suites of 100,000 tests, which take a second or two, or about five in classes, and
+program is run on suites of 100,000 tests, which take a second or two, or under ten in classes, and
 on files made to exhaust it. It's also compared with Python itself:
 
 | Script in test/ | What it compares |
