@@ -1,13 +1,13 @@
 # Notes
 
 ## Open questions
-- Should `__test__ = True` collect a class that neither setting matches? pytest runs such a class. The
-  ticket's rule for collection doesn't, so its tests are listed as never run.
-- Should `setUp` and `setUpClass` be followed in a class that doesn't descend from `test_bases`? pytest
-  doesn't call them there. The ticket names no exception, so they are.
+- Is a misnamed class collected if outside code decides its `__test__`, as in `__test__ = has_db()`? The
+  ticket only speaks of `True`, and keeps every other answer. But the runner may run such a class, so by
+  rule 11 its tests are not understood, where they used to be never run.
 
 ## Rules that must always hold
-These hold within the limits that README.md gives, and the assumptions that SYNTAX.md lists.
+These hold within the limits that README.md gives, and the assumptions that SYNTAX.md lists. Rules 2
+and 7 don't cover a skip that `accepted_skips` accepts.
 
 1. Every test is listed exactly once, as effective, suspect, never run or not understood.
 2. A test that's turned off, or that can pass without checking anything, is never called effective.
@@ -24,6 +24,9 @@ These hold within the limits that README.md gives, and the assumptions that SYNT
     in every class that runs it.
 11. A method that some class runs, or may run for all that the checker can tell, is never listed as
     never run.
+12. Naming a hook or a fixture in `accepted_skips` changes nothing that's said of a test that doesn't
+    use it. It never hides the skip of one that isn't named, unless the test only reaches that through
+    a named one.
 
 ## Other rules
 The owner has settled the first five.
@@ -42,8 +45,12 @@ The owner has settled the first five.
 - Any false `__test__` turns a test off, and the last one that's set counts. If outside code decides
   it, the test is suspect, as with `skipif`. A file that imports the test still runs it, unless the
   `__test__` is the function's own.
-- A test that a hook or a fixture may skip is not understood even if it would be suspect. One that's
-  never run stays so.
+- A test that a hook or a fixture may skip is not understood even if it would be suspect, unless
+  `accepted_skips` accepts that skip. One that's never run stays so.
+- A name in `accepted_skips` stands for every hook and fixture of that name, in any file or class. It
+  doesn't accept the skip of a helper, or of a hook where something else calls it as one.
+- A class's hook that's assigned, as in `setup = start`, is accepted by either name, since the report
+  gives the second.
 - `setup_module`, `setUpModule` and `setup_function` are hooks that can skip a test. So is any other
   function in `hook_names`, unless it's a teardown, has a decorator or is called as a helper.
 - An outside `with`, a loop over an outside value, a setter and an import count as calls of outside
@@ -88,6 +95,7 @@ The owner has settled the first five.
 ### Classes
 SYNTAX.md has the ticket's rules. These are the ones that it left open.
 
+- Only `True` itself collects a misnamed class, and not another true `__test__` such as 1, as in pytest.
 - A class with an `__init__` is not understood, and not never run, if it has an outside base that
   isn't in `test_bases`, since that base may be a `TestCase`. A false `__test__` still turns it off.
 - A method of a nested class is listed under the innermost class's name.
