@@ -116,8 +116,10 @@ Beyond these, a test may be called effective although it's turned off or checks 
   goes unnoticed, and so does what a `run` that the suite overrides does with a failure.
 - **A base class** has to be in a file that its import leads to, among those that you name. If it
   isn't, its methods are listed as though nothing inherited them.
-- **Only the settings collect a class.** `__test__ = True` doesn't collect a misnamed one, as it does
-  in pytest, and `load_tests` isn't read. A `runTest` is only listed if you add it to `test_names`.
+- **`setUp` and `setUpClass`** are followed in every class, though pytest only calls them in a
+  `TestCase`. In any other, a test is judged with what they store, patch and skip, but runs without it.
+- **Only the settings and `__test__` collect a class,** and `load_tests` isn't read. A `runTest`, or a
+  misnamed function whose own `__test__` is true, is only collected if you add it to `test_names`.
 - **A class that's made as a file loads,** as by `type(…)` or a factory, is traced to its bases by
   their names. Outside code that's given a collected class is taken to run it as it is.
 - **A call of an overridden test** is found by how it's written, whether or not it's reached.

@@ -124,3 +124,74 @@ test "the nearest `__test__` counts, however it's set" {
     expect only_verdict(placing.replace("TEST", method).replace("X", value)) == verdict
   }
 }
+
+test "a class whose `__test__` is True is collected, whatever its name" {
+  source = """
+    class Prices:
+        __test__ = True
+
+        def test_total(self):
+            assert total() == 250
+
+    class SalePrices(Prices):
+        def test_discount(self):
+            assert discount() == 10
+
+    class OldPrices(Prices):
+        __test__ = False
+
+        def test_old(self):
+            assert old_total() == 200
+
+    class Taxes:
+        def test_tax(self):
+            assert tax(100) == 8
+    """
+  expect report_on(source) == """
+    effective       tests/test_shop.py:4 Prices.test_total
+    effective       tests/test_shop.py:8 SalePrices.test_discount
+    never run       tests/test_shop.py:14 OldPrices.test_old: no collected class has it
+    never run       tests/test_shop.py:18 Taxes.test_tax: no collected class has it
+
+    4 tests: 2 effective, 0 suspect, 2 never run, 0 not understood
+
+    """
+}
+
+// The ways to give the class Cart a `__test__` of X.
+const switchings: List<Text> = [
+  "class Cart:\n  __test__ = X\n  TEST",
+  "class Cart:\n  TEST\nCart.__test__ = X",
+  "ON = X\nclass Cart:\n  __test__ = ON\n  TEST",
+  "class B: __test__ = X\nclass Cart(B):\n  TEST",
+  "class B: __test__ = False\nclass C: __test__ = X\nclass Cart(C, B):\n  TEST",
+  "class Cart:\n  __test__ = True\n  TEST\nCart.__test__ = X",
+]
+
+test "only True collects it, however that's set" {
+  code = each(switchings).replace("TEST", method)
+  expect only_verdict(code.replace("X", "True")) == "effective"
+  for other in ["False", "None", "1", "'yes'", "[f()]"] {
+    expect only_verdict(code.replace("X", other)) == "no_collected_class"
+  }
+}
+
+test "it's then treated as if its name matched" {
+  code = each(
+    "class Cart:\n  ON\n  def test_a(self): pass\n  def check_b(self): assert f()",
+    "class Cart:\n  ON\n  def __init__(self): pass\n  TEST",
+    "class Cart(web.Case):\n  ON\n  TEST",
+    "@skip\nclass Cart:\n  ON\n  TEST",
+    "class Cart:\n  ON\n  TEST\nCart = None",
+    "class Cart:\n  ON\n  TEST\nregister(Cart)",
+    "class Cart(web.Case):\n  ON\n  size = 1\ndef test_a(): assert f() == Cart.size",
+    "class Base:\n  TEST\nclass Cart(Base):\n  ON",
+    "__test__ = False\nclass Cart:\n  ON\n  TEST",
+  ).replace("TEST", method)
+  expect only_verdict(code.replace("ON", "__test__ = True"))
+    == only_verdict(code.replace("ON", "pass").replace("Cart", "TestCart"))
+}
+
+test "a file's `__test__` collects no class" {
+  expect only_verdict("__test__ = True\nclass Cart:\n  {method}") == "no_collected_class"
+}

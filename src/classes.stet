@@ -333,7 +333,7 @@ fn Runner.admitted(self, take value: Value) -> Value {
   if @is_test_class(at) { return value }
   if class.problem is some(problem) { fail problem }
   written = @suite.class(class.id)
-  holds_tests = class.has_test_base() or @suite.config.matches(:test_classes, written.name)
+  holds_tests = class.has_test_base() or @is_marked_for_tests(at, written.name)
   if holds_tests or not class.has_unknown_base() { return value }
   fail Problem {
     span: written.span,

@@ -65,8 +65,8 @@ fn Discovery.doubt_loaded(edit self, suite: Suite, file: Int, loaded: Runner) {
 fn Discovery.doubt_given_away(edit self, suite: Suite, loaded: Runner) {
   for at, span in loaded.given_classes.value {
     class = loaded.classes[at]
-    is_named = suite.config.matches(:test_classes, suite.class(class.id).name)
-    runs_itself = (class.has_test_base() or (is_named and not loaded.has_member(at, "__init__")))
+    is_marked = loaded.is_marked_for_tests(at, suite.class(class.id).name)
+    runs_itself = (class.has_test_base() or (is_marked and not loaded.has_member(at, "__init__")))
       and suite.is_test_file(class.id.file)
       and not (loaded.overwritten_classes.has(at) or loaded.is_turned_off(at))
     if runs_itself { continue }

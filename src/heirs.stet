@@ -10,7 +10,7 @@ fn Discovery.collect_classes(
 ) {
   for (name, at) in loaded.candidate_classes() {
     class = loaded.classes[at]
-    is_collected = class.has_test_base() or suite.config.matches(:test_classes, name)
+    is_collected = class.has_test_base() or loaded.is_marked_for_tests(at, name)
     if not (is_collected or class.has_unknown_base() or class.problem is not none) { continue }
     lineage = class.lineage().map(ancestor => loaded.classes[ancestor].id)
     if is_collected or not loaded.tests_of(at).is_empty() { @test_classes.extend(lineage) }

@@ -112,6 +112,14 @@ fn Runner.switch_owner_of(self, class: Int) -> Shape {
   owners.first_where(owner => @switches.has(owner)) else owners[0]
 }
 
+// Returns whether a class is taken for one of tests, by its name or by its `__test__`. No true
+// value but `True` itself does that.
+pub fn Runner.is_marked_for_tests(self, class: Int, name: Str) -> Bool {
+  @suite.config.matches(:test_classes, name)
+    or @switches.get(@switch_owner_of(class))?.binding
+      is some(:value(Value { shape: :constant(:flag(true)), .. }))
+}
+
 pub fn Runner.is_turned_off(self, class: Int) -> Bool { @turned_off.has(class_value(class).shape) }
 
 pub fn Runner.where_turned_off(self, test: Closure) -> Span? {

@@ -168,10 +168,12 @@ def verdict_in(case, name):
 def expected_for(module):
     """Returns, for each method that runs, its verdict and the class that's to blame."""
     expected = {}
-    cases = [case for case in vars(module).values() if isinstance(case, type) and issubclass(case, unittest.TestCase)]
-    for case in cases:
-        if not getattr(case, "__test__", True):
+    for case in [case for case in vars(module).values() if isinstance(case, type)]:
+        is_test_case = issubclass(case, unittest.TestCase)
+        if not getattr(case, "__test__", is_test_case):
             continue
+        if not is_test_case:  # Its `__test__` collects it, but unittest can only run a TestCase.
+            case = type(case.__name__, (case, unittest.TestCase), {})
         for name in unittest.TestLoader().getTestCaseNames(case):
             verdict, called = verdict_in(case, name)
             found = [(getattr(case, name), verdict)]
