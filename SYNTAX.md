@@ -115,8 +115,8 @@ in which items it has, as in `assert not {f()} - {1}`.
 matches `test_classes`, if it has or inherits a `__test__` of `True`, or if it descends from an outside
 class in `test_bases`. Its tests are its methods that match `test_names`, its own or inherited. Bases
 are followed across files, in Python's order. If nothing collects it, but it descends from an outside
-class other than `object` or `ABC`, its tests are not understood. So are those of a class with a
-metaclass, or with a decorator that the settings don't name.
+class other than `object` or `ABC`, or its `__test__` may be `True`, its tests are not understood. So
+are those of a class with a metaclass, or with a decorator that the settings don't name.
 
 **Listing.** A method is listed once, where it's written, as `TestCart.test_total`. It has the worst
 verdict among the classes that run it, and on a tie that of the first by path and line. If that's an

@@ -176,7 +176,25 @@ test "only True collects it, however that's set" {
   }
 }
 
-test "it's then treated as if its name matched" {
+test "a misnamed class may run if its `__test__` may be True" {
+  code = each(switchings).replace("TEST", method)
+  for value in ["f()", "not f()", "db.ON", "f() == 1"] {
+    expect only_verdict(code.replace("X", value))
+      == "? `Cart` is only collected if this is True, so its tests may or may not run"
+  }
+}
+
+test "so may one whose `__test__` can't be followed, unless it has an `__init__`" {
+  setting = each(
+    "__test__ = all(a for a in b)",
+    "try:\n    import db\n    __test__ = True\n  except ImportError:\n    __test__ = False",
+  )
+  code = "class Cart:\n  {setting}\n  {method}"
+  expect only_verdict(code).starts_with("? `Cart` is only collected if")
+  expect only_verdict("{code}\n  def __init__(self): pass") == "no_collected_class"
+}
+
+test "a class that True collects is treated as if its name matched" {
   code = each(
     "class Cart:\n  ON\n  def test_a(self): pass\n  def check_b(self): assert f()",
     "class Cart:\n  ON\n  def __init__(self): pass\n  TEST",
@@ -186,6 +204,7 @@ test "it's then treated as if its name matched" {
     "class Cart:\n  ON\n  TEST\nregister(Cart)",
     "class Cart(web.Case):\n  ON\n  size = 1\ndef test_a(): assert f() == Cart.size",
     "class Base:\n  TEST\nclass Cart(Base):\n  ON",
+    "class Cart:\n  ON\n  def check_b(self): assert f()\nif f(): pass",
     "__test__ = False\nclass Cart:\n  ON\n  TEST",
   ).replace("TEST", method)
   expect only_verdict(code.replace("ON", "__test__ = True"))

@@ -18,6 +18,28 @@ pub data Class {
 // A statement that's directly in a class. If it can't be followed, only what it names is in doubt.
 pub data Member { statement: Statement, binds: Set<Text>, mentions: Set<Text> }
 
+pub const switch_name = "__test__"
+
+// Returns all that a class's body assigns to its `__test__`, whether or not that's reached.
+pub fn Class.switch_values(self) -> List<Expr> {
+  @body
+    .filter(member => member.binds.has(switch_name))
+    .flat_map(member => switches_in([member.statement]))
+    .filter_map(((owner, value)) => if owner is none { value } else { none })
+}
+
+// Returns the b of each `__test__ = b` in a block, and both parts of each `a.__test__ = b`.
+pub fn switches_in(block: [Statement]) -> List<(Expr?, Expr)> {
+  block.flat_map(statement => match statement.action {
+    :assign(targets, value) => targets.filter_map(target => match target.form {
+      :name(name) if name == switch_name => (none, value)
+      :attribute(owner, name) if name == switch_name => (owner, value)
+      else => none
+    })
+    else => switches_in(statement.children())
+  })
+}
+
 // Returns the position of the class that's defined on a line.
 pub fn Script.class_on(self, line: Int) -> Int {
   @classes.partition_point(class => class.span.line < line)

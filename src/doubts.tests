@@ -85,6 +85,20 @@ test "a class in a file that isn't followed may be inherited or imported" {
     and line.starts_with(if may_run { "Smoke.test_a: ?" } else { "Smoke.test_a: not_a_test_file" })
 }
 
+test "a `__test__` may collect an imported class that isn't loaded" {
+  (kit, source) = each(
+    ("  __test__ = X", "from kit import Smoke"),
+    ("Smoke.__test__ = X", "from kit import *"),
+    ("", "from kit import Smoke as Quick\nQuick.__test__ = X"),
+    ("  __test__ = X\n  def check(self): assert f()", "from kit import *\nif f(): pass"),
+  )
+  for (value, verdict) in [("True", "?"), ("f()", "?"), ("False", "not_a_test_file")] {
+    home = "class Smoke:\n  def test_a(self): f()\n{kit}".replace("X", value)
+    expect verdicts_in([("kit.py", home), ("test_a.py", source.replace("X", value))]) is [line]
+      and line.starts_with("Smoke.test_a: {verdict}")
+  }
+}
+
 test "a method that only an error's handler defines may run" {
   source =
     "class TestA:\n  try:\n    import a\n  except ImportError:\n    def test_a(self): assert f()"

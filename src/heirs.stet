@@ -11,7 +11,10 @@ fn Discovery.collect_classes(
   for (name, at) in loaded.candidate_classes() {
     class = loaded.classes[at]
     is_collected = class.has_test_base() or loaded.is_marked_for_tests(at, name)
-    if not (is_collected or class.has_unknown_base() or class.problem is not none) { continue }
+    may_be_collected = class.has_unknown_base()
+      or class.problem is not none
+      or (loaded.place_of_open_switch(at) is not none and not loaded.has_member(at, "__init__"))
+    if not (is_collected or may_be_collected) { continue }
     lineage = class.lineage().map(ancestor => loaded.classes[ancestor].id)
     if is_collected or not loaded.tests_of(at).is_empty() { @test_classes.extend(lineage) }
     if class.has_unknown_base() or lineage.any(id => suite.class(id).reads_any_attribute) {
@@ -73,8 +76,14 @@ fn obstacle_in(suite: Suite, loaded: Runner, at: Int, is_collected: Bool) -> Ver
   if class.has_test_base() { return none }
   has_init = loaded.has_member(at, "__init__")
   if is_collected and not has_init { return none }
-  if not class.has_unknown_base() { return :never_run(:has_init) }
   written = suite.class(class.id)
+  if not class.has_unknown_base() {
+    if has_init { return :never_run(:has_init) }
+    span = loaded.place_of_open_switch(at) else panic("nothing else may collect the class")
+    message = "`{written.name}` is only collected if this is True, so its tests may or may not run"
+    return :not_understood(Problem { span, message })
+  }
+
   :not_understood(Problem {
     span: written.span,
     message: "`{written.name}` has an outside base that isn't in test_bases, so its tests may or may not run",
@@ -136,6 +145,7 @@ fn Discovery.misnamed_method(self, suite: Suite, method: Function, class: ClassI
 
   holds_tests = written.name.lower_ascii().contains("test")
     or suite.config.matches(:test_classes, written.name)
+    or written.switch_values().any(value => value.form is :constant(:flag(true)))
     or suites.has_test_base(written, suite.config)
     or @test_classes.has(class)
     or suite.methods_in(class).any(id => suite.config.matches(:test_names, suite.function(id).name))

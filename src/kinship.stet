@@ -1,6 +1,8 @@
 // Says which classes a name may lead to, where the code that would tell isn't followed. This goes
 // by names alone, so it may find too many.
+import ./expressions { Expr }
 import ./lexer { Span }
+import ./scripts
 import ./statements { Statement }
 import ./suites { ClassId, Suite }
 
@@ -13,6 +15,7 @@ pub type Kinship {
 type Names {
   classes: Map<Text, List<Int>> = Map(),
   sources: Map<Text, List<Text>> = Map(),  // The names that a variable may get a class from.
+  switched_on: Set<Text> = Set(),          // Those that may be given a `__test__` of True.
 }
 
 pub fn Kinship.new(suite: Suite) -> Kinship {
@@ -47,7 +50,16 @@ fn Kinship.files_for(edit self, suite: Suite, file: Int) -> List<Int> {
 fn names_in(suite: Suite, file: Int) -> Names {
   script = suite.scripts[file]
   var names = Names {}
-  for index, class in script.classes { names.classes.get_or_insert(class.name, []).push(index) }
+  for index, class in script.classes {
+    names.classes.get_or_insert(class.name, []).push(index)
+    if class.switch_values().any(may_be_true) { names.switched_on.add(class.name) }
+  }
+
+  for (owner, value) in scripts.switches_in(script.top_level) {
+    dotted = owner?.dotted_name() else continue
+    if may_be_true(value) { names.switched_on.add(dotted.cut_last('.').1 else dotted) }
+  }
+
   for (name, other) in script.other_names() { names.sources.get_or_insert(name, []).push(other) }
   names.add_assignments(suite, script.top_level)
   for function in script.functions {
@@ -58,6 +70,8 @@ fn names_in(suite: Suite, file: Int) -> Names {
 
   names
 }
+
+fn may_be_true(value: Expr) -> Bool { value.form is not :constant(known) or known == :flag(true) }
 
 fn Names.add_assignments(edit self, suite: Suite, block: [Statement]) {
   for statement in block {
@@ -112,7 +126,8 @@ pub fn Kinship.is_class_name(edit self, suite: Suite, file: Int, name: Str) -> B
 
 // Returns the names of the classes that a file imports, and that the runner may collect there.
 pub fn Kinship.imported_test_classes(edit self, suite: Suite, file: Int) -> List<Text> {
-  var found = List<Text>()
+  var found = List<Text>(), switched_on = Set<Text>()
+  for home in @files_for(suite, file) { switched_on.add_all(@names[home].switched_on) }
   for imported in suite.scripts[file].imports {
     (source, member) = imported.source_and_member() else continue
     for home in @files_for(suite, suite.imported_file(file, source) else continue) {
@@ -123,9 +138,11 @@ pub fn Kinship.imported_test_classes(edit self, suite: Suite, file: Int) -> List
           bases.any(base => base is not ("object" | "ABC" | "abc" | ".ABC" | "abc.ABC"))
         })
 
-        if has_base or suite.config.matches(:test_classes, imported.alias else name) {
-          found.push(name)
-        }
+        seen_as = imported.alias else name
+        is_marked = suite.config.matches(:test_classes, seen_as)
+          or switched_on.has(name)
+          or switched_on.has(seen_as)
+        if has_base or is_marked { found.push(name) }
       }
     }
   }

@@ -27,7 +27,7 @@ import ./expressions { Argument, Constant, Expr, Joiner, Relation }
 import ./lexer { Problem, Span }
 import ./modules
 import ./paths { Ending, Fork, ForkKind, Path, Plan, Repeat, Site }
-import ./scripts { Code, Member }
+import ./scripts { Code, Member, switch_name }
 import ./statements { Arm, Attempt, Import, Loop, Statement }
 import ./steps { Event, Step }
 import ./suites { ClassId, FunctionId, Suite }

@@ -2,8 +2,6 @@
 // having no cases.
 part of runner
 
-const switch_name = "__test__"
-
 // The last value that a `__test__` was given.
 type Switch { binding: Binding, span: Span }
 
@@ -118,6 +116,13 @@ pub fn Runner.is_marked_for_tests(self, class: Int, name: Str) -> Bool {
   @suite.config.matches(:test_classes, name)
     or @switches.get(@switch_owner_of(class))?.binding
       is some(:value(Value { shape: :constant(:flag(true)), .. }))
+}
+
+// Returns where a class got a `__test__` that may or may not be `True`.
+pub fn Runner.place_of_open_switch(self, class: Int) -> Span? {
+  switch = try @switches.get(@switch_owner_of(class))
+  :value(value) = switch.binding else return switch.span
+  if @heap.is_outside_object(value) { switch.span } else { none }
 }
 
 pub fn Runner.is_turned_off(self, class: Int) -> Bool { @turned_off.has(class_value(class).shape) }
