@@ -3,7 +3,7 @@ part of runner
 
 pub data Preparation {
   fixtures: Map<Text, Closure> = Map(),  // By the name that a test asks for.
-  hooks: List<Closure> = [],
+  hooks: Map<Text, Closure> = Map(),
 }
 
 // unittest calls these, whatever `hook_names` says.
@@ -17,7 +17,7 @@ fn Runner.find_preparation(self, class: Int) -> Preparation {
     if @suite.function(method.function).fixture is some(fixture) {
       _ = found.fixtures.get_or_insert(fixture.name else name, method)
     } else if @is_unfollowed_hook(class, name) {
-      found.hooks.push(method)
+      found.hooks[name] = method
     }
   }
 
@@ -43,7 +43,7 @@ pub fn Runner.preparation(self) -> read Preparation? { (try @instance).preparati
 // Returns those of its class's fixtures and hooks that run before a test.
 fn Runner.preparers_of(self, test: Closure) -> List<Closure> {
   preparation = @preparation() else return []
-  var found = copy preparation.hooks, seen = Set<Text>()
+  var found = preparation.hooks.values(), seen = Set<Text>()
   if preparation.fixtures.is_empty() { return found }
   var waiting = @fixtures_used_by(test)
   for parameter in readable_code(@suite, test.function).parameters { waiting.push(parameter.name) }

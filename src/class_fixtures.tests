@@ -86,3 +86,22 @@ test "a file's fixture may set an attribute on the test's class" {
   expect method_verdict("assert self.db.size == 1", "db = None", top) == "effective"
   expect verdict_of("assert f()", top) == "effective"
 }
+
+fn accepting(names: Str, members: Str) -> Text {
+  source = "class TestA(TestCase):\n{indented(members)}\n  def test_a(self): assert f()"
+  verdicts_of(source, "accepted_skips = {names}")[0].trim_prefix("TestA.test_a: ")
+}
+
+test "the skip of a class's hook is accepted by the hook's name" {
+  name = each("setup", "setUpTestData", "asyncSetUp", "run")
+  hook = "def {name}(self): self.skipTest('why')"
+  expect accepting(name, hook) == "effective"
+  expect accepting(name, "{hook}\ndef setup_db(self): skip()").starts_with("? `setup_db` may skip")
+  expect accepting(each(name, "start"), "def start(self): skip()\n{name} = start") == "effective"
+}
+
+test "a skip in one of the four setup hooks is the test's own, and can't be accepted" {
+  name = each("setUp", "setUpClass", "setup_class", "setup_method")
+  expect accepting("*", "def {name}(self):\n  if f(): skip()") == "skipped"
+  expect accepting("*", "def {name}(self): skip()") == "always_skipped"
+}

@@ -11,6 +11,7 @@ pub table Key        | standard: Str                       | about: Str {
   test_classes       | "Test*"                             | "Classes in which it looks for tests"
   test_bases         | "*TestCase"                         | "Outside classes in whose heirs it does so, whatever their names"
   hook_names         | "setup* teardown* setUp* tearDown*" | "Functions that the runner calls, and that aren't tests"
+  accepted_skips     | ""                                  | "Hooks and fixtures whose skips are known and accepted"
   skip_marks         | "skip *.skip"                       | "Decorators that turn a test off"
   skip_if_marks      | standard_skip_ifs                   | "Decorators that do so if their first argument is true"
   skip_unless_marks  | "skipUnless *.skipUnless"           | "Decorators that do so if it's false"

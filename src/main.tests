@@ -85,6 +85,13 @@ test "a suite of effective tests exits with 0" with scenarios {
   })
 }
 
+test "no skip is accepted as standard" with scenarios {
+  with_suite(() => {
+    expect run_command("--show-settings").stdout
+      .contains("\n# Hooks and fixtures whose skips are known and accepted.\naccepted_skips =\n")
+  })
+}
+
 test "a suite that can't be checked exits with 2" with scenarios {
   with_suite(() => {
     expect run_command("good") == refusal("no tests were found in 0 files")

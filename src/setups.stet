@@ -37,8 +37,12 @@ pub fn Setups.for_class(self, suite: Suite, runner: Runner) -> Setups? {
     setups.fixtures.get_or_insert(name, []).insert(0, method.function)
   }
 
-  if own.hooks.first_where(hook => suite.seems_to_skip(hook.function, @file)) is some(hook) {
-    setups.skipping_hook = @skipping_hook else suite.function(hook.function).name
+  for name, hook in own.hooks {
+    reported = suite.function(hook.function).name
+    if suite.accepts_skips_of(name) or suite.accepts_skips_of(reported) { continue }
+    if suite.seems_to_skip(hook.function, @file) {
+      setups.skipping_hook = setups.skipping_hook else reported
+    }
   }
 
   setups.find_skipping_all(suite)
@@ -68,6 +72,7 @@ fn skipping_hook(suite: Suite, file: Int, loaded: Runner) -> Text? {
     is_sure = sure_hooks.has(name)
     is_named = suite.config.matches(:hook_names, name) and not name.starts_with("tear")
     if not ((is_sure or is_named) and suite.seems_to_skip(hook.function, file)) { continue }
+    if suite.accepts_skips_of(name) { continue }
     is_called = loaded.used.has(hook.function)
       or [file, hook.function.file].any(
         home => suite.scripts[home].functions.any(function => function.mentions.has(name))

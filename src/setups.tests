@@ -146,6 +146,26 @@ test "the settings can name other hooks" {
     == skipped_by("before_all")
 }
 
+const skipped_hooks = "def setup_module(): skip()\ndef setup_function(): skip()"
+
+test "a hook's skip is accepted by the hook's name, and another's still counts" {
+  (names, verdict) = each(
+    ("setup_module setup_function", "effective"),
+    ("setup_*", "effective"),
+    ("setup_module", skipped_by("setup_function")),
+    ("setup_function", skipped_by("setup_module")),
+    ("nothing skip test_it", skipped_by("setup_module")),
+  )
+  expect verdict_of("assert f()", skipped_hooks, "accepted_skips = {names}") == verdict
+}
+
+test "an accepted hook's skip counts where the hook is called as a helper" {
+  (hook, settings) = ("def setup_module():\n  if f(): skip()", "accepted_skips = setup_module")
+  expect verdict_of("setup_module()\nassert f()", hook, settings) == "skipped"
+  expect verdict_of("assert f()", "{hook}\ndef setup_function(): setup_module()", settings)
+    == skipped_by("setup_function")
+}
+
 const skipping = "@fixture(autouse=True)\ndef db(): skip()\ndef row(): return 1"
 const harmless = "@fixture\ndef db(): return 1"
 

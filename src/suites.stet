@@ -256,6 +256,8 @@ fn Suite.is_skipping_name(self, file: Int, name: Str) -> Bool {
   @skips.has(name) or is_seen_from(file, name, @skipping_functions)
 }
 
+pub fn Suite.accepts_skips_of(self, name: Str) -> Bool { @config.matches(:accepted_skips, name) }
+
 pub fn Suite.sees_a_skip(self, file: Int) -> Bool { @files_near_skips.has(file) }
 
 // Returns whether a function has a skip in it, or seems to call one that has. A method may call
