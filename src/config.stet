@@ -155,6 +155,8 @@ pub fn Config.matches(self, key: Key, name: Str) -> Bool {
   @patterns[key].any(pattern => pattern.matches(name))
 }
 
+pub fn Config.is_empty(self, key: Key) -> Bool { @patterns[key].is_empty() }
+
 // A pattern with a slash is for the end of the path, and any other is for its last name.
 pub fn Config.matches_path(self, key: Key, path: Str) -> Bool {
   name = path.cut_last('/').1 else path

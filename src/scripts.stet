@@ -37,6 +37,7 @@ pub data Function {
 pub data Fixture {
   name: Text?,  // In place of the function's own.
   is_automatic: Bool,
+  is_declared: Bool,     // It has a decorator named `fixture`, so it can't be called as a helper.
   requests: List<Text>,  // The other fixtures that it asks for.
 }
 
@@ -299,7 +300,12 @@ fn read_fixture(decorators: [Line], parameters: [(Text, Bool)]) -> Fixture {
   }
 
   requests = parameters.filter(((_, has_default)) => not has_default).map(((wanted, _)) => wanted)
-  Fixture { name, is_automatic, requests }
+  is_declared = decorators.any(line => {
+    end = line.tokens.find_where(token => token.text == "(") else line.tokens.size
+    line.tokens[..end].last()?.text == "fixture"
+  })
+
+  Fixture { name, is_automatic, is_declared, requests }
 }
 
 // Returns the names by which a function can reach something outside itself.

@@ -54,13 +54,14 @@ fn Setups.find_skipping_all(edit self, suite: Suite) {
     if found.any(id => suite.function(id).fixture?.is_automatic == true) { name } else { none }
   })
 
-  @skipping_all = @skipping_hook else automatic.first_where(name => @may_skip(suite, name))
+  @skipping_all =
+    @skipping_hook else automatic.first_where(name => @may_skip_unaccepted(suite, name))
 }
 
 // Returns the name of a hook or a fixture that may skip a test of this file.
 pub fn Setups.skipping(self, suite: Suite, loaded: Runner, test: Closure) -> Text? {
   if @skipping_all is some(name) { return name }
-  loaded.fixtures_used_by(test).first_where(name => @may_skip(suite, name))
+  loaded.fixtures_used_by(test).first_where(name => @may_skip_unaccepted(suite, name))
 }
 
 // No other function is called these.
@@ -140,22 +141,60 @@ fn Setups.may_skip(self, suite: Suite, wanted: Str) -> Bool {
   var waiting: List<Text> = ["{wanted}"], seen = Set<Text>()
   while waiting.pop() is some(name) {
     if not seen.add(name) { continue }
-    found = @fixtures.get(name) else continue
-
-    // One that asks for its own name gets the one that it hides.
-    var home = (found[0].file, suite.class_of(found[0])), goes_on = false
-    for id in found {
-      if (id.file, suite.class_of(id)) != home {
-        if not replace(edit goes_on, false) { break }
-        home = (id.file, suite.class_of(id))
-      }
-
+    for id in @given_for(suite, name) {
       if suite.seems_to_skip(id, @file) { return true }
-      fixture = suite.function(id).fixture else panic("only fixtures are kept")
-      if fixture.requests.has(name) { goes_on = true }
-      waiting.extend(fixture.requests)
+      waiting.extend(requests_of(suite, id))
     }
   }
 
   false
+}
+
+fn Setups.may_skip_unaccepted(self, suite: Suite, wanted: Str) -> Bool {
+  @may_skip(suite, wanted) and not @is_accepted(suite, wanted)
+}
+
+// Returns whether `accepted_skips` names a fixture, or else accounts for every skip behind it. What
+// leads to no named fixture is never accepted, even if it only seemed to skip.
+fn Setups.is_accepted(self, suite: Suite, wanted: Str) -> Bool {
+  if suite.config.is_empty(:accepted_skips) { return false }
+  if suite.accepts_skips_of(wanted) { return true }
+  var waiting: List<Text> = ["{wanted}"], seen = Set<Text>(), named = List<Text>()
+  while waiting.pop() is some(name) {
+    if not seen.add(name) { continue }
+    if suite.accepts_skips_of(name) {
+      named.push(name)
+      continue
+    }
+
+    // One that wasn't found may still be there, as after `db = fixture(open_db)`.
+    if not @fixtures.has(name) and suite.is_skipping_name(@file, name) { return false }
+    for id in @given_for(suite, name) {
+      if suite.seems_to_skip_itself(id, @file) { return false }
+      waiting.extend(requests_of(suite, id))
+    }
+  }
+
+  named.any(name => suite.is_skipping_name(@file, name) or @may_skip(suite, name))
+}
+
+// Returns the fixtures that run when a name is asked for. One that asks for its own name gets the
+// one that it hides.
+fn Setups.given_for(self, suite: Suite, name: Str) -> [FunctionId] {
+  found = @fixtures.get(name) else return []
+  var home = (found[0].file, suite.class_of(found[0])), goes_on = false
+  for at, id in found {
+    if (id.file, suite.class_of(id)) != home {
+      if not replace(edit goes_on, false) { return found[..at] }
+      home = (id.file, suite.class_of(id))
+    }
+
+    if requests_of(suite, id).has(name) { goes_on = true }
+  }
+
+  found
+}
+
+fn requests_of(suite: Suite, id: FunctionId) -> [Text] {
+  (suite.function(id).fixture else panic("only fixtures are kept")).requests
 }

@@ -34,6 +34,8 @@ pub type Suite {
   asserting_functions: Map<Text, Set<Int>>,
   checking_functions: Map<Text, Set<Int>>,
   skipping_functions: Map<Text, Set<Int>>,
+  // Without the fixtures. Only `accepted_skips` needs these.
+  skipping_helpers: Map<Text, Set<Int>>,
   checking_fixtures: Map<Text, Set<Int>>,
   skipping_fixtures: Map<Text, Set<Int>>,
   instance_fixtures: Map<FunctionId, Set<Int>>,  // Those that get at a test's class or its `self`.
@@ -80,6 +82,7 @@ pub fn Suite.new(sources: [Source], take config: Config) -> Suite {
     asserting_functions: Map(),
     checking_functions: Map(),
     skipping_functions: Map(),
+    skipping_helpers: Map(),
     checking_fixtures: Map(),
     skipping_fixtures: Map(),
     instance_fixtures: Map(),
@@ -230,17 +233,24 @@ fn Suite.find_skips(edit self) {
     }
   }
 
-  @skipping_functions = @find_users(@skips, script => {
+  @skipping_functions = @find_skipping(ways_to_skip)
+  @skipping_fixtures = @find_fixtures(id => @may_lead_to_skip(id.file, id))
+  if @config.is_empty(:accepted_skips) { return }
+  @skipping_helpers = @find_skipping(function => {
+    if function.fixture?.is_declared == true { [] } else { function.outer_names().keys() }
+  })
+}
+
+fn Suite.find_skipping(self, ways: fn(Function) -> List<Text>) -> Map<Text, Set<Int>> {
+  @find_users(@skips, script => {
     var uses = script.other_names()
     for function in script.functions {
       if not is_mentioned(function.name, @mentions) { continue }
-      for name in ways_to_skip(function) { uses.push((function.name, name)) }
+      for name in ways(function) { uses.push((function.name, name)) }
     }
 
     uses
   })
-
-  @skipping_fixtures = @find_fixtures(id => @may_lead_to_skip(id.file, id))
 }
 
 // Returns whether a fixture seems to skip, or to ask for one that does, as a file sees it.
@@ -252,7 +262,7 @@ fn ways_to_skip(function: Function) -> List<Text> {
   function.outer_names().keys() + (function.fixture?.requests else [])
 }
 
-fn Suite.is_skipping_name(self, file: Int, name: Str) -> Bool {
+pub fn Suite.is_skipping_name(self, file: Int, name: Str) -> Bool {
   @skips.has(name) or is_seen_from(file, name, @skipping_functions)
 }
 
@@ -263,8 +273,17 @@ pub fn Suite.sees_a_skip(self, file: Int) -> Bool { @files_near_skips.has(file) 
 // Returns whether a function has a skip in it, or seems to call one that has. A method may call
 // what only the test's own file can see.
 pub fn Suite.seems_to_skip(self, id: FunctionId, test_file: Int) -> Bool {
+  @skips_by(@skipping_functions, id, test_file)
+}
+
+// The same, but the `db` in `self.db = db` isn't taken for a call of the fixture `db`.
+pub fn Suite.seems_to_skip_itself(self, id: FunctionId, test_file: Int) -> Bool {
+  @skips_by(@skipping_helpers, id, test_file)
+}
+
+fn Suite.skips_by(self, callees: Map<Text, Set<Int>>, id: FunctionId, test_file: Int) -> Bool {
   file = if @class_of(id) is none { id.file } else { test_file }
-  @function(id).outer_names().any(name => @is_skipping_name(file, name))
+  @function(id).outer_names().any(name => @skips.has(name) or is_seen_from(file, name, callees))
 }
 
 pub fn Suite.shared_files_of(self, file: Int) -> List<Int> {

@@ -52,8 +52,8 @@ pub fn remarks_on(body: Str, top: Str = "") -> List<Text> {
 }
 
 // Returns all that's printed for a suite.
-pub fn report_of(files: [(Str, Str)]) -> Text {
-  suite = suite_of(files, "")
+pub fn report_of(files: [(Str, Str)], settings: Str = "") -> Text {
+  suite = suite_of(files, settings)
   report.as_text(verdicts.check(suite, max_work).map(entry => report.listing(suite, entry)))
 }
 

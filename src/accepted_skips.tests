@@ -1,0 +1,148 @@
+// The skips of the fixtures that `accepted_skips` names.
+import ./trial { indented, report_of, verdicts_in, verdicts_of }
+
+test "a test gets its own verdict once its fixture's skip is accepted" {
+  conftest = """
+    import pytest
+
+    @pytest.fixture(autouse=True)
+    def needs_network():
+        if offline():
+            pytest.skip("offline")
+    """
+
+  shop = """
+    def test_total():
+        assert total() == 250
+
+    def test_receipt():
+        cents = total()
+        assert cents == cents
+    """
+
+  expect report_of(
+    [("tests/conftest.py", conftest), ("tests/test_shop.py", shop)],
+    "accepted_skips = needs_network",
+  ) == """
+    effective       tests/test_shop.py:1 test_total
+    suspect         tests/test_shop.py:4 test_receipt: passes by comparing a value with itself
+        line 6: `assert cents == cents` holds, since it compares a value with itself
+        the test ends without failing
+
+    2 tests: 1 effective, 1 suspect, 0 never run, 0 not understood
+
+    """
+}
+
+test "another fixture's skip still counts, and so do the test's own skips and marks" {
+  conftest = """
+    import pytest
+
+    @pytest.fixture(autouse=True)
+    def needs_network():
+        if offline():
+            pytest.skip("offline")
+    """
+
+  shop = """
+    import pytest
+
+    @pytest.fixture
+    def needs_disk():
+        if is_full():
+            pytest.skip("no room")
+
+    @pytest.mark.usefixtures("needs_disk")
+    def test_save():
+        assert save() == "saved"
+
+    def test_tax():
+        if is_holiday():
+            pytest.skip("closed")
+        assert tax(100) == 8
+
+    @pytest.mark.skip
+    def test_old():
+        assert total() == 250
+    """
+
+  expect report_of(
+    [("tests/conftest.py", conftest), ("tests/test_shop.py", shop)],
+    "accepted_skips = needs_network",
+  ) == """
+    not understood  tests/test_shop.py:9 test_save
+        line 9: `needs_disk` may skip the test, and isn't followed
+    suspect         tests/test_shop.py:12 test_tax: can be skipped before it checks anything
+        line 13: `is_holiday()` is true
+        line 14: `pytest.skip("closed")` skips the test
+        the test ends without failing
+    never run       tests/test_shop.py:18 test_old: it's always skipped, on line 17 of tests/test_shop.py
+
+    3 tests: 0 effective, 1 suspect, 1 never run, 1 not understood
+
+    """
+}
+
+// The ways for a test to get the fixture `app`. SELF is for a method's first parameter.
+table Use   | header: Str              | test: Str {
+  automatic | "@fixture(autouse=True)" | "def test_a(SELF): assert f()"
+  marked    | "@fixture"               | "@pytest.mark.usefixtures('app')\ndef test_a(SELF): assert f()"
+}
+
+// Returns a test's verdict, or just "?" if it's not understood, both in a file and in a class.
+fn Use.verdict(self, names: Str, fixtures: Str, app: Str, top: Str = "") -> Text {
+  code = "{fixtures}\n{@header}\n{app}\n{@test}"
+  sources = [code.replace("SELF", ""), "class TestA:\n{indented(code.replace("SELF", "self,"))}"]
+  found = sources.flat_map(source => verdicts_of("{top}\n{source}", "accepted_skips = {names}"))
+  Set.of(found.map(line => "{line.words().get(1) else ""}")).keys().join(" and ")
+}
+
+const db = "@fixture\ndef db(SELF): skip()"
+
+test "a fixture is accepted by the name that it's asked for, and not by its helper's" {
+  use = each(Use.all)
+  fixtures = "@fixture(name='db')\ndef open_db(SELF): need()"
+  for (names, verdict) in [("db", "effective"), ("app", "effective"), ("open_db need", "?")] {
+    expect use.verdict(names, fixtures, "def app(SELF db): pass", "def need(): skip()") == verdict
+  }
+}
+
+test "a fixture may keep an accepted one under its name" {
+  use = each(Use.all)
+  top = "def wire(shop, db): shop.db = db"
+  for body in ["request.cls.db = db", "shop.db.open()", "wire(shop, db)"] {
+    expect use.verdict("db", db, "def app(SELF db, request): {body}", top) == "effective"
+  }
+}
+
+test "a fixture that asks for an accepted one may still skip by itself" {
+  use = each(Use.all)
+  for (top, app) in [
+    ("", "def app(SELF db): skip()"),
+    ("def db_ready(): skip()", "def app(SELF db): db_ready()"),
+    ("@cache\ndef db_ready(): skip()", "def app(SELF db): db_ready()"),
+    ("class Kit:\n  def db(): skip()", "def app(SELF db): Kit.db()"),
+    ("@fixture(name='disk')\ndef make(): skip()", "def app(SELF db, disk): pass"),
+    ("def make(): skip()\ndisk = make", "def app(SELF db, disk): pass"),
+  ] {
+    expect use.verdict("db*", db, app, top) == "?"
+  }
+}
+
+test "what only seems to skip stays so, if it asks for no accepted skip" {
+  use = each(Use.all)
+  fixtures = "{db}\n@fixture\ndef clock(SELF): pass"
+  expect use.verdict(each("", "db", "clock"), fixtures, "def app(SELF clock): shop.db.open()")
+    == "?"
+}
+
+test "a name covers the fixture that it hides, and an imported one goes by its new name" {
+  kit = "@fixture(autouse=True)\ndef store(): skip()"
+  files: List<(Str, Str)> = [
+    ("kit.py", kit),
+    ("conftest.py", "from kit import store as db"),
+    ("test_a.py", "@fixture\ndef db(db): return db\ndef test_a(): assert f()"),
+  ]
+  expect verdicts_in(files, "accepted_skips = db") == ["test_a: effective"]
+  expect verdicts_in(files, "accepted_skips = store") == verdicts_in(files)
+}
