@@ -4,6 +4,10 @@
 - Is a misnamed class collected if outside code decides its `__test__`, as in `__test__ = has_db()`? The
   ticket only speaks of `True`, and keeps every other answer. But the runner may run such a class, so by
   rule 11 its tests are not understood, where they used to be never run.
+- Should a parameter's skip be noticed in two more places? `test_a(app)` is effective although `app` asks
+  for a fixture that skips, if that's renamed by `name=`, or if `app` is in a `conftest.py` and the other
+  is in the test's file. `usefixtures` notices both. It was so before `accepted_skips`, whose ticket
+  keeps every such answer, so README.md gives it as a limit.
 
 ## Rules that must always hold
 These hold within the limits that README.md gives, and the assumptions that SYNTAX.md lists. Rules 2

@@ -111,7 +111,8 @@ Beyond these, a test may be called effective although it's turned off or checks 
   runs before the test is found by its name, as is an assertion or a stand-in in a parameter's
   fixture. What an autouse fixture patches goes unnoticed, and so does a skip by a `pytest_` hook, by
   a package's `__init__.py` or through `getfixturevalue`. A fixture from a plugin on the runner's
-  command line comes from outside.
+  command line comes from outside. If a parameter's fixture asks for another, that one's skip goes
+  unnoticed when it's renamed by `name=`, or is in a file that the first doesn't import or lie below.
 - **An outside base class** is taken to leave its heir's tests alone. What its own hooks skip or set
   goes unnoticed, and so does what a `run` that the suite overrides does with a failure.
 - **A base class** has to be in a file that its import leads to, among those that you name. If it

@@ -83,10 +83,140 @@ test "another fixture's skip still counts, and so do the test's own skips and ma
     """
 }
 
+test "hooks, used fixtures and parameters are all accepted by patterns" {
+  shop = """
+    import pytest
+
+    def setup_module():
+        if not has_printer():
+            pytest.skip("no printer")
+
+    @pytest.fixture
+    def needs_disk():
+        if is_full():
+            pytest.skip("no room")
+
+    @pytest.fixture
+    def needs_driver():
+        return pytest.importorskip("driver")
+
+    @pytest.mark.usefixtures("needs_disk")
+    def test_save():
+        assert save() == "saved"
+
+    def test_print(needs_driver):
+        assert print_with(needs_driver) == "printed"
+    """
+
+  expect report_of(
+    [("tests/test_shop.py", shop)],
+    "accepted_skips = setup_module\naccepted_skips += needs_*",
+  ) == """
+    effective       tests/test_shop.py:17 test_save
+    effective       tests/test_shop.py:20 test_print
+
+    2 tests: 2 effective, 0 suspect, 0 never run, 0 not understood
+
+    """
+}
+
+test "a named fixture covers those that it asks for, unless they're reached another way" {
+  shop = """
+    import pytest
+
+    @pytest.fixture
+    def server():
+        if offline():
+            pytest.skip("offline")
+
+    @pytest.fixture(name="database")
+    def open_database(server):
+        return connect(server)
+
+    @pytest.fixture
+    def printer():
+        if not has_printer():
+            pytest.skip("no printer")
+
+    @pytest.fixture
+    def office(printer):
+        return open_office(printer)
+
+    def test_orders(database):
+        assert count(database) == 0
+
+    @pytest.mark.usefixtures("server")
+    def test_ping():
+        assert ping() == "pong"
+
+    @pytest.mark.usefixtures("office")
+    def test_print():
+        assert print_receipt() == "printed"
+    """
+
+  expect report_of([("tests/test_shop.py", shop)], "accepted_skips = database printer") == """
+    effective       tests/test_shop.py:21 test_orders
+    not understood  tests/test_shop.py:25 test_ping
+        line 25: `server` may skip the test, and isn't followed
+    effective       tests/test_shop.py:29 test_print
+
+    3 tests: 2 effective, 0 suspect, 0 never run, 1 not understood
+
+    """
+}
+
+test "a stand-in in a named fixture still counts, and so does a skip in setUp" {
+  shop = """
+    import pytest
+    import unittest
+
+    @pytest.fixture
+    def gateway():
+        if offline():
+            pytest.skip("offline")
+        return Mock()
+
+    def test_pay(gateway):
+        assert pay(gateway) == "paid"
+
+    class TestCart:
+        @pytest.fixture(autouse=True)
+        def needs_disk(self):
+            if is_full():
+                pytest.skip("no room")
+
+        def test_save(self):
+            assert save() == "saved"
+
+    class Rates(unittest.TestCase):
+        def setUp(self):
+            if offline():
+                self.skipTest("offline")
+
+        def test_rate(self):
+            self.assertEqual(rate(), 5)
+    """
+
+  expect report_of([("tests/test_shop.py", shop)], "accepted_skips = gateway needs_disk setUp")
+    == """
+      not understood  tests/test_shop.py:10 test_pay
+          line 10: `gateway` seems to come from a fixture with an assertion or a stand-in, and fixtures aren't followed
+      effective       tests/test_shop.py:19 TestCart.test_save
+      suspect         tests/test_shop.py:27 Rates.test_rate: can be skipped before it checks anything
+          line 24: `offline()` is true
+          line 25: `self.skipTest("offline")` skips the test
+          the test ends without failing
+
+      3 tests: 1 effective, 1 suspect, 0 never run, 1 not understood
+
+      """
+}
+
 // The ways for a test to get the fixture `app`. SELF is for a method's first parameter.
 table Use   | header: Str              | test: Str {
   automatic | "@fixture(autouse=True)" | "def test_a(SELF): assert f()"
   marked    | "@fixture"               | "@pytest.mark.usefixtures('app')\ndef test_a(SELF): assert f()"
+  parameter | "@fixture"               | "def test_a(SELF app): assert f(app)"
 }
 
 // Returns a test's verdict, or just "?" if it's not understood, both in a file and in a class.
@@ -102,9 +232,20 @@ const db = "@fixture\ndef db(SELF): skip()"
 test "a fixture is accepted by the name that it's asked for, and not by its helper's" {
   use = each(Use.all)
   fixtures = "@fixture(name='db')\ndef open_db(SELF): need()"
-  for (names, verdict) in [("db", "effective"), ("app", "effective"), ("open_db need", "?")] {
-    expect use.verdict(names, fixtures, "def app(SELF db): pass", "def need(): skip()") == verdict
-  }
+  (app, top) = ("def app(SELF db): pass", "def need(): skip()")
+  expect use.verdict(each("db", "app"), fixtures, app, top) == "effective"
+
+  // Behind another fixture, a parameter doesn't notice a renamed one's skip (README.md, Limits).
+  unaccepted = if use == :parameter { "effective" } else { "?" }
+  expect use.verdict(each("", "open_db need"), fixtures, app, top) == unaccepted
+}
+
+test "so is a parameter's own fixture" {
+  source = "@fixture(name='db')\ndef open_db(): skip()\ndef test_a(db): assert db"
+  expect verdicts_of(source, "accepted_skips = db") == ["test_a: effective"]
+  expect verdicts_of(source, "accepted_skips = open_db") == [
+    "test_a: ? `db` seems to come from a fixture that may skip the test, and fixtures aren't followed",
+  ]
 }
 
 test "a fixture may keep an accepted one under its name" {
@@ -145,4 +286,21 @@ test "a name covers the fixture that it hides, and an imported one goes by its n
   ]
   expect verdicts_in(files, "accepted_skips = db") == ["test_a: effective"]
   expect verdicts_in(files, "accepted_skips = store") == verdicts_in(files)
+}
+
+test "an assertion, a stand-in or a patch in a parameter's named fixture still counts" {
+  body = each("assert f()", "return Mock()", "patch('shop.rate').start()")
+  fixtures = "@fixture\ndef db():\n  skip()\n  {body}\n@fixture\ndef app(db): pass"
+  name = each("db", "app")
+  expect verdicts_of("{fixtures}\ndef test_a({name}): assert f()", "accepted_skips = db") == [
+    "test_a: ? `{name}` seems to come from a fixture with an assertion or a stand-in, and fixtures aren't followed",
+  ]
+}
+
+test "a test that doesn't use a named fixture is left alone, even if it hides one that does" {
+  files: List<(Str, Str)> = [
+    ("conftest.py", "@fixture\ndef db(): skip()\n@fixture\ndef app(db): pass"),
+    ("test_a.py", "@fixture\ndef app(): pass\ndef test_a(app): assert f()"),
+  ]
+  expect verdicts_in(files, "accepted_skips = db") == verdicts_in(files)
 }

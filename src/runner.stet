@@ -70,6 +70,7 @@ pub type Runner {
   class_changes: Map<(Int, Text), Value?> = Map(),  // None is for what now comes from outside.
   instance: Instance? = none,
   is_in_hook: Bool = false,
+  accepted_parameters: List<Text> = [],  // Those of the test whose fixtures' skips are accepted.
   file_scopes: Map<Int, Int> = Map(),
   max_work: Int,
   plan: Plan? = none,  // There's none while a file is loaded.

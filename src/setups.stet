@@ -64,6 +64,14 @@ pub fn Setups.skipping(self, suite: Suite, loaded: Runner, test: Closure) -> Tex
   loaded.fixtures_used_by(test).first_where(name => @may_skip_unaccepted(suite, name))
 }
 
+// Returns the parameters of a test whose fixtures have no skips but accepted ones.
+pub fn Setups.accepted_parameters(self, suite: Suite, test: Closure) -> List<Text> {
+  :readable(code) = suite.function(test.function).code else return []
+  code.parameters.filter_map(parameter => {
+    if @is_accepted(suite, parameter.name) { parameter.name } else { none }
+  })
+}
+
 // No other function is called these.
 const sure_hooks: List<Text> = ["setup_module", "setUpModule", "setup_function"]
 

@@ -97,6 +97,11 @@ fn Runner.scope_of_run(edit self, function: Closure, stand_ins: [Value], span: S
   scope
 }
 
+// Returns the state from which to follow a test, if these parameters may skip it unremarked.
+pub fn Runner.accepting(self, take parameters: List<Text>) -> Runner {
+  Runner { ..self, accepted_parameters: parameters }
+}
+
 // The runner supplies a test's parameters, so they're values from outside.
 fn Runner.supplied_value(edit self, name: Str, span: Span) -> Value {
   (checks, skips) = match @preparation()?.fixtures.get(name) {
@@ -107,7 +112,7 @@ fn Runner.supplied_value(edit self, name: Str, span: Span) -> Value {
 
   reason = if checks {
     "with an assertion or a stand-in"
-  } else if skips {
+  } else if skips and not @accepted_parameters.has(name) {
     "that may skip the test"
   } else {
     return @heap.unknown()

@@ -155,7 +155,13 @@ fn judge_after(
   test: Closure,
   max_work: Int,
 ) -> Verdict {
-  verdict = judge(suite, loaded, test, max_work)
+  accepted = setups.accepted_parameters(suite, test)
+  verdict = if accepted.is_empty() {
+    judge(suite, loaded, test, max_work)
+  } else {
+    judge(suite, loaded.accepting(accepted), test, max_work)
+  }
+
   if verdict is :never_run(_) { return verdict }
   setup = setups.skipping(suite, loaded, test) else return verdict
   message = "`{setup}` may skip the test, and isn't followed"
