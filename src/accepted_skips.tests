@@ -304,3 +304,71 @@ test "a test that doesn't use a named fixture is left alone, even if it hides on
   ]
   expect verdicts_in(files, "accepted_skips = db") == verdicts_in(files)
 }
+
+// A drawn suite has these four fixtures, each of which may ask for the later ones. The first two
+// are in the test's class, the third is in its file and the last is in a conftest.py.
+type Name = app | cart | db | net
+
+type Drawn {
+  skipping: Set<Name>,
+  automatic: Set<Name>,
+  requests: Set<(Name, Name)>,
+  marked: Set<Name>,
+  parameters: Set<Name>,
+}
+
+fn Drawn.asked_by(self, name: Name) -> List<Name> {
+  Name.all.filter(other => Int(other) > Int(name) and @requests.has((name, other)))
+}
+
+// Each fixture also reads the attributes that are named after those in `reads`.
+fn Drawn.verdicts(self, named: Set<Name>, reads: Set<Name> = Set()) -> List<Text> {
+  var code = List<Text>()
+  for name in Name.all {
+    asked = @asked_by(name).map(other => "{other.name}, ").join("")
+    body = reads.map(other => "shop.{other.name}, ").join("")
+      + (if @skipping.has(name) { "skip()" } else { "f()" })
+    own = if name is :app | :cart { "self, " } else { "" }
+    header = if @automatic.has(name) { "@fixture(autouse=True)" } else { "@fixture" }
+    code.push("{header}\ndef {name.name}({own}{asked}): return [{body}]")
+  }
+
+  mark = "@pytest.mark.usefixtures({@marked.map(name => "'{name.name}'").join(", ")})"
+  method = "def test_a(self, {@parameters.map(name => "{name.name}").join(", ")}): assert f()"
+  source = "{code[2]}\nclass TestA:\n{indented("{code[0]}\n{code[1]}\n{mark}\n{method}")}"
+  settings = "accepted_skips = {named.map(name => "{name.name}").join(" ")}"
+  verdicts_in([("conftest.py", code[3]), ("test_a.py", source)], settings)
+}
+
+// Returns the fixtures that the test reaches by some way that has none of `avoided` on it.
+fn Drawn.reached(self, avoided: Set<Name>) -> Set<Name> {
+  var found = @automatic.union(@marked).union(@parameters).difference(avoided)
+  for name in Name.all {
+    if found.has(name) { found.add_all(Set.of(@asked_by(name)).difference(avoided)) }
+  }
+
+  found
+}
+
+test "a skip counts just if the test reaches it by no named fixture" (drawn: Drawn) {
+  for bits in 0..16 {
+    named = Set.of(Name.all.filter(name => ((bits >> Int(name)) & 1) == 1))
+    line = drawn.verdicts(named).join(" and ")
+    if drawn.reached(named).has_any(drawn.skipping) {
+      expect line.contains("may skip the test")
+      expect not named.any(name => line.contains("`{name.name}`"))
+    } else {
+      expect line == "TestA.test_a: effective"
+    }
+  }
+}
+
+test "naming a fixture changes nothing for a test that doesn't use it" (
+  drawn: Drawn,
+  named: Set<Name>,
+  reads: Set<Name>,
+) {
+  used = drawn.reached(Set())
+  expect drawn.verdicts(Set.of(Name.all).difference(used).union(named), reads)
+    == drawn.verdicts(named.intersection(used), reads)
+}
