@@ -256,6 +256,16 @@ test "a fixture may keep an accepted one under its name" {
   }
 }
 
+test "fixtures and hooks may read what an accepted autouse fixture keeps under its name" {
+  use = each(Use.all)
+  automatic = "@fixture(autouse=True)\ndef db(SELF): shop.db = skip()"
+  for (body, verdict) in [("shop.db.open()", "effective"), ("shop.db.open(skip())", "?")] {
+    expect use.verdict("db", automatic, "def app(SELF): {body}") == verdict
+    expect use.verdict("db", "{automatic}\ndef setup(SELF): {body}", "def app(SELF): pass")
+      == verdict
+  }
+}
+
 test "a fixture that asks for an accepted one may still skip by itself" {
   use = each(Use.all)
   for (top, app) in [

@@ -20,7 +20,7 @@ pub fn Setups.new(suite: Suite, file: Int, loaded: Runner) -> Setups {
   homes = [file] + suite.shared_files_of(file)
   for home in homes + plugins_of(suite, homes) { setups.add_fixtures(suite, home) }
 
-  setups.skipping_hook = skipping_hook(suite, file, loaded)
+  setups.skipping_hook = setups.find_skipping_hook(suite, loaded)
   setups.find_skipping_all(suite)
   setups
 }
@@ -39,8 +39,7 @@ pub fn Setups.for_class(self, suite: Suite, runner: Runner) -> Setups? {
 
   for name, hook in own.hooks {
     reported = suite.function(hook.function).name
-    if suite.accepts_skips_of(name) or suite.accepts_skips_of(reported) { continue }
-    if suite.seems_to_skip(hook.function, @file) {
+    if setups.hook_may_skip(suite, name, hook.function) and not suite.accepts_skips_of(reported) {
       setups.skipping_hook = setups.skipping_hook else reported
     }
   }
@@ -50,12 +49,14 @@ pub fn Setups.for_class(self, suite: Suite, runner: Runner) -> Setups? {
 }
 
 fn Setups.find_skipping_all(edit self, suite: Suite) {
-  automatic = @fixtures.filter_map((name, found) => {
-    if found.any(id => suite.function(id).fixture?.is_automatic == true) { name } else { none }
-  })
-
+  automatic = @fixtures.keys().filter(name => @is_automatic(suite, name))
   @skipping_all =
     @skipping_hook else automatic.first_where(name => @may_skip_unaccepted(suite, name))
+}
+
+fn Setups.is_automatic(self, suite: Suite, name: Str) -> Bool {
+  @fixtures.get(name) is some(found)
+    and found.any(id => suite.function(id).fixture?.is_automatic == true)
 }
 
 // Returns the name of a hook or a fixture that may skip a test of this file.
@@ -76,14 +77,13 @@ pub fn Setups.accepted_parameters(self, suite: Suite, test: Closure) -> List<Tex
 const sure_hooks: List<Text> = ["setup_module", "setUpModule", "setup_function"]
 
 // Any other name in `hook_names` may also be that of a fixture or of a helper.
-fn skipping_hook(suite: Suite, file: Int, loaded: Runner) -> Text? {
+fn Setups.find_skipping_hook(self, suite: Suite, loaded: Runner) -> Text? {
   for (name, hook) in loaded.named_functions() {
     is_sure = sure_hooks.has(name)
     is_named = suite.config.matches(:hook_names, name) and not name.starts_with("tear")
-    if not ((is_sure or is_named) and suite.seems_to_skip(hook.function, file)) { continue }
-    if suite.accepts_skips_of(name) { continue }
+    if not ((is_sure or is_named) and @hook_may_skip(suite, name, hook.function)) { continue }
     is_called = loaded.used.has(hook.function)
-      or [file, hook.function.file].any(
+      or [@file, hook.function.file].any(
         home => suite.scripts[home].functions.any(function => function.mentions.has(name))
       )
 
@@ -91,6 +91,22 @@ fn skipping_hook(suite: Suite, file: Int, loaded: Runner) -> Text? {
   }
 
   none
+}
+
+fn Setups.hook_may_skip(self, suite: Suite, name: Str, hook: FunctionId) -> Bool {
+  if suite.accepts_skips_of(name) or not suite.seems_to_skip(hook, @file) { return false }
+  not @reads_accepted(suite, hook) or suite.seems_to_skip_itself(hook, @file)
+}
+
+// Returns whether a function has a `self.db` or the like, where `db` is an autouse fixture whose
+// skip is accepted. That's enough to make it seem to skip.
+fn Setups.reads_accepted(self, suite: Suite, id: FunctionId) -> Bool {
+  suite.function(id).mentions.any(mention => {
+    name = mention.strip_prefix(".") else return false
+    suite.accepts_skips_of(name)
+      and @is_automatic(suite, name)
+      and suite.is_skipping_name(@file, name)
+  })
 }
 
 fn plugins_of(suite: Suite, homes: [Int]) -> List<Int> {
@@ -167,11 +183,11 @@ fn Setups.may_skip_unaccepted(self, suite: Suite, wanted: Str) -> Bool {
 fn Setups.is_accepted(self, suite: Suite, wanted: Str) -> Bool {
   if suite.config.is_empty(:accepted_skips) { return false }
   if suite.accepts_skips_of(wanted) { return true }
-  var waiting: List<Text> = ["{wanted}"], seen = Set<Text>(), named = List<Text>()
+  var waiting: List<Text> = ["{wanted}"], seen = Set<Text>(), has_named = false
   while waiting.pop() is some(name) {
     if not seen.add(name) { continue }
     if suite.accepts_skips_of(name) {
-      named.push(name)
+      has_named = has_named or suite.is_skipping_name(@file, name) or @may_skip(suite, name)
       continue
     }
 
@@ -179,11 +195,12 @@ fn Setups.is_accepted(self, suite: Suite, wanted: Str) -> Bool {
     if not @fixtures.has(name) and suite.is_skipping_name(@file, name) { return false }
     for id in @given_for(suite, name) {
       if suite.seems_to_skip_itself(id, @file) { return false }
+      has_named = has_named or @reads_accepted(suite, id)
       waiting.extend(requests_of(suite, id))
     }
   }
 
-  named.any(name => suite.is_skipping_name(@file, name) or @may_skip(suite, name))
+  has_named
 }
 
 // Returns the fixtures that run when a name is asked for. One that asks for its own name gets the
