@@ -50,6 +50,15 @@ patterns, in which `*` stands for any text. `=` replaces the standard list, and 
 
 The last command prints every setting, with what it's for.
 
+A test that a hook or a fixture may skip is not understood. If you know about that skip, name the hook
+or the fixture in `accepted_skips`, and the test gets its own verdict:
+
+    accepted_skips = setup_module needs_*
+
+A fixture goes by the name that it's asked for. Naming it also covers those that it asks for, except
+for a test that reaches them another way too. An assertion, a stand-in or a patch in it counts as
+before, and so do the test's own skips and marks, and a skip in a class's four setup hooks.
+
 ## How sure it is
 **Proved**, for calls that return:
 - Each line that begins with `def` or `async def` and a name gives one function, with that name and
@@ -72,18 +81,20 @@ The last command prints every setting, with what it's for.
 
 Nothing is proved about which tests are effective. A checker that called every test that it collects
 effective would meet all of these claims. Which classes run a method, and that it gets the worst of
-its verdicts in them, are only tested too.
+its verdicts in them, are only tested too. So is all that `accepted_skips` does.
 
 **Tested:** the verdicts themselves, including that a helper's assertion counts and a swallowed one
 doesn't. They're checked on examples and against a model on generated tests, which also cover a branch
 that asks an assertion's question first, helpers that answer by `if`, loops over tables, and nested
 functions. Drawn expressions are compared with themselves, and tables cross the ways to preset and
 patch a stand-in, to turn a test off, and to skip it from a hook or a fixture. Others cross the hooks,
-marks and fixtures of a class, and the ways in which an heir may be out of sight. What the runner does
-with those was written from pytest's rules, and isn't compared with pytest. A table of tests is
-checked beside each of a table of files that they don't import, which must change nothing. The built
-program is run on suites of 100,000 tests, which take a second or two, or under ten in classes, and
-on files made to exhaust it. It's also compared with Python itself:
+marks and fixtures of a class, and the ways in which an heir may be out of sight. Drawn sets of
+fixtures are checked against a model of `accepted_skips`, and to see that naming one changes nothing
+for a test that doesn't use it. What the runner does with those was written from pytest's rules, and
+isn't compared with pytest. A table of tests is checked beside each of a table of files that they don't
+import, which must change nothing. The built program is run on suites of 100,000 tests, which take a
+second or two, or under ten in classes, and on files made to exhaust it. It's also compared with Python
+itself:
 
 | Script in test/ | What it compares |
 |-|-|
@@ -113,6 +124,8 @@ Beyond these, a test may be called effective although it's turned off or checks 
   a package's `__init__.py` or through `getfixturevalue`. A fixture from a plugin on the runner's
   command line comes from outside. If a parameter's fixture asks for another, that one's skip goes
   unnoticed when it's renamed by `name=`, or is in a file that the first doesn't import or lie below.
+- **`accepted_skips`** goes by names too. If `db` is named, another fixture that reads `shop.db` may
+  still seem to skip, unless it asks for `db` or `db` is autouse. Name that one as well.
 - **An outside base class** is taken to leave its heir's tests alone. What its own hooks skip or set
   goes unnoticed, and so does what a `run` that the suite overrides does with a failure.
 - **A base class** has to be in a file that its import leads to, among those that you name. If it
@@ -132,6 +145,7 @@ Beyond these, a test may be called effective although it's turned off or checks 
   outside code, a fixture or a decorator could have filled their list. A fixture's `params` and a
   case's own marks aren't read.
 - **`__test__`** is only seen where it's assigned or imported, and not through `setattr` or the like.
+  A `True` that only an error's handler sets doesn't collect a class.
 - **A stand-in** is only what the settings name. So `assert shop.RATE == 5` is effective after
   `patch("shop.RATE", 5)`. An answer that comes back through outside code is a value from outside, as
   in `asyncio.run(m())`. Only a direct call of a patched class is taken for an instance of it, and not

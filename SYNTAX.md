@@ -39,6 +39,8 @@ function around it, and outside its own body. It isn't listed or counted.
 loaded, or if a `parametrize` gives it no cases. It's not understood if there's a skip in a setup hook,
 in an autouse fixture, in one that `usefixtures` names, or in one that those ask for. Fixtures are
 looked for in the test's file, then in each `conftest.py` from the nearest, and then in their plugins.
+The skip of a hook or a fixture that's in `accepted_skips` doesn't count, and nor does that of a fixture
+which the test only reaches through such a one.
 
 **The top level.** The marks in `pytestmark` count for every test in the file. If outside code could
 raise an error that the top level catches, as when a package is missing, the flags that this would
@@ -108,7 +110,7 @@ in which items it has, as in `assert not {f()} - {1}`.
   lets errors through.
 - Each test runs alone. Its parameters come from outside. Fixtures and a file's hooks aren't followed,
   so an assertion in a hook doesn't count, and a test whose fixture has an assertion, a stand-in, a
-  patch or a skip in it is not understood.
+  patch or a skip that isn't accepted in it is not understood.
 
 # Tests in classes
 **Collection.** A class that a test file's top level defines or imports is collected if its name there

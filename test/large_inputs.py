@@ -12,8 +12,9 @@ def check(name, files, **expected):
     for path, text in files.items():
         with open(f"{name}/{path}", "w", errors="surrogateescape") as file:
             file.write(text)
+    settings = ["--settings", f"{name}/ours.conf"] if "ours.conf" in files else []
     start = time.monotonic()
-    run = subprocess.run([os.environ["PROGRAM"], "--json", name], capture_output=True, timeout=120)
+    run = subprocess.run([os.environ["PROGRAM"], "--json", name, *settings], capture_output=True, timeout=120)
     verdicts = collections.Counter(json.loads(line)["verdict"] for line in run.stdout.splitlines())
     print(f"{name}: {time.monotonic() - start:.1f} s", flush=True)
     assert verdicts == expected, (name, verdicts, run.stderr)
@@ -121,6 +122,14 @@ check(
     {"conftest.py": fixtures + "@fixture\ndef db500(): skip()\n@fixture(autouse=True)\ndef app(db0): pass"}
     | {f"test_{n}.py": "def test_a(): assert f()" for n in range(2000)},
     not_understood=2000,
+)
+check(
+    "many_accepted_skips",
+    {"conftest.py": fixtures + "@fixture\ndef db500(): skip()\n@fixture(autouse=True)\ndef app(db0): pass"}
+    | {f"test_{n}.py": "def test_a(db0): assert f()\ndef test_b(): pass" for n in range(2000)}
+    | {"ours.conf": "accepted_skips = db500"},
+    effective=2000,
+    suspect=2000,
 )
 
 
