@@ -62,26 +62,30 @@ before, and so do the test's own skips and marks, and a skip in a class's four s
 ## How sure it is
 **Proved**, for calls that return:
 - Each line that begins with `def` or `async def` and a name gives one function, with that name and
-  place. Splitting a file into lines and tokens is only tested.
-- Every such function that has a test's name gets a verdict unless it's a local helper, and none gets
-  two. Only a function that was found inside another can be a local helper. Telling what's inside
-  what, and which of those are called, is only tested.
-- A test's entry in the list has its own name, file, line and verdict, and a method's name comes after
-  that of the class it was found in. Finding that class and printing the list are only tested.
-- The search only calls a test suspect for a path that it followed to a pass or a skip, and on which
-  it noted no guess. That it notes every guess, that the path is followed as the real test would run,
-  and that it has no check, are only tested.
-- Each move to the next path turns at the last fork that has a way left, and there's no next path
-  only when no fork has one.
-- Comparing a value with itself, by `==`, `!=`, `is` or an ordering, gives the right constant.
-  Telling that two expressions are one value is only tested.
-- The positions that are worked out for a slice lie inside its list. That they're the right ones is
-  only tested.
-- Given the list of verdicts, the exit code is 0 just when all are effective.
+  place.
+- Every function that has a test's name gets a verdict, unless it's taken for a local helper. None
+  gets two. Only a function that was found inside another can be taken for a local helper.
+- A test's entry in the list has its own name, file, line and verdict. A method's name comes after
+  that of the class it was found in.
+- The exit code for a list of verdicts is 0 just when all are effective.
+- When the search finds a path with no check, that path ends in a pass or a skip. No step of a
+  suspect's path is one that the checker marked as a guess.
+- In stepping from one path to the next, the search misses neither way of a branch that it's given.
+- `==`, `!=`, `is` or an ordering, with one value on both sides, is read as always true or always
+  false. So `a == a` is true, and `a < a` is false.
+- Following a slice never reads outside its list.
 
-Nothing is proved about which tests are effective. A checker that called every test that it collects
-effective would meet all of these claims. Which classes run a method, and that it gets the worst of
-its verdicts in them, are only tested too. So is all that `accepted_skips` does.
+The work around those rules is only tested:
+- finding and reading the files, splitting them into lines and words, and printing the list
+- matching names against the settings, and telling what's inside what and which helpers are called
+- which branches the search is given, whether a path goes as the real test would, whether it has a
+  check, and whether every guess is marked
+- that a suspect's verdict and path come from what the search found
+- telling that two expressions are one value, and which items a slice takes
+
+So nothing is proved about which verdict a test gets. A checker that called every test effective, or
+every test never run, would meet all of these claims. That goes for tests in classes and for
+`accepted_skips` too. [REVIEWS.md](REVIEWS.md) lists verdicts that are known to be wrong.
 
 **Tested:** the verdicts themselves, including that a helper's assertion counts and a swallowed one
 doesn't. They're checked on examples and against a model on generated tests, which also cover a branch
