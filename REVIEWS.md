@@ -161,3 +161,205 @@ Other answers:
   tests are not understood. So are 20,959 of CPython's 22,617, and 19,423 of those because "the file
   fails as it's loaded", which isn't so.
 - 300 tests that each loop over one table of 20,000 rows take 15 seconds.
+
+## 2027-01-09, at c0dec01
+I looked where the review above didn't, in about 200 small tests: errors that come from no call, state
+that a fixture or a `conftest.py` changes, stand-ins set on real objects, decorated functions inside a
+test, and packages whose names clash. I also read a sample of the findings on 1,930 real test files,
+each named alone, and timed suites whose files share large helpers. About 900,000 random tests, with
+odd arguments and extreme numbers, gave no panic and no hang.
+
+The conventions are as above, and the bugs' numbers go on from there. `make` and `cached` come from
+`shop` too. "Run" cases were run as methods of a `TestCase`, against a sound `shop` and a broken one.
+
+### Bugs, worst first
+**10. An error is missed unless a call, a read or arithmetic raises it, so a swallowed one goes unseen.**
+Run.
+
+    def test_qty():
+        cart = make()
+        try:
+            cart.qty = 5
+        except ValueError:
+            return
+        assert cart.qty == 5
+
+- Right: suspect, as with a call in that place (rule 2). If the setter is broken and refuses 5, the
+  test passes without a check.
+- Got: effective. So it is with `cart["pen"] = 5`, `cart += 1`, `[x] = cart`, `with cart:` or
+  `for x in cart:` in the `try`, and with a skip in the handler. So is a test that only has
+  `assert a < b` or `assert 1 in a`, in a `try` whose handler is `except ValueError: pass`.
+- Likewise, the sound `try: cart.qty = -1`, followed by `fail()`, with `except ValueError: pass`, gets
+  the note "this test always fails". So does CPython's `TestGzip.test_with_open`.
+
+**11. What a fixture does to the file's variables is ignored if it has `global` or `yield`.**
+
+    DB = None
+    @pytest.fixture(autouse=True)
+    def db():
+        global DB
+        DB = shop.connect()
+    def test_a(): assert DB.total() == 5
+    def test_b():
+        if DB is None: pytest.skip("no db")
+        assert DB.total() == 5
+
+- Right: not understood (rule 7), which is what the same `global` in `setup_module` gives. Both tests
+  run, and can fail.
+- Got: `test_a` is suspect, since its assertion "holds, whatever the code under test does" (rule 3), and
+  `test_b` is "never run: it's always skipped". The other way round, if such a fixture sets `STRICT`
+  from True to False, `if STRICT: assert total() == 5` is effective (rule 2).
+- With `SEEN = []`, and a fixture that calls `shop.subscribe(SEEN.append)`, a test that calls
+  `shop.run()` and asserts `SEEN == []` is rightly effective. Add a `yield` to the fixture, and it's
+  suspect.
+- So it is with a decorated handler that's outside the syntax. Run. This test is suspect, and is
+  effective with `e` in place of `*args`. `async def` and `nonlocal` do the same as `*args`.
+
+      def test_quiet():
+          seen = []
+          @shop.on_error
+          def note(*args): seen.append(args)
+          shop.run()
+          assert seen == []
+
+**12. Verdicts are swapped if a package of tests has the name of the code that it tests.** Run.
+
+    # tests/shop/test_a.py, with an empty tests/__init__.py and tests/shop/__init__.py
+    import shop
+    def test_sends():
+        shop.send = send = Mock()
+        shop.run()
+        send.assert_called_once()
+    def test_echo():
+        with patch.object(shop, "rate", return_value=3):
+            assert shop.rate() == 3
+
+- Right: `test_sends` is effective and `test_echo` is suspect, as they are if the folder is named
+  tests/unit (rules 3 and 6). The folder is `tests.shop` to Python, so `import shop` gives the real code.
+- Got: `test_sends` is suspect and `test_echo` is effective.
+
+**13. A stand-in that's set on a real object is taken to stay there, whatever is called.** Run.
+
+    def test_keeps():
+        cart = make()
+        cart.conn = conn = Mock()
+        cart.refresh()
+        assert cart.conn is conn
+    def test_guard():
+        cart = make()
+        cart.conn = Mock()
+        cart.close()
+        if cart.conn is not None:
+            assert total() == 5
+
+- Right: `test_keeps` is effective, since it fails if `refresh` replaces the connection (rule 3).
+  `test_guard` is suspect, since it checks nothing if `close` clears it (rule 2).
+- Got: the reverse. And the everyday `assert cart.conn is None` after `cart.close()` gets the note "this
+  test always fails".
+
+**14. What a `conftest.py` sets in a helper file is ignored.** This may have the same cause as bug 1.
+
+    # tests/options.py
+    SLOW = True
+
+    # tests/conftest.py
+    import options
+    options.SLOW = False
+
+    # tests/test_a.py
+    import options, pytest
+    @pytest.mark.skipif(not options.SLOW, reason="slow")
+    def test_a(): assert total() == 5
+
+- Right: never run, or not understood (rules 2 and 7). It's always skipped.
+- Got: effective. If `SLOW` begins as False, and `pytest_configure` sets it from the command line, the
+  test is "never run: it's always skipped", though it runs with that option.
+
+**15. A test of a decorator is suspect.** Run.
+
+    def test_name():
+        @cached
+        def f(): pass
+        assert f.__name__ == "f"
+
+- Right: effective, as with `f = cached(f)`, or not understood. It fails if `cached` forgets
+  `functools.wraps` (rule 3).
+- Got: suspect, since the assertion "holds, whatever the code under test does". So is sympy's
+  `test_cacheit_doc`.
+
+**16. `except unittest.SkipTest` doesn't catch a skip.** Run.
+
+    def need_db():
+        if not shop.has_db(): raise unittest.SkipTest("no db")
+    def test_a():
+        try:
+            need_db()
+        except unittest.SkipTest:
+            shop.use_memory()
+        assert total() == 5
+
+- Right: effective. It's never skipped (rule 3), and NOTES.md says that errors are matched by name.
+- Got: "suspect: can be skipped before it checks anything". A method that has `self.skipTest("x")`
+  under `with self.assertRaises(unittest.SkipTest):`, and then a check, is "never run" (rule 11).
+
+**17. A top-level assignment that's outside the syntax is taken to do nothing.**
+
+    mods = [pytest.importorskip(m) for m in ["numpy", "scipy"]]
+    def test_a(): assert total() == 5
+
+- Right: not understood (rule 7), or suspect. SYNTAX.md only excuses such a statement in a class.
+- Got: effective. It's so too if the comprehension calls a helper that always raises `SkipTest`, which
+  gives never run when it's called plainly. That case was run.
+
+**18. Some other echoes of a stand-in count as checks** (rule 6). Run. Each is effective, and should be
+suspect.
+- `m = Mock()`, `m(1)`, and then `m.assert_has_calls([call(1)])` or `assert m.call_args == call(1)`. No
+  code under test is called.
+- `assert hasattr(Mock(), "x")`.
+- `assert helpers.load() == 3` under `patch.object(helpers, "load", return_value=3)`, where `load` is
+  in tests/helpers.py and returns `shop.total()`.
+
+**19. A `skipif` is misread unless its one condition comes first.** These are rare.
+- `@unittest.skipIf(reason=WHY, condition=False)`, after `WHY = "slow"`, is "never run: it's always
+  skipped". It runs and can fail (rule 11; run).
+- `@pytest.mark.skipif(False, True, reason="x")` and `@pytest.mark.skip.with_args(reason="x")` are
+  effective. Both are always skipped (rule 2).
+
+**20. Two names in a file that isn't UTF-8 can be taken for one.** In a file that's saved as cp1251
+and begins with `# coding: cp1251`, define `test_да` and then `test_не`, each with a check.
+- Right: both are effective, or not understood. Python loads the file and keeps both.
+- Got: the first is "never run: its name is overwritten".
+
+### For the owner to decide
+These follow from the documents, or may be meant, and aren't in the list above. I tried each.
+
+Called effective, although it's turned off or checks nothing:
+- Every test in a package whose `__init__.py` raises `SkipTest`, and a test that imports a helper from
+  such a package.
+- A test in tests/build or tests/dist, which pytest doesn't search as standard. And one in a folder such
+  as tests/.old isn't listed at all, where a user would look for "never run".
+- A test that calls a skipping helper which is only found through `sys.path`, as in tests/support,
+  although that file is among those named. A test that has its one check in such a helper is suspect.
+- `assert m.called_once` after outside code has had `m`. It's a well-known slip, and is always true.
+- `assert total`, with the brackets forgotten.
+- An echo of a preset list that was first given to `logging.info`. So is one through `NonCallableMock`,
+  `mock_open`, `patch.multiple` or `ExitStack.enter_context(patch(…))`, and a failure that's swallowed
+  by `enter_context(suppress(AssertionError))`.
+
+Called suspect, although it's sound:
+- A test whose check is `with pytest.warns(UserWarning):` "has no assertion".
+- `assert list(rows) == list(rows)`, which checks that `rows` can be read twice, and
+  `before = len(a)`, `c = a + b`, `assert len(a) == before`, which checks that `+` leaves `a` alone.
+  Both were run. Tests of a class's operators, such as `assert (a == b) == (b == a)`, go the same way.
+- `pytest.fail("no")` after a call, in a `try` with `except AssertionError: pass`, and an assertion in a
+  `try` with `except pytest.skip.Exception: pass`. Neither handler catches that failure.
+
+Other answers:
+- A fixture named `test_client` is listed as a test, never run in a `conftest.py` and not understood in
+  a test file. So a sound suite exits with 1. A helper file's `test_roundtrip`, which tests do call, is
+  never run too.
+- A test that appends 3,000 pairs to a list is beyond `--max-steps`. If a helper builds a list of 10,000
+  that way as it loads, no test in a file that imports it is understood, and 1,000 such files take 68
+  seconds.
+- A test that branches until it reaches `--max-steps` takes about half a second, so 200 of them take
+  over 100. A `try` around one call, in a loop of 14 rounds, is enough.
