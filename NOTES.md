@@ -11,7 +11,8 @@
 
 ## Rules that must always hold
 These hold within the limits that README.md gives, and the assumptions that SYNTAX.md lists. Rules 2
-and 7 don't cover a skip that `accepted_skips` accepts.
+and 7 don't cover a skip that `accepted_skips` accepts, which is only one that may not happen. They do
+cover a skip that always happens.
 
 1. Every test is listed exactly once, as effective, suspect, never run or not understood.
 2. A test that's turned off, or that can pass without checking anything, is never called effective.
@@ -53,6 +54,8 @@ The owner has settled the first five.
   `accepted_skips` accepts that skip. One that's never run stays so.
 - A name in `accepted_skips` stands for every hook and fixture of that name, in any file or class. It
   doesn't accept the skip of a helper, or of a hook where something else calls it as one.
+- A named hook or fixture always skips if some path through it skips, and none returns or comes to a
+  `yield`. No other skip is then accepted for its tests either, so the report may name another fixture.
 - A class's hook that's assigned, as in `setup = start`, is accepted by either name, since the report
   gives the second.
 - `setup_module`, `setUpModule` and `setup_function` are hooks that can skip a test. So is any other

@@ -59,6 +59,9 @@ A fixture goes by the name that it's asked for. Naming it also covers those that
 for a test that reaches them another way too. An assertion, a stand-in or a patch in it counts as
 before, and so do the test's own skips and marks, and a skip in a class's four setup hooks.
 
+Only a skip that may not happen can be accepted. If a named hook or fixture skips on every path, or
+asks for a fixture that does, its tests are reported just as without the setting.
+
 ## How sure it is
 **Proved**, for calls that return:
 - Each line that begins with `def` or `async def` and a name gives one function, with that name and
@@ -130,6 +133,10 @@ Beyond these, a test may be called effective although it's turned off or checks 
   unnoticed when it's renamed by `name=`, or is in a file that the first doesn't import or lie below.
 - **`accepted_skips`** goes by names too. If `db` is named, another fixture that reads `shop.db` may
   still seem to skip, unless it asks for `db` or `db` is autouse. Name that one as well.
+- **A skip that always happens** stays accepted if the checker can't follow the hook or the fixture far
+  enough to tell. That's so if the way to it needs a statement or a helper that's outside the syntax,
+  or more than `--max-steps`. It's also so if the skip depends on a parameter, on what's in one of the
+  file's lists or dicts, or on a variable that other code may set.
 - **An outside base class** is taken to leave its heir's tests alone. What its own hooks skip or set
   goes unnoticed, and so does what a `run` that the suite overrides does with a failure.
 - **A base class** has to be in a file that its import leads to, among those that you name. If it

@@ -40,7 +40,8 @@ loaded, or if a `parametrize` gives it no cases. It's not understood if there's 
 in an autouse fixture, in one that `usefixtures` names, or in one that those ask for. Fixtures are
 looked for in the test's file, then in each `conftest.py` from the nearest, and then in their plugins.
 The skip of a hook or a fixture that's in `accepted_skips` doesn't count, and nor does that of a fixture
-which the test only reaches through such a one.
+which the test only reaches through such a one. But if one of those always skips, the setting does
+nothing for the test. To tell, it's followed as far as its `yield`, and past any `global`.
 
 **The top level.** The marks in `pytestmark` count for every test in the file. If outside code could
 raise an error that the top level catches, as when a package is missing, the flags that this would

@@ -227,12 +227,12 @@ fn Use.verdict(self, names: Str, fixtures: Str, app: Str, top: Str = "") -> Text
   Set.of(found.map(line => "{line.words().get(1) else ""}")).keys().join(" and ")
 }
 
-const db = "@fixture\ndef db(SELF): skip()"
+const db = "@fixture\ndef db(SELF): offline() and skip()"
 
 test "a fixture is accepted by the name that it's asked for, and not by its helper's" {
   use = each(Use.all)
   fixtures = "@fixture(name='db')\ndef open_db(SELF): need()"
-  (app, top) = ("def app(SELF db): pass", "def need(): skip()")
+  (app, top) = ("def app(SELF db): pass", "def need(): offline() and skip()")
   expect use.verdict(each("db", "app"), fixtures, app, top) == "effective"
 
   // Behind another fixture, a parameter doesn't notice a renamed one's skip (README.md, Limits).
@@ -241,7 +241,7 @@ test "a fixture is accepted by the name that it's asked for, and not by its help
 }
 
 test "so is a parameter's own fixture" {
-  source = "@fixture(name='db')\ndef open_db(): skip()\ndef test_a(db): assert db"
+  source = "@fixture(name='db')\ndef open_db(): offline() and skip()\ndef test_a(db): assert db"
   expect verdicts_of(source, "accepted_skips = db") == ["test_a: effective"]
   expect verdicts_of(source, "accepted_skips = open_db") == [
     "test_a: ? `db` seems to come from a fixture that may skip the test, and fixtures aren't followed",
@@ -258,7 +258,7 @@ test "a fixture may keep an accepted one under its name" {
 
 test "fixtures and hooks may read what an accepted autouse fixture keeps under its name" {
   use = each(Use.all)
-  automatic = "@fixture(autouse=True)\ndef db(SELF): shop.db = skip()"
+  automatic = "@fixture(autouse=True)\ndef db(SELF): shop.db = connect() or skip()"
   for (body, verdict) in [("shop.db.open()", "effective"), ("shop.db.open(skip())", "?")] {
     expect use.verdict("db", automatic, "def app(SELF): {body}") == verdict
     expect use.verdict("db", "{automatic}\ndef setup(SELF): {body}", "def app(SELF): pass")
@@ -270,9 +270,9 @@ test "a fixture that asks for an accepted one may still skip by itself" {
   use = each(Use.all)
   for (top, app) in [
     ("", "def app(SELF db): skip()"),
-    ("def db_ready(): skip()", "def app(SELF db): db_ready()"),
-    ("@cache\ndef db_ready(): skip()", "def app(SELF db): db_ready()"),
-    ("class Kit:\n  def db(): skip()", "def app(SELF db): Kit.db()"),
+    ("def db_ready(): offline() and skip()", "def app(SELF db): db_ready()"),
+    ("@cache\ndef db_ready(): offline() and skip()", "def app(SELF db): db_ready()"),
+    ("class Kit:\n  def db(): offline() and skip()", "def app(SELF db): Kit.db()"),
     ("@fixture(name='disk')\ndef make(): skip()", "def app(SELF db, disk): pass"),
     ("def make(): skip()\ndisk = make", "def app(SELF db, disk): pass"),
   ] {
@@ -288,7 +288,7 @@ test "what only seems to skip stays so, if it asks for no accepted skip" {
 }
 
 test "a name covers the fixture that it hides, and an imported one goes by its new name" {
-  kit = "@fixture(autouse=True)\ndef store(): skip()"
+  kit = "@fixture(autouse=True)\ndef store(): offline() and skip()"
   files: List<(Str, Str)> = [
     ("kit.py", kit),
     ("conftest.py", "from kit import store as db"),
@@ -300,7 +300,7 @@ test "a name covers the fixture that it hides, and an imported one goes by its n
 
 test "an assertion, a stand-in or a patch in a parameter's named fixture still counts" {
   body = each("assert f()", "return Mock()", "patch('shop.rate').start()")
-  fixtures = "@fixture\ndef db():\n  skip()\n  {body}\n@fixture\ndef app(db): pass"
+  fixtures = "@fixture\ndef db():\n  if offline(): skip()\n  {body}\n@fixture\ndef app(db): pass"
   name = each("db", "app")
   expect verdicts_of("{fixtures}\ndef test_a({name}): assert f()", "accepted_skips = db") == [
     "test_a: ? `{name}` seems to come from a fixture with an assertion or a stand-in, and fixtures aren't followed",
@@ -337,7 +337,7 @@ fn Drawn.verdicts(self, named: Set<Name>, reads: Set<Name> = Set()) -> List<Text
   for name in Name.all {
     asked = @asked_by(name).map(other => "{other.name}, ").join("")
     body = reads.map(other => "shop.{other.name}, ").join("")
-      + (if @skipping.has(name) { "skip()" } else { "f()" })
+      + (if @skipping.has(name) { "offline() and skip()" } else { "f()" })
     own = if name is :app | :cart { "self, " } else { "" }
     header = if @automatic.has(name) { "@fixture(autouse=True)" } else { "@fixture" }
     code.push("{header}\ndef {name.name}({own}{asked}): return [{body}]")

@@ -94,10 +94,11 @@ fn accepting(names: Str, members: Str) -> Text {
 
 test "the skip of a class's hook is accepted by the hook's name" {
   name = each("setup", "setUpTestData", "asyncSetUp", "run")
-  hook = "def {name}(self): self.skipTest('why')"
+  hook = "def {name}(self):\n  if offline(): self.skipTest('why')"
   expect accepting(name, hook) == "effective"
   expect accepting(name, "{hook}\ndef setup_db(self): skip()").starts_with("? `setup_db` may skip")
-  expect accepting(each(name, "start"), "def start(self): skip()\n{name} = start") == "effective"
+  expect accepting(each(name, "start"), "def start(self): f() or skip()\n{name} = start")
+    == "effective"
 }
 
 test "a skip in one of the four setup hooks is the test's own, and can't be accepted" {

@@ -80,11 +80,7 @@ fn parse_class(lines: [Line], at: Int, is_nested: Bool) -> Class {
     ]),
     decorator_mentions: lexer.mentions_in(decorator_lines),
     reads_any_attribute: lines[at..end].any(inner => has_open_getattr(inner.tokens)),
-    body: if colon + 1 < line.tokens.size {
-      members_in([Line { indent: line.indent, tokens: line.tokens[colon + 1..] }])
-    } else {
-      members_in(lines[at + 1..end])
-    },
+    body: members_in(body_of(lines[at..end])),
   }
 
   class.read_head(line, decorator_lines) catch problem { class.problem = problem }

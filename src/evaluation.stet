@@ -85,7 +85,7 @@ fn Runner.holds(edit self, scope: Int, condition: Expr) -> Bool {
 
 // A name that the suite doesn't define is outside code, whether or not it was imported.
 fn Runner.look_up(edit self, scope: Int, name: Str, span: Span) -> Value {
-  match @find(scope, name) {
+  match @variable(scope, name) {
     some(:value(value)) => {
       @need_unspoiled(value, name, span)
       @note_use(value)

@@ -8,7 +8,12 @@ fn Runner.load_file(edit self, file: Int) -> Int {
   if script.damage is some(problem) { fail problem }
   scope = @new_scope(none)
   @file_scopes[file] = scope
-  _ = @execute_block(scope, script.top_level)
+  if @is_trying_setup and @plan is none {
+    @load_what_can_be(scope, file)
+  } else {
+    _ = @execute_block(scope, script.top_level)
+  }
+
   scope
 }
 
@@ -85,7 +90,7 @@ fn Runner.exported_names(edit self, scope: Int, span: Span) -> List<Text> {
 }
 
 fn Runner.member(edit self, stem: Str, name: Str) -> Binding {
-  if @scope_of_module(stem) is some(scope) and @find(scope, name) is some(binding) {
+  if @scope_of_module(stem) is some(scope) and @variable(scope, name) is some(binding) {
     return binding
   }
 

@@ -21,6 +21,7 @@ part overrides
 part hooks
 part class_fixtures
 part exposure
+part sure_skips
 
 import ./config { Key }
 import ./expressions { Argument, Constant, Expr, Joiner, Relation }
@@ -70,6 +71,7 @@ pub type Runner {
   class_changes: Map<(Int, Text), Value?> = Map(),  // None is for what now comes from outside.
   instance: Instance? = none,
   is_in_hook: Bool = false,
+  is_trying_setup: Bool = false,         // What's followed is a hook or a fixture, and not a test.
   accepted_parameters: List<Text> = [],  // Those of the test whose fixtures' skips are accepted.
   file_scopes: Map<Int, Int> = Map(),
   max_work: Int,
@@ -169,7 +171,10 @@ pub fn Runner.names_of_unknown_values(self) -> List<Text> {
 pub fn Runner.follow(self, test: Closure, plan: Plan, edit budget: Int) -> Path<Step> {
   var runner = Runner { ..self, plan, max_work: budget }
   runner.heap.work = runner.heap.size() / 16 + plan.ways.size
-  ending = runner.ending_of(@suite.function(test.function).span, inner => inner.run_test(test))
+  ending = runner.ending_of(@suite.function(test.function).span, inner => {
+    if inner.is_trying_setup { inner.run_setup(test) } else { inner.run_test(test) }
+  })
+
   budget -= runner.heap.work
   Path {
     forks: runner.forks,
@@ -263,6 +268,17 @@ fn Runner.note_use(edit self, value: Value) {
 fn Runner.find(self, scope: Int, name: Str) -> Binding? {
   if @scopes[scope].variables.get(name) is some(binding) { return binding }
   @find(try @scopes[scope].parent, name)
+}
+
+// The same, for code that reads the variable now.
+fn Runner.variable(edit self, scope: Int, name: Str) -> Binding? {
+  binding: Binding =
+    @scopes[scope].variables.get(name) else return @variable(try @scopes[scope].parent, name)
+  if @scopes[scope].parent is none and binding is :value(value) {
+    return :value(@as_setup_finds(name, value))
+  }
+
+  binding
 }
 
 fn Runner.note(edit self, span: Span, take event: Event) {

@@ -28,8 +28,10 @@ pub data Function {
   mentions: Set<Text>,
   own_words: Set<Text>,       // The mentions that are only its parameters, variables or labels.
   attributes_set: Set<Text>,  // The b of each `a.b = c`.
+  globals_set: Set<Text>,     // What it assigns under `global`.
   fixture: Fixture?,
   code: Parsed,
+  outline: Code?,  // What can be read of one that's outside the syntax, unless it's nested.
 }
 
 // What the runner makes of a decorated function that isn't nested, if that's a fixture. This is
@@ -176,6 +178,29 @@ pub fn Script.other_names(self) -> List<(Text, Text)> {
   pairs
 }
 
+// Returns the top level's statements, each with what it names. Few files need that, so it isn't
+// kept.
+pub fn Script.members(self, file: Int) -> List<Member> {
+  members_in(lexer.lex(@source, file).lines)
+}
+
+// Returns the names of the variables and the attributes that it may change, wherever they belong.
+pub fn Script.names_reassigned(self) -> Set<Text> {
+  var names = Set.of(attributes_assigned(@top_level))
+  for function in @functions {
+    names.add_all(function.globals_set.union(function.attributes_set))
+  }
+
+  names
+}
+
+fn attributes_assigned(block: [Statement]) -> List<Text> {
+  block.flat_map(statement => match statement.action {
+    :assign([Expr { form: :attribute(_, name), .. }], _) => [name]
+    else => attributes_assigned(statement.children())
+  })
+}
+
 fn assigned_names(block: [Statement]) -> List<(Text, Text)> {
   block.flat_map(statement => match statement.action {
     :assign([Expr { form: :name(name), .. }], value) if value.dotted_name() is some(other) => [
@@ -254,18 +279,61 @@ fn parse_function(lines: [Line], at: Int, name: Str, take home: Home) -> Functio
   may_be_fixture =
     not decorators.is_empty() and (home == :top_level or (is_method and not is_property))
   supplied = parameters[min(if is_method and kind != :static { 1 } else { 0 }, parameters.size)..]
+  mentions = lexer.mentions_in(own_lines)
+  has_outline = code is :unreadable(_) and home is not :in_function(_)
   Function {
     name,
     span: lines[at].tokens[0].span,
     home,
     kind,
     is_decorated: first < at,
-    mentions: lexer.mentions_in(own_lines),
+    mentions,
     own_words,
     attributes_set: attributes_set_in(own_lines),
+    globals_set: if mentions.has("global") { names_set_under("global", own_lines) } else { Set() },
     fixture: if may_be_fixture { read_fixture(decorators, supplied) } else { none },
     code,
+    outline: if has_outline { outline_of(own_lines) } else { none },
   }
+}
+
+// Its decorators, its defaults and its `global` statements are left out.
+fn outline_of(lines: [Line]) -> Code {
+  body = body_of(lines).filter(line => line.tokens[0].text != "global")
+  Code {
+    decorators: [],
+    decorator_mentions: Set(),
+    parameters: parameters_on(lines[0]).map(((name, _)) => Parameter { name, fallback: none }),
+    body: statements.parse_block(body, body.first()?.indent else 0),
+  }
+}
+
+// Returns the body of the `def` or the `class` on `lines[0]`, which may be on that very line.
+fn body_of(lines: [Line]) -> List<Line> {
+  head = lines[0]
+  colon = outermost(head.tokens, token => token.text == ":").first() else head.tokens.size
+  if colon + 1 >= head.tokens.size { return lines[1..] }
+  [Line { indent: head.indent, tokens: head.tokens[colon + 1..] }]
+}
+
+pub fn Function.code_or_outline(self) -> read Code? {
+  if @code is :readable(code) { code } else { @outline }
+}
+
+// Returns the names that a function lists after `keyword`, and also assigns to.
+fn names_set_under(keyword: Str, lines: [Line]) -> Set<Text> {
+  var listed = Set<Text>(), assigned = Set<Text>()
+  for line in body_of(lines) {
+    for tokens in line.tokens.split_where(token => token.text == ";") {
+      if tokens.find_where(token => token.text == keyword) is some(at) {
+        listed.extend(tokens[at + 1..].map(token => token.text))
+      } else if not tokens.is_empty() {
+        assigned.extend(names_bound_on(Line { indent: line.indent, tokens }))
+      }
+    }
+  }
+
+  listed.intersection(assigned)
 }
 
 // Returns each parameter of a `def`, with whether it has a default.

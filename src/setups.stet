@@ -1,5 +1,6 @@
-// Finds the hooks and fixtures that run before a test, and that may skip it. They aren't followed,
-// so this goes by what's written in them.
+// Finds the hooks and fixtures that run before a test, and that may skip it. That goes by what's
+// written in them. They're only followed to see whether a skip that's to be accepted always
+// happens.
 import ./runner { Runner }
 import ./suites { FunctionId, Suite }
 import ./values { Closure }
@@ -10,17 +11,40 @@ pub type Setups {
 
   // For each name, the nearest fixture comes first, and hides those of other files and classes.
   fixtures: Map<Text, List<FunctionId>> = Map(),
-  skipping_hook: Text? = none,
+  sure_fixtures: Set<FunctionId> = Set(),  // Those of them that always skip.
+  hooks: List<Hook> = [],                  // Those that seem to skip.
+
+  // What may skip every test, with `accepted_skips` and without. The second is only needed where
+  // something always skips.
   skipping_all: Text? = none,
+  skipping_all_regardless: Text? = none,
+  always_skips_all: Bool = false,
 }
 
-pub fn Setups.new(suite: Suite, file: Int, loaded: Runner) -> Setups {
+// It's only followed, to see whether it `always_skips`, if `accepted_skips` names it.
+type Hook { name: Text, is_accepted: Bool, always_skips: Bool }
+
+// Returns the fixtures outside classes that always skip, if `accepted_skips` may name any.
+pub fn find_sure_fixtures(suite: Suite, max_work: Int) -> Set<FunctionId> {
+  var found = Set<FunctionId>()
+  if suite.config.is_empty(:accepted_skips) { return found }
+  for file in 0..suite.scripts.size { found.extend(runner.sure_skips_in(suite, file, max_work)) }
+  found
+}
+
+pub fn Setups.new(suite: Suite, file: Int, loaded: Runner, sure: Set<FunctionId>) -> Setups {
   var setups = Setups { file }
   if not suite.sees_a_skip(file) { return setups }
   homes = [file] + suite.shared_files_of(file)
   for home in homes + plugins_of(suite, homes) { setups.add_fixtures(suite, home) }
 
-  setups.skipping_hook = setups.find_skipping_hook(suite, loaded)
+  if not sure.is_empty() {
+    for _, found in setups.fixtures {
+      setups.sure_fixtures.extend(found.filter(id => sure.has(id)))
+    }
+  }
+
+  setups.add_file_hooks(suite, loaded)
   setups.find_skipping_all(suite)
   setups
 }
@@ -35,13 +59,14 @@ pub fn Setups.for_class(self, suite: Suite, runner: Runner) -> Setups? {
   var setups = copy self
   for name, method in own.fixtures {
     setups.fixtures.get_or_insert(name, []).insert(0, method.function)
+    may_be_accepted =
+      not suite.config.is_empty(:accepted_skips) and suite.seems_to_skip(method.function, @file)
+    if may_be_accepted and runner.always_skips(method) { setups.sure_fixtures.add(method.function) }
   }
 
   for name, hook in own.hooks {
-    reported = suite.function(hook.function).name
-    if setups.hook_may_skip(suite, name, hook.function) and not suite.accepts_skips_of(reported) {
-      setups.skipping_hook = setups.skipping_hook else reported
-    }
+    if not suite.seems_to_skip(hook.function, @file) { continue }
+    setups.add_hook(suite, runner, hook, name, reported: suite.function(hook.function).name)
   }
 
   setups.find_skipping_all(suite)
@@ -50,8 +75,13 @@ pub fn Setups.for_class(self, suite: Suite, runner: Runner) -> Setups? {
 
 fn Setups.find_skipping_all(edit self, suite: Suite) {
   automatic = @fixtures.keys().filter(name => @is_automatic(suite, name))
-  @skipping_all =
-    @skipping_hook else automatic.first_where(name => @may_skip_unaccepted(suite, name))
+  @skipping_all = @hooks.first_where(hook => not hook.is_accepted)?.name
+    else automatic.first_where(name => @may_skip_unaccepted(suite, name))
+  @always_skips_all = @hooks.any(hook => hook.always_skips) or @reach_a_sure_skip(suite, automatic)
+  if @always_skips_all or not @sure_fixtures.is_empty() {
+    @skipping_all_regardless =
+      @hooks.first()?.name else automatic.first_where(name => @may_skip(suite, name))
+  }
 }
 
 fn Setups.is_automatic(self, suite: Suite, name: Str) -> Bool {
@@ -59,14 +89,47 @@ fn Setups.is_automatic(self, suite: Suite, name: Str) -> Bool {
     and found.any(id => suite.function(id).fixture?.is_automatic == true)
 }
 
-// Returns the name of a hook or a fixture that may skip a test of this file.
-pub fn Setups.skipping(self, suite: Suite, loaded: Runner, test: Closure) -> Text? {
-  if @skipping_all is some(name) { return name }
-  loaded.fixtures_used_by(test).first_where(name => @may_skip_unaccepted(suite, name))
+// `setup` is the name of a hook or a fixture that may skip a test.
+pub data Skipping { setup: Text?, accepted_parameters: List<Text> }
+
+// If `accepted_skips` names what always skips a test, that setting does nothing for the test.
+pub fn Setups.skipping(self, suite: Suite, loaded: Runner, test: Closure) -> Skipping {
+  used = loaded.fixtures_used_by(test)
+  if @always_skips_all or @reach_a_sure_skip(suite, used + supplied_parameters(suite, test)) {
+    setup = @skipping_all_regardless else used.first_where(name => @may_skip(suite, name))
+    return Skipping { setup, accepted_parameters: [] }
+  }
+
+  Skipping {
+    setup: @skipping_all else used.first_where(name => @may_skip_unaccepted(suite, name)),
+    accepted_parameters: @accepted_parameters(suite, test),
+  }
+}
+
+fn supplied_parameters(suite: Suite, test: Closure) -> List<Text> {
+  code = suite.function(test.function).code_or_outline() else return []
+  code.parameters.filter(parameter => parameter.fallback is none).map(parameter => parameter.name)
+}
+
+// Returns whether these fixtures lead to one that always skips, and that `accepted_skips` names
+// or covers.
+fn Setups.reach_a_sure_skip(self, suite: Suite, wanted: [Text]) -> Bool {
+  if @sure_fixtures.is_empty() { return false }
+  var waiting = wanted.map(name => (name, false)), seen = Set<(Text, Bool)>()
+  while waiting.pop() is some((name, is_behind_named)) {
+    is_covered = is_behind_named or suite.accepts_skips_of(name)
+    if not seen.add((copy name, is_covered)) { continue }
+    for id in @given_for(suite, name) {
+      if is_covered and @sure_fixtures.has(id) { return true }
+      waiting.append(requests_of(suite, id).map(request => (request, is_covered)))
+    }
+  }
+
+  false
 }
 
 // Returns the parameters of a test whose fixtures have no skips but accepted ones.
-pub fn Setups.accepted_parameters(self, suite: Suite, test: Closure) -> List<Text> {
+fn Setups.accepted_parameters(self, suite: Suite, test: Closure) -> List<Text> {
   :readable(code) = suite.function(test.function).code else return []
   code.parameters.filter_map(parameter => {
     if @is_accepted(suite, parameter.name) { parameter.name } else { none }
@@ -77,25 +140,38 @@ pub fn Setups.accepted_parameters(self, suite: Suite, test: Closure) -> List<Tex
 const sure_hooks: List<Text> = ["setup_module", "setUpModule", "setup_function"]
 
 // Any other name in `hook_names` may also be that of a fixture or of a helper.
-fn Setups.find_skipping_hook(self, suite: Suite, loaded: Runner) -> Text? {
+fn Setups.add_file_hooks(edit self, suite: Suite, loaded: Runner) {
   for (name, hook) in loaded.named_functions() {
     is_sure = sure_hooks.has(name)
     is_named = suite.config.matches(:hook_names, name) and not name.starts_with("tear")
-    if not ((is_sure or is_named) and @hook_may_skip(suite, name, hook.function)) { continue }
+    if not ((is_sure or is_named) and suite.seems_to_skip(hook.function, @file)) { continue }
     is_called = loaded.used.has(hook.function)
       or [@file, hook.function.file].any(
         home => suite.scripts[home].functions.any(function => function.mentions.has(name))
       )
 
-    if is_sure or not (is_called or suite.function(hook.function).is_decorated) { return name }
+    if is_sure or not (is_called or suite.function(hook.function).is_decorated) {
+      @add_hook(suite, loaded, hook, name, reported: name)
+    }
   }
-
-  none
 }
 
-fn Setups.hook_may_skip(self, suite: Suite, name: Str, hook: FunctionId) -> Bool {
-  if suite.accepts_skips_of(name) or not suite.seems_to_skip(hook, @file) { return false }
-  not @reads_accepted(suite, hook) or suite.seems_to_skip_itself(hook, @file)
+fn Setups.add_hook(
+  edit self,
+  suite: Suite,
+  loaded: Runner,
+  hook: Closure,
+  name: Str,
+  reported: Str,
+) {
+  is_named = suite.accepts_skips_of(name) or suite.accepts_skips_of(reported)
+  only_seems_to =
+    @reads_accepted(suite, hook.function) and not suite.seems_to_skip_itself(hook.function, @file)
+  @hooks.push(Hook {
+    name: reported,
+    is_accepted: is_named or only_seems_to,
+    always_skips: is_named and loaded.always_skips(hook),
+  })
 }
 
 // Returns whether a function has a `self.db` or the like, where `db` is an autouse fixture whose

@@ -146,7 +146,7 @@ test "the settings can name other hooks" {
     == skipped_by("before_all")
 }
 
-const skipped_hooks = "def setup_module(): skip()\ndef setup_function(): skip()"
+const skipped_hooks = "def setup_module(): f() or skip()\ndef setup_function(): f() or skip()"
 
 test "a hook's skip is accepted by the hook's name, and another's still counts" {
   (names, verdict) = each(

@@ -76,8 +76,8 @@ const max_block_depth = 100
 
 type Parser { lines: [Line], at: Int, depth: Int, recovers: Bool }
 
-// Parses a file's top level or a class's body. A statement that's outside the syntax becomes
-// `:unreadable`.
+// Parses a file's top level, a class's body or an outline. A statement that's outside the syntax
+// becomes `:unreadable`.
 pub fn parse_block(lines: [Line], indent: Int) -> List<Statement> {
   var parser = Parser { lines, at: 0, depth: 0, recovers: true }
   parser.block(indent) catch problem {
@@ -112,9 +112,10 @@ pub fn class_name(line: Line) -> Text? {
   if keyword.text == "class" { name.text } else { none }
 }
 
-// Returns the name that a line assigns to, if it has just one.
+// Returns the name that a line assigns to, if it has just one and does nothing more.
 fn assigned_name(line: Line) -> Text? {
-  if line.tokens.get(1)?.text != "=" or line.tokens.any(token => token.text == ";") { return none }
+  does_more = line.tokens.any(token => token.text is ";" | "yield")
+  if line.tokens.get(1)?.text != "=" or does_more { return none }
   var depth = 0
   for token in line.tokens[2..] {
     depth += depth_change(token)

@@ -45,7 +45,7 @@ fn Runner.own_attribute(edit self, owner: Value, name: Str) -> Value? {
   }
 
   value = (try @inherited(class, name, after)).needed()
-  :function(method) = value.shape else return @admitted(value)
+  :function(method) = value.shape else return @admitted(@as_setup_finds(name, value))
   @need_plain_method(method)
   @note_use(value)
   Value { shape: :function(attached(method, subject, class)) }

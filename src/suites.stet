@@ -34,8 +34,9 @@ pub type Suite {
   asserting_functions: Map<Text, Set<Int>>,
   checking_functions: Map<Text, Set<Int>>,
   skipping_functions: Map<Text, Set<Int>>,
-  // Without the fixtures. Only `accepted_skips` needs these.
+  // Without the fixtures. Only `accepted_skips` needs these, and the next.
   skipping_helpers: Map<Text, Set<Int>>,
+  reassigned_names: Map<Text, Set<Int>>,
   checking_fixtures: Map<Text, Set<Int>>,
   skipping_fixtures: Map<Text, Set<Int>>,
   instance_fixtures: Map<FunctionId, Set<Int>>,  // Those that get at a test's class or its `self`.
@@ -83,6 +84,7 @@ pub fn Suite.new(sources: [Source], take config: Config) -> Suite {
     checking_functions: Map(),
     skipping_functions: Map(),
     skipping_helpers: Map(),
+    reassigned_names: Map(),
     checking_fixtures: Map(),
     skipping_fixtures: Map(),
     instance_fixtures: Map(),
@@ -239,6 +241,17 @@ fn Suite.find_skips(edit self) {
   @skipping_helpers = @find_skipping(function => {
     if function.fixture?.is_declared == true { [] } else { function.outer_names().keys() }
   })
+
+  for file, script in @scripts {
+    for name in script.names_reassigned() {
+      _ = @importers.spread(file, edit @reassigned_names.get_or_insert(name, Set()))
+    }
+  }
+}
+
+// Returns whether a file can see code that sets a `global` or an attribute of this name.
+pub fn Suite.may_be_reassigned(self, file: Int, name: Str) -> Bool {
+  is_seen_from(file, name, @reassigned_names)
 }
 
 fn Suite.find_skipping(self, ways: fn(Function) -> List<Text>) -> Map<Text, Set<Int>> {

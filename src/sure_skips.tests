@@ -116,17 +116,17 @@ table Deed  | code: Str               | skips: Bool | ends: Bool {
   resume    | "db = yield"            | false       | true
 }
 
-table When | code: Str                              | may: Bool | must: Bool {
-  plainly  | "DEED"                                 | true      | true
-  if_true  | "if True: DEED"                        | true      | true
-  if_false | "if False: DEED"                       | false     | false
-  maybe    | "if offline(): DEED"                   | true      | false
-  both     | "if offline(): DEED\nelse: DEED"       | true      | true
-  for_one  | "for n in [1]: DEED"                   | true      | true
-  for_any  | "for n in rows(): DEED"                | true      | false
-  on_error | "try: connect()\nexcept OSError: DEED" | true      | false
-  cleaning | "try: DEED\nfinally: close()"          | true      | true
-  managed  | "with lock: DEED"                      | true      | true
+table When | code: Str                                 | may: Bool | must: Bool {
+  plainly  | "DEED"                                    | true      | true
+  if_true  | "if True:\n  DEED"                        | true      | true
+  if_false | "if False:\n  DEED"                       | false     | false
+  maybe    | "if offline():\n  DEED"                   | true      | false
+  both     | "if offline():\n  DEED\nelse:\n  DEED"    | true      | true
+  for_one  | "for n in [1]:\n  DEED"                   | true      | true
+  for_any  | "for n in rows():\n  DEED"                | true      | false
+  on_error | "try: connect()\nexcept OSError:\n  DEED" | true      | false
+  cleaning | "try:\n  DEED\nfinally: close()"          | true      | true
+  managed  | "with lock:\n  DEED"                      | true      | true
 }
 
 type Lines = List<(When, Deed)> where 1 <= it.size <= 4

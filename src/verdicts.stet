@@ -46,6 +46,7 @@ pub data Entry { test: FunctionId, verdict: Verdict }
 // What loading the test files showed.
 type Discovery {
   kinship: Kinship,
+  sure_fixtures: Set<FunctionId>,  // Those that always skip.
   collected: Map<FunctionId, Verdict> = Map(),
   judged_in: Map<FunctionId, ClassId> = Map(),    // The class in which a method got that verdict.
   uncollected: Map<FunctionId, Verdict> = Map(),  // For those that were overwritten or passed on.
@@ -62,7 +63,11 @@ pub fn check(suite: Suite, max_work: Int) -> List<Entry> {
     lists_tests_of(result, suite, file, suite.scripts[file].functions.size)
   }
 
-  var discovery = Discovery { kinship: Kinship(suite) }
+  var discovery = Discovery {
+    kinship: Kinship(suite),
+    sure_fixtures: setups.find_sure_fixtures(suite, max_work),
+  }
+
   for file in 0..suite.scripts.size {
     if suite.is_test_file(file) { discovery.collect(suite, file, max_work) }
   }
@@ -126,7 +131,7 @@ fn Discovery.collect(edit self, suite: Suite, file: Int, max_work: Int) {
     return
   }
 
-  setups = Setups(suite, file, loaded)
+  setups = Setups(suite, file, loaded, @sure_fixtures)
   for (name, test) in loaded.named_functions() {
     if not suite.config.matches(:test_names, name) { continue }
     @record(suite, test.function, judge_after(setups, suite, loaded, test, max_work), none)
@@ -155,7 +160,8 @@ fn judge_after(
   test: Closure,
   max_work: Int,
 ) -> Verdict {
-  accepted = setups.accepted_parameters(suite, test)
+  skipping = setups.skipping(suite, loaded, test)
+  accepted = skipping.accepted_parameters
   verdict = if accepted.is_empty() {
     judge(suite, loaded, test, max_work)
   } else {
@@ -163,7 +169,7 @@ fn judge_after(
   }
 
   if verdict is :never_run(_) { return verdict }
-  setup = setups.skipping(suite, loaded, test) else return verdict
+  setup = skipping.setup else return verdict
   message = "`{setup}` may skip the test, and isn't followed"
   :not_understood(Problem { span: suite.function(test.function).span, message })
 }

@@ -125,10 +125,18 @@ check(
 )
 check(
     "many_accepted_skips",
-    {"conftest.py": fixtures + "@fixture\ndef db500(): skip()\n@fixture(autouse=True)\ndef app(db0): pass"}
+    {"conftest.py": fixtures + "@fixture\ndef db500(): f() or skip()\n@fixture(autouse=True)\ndef app(db0): pass"}
     | {f"test_{n}.py": "def test_a(db0): assert f()\ndef test_b(): pass" for n in range(2000)}
     | {"ours.conf": "accepted_skips = db500"},
     effective=2000,
+    suspect=2000,
+)
+check(
+    "many_sure_skips",
+    {"conftest.py": fixtures + "@fixture\ndef db500(): skip()"}
+    | {f"test_{n}.py": "def test_a(db0): assert f()\ndef test_b(): pass" for n in range(2000)}
+    | {"ours.conf": "accepted_skips = db500"},
+    not_understood=2000,
     suspect=2000,
 )
 
