@@ -1,5 +1,5 @@
 // A skip at the top of a conftest.py.
-import ./trial { report_of }
+import ./trial { report_of, verdicts_in }
 
 test "a skip at the top of a conftest.py counts for the tests beside and below it" {
   conftest = """
@@ -70,4 +70,82 @@ test "a skip at the top of a conftest.py counts for the tests beside and below i
     4 tests: 1 effective, 1 suspect, 1 never run, 1 not understood
 
     """
+}
+
+// What a top level may have in it.
+table Piece  | code: Str                                     | has_skip: Bool {
+  plain      | "pytest.skip('off', allow_module_level=True)" | true
+  raised     | "raise unittest.SkipTest"                     | true
+  optional   | "numpy = pytest.importorskip('numpy')"        | true
+  renamed    | "from pytest import skip as leave\nleave()"   | true
+  handled    | "try: import numpy\nexcept ImportError: pytest.skip()" | true
+  asked      | "if not has_gpu(): pytest.skip()"             | true
+  unreached  | "if False: pytest.skip()"                     | true
+  helped     | "def need(): pytest.skip()\nneed()"           | true
+  from_kit   | "import kit\nkit.give_up()"                   | true
+  imported   | "from off import check"                       | true
+  in_class   | "class Plots:\n  numpy = pytest.importorskip('numpy')" | true
+  unfollowed | "if sys.platform == 'win32': shorten()"       | false
+  unreadable | "print(*sys.path)"                            | false
+  failing    | "\{}['a']"                                    | false
+  uncalled   | "import kit\nfrom pytest import importorskip\ndef later():\n  import off\n  pytest.skip()" | false
+  namesake   | "@fixture\ndef connect(): pytest.skip()\nshop.connect()" | false
+  mark       | "pytestmark = pytest.mark.skip('off')\n__test__ = False" | false
+  decorator  | "@skip('off')\nclass Old: pass"               | false
+  deferred   | "give_up = lambda: pytest.skip()"             | false
+}
+
+type Pieces = List<Piece> where it.size <= 3
+
+const suite_tests = """
+  def test_sound(): assert f()
+  def test_idle(): pass
+  class TestA:
+    def test_method(self): assert f()
+  """
+
+// Returns what's printed about a test file that begins with `top`, if `code` is in the other file.
+fn report_with(path: Str, code: Str, top: Str = "") -> Text {
+  report_of([
+    ("tests/kit.py", "def give_up(): pytest.skip()"),
+    ("tests/off.py", "pytest.skip()"),
+    (path, code),
+    ("tests/unit/test_a.py", "{top}\n{suite_tests}"),
+  ])
+}
+
+test "a conftest.py counts as an imported helper if it has a skip, and else not at all" (
+  pieces: Pieces,
+) {
+  code = pieces.map(piece => piece.code).join("\n")
+  alone = report_with("tests/other.py", "")
+  for folder in ["tests", "tests/unit"] {
+    as_helper = report_with("{folder}/helper.py", code, top: "import helper")
+      .replace("helper.py", "conftest.py")
+    expect report_with("{folder}/conftest.py", code)
+      == if pieces.any(piece => piece.has_skip) { as_helper } else { alone }
+  }
+
+  expect report_with("tests/other/conftest.py", code) == alone
+}
+
+fn verdict_below(outer: Str, inner: Str) -> Text {
+  verdicts_in([
+    ("conftest.py", outer),
+    ("tests/conftest.py", inner),
+    ("tests/test_a.py", "def test_a(): assert f()"),
+  ])[0].trim_prefix("test_a: ")
+}
+
+test "each conftest.py above a test is taken by itself, from the outermost" {
+  (skip, optional, unfollowed) = (Piece.plain.code, Piece.optional.code, Piece.unfollowed.code)
+  expect verdict_below(skip, Piece.asked.code) == "always_skipped"
+  expect verdict_below(optional, skip) == "always_skipped"
+  expect verdict_below(optional, unfollowed) == "skipped"
+  expect verdict_below(unfollowed, skip) == "always_skipped"
+}
+
+test "a skip that's outside the syntax isn't passed over, and a named decorator is no skip" {
+  expect verdict_below("", "found = [pytest.importorskip(a) for a in ['numpy']]").starts_with("?")
+  expect verdict_below("", "from unittest import skip\nslow = skip('slow')") == "effective"
 }
