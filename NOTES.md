@@ -58,6 +58,8 @@ The owner has settled the first five.
   `yield`. No other skip is then accepted for its tests either, so the report may name another fixture.
 - A class's hook that's assigned, as in `setup = start`, is accepted by either name, since the report
   gives the second.
+- A `conftest.py` has a skip at its top level if loading it may come to one, even in a helper or in a
+  file that it imports. Its tests are then not understood if any of that top level can't be followed.
 - `setup_module`, `setUpModule` and `setup_function` are hooks that can skip a test. So is any other
   function in `hook_names`, unless it's a teardown, has a decorator or is called as a helper.
 - An outside `with`, a loop over an outside value, a setter and an import count as calls of outside

@@ -1,4 +1,5 @@
 # Reviews
+A bug is taken out once it's fixed, and the others keep their numbers.
 
 ## 2027-01-09, at 8de7fe7
 I tried about 250 small tests of skips, marks, swallowed failures, stand-ins, classes and fixtures,
@@ -11,20 +12,6 @@ standard ones. "Run" means that I ran the case under Python 3.11's unittest. pyt
 what it does is taken from its rules. The numbered rules are those in NOTES.md.
 
 ### Bugs, worst first
-**1. A skip at the top of a `conftest.py` is missed, so tests that are turned off are effective.**
-
-    # tests/conftest.py
-    import pytest
-    pytest.skip("off", allow_module_level=True)
-
-    # tests/test_a.py
-    def test_a(): assert total() == 5
-
-- Right: never run, or not understood. pytest runs no test in that folder. Rules 2 and 8 cover this,
-  and no limit excuses it. The same line in the test's own file gives never run.
-- Got: effective. So it is with `pytest.importorskip("numpy")` there, which makes the test suspect
-  when it's in a helper that the test imports.
-
 **2. Giving a skip decorator a name makes every test in the file never run.** Run.
 
     from unittest import TestCase, skip
@@ -257,7 +244,7 @@ Run.
 - Got: the reverse. And the everyday `assert cart.conn is None` after `cart.close()` gets the note "this
   test always fails".
 
-**14. What a `conftest.py` sets in a helper file is ignored.** This may have the same cause as bug 1.
+**14. What a `conftest.py` sets in a helper file is ignored.**
 
     # tests/options.py
     SLOW = True

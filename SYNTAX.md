@@ -47,6 +47,8 @@ nothing for the test. To tell, it's followed as far as its `yield`, and past any
 raise an error that the top level catches, as when a package is missing, the flags that this would
 change are values from outside, and a skip in the handler is one that any test may take. A test is
 not understood if it needs a helper or a table that the handler replaces, other than by an import.
+A skip at the top of a `conftest.py` counts for each test beside or below it, as if that file were a
+helper that the test imports. Nothing else at that top level counts, even if it can't be followed.
 
 **Helpers.** An import is looked for beside the importing file, and then in each folder above it,
 among the files that the command line names. A file is followed if it matches `test_files` or

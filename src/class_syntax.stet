@@ -128,25 +128,32 @@ fn outermost(tokens: [Token], is_wanted: fn(Token) -> Bool) -> List<Int> {
 }
 
 fn members_in(lines: [Line]) -> List<Member> {
+  statements_in(lines).map(((statement, own)) => member_of(statement, own))
+}
+
+// Returns each statement with its lines, apart from the bodies of its functions and classes.
+fn statements_in(lines: [Line]) -> List<(Statement, List<Line>)> {
   block = statements.parse_block(lines, lines.map(line => line.indent).min() else return [])
-  var members = List<Member>(), start = 0
+  var found = List<(Statement, List<Line>)>(), start = 0
   for at, statement in block {
     end = match block.get(at + 1) {
       some(next) => lines.partition_point(line => line.tokens[0].span.start < next.span.start)
       none => lines.size
     }
 
-    own = without_bodies(lines[start..end])
-    members.push(Member {
-      statement,
-      binds: Set.of(own.flat_map(line => names_bound_on(line))),
-      mentions: if statement.action is :define(_) { Set() } else { lexer.mentions_in(own) },
-    })
-
+    found.push((statement, without_bodies(lines[start..end])))
     start = end
   }
 
-  members
+  found
+}
+
+fn member_of(statement: Statement, lines: [Line]) -> Member {
+  Member {
+    statement,
+    binds: Set.of(lines.flat_map(line => names_bound_on(line))),
+    mentions: if statement.action is :define(_) { Set() } else { lexer.mentions_in(lines) },
+  }
 }
 
 fn without_bodies(lines: [Line]) -> List<Line> {

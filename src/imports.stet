@@ -8,7 +8,7 @@ fn Runner.load_file(edit self, file: Int) -> Int {
   if script.damage is some(problem) { fail problem }
   scope = @new_scope(none)
   @file_scopes[file] = scope
-  if @is_trying_setup and @plan is none {
+  if @is_probing and @plan is none {
     @load_what_can_be(scope, file)
   } else {
     _ = @execute_block(scope, script.top_level)

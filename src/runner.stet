@@ -22,6 +22,7 @@ part hooks
 part class_fixtures
 part exposure
 part sure_skips
+part shared_skips
 
 import ./config { Key }
 import ./expressions { Argument, Constant, Expr, Joiner, Relation }
@@ -71,7 +72,6 @@ pub type Runner {
   class_changes: Map<(Int, Text), Value?> = Map(),  // None is for what now comes from outside.
   instance: Instance? = none,
   is_in_hook: Bool = false,
-  is_trying_setup: Bool = false,         // What's followed is a hook or a fixture, and not a test.
   accepted_parameters: List<Text> = [],  // Those of the test whose fixtures' skips are accepted.
   file_scopes: Map<Int, Int> = Map(),
   max_work: Int,
@@ -106,6 +106,10 @@ pub type Runner {
   switches: Switches = Frozen.of(Map<Shape?, Switch>()),
   unfollowed_errors: Int = 0,
 
+  // A probe only looks for a skip that comes before a test, in a top level, a hook or a fixture.
+  is_probing: Bool = false,
+  unfollowed_skip: Problem? = none,  // The first statement that it passed over, and that may skip.
+
   // What became of functions and classes as the file was loaded.
   pub readonly overwritten_classes: Frozen<Map<Int, Span>> = Frozen.of(Map<Int, Span>()),
   pub readonly given_classes: Frozen<Map<Int, Span>> = Frozen.of(Map<Int, Span>()),
@@ -118,11 +122,12 @@ pub data FileSkipped { span: Span }
 pub data FileTurnedOff { span: Span }
 
 // Runs a file's top level, whose variables are then in the first scope. Fails with a Problem if
-// that can't be followed, or with FileSkipped or FileTurnedOff.
-pub fn load(suite: Suite, file: Int, max_work: Int) -> Runner {
+// that can't be followed, or with FileSkipped or FileTurnedOff. `shared_skips` come first.
+pub fn load(suite: Suite, file: Int, shared_skips: [SharedSkip], max_work: Int) -> Runner {
   var runner = Runner { suite, file, max_work }
-  start = Span { file, line: 1, start: 0, end: 0 }
+  start = start_of(file)
   ending = runner.ending_of(start, inner => {
+    for shared in shared_skips { inner.obey_shared_skip(shared) }
     _ = inner.load_file(file)
     if inner.place_turned_off(none) is not none { return }
     inner.file_marks = Frozen.of(inner.take_assigned_marks(0, start))
@@ -135,11 +140,17 @@ pub fn load(suite: Suite, file: Int, max_work: Int) -> Runner {
     :passed => if runner.place_turned_off(none) is some(span) { fail FileTurnedOff { span } }
     :skipped => fail FileSkipped { span: steps.place_of_skip(runner.steps) }
     :lost(problem) => fail problem
-    else => fail Problem { span: start, message: "the file fails as it's loaded" }
+    else => fail failure_to_load(start)
   }
 
   runner.steps.clear()
   runner
+}
+
+fn start_of(file: Int) -> Span { Span { file, line: 1, start: 0, end: 0 } }
+
+fn failure_to_load(span: Span) -> Problem {
+  Problem { span, message: "the file fails as it's loaded" }
 }
 
 // Returns the functions that the loaded file has names for.
@@ -172,7 +183,7 @@ pub fn Runner.follow(self, test: Closure, plan: Plan, edit budget: Int) -> Path<
   var runner = Runner { ..self, plan, max_work: budget }
   runner.heap.work = runner.heap.size() / 16 + plan.ways.size
   ending = runner.ending_of(@suite.function(test.function).span, inner => {
-    if inner.is_trying_setup { inner.run_setup(test) } else { inner.run_test(test) }
+    if inner.is_probing { inner.run_setup(test) } else { inner.run_test(test) }
   })
 
   budget -= runner.heap.work

@@ -4,7 +4,7 @@ import ./suites { Source }
 // Follows the only function in a file, and shows each step's line and event, and the ending.
 fn trace_of(source: Str, take ways: List<Bool> = []) -> Text {
   suite = Suite.new([Source { path: "test_a.py", text: source }], Config.standard())
-  loaded = load(suite, 0, 1000)
+  loaded = load(suite, 0, [], 1000)
   var budget = 1000
   path = loaded.follow(loaded.named_functions()[0].1, Plan { ways }, edit budget)
   "{path.steps.map(step => "{step.span.line} {step.event}, ").join("")}{path.ending}"

@@ -178,10 +178,31 @@ pub fn Script.other_names(self) -> List<(Text, Text)> {
   pairs
 }
 
-// Returns the top level's statements, each with what it names. Few files need that, so it isn't
-// kept.
-pub fn Script.members(self, file: Int) -> List<Member> {
-  members_in(lexer.lex(@source, file).lines)
+// Returns the top level's statements, each with what it calls or raises. Few files need that, so it
+// isn't kept.
+pub fn Script.members(self, file: Int) -> List<(Member, List<Text>)> {
+  statements_in(lexer.lex(@source, file).lines).map(((statement, lines)) => {
+    (member_of(statement, lines), lines.flat_map(line => callees_on(line)))
+  })
+}
+
+// For a.b(), those are a.b and .b. A decorator isn't followed, and a lambda's body doesn't run yet.
+fn callees_on(line: Line) -> List<Text> {
+  var names = List<Text>(), dotted = "", is_raised = false
+  for at, token in line.tokens {
+    if token.text is "@" | "lambda" | "def" | "class" { break }
+    if token.kind != :word { continue }
+    is_attribute = line.tokens.get(at - 1)?.text == "."
+    dotted = if is_attribute { "{dotted.last_bytes(200)}.{token.text}" } else { token.text }
+    if is_raised or line.tokens.get(at + 1)?.text == "(" {
+      names.push(dotted)
+      if is_attribute { names.push(".{token.text}") }
+    }
+
+    if token.text == "raise" { is_raised = true }
+  }
+
+  names
 }
 
 // Returns the names of the variables and the attributes that it may change, wherever they belong.

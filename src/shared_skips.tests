@@ -80,7 +80,7 @@ table Piece  | code: Str                                     | has_skip: Bool {
   renamed    | "from pytest import skip as leave\nleave()"   | true
   handled    | "try: import numpy\nexcept ImportError: pytest.skip()" | true
   asked      | "if not has_gpu(): pytest.skip()"             | true
-  unreached  | "if False: pytest.skip()"                     | true
+  unreached  | "if False: pytest.skip()"                     | false
   helped     | "def need(): pytest.skip()\nneed()"           | true
   from_kit   | "import kit\nkit.give_up()"                   | true
   imported   | "from off import check"                       | true

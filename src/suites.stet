@@ -34,9 +34,8 @@ pub type Suite {
   asserting_functions: Map<Text, Set<Int>>,
   checking_functions: Map<Text, Set<Int>>,
   skipping_functions: Map<Text, Set<Int>>,
-  // Without the fixtures. Only `accepted_skips` needs these, and the next.
-  skipping_helpers: Map<Text, Set<Int>>,
-  reassigned_names: Map<Text, Set<Int>>,
+  skipping_helpers: Map<Text, Set<Int>>,  // Without the fixtures.
+  reassigned_names: Map<Text, Set<Int>>,  // Only `accepted_skips` needs these.
   checking_fixtures: Map<Text, Set<Int>>,
   skipping_fixtures: Map<Text, Set<Int>>,
   instance_fixtures: Map<FunctionId, Set<Int>>,  // Those that get at a test's class or its `self`.
@@ -237,11 +236,11 @@ fn Suite.find_skips(edit self) {
 
   @skipping_functions = @find_skipping(ways_to_skip)
   @skipping_fixtures = @find_fixtures(id => @may_lead_to_skip(id.file, id))
-  if @config.is_empty(:accepted_skips) { return }
   @skipping_helpers = @find_skipping(function => {
     if function.fixture?.is_declared == true { [] } else { function.outer_names().keys() }
   })
 
+  if @config.is_empty(:accepted_skips) { return }
   for file, script in @scripts {
     for name in script.names_reassigned() {
       _ = @importers.spread(file, edit @reassigned_names.get_or_insert(name, Set()))
@@ -277,6 +276,13 @@ fn ways_to_skip(function: Function) -> List<Text> {
 
 pub fn Suite.is_skipping_name(self, file: Int, name: Str) -> Bool {
   @skips.has(name) or is_seen_from(file, name, @skipping_functions)
+}
+
+// A fixture can't be called, and unittest's `skip` only makes a decorator.
+pub fn Suite.may_skip_if_called(self, file: Int, name: Str) -> Bool {
+  is_mark =
+    name == "skip" and @scripts[file].imports.any(imported => imported.name == "unittest.skip")
+  not is_mark and (@skips.has(name) or is_seen_from(file, name, @skipping_helpers))
 }
 
 pub fn Suite.accepts_skips_of(self, name: Str) -> Bool { @config.matches(:accepted_skips, name) }

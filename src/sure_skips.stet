@@ -6,7 +6,7 @@ part of runner
 pub fn sure_skips_in(suite: Suite, file: Int, max_work: Int) -> List<FunctionId> {
   fixtures = suite.fixtures_in(file).filter(id => suite.seems_to_skip(id, file))
   if fixtures.is_empty() { return [] }
-  var runner = Runner { suite, file, max_work, is_trying_setup: true }
+  var runner = Runner { suite, file, max_work, is_probing: true }
   scope = runner.load_file(file) catch _ { return [] }
   runner.steps.clear()
   fixtures.filter(function => {
@@ -14,18 +14,9 @@ pub fn sure_skips_in(suite: Suite, file: Int, max_work: Int) -> List<FunctionId>
   })
 }
 
-// A statement that can't be followed only puts in doubt what it names, as in a class's body.
-fn Runner.load_what_can_be(edit self, scope: Int, file: Int) {
-  for member in @suite.scripts[file].members(file) {
-    if @trouble_in(inner => inner.execute_member(scope, member.statement)) is some(problem) {
-      @give_up_on(scope, member, problem)
-    }
-  }
-}
-
 // A path that fails doesn't let the test run either.
 pub fn Runner.always_skips(self, setup: Closure) -> Bool {
-  trial = Runner { ..self, is_trying_setup: true }
+  trial = Runner { ..self, is_probing: true }
   var budget = @max_work, has_skipped = false
   gets_through = paths.any_path(
     Plan {},
@@ -60,7 +51,7 @@ fn Runner.run_setup(edit self, setup: Closure) {
 // Returns a variable of a file or of a class, as a hook or a fixture finds it. Any of the suite's
 // other functions may have run by then, as `pytest_configure` does.
 fn Runner.as_setup_finds(edit self, name: Str, value: Value) -> Value {
-  if not @is_trying_setup or @plan is none { return value }
+  if not @is_probing or @plan is none { return value }
   if @heap.is_own_collection(value) { _ = @heap.share([value]) }
   is_data = value.shape is :constant(_) | :object(_) and @heap.name_of(value) is none
   if is_data and @suite.may_be_reassigned(@file, name) {

@@ -3,7 +3,7 @@ part heirs, doubts
 
 import ./kinship { Kinship }
 import ./lexer { Problem, Span }
-import ./runner { Class, Runner }
+import ./runner { Class, Runner, SharedSkip }
 import ./scripts { Function }
 import ./search
 import ./setups { Setups }
@@ -46,7 +46,8 @@ pub data Entry { test: FunctionId, verdict: Verdict }
 // What loading the test files showed.
 type Discovery {
   kinship: Kinship,
-  sure_fixtures: Set<FunctionId>,  // Those that always skip.
+  sure_fixtures: Set<FunctionId>,               // Those that always skip.
+  shared_skips: Map<Int, SharedSkip?> = Map(),  // For each conftest.py.
   collected: Map<FunctionId, Verdict> = Map(),
   judged_in: Map<FunctionId, ClassId> = Map(),    // The class in which a method got that verdict.
   uncollected: Map<FunctionId, Verdict> = Map(),  // For those that were overwritten or passed on.
@@ -118,7 +119,11 @@ spec fn is_test(suite: Suite, file: Int, index: Int) -> Bool {
 
 // Does as the runner does: loads a file, and takes each function that then has a test's name.
 fn Discovery.collect(edit self, suite: Suite, file: Int, max_work: Int) {
-  loaded = runner.load(suite, file, max_work) catch failure {
+  shared_skips = suite.shared_files_of(file).reversed().filter_map(shared => {
+    @shared_skips.get_or_insert_by(shared, () => runner.shared_skip_in(suite, shared, max_work))
+  })
+
+  loaded = runner.load(suite, file, shared_skips, max_work) catch failure {
     @unloaded[file] = match failure {
       Problem(problem) => {
         @doubt_unloaded(suite, file, problem)

@@ -139,6 +139,12 @@ check(
     not_understood=2000,
     suspect=2000,
 )
+check(
+    "many_shared_skips",
+    {"conftest.py": fixtures + "importorskip('numpy')"}
+    | {f"test_{n}.py": "def test_a(): assert f()" for n in range(2000)},
+    suspect=2000,
+)
 
 
 def classes(count, size):
