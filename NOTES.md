@@ -80,6 +80,9 @@ The owner has settled the first five.
 - An error that nothing in the suite catches is a crash and not a check, so a test that only calls
   the code is suspect. A `try` around plain calls, whose handler fails the test, is a check that
   they don't raise. Around other assertions it isn't, so that it can't hide their faults.
+- A value from outside may raise an error on either side of `in`, `+=` or an ordering, in any round of a
+  loop, and as its `with` is left. If a call just before could raise it too, the path blames that call.
+  Presetting an answer raises nothing.
 - Errors are matched by the last part of their name. `Exception`, `BaseException` and a bare
   `except` catch everything, including what `fail()` and `skip()` raise.
 - A helper that begins with `if not items: return True`, and then loops over the items, still

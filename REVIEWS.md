@@ -160,25 +160,6 @@ The conventions are as above, and the bugs' numbers go on from there. `make` and
 `shop` too. "Run" cases were run as methods of a `TestCase`, against a sound `shop` and a broken one.
 
 ### Bugs, worst first
-**10. An error is missed unless a call, a read or arithmetic raises it, so a swallowed one goes unseen.**
-Run.
-
-    def test_qty():
-        cart = make()
-        try:
-            cart.qty = 5
-        except ValueError:
-            return
-        assert cart.qty == 5
-
-- Right: suspect, as with a call in that place (rule 2). If the setter is broken and refuses 5, the
-  test passes without a check.
-- Got: effective. So it is with `cart["pen"] = 5`, `cart += 1`, `[x] = cart`, `with cart:` or
-  `for x in cart:` in the `try`, and with a skip in the handler. So is a test that only has
-  `assert a < b` or `assert 1 in a`, in a `try` whose handler is `except ValueError: pass`.
-- Likewise, the sound `try: cart.qty = -1`, followed by `fail()`, with `except ValueError: pass`, gets
-  the note "this test always fails". So does CPython's `TestGzip.test_with_open`.
-
 **11. What a fixture does to the file's variables is ignored if it has `global` or `yield`.**
 
     DB = None

@@ -80,6 +80,10 @@ only looks at what the test told a stand-in. A call in `comparisons` holds if it
 are one value. A stand-in's assertion that's read without its brackets is always true.
 `assert_raises(E, f, a)` is read as `f(a)` under `with assert_raises(E):`.
 
+**Errors.** Outside code may raise an error when it's called or imported. So may a value from outside
+when its attribute or item is read or set, and when it's used in arithmetic, `+=` and the like,
+unpacking, `with`, a loop, an ordering or `in`. It raises none in `==`, `is` or a truth test.
+
 **Values.** Assignments, arguments and the test's own collections are followed exactly. Reading
 `a.b` twice gives one value if nothing was called in between, and nothing changed that outside code
 can reach. Two calls give two values, unless they're `builtins` or `pure_calls`. Once outside code has

@@ -8,7 +8,7 @@ fn Runner.call_assertion(edit self, call: Call) {
     (some(:assert_none), [value, ..]) => @heap.compare(:identical, value, values.nothing())
     (some(:assert_not_none), [value, ..]) => @heap.compare(:not_identical, value, values.nothing())
     (some(role), [left, right, ..]) if relation_of(role) is some(relation) =>
-      @heap.compare(relation, left, right)
+      @compare(relation, left, right, call.span)
     (some(:fail_calls), _) => values.constant(:flag(false))
     (some(:assertions), _) => @unknown_condition(call)
     else => fail Problem { span: call.span, message: "the assertion has too few arguments" }

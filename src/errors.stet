@@ -18,7 +18,11 @@ fn Runner.crash(edit self, name: Str) -> Raised {
 
 // A block that's running, and whose errors may be caught. Outside code that raises in it forks at
 // `site`. Anywhere else, such an error just ends the test, so it needs no path of its own.
-type Shield { site: Site, kind: ForkKind }
+type Shield {
+  site: Site,
+  kind: ForkKind,
+  has_just_forked: Bool = false,  // It has done so since the last statement began.
+}
 
 type Completion = finished(Flow) | raised(Raised)
 
@@ -36,6 +40,7 @@ fn Runner.may_raise(edit self, span: Span) {
     return
   }
 
+  @shields[@shields.size - 1].has_just_forked = true
   if not @fork_at(shield.kind, shield.site, span) { return }
   @note(span, :raised_outside)
   fail @error(none, is_deliberate: false)
@@ -45,6 +50,15 @@ fn Runner.may_raise(edit self, span: Span) {
 fn Runner.risky(edit self, take result: Value, span: Span) -> Value {
   if not @shields.is_empty() and @heap.any_outside([result]) { @may_raise(span) }
   result
+}
+
+// These values are used in a way that runs their own code, as by `<`, `+=` or a loop. If an error
+// could have come just before, its path stands for this one too.
+fn Runner.may_raise_by(edit self, used: [Value], span: Span) {
+  if @shields.last()?.has_just_forked == false
+      and used.any(value => @heap.is_outside_object(value)) {
+    @may_raise(span)
+  }
 }
 
 fn Runner.shielded(
@@ -218,15 +232,16 @@ fn Runner.call_manager(edit self, call: Call) -> Value {
 fn Runner.manage(edit self, scope: Int, source: Expr, target: Expr?, body: [Statement]) -> Flow {
   handle = @evaluate(scope, source)
   manager: Manager? = @managers.get(handle.shape)
+  is_outside = manager is none and @heap.stand_in(handle) is none
+  if is_outside { @enter_or_leave(handle, source.span) }
   if target is some(name) {
     entered = if manager is some(:patches(_, value, _)) { value } else { @enter(handle) }
     @assign(scope, name, entered)
   }
 
   match manager {
-    none if @heap.stand_in(handle) is not none => @execute_block(scope, body)
-    none => @manage_outside(scope, source.span, body)
-    some(:changes_nothing) => @execute_block(scope, body)
+    none if is_outside => @manage_outside(scope, handle, source.span, body)
+    none | some(:changes_nothing) => @execute_block(scope, body)
     some(:patches(name, value, _)) => @with_patch(scope, name, value, source.span, body)
     some(:expects(types)) =>
       @expect_error(types, source.span, inner => inner.execute_block(scope, body))
@@ -239,15 +254,25 @@ fn Runner.manage(edit self, scope: Int, source: Expr, target: Expr?, body: [Stat
   }
 }
 
-fn Runner.manage_outside(edit self, scope: Int, span: Span, body: [Statement]) -> Flow {
-  @run_without_call(span)
+fn Runner.manage_outside(
+  edit self,
+  scope: Int,
+  handle: Value,
+  span: Span,
+  body: [Statement],
+) -> Flow {
   flow = @execute_block(scope, body) catch Raised(raised) {
     @run_without_call(span)
     fail raised
   }
 
-  @run_without_call(span)
+  @enter_or_leave(handle, span)
   flow
+}
+
+fn Runner.enter_or_leave(edit self, manager: Value, span: Span) {
+  @run_without_call(span)
+  @may_raise_by([manager], span)
 }
 
 fn Runner.expect_error(

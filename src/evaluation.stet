@@ -61,7 +61,7 @@ fn Runner.evaluate(edit self, scope: Int, expr: Expr) -> Value {
 
       @risky(result, expr.span)
     }
-    :comparison(first, rest) => @comparison(scope, first, rest)
+    :comparison(first, rest) => @comparison(scope, first, rest, expr.span)
     :negation(operand) => {
       value = @evaluate(scope, operand)
       @heap.negate(value)
@@ -114,7 +114,13 @@ fn Runner.index(edit self, collection: Value, position: Value) -> Value {
 }
 
 // `a < b < c` is `a < b and b < c`.
-fn Runner.comparison(edit self, scope: Int, first: Expr, rest: [(Relation, Expr)]) -> Value {
+fn Runner.comparison(
+  edit self,
+  scope: Int,
+  first: Expr,
+  rest: [(Relation, Expr)],
+  span: Span,
+) -> Value {
   var left = @evaluate(scope, first), result = values.constant(:flag(true))
   for (relation, next) in rest {
     is_open = match @heap.truth(result) {
@@ -124,12 +130,20 @@ fn Runner.comparison(edit self, scope: Int, first: Expr, rest: [(Relation, Expr)
     }
 
     right = @evaluate(scope, next)
-    link = @heap.compare(relation, left, right)
+    link = @compare(relation, left, right, span)
     result = if is_open { @heap.join(true, result, link) } else { link }
     left = right
   }
 
   result
+}
+
+fn Runner.compare(edit self, relation: Relation, left: Value, right: Value, span: Span) -> Value {
+  if relation is not (:equal | :not_equal | :identical | :not_identical) {
+    @may_raise_by([left, right], span)
+  }
+
+  @heap.compare(relation, left, right)
 }
 
 // The right side of `a and b` runs only if a is true. To fork at once would split one condition

@@ -18,6 +18,7 @@ fn Runner.execute_block(edit self, scope: Int, block: [Statement]) -> Flow {
 fn Runner.execute(edit self, scope: Int, statement: Statement) -> Flow {
   span = statement.span
   @spend(span)
+  if edit @shields.last() is some(shield) { shield.has_just_forked = false }
   match statement.action {
     :pass => {}
     :raise(error) => @raise(scope, span, error)
@@ -41,7 +42,7 @@ fn Runner.execute(edit self, scope: Int, statement: Statement) -> Flow {
         @note_assignment(scope, target, source, value)
       }
     }
-    :update(target, operator, source) => @update(scope, target, operator, source)
+    :update(target, operator, source) => @update(scope, target, operator, source, span)
     :assert(condition) => {
       value = @evaluate(scope, condition)
       @assert_true(value, span)
@@ -117,6 +118,7 @@ fn Runner.assign(edit self, scope: Int, target: Expr, value: Value) {
       items = @unpacked(value, targets.size, target.span)
       if items is none { @look_at([value]) }
       @draw_from([value], target.span)
+      @may_raise_by([value], target.span)
       for at, inner in targets {
         item = match items {
           some(known) if known.size == targets.size => known[at]
@@ -136,6 +138,7 @@ fn Runner.assign(edit self, scope: Int, target: Expr, value: Value) {
         @give_away([collection, position, value], target.span)
         @give_away_within_reach(target.span)
         @heap.note_put(collection, position, value)
+        if @heap.is_outside_object(collection) { @may_raise(target.span) }
       }
     }
     else => panic("the parser accepts no other target")
@@ -149,10 +152,11 @@ fn Runner.unpacked(edit self, value: Value, count: Int, span: Span) -> List<Valu
     else fail Problem { span, message: "the checker can't tell which of the set's items is which" }
 }
 
-fn Runner.update(edit self, scope: Int, target: Expr, operator: Str, source: Expr) {
+fn Runner.update(edit self, scope: Int, target: Expr, operator: Str, source: Expr, span: Span) {
   @decide_guards()
   current = @evaluate(scope, target)
   operand = @evaluate(scope, source)
+  @may_raise_by([current, operand], span)
 
   // A list, a set or a dict is changed in place, which its other names see too.
   if @call_method(current, "{operator}=", [operand]) is not none { return }

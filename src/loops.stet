@@ -34,6 +34,7 @@ fn Runner.open_rounds(
   var at = 0, flow: Flow? = none
   loop {
     @draw_from([collection], span)
+    @may_raise_by([collection], span)
     if not @has_another_item(collection, at == 0, rounds, span) { break }
     if at == max_open_rounds { fail Halt { ending: :cut } }
     @note_open_round()

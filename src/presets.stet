@@ -111,6 +111,14 @@ fn Runner.set_attribute(edit self, owner: Value, name: Str, value: Value, span: 
   is_setup = @heap.stand_in(value) is not none or @slot(name) is not :attribute(_)
   if is_setup { @look_at([owner]) } else { @give_away_within_reach(span) }
   @give_away([owner], span)
+  if @slot(name) is :attribute(_) and @heap.is_outside_object(owner) {
+    // A setter that refuses a value has still seen it.
+    @may_raise(span) catch Raised(raised) {
+      @give_away([value], span)
+      fail raised
+    }
+  }
+
   owner_name = @heap.name_of(owner) else return @give_away([value], span)
 
   // An outside value that's given a preset answer must be a stand-in that was made elsewhere.
