@@ -1,5 +1,5 @@
 // A stand-in that's set on a real object, which may then replace it.
-import ./trial { report_of }
+import ./trial { indented, method_verdict, remarks_on, report_of, verdict_of }
 
 test "outside code decides whether an attribute still holds its stand-in" {
   source = """
@@ -52,4 +52,81 @@ test "outside code decides whether an attribute still holds its stand-in" {
     5 tests: 2 effective, 3 suspect, 0 never run, 0 not understood
 
     """
+}
+
+// The ways to put the stand-in `m` in a place, around BODY.
+table Placing | place: Str     | code: Str {
+  on_object   | "cart.conn"    | "cart.conn = m\nBODY"
+  deep        | "cart.db.conn" | "cart.db.conn = m\nBODY"
+  on_module   | "shop.conn"    | "shop.conn = m\nBODY"
+  on_class    | "cart.conn"    | "Cart.conn = m\nBODY"
+  patched     | "cart.conn"    | "with patch.object(cart, 'conn', m):\n  BODY"
+  started     | "shop.conn"    | "patch('shop.conn', new=m).start()\nBODY"
+}
+
+// What may come between that and the test's question.
+table Event | code: Str           | runs_outside: Bool {
+  method    | "cart.close()"      | true
+  function  | "reset()"           | true
+  setter    | "cart.qty = 1"      | true
+  managing  | "with cart: pass"   | true
+  nothing   | "pass"              | false
+  looking   | "a = cart.qty"      | false
+  printing  | "print(cart)"       | false
+  other     | "cart.log = Mock()" | false
+  own_call  | "m.ping()"          | false
+}
+
+type Events = List<Event> where it.size <= 3
+
+fn Placing.body(self, events: [Event], question: Str) -> Text {
+  code = (events.map(event => "{event.code}") + [question.replace("IT", @place)]).join("\n")
+  "cart = Cart()\nm = Mock()\nm.rate.return_value = 3\n"
+    + @code.replace("  BODY", indented(code)).replace("BODY", code)
+}
+
+// Each with the verdict while the stand-in is sure to be there, and once outside code has run.
+const questions: List<(Text, Text, Text)> = [
+  ("assert IT is m", "self_comparison", "effective"),
+  ("assert IT == m", "self_comparison", "effective"),
+  ("assert IT in [m]", "self_comparison", "effective"),
+  ("assert IT is not None", "always_true", "effective"),
+  ("assert IT", "always_true", "effective"),
+  ("if IT is not None: assert f()", "effective", "bypassed"),
+  ("if IT: assert f()", "effective", "bypassed"),
+  ("if IT is None: skip()\nassert f()", "effective", "skipped"),
+  ("held = IT\nreset()\nassert IT is held", "effective", "effective"),
+  ("held = IT\nm.ping()\nassert IT is held", "self_comparison", "self_comparison"),
+  ("IT = m\nassert IT is m", "self_comparison", "self_comparison"),
+  ("assert IT.rate() == 3", "echo", "echo"),
+  ("held = IT\nassert held.rate() == 3", "echo", "echo"),
+  ("def rate(of): return of.rate()\nassert rate(IT) == 3", "echo", "echo"),
+  ("till.conn = IT\nreset()\nassert till.conn.rate() == 3", "echo", "echo"),
+  ("IT.return_value = 4\nassert IT() == 4", "echo", "echo"),
+  ("held = IT\nheld.return_value = 4\nassert held() == 4", "echo", "echo"),
+  ("m.__enter__.return_value = 4\nwith IT as a: assert a == 4", "echo", "echo"),
+  ("assert IT.assert_called_once", "echo", "echo"),
+  ("held = IT\nassert held.close.assert_called_once", "echo", "echo"),
+  ("reset()\nIT.close.assert_called_once()", "effective", "effective"),
+]
+
+test "the stand-in is sure to be there just until outside code runs, and its answers stay preset" (
+  placing: Placing,
+  events: Events,
+) {
+  has_run = events.any(event => event.runs_outside)
+  for (question, before, after) in questions {
+    expect (question, verdict_of(placing.body(events, question)))
+      == (question, if has_run { after } else { before })
+  }
+
+  gone = placing.body(events, "assert IT is None")
+  expect verdict_of(gone) == "effective" and remarks_on(gone).is_empty() == has_run
+}
+
+test "that goes for one that a top level or a hook has put in place" {
+  (call, verdict) = each(("pass", "self_comparison"), ("reset()", "effective"))
+  expect verdict_of("{call}\nassert shop.conn is m", top: "shop.conn = m = Mock()") == verdict
+  hook = "def setUp(self):\n  self.cart = Cart()\n  self.cart.conn = self.m = Mock()"
+  expect method_verdict("{call}\nassert self.cart.conn is self.m", hook) == verdict
 }
