@@ -63,8 +63,8 @@ The owner has settled the first five.
 - `setup_module`, `setUpModule` and `setup_function` are hooks that can skip a test. So is any other
   function in `hook_names`, unless it's a teardown, has a decorator or is called as a helper.
 - An outside `with`, a loop over an outside value, a setter and an import count as calls of outside
-  code, for how long an attribute stands on a stand-in. Reading a property doesn't, except for
-  records such as `called`.
+  code, for how long an attribute stands on a stand-in, or a stand-in on a real object. Reading a
+  property doesn't, except for records such as `called`.
 - To a call in `comparisons`, two equal constants are one value, unless an earlier branch may be
   why they're equal.
 - A test that unpacks a set is not understood if only some of its items come from outside.

@@ -206,25 +206,6 @@ The conventions are as above, and the bugs' numbers go on from there. `make` and
   tests/unit (rules 3 and 6). The folder is `tests.shop` to Python, so `import shop` gives the real code.
 - Got: `test_sends` is suspect and `test_echo` is effective.
 
-**13. A stand-in that's set on a real object is taken to stay there, whatever is called.** Run.
-
-    def test_keeps():
-        cart = make()
-        cart.conn = conn = Mock()
-        cart.refresh()
-        assert cart.conn is conn
-    def test_guard():
-        cart = make()
-        cart.conn = Mock()
-        cart.close()
-        if cart.conn is not None:
-            assert total() == 5
-
-- Right: `test_keeps` is effective, since it fails if `refresh` replaces the connection (rule 3).
-  `test_guard` is suspect, since it checks nothing if `close` clears it (rule 2).
-- Got: the reverse. And the everyday `assert cart.conn is None` after `cart.close()` gets the note "this
-  test always fails".
-
 **14. What a `conftest.py` sets in a helper file is ignored.**
 
     # tests/options.py

@@ -98,6 +98,9 @@ A stand-in that's patched in is given to outside code when any is next called. U
 attributes stand, and so does its record of calls, unless the test looks at a value from outside.
 Calling a class whose method is patched is taken to give an instance of it.
 
+Once outside code has been called, it decides whether an attribute still holds the stand-in that was
+set or patched there. What the test calls or reads through that attribute is still the stand-in's.
+
 A collection is followed through its methods, slices and operators, and through the `builtins`. The
 result of `zip`, `enumerate` or `reversed` is used up once it's been read. A test is not understood if
 it depends on a loop over its own data that may or may not be empty, or if it uses a view or an

@@ -51,11 +51,12 @@ fn Runner.prepare_call(
       method = name
     }
 
-    found = @attribute(value, name, is_on_the_way: true)
+    held = @attribute(value, name, is_on_the_way: true)
+    found = @as_presumed(held)
     if subject_in(value) is none { found } else { @as_adopted(found) }
   } else {
     value = @evaluate_passed(scope, target)
-    @as_adopted(value)
+    @as_adopted(@as_presumed(value))
   }
 
   var role = @role_of(callee, target, call_roles)

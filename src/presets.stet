@@ -1,6 +1,9 @@
 // Making stand-ins, presetting them, and putting them in the place of outside code.
 part of runner
 
+// What an outside name held, when outside code had run `since` times.
+type Planted { value: Value, since: Int }
+
 fn Runner.slot(self, attribute: Str) -> Slot {
   if @suite.config.matches(:preset_answers, attribute) { return :answer }
   if @suite.config.matches(:computed_answers, attribute) {
@@ -49,17 +52,31 @@ fn Runner.attribute(edit self, owner: Value, name: Str, is_on_the_way: Bool) -> 
   }
 
   if @heap.name_of(owner) is some(owner_name)
-      and @planted.get("{owner_name}.{name}") is some(stand_in) {
-    return stand_in
+      and @read_planted("{owner_name}.{name}") is some(held) {
+    return held
   }
 
   @patched_member(owner, name) else @heap.attribute(owner, name)
 }
 
+// Once outside code has run, it decides what the name holds. That's then a value from outside,
+// which is only taken for the stand-in where it's called, entered or asked for an attribute.
+fn Runner.read_planted(edit self, name: Str) -> Value? {
+  planted: Planted = try @planted.get(name)
+  if planted.since == @outside_calls { return planted.value }
+  held = @heap.unknown()
+  @presumed[held.shape] = @as_presumed(planted.value)
+  @planted[name] = Planted { value: held, since: @outside_calls }
+  held
+}
+
+fn Runner.as_presumed(self, value: Value) -> Value { @presumed.get(value.shape) else value }
+
 // Calling a class whose method is patched is taken to give an instance of it.
 fn Runner.patched_member(edit self, instance: Value, name: Str) -> Value? {
   if @planted.is_empty() { return none }
-  member: Value = try @planted.get("{try @heap.name_of_maker(instance)}.{name}")
+  held = try @read_planted("{try @heap.name_of_maker(instance)}.{name}")
+  member = @as_presumed(held)
   if @heap.name_of(instance) is some(own) and @replaced.has("{own}.{name}") { return none }
 
   // A property is called as it's read.
@@ -69,7 +86,7 @@ fn Runner.patched_member(edit self, instance: Value, name: Str) -> Value? {
     return @heap.call_stand_in(member, [])
   }
 
-  member
+  held
 }
 
 // Returns what `m.assert_called` gives without its brackets, which outside code has no say in.
@@ -84,9 +101,14 @@ fn Runner.uncalled_assertion(edit self, owner: Value, name: Str, written: Expr) 
 
 // Evaluates the a.b in `a.b.c`.
 fn Runner.evaluate_owner(edit self, scope: Int, expr: Expr) -> Value {
-  :attribute(inner, name) = expr.form else return @evaluate_passed(scope, expr)
-  owner = @evaluate_owner(scope, inner)
-  @attribute(owner, name, is_on_the_way: true)
+  value = if expr.form is :attribute(inner, name) {
+    owner = @evaluate_owner(scope, inner)
+    @attribute(owner, name, is_on_the_way: true)
+  } else {
+    @evaluate_passed(scope, expr)
+  }
+
+  @as_presumed(value)
 }
 
 fn Runner.set_attribute(edit self, owner: Value, name: Str, value: Value, span: Span) {
@@ -108,7 +130,7 @@ fn Runner.set_attribute(edit self, owner: Value, name: Str, value: Value, span: 
   }
 
   // A setter may run, but isn't taken to do more than look while stand-ins are being set up.
-  is_setup = @heap.stand_in(value) is not none or @slot(name) is not :attribute(_)
+  is_setup = @heap.stand_in(@as_presumed(value)) is not none or @slot(name) is not :attribute(_)
   if is_setup { @look_at([owner]) } else { @give_away_within_reach(span) }
   @give_away([owner], span)
   if @slot(name) is :attribute(_) and @heap.is_outside_object(owner) {
@@ -139,12 +161,13 @@ fn Runner.set_attribute(edit self, owner: Value, name: Str, value: Value, span: 
 // Gives an outside name a new value. Only a stand-in is remembered there, since reading back any
 // other value checks the code that keeps it.
 fn Runner.plant(edit self, name: Str, value: Value, span: Span) {
-  @put_within_reach(value, span)
-  if @heap.stand_in(value) is none {
+  presumed = @as_presumed(value)
+  @put_within_reach(presumed, span)
+  if @heap.stand_in(presumed) is none {
     _ = @planted.swap_remove(name)
     if name.starts_with("?") { @replaced.add(name) }
   } else {
-    @planted[name] = value
+    @planted[name] = Planted { value, since: @outside_calls }
   }
 }
 
@@ -201,7 +224,7 @@ fn Runner.with_patch(
   span: Span,
   body: [Statement],
 ) -> Flow {
-  before: Value? = @planted.get(name)
+  before: Planted? = @planted.get(name)
   @plant(name, value, span)
   flow = @execute_block(scope, body) catch Raised(raised) {
     @unpatch(name, before)
@@ -212,7 +235,7 @@ fn Runner.with_patch(
   flow
 }
 
-fn Runner.unpatch(edit self, name: Str, before: Value?) {
+fn Runner.unpatch(edit self, name: Str, before: Planted?) {
   @heap.note_change()
-  if before is some(value) { @planted[name] = value } else { _ = @planted.swap_remove(name) }
+  if before is some(planted) { @planted[name] = planted } else { _ = @planted.swap_remove(name) }
 }

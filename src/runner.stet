@@ -85,7 +85,9 @@ pub type Runner {
   handling: Raised? = none,  // What a bare `raise` raises again.
   caught: Map<Shape, Raised> = Map(),
   managers: Map<Shape, Manager> = Map(),
-  planted: Map<Text, Value> = Map(),  // The stand-ins that have taken the place of outside names.
+  planted: Map<Text, Planted> = Map(),  // The stand-ins that have taken the place of outside names.
+  presumed: Map<Shape, Value> = Map(),  // The stand-in that each outside value may still be.
+  outside_calls: Int = 0,  // How often outside code has run, and so could have replaced those.
   replaced: Set<Text> = Set(),  // Attributes of instances that were given any other value.
   adopted: Map<Shape, Value> = Map(),  // Those for outside values that were given a preset answer.
   uncalled: Map<Shape, (Value, Text)> = Map(),  // The two parts of each `m.assert_called`.
@@ -133,7 +135,11 @@ pub fn load(suite: Suite, file: Int, shared_skips: [SharedSkip], max_work: Int) 
     inner.file_marks = Frozen.of(inner.take_assigned_marks(0, start))
     inner.turned_off = Frozen.of(inner.find_turned_off())
     inner.give_away_hooks(start)
+
+    // What the top level planted last is still there as a test begins.
+    calls = inner.outside_calls
     inner.give_away_within_reach(start)
+    inner.outside_calls = calls
   })
 
   match ending {
