@@ -62,6 +62,11 @@ The owner has settled the first five.
   file that it imports. Its tests are then not understood if any of that top level can't be followed.
 - `setup_module`, `setUpModule` and `setup_function` are hooks that can skip a test. So is any other
   function in `hook_names`, unless it's a teardown, has a decorator or is called as a helper.
+- What a file's fixture may change counts for every test that loads the file, whether or not it asks
+  for the fixture, and even if the fixture only reads the list. A `skipif` comes first, and so still
+  sees the variable that's assigned under `global`.
+- A fixture assigns its `global` once, before the test. A handler may do so whenever outside code runs.
+  A function under `@contextmanager` is no handler.
 - An outside `with`, a loop over an outside value, a setter and an import count as calls of outside
   code, for how long an attribute stands on a stand-in, or a stand-in on a real object. Reading a
   property doesn't, except for records such as `called`.

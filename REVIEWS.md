@@ -160,36 +160,6 @@ The conventions are as above, and the bugs' numbers go on from there. `make` and
 `shop` too. "Run" cases were run as methods of a `TestCase`, against a sound `shop` and a broken one.
 
 ### Bugs, worst first
-**11. What a fixture does to the file's variables is ignored if it has `global` or `yield`.**
-
-    DB = None
-    @pytest.fixture(autouse=True)
-    def db():
-        global DB
-        DB = shop.connect()
-    def test_a(): assert DB.total() == 5
-    def test_b():
-        if DB is None: pytest.skip("no db")
-        assert DB.total() == 5
-
-- Right: not understood (rule 7), which is what the same `global` in `setup_module` gives. Both tests
-  run, and can fail.
-- Got: `test_a` is suspect, since its assertion "holds, whatever the code under test does" (rule 3), and
-  `test_b` is "never run: it's always skipped". The other way round, if such a fixture sets `STRICT`
-  from True to False, `if STRICT: assert total() == 5` is effective (rule 2).
-- With `SEEN = []`, and a fixture that calls `shop.subscribe(SEEN.append)`, a test that calls
-  `shop.run()` and asserts `SEEN == []` is rightly effective. Add a `yield` to the fixture, and it's
-  suspect.
-- So it is with a decorated handler that's outside the syntax. Run. This test is suspect, and is
-  effective with `e` in place of `*args`. `async def` and `nonlocal` do the same as `*args`.
-
-      def test_quiet():
-          seen = []
-          @shop.on_error
-          def note(*args): seen.append(args)
-          shop.run()
-          assert seen == []
-
 **12. Verdicts are swapped if a package of tests has the name of the code that it tests.** Run.
 
     # tests/shop/test_a.py, with an empty tests/__init__.py and tests/shop/__init__.py

@@ -104,16 +104,24 @@ fn Runner.define(edit self, scope: Int, id: FunctionId) {
   if @scopes[scope].class is not none { return }
 
   // A decorator such as @app.route may register the function, for outside code to call.
-  is_decorated = function.code is :readable(code) and not code.decorators.is_empty()
-  if is_decorated and not @suite.config.matches(:test_names, function.name) {
+  if not function.is_decorated { return }
+  is_test = @suite.config.matches(:test_names, function.name)
+  if function.code is :readable(_) and not is_test {
     @give_away_functions([:function(closure)], function.span)
+  }
+
+  if function.fixture?.is_declared == true or not (is_test or function.is_manager) {
+    @register(closure, function.span)
   }
 }
 
 fn Runner.assign(edit self, scope: Int, target: Expr, value: Value) {
   if target.form is :attribute(_, _) | :index(_, _) { @decide_guards() }
   match target.form {
-    :name(name) => @bind(scope, name, :value(value), target.span)
+    :name(name) => {
+      @bind(scope, name, :value(value), target.span)
+      @show_to_handlers(scope, name, value, target.span)
+    }
     :tuple(targets) | :list(targets) => {
       items = @unpacked(value, targets.size, target.span)
       if items is none { @look_at([value]) }

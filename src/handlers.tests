@@ -105,7 +105,7 @@ table Style | code: Str {
 table Home | keyword: Str | code: Str {
   fixture  | "global"     | "START\n@fixture(autouse=True)\nACT\ndef test_it():\nTEST"
   early    | "global"     | "@fixture(autouse=True)\nACT\nSTART\ndef test_it():\nTEST"
-  helper   | "global"     | "START\nACT\n@fixture\ndef db(): yield act()\ndef test_it(db):\nTEST"
+  helper   | "global"     | "START\nACT\n@fixture\ndef app(): yield act()\ndef test_it(app):\nTEST"
   in_class | "global"     | "START\nclass TestA:\n  @fixture(autouse=True)\n  ACT\n  def test_it(self):\n  TEST"
   handler  | "global"     | "START\n@on_error\nACT\nact = None\ndef test_it():\nTEST"
   inner    | "global"     | "START\ndef test_it():\n  @on_error\n  ACT\nTEST"
@@ -122,7 +122,8 @@ fn Home.verdict(self, style: Style, body: Str, test: Str) -> Text {
     .replace("SELF", if self == :in_class { "self," } else { "" })
     .replace("BODY", indented(body.replace("SHARED", @keyword)))
   start = "db = None\nstrict = True\ncount = 0\nseen = []\nlimit = 5\nnames = ['pen']"
-  source = filled(filled(filled(@code, "START", start), "ACT", act), "TEST", indented(test))
+  source =
+    filled(filled(filled(@code, "START", start), "ACT", act), "TEST", indented("run()\n{test}"))
   verdicts_in([("test_a.py", source)]).map(line => "{line.cut(' ').1 else line}").join(" and ")
 }
 
@@ -131,12 +132,12 @@ table Change | body: Str                          | test: Str                   
   connects   | "SHARED db\ndb = connect()"        | "if db is None: skip()\nassert db.ok" | "skipped"     | "always_skipped"
   unpacks    | "SHARED a, db\na, db = connect()"  | "assert db is not None"               | "effective"   | "effective"
   relaxes    | "SHARED strict; strict = False"    | "if strict: assert f()"               | "bypassed"    | "effective"
-  counts     | "SHARED count\nif f(): count += 1" | "run()\nassert count == 0"            | "effective"   | "always_true"
-  hands_over | "subscribe(seen.append)"           | "run()\nassert seen == []"            | "effective"   | "always_true"
-  fills      | "seen.append(f())"                 | "run()\nassert not seen"              | "effective"   | "always_true"
+  counts     | "SHARED count\nif f(): count += 1" | "assert count == 0"                   | "effective"   | "always_true"
+  hands_over | "subscribe(seen.append)"           | "assert seen == []"                   | "effective"   | "always_true"
+  fills      | "seen.append(f())"                 | "assert not seen"                     | "effective"   | "always_true"
   only_reads | "SHARED limit\nf(limit)"           | "assert limit == 5"                   | "always_true" | "always_true"
   has_local  | "limit = f()"                      | "assert limit == 5"                   | "always_true" | "always_true"
-  bystander  | "f()"                              | "run()\nassert names == ['pen']"      | "always_true" | "always_true"
+  bystander  | "f()"                              | "assert names == ['pen']"             | "always_true" | "always_true"
 }
 
 test "a variable is unknown just if such a function may change it, however that's written" (
@@ -181,8 +182,14 @@ test "a fixture sets its variable once, but a handler may at any call" {
   expect verdict_of(check, connecting.replace("@fixture", "@on_event")) == "effective"
   expect verdict_of("DB.rate = Mock(return_value=3)\nassert DB.rate() == 3", connecting) == "echo"
   counter = "@on_error\ndef note():\n  nonlocal count\n  count += 1\ncount = 0"
-  expect verdict_of("count = 0\n{counter}\nbefore = count\nassert count == before")
+  expect verdict_of("count = 0\n{counter}\nrun()\nbefore = count\nassert count == before")
     == "self_comparison"
+  expect verdict_of("count = 0\n{counter}\nassert count == 0") == "always_true"
+}
+
+test "a function under @contextmanager changes nothing for a test that doesn't use it" {
+  top = connecting.replace("@fixture(autouse=True)", "@contextlib.contextmanager")
+  expect verdict_of("run()\nassert DB is None and ON == [1]", "{top}\n  yield") == "always_true"
 }
 
 test "that goes for a helper file's variables, wherever they're read" {

@@ -8,12 +8,14 @@ fn Runner.load_file(edit self, file: Int) -> Int {
   if script.damage is some(problem) { fail problem }
   scope = @new_scope(none)
   @file_scopes[file] = scope
+  earlier_handlers = @handlers.size
   if @is_probing and @plan is none {
     @load_what_can_be(scope, file)
   } else {
     _ = @execute_block(scope, script.top_level)
   }
 
+  if @plan is not none { @give_away_handlers(earlier_handlers, start_of(file)) }
   scope
 }
 
@@ -66,7 +68,7 @@ fn Runner.import_names(edit self, scope: Int, source: Str, names: [Import], span
       @bind(scope, imported.alias else imported.name, binding, span)
     } else if inner is some(loaded) {
       for name in @exported_names(loaded, span) {
-        if @find(loaded, name) is some(binding) { @bind(scope, name, binding, span) }
+        if @variable(loaded, name) is some(binding) { @bind(scope, name, binding, span) }
       }
     } else {
       @give_away_within_reach(span)

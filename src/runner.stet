@@ -23,6 +23,7 @@ part class_fixtures
 part exposure
 part sure_skips
 part shared_skips
+part handlers
 
 import ./config { Key }
 import ./expressions { Argument, Constant, Expr, Joiner, Relation }
@@ -44,6 +45,10 @@ fn Binding.needed(self) -> Value {
     :value(value) => value
     :unreadable(problem) => fail problem
   }
+}
+
+fn Binding.known(self) -> Value? {
+  if self is :value(value) { value } else { none }
 }
 
 // Ends a path at once.
@@ -108,6 +113,11 @@ pub type Runner {
   switches: Switches = Frozen.of(Map<Shape?, Switch>()),
   unfollowed_errors: Int = 0,
 
+  // What fixtures and decorated handlers may change. The maps are by scope.
+  handlers: List<Closure> = [],  // Those whose files are still being loaded.
+  watched: Map<Int, Set<Text>> = Map(),
+  reassigned: Map<Int, Map<Text, Reassigned>> = Map(),
+
   // A probe only looks for a skip that comes before a test, in a top level, a hook or a fixture.
   is_probing: Bool = false,
   unfollowed_skip: Problem? = none,  // The first statement that it passed over, and that may skip.
@@ -140,6 +150,10 @@ pub fn load(suite: Suite, file: Int, shared_skips: [SharedSkip], max_work: Int) 
     calls = inner.outside_calls
     inner.give_away_within_reach(start)
     inner.outside_calls = calls
+
+    inner.heap.stage = :registering
+    inner.give_away_handlers(0, start)
+    inner.heap.stage = :marking
   })
 
   match ending {
@@ -262,6 +276,7 @@ fn Runner.bind(edit self, scope: Int, name: Str, take binding: Binding, span: Sp
     if @scopes[scope].class is some(class) { @set_switch(class_value(class).shape, binding, span) }
   }
 
+  if binding is :value(value) { @overrule(scope, name, value) }
   @scopes[scope].edit_value(inner => inner.variables[name] = binding)
 }
 
@@ -291,6 +306,7 @@ fn Runner.find(self, scope: Int, name: Str) -> Binding? {
 fn Runner.variable(edit self, scope: Int, name: Str) -> Binding? {
   binding: Binding =
     @scopes[scope].variables.get(name) else return @variable(try @scopes[scope].parent, name)
+  if @reassigned_value(scope, name) is some(value) { return :value(value) }
   if @scopes[scope].parent is none and binding is :value(value) {
     return :value(@as_setup_finds(name, value))
   }

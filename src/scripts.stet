@@ -24,11 +24,13 @@ pub data Function {
   home: Home,
   kind: MethodKind,
   is_decorated: Bool,
+  is_manager: Bool,  // It's under @contextmanager, and so only runs where the suite uses it.
   is_local_helper: Bool = false,  // It's nested, and the function around it calls it.
   mentions: Set<Text>,
   own_words: Set<Text>,       // The mentions that are only its parameters, variables or labels.
   attributes_set: Set<Text>,  // The b of each `a.b = c`.
   globals_set: Set<Text>,     // What it assigns under `global`.
+  nonlocals_set: Set<Text>,   // Likewise.
   fixture: Fixture?,
   code: Parsed,
   outline: Code?,  // What can be read of one that's outside the syntax, unless it's nested.
@@ -291,8 +293,15 @@ fn parse_function(lines: [Line], at: Int, name: Str, take home: Home) -> Functio
   }
 
   parameters = parameters_on(lines[at])
+  mentions = lexer.mentions_in(own_lines)
+  globals_set = names_set_under("global", own_lines, mentions)
+  nonlocals_set = names_set_under("nonlocal", own_lines, mentions)
   var own_words = lexer.variables_and_labels_in(own_lines)
   for (parameter, _) in parameters { own_words.add(parameter) }
+  for word in globals_set.keys() + nonlocals_set.keys() + plain_defaults_on(lines[at]) {
+    _ = own_words.swap_remove(word)
+  }
+
   is_property = decorators.any(
     line => line.tokens.last()?.text is some("property" | "cached_property" | "setter")
   )
@@ -300,7 +309,6 @@ fn parse_function(lines: [Line], at: Int, name: Str, take home: Home) -> Functio
   may_be_fixture =
     not decorators.is_empty() and (home == :top_level or (is_method and not is_property))
   supplied = parameters[min(if is_method and kind != :static { 1 } else { 0 }, parameters.size)..]
-  mentions = lexer.mentions_in(own_lines)
   has_outline = code is :unreadable(_) and home is not :in_function(_)
   Function {
     name,
@@ -308,10 +316,14 @@ fn parse_function(lines: [Line], at: Int, name: Str, take home: Home) -> Functio
     home,
     kind,
     is_decorated: first < at,
+    is_manager: decorators.any(
+      line => line.tokens.last()?.text.ends_with("contextmanager") == true
+    ),
     mentions,
     own_words,
     attributes_set: attributes_set_in(own_lines),
-    globals_set: if mentions.has("global") { names_set_under("global", own_lines) } else { Set() },
+    globals_set,
+    nonlocals_set,
     fixture: if may_be_fixture { read_fixture(decorators, supplied) } else { none },
     code,
     outline: if has_outline { outline_of(own_lines) } else { none },
@@ -342,7 +354,8 @@ pub fn Function.code_or_outline(self) -> read Code? {
 }
 
 // Returns the names that a function lists after `keyword`, and also assigns to.
-fn names_set_under(keyword: Str, lines: [Line]) -> Set<Text> {
+fn names_set_under(keyword: Str, lines: [Line], mentions: Set<Text>) -> Set<Text> {
+  if not mentions.has(keyword) { return Set() }
   var listed = Set<Text>(), assigned = Set<Text>()
   for line in body_of(lines) {
     for tokens in line.tokens.split_where(token => token.text == ";") {
@@ -371,6 +384,18 @@ fn parameters_on(line: Line) -> List<(Text, Bool)> {
   }
 
   parameters
+}
+
+// Returns the b of each `a=b` on a `def` line.
+fn plain_defaults_on(line: Line) -> List<Text> {
+  var names = List<Text>()
+  for at in 2..line.tokens.size {
+    if line.tokens[at - 2].text == "=" and line.tokens[at].text is "," | ")" {
+      names.push(line.tokens[at - 1].text)
+    }
+  }
+
+  names
 }
 
 fn read_fixture(decorators: [Line], parameters: [(Text, Bool)]) -> Fixture {

@@ -33,6 +33,7 @@ pub fn Runner.always_skips(self, setup: Closure) -> Bool {
 }
 
 fn Runner.run_setup(edit self, setup: Closure) {
+  @heap.stage = :running
   function = @suite.function(setup.function)
   code = function.code_or_outline() else return
   first = match @instance {

@@ -33,6 +33,7 @@ fn Runner.run_test(edit self, test: Closure) {
   @apply_class_marks(test, edit marks)
   for mark in copy @file_marks.value { @apply_mark(0, mark, edit marks) }
 
+  @heap.stage = :running
   if @instance?.class is some(class) { @run_hooks(class, test, span) }
   for (home, patch) in replace(edit marks.patches, []) { @start_patch(home, patch, edit marks) }
   method = if @instance is some(instance) {

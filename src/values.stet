@@ -81,6 +81,8 @@ type Object {
   truth: Question,
   is_outside: Bool,
   is_shared: Bool = false,
+  // That's only due to a fixture or a handler, so not yet for a mark.
+  is_shared_later: Bool = false,
 
   // Outside code can get this collection as a stand-in's answer. Getting it the same way in the
   // test still only repeats that answer.
@@ -107,7 +109,12 @@ type Answer { is_true: Bool, epoch: Int, cause: Int? }
 
 type Recipe { operation: Text, operands: List<Shape>, epoch: Int? }
 
+// A file is loaded, its fixtures and handlers are given away, and a test's marks are worked out
+// before that test runs.
+pub type Stage = loading | registering | marking | running
+
 pub type Heap {
+  pub stage: Stage = :loading,
   objects: List<Frozen<Object>> = [],
   last_stamp: Int = certainly,
   stamps: Map<Recipe, Int> = Map(),
@@ -252,11 +259,13 @@ pub fn basis_of(operands: [Value]) -> Basis {
 // Returns what's in an object, unless outside code may have changed that.
 fn Heap.visible(self, value: Value) -> read Content? {
   :object(id) = value.shape else return none
-  if @objects[id].is_hidden_from(value) and not @is_recalling { none } else { @objects[id].content }
+  if @is_hidden(id, value) and not @is_recalling { none } else { @objects[id].content }
 }
 
-fn Object.is_hidden_from(self, reference: Value) -> Bool {
-  @is_shared or (@is_lent and reference.basis != :preset)
+fn Heap.is_hidden(self, id: Int, reference: Value) -> Bool {
+  object = @objects[id]
+  if object.is_shared_later and @stage == :marking { return false }
+  object.is_shared or (object.is_lent and reference.basis != :preset)
 }
 
 fn Content.parts(self) -> List<Value> {
@@ -278,7 +287,7 @@ pub fn Heap.any_outside(edit self, values: [Value]) -> Bool {
   while waiting.pop() is some(value) {
     @work += 1
     :object(id) = value.shape else continue
-    if @objects[id].is_outside or @objects[id].is_hidden_from(value) { return true }
+    if @objects[id].is_outside or @is_hidden(id, value) { return true }
     if seen.add(id) {
       parts = @objects[id].content.parts()
       @work += parts.size
@@ -317,7 +326,12 @@ fn Heap.hand_over(
       if @stand_in(value)?.answer is some(answer) { waiting.push((answer, true)) }
     }
 
-    @change(id, object => if only_lends { object.is_lent = true } else { object.is_shared = true })
+    is_later =
+      @stage == :registering and (@objects[id].is_shared_later or not @is_hidden(id, value))
+    @change(id, object => {
+      object.is_shared_later = is_later
+      if only_lends { object.is_lent = true } else { object.is_shared = true }
+    })
   }
 
   code

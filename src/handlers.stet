@@ -1,0 +1,83 @@
+// Decorated functions that outside code may call: fixtures, and handlers such as one under
+// @on_error. They aren't followed, so what they can change is found by the names in them.
+part of runner
+
+// What a variable holds, if such a function assigns it. Unless it's a fixture, that may do so again
+// once outside code has run more than `since` times.
+type Reassigned { value: Value, since: Int? }
+
+// One at a top level waits until its file is loaded, and so has all of its variables.
+fn Runner.register(edit self, handler: Closure, span: Span) {
+  if @scopes[handler.scope].parent is none { return @handlers.push(handler) }
+  names = @suite.function(handler.function).outer_names()
+  @watched.get_or_insert(handler.scope, Set()).add_all(names)
+  @give_away_code([(:function(handler), :registered)], span)
+}
+
+fn Runner.give_away_handlers(edit self, first: Int, span: Span) {
+  waiting = @handlers.split_off(first).map(handler => (Shape.function(handler), Access.registered))
+  @give_away_code(waiting, span)
+}
+
+// A handler also sees what its variables are given after it's defined.
+fn Runner.show_to_handlers(edit self, scope: Int, name: Str, value: Value, span: Span) {
+  if @watched.get(scope)?.has(name) != true or @heap.is_outside_object(value) { return }
+  @give_away_unseen([value], span)
+}
+
+// Returns the value of a name, or of one such as a.b where a is a file that's loaded.
+fn Runner.value_named(self, scope: Int, name: Str) -> Value? {
+  (owner, some(member)) = name.cut_last('.') else return (try @find(scope, name)).known()
+  :module(stem) = (try @value_named(scope, owner)).shape else return none
+  if @suite.modules.file_of(stem) is some(file)
+      and @file_scopes.get(file) is some(loaded)
+      and @find(loaded, member) is some(binding) {
+    return binding.known()
+  }
+
+  Value { shape: :module(modules.inside(stem, member)) }
+}
+
+// Outside code may call a function, and so decides what that assigns under `global` or `nonlocal`.
+fn Runner.note_reassigned(edit self, closure: Closure) {
+  id = closure.function
+  function = @suite.function(id)
+  if function.globals_set.is_empty() and function.nonlocals_set.is_empty() { return }
+  var enclosing = List<Int>(), outermost = closure.scope
+  while @scopes[outermost].parent is some(parent) {
+    enclosing.push(replace(edit outermost, parent))
+  }
+
+  // A function inside a fixture may be a handler.
+  has_inner = @suite.scripts[id.file].functions.get(id.index + 1)?.home is some(:in_function(_))
+  is_once = function.fixture?.is_declared == true and not has_inner
+  for name in function.globals_set { @reassign(outermost, name, is_once) }
+  for name in function.nonlocals_set {
+    scope = enclosing.first_where(at => @scopes[at].variables.has(name)) else enclosing.first()
+    @reassign(scope else continue, name, is_once: false)
+  }
+}
+
+fn Runner.reassign(edit self, scope: Int, name: Str, is_once: Bool) {
+  value = @heap.unknown()
+  edit names = @reassigned.get_or_insert(scope, Map())
+  is_over = is_once and names.get(name)?.since is none
+  names[name] = Reassigned { value, since: if is_over { none } else { @outside_calls } }
+}
+
+// Returns none if the variable holds what the suite last gave it.
+fn Runner.reassigned_value(edit self, scope: Int, name: Str) -> Value? {
+  if @heap.stage != :running { return none }
+  edit known = (try @reassigned.get(scope)).get(name) else return none
+  if known.since is some(calls) and calls != @outside_calls {
+    known = Reassigned { value: @heap.unknown(), since: @outside_calls }
+  }
+
+  known.value
+}
+
+// The suite itself gives a variable a value.
+fn Runner.overrule(edit self, scope: Int, name: Str, value: Value) {
+  edit known = (@reassigned.get(scope) else return).get(name) else return
+  known = Reassigned { value, since: known.since.map(_ => @outside_calls) }
+}
