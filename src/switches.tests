@@ -101,6 +101,11 @@ test "a test that's turned off when a package is missing may be skipped" {
   expect verdicts_of("{start}\n  {off}\n{handler}\n  {off}") == ["test_a: turned_off"]
 }
 
+test "a handler may set `__test__` to a value from outside" {
+  expect verdicts_of("{sound_test}\ntry: import numpy\nexcept: __test__ = FORCED")
+    == ["test_a: skipped"]
+}
+
 test "a switch turns off nothing but its own file or function" {
   off = ("test_a.py", "__test__ = False\n{sound_test}"[..])
   importer = each("from test_a import test_a", "from test_a import *")
