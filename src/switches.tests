@@ -106,6 +106,30 @@ test "a handler may set `__test__` to a value from outside" {
     == ["test_a: skipped"]
 }
 
+test "only the truth of each `__test__` counts, whatever the `try` and its handler make" {
+  owner = each("", "test_a.")
+  choices: List<(Str, Bool?)> = [
+    ("True", true),
+    ("[1]", true),
+    ("0", false),
+    ("[]", false),
+    ("[[], []][1]", false),
+    ("g()", none),
+  ]
+  for (own, is_on) in choices {
+    for (handled, is_other_on) in choices {
+      code = "try:\n  import numpy\n  {owner}__test__ = {own}\nexcept: {owner}__test__ = {handled}"
+      verdict = match (is_on, is_other_on) {
+        (some(true), some(true)) => "effective"
+        (some(false), some(false)) => "turned_off"
+        else => "skipped"
+      }
+
+      expect verdicts_of("{sound_test}\n{code}") == ["test_a: {verdict}"]
+    }
+  }
+}
+
 test "a switch turns off nothing but its own file or function" {
   off = ("test_a.py", "__test__ = False\n{sound_test}"[..])
   importer = each("from test_a import test_a", "from test_a import *")
