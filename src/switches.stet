@@ -23,13 +23,14 @@ fn Runner.is_on(edit self, switch: Switch?) -> Bool? {
   if @heap.truth(value) is :known(is_true, _) { is_true } else { none }
 }
 
-// `handled` are the switches after a handler that outside code may or may not make run.
-fn Runner.doubt_switches(edit self, earlier: Switches, handled: Switches) {
-  for owner, switch in handled.value {
+// `handled` is the state after a handler that outside code may or may not make run. Only it knows
+// the values that the handler made.
+fn Runner.doubt_switches(edit self, earlier: Switches, edit handled: Runner) {
+  for owner, switch in copy handled.switches.value {
     own: Switch? = @switches.get(owner)
     other: Switch? = if own == switch { earlier.get(owner) } else { switch }
     if own == other { continue }
-    (is_on, is_other_on) = (@is_on(own), @is_on(other))
+    (is_on, is_other_on) = (@is_on(own), handled.is_on(other))
     if is_on is not none and is_on == is_other_on { continue }
     span = (if is_on == true { other } else { own })?.span else switch.span
     @set_switch(owner, :value(@heap.unknown()), span)

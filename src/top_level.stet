@@ -29,16 +29,16 @@ fn Runner.doubt(edit self, scope: Int, start: Start, handlers: [List<Statement>]
 
       // A fallback import is taken to give the same things.
       :passed if handler.is_empty() or not handler.all(statement => statement.is_import()) =>
-        @doubt_differences(scope, start, other, span)
+        @doubt_differences(scope, start, edit other, span)
       else => {}
     }
   }
 }
 
 // `other` has gone on to run a handler.
-fn Runner.doubt_differences(edit self, scope: Int, start: Start, other: Runner, span: Span) {
+fn Runner.doubt_differences(edit self, scope: Int, start: Start, edit other: Runner, span: Span) {
   if edit @frames.last() is some(frame) { frame.is_in_doubt = true }
-  @doubt_switches(start.switches, other.switches)
+  @doubt_switches(start.switches, edit other)
   for name, handled in other.scopes[scope].variables {
     if name == switch_name { continue }
     own: Binding? = @scopes[scope].variables.get(name)
