@@ -1,13 +1,7 @@
 # Notes
 
 ## Open questions
-- Is a misnamed class collected if outside code decides its `__test__`, as in `__test__ = has_db()`? The
-  ticket only speaks of `True`, and keeps every other answer. But the runner may run such a class, so by
-  rule 11 its tests are not understood, where they used to be never run.
-- Should a parameter's skip be noticed in two more places? `test_a(app)` is effective although `app` asks
-  for a fixture that skips, if that's renamed by `name=`, or if `app` is in a `conftest.py` and the other
-  is in the test's file. `usefixtures` notices both. It was so before `accepted_skips`, whose ticket
-  keeps every such answer, so README.md gives it as a limit.
+There are none.
 
 ## Rules that must always hold
 These hold within the limits that README.md gives, and the assumptions that SYNTAX.md lists. Rules 2
@@ -34,7 +28,7 @@ cover a skip that always happens.
     a named one.
 
 ## Other rules
-The owner has settled the first five.
+The owner has settled the first seven.
 
 - The syntax is a subset of Python, so that people can read it without learning it, and so that a
   real interpreter can check the checker.
@@ -47,6 +41,11 @@ The owner has settled the first five.
   check. If that assertion also passes on some other path, the way around it is unchecked.
 - A `try` around plain calls is a check if its handler sometimes fails the test, and otherwise raises
   the error again.
+- If outside code decides a misnamed class's `__test__`, as in `__test__ = has_db()`, its tests are not
+  understood, since the runner may run them.
+- If a parameter's fixture asks for another, that one's skip goes unnoticed when it's renamed by
+  `name=`, or when the first is in a `conftest.py` and the other is in the test's file. `usefixtures`
+  notices both.
 - Any false `__test__` turns a test off, and the last one that's set counts. If outside code decides
   it, the test is suspect, as with `skipif`. A file that imports the test still runs it, unless the
   `__test__` is the function's own.

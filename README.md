@@ -97,11 +97,14 @@ functions. Drawn expressions are compared with themselves, and tables cross the 
 patch a stand-in, to turn a test off, and to skip it from a hook or a fixture. Others cross the hooks,
 marks and fixtures of a class, and the ways in which an heir may be out of sight. Drawn sets of
 fixtures are checked against a model of `accepted_skips`, and to see that naming one changes nothing
-for a test that doesn't use it. What the runner does with those was written from pytest's rules, and
-isn't compared with pytest. A table of tests is checked beside each of a table of files that they don't
-import, which must change nothing. The built program is run on suites of 100,000 tests, which take a
-second or two, or under ten in classes, and on files made to exhaust it. It's also compared with Python
-itself:
+for a test that doesn't use it. Drawn hooks and fixtures are checked against a model of which always
+skip, and drawn top levels to count in a `conftest.py` as in a helper. Others show which variables a
+fixture or a handler leaves unknown, and how long a stand-in stays on a real object. A table compares
+each use of an outside value that may raise an error with a call in its place. What the runner does
+with those was written from pytest's rules, and isn't compared with pytest. A table of tests is checked
+beside each of a table of files that they don't import, which must change nothing. The built program is
+run on suites of 100,000 tests, which take a second or two, or under ten in classes, and on files made
+to exhaust it. It's also compared with Python itself:
 
 | Script in test/ | What it compares |
 |-|-|
@@ -131,6 +134,9 @@ Beyond these, a test may be called effective although it's turned off or checks 
   a package's `__init__.py` or through `getfixturevalue`. A fixture from a plugin on the runner's
   command line comes from outside. If a parameter's fixture asks for another, that one's skip goes
   unnoticed when it's renamed by `name=`, or is in a file that the first doesn't import or lie below.
+- **What a fixture changes** is found by the names in it, and only in a file that the test loads. What
+  a `conftest.py` or its fixtures change in a helper file goes unnoticed, and so does a variable that's
+  set through `globals()`, `setattr` or `helpers.DB = …`.
 - **`accepted_skips`** goes by names too. If `db` is named, another fixture that reads `shop.db` may
   still seem to skip, unless it asks for `db` or `db` is autouse. Name that one as well.
 - **A skip that always happens** stays accepted if the checker can't follow the hook or the fixture far

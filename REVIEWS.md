@@ -134,7 +134,7 @@ Called effective, although it's turned off or checks nothing:
   its `parametrize` values.
 - A skip by `pytest_runtest_setup`, by a package's `setup_module` or through `getfixturevalue`, and a
   file in a `conftest.py`'s `collect_ignore`.
-- Both cases in the second open question of NOTES.md.
+- A skip behind a parameter's fixture, in the two cases that NOTES.md gives. The owner has settled this.
 - A loop over a list that only `setUp` fills, in a class that isn't a `TestCase`.
 
 Other answers:

@@ -122,9 +122,9 @@ under `global` or `nonlocal` comes from outside. That includes what its helpers 
   rounds.
 - Outside code may never call a function that it's given, and a `with` that the settings don't name
   lets errors through.
-- Each test runs alone. Its parameters come from outside. Fixtures and a file's hooks aren't followed,
-  so an assertion in a hook doesn't count, and a test whose fixture has an assertion, a stand-in, a
-  patch or a skip that isn't accepted in it is not understood.
+- Each test runs alone. Its parameters come from outside. A test's path doesn't go through its fixtures
+  or its file's hooks, so an assertion in a hook doesn't count, and a test whose fixture has an
+  assertion, a stand-in, a patch or a skip that isn't accepted in it is not understood.
 
 # Tests in classes
 **Collection.** A class that a test file's top level defines or imports is collected if its name there
