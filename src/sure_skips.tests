@@ -184,3 +184,9 @@ test "a fixture is followed past `global` and odd assignments, but no other unkn
   expect not Place.shared.accepts("", "global DB\nrows = [a for a in b]\nskip()")
   expect Place.shared.accepts("", each("log(*rows)\nskip()", "if any(a for a in b): skip()"))
 }
+
+test "a definition on a fixture's first line isn't followed" {
+  source = "@fixture\ndef db(\n): {each("class A", "def a()")}: skip()"
+  files: List<(Str, Str)> = [("conftest.py", source), ("test_a.py", "def test_a(db): assert f()")]
+  expect trial.verdicts_in(files, "accepted_skips = db") == ["test_a: effective"]
+}
