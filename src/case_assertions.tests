@@ -1,5 +1,5 @@
 // The assertions and the marks of unittest.
-import ./trial { Setting, method_verdict, report_on, verdict_of, verdicts_in }
+import ./trial { Setting, method_verdict, report_of, report_on, verdict_of, verdicts_in }
 
 test "assertions on self work with the standard settings" {
   source = """
@@ -173,4 +173,59 @@ test "unittest's marks are known, with and without its name" {
   ] {
     expect case_verdict("assert f()", members: "@{prefix}{mark}") == verdict
   }
+}
+
+test "calls through a base, with a pattern, with a message and for a cleanup are each read" {
+  base = """
+    SEEN = []
+
+    class Checks:
+        def test_total(self):
+            assert total() == 250
+    """
+
+  shop = """
+    import base
+    import unittest
+
+    @on_error
+    def note(*args):
+        base.SEEN.append(args)
+
+    class Prices(base.Checks, unittest.TestCase):
+        def check_paid(self):
+            self.assertTrue(is_paid())
+
+        def test_total(self):
+            base.Checks.test_total(self)
+
+        def test_quiet(self):
+            run()
+            self.assertEqual(base.SEEN, [])
+
+        def test_unknown(self):
+            self.assertRaisesRegex(KeyError, "no such", price, "nothing")
+
+        def test_same(self):
+            cents = total()
+            unittest.TestCase.assertEqual(self, cents, cents, msg=describe(cents))
+
+        def test_cleanup(self):
+            self.addCleanup(self.check_paid)
+    """
+
+  expect report_of([("tests/base.py", base), ("tests/test_shop.py", shop)]) == """
+    effective       tests/base.py:4 Checks.test_total
+    effective       tests/test_shop.py:12 Prices.test_total
+    effective       tests/test_shop.py:15 Prices.test_quiet
+    effective       tests/test_shop.py:19 Prices.test_unknown
+    suspect         tests/test_shop.py:22 Prices.test_same: passes by comparing a value with itself
+        line 24: `unittest.TestCase.assertEqual(self, cents, cents, msg=describe(cents))` holds, since it compares a value with itself
+        the test ends without failing
+    suspect         tests/test_shop.py:26 Prices.test_cleanup: passes without reaching an assertion
+        the test ends without failing
+
+    6 tests: 4 effective, 2 suspect, 0 never run, 0 not understood
+
+    """
 }

@@ -139,3 +139,62 @@ test "unittest's hooks aren't taken for misnamed tests" {
   expect verdicts_of("def setUpModule(): assert f()\ndef tearDownModule(): assert f()") == []
   expect verdicts_of("class TestA:\n  def setUp(self): assert f()", settings: "hook_names =") == []
 }
+
+test "a class's hooks are followed, may skip or are ignored, by their names" {
+  source = """
+    import pytest
+    import unittest
+
+    class TestCart:
+        @classmethod
+        def setup_class(cls):
+            cls.names = ["pen"]
+
+        def setup_method(self, method):
+            self.rows = []
+
+        def teardown_method(self, method):
+            pytest.skip("later")
+
+        def test_names(self):
+            for name in self.names:
+                assert price(name) > 0
+
+        def test_rows(self):
+            for row in self.rows:
+                assert row.total > 0
+
+    class TestOld:
+        def setup(self):
+            if offline():
+                pytest.skip("offline")
+
+        def test_rate(self):
+            assert rate() == 5
+
+    class Orders(unittest.IsolatedAsyncioTestCase):
+        async def asyncSetUp(self):
+            if offline():
+                self.skipTest("offline")
+
+        def doCleanups(self):
+            self.assertTrue(close())
+
+        def test_count(self):
+            self.assertEqual(count(), 0)
+    """
+
+  expect report_on(source) == """
+    effective       tests/test_shop.py:15 TestCart.test_names
+    suspect         tests/test_shop.py:19 TestCart.test_rows: passes without reaching an assertion
+        line 20: `self.rows` is empty, so the loop's body never runs
+        the test ends without failing
+    not understood  tests/test_shop.py:28 TestOld.test_rate
+        line 28: `setup` may skip the test, and isn't followed
+    not understood  tests/test_shop.py:39 Orders.test_count
+        line 39: `asyncSetUp` may skip the test, and isn't followed
+
+    4 tests: 1 effective, 1 suspect, 0 never run, 2 not understood
+
+    """
+}

@@ -147,3 +147,60 @@ test "the settings say which classes are collected" with scenarios {
       == CommandResult { stdout: listed },
   )
 }
+
+test "notes on effective tests leave the exit code at 0" with scenarios {
+  source = """
+    def test_order():
+        order = place("pen")
+        assert order.total == 250
+        assert order == order
+        try:
+            assert is_sent(order)
+        except AssertionError:
+            pass
+
+    def test_refund():
+        assert refund("pen") == 250
+        if is_closed():
+            assert total() == 0
+
+    def test_early():
+        assert total() == 250
+        return
+        assert tax(100) == 8
+
+    def test_unwritten():
+        assert False
+    """
+
+  listed = """
+    effective       tests/test_shop.py:1 test_order
+        line 4: `assert order == order` always holds, since it compares a value with itself
+        line 6: `assert is_sent(order)` can fail without failing the test
+    effective       tests/test_shop.py:10 test_refund
+        line 13: `assert total() == 0` can be skipped
+    effective       tests/test_shop.py:15 test_early
+        line 18: `assert tax(100) == 8` is never reached
+    effective       tests/test_shop.py:20 test_unwritten
+        line 20: as far as the checker can tell, this test always fails
+
+    4 tests: 4 effective, 0 suspect, 0 never run, 0 not understood
+
+    """
+
+  scenarios.run(
+    main,
+    autostart: false,
+    files: [("tests/test_shop.py", source)],
+    () => expect run_command("tests") == CommandResult { stdout: listed },
+  )
+}
+
+test "a suite of helpers alone exits with 2" with scenarios {
+  scenarios.run(
+    main,
+    autostart: false,
+    files: [("tests/checks.py", "def check(a):\n    assert a\n")],
+    () => expect run_command("tests") == refusal("no tests were found in 1 file"),
+  )
+}

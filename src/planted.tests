@@ -1,5 +1,5 @@
 // A stand-in that's set on a real object, which may then replace it.
-import ./trial { indented, method_verdict, remarks_on, report_of, verdict_of }
+import ./trial { indented, method_verdict, remarks_on, report_of, report_on, verdict_of }
 
 test "outside code decides whether an attribute still holds its stand-in" {
   source = """
@@ -129,4 +129,57 @@ test "that goes for one that a top level or a hook has put in place" {
   expect verdict_of("{call}\nassert shop.conn is m", top: "shop.conn = m = Mock()") == verdict
   hook = "def setUp(self):\n  self.cart = Cart()\n  self.cart.conn = self.m = Mock()"
   expect method_verdict("{call}\nassert self.cart.conn is self.m", hook) == verdict
+}
+
+test "what the top level planted stands as a test begins, until outside code runs" {
+  source = """
+    import shop
+    from unittest.mock import AsyncMock, Mock
+
+    shop.conn = conn = Mock()
+    COUNT = 0
+
+    @shop.on_error
+    def note(error):
+        global COUNT
+        COUNT += 1
+
+    def test_still_there():
+        assert shop.conn is conn
+
+    def test_kept():
+        shop.refresh()
+        assert shop.conn is conn
+
+    def test_no_errors():
+        before = COUNT
+        shop.run()
+        assert COUNT == before
+
+    def test_not_awaited():
+        m = AsyncMock()
+        job = m.save(1)
+        m.save.assert_not_awaited()
+
+    def test_awaited():
+        m = AsyncMock()
+        job = m.save(1)
+        shop.schedule(job)
+        m.save.assert_awaited_once()
+    """
+
+  expect report_on(source) == """
+    suspect         tests/test_shop.py:12 test_still_there: passes by comparing a value with itself
+        line 13: `assert shop.conn is conn` holds, since it compares a value with itself
+        the test ends without failing
+    effective       tests/test_shop.py:15 test_kept
+    effective       tests/test_shop.py:19 test_no_errors
+    suspect         tests/test_shop.py:24 test_not_awaited: passes by repeating a stand-in's preset answer
+        line 27: `m.save.assert_not_awaited()` holds, since it only repeats what a stand-in was told
+        the test ends without failing
+    effective       tests/test_shop.py:29 test_awaited
+
+    5 tests: 3 effective, 2 suspect, 0 never run, 0 not understood
+
+    """
 }

@@ -190,3 +190,72 @@ test "a definition on a fixture's first line isn't followed" {
   files: List<(Str, Str)> = [("conftest.py", source), ("test_a.py", "def test_a(db): assert f()")]
   expect trial.verdicts_in(files, "accepted_skips = db") == ["test_a: effective"]
 }
+
+test "a plugin's fixtures may skip, and one that always does undoes the setting" {
+  conftest = """
+    import pytest
+
+    pytest_plugins = ["kit"]
+    OFF = True
+
+    def pytest_configure(config):
+        global OFF
+        OFF = config.getoption("--off")
+
+    @pytest.fixture
+    def needs_switch():
+        if OFF:
+            pytest.skip("off")
+    """
+
+  kit = """
+    import pytest
+
+    @pytest.fixture
+    def printer():
+        if not has_printer():
+            pytest.skip("no printer")
+
+    @pytest.fixture
+    def needs_fax():
+        pytest.skip("retired")
+    """
+
+  shop = """
+    import pytest
+
+    @pytest.fixture
+    def office(printer):
+        return open_office(printer)
+
+    def test_switch(needs_switch):
+        assert total() == 250
+
+    def test_print(printer):
+        assert print_with(printer) == "printed"
+
+    @pytest.mark.usefixtures("office")
+    def test_office():
+        assert is_open()
+
+    @pytest.mark.usefixtures("needs_switch", "needs_fax")
+    def test_fax():
+        assert fax() == "sent"
+    """
+
+  expect report_of(
+    [("tests/conftest.py", conftest), ("tests/kit.py", kit), ("tests/test_shop.py", shop)],
+    "accepted_skips = needs_*",
+  ) == """
+    effective       tests/test_shop.py:7 test_switch
+    not understood  tests/test_shop.py:10 test_print
+        line 10: `printer` seems to come from a fixture that may skip the test, and fixtures aren't followed
+    not understood  tests/test_shop.py:14 test_office
+        line 14: `office` may skip the test, and isn't followed
+    not understood  tests/test_shop.py:18 test_fax
+        line 18: `needs_switch` may skip the test, and isn't followed
+
+    4 tests: 1 effective, 0 suspect, 0 never run, 3 not understood
+
+    """
+}

@@ -1,5 +1,5 @@
 // What a file's top level does to its tests.
-import ./trial { verdict_of, verdicts_in }
+import ./trial { report_of, verdict_of, verdicts_in }
 
 // The ways to find out whether something is there. Each leaves the answer in `found`.
 const probes: List<Text> = [
@@ -59,4 +59,52 @@ test "a second way to import a helper leaves it in no doubt" {
     ("checks.py", "import shop\ndef check(a): assert a"),
     ("test_a.py", "{top}\ndef test_a(): check(f())"),
   ]) == ["test_a: effective"]
+}
+
+test "a mark sees a variable before a fixture sets it, but after an import may have failed" {
+  db = """
+    import pytest
+
+    DB = None
+
+    @pytest.fixture(autouse=True)
+    def database():
+        global DB
+        DB = connect()
+        yield
+
+    @pytest.mark.skipif(DB is None, reason="no database")
+    def test_marked():
+        assert DB.count() == 1
+
+    def test_plain():
+        assert DB.count() == 1
+    """
+
+  plots = """
+    import pytest
+
+    try:
+        import numpy
+        HAS_NUMPY = True
+    except ImportError:
+        HAS_NUMPY = False
+
+    pytestmark = pytest.mark.skipif(not HAS_NUMPY, reason="no numpy")
+
+    def test_bars():
+        assert bars() == 3
+    """
+
+  expect report_of([("tests/test_db.py", db), ("tests/test_plots.py", plots)]) == """
+    never run       tests/test_db.py:12 test_marked: it's always skipped, on line 11 of tests/test_db.py
+    effective       tests/test_db.py:15 test_plain
+    suspect         tests/test_plots.py:11 test_bars: can be skipped before it checks anything
+        line 9: `not HAS_NUMPY` is true
+        line 9: `pytest.mark.skipif(not HAS_NUMPY, reason="no numpy")` skips the test
+        the test ends without failing
+
+    3 tests: 1 effective, 1 suspect, 1 never run, 0 not understood
+
+    """
 }

@@ -1,4 +1,4 @@
-import ./trial { verdict_of, verdicts_in, verdicts_of }
+import ./trial { report_of, verdict_of, verdicts_in, verdicts_of }
 
 test "a test is effective if every path that passes has a check" {
   body = each(
@@ -132,4 +132,48 @@ test "the settings say how tests are discovered" {
 test "every test in a damaged file is not understood" {
   expect verdicts_of("def test_a(): assert f(\ndef test_b(): assert f()")
     == ["test_a: ? a bracket is never closed", "test_b: ? a bracket is never closed"]
+}
+
+test "a wrong file, a damaged one and a definition that isn't reached are each explained" {
+  checks = """
+    def test_total():
+        assert total() == 250
+    """
+
+  cut = """
+    def test_tax():
+        assert tax(100 == 8
+
+    def test_rate():
+        assert rate() == 5
+    """
+
+  shop = """
+    def test_open():
+        is_open() == True
+
+    if __name__ == "__main__":
+        def test_hidden():
+            assert total() == 250
+    """
+
+  expect report_of([
+    ("tests/shop_checks.py", checks),
+    ("tests/test_cut.py", cut),
+    ("tests/test_shop.py", shop),
+  ]) == """
+    never run       tests/shop_checks.py:1 test_total: its file's name doesn't match test_files
+    not understood  tests/test_cut.py:1 test_tax
+        line 2: a bracket is never closed
+    not understood  tests/test_cut.py:4 test_rate
+        line 2: a bracket is never closed
+    suspect         tests/test_shop.py:1 test_open: has no assertion
+        line 2: `is_open()` calls code outside the suite, and isn't named as an assertion
+        line 2: `is_open() == True` is compared, and the result is thrown away
+        the test ends without failing
+    never run       tests/test_shop.py:5 test_hidden: its definition isn't reached when the file is loaded
+
+    5 tests: 0 effective, 1 suspect, 2 never run, 2 not understood
+
+    """
 }
