@@ -276,6 +276,9 @@ pub fn Function.full_name(self) -> Text {
   if @home is :in_class(class, _) { class + "." + @name } else { @name }
 }
 
+// Returns whether it's one of a file's own fixtures, and not one of a class's.
+pub fn Function.is_file_fixture(self) -> Bool { @fixture is not none and @home == :top_level }
+
 fn parse_function(lines: [Line], at: Int, name: Str, take home: Home) -> Function {
   first = first_decorator(lines, at)
   own_lines = lines[at..statements.end_of_block(lines, at)]

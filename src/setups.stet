@@ -2,6 +2,7 @@
 // written in them. They're only followed to see whether a skip that's to be accepted always
 // happens.
 import ./runner { Runner }
+import ./skips { Route }
 import ./suites { FunctionId, Suite }
 import ./values { Closure }
 
@@ -34,7 +35,7 @@ pub fn find_sure_fixtures(suite: Suite, max_work: Int) -> Set<FunctionId> {
 
 pub fn Setups.new(suite: Suite, file: Int, loaded: Runner, sure: Set<FunctionId>) -> Setups {
   var setups = Setups { file }
-  if not suite.sees_a_skip(file) { return setups }
+  if not suite.skips.are_near(file) { return setups }
   homes = [file] + suite.shared_files_of(file)
   for home in homes + plugins_of(suite, homes) { setups.add_fixtures(suite, home) }
 
@@ -52,20 +53,20 @@ pub fn Setups.new(suite: Suite, file: Int, loaded: Runner, sure: Set<FunctionId>
 // Returns what runs before the tests of the class that `runner` is for, if it adds anything.
 pub fn Setups.for_class(self, suite: Suite, runner: Runner) -> Setups? {
   own = try runner.preparation()
-  if not suite.sees_a_skip(@file) or (own.fixtures.is_empty() and own.hooks.is_empty()) {
+  if not suite.skips.are_near(@file) or (own.fixtures.is_empty() and own.hooks.is_empty()) {
     return none
   }
 
   var setups = copy self
   for name, method in own.fixtures {
     setups.fixtures.get_or_insert(name, []).insert(0, method.function)
-    may_be_accepted =
-      not suite.config.is_empty(:accepted_skips) and suite.seems_to_skip(method.function, @file)
+    may_be_accepted = not suite.config.is_empty(:accepted_skips)
+      and @has_skip_in(suite, method.function, :by_any_name)
     if may_be_accepted and runner.always_skips(method) { setups.sure_fixtures.add(method.function) }
   }
 
   for name, hook in own.hooks {
-    if not suite.seems_to_skip(hook.function, @file) { continue }
+    if not @has_skip_in(suite, hook.function, :by_any_name) { continue }
     setups.add_hook(suite, runner, hook, name, reported: suite.function(hook.function).name)
   }
 
@@ -82,6 +83,10 @@ fn Setups.find_skipping_all(edit self, suite: Suite) {
     @skipping_all_regardless =
       @hooks.first()?.name else automatic.first_where(name => @may_skip(suite, name))
   }
+}
+
+fn Setups.has_skip_in(self, suite: Suite, id: FunctionId, route: Route) -> Bool {
+  suite.skips.in_body(suite.function(id), @file, route)
 }
 
 fn Setups.is_automatic(self, suite: Suite, name: Str) -> Bool {
@@ -144,7 +149,7 @@ fn Setups.add_file_hooks(edit self, suite: Suite, loaded: Runner) {
   for (name, hook) in loaded.named_functions() {
     is_sure = sure_hooks.has(name)
     is_named = suite.config.matches(:hook_names, name) and not name.starts_with("tear")
-    if not ((is_sure or is_named) and suite.seems_to_skip(hook.function, @file)) { continue }
+    if not ((is_sure or is_named) and @has_skip_in(suite, hook.function, :by_any_name)) { continue }
     is_called = loaded.used.has(hook.function)
       or [@file, hook.function.file].any(
         home => suite.scripts[home].functions.any(function => function.mentions.has(name))
@@ -166,7 +171,7 @@ fn Setups.add_hook(
 ) {
   is_named = suite.accepts_skips_of(name) or suite.accepts_skips_of(reported)
   only_seems_to =
-    @reads_accepted(suite, hook.function) and not suite.seems_to_skip_itself(hook.function, @file)
+    @reads_accepted(suite, hook.function) and not @has_skip_in(suite, hook.function, :by_calls)
   @hooks.push(Hook {
     name: reported,
     is_accepted: is_named or only_seems_to,
@@ -181,7 +186,7 @@ fn Setups.reads_accepted(self, suite: Suite, id: FunctionId) -> Bool {
     name = mention.strip_prefix(".") else return false
     suite.accepts_skips_of(name)
       and @is_automatic(suite, name)
-      and suite.is_skipping_name(@file, name)
+      and suite.skips.behind_name(name, @file, :by_any_name)
   })
 }
 
@@ -242,7 +247,7 @@ fn Setups.may_skip(self, suite: Suite, wanted: Str) -> Bool {
   while waiting.pop() is some(name) {
     if not seen.add(name) { continue }
     for id in @given_for(suite, name) {
-      if suite.seems_to_skip(id, @file) { return true }
+      if @has_skip_in(suite, id, :by_any_name) { return true }
       waiting.extend(requests_of(suite, id))
     }
   }
@@ -263,14 +268,18 @@ fn Setups.is_accepted(self, suite: Suite, wanted: Str) -> Bool {
   while waiting.pop() is some(name) {
     if not seen.add(name) { continue }
     if suite.accepts_skips_of(name) {
-      has_named = has_named or suite.is_skipping_name(@file, name) or @may_skip(suite, name)
+      has_named =
+        has_named or suite.skips.behind_name(name, @file, :by_any_name) or @may_skip(suite, name)
       continue
     }
 
     // One that wasn't found may still be there, as after `db = fixture(open_db)`.
-    if not @fixtures.has(name) and suite.is_skipping_name(@file, name) { return false }
+    if not @fixtures.has(name) and suite.skips.behind_name(name, @file, :by_any_name) {
+      return false
+    }
+
     for id in @given_for(suite, name) {
-      if suite.seems_to_skip_itself(id, @file) { return false }
+      if @has_skip_in(suite, id, :by_calls) { return false }
       has_named = has_named or @reads_accepted(suite, id)
       waiting.extend(requests_of(suite, id))
     }

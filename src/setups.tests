@@ -85,7 +85,7 @@ fn Setup.verdict(self, top: Str, body: Str, test: Str = "assert f()") -> Text {
 }
 
 // What's at the top of the file, and the body that may then skip.
-const skips: List<(Text, Text)> = [
+const skipping_code: List<(Text, Text)> = [
   ("", "if not connect():\n  pytest.skip('why')"),
   ("", "numpy = pytest.importorskip('numpy')"),
   ("", "raise unittest.SkipTest"),
@@ -100,13 +100,13 @@ const skips: List<(Text, Text)> = [
 
 test "a skip that comes before a test is noticed, however it's written and reached" {
   setup = each(Setup.all)
-  for (top, body) in skips {
+  for (top, body) in skipping_code {
     expect setup.verdict(top, body) == skipped_by(setup.reported)
   }
 }
 
 test "those skips are noticed in a parameter's fixture too" {
-  (top, body) = each(skips)
+  (top, body) = each(skipping_code)
   header = each("@fixture\ndef db():", "@fixture(name='db')\ndef make():")
   expect verdicts_of("{top}\n{header}\n{indented(body)}\ndef test_a(db): assert db")[0]
     .starts_with("test_a: ? `db` seems to come from a fixture that may skip")

@@ -6,7 +6,7 @@ pub data SharedSkip { ending: Ending, place: Span? }
 
 // Returns none if the top level has no skip, whether or not it can be followed.
 pub fn shared_skip_in(suite: Suite, file: Int, max_work: Int) -> SharedSkip? {
-  if not suite.sees_a_skip(file) { return none }
+  if not suite.skips.are_near(file) { return none }
   var probe = Runner { suite, file, max_work, is_probing: true }
   if probe.load_alone().place is none and probe.unfollowed_skip is none { return none }
 
@@ -52,8 +52,15 @@ fn Runner.load_what_can_be(edit self, scope: Int, file: Int) {
     }
 
     @give_up_on(scope, member, problem)
-    if callees.any(name => @suite.may_skip_if_called(file, name)) {
+    if callees.any(name => is_skipping_call(@suite, file, name)) {
       @unfollowed_skip = @unfollowed_skip else problem
     }
   }
+}
+
+// unittest's `skip` only makes a decorator.
+fn is_skipping_call(suite: Suite, file: Int, callee: Str) -> Bool {
+  is_mark = callee == "skip"
+    and suite.scripts[file].imports.any(imported => imported.name == "unittest.skip")
+  not is_mark and suite.skips.behind_name(callee, file, :by_calls)
 }

@@ -4,7 +4,8 @@ part of runner
 
 // Returns those of a file's own fixtures that always skip.
 pub fn sure_skips_in(suite: Suite, file: Int, max_work: Int) -> List<FunctionId> {
-  fixtures = suite.fixtures_in(file).filter(id => suite.seems_to_skip(id, file))
+  fixtures = suite.fixtures_in(file)
+    .filter(id => suite.skips.in_body(suite.function(id), file, :by_any_name))
   if fixtures.is_empty() { return [] }
   var runner = Runner { suite, file, max_work, is_probing: true }
   scope = runner.load_file(file) catch _ { return [] }

@@ -105,15 +105,11 @@ pub fn Runner.accepting(self, take parameters: List<Text>) -> Runner {
 
 // The runner supplies a test's parameters, so they're values from outside.
 fn Runner.supplied_value(edit self, name: Str, span: Span) -> Value {
-  (checks, skips) = match @preparation()?.fixtures.get(name) {
-    some(own) =>
-      (@suite.seems_to_check(@file, own.function), @suite.may_lead_to_skip(@file, own.function))
-    none => (@suite.is_checking_fixture(@file, name), @suite.is_skipping_fixture(@file, name))
-  }
-
-  reason = if checks {
+  in_class = @preparation()?.fixtures.get(name).map(own => @suite.function(own.function))
+  reason = if @suite.has_check_behind(name, in_class, @file) {
     "with an assertion or a stand-in"
-  } else if skips and not @accepted_parameters.has(name) {
+  } else if @suite.skips.behind_parameter(name, in_class, @file)
+      and not @accepted_parameters.has(name) {
     "that may skip the test"
   } else {
     return @heap.unknown()
