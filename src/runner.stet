@@ -21,7 +21,7 @@ part overrides
 part hooks
 part class_fixtures
 part exposure
-part sure_skips
+part always_skips
 part shared_skips
 part handlers
 

@@ -12,8 +12,8 @@ pub type Setups {
 
   // For each name, the nearest fixture comes first, and hides those of other files and classes.
   fixtures: Map<Text, List<FunctionId>> = Map(),
-  sure_fixtures: Set<FunctionId> = Set(),  // Those of them that always skip.
-  hooks: List<Hook> = [],                  // Those that seem to skip.
+  always_skipping: Set<FunctionId> = Set(),  // Those of them that do.
+  hooks: List<Hook> = [],                    // Those that seem to skip.
 
   // What may skip every test, with `accepted_skips` and without. The second is only needed where
   // something always skips.
@@ -26,22 +26,30 @@ pub type Setups {
 type Hook { name: Text, is_accepted: Bool, always_skips: Bool }
 
 // Returns the fixtures outside classes that always skip, if `accepted_skips` may name any.
-pub fn find_sure_fixtures(suite: Suite, max_work: Int) -> Set<FunctionId> {
+pub fn find_always_skipping(suite: Suite, max_work: Int) -> Set<FunctionId> {
   var found = Set<FunctionId>()
   if suite.config.is_empty(:accepted_skips) { return found }
-  for file in 0..suite.scripts.size { found.extend(runner.sure_skips_in(suite, file, max_work)) }
+  for file in 0..suite.scripts.size {
+    found.extend(runner.always_skipping_fixtures(suite, file, max_work))
+  }
+
   found
 }
 
-pub fn Setups.new(suite: Suite, file: Int, loaded: Runner, sure: Set<FunctionId>) -> Setups {
+pub fn Setups.new(
+  suite: Suite,
+  file: Int,
+  loaded: Runner,
+  always_skipping: Set<FunctionId>,
+) -> Setups {
   var setups = Setups { file }
   if not suite.skips.are_near(file) { return setups }
   homes = [file] + suite.shared_files_of(file)
   for home in homes + plugins_of(suite, homes) { setups.add_fixtures(suite, home) }
 
-  if not sure.is_empty() {
+  if not always_skipping.is_empty() {
     for _, found in setups.fixtures {
-      setups.sure_fixtures.extend(found.filter(id => sure.has(id)))
+      setups.always_skipping.extend(found.filter(id => always_skipping.has(id)))
     }
   }
 
@@ -62,7 +70,9 @@ pub fn Setups.for_class(self, suite: Suite, runner: Runner) -> Setups? {
     setups.fixtures.get_or_insert(name, []).insert(0, method.function)
     may_be_accepted = not suite.config.is_empty(:accepted_skips)
       and @has_skip_in(suite, method.function, :by_any_name)
-    if may_be_accepted and runner.always_skips(method) { setups.sure_fixtures.add(method.function) }
+    if may_be_accepted and runner.always_skips(method) {
+      setups.always_skipping.add(method.function)
+    }
   }
 
   for name, hook in own.hooks {
@@ -78,8 +88,8 @@ fn Setups.find_skipping_all(edit self, suite: Suite) {
   automatic = @fixtures.keys().filter(name => @is_automatic(suite, name))
   @skipping_all = @hooks.first_where(hook => not hook.is_accepted)?.name
     else automatic.first_where(name => @may_skip_unaccepted(suite, name))
-  @always_skips_all = @hooks.any(hook => hook.always_skips) or @reach_a_sure_skip(suite, automatic)
-  if @always_skips_all or not @sure_fixtures.is_empty() {
+  @always_skips_all = @hooks.any(hook => hook.always_skips) or @undo_acceptance(suite, automatic)
+  if @always_skips_all or not @always_skipping.is_empty() {
     @skipping_all_regardless =
       @hooks.first()?.name else automatic.first_where(name => @may_skip(suite, name))
   }
@@ -87,6 +97,10 @@ fn Setups.find_skipping_all(edit self, suite: Suite) {
 
 fn Setups.has_skip_in(self, suite: Suite, id: FunctionId, route: Route) -> Bool {
   suite.skips.in_body(suite.function(id), @file, route)
+}
+
+fn Setups.has_skip_behind(self, suite: Suite, name: Str) -> Bool {
+  suite.skips.behind_name(name, @file, :by_any_name)
 }
 
 fn Setups.is_automatic(self, suite: Suite, name: Str) -> Bool {
@@ -100,7 +114,7 @@ pub data Skipping { setup: Text?, accepted_parameters: List<Text> }
 // If `accepted_skips` names what always skips a test, that setting does nothing for the test.
 pub fn Setups.skipping(self, suite: Suite, loaded: Runner, test: Closure) -> Skipping {
   used = loaded.fixtures_used_by(test)
-  if @always_skips_all or @reach_a_sure_skip(suite, used + supplied_parameters(suite, test)) {
+  if @always_skips_all or @undo_acceptance(suite, used + supplied_parameters(suite, test)) {
     setup = @skipping_all_regardless else used.first_where(name => @may_skip(suite, name))
     return Skipping { setup, accepted_parameters: [] }
   }
@@ -114,23 +128,6 @@ pub fn Setups.skipping(self, suite: Suite, loaded: Runner, test: Closure) -> Ski
 fn supplied_parameters(suite: Suite, test: Closure) -> List<Text> {
   code = suite.function(test.function).code_or_outline() else return []
   code.parameters.filter(parameter => parameter.fallback is none).map(parameter => parameter.name)
-}
-
-// Returns whether these fixtures lead to one that always skips, and that `accepted_skips` names
-// or covers.
-fn Setups.reach_a_sure_skip(self, suite: Suite, wanted: [Text]) -> Bool {
-  if @sure_fixtures.is_empty() { return false }
-  var waiting = wanted.map(name => (name, false)), seen = Set<(Text, Bool)>()
-  while waiting.pop() is some((name, is_behind_named)) {
-    is_covered = is_behind_named or suite.accepts_skips_of(name)
-    if not seen.add((copy name, is_covered)) { continue }
-    for id in @given_for(suite, name) {
-      if is_covered and @sure_fixtures.has(id) { return true }
-      waiting.append(requests_of(suite, id).map(request => (request, is_covered)))
-    }
-  }
-
-  false
 }
 
 // Returns the parameters of a test whose fixtures have no skips but accepted ones.
@@ -184,9 +181,7 @@ fn Setups.add_hook(
 fn Setups.reads_accepted(self, suite: Suite, id: FunctionId) -> Bool {
   suite.function(id).mentions.any(mention => {
     name = mention.strip_prefix(".") else return false
-    suite.accepts_skips_of(name)
-      and @is_automatic(suite, name)
-      and suite.skips.behind_name(name, @file, :by_any_name)
+    suite.accepts_skips_of(name) and @is_automatic(suite, name) and @has_skip_behind(suite, name)
   })
 }
 
@@ -241,18 +236,39 @@ fn Setups.add_fixtures(edit self, suite: Suite, home: Int) {
   }
 }
 
-// Returns whether a fixture has a skip in it, or asks for one that has.
-fn Setups.may_skip(self, suite: Suite, wanted: Str) -> Bool {
-  var waiting: List<Text> = ["{wanted}"], seen = Set<Text>()
+// What a search does at a name that's asked for.
+type Visit = found | look_behind | pass_over
+
+// Goes through these names, and those that their fixtures ask for in turn. Each is visited once,
+// with its fixtures. Returns whether anything was found.
+fn Setups.search(
+  self,
+  suite: Suite,
+  wanted: [Text],
+  visit: fn(Str, [FunctionId]) -> Visit,
+) -> Bool {
+  var waiting = copy wanted, seen = Set<Text>()
   while waiting.pop() is some(name) {
     if not seen.add(name) { continue }
-    for id in @given_for(suite, name) {
-      if @has_skip_in(suite, id, :by_any_name) { return true }
-      waiting.extend(requests_of(suite, id))
+    given = @given_for(suite, name)
+    match visit(name, given) {
+      :found => return true
+      :look_behind => for id in given { waiting.extend(requests_of(suite, id)) }
+      :pass_over => {}
     }
   }
 
   false
+}
+
+// Returns whether these names lead to any fixture that `is_wanted` holds for.
+fn Setups.lead_to(self, suite: Suite, wanted: [Text], is_wanted: fn(FunctionId) -> Bool) -> Bool {
+  @search(suite, wanted, (_, given) => if given.any(is_wanted) { :found } else { :look_behind })
+}
+
+// Returns whether a fixture has a skip in it, or asks for one that has.
+fn Setups.may_skip(self, suite: Suite, wanted: Str) -> Bool {
+  @lead_to(suite, ["{wanted}"], id => @has_skip_in(suite, id, :by_any_name))
 }
 
 fn Setups.may_skip_unaccepted(self, suite: Suite, wanted: Str) -> Bool {
@@ -264,28 +280,35 @@ fn Setups.may_skip_unaccepted(self, suite: Suite, wanted: Str) -> Bool {
 fn Setups.is_accepted(self, suite: Suite, wanted: Str) -> Bool {
   if suite.config.is_empty(:accepted_skips) { return false }
   if suite.accepts_skips_of(wanted) { return true }
-  var waiting: List<Text> = ["{wanted}"], seen = Set<Text>(), has_named = false
-  while waiting.pop() is some(name) {
-    if not seen.add(name) { continue }
+  var has_named = false
+  has_other_skip = @search(suite, ["{wanted}"], (name, given) => {
     if suite.accepts_skips_of(name) {
-      has_named =
-        has_named or suite.skips.behind_name(name, @file, :by_any_name) or @may_skip(suite, name)
-      continue
+      has_named = has_named or @has_skip_behind(suite, name) or @may_skip(suite, name)
+      return :pass_over
     }
 
     // One that wasn't found may still be there, as after `db = fixture(open_db)`.
-    if not @fixtures.has(name) and suite.skips.behind_name(name, @file, :by_any_name) {
-      return false
-    }
+    if given.is_empty() and @has_skip_behind(suite, name) { return :found }
+    if given.any(id => @has_skip_in(suite, id, :by_calls)) { return :found }
+    has_named = has_named or given.any(id => @reads_accepted(suite, id))
+    :look_behind
+  })
 
-    for id in @given_for(suite, name) {
-      if @has_skip_in(suite, id, :by_calls) { return false }
-      has_named = has_named or @reads_accepted(suite, id)
-      waiting.extend(requests_of(suite, id))
-    }
-  }
+  has_named and not has_other_skip
+}
 
-  has_named
+// Returns whether these fixtures lead to one that always skips, and that `accepted_skips` names
+// or covers.
+fn Setups.undo_acceptance(self, suite: Suite, wanted: [Text]) -> Bool {
+  if @always_skipping.is_empty() { return false }
+  var named = List<Text>()
+  _ = @search(suite, wanted, (name, _) => {
+    if not suite.accepts_skips_of(name) { return :look_behind }
+    named.push(name)
+    :pass_over
+  })
+
+  @lead_to(suite, named, id => @always_skipping.has(id))
 }
 
 // Returns the fixtures that run when a name is asked for. One that asks for its own name gets the

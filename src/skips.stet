@@ -1,5 +1,5 @@
 // Says what may skip a test, going by names alone. setups.stet says which hooks and fixtures run
-// before one, and sure_skips.stet follows them to see whether a skip is certain.
+// before one, and always_skips.stet follows them to see whether a skip is certain.
 import ./config { Config }
 import ./leads { Finder, Leads, Sightings }
 import ./scripts { Function }

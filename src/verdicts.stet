@@ -46,7 +46,7 @@ pub data Entry { test: FunctionId, verdict: Verdict }
 // What loading the test files showed.
 type Discovery {
   kinship: Kinship,
-  sure_fixtures: Set<FunctionId>,               // Those that always skip.
+  always_skipping: Set<FunctionId>,             // The fixtures that do, outside classes.
   shared_skips: Map<Int, SharedSkip?> = Map(),  // For each conftest.py.
   collected: Map<FunctionId, Verdict> = Map(),
   judged_in: Map<FunctionId, ClassId> = Map(),    // The class in which a method got that verdict.
@@ -66,7 +66,7 @@ pub fn check(suite: Suite, max_work: Int) -> List<Entry> {
 
   var discovery = Discovery {
     kinship: Kinship(suite),
-    sure_fixtures: setups.find_sure_fixtures(suite, max_work),
+    always_skipping: setups.find_always_skipping(suite, max_work),
   }
 
   for file in 0..suite.scripts.size {
@@ -136,7 +136,7 @@ fn Discovery.collect(edit self, suite: Suite, file: Int, max_work: Int) {
     return
   }
 
-  setups = Setups(suite, file, loaded, @sure_fixtures)
+  setups = Setups(suite, file, loaded, @always_skipping)
   for (name, test) in loaded.named_functions() {
     if not suite.config.matches(:test_names, name) { continue }
     @record(suite, test.function, judge_after(setups, suite, loaded, test, max_work), none)

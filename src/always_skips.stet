@@ -3,7 +3,7 @@
 part of runner
 
 // Returns those of a file's own fixtures that always skip.
-pub fn sure_skips_in(suite: Suite, file: Int, max_work: Int) -> List<FunctionId> {
+pub fn always_skipping_fixtures(suite: Suite, file: Int, max_work: Int) -> List<FunctionId> {
   fixtures = suite.fixtures_in(file)
     .filter(id => suite.skips.in_body(suite.function(id), file, :by_any_name))
   if fixtures.is_empty() { return [] }
