@@ -21,7 +21,7 @@ pub fn Runner.always_skips(self, setup: Closure) -> Bool {
   var budget = @max_work, has_skipped = false
   gets_through = paths.any_path(
     Plan {},
-    plan => trial.follow(setup, plan, edit budget),
+    plan => trial.path_through(setup, plan, edit budget, inner => inner.run_setup(setup)),
     path => {
       if path.ending == :skipped { has_skipped = true }
       path.ending == :passed

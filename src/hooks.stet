@@ -26,7 +26,7 @@ fn Runner.run_hook(edit self, subject: Subject, name: Str) {
     attached(hook, subject, class)
   }
 
-  scope = @scope_of_run(method, [], @suite.function(hook.function).span)
+  scope = @scope_of_run(method, [], Map(), @suite.function(hook.function).span)
 
   // A failure in a hook is no more a check than a crash is.
   _ = @execute_block(scope, code.body) catch Raised(raised) {

@@ -77,7 +77,6 @@ pub type Runner {
   class_changes: Map<(Int, Text), Value?> = Map(),  // None is for what now comes from outside.
   instance: Instance? = none,
   is_in_hook: Bool = false,
-  accepted_parameters: List<Text> = [],  // Those of the test whose fixtures' skips are accepted.
   file_scopes: Map<Int, Int> = Map(),
   max_work: Int,
   plan: Plan? = none,  // There's none while a file is loaded.
@@ -199,13 +198,26 @@ pub fn Runner.names_of_unknown_values(self) -> List<Text> {
 }
 
 // Follows a test along one path, and takes the work that this needed out of `budget`.
-pub fn Runner.follow(self, test: Closure, plan: Plan, edit budget: Int) -> Path<Step> {
+pub fn Runner.follow(
+  self,
+  test: Closure,
+  unfollowed_parameters: Map<Text, Problem>,
+  plan: Plan,
+  edit budget: Int,
+) -> Path<Step> {
+  @path_through(test, plan, edit budget, inner => inner.run_test(test, unfollowed_parameters))
+}
+
+fn Runner.path_through(
+  self,
+  function: Closure,
+  plan: Plan,
+  edit budget: Int,
+  run: fn(edit Runner) fails Raised | Halt | Problem | TooDeep | ShortCircuit,
+) -> Path<Step> {
   var runner = Runner { ..self, plan, max_work: budget }
   runner.heap.work = runner.heap.size() / 16 + plan.ways.size
-  ending = runner.ending_of(@suite.function(test.function).span, inner => {
-    if inner.is_probing { inner.run_setup(test) } else { inner.run_test(test) }
-  })
-
+  ending = runner.ending_of(@suite.function(function.function).span, run)
   budget -= runner.heap.work
   Path {
     forks: runner.forks,

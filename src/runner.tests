@@ -6,7 +6,7 @@ fn trace_of(source: Str, take ways: List<Bool> = []) -> Text {
   suite = Suite.new([Source { path: "test_a.py", text: source }], Config.standard())
   loaded = load(suite, 0, [], 1000)
   var budget = 1000
-  path = loaded.follow(loaded.named_functions()[0].1, Plan { ways }, edit budget)
+  path = loaded.follow(loaded.named_functions()[0].1, Map(), Plan { ways }, edit budget)
   "{path.steps.map(step => "{step.span.line} {step.event}, ").join("")}{path.ending}"
 }
 

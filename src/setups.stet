@@ -1,6 +1,7 @@
-// Finds the hooks and fixtures that run before a test, and that may skip it. That goes by what's
-// written in them. They're only followed to see whether a skip that's to be accepted always
-// happens.
+// Finds the hooks and fixtures that run before a test, and that keep it from being understood. That
+// goes by what's written in them. They're only followed to see whether a skip that's to be accepted
+// always happens.
+import ./lexer { Problem }
 import ./runner { Runner }
 import ./skips { Route }
 import ./suites { FunctionId, Suite }
@@ -108,34 +109,60 @@ fn Setups.is_automatic(self, suite: Suite, name: Str) -> Bool {
     and found.any(id => suite.function(id).fixture?.is_automatic == true)
 }
 
-// `setup` is the name of a hook or a fixture that may skip a test.
-pub data Skipping { setup: Text?, accepted_parameters: List<Text> }
+pub data Obstacles {
+  skipping: Text?,                 // The name of a hook or a fixture that may skip the test.
+  parameters: Map<Text, Problem>,  // Those that no path can be given a value for.
+}
 
 // If `accepted_skips` names what always skips a test, that setting does nothing for the test.
-pub fn Setups.skipping(self, suite: Suite, loaded: Runner, test: Closure) -> Skipping {
+pub fn Setups.obstacles_to(self, suite: Suite, loaded: Runner, test: Closure) -> Obstacles {
   used = loaded.fixtures_used_by(test)
-  if @always_skips_all or @undo_acceptance(suite, used + supplied_parameters(suite, test)) {
-    setup = @skipping_all_regardless else used.first_where(name => @may_skip(suite, name))
-    return Skipping { setup, accepted_parameters: [] }
+  accepts =
+    not (@always_skips_all or @undo_acceptance(suite, used + supplied_parameters(suite, test)))
+  skipping = if accepts {
+    @skipping_all else used.first_where(name => @may_skip_unaccepted(suite, name))
+  } else {
+    @skipping_all_regardless else used.first_where(name => @may_skip(suite, name))
   }
 
-  Skipping {
-    setup: @skipping_all else used.first_where(name => @may_skip_unaccepted(suite, name)),
-    accepted_parameters: @accepted_parameters(suite, test),
+  Obstacles { skipping, parameters: @unfollowed_parameters(suite, loaded, test, accepts) }
+}
+
+// A parameter's skip is found by its name, among the fixtures that the test's file can see, and not
+// by `may_skip`. So the two can differ: this misses a fixture that's imported under another name,
+// or is only asked for from a file that can't see it, and it counts one that a nearer one hides.
+fn Setups.unfollowed_parameters(
+  self,
+  suite: Suite,
+  loaded: Runner,
+  test: Closure,
+  accepts: Bool,
+) -> Map<Text, Problem> {
+  function = suite.function(test.function)
+  var found = Map<Text, Problem>()
+  :readable(code) = function.code else return found
+  for parameter in code.parameters {
+    name = parameter.name
+    in_class = loaded.preparation()?.fixtures.get(name).map(own => suite.function(own.function))
+    reason = if suite.has_check_behind(name, in_class, @file) {
+      "with an assertion or a stand-in"
+    } else if suite.skips.behind_parameter(name, in_class, @file)
+        and not (accepts and @is_accepted(suite, name)) {
+      "that may skip the test"
+    } else {
+      continue
+    }
+
+    message = "`{name}` seems to come from a fixture {reason}, and fixtures aren't followed"
+    found[name] = Problem { span: function.span, message }
   }
+
+  found
 }
 
 fn supplied_parameters(suite: Suite, test: Closure) -> List<Text> {
   code = suite.function(test.function).code_or_outline() else return []
   code.parameters.filter(parameter => parameter.fallback is none).map(parameter => parameter.name)
-}
-
-// Returns the parameters of a test whose fixtures have no skips but accepted ones.
-fn Setups.accepted_parameters(self, suite: Suite, test: Closure) -> List<Text> {
-  :readable(code) = suite.function(test.function).code else return []
-  code.parameters.filter_map(parameter => {
-    if @is_accepted(suite, parameter.name) { parameter.name } else { none }
-  })
 }
 
 // No other function is called these.

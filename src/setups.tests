@@ -211,3 +211,18 @@ test "and it counts nowhere else" {
   )
   expect verdict_among(top, others) == "effective"
 }
+
+test "a fixture that a nearer one hides still counts for a parameter, but not for `usefixtures`" {
+  source = """
+    @fixture
+    def db(): return connect()
+    def test_a(db): assert f()
+    @pytest.mark.usefixtures('db')
+    def test_b(): assert f()
+    """
+
+  expect verdicts_in([("conftest.py", "@fixture\ndef db(): skip()"), ("test_a.py", source)]) == [
+    "test_a: ? `db` seems to come from a fixture that may skip the test, and fixtures aren't followed",
+    "test_b: effective",
+  ]
+}

@@ -20,7 +20,7 @@ type Marks {
   patches: List<(Int, Expr)> = [],  // With their scopes. A method's only begin after its hooks.
 }
 
-fn Runner.run_test(edit self, test: Closure) {
+fn Runner.run_test(edit self, test: Closure, unfollowed_parameters: Map<Text, Problem>) {
   code = readable_code(@suite, test.function)
   span = @suite.function(test.function).span
   if @possible_skip is some(place) { @may_skip(place) }
@@ -42,7 +42,7 @@ fn Runner.run_test(edit self, test: Closure) {
     test
   }
 
-  scope = @scope_of_run(method, marks.stand_ins, span)
+  scope = @scope_of_run(method, marks.stand_ins, unfollowed_parameters, span)
   mark = marks.may_fail else {
     _ = @execute_block(scope, code.body)
     return
@@ -71,8 +71,15 @@ fn Runner.apply_class_marks(edit self, test: Closure, edit marks: Marks) {
   }
 }
 
-// Returns a scope with the parameters of a function that the runner calls.
-fn Runner.scope_of_run(edit self, function: Closure, stand_ins: [Value], span: Span) -> Int {
+// Returns a scope with the parameters of a function that the runner calls. What the runner supplies
+// is a value from outside, unless it's `unfollowed`.
+fn Runner.scope_of_run(
+  edit self,
+  function: Closure,
+  stand_ins: [Value],
+  unfollowed: Map<Text, Problem>,
+  span: Span,
+) -> Int {
   parameters = readable_code(@suite, function.function).parameters
   first = first_argument_of(function)
   if parameters.size < first.size {
@@ -86,39 +93,16 @@ fn Runner.scope_of_run(edit self, function: Closure, stand_ins: [Value], span: S
       known
     } else if @default_of(function, parameter.name) is some(fallback) {
       fallback
-    } else if @is_in_hook {
-      @heap.unknown()
+    } else if unfollowed.get(parameter.name) is some(problem) {
+      fail problem
     } else {
-      @supplied_value(parameter.name, span)
+      @heap.unknown()
     }
 
     @bind(scope, parameter.name, :value(value), span)
   }
 
   scope
-}
-
-// Returns the state from which to follow a test, if these parameters may skip it unremarked.
-pub fn Runner.accepting(self, take parameters: List<Text>) -> Runner {
-  Runner { ..self, accepted_parameters: parameters }
-}
-
-// The runner supplies a test's parameters, so they're values from outside.
-fn Runner.supplied_value(edit self, name: Str, span: Span) -> Value {
-  in_class = @preparation()?.fixtures.get(name).map(own => @suite.function(own.function))
-  reason = if @suite.has_check_behind(name, in_class, @file) {
-    "with an assertion or a stand-in"
-  } else if @suite.skips.behind_parameter(name, in_class, @file)
-      and not @accepted_parameters.has(name) {
-    "that may skip the test"
-  } else {
-    return @heap.unknown()
-  }
-
-  fail Problem {
-    span,
-    message: "`{name}` seems to come from a fixture {reason}, and fixtures aren't followed",
-  }
 }
 
 fn Runner.role_of_mark(edit self, scope: Int, decorator: Expr) -> Key? {

@@ -165,16 +165,10 @@ fn judge_after(
   test: Closure,
   max_work: Int,
 ) -> Verdict {
-  skipping = setups.skipping(suite, loaded, test)
-  accepted = skipping.accepted_parameters
-  verdict = if accepted.is_empty() {
-    judge(suite, loaded, test, max_work)
-  } else {
-    judge(suite, loaded.accepting(accepted), test, max_work)
-  }
-
+  obstacles = setups.obstacles_to(suite, loaded, test)
+  verdict = judge(suite, loaded, test, obstacles.parameters, max_work)
   if verdict is :never_run(_) { return verdict }
-  setup = skipping.setup else return verdict
+  setup = obstacles.skipping else return verdict
   message = "`{setup}` may skip the test, and isn't followed"
   :not_understood(Problem { span: suite.function(test.function).span, message })
 }
@@ -240,7 +234,13 @@ fn looks_like_a_test(suite: Suite, function: Function) -> Bool {
     and suite.seems_to_assert(function.span.file, function.mentions)
 }
 
-fn judge(suite: Suite, loaded: Runner, test: Closure, max_work: Int) -> Verdict {
+fn judge(
+  suite: Suite,
+  loaded: Runner,
+  test: Closure,
+  unfollowed: Map<Text, Problem>,
+  max_work: Int,
+) -> Verdict {
   // A suspect's path never rests on something that the checker noted as a guess.
   claim if result is :suspect(_, path) {
     every step in path { step.event != :guessed }
@@ -249,7 +249,9 @@ fn judge(suite: Suite, loaded: Runner, test: Closure, max_work: Int) -> Verdict 
   if loaded.where_turned_off(test) is some(span) { return :never_run(:turned_off(span)) }
   function = suite.function(test.function)
   var budget = max_work
-  outcome = search.search(plan => loaded.follow(test, plan, edit budget)) catch problem {
+  outcome = search.search(
+    plan => loaded.follow(test, unfollowed, plan, edit budget)
+  ) catch problem {
     return :not_understood(problem)
   }
 
@@ -264,7 +266,11 @@ fn judge(suite: Suite, loaded: Runner, test: Closure, max_work: Int) -> Verdict 
       }
 
       :effective(
-        survey.notes(function.span, assertions, plan => loaded.follow(test, plan, edit budget))
+        survey.notes(
+          function.span,
+          assertions,
+          plan => loaded.follow(test, unfollowed, plan, edit budget),
+        )
       )
     }
     :inconclusive => :not_understood(Problem {
@@ -281,8 +287,9 @@ fn judge(suite: Suite, loaded: Runner, test: Closure, max_work: Int) -> Verdict 
       // A helper's answer that holds here may fail on another path. If that failure is ignored,
       // that path shows what's really wrong.
       if path.steps.any(step => step.event == :held_again(:plain))
-          and search.path_without_repeats(plan => loaded.follow(test, plan, edit budget))
-            is some(other)
+          and search.path_without_repeats(
+            plan => loaded.follow(test, unfollowed, plan, edit budget)
+          ) is some(other)
           and weakness_of(other.steps, has_assertion: true) == :swallowed
           and other.steps.all(step => step.event != :guessed) {
         return :suspect(:swallowed, other.steps)
