@@ -7,7 +7,7 @@ pub fn always_skipping_fixtures(suite: Suite, file: Int, max_work: Int) -> List<
   fixtures = suite.fixtures_in(file)
     .filter(id => suite.skips.in_body(suite.function(id), file, :by_any_name))
   if fixtures.is_empty() { return [] }
-  var runner = Runner { suite, file, max_work, is_probing: true }
+  var runner = Runner { suite, file, max_work, heap: Heap(:probing_top_level) }
   scope = runner.load_file(file) catch _ { return [] }
   runner.steps.clear()
   fixtures.filter(function => {
@@ -17,11 +17,10 @@ pub fn always_skipping_fixtures(suite: Suite, file: Int, max_work: Int) -> List<
 
 // A path that fails doesn't let the test run either.
 pub fn Runner.always_skips(self, setup: Closure) -> Bool {
-  trial = Runner { ..self, is_probing: true }
   var budget = @max_work, has_skipped = false
   gets_through = paths.any_path(
     Plan {},
-    plan => trial.path_through(setup, plan, edit budget, inner => inner.run_setup(setup)),
+    plan => @path_through(setup, plan, edit budget, inner => inner.run_setup(setup)),
     path => {
       if path.ending == :skipped { has_skipped = true }
       path.ending == :passed
@@ -34,7 +33,7 @@ pub fn Runner.always_skips(self, setup: Closure) -> Bool {
 }
 
 fn Runner.run_setup(edit self, setup: Closure) {
-  @heap.stage = :running
+  @heap.stage = :probing_setup
   function = @suite.function(setup.function)
   code = function.code_or_outline() else return
   first = match @instance {
@@ -53,7 +52,7 @@ fn Runner.run_setup(edit self, setup: Closure) {
 // Returns a variable of a file or of a class, as a hook or a fixture finds it. Any of the suite's
 // other functions may have run by then, as `pytest_configure` does.
 fn Runner.as_setup_finds(edit self, name: Str, value: Value) -> Value {
-  if not @is_probing or @plan is none { return value }
+  if @heap.stage != :probing_setup { return value }
   if @heap.is_own_collection(value) { _ = @heap.share([value]) }
   is_data = value.shape is :constant(_) | :object(_) and @heap.name_of(value) is none
   if is_data and @suite.may_be_reassigned(@file, name) {

@@ -73,13 +73,13 @@ fn Runner.unknown_condition(edit self, call: Call) -> Value {
 fn Runner.assert_true(edit self, condition: Value, span: Span) {
   @decide_guards()
   var truth = @heap.truth(condition, is_strict: true)
-  if @is_in_hook and truth == :open(true) { return @assert_in_hook(condition, span) }
-  causes = if @is_in_hook { Set<Int>() } else { @heap.causes(condition) }
+  if @is_in_hook() and truth == :open(true) { return @assert_in_hook(condition, span) }
+  causes = if @is_in_hook() { Set<Int>() } else { @heap.causes(condition) }
   if truth is :known(false, _) and @reopens(:assertion, true, causes, span) { truth = :open(true) }
   match truth {
     :known(true, basis) => {
       @asserted.add(span)
-      if @is_in_hook { @heap.settle_for_branches(condition, true) }
+      if @is_in_hook() { @heap.settle_for_branches(condition, true) }
       @repeat(:assertion, true, causes, span)
       @note(span, if causes.is_empty() { :held_anyway(basis) } else { :held_again(basis) })
     }
@@ -95,14 +95,14 @@ fn Runner.assert_true(edit self, condition: Value, span: Span) {
     }
     :open(true) if @heap.may_be_given(condition, true) => @note(span, :guessed)
     :open(true) => {
-      may_be_caught = not @shields.is_empty() and @plan is not none
+      may_be_caught = not @shields.is_empty() and @is_on_a_path()
       may_break = may_be_caught or @aim_at(:assertion, span) is not none
       at = @forks.size
       holds = not may_break or @fork(:assertion, span)
       @heap.settle(condition, holds, cause: if holds { none } else { at })
       if not holds { @break_assertion(span) }
       @note(span, :held)
-      if not may_be_caught and @plan?.stops_at_check == true and not @is_seeking_aim() {
+      if not may_be_caught and @plan.stops_at_check and not @is_seeking_aim() {
         fail Halt { ending: :checked }
       }
     }

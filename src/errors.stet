@@ -7,7 +7,7 @@ const assertion_error = "AssertionError"
 type Raised { name: Text?, is_deliberate: Bool, is_before_pin: Bool, ruled_out: List<Text> = [] }
 
 fn Runner.error(self, take name: Text?, is_deliberate: Bool) -> Raised {
-  Raised { name, is_deliberate, is_before_pin: @plan?.pin is not none and @pinned_forks == 0 }
+  Raised { name, is_deliberate, is_before_pin: @plan.pin is not none and @pinned_forks == 0 }
 }
 
 // Returns an error of the language's own. On the right of `and` or `or`, it may not be reached.
@@ -35,7 +35,7 @@ type Manager =
 
 fn Runner.may_raise(edit self, span: Span) {
   shield: Shield = @shields.last() else return
-  if @plan is none {
+  if not @is_on_a_path() {
     @unfollowed_errors += 1
     return
   }

@@ -80,7 +80,7 @@ fn Runner.branch(edit self, scope: Int, arms: [Arm], otherwise: [Statement]) -> 
       @heap.settle(value, is_true)
     }
 
-    if @is_in_hook and @suite.ends_by_failing(if is_true { otherwise } else { arm.body[..] }) {
+    if @is_in_hook() and @suite.ends_by_failing(if is_true { otherwise } else { arm.body[..] }) {
       @heap.settle_for_branches(value, is_true)
     }
 

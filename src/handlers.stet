@@ -67,7 +67,7 @@ fn Runner.reassign(edit self, scope: Int, name: Str, is_once: Bool) {
 
 // Returns none if the variable holds what the suite last gave it.
 fn Runner.reassigned_value(edit self, scope: Int, name: Str) -> Value? {
-  if @heap.stage != :running { return none }
+  if not @heap.stage.is_after_fixtures { return none }
   edit known = (try @reassigned.get(scope)).get(name) else return none
   if known.since is some(calls) and calls != @outside_calls {
     known = Reassigned { value: @heap.unknown(), since: @outside_calls }

@@ -13,7 +13,7 @@ type Header {
 // Returns the position of a new header, if the function needs one.
 fn Runner.read_header(edit self, scope: Int, code: Code) -> Int? {
   var header = Header {}
-  if @plan is none {
+  if not @is_on_a_path() {
     header.cases = @read_cases(scope, code.decorators)
     header.fixtures = @read_fixtures(scope, code.decorators)
   }

@@ -5,13 +5,12 @@ const class_hooks: List<Text> = ["setUpClass", "setup_class"]
 
 // Fixtures may run before any of these, but not after `setUp`.
 fn Runner.run_hooks(edit self, class: Int, test: Closure, span: Span) {
-  @is_in_hook = true
+  @heap.stage = :in_hook
   @give_away_preparers(test, span)
   for name in class_hooks { @run_hook(:class(class), name) }
   @run_hook(:instance, "setup_method")
   @give_away_preparers(test, span)
   @run_hook(:instance, "setUp")
-  @is_in_hook = false
 }
 
 fn Runner.run_hook(edit self, subject: Subject, name: Str) {

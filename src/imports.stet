@@ -9,13 +9,13 @@ fn Runner.load_file(edit self, file: Int) -> Int {
   scope = @new_scope(none)
   @file_scopes[file] = scope
   earlier_handlers = @handlers.size
-  if @is_probing and @plan is none {
+  if @heap.stage == :probing_top_level {
     @load_what_can_be(scope, file)
   } else {
     _ = @execute_block(scope, script.top_level)
   }
 
-  if @plan is not none { @give_away_handlers(earlier_handlers, start_of(file)) }
+  if @is_on_a_path() { @give_away_handlers(earlier_handlers, start_of(file)) }
   scope
 }
 

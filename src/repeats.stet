@@ -12,7 +12,7 @@ fn Runner.repeat(edit self, kind: ForkKind, way: Bool, causes: Set<Int>, span: S
     }
   }
 
-  if not causes.is_empty() and @plan?.pin is none {
+  if not causes.is_empty() and @plan.pin is none {
     fork = Fork { site: @site(span), kind, way }
     @repeats.add(Repeat { fork, causes: causes.keys(), forks_before: @forks.size })
   }
@@ -20,11 +20,11 @@ fn Runner.repeat(edit self, kind: ForkKind, way: Bool, causes: Set<Int>, span: S
 
 // Returns the way that the pin wants a question to go, if it's aimed at this one.
 fn Runner.aim_at(self, kind: ForkKind, span: Span) -> Bool? {
-  aim = (try @plan?.pin).target()
+  aim = (try @plan.pin).target()
   if @pinned_forks > 0 and aim.kind == kind and aim.site == @site(span) { aim.way } else { none }
 }
 
-fn Runner.is_seeking_aim(self) -> Bool { @plan?.pin?.aim is not none and not @has_turned }
+fn Runner.is_seeking_aim(self) -> Bool { @plan.pin?.aim is not none and not @has_turned }
 
 // Returns whether to take an assertion for open, although forks before the pin have doomed it. If
 // it passes elsewhere, and the pinned fork only leads around it, its failure isn't that fork's.
@@ -35,10 +35,10 @@ fn Runner.reopens(
   causes: Set<Int>,
   span: Span,
 ) -> Bool {
-  if not @are_before_pin(causes) or @plan?.pin?.asserted.has(span) == true { return false }
+  if not @are_before_pin(causes) or @plan.pin?.asserted.has(span) == true { return false }
   fork = Fork { site: @site(span), kind, way: passing_way }
   @bypassed.add(Repeat { fork, causes: causes.keys(), forks_before: @forks.size })
-  @plan?.reopened.has(fork) == true
+  @plan.reopened.has(fork)
 }
 
 // The same for `if not ok: fail()`, which is an assertion in all but name. `taken` is the block
@@ -60,14 +60,13 @@ fn Runner.reopens_branch(
 }
 
 fn Runner.are_before_pin(self, causes: Set<Int>) -> Bool {
-  pin = @plan?.pin else return false
+  pin = @plan.pin else return false
   @pinned_forks > 0 and not causes.is_empty() and causes.all(cause => cause < pin.start)
 }
 
 // Returns the way that a pin has a fork go, if it has a say in that.
 fn Runner.pinned_way(edit self, kind: ForkKind, site: Site) -> Bool? {
-  edit plan = @plan else return none
-  edit pin = plan.pin else return none
+  edit pin = @plan.pin else return none
   if @forks.size < pin.start { return none }
   if pin.fork.is_at(kind, site) { return pin.fork.way }
   if pin.aim is some(aim) and aim.is_at(kind, site) {

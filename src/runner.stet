@@ -76,10 +76,9 @@ pub type Runner {
   pub readonly classes: Frozen<List<Frozen<Class>>> = Frozen.of(List<Frozen<Class>>()),
   class_changes: Map<(Int, Text), Value?> = Map(),  // None is for what now comes from outside.
   instance: Instance? = none,
-  is_in_hook: Bool = false,
   file_scopes: Map<Int, Int> = Map(),
   max_work: Int,
-  plan: Plan? = none,  // There's none while a file is loaded.
+  plan: Plan = Plan {},
   forks: List<Fork> = [],
   repeats: Set<Repeat> = Set(),
   steps: List<Step> = [],
@@ -117,9 +116,8 @@ pub type Runner {
   watched: Map<Int, Set<Text>> = Map(),
   reassigned: Map<Int, Map<Text, Reassigned>> = Map(),
 
-  // A probe only looks for a skip that comes before a test, in a top level, a hook or a fixture.
-  is_probing: Bool = false,
-  unfollowed_skip: Problem? = none,  // The first statement that it passed over, and that may skip.
+  // The first statement that a probe passed over, and that may skip.
+  unfollowed_skip: Problem? = none,
 
   // What became of functions and classes as the file was loaded.
   pub readonly overwritten_classes: Frozen<Map<Int, Span>> = Frozen.of(Map<Int, Span>()),
@@ -128,6 +126,10 @@ pub type Runner {
   pub readonly used: Frozen<Set<FunctionId>> = Frozen.of(Set<FunctionId>()),
   turned_off: Frozen<Map<Shape, Span>> = Frozen.of(Map<Shape, Span>()),
 }
+
+fn Runner.is_on_a_path(self) -> Bool { @heap.stage.is_on_a_path }
+
+fn Runner.is_in_hook(self) -> Bool { @heap.stage == :in_hook }
 
 pub data FileSkipped { span: Span }
 pub data FileTurnedOff { span: Span }
@@ -152,7 +154,7 @@ pub fn load(suite: Suite, file: Int, shared_skips: [SharedSkip], max_work: Int) 
 
     inner.heap.stage = :registering
     inner.give_away_handlers(0, start)
-    inner.heap.stage = :marking
+    inner.heap.stage = :loaded
   })
 
   match ending {
@@ -279,7 +281,7 @@ fn Runner.new_scope(edit self, parent: Int?) -> Int {
 }
 
 fn Runner.bind(edit self, scope: Int, name: Str, take binding: Binding, span: Span) {
-  if @plan is none {
+  if not @is_on_a_path() {
     @note_overwritten(copy @scopes[scope].variables.get(name), name, span)
   }
 
@@ -304,7 +306,7 @@ fn Runner.note_overwritten(edit self, earlier: Binding?, name: Str, span: Span) 
 }
 
 fn Runner.note_use(edit self, value: Value) {
-  if @plan is none and value.shape is :function(closure) {
+  if not @is_on_a_path() and value.shape is :function(closure) {
     @used.edit_value(used => _ = used.add(closure.function))
   }
 }
@@ -331,7 +333,7 @@ fn Runner.note(edit self, span: Span, take event: Event) {
     span,
     origin: @frames.first()?.span else span,
     event,
-    is_in_hook: @is_in_hook,
+    is_in_hook: @is_in_hook(),
   })
 }
 
@@ -354,9 +356,11 @@ fn Runner.fork_at(edit self, kind: ForkKind, take site: Site, span: Span) -> Boo
     return pinned
   }
 
-  plan = @plan
-    else fail Problem { span, message: "the file's top level depends on something unknown" }
-  way = plan.ways.get(@forks.size) == true
+  if not @is_on_a_path() {
+    fail Problem { span, message: "the file's top level depends on something unknown" }
+  }
+
+  way = @plan.ways.get(@forks.size) == true
   @forks.push(Fork { site, kind, way })
   way
 }

@@ -7,7 +7,7 @@ pub data SharedSkip { ending: Ending, place: Span? }
 // Returns none if the top level has no skip, whether or not it can be followed.
 pub fn shared_skip_in(suite: Suite, file: Int, max_work: Int) -> SharedSkip? {
   if not suite.skips.are_near(file) { return none }
-  var probe = Runner { suite, file, max_work, is_probing: true }
+  var probe = Runner { suite, file, max_work, heap: Heap(:probing_top_level) }
   if probe.load_alone().place is none and probe.unfollowed_skip is none { return none }
 
   var runner = Runner { suite, file, max_work }

@@ -123,7 +123,7 @@ fn Runner.store(edit self, subject: Subject, name: Str, value: Value, span: Span
 
   if subject == :instance and edit @instance is some(instance) {
     instance.attributes[name] = value
-  } else if @plan is not none {
+  } else if @is_on_a_path() {
     @class_changes[(class, "{name}")] = value
   } else {
     if @suite.config.matches(:file_marks, name) {

@@ -13,7 +13,7 @@ type Cases { list: Value?, span: Span }
 
 // Setting one has no effect once the tests are running.
 fn Runner.set_switch(edit self, owner: Shape?, binding: Binding, span: Span) {
-  if @plan is not none { return }
+  if @is_on_a_path() { return }
   @switches.edit_value(switches => switches[owner] = Switch { binding, span })
 }
 
@@ -66,7 +66,7 @@ fn Runner.read_cases(edit self, scope: Int, marks: [Expr]) -> List<Cases> {
 // reach, as one that registers cases does.
 fn Runner.note_decorator(edit self, scope: Int, head: Str, mentions: Set<Text>) {
   some(:value(decorator)) = @find(scope, head) else return
-  if @plan is not none or @heap.name_of(decorator) is not none { return }
+  if @is_on_a_path() or @heap.name_of(decorator) is not none { return }
   var waiting = mentions.map(name => (scope, name)), seen = Set<Shape>()
   while waiting.pop() is some((home, name)) {
     @heap.work += 1

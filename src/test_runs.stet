@@ -21,6 +21,7 @@ type Marks {
 }
 
 fn Runner.run_test(edit self, test: Closure, unfollowed_parameters: Map<Text, Problem>) {
+  @heap.stage = :marking
   code = readable_code(@suite, test.function)
   span = @suite.function(test.function).span
   if @possible_skip is some(place) { @may_skip(place) }
@@ -33,8 +34,8 @@ fn Runner.run_test(edit self, test: Closure, unfollowed_parameters: Map<Text, Pr
   @apply_class_marks(test, edit marks)
   for mark in copy @file_marks.value { @apply_mark(0, mark, edit marks) }
 
-  @heap.stage = :running
   if @instance?.class is some(class) { @run_hooks(class, test, span) }
+  @heap.stage = :in_test
   for (home, patch) in replace(edit marks.patches, []) { @start_patch(home, patch, edit marks) }
   method = if @instance is some(instance) {
     attached(test, :instance, instance.class)

@@ -9,7 +9,7 @@ type AssignedMarks { source: Expr, value: Value, version: Int? }
 type Start { scope: Frozen<Scope>, switches: Switches, unfollowed_errors: Int }
 
 fn Runner.start(self, scope: Int) -> Start? {
-  if @plan is not none { return none }
+  if @is_on_a_path() { return none }
   Start { scope: @scopes[scope], switches: @switches, unfollowed_errors: @unfollowed_errors }
 }
 
@@ -76,7 +76,7 @@ fn Runner.doubt_name(edit self, scope: Int, name: Str, span: Span) {
 
 // Skips the test or doesn't, as outside code decides.
 fn Runner.may_skip(edit self, span: Span) {
-  if @plan is none { @possible_skip = span } else if @fork(:incidental, span) { @skip(span) }
+  if not @is_on_a_path() { @possible_skip = span } else if @fork(:incidental, span) { @skip(span) }
 }
 
 fn Runner.note_assignment(edit self, scope: Int, target: Expr, source: Expr, value: Value) {

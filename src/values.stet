@@ -4,6 +4,7 @@ part operations, collections, builtins, methods, slices, emptiness, sameness, te
 part epochs
 
 import ./expressions { Constant, Relation }
+import ./stages { Stage }
 import ./suites { FunctionId }
 
 // `causes` are the positions of the forks by which a helper chose this as its answer.
@@ -109,12 +110,9 @@ type Answer { is_true: Bool, epoch: Int, cause: Int? }
 
 type Recipe { operation: Text, operands: List<Shape>, epoch: Int? }
 
-// A file is loaded, its fixtures and handlers are given away, and a test's marks are worked out
-// before that test runs.
-pub type Stage = loading | registering | marking | running
-
 pub type Heap {
-  pub stage: Stage = :loading,
+  // The runner keeps this here, since a mark sees less of the heap as shared than a test does.
+  pub stage: Stage,
   objects: List<Frozen<Object>> = [],
   last_stamp: Int = certainly,
   stamps: Map<Recipe, Int> = Map(),
@@ -149,7 +147,7 @@ pub type Heap {
   views: Map<Int, List<Int>> = Map(),  // The objects that look into each collection.
 }
 
-pub fn Heap.new() -> Heap { Heap {} }
+pub fn Heap.new(stage: Stage = :loading) -> Heap { Heap { stage } }
 
 pub fn Heap.size(self) -> Int { @objects.size + @stamps.size }
 
@@ -264,7 +262,7 @@ fn Heap.visible(self, value: Value) -> read Content? {
 
 fn Heap.is_hidden(self, id: Int, reference: Value) -> Bool {
   object = @objects[id]
-  if object.is_shared_later and @stage == :marking { return false }
+  if object.is_shared_later and @stage is :loaded | :marking { return false }
   object.is_shared or (object.is_lent and reference.basis != :preset)
 }
 
