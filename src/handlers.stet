@@ -62,15 +62,15 @@ fn Runner.reassign(edit self, scope: Int, name: Str, is_once: Bool) {
   value = @heap.unknown()
   edit names = @reassigned.get_or_insert(scope, Map())
   is_over = is_once and names.get(name)?.since is none
-  names[name] = Reassigned { value, since: if is_over { none } else { @outside_calls } }
+  names[name] = Reassigned { value, since: if is_over { none } else { @heap.outside_runs } }
 }
 
 // Returns none if the variable holds what the suite last gave it.
 fn Runner.reassigned_value(edit self, scope: Int, name: Str) -> Value? {
   if not @heap.stage.is_after_fixtures { return none }
   edit known = (try @reassigned.get(scope)).get(name) else return none
-  if known.since is some(calls) and calls != @outside_calls {
-    known = Reassigned { value: @heap.unknown(), since: @outside_calls }
+  if known.since is some(runs) and runs != @heap.outside_runs {
+    known = Reassigned { value: @heap.unknown(), since: @heap.outside_runs }
   }
 
   known.value
@@ -79,5 +79,12 @@ fn Runner.reassigned_value(edit self, scope: Int, name: Str) -> Value? {
 // The suite itself gives a variable a value.
 fn Runner.overrule(edit self, scope: Int, name: Str, value: Value) {
   edit known = (@reassigned.get(scope) else return).get(name) else return
-  known = Reassigned { value, since: known.since.map(_ => @outside_calls) }
+  known = Reassigned { value, since: known.since.map(_ => @heap.outside_runs) }
+}
+
+// The last run of outside code is taken to have called no handler.
+fn Runner.keep_variables_through_a_run(edit self) {
+  for _, edit names in @reassigned {
+    for _, edit known in names { known.since = known.since.map(runs => runs + 1) }
+  }
 }

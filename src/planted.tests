@@ -183,3 +183,21 @@ test "what the top level planted stands as a test begins, until outside code run
 
     """
 }
+
+test "between the top level and a test, outside code may await a call, but assigns nothing" {
+  top = """
+    m = AsyncMock()
+    m.save(1)
+    def listen():
+      @on_error
+      def note():
+        global COUNT
+        COUNT += 1
+    listen()
+    COUNT = 0
+    """
+
+  expect verdict_of("m.save.assert_awaited_once()", top) == "effective"
+  expect verdict_of("assert COUNT == 0", top) == "always_true"
+  expect verdict_of("run()\nassert COUNT == 0", top) == "effective"
+}

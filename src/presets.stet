@@ -63,11 +63,16 @@ fn Runner.attribute(edit self, owner: Value, name: Str, is_on_the_way: Bool) -> 
 // which is only taken for the stand-in where it's called, entered or asked for an attribute.
 fn Runner.read_planted(edit self, name: Str) -> Value? {
   planted: Planted = try @planted.get(name)
-  if planted.since == @outside_calls { return planted.value }
+  if planted.since == @heap.outside_runs { return planted.value }
   held = @heap.unknown()
   @presumed[held.shape] = @as_presumed(planted.value)
-  @planted[name] = Planted { value: held, since: @outside_calls }
+  @planted[name] = Planted { value: held, since: @heap.outside_runs }
   held
+}
+
+// The last run of outside code is taken to have replaced nothing.
+fn Runner.keep_planted_through_a_run(edit self) {
+  for _, edit planted in @planted { planted.since += 1 }
 }
 
 fn Runner.as_presumed(self, value: Value) -> Value { @presumed.get(value.shape) else value }
@@ -167,7 +172,7 @@ fn Runner.plant(edit self, name: Str, value: Value, span: Span) {
     _ = @planted.swap_remove(name)
     if name.starts_with("?") { @replaced.add(name) }
   } else {
-    @planted[name] = Planted { value, since: @outside_calls }
+    @planted[name] = Planted { value, since: @heap.outside_runs }
   }
 }
 

@@ -16,7 +16,6 @@ fn Runner.give_away_within_reach(edit self, span: Span) {
 }
 
 fn Runner.note_outside_run(edit self, span: Span) {
-  @outside_calls += 1
   @give_away_functions(@heap.note_outside_run(), span)
 }
 

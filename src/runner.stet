@@ -90,7 +90,6 @@ pub type Runner {
   managers: Map<Shape, Manager> = Map(),
   planted: Map<Text, Planted> = Map(),  // The stand-ins that have taken the place of outside names.
   presumed: Map<Shape, Value> = Map(),  // The stand-in that each outside value may still be.
-  outside_calls: Int = 0,  // How often outside code has run, and so could have replaced those.
   replaced: Set<Text> = Set(),  // Attributes of instances that were given any other value.
   adopted: Map<Shape, Value> = Map(),  // Those for outside values that were given a preset answer.
   uncalled: Map<Shape, (Value, Text)> = Map(),  // The two parts of each `m.assert_called`.
@@ -147,10 +146,11 @@ pub fn load(suite: Suite, file: Int, shared_skips: [SharedSkip], max_work: Int) 
     inner.turned_off = Frozen.of(inner.find_turned_off())
     inner.give_away_hooks(start)
 
-    // What the top level planted last is still there as a test begins.
-    calls = inner.outside_calls
+    // Outside code runs between the top level and a test. It may call or await a stand-in, but what
+    // the top level planted or assigned last is still there as the test begins.
     inner.give_away_within_reach(start)
-    inner.outside_calls = calls
+    inner.keep_planted_through_a_run()
+    inner.keep_variables_through_a_run()
 
     inner.heap.stage = :registering
     inner.give_away_handlers(0, start)

@@ -137,7 +137,7 @@ pub type Heap {
   exposed: Set<Shape> = Set(),         // Collections that its operators had, or changed once lent.
 
   pub work: Int = 0,
-  outside_runs: Int = 0,
+  pub readonly outside_runs: Int = 0,  // How often outside code has run.
 
   // The attributes that were set on shared stand-ins since outside code last ran.
   standing: Map<(Shape, Text), Value> = Map(),
