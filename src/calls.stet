@@ -52,11 +52,11 @@ fn Runner.prepare_call(
     }
 
     held = @attribute(value, name, is_on_the_way: true)
-    found = @as_presumed(held)
-    if subject_in(value) is none { found } else { @as_adopted(found) }
+    found = @placements.as_presumed(held)
+    if subject_in(value) is none { found } else { @placements.as_adopted(found) }
   } else {
     value = @evaluate_passed(scope, target)
-    @as_adopted(@as_presumed(value))
+    @placements.as_adopted(@placements.as_presumed(value))
   }
 
   var role = @role_of(callee, target, call_roles)

@@ -231,7 +231,7 @@ fn Runner.call_manager(edit self, call: Call) -> Value {
 // Any manager that the settings don't name is taken to let errors through.
 fn Runner.manage(edit self, scope: Int, source: Expr, target: Expr?, body: [Statement]) -> Flow {
   written = @evaluate(scope, source)
-  handle = @as_presumed(written)
+  handle = @placements.as_presumed(written)
   manager: Manager? = @managers.get(handle.shape)
   is_outside = manager is none and @heap.stand_in(handle) is none
   if is_outside { @enter_or_leave(handle, source.span) }

@@ -1,9 +1,6 @@
 // Making stand-ins, presetting them, and putting them in the place of outside code.
 part of runner
 
-// What an outside name held, when outside code had run `since` times.
-type Planted { value: Value, since: Int }
-
 fn Runner.slot(self, attribute: Str) -> Slot {
   if @suite.config.matches(:preset_answers, attribute) { return :answer }
   if @suite.config.matches(:computed_answers, attribute) {
@@ -42,8 +39,8 @@ fn Runner.attribute(edit self, owner: Value, name: Str, is_on_the_way: Bool) -> 
     return @own_attribute(owner, name) else @outside_attribute(subject, name)
   }
 
-  if @adopted.get(owner.shape) is some(stand_in) and @slot(name) == :answer {
-    return @heap.answer_of(stand_in)
+  if @placements.is_adopted(owner) and @slot(name) == :answer {
+    return @heap.answer_of(@placements.as_adopted(owner))
   }
 
   if @heap.stand_in(owner) is not none {
@@ -52,37 +49,16 @@ fn Runner.attribute(edit self, owner: Value, name: Str, is_on_the_way: Bool) -> 
   }
 
   if @heap.name_of(owner) is some(owner_name)
-      and @read_planted("{owner_name}.{name}") is some(held) {
+      and @placements.value_at("{owner_name}.{name}", edit @heap) is some(held) {
     return held
   }
 
   @patched_member(owner, name) else @heap.attribute(owner, name)
 }
 
-// Once outside code has run, it decides what the name holds. That's then a value from outside,
-// which is only taken for the stand-in where it's called, entered or asked for an attribute.
-fn Runner.read_planted(edit self, name: Str) -> Value? {
-  planted: Planted = try @planted.get(name)
-  if planted.since == @heap.outside_runs { return planted.value }
-  held = @heap.unknown()
-  @presumed[held.shape] = @as_presumed(planted.value)
-  @planted[name] = Planted { value: held, since: @heap.outside_runs }
-  held
-}
-
-// The last run of outside code is taken to have replaced nothing.
-fn Runner.keep_planted_through_a_run(edit self) {
-  for _, edit planted in @planted { planted.since += 1 }
-}
-
-fn Runner.as_presumed(self, value: Value) -> Value { @presumed.get(value.shape) else value }
-
-// Calling a class whose method is patched is taken to give an instance of it.
 fn Runner.patched_member(edit self, instance: Value, name: Str) -> Value? {
-  if @planted.is_empty() { return none }
-  held = try @read_planted("{try @heap.name_of_maker(instance)}.{name}")
-  member = @as_presumed(held)
-  if @heap.name_of(instance) is some(own) and @replaced.has("{own}.{name}") { return none }
+  held = try @placements.member_of(instance, name, edit @heap)
+  member = @placements.as_presumed(held)
 
   // A property is called as it's read.
   kind: Value? = @heap.stand_in(member)?.attributes.get("new_callable")
@@ -96,7 +72,7 @@ fn Runner.patched_member(edit self, instance: Value, name: Str) -> Value? {
 
 // Returns what `m.assert_called` gives without its brackets, which outside code has no say in.
 fn Runner.uncalled_assertion(edit self, owner: Value, name: Str, written: Expr) -> Value? {
-  spy = @as_adopted(owner)
+  spy = @placements.as_adopted(owner)
   if not @heap.may_have_method(spy, name) { return none }
   if not @suite.config.matches(:assertions, written.dotted_name() else "?.{name}") { return none }
   method = @heap.make(:stand_in(StandIn {}))
@@ -113,7 +89,7 @@ fn Runner.evaluate_owner(edit self, scope: Int, expr: Expr) -> Value {
     @evaluate_passed(scope, expr)
   }
 
-  @as_presumed(value)
+  @placements.as_presumed(value)
 }
 
 fn Runner.set_attribute(edit self, owner: Value, name: Str, value: Value, span: Span) {
@@ -135,7 +111,8 @@ fn Runner.set_attribute(edit self, owner: Value, name: Str, value: Value, span: 
   }
 
   // A setter may run, but isn't taken to do more than look while stand-ins are being set up.
-  is_setup = @heap.stand_in(@as_presumed(value)) is not none or @slot(name) is not :attribute(_)
+  is_setup =
+    @heap.stand_in(@placements.as_presumed(value)) is not none or @slot(name) is not :attribute(_)
   if is_setup { @look_at([owner]) } else { @give_away_within_reach(span) }
   @give_away([owner], span)
   if @slot(name) is :attribute(_) and @heap.is_outside_object(owner) {
@@ -149,31 +126,23 @@ fn Runner.set_attribute(edit self, owner: Value, name: Str, value: Value, span: 
   owner_name = @heap.name_of(owner) else return @give_away([value], span)
 
   // An outside value that's given a preset answer must be a stand-in that was made elsewhere.
-  if @slot(name) == :answer and not @adopted.has(owner.shape) {
+  if @slot(name) == :answer and not @placements.is_adopted(owner) {
     stand_in = @heap.make(:stand_in(StandIn {}))
-    @adopted[owner.shape] = stand_in
+    @placements.adopt(owner, stand_in)
     @plant(owner_name, stand_in, span)
     @give_away([stand_in], span)
   }
 
-  if @slot(name) is not :attribute(_) and @adopted.has(owner.shape) {
-    @preset(@as_adopted(owner), name, value, span)
+  if @slot(name) is not :attribute(_) and @placements.is_adopted(owner) {
+    @preset(@placements.as_adopted(owner), name, value, span)
   } else {
     @plant("{owner_name}.{name}", value, span)
   }
 }
 
-// Gives an outside name a new value. Only a stand-in is remembered there, since reading back any
-// other value checks the code that keeps it.
 fn Runner.plant(edit self, name: Str, value: Value, span: Span) {
-  presumed = @as_presumed(value)
-  @put_within_reach(presumed, span)
-  if @heap.stand_in(presumed) is none {
-    _ = @planted.swap_remove(name)
-    if name.starts_with("?") { @replaced.add(name) }
-  } else {
-    @planted[name] = Planted { value, since: @heap.outside_runs }
-  }
+  @put_within_reach(@placements.as_presumed(value), span)
+  @placements.plant(name, value, @heap)
 }
 
 // Reads `patch("a.b")` or `patch.object(a, "b")`. One more argument replaces the stand-in.
@@ -193,17 +162,14 @@ fn Runner.patcher(edit self, call: Call) -> Manager {
 
 // Handles a patch that's started and stopped by hand. Returns none for any other call.
 fn Runner.call_on_patch(edit self, call: Call) -> Value? {
-  if call.method == "stopall" {
-    for name in replace(edit @started, []) { @unpatch(name, none) }
-  }
-
+  if call.method == "stopall" { @placements.stop_all(edit @heap) }
   some(:patches(name, value, _)) = copy @managers.get((try call.receiver).shape) else return none
   match try call.method {
     "start" => {
       @plant(name, value, call.span)
-      @started.push(name)
+      @placements.note_started(name)
     }
-    "stop" => @unpatch(name, none)
+    "stop" => @placements.unpatch(name, none, edit @heap)
     else => return none
   }
 
@@ -218,9 +184,6 @@ fn Runner.enter(edit self, manager: Value) -> Value {
   if is_preset { @heap.call_stand_in(method, []) } else { @heap.unknown() }
 }
 
-// Returns the stand-in that an outside value has turned out to be, or else that value.
-fn Runner.as_adopted(self, value: Value) -> Value { @adopted.get(value.shape) else value }
-
 fn Runner.with_patch(
   edit self,
   scope: Int,
@@ -229,18 +192,13 @@ fn Runner.with_patch(
   span: Span,
   body: [Statement],
 ) -> Flow {
-  before: Planted? = @planted.get(name)
+  before = @placements.before_patch(name)
   @plant(name, value, span)
   flow = @execute_block(scope, body) catch Raised(raised) {
-    @unpatch(name, before)
+    @placements.unpatch(name, before, edit @heap)
     fail raised
   }
 
-  @unpatch(name, before)
+  @placements.unpatch(name, before, edit @heap)
   flow
-}
-
-fn Runner.unpatch(edit self, name: Str, before: Planted?) {
-  @heap.note_change()
-  if before is some(planted) { @planted[name] = planted } else { _ = @planted.swap_remove(name) }
 }

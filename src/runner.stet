@@ -30,6 +30,7 @@ import ./expressions { Argument, Constant, Expr, Joiner, Relation }
 import ./lexer { Problem, Span }
 import ./modules
 import ./paths { Ending, Fork, ForkKind, Path, Plan, Repeat, Site }
+import ./placements { Placements }
 import ./scripts { Code, Member, switch_name }
 import ./statements { Arm, Attempt, Import, Loop, Statement }
 import ./steps { Event, Step }
@@ -88,12 +89,8 @@ pub type Runner {
   handling: Raised? = none,  // What a bare `raise` raises again.
   caught: Map<Shape, Raised> = Map(),
   managers: Map<Shape, Manager> = Map(),
-  planted: Map<Text, Planted> = Map(),  // The stand-ins that have taken the place of outside names.
-  presumed: Map<Shape, Value> = Map(),  // The stand-in that each outside value may still be.
-  replaced: Set<Text> = Set(),  // Attributes of instances that were given any other value.
-  adopted: Map<Shape, Value> = Map(),  // Those for outside values that were given a preset answer.
+  placements: Placements = Placements(),
   uncalled: Map<Shape, (Value, Text)> = Map(),  // The two parts of each `m.assert_called`.
-  started: List<Text> = [],  // The names that were patched without a `with`.
   pinned_forks: Int = 0,
   has_turned: Bool = false,
   choices: Set<Int> = Set(),  // The forks by which helpers have chosen their answers.
@@ -149,7 +146,7 @@ pub fn load(suite: Suite, file: Int, shared_skips: [SharedSkip], max_work: Int) 
     // Outside code runs between the top level and a test. It may call or await a stand-in, but what
     // the top level planted or assigned last is still there as the test begins.
     inner.give_away_within_reach(start)
-    inner.keep_planted_through_a_run()
+    inner.placements.keep_through_a_run()
     inner.keep_variables_through_a_run()
 
     inner.heap.stage = :registering
