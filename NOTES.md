@@ -64,8 +64,8 @@ The owner has settled the first seven.
 - What a file's fixture may change counts for every test that loads the file, whether or not it asks
   for the fixture, and even if the fixture only reads the list. A `skipif` comes first, and so still
   sees the variable that's assigned under `global`.
-- A fixture assigns its `global` once, before the test. A handler may do so whenever outside code runs.
-  A function under `@contextmanager` is no handler.
+- A fixture assigns its `global` once, before the test. A callback may do so whenever outside code runs.
+  A function under `@contextmanager` is no callback.
 - An outside `with`, a loop over an outside value, a setter and an import count as calls of outside
   code, for how long an attribute stands on a stand-in, or a stand-in on a real object. Reading a
   property doesn't, except for records such as `called`.

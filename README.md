@@ -99,7 +99,7 @@ marks and fixtures of a class, and the ways in which an heir may be out of sight
 fixtures are checked against a model of `accepted_skips`, and to see that naming one changes nothing
 for a test that doesn't use it. Drawn hooks and fixtures are checked against a model of which always
 skip, and drawn top levels to count in a `conftest.py` as in a helper. Others show which variables a
-fixture or a handler leaves unknown, and how long a stand-in stays on a real object. A table compares
+fixture or a callback leaves unknown, and how long a stand-in stays on a real object. A table compares
 each use of an outside value that may raise an error with a call in its place. What the runner does
 with those was written from pytest's rules, and isn't compared with pytest. A table of tests is checked
 beside each of a table of files that they don't import, which must change nothing. The built program is

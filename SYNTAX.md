@@ -107,9 +107,10 @@ it depends on a loop over its own data that may or may not be empty, or if it us
 iterator after changing its source. An assertion on a collection counts once outside code has a say
 in which items it has, as in `assert not {f()} - {1}`.
 
-**Fixtures and handlers.** Outside code may call any decorated function that isn't a test, even one
-that's outside the syntax. So a list or a dict that it names may change, and a variable that it assigns
-under `global` or `nonlocal` comes from outside. That includes what its helpers name and assign.
+**Fixtures and callbacks.** A *callback* is any other decorated function that isn't a test. Outside code
+may call either, even one that's outside the syntax. So a list or a dict that it names may change, and a
+variable that it assigns under `global` or `nonlocal` comes from outside. That includes what its helpers
+name and assign.
 
 **What's assumed.**
 - Conditions are unrelated, unless one is the same as another, its opposite, or a part of it.

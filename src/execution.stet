@@ -120,7 +120,7 @@ fn Runner.assign(edit self, scope: Int, target: Expr, value: Value) {
   match target.form {
     :name(name) => {
       @bind(scope, name, :value(value), target.span)
-      @show_to_handlers(scope, name, value, target.span)
+      @show_to_callbacks(scope, name, value, target.span)
     }
     :tuple(targets) | :list(targets) => {
       items = @unpacked(value, targets.size, target.span)

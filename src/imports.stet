@@ -8,14 +8,14 @@ fn Runner.load_file(edit self, file: Int) -> Int {
   if script.damage is some(problem) { fail problem }
   scope = @new_scope(none)
   @file_scopes[file] = scope
-  earlier_handlers = @handlers.size
+  earlier_callbacks = @callbacks.waiting.size
   if @heap.stage == :probing_top_level {
     @load_what_can_be(scope, file)
   } else {
     _ = @execute_block(scope, script.top_level)
   }
 
-  if @is_on_a_path() { @give_away_handlers(earlier_handlers, start_of(file)) }
+  if @is_on_a_path() { @give_away_callbacks(earlier_callbacks, start_of(file)) }
   scope
 }
 

@@ -23,7 +23,7 @@ part class_fixtures
 part exposure
 part always_skips
 part shared_skips
-part handlers
+part callbacks
 
 import ./config { Key }
 import ./expressions { Argument, Constant, Expr, Joiner, Relation }
@@ -90,6 +90,7 @@ pub type Runner {
   caught: Map<Shape, Raised> = Map(),
   managers: Map<Shape, Manager> = Map(),
   placements: Placements = Placements(),
+  callbacks: Callbacks = Callbacks {},
   uncalled: Map<Shape, (Value, Text)> = Map(),  // The two parts of each `m.assert_called`.
   pinned_forks: Int = 0,
   has_turned: Bool = false,
@@ -106,11 +107,6 @@ pub type Runner {
   possible_skip: Span? = none,
   switches: Switches = Frozen.of(Map<Shape?, Switch>()),
   unfollowed_errors: Int = 0,
-
-  // What fixtures and decorated handlers may change. The maps are by scope.
-  handlers: List<Closure> = [],  // Those whose files are still being loaded.
-  watched: Map<Int, Set<Text>> = Map(),
-  reassigned: Map<Int, Map<Text, Reassigned>> = Map(),
 
   // The first statement that a probe passed over, and that may skip.
   unfollowed_skip: Problem? = none,
@@ -147,10 +143,10 @@ pub fn load(suite: Suite, file: Int, shared_skips: [SharedSkip], max_work: Int) 
     // the top level planted or assigned last is still there as the test begins.
     inner.give_away_within_reach(start)
     inner.placements.keep_through_a_run()
-    inner.keep_variables_through_a_run()
+    inner.callbacks.keep_through_a_run()
 
     inner.heap.stage = :registering
-    inner.give_away_handlers(0, start)
+    inner.give_away_callbacks(0, start)
     inner.heap.stage = :loaded
   })
 

@@ -3,7 +3,7 @@
 // Only a path has a plan, so nothing else can fork. Without one, a top level is followed just one
 // way, on which outside code raises no error.
 pub table Stage     | is_on_a_path: Bool | is_after_fixtures: Bool {
-  // A test's file is loaded, and then its fixtures and handlers are given to outside code. Each
+  // A test's file is loaded, and then its fixtures and callbacks are given to outside code. Each
   // path starts from a copy of the state in which that ends.
   loading           | false              | false
   registering       | false              | false

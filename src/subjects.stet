@@ -7,7 +7,7 @@ type Instance {
   preparation: Frozen<Preparation>,
   attributes: Map<Text, Value> = Map(),
   is_given_away: Bool = false,
-  watched: Map<Text, Bool> = Map(),  // What its callbacks name, and whether they may set that.
+  watched: Map<Text, Bool> = Map(),  // What kept functions name, and whether they may set that.
   unseen: Set<Text> = Set(),  // What outside code can get at, and was stored since that last ran.
 }
 

@@ -82,7 +82,7 @@ type Object {
   truth: Question,
   is_outside: Bool,
   is_shared: Bool = false,
-  // That's only due to a fixture or a handler, so not yet for a mark.
+  // That's only due to a fixture or a callback, so not yet for a mark.
   is_shared_later: Bool = false,
 
   // Outside code can get this collection as a stand-in's answer. Getting it the same way in the

@@ -148,7 +148,7 @@ check(
 setting = "".join(f"@fixture\ndef db{n}():\n global A{n}\n A{n} = f(ROWS)\n yield\nA{n} = None\n" for n in range(100))
 readers = "".join(f"def test_{n}(): assert A{n % 100}.total == len(ROWS)\n" for n in range(100_000))
 check("many_globals", {"test_a.py": "ROWS = [1]\n" + setting + readers}, effective=100_000)
-check_body("many_handlers", "a = []\n" + "@on_error\ndef b(*c): a.append(c)\n" * 20_000 + "assert a == []", "effective")
+check_body("many_callbacks", "a = []\n" + "@on_error\ndef b(*c): a.append(c)\n" * 20_000 + "assert a == []", "effective")
 check_body("many_replacements", "a.b = Mock()\n" + "f()\nc = a.b\n" * 50_000 + "assert c", "effective")
 check_body("many_setters", "try:\n" + " a.b = 1\n" * 500 + "except KeyError: raise\nassert f()", "effective")
 

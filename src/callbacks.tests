@@ -1,4 +1,4 @@
-// What fixtures and decorated handlers do to the variables around them.
+// What fixtures and callbacks do to the variables around them.
 import ./trial { indented, method_verdict, report_on, verdict_of, verdicts_in }
 
 test "a variable that a fixture assigns under `global` comes from outside" {
@@ -49,7 +49,7 @@ test "a variable that a fixture assigns under `global` comes from outside" {
     """
 }
 
-test "a fixture or a handler that's outside the syntax may still change a list" {
+test "a fixture or a callback that's outside the syntax may still change a list" {
   source = """
     import pytest
 
@@ -107,7 +107,7 @@ table Home | keyword: Str | code: Str {
   early    | "global"     | "@fixture(autouse=True)\nACT\nSTART\ndef test_it():\nTEST"
   helper   | "global"     | "START\nACT\n@fixture\ndef app(): yield act()\ndef test_it(app):\nTEST"
   in_class | "global"     | "START\nclass TestA:\n  @fixture(autouse=True)\n  ACT\n  def test_it(self):\n  TEST"
-  handler  | "global"     | "START\n@on_error\nACT\nact = None\ndef test_it():\nTEST"
+  callback | "global"     | "START\n@on_error\nACT\nact = None\ndef test_it():\nTEST"
   inner    | "global"     | "START\ndef test_it():\n  @on_error\n  ACT\nTEST"
   local    | "nonlocal"   | "def test_it():\n  START\n  @on_error\n  ACT\nTEST"
   late     | "nonlocal"   | "def test_it():\n  @on_error\n  ACT\n  START\nTEST"
@@ -176,7 +176,7 @@ test "a mark sees the variables as they are before any fixture runs" {
   }
 }
 
-test "a fixture sets its variable once, but a handler may at any call" {
+test "a fixture sets its variable once, but a callback may at any call" {
   check = "before = DB\nrun()\nassert DB == before"
   expect verdict_of(check, connecting) == "self_comparison"
   expect verdict_of(check, connecting.replace("@fixture", "@on_event")) == "effective"
@@ -211,9 +211,9 @@ test "that goes for a helper file's variables, wherever they're read" {
   ]) == ["test_a: {verdict}"]
 }
 
-test "a handler may fill what's on self, or what's its default, but its locals are its own" {
-  handler = "@on_error\ndef note(*args): self.seen.append(args)"
-  expect method_verdict("{handler}\nself.seen = []\nrun()\nassert self.seen == []") == "effective"
+test "a callback may fill what's on self, or what's its default, but its locals are its own" {
+  callback = "@on_error\ndef note(*args): self.seen.append(args)"
+  expect method_verdict("{callback}\nself.seen = []\nrun()\nassert self.seen == []") == "effective"
   for (note, verdict) in [
     ("def note(*args, seen=seen): seen.append(args)", "effective"),
     ("def note(*args):\n  seen = list(args)", "always_true"),
