@@ -9,7 +9,7 @@ pub fn always_skipping_fixtures(suite: Suite, file: Int, max_work: Int) -> List<
   if fixtures.is_empty() { return [] }
   var runner = Runner { suite, file, max_work, heap: Heap(:probing_top_level) }
   scope = runner.load_file(file) catch _ { return [] }
-  runner.steps.clear()
+  runner.path.steps.clear()
   fixtures.filter(function => {
     runner.always_skips(Closure { function, scope, header: none, attachment: :plain })
   })

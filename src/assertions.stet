@@ -78,7 +78,7 @@ fn Runner.assert_true(edit self, condition: Value, span: Span) {
   if truth is :known(false, _) and @reopens(:assertion, true, causes, span) { truth = :open(true) }
   match truth {
     :known(true, basis) => {
-      @asserted.add(span)
+      @path.asserted.add(span)
       if @is_in_hook() { @heap.settle_for_branches(condition, true) }
       @repeat(:assertion, true, causes, span)
       @note(span, if causes.is_empty() { :held_anyway(basis) } else { :held_again(basis) })
@@ -90,14 +90,14 @@ fn Runner.assert_true(edit self, condition: Value, span: Span) {
     :open(false) => {
       // The code under test has no say in this, so in a suite that passes, it holds. But after a
       // fork, it may hold only on some other path.
-      if not @forks.is_empty() and condition.basis == :plain { @note(span, :guessed) }
+      if not @path.forks.is_empty() and condition.basis == :plain { @note(span, :guessed) }
       @note(span, :held_anyway(condition.basis))
     }
     :open(true) if @heap.may_be_given(condition, true) => @note(span, :guessed)
     :open(true) => {
       may_be_caught = not @shields.is_empty() and @is_on_a_path()
       may_break = may_be_caught or @aim_at(:assertion, span) is not none
-      at = @forks.size
+      at = @path.forks.size
       holds = not may_break or @fork(:assertion, span)
       @heap.settle(condition, holds, cause: if holds { none } else { at })
       if not holds { @break_assertion(span) }

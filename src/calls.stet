@@ -121,7 +121,7 @@ fn Runner.foregone_result(edit self, call: Call, is_written_twice: Bool) -> Valu
   [left, right, ..] = call.operands() else return none
   if @heap.stand_in(call.callee) is not none { return none }
   basis = values.basis_of([left, right]).with_also(:itself)
-  is_on_any_path = is_written_twice or basis == :preset or @forks.size + @pinned_forks == 0
+  is_on_any_path = is_written_twice or basis == :preset or @path.forks.size + @pinned_forks == 0
   is_one_value = @heap.is_same_value(left, right) or (left.shape == right.shape and is_on_any_path)
   if is_one_value { values.constant(:flag(true), basis) } else { none }
 }
@@ -258,7 +258,7 @@ fn Runner.call_helper(edit self, helper: Closure, call: Call) -> Value {
 
   // Recursion on unknown data is followed as far as a loop over it would be.
   active = @frames.filter(frame => frame.function == helper.function)
-  if active.size > max_open_rounds and active[0].forks_before < @forks.size {
+  if active.size > max_open_rounds and active[0].forks_before < @path.forks.size {
     fail Halt { ending: :cut }
   }
 
@@ -266,7 +266,7 @@ fn Runner.call_helper(edit self, helper: Closure, call: Call) -> Value {
   scope = @scope_for_call(helper, positional.first(), call.span)
   @bind_arguments(scope, helper, code, positional, call)
   @note(call.span, :entered)
-  @frames.push(Frame { span: call.span, function: helper.function, forks_before: @forks.size })
+  @frames.push(Frame { span: call.span, function: helper.function, forks_before: @path.forks.size })
   flow = @execute_block(scope, code.body)
   frame = @frames.pop() else panic("a helper's frame stays until it returns")
   result = if flow is :returned(value) {

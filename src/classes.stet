@@ -291,7 +291,7 @@ pub fn Runner.unfollowed_tests_of(self, class: Int) -> List<(FunctionId, Problem
   methods = @classes[class].lineage().flat_map(at => @suite.methods_in(@classes[at].id))
   methods.filter_map(method => match try unknown.get(@suite.function(method).name) {
     :unreadable(problem) => (method, problem)
-    :value(_) if @used.has(method) and not @overwritten.has(method) => (
+    :value(_) if @fates.used.has(method) and not @fates.overwritten.has(method) => (
       method,
       Problem {
         span: @suite.class(@classes[class].id).span,

@@ -63,12 +63,12 @@ fn Discovery.doubt_loaded(edit self, suite: Suite, file: Int, loaded: Runner) {
 // Outside code may make a test class out of one that it's given. If that's a test class already,
 // it's taken to be run as it is.
 fn Discovery.doubt_given_away(edit self, suite: Suite, loaded: Runner) {
-  for at, span in loaded.given_classes.value {
+  for at, span in loaded.fates.given_classes.value {
     class = loaded.classes[at]
     is_marked = loaded.is_marked_for_tests(at, suite.class(class.id).name)
     runs_itself = (class.has_test_base() or (is_marked and not loaded.has_member(at, "__init__")))
       and suite.is_test_file(class.id.file)
-      and not (loaded.overwritten_classes.has(at) or loaded.is_turned_off(at))
+      and not (loaded.fates.overwritten_classes.has(at) or loaded.is_turned_off(at))
     if runs_itself { continue }
     problem = Problem { span, message: "its class is given to outside code here, which may run it" }
     for test in loaded.tests_of(at) {

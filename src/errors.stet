@@ -36,7 +36,7 @@ type Manager =
 fn Runner.may_raise(edit self, span: Span) {
   shield: Shield = @shields.last() else return
   if not @is_on_a_path() {
-    @unfollowed_errors += 1
+    @top_level.unfollowed_errors += 1
     return
   }
 
@@ -282,7 +282,7 @@ fn Runner.expect_error(
   span: Span,
   body: fn(edit Runner) -> Flow fails Raised | Halt | Problem | TooDeep | ShortCircuit,
 ) -> Flow {
-  forks_before = @forks.size + @pinned_forks
+  forks_before = @path.forks.size + @pinned_forks
   match take @shielded(span, :raising, body) {
     :raised(error) => {
       var raised = copy error
@@ -292,7 +292,7 @@ fn Runner.expect_error(
     }
     :finished(_) => {
       // The suite's own code, such as 1 / 0, may raise in ways that the checker doesn't know.
-      if @forks.size + @pinned_forks == forks_before {
+      if @path.forks.size + @pinned_forks == forks_before {
         fail Problem {
           span,
           message: "no code under test runs here, and the checker can't tell what else raises",

@@ -158,9 +158,9 @@ fn Runner.decide_guards(edit self) {
   if @guards.is_empty() { return }
   for earlier_guards, guard in replace(edit @guards, []) {
     // The path shows a guard where it really comes, and nothing of a side that's abandoned.
-    right_side = @steps.split_off(guard.steps_before + earlier_guards)
+    right_side = @path.steps.split_off(guard.steps_before + earlier_guards)
     if @decide(guard.condition, guard.span) != guard.needs { fail ShortCircuit { id: guard.id } }
-    @steps.append(right_side)
+    @path.steps.append(right_side)
   }
 }
 
@@ -184,7 +184,7 @@ fn Runner.junction(edit self, scope: Int, joiner: Joiner, parts: [Expr]) -> Valu
       condition: result,
       needs: is_and,
       span: parts[0].span.through(parts[at - 1].span),
-      steps_before: @steps.size,
+      steps_before: @path.steps.size,
     })
 
     right = @evaluate(scope, parts[at]) catch ShortCircuit(circuit) {

@@ -85,7 +85,10 @@ fn Runner.give_away_subject(edit self, given: Subject, span: Span) -> List<Value
   class = @class_of(given)
   is_self = @is_test_class(class)
   if not is_self and @is_on_a_path() { fail own_instance(span) }
-  if not is_self { @given_classes.edit_value(spans => spans[class] = span) }
+  if not is_self {
+    @fates.given_classes.edit_value(spans => spans[class] = span)
+  }
+
   if is_self and edit @instance is some(instance) { instance.is_given_away = true }
   subject: Subject = if is_self { :instance } else { given }
   var found = List<Value>()

@@ -84,7 +84,7 @@ pub fn Runner.fixtures_used_by(self, test: Closure) -> List<Text> {
   }
 
   headers.flat_map(header => @headers[header else return []].fixtures)
-    + @read_fixtures(0, @file_marks.value)
+    + @read_fixtures(0, @top_level.file_marks.value)
 }
 
 fn Runner.scope_of_decorators(edit self, outer: Int, header: Int?) -> Int {

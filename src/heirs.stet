@@ -102,11 +102,11 @@ fn as_run_by(suite: Suite, class: ClassId, test: FunctionId, take verdict: Verdi
 
 // Notes why a method wouldn't be run, in case no class turns out to run it.
 fn Discovery.note_unclaimed(edit self, suite: Suite, file: Int, loaded: Runner) {
-  for at, span in loaded.overwritten_classes.value {
+  for at, span in loaded.fates.overwritten_classes.value {
     if loaded.classes[at].id.file == file { @overwritten_classes[loaded.classes[at].id] = span }
   }
 
-  for method in loaded.used.value {
+  for method in loaded.fates.used.value {
     if suite.class_of(method) is none { continue }
     message =
       "it's used as a value here or in a file that imports it, by something that may call it"

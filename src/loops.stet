@@ -118,7 +118,7 @@ fn Runner.has_another_item(
   if not is_outside { @has_guessed_a_length = true }
 
   // Each round has its own site, or a pin could make a collection endless.
-  at = @forks.size
+  at = @path.forks.size
   has_item =
     @fork(if is_outside { :outside } else { :incidental }, Span { ..span, end: span.end + rounds })
   if is_first {
@@ -132,7 +132,7 @@ fn Runner.while_loop(edit self, scope: Int, condition: Expr, bodies: Loop) -> Fl
   pinned_before = @pinned_forks
   var open_rounds = 0, chosen_rounds = 0, has_run = false
   while open_rounds <= max_open_rounds and chosen_rounds <= max_chosen_rounds {
-    forks_before = @forks.size
+    forks_before = @path.forks.size
     pinned_before_round = @pinned_forks
     value = @evaluate(scope, condition)
     if not @decide(value, condition.span) {
@@ -141,17 +141,17 @@ fn Runner.while_loop(edit self, scope: Int, condition: Expr, bodies: Loop) -> Fl
     }
 
     has_run = true
-    if @forks.size > forks_before { @note_open_round() }
+    if @path.forks.size > forks_before { @note_open_round() }
     if @heap.is_outside_object(value) { @heap.stir() }
 
     // A loop that counts up to a known limit ends by itself, however often its body forks.
-    is_counting = @forks.size == forks_before and is_ordering(condition)
+    is_counting = @path.forks.size == forks_before and is_ordering(condition)
     if @round(scope, bodies.body) is some(flow) { return flow }
-    if @forks.size == forks_before or is_counting { continue }
+    if @path.forks.size == forks_before or is_counting { continue }
 
     // A helper's answer is one condition, so if a pin holds that, its other forks open nothing.
     is_held = @pinned_forks > pinned_before_round
-      and every at in forks_before..@forks.size { @choices.has(at) }
+      and every at in forks_before..@path.forks.size { @choices.has(at) }
     if is_held { chosen_rounds += 1 } else { open_rounds += 1 }
   }
 

@@ -6,7 +6,7 @@ part of runner
 fn Runner.repeat(edit self, kind: ForkKind, way: Bool, causes: Set<Int>, span: Span) {
   if @aim_at(kind, span) is some(wanted) {
     if way == wanted {
-      @has_turned = true
+      @path.has_turned = true
     } else if not causes.is_empty() and not @are_before_pin(causes) {
       fail Halt { ending: :unmoved }
     }
@@ -14,7 +14,7 @@ fn Runner.repeat(edit self, kind: ForkKind, way: Bool, causes: Set<Int>, span: S
 
   if not causes.is_empty() and @plan.pin is none {
     fork = Fork { site: @site(span), kind, way }
-    @repeats.add(Repeat { fork, causes: causes.keys(), forks_before: @forks.size })
+    @path.repeats.add(Repeat { fork, causes: causes.keys(), forks_before: @path.forks.size })
   }
 }
 
@@ -24,7 +24,7 @@ fn Runner.aim_at(self, kind: ForkKind, span: Span) -> Bool? {
   if @pinned_forks > 0 and aim.kind == kind and aim.site == @site(span) { aim.way } else { none }
 }
 
-fn Runner.is_seeking_aim(self) -> Bool { @plan.pin?.aim is not none and not @has_turned }
+fn Runner.is_seeking_aim(self) -> Bool { @plan.pin?.aim is not none and not @path.has_turned }
 
 // Returns whether to take an assertion for open, although forks before the pin have doomed it. If
 // it passes elsewhere, and the pinned fork only leads around it, its failure isn't that fork's.
@@ -37,7 +37,7 @@ fn Runner.reopens(
 ) -> Bool {
   if not @are_before_pin(causes) or @plan.pin?.asserted.has(span) == true { return false }
   fork = Fork { site: @site(span), kind, way: passing_way }
-  @bypassed.add(Repeat { fork, causes: causes.keys(), forks_before: @forks.size })
+  @path.bypassed.add(Repeat { fork, causes: causes.keys(), forks_before: @path.forks.size })
   @plan.reopened.has(fork)
 }
 
@@ -51,7 +51,7 @@ fn Runner.reopens_branch(
   span: Span,
 ) -> Bool {
   if not @suite.ends_by_failing(taken) {
-    @asserted.add(span)
+    @path.asserted.add(span)
     return false
   }
 
@@ -67,10 +67,10 @@ fn Runner.are_before_pin(self, causes: Set<Int>) -> Bool {
 // Returns the way that a pin has a fork go, if it has a say in that.
 fn Runner.pinned_way(edit self, kind: ForkKind, site: Site) -> Bool? {
   edit pin = @plan.pin else return none
-  if @forks.size < pin.start { return none }
+  if @path.forks.size < pin.start { return none }
   if pin.fork.is_at(kind, site) { return pin.fork.way }
   if pin.aim is some(aim) and aim.is_at(kind, site) {
-    @has_turned = true
+    @path.has_turned = true
     return aim.way
   }
 

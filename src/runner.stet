@@ -71,51 +71,50 @@ const max_chosen_rounds = 100
 pub type Runner {
   suite: read Suite,
   file: Int,  // The one that the tests are collected from.
+  max_work: Int,
+
+  // The values, and the variables and classes that hold them.
   heap: Heap = Heap.new(),
   scopes: List<Frozen<Scope>> = [],
+  file_scopes: Map<Int, Int> = Map(),
   headers: Frozen<List<Header>> = Frozen.of(List<Header>()),
   pub readonly classes: Frozen<List<Frozen<Class>>> = Frozen.of(List<Frozen<Class>>()),
   class_changes: Map<(Int, Text), Value?> = Map(),  // None is for what now comes from outside.
   instance: Instance? = none,
-  file_scopes: Map<Int, Int> = Map(),
-  max_work: Int,
-  plan: Plan = Plan {},
-  forks: List<Fork> = [],
-  repeats: Set<Repeat> = Set(),
-  steps: List<Step> = [],
+
+  // What some values from outside stand for, and what outside code may call.
+  placements: Placements = Placements(),
+  caught: Map<Shape, Raised> = Map(),
+  managers: Map<Shape, Manager> = Map(),
+  uncalled: Map<Shape, (Value, Text)> = Map(),  // The two parts of each `m.assert_called`.
+  callbacks: Callbacks = Callbacks {},
+
+  // What has begun, and hasn't ended yet.
   frames: List<Frame> = [],
   guards: List<Guard> = [],
   shields: List<Shield> = [],
   handling: Raised? = none,  // What a bare `raise` raises again.
-  caught: Map<Shape, Raised> = Map(),
-  managers: Map<Shape, Manager> = Map(),
-  placements: Placements = Placements(),
-  callbacks: Callbacks = Callbacks {},
-  uncalled: Map<Shape, (Value, Text)> = Map(),  // The two parts of each `m.assert_called`.
+
+  // The way to go, and the way so far. The path's ending is only set once it has ended.
+  plan: Plan = Plan {},
+  path: Path<Step> = Path { forks: [], steps: [], ending: :passed },
   pinned_forks: Int = 0,
-  has_turned: Bool = false,
   choices: Set<Int> = Set(),  // The forks by which helpers have chosen their answers.
-  asserted: Set<Span> = Set(),
-  bypassed: Set<Repeat> = Set(),
 
   // A loop has gone over the test's own data without knowing its length, so counts may be wrong.
   has_guessed_a_length: Bool = false,
 
-  // What the top level does to each test, and the places where it could have had an error.
-  assigned_marks: Map<Int, AssignedMarks> = Map(),  // By scope.
-  file_marks: Frozen<List<Expr>> = Frozen.of(List<Expr>()),
-  possible_skip: Span? = none,
-  switches: Switches = Frozen.of(Map<Shape?, Switch>()),
-  unfollowed_errors: Int = 0,
+  // What loading the file showed.
+  top_level: TopLevel = TopLevel {},
+  pub readonly fates: Fates = Fates {},
+}
 
-  // The first statement that a probe passed over, and that may skip.
-  unfollowed_skip: Problem? = none,
-
-  // What became of functions and classes as the file was loaded.
-  pub readonly overwritten_classes: Frozen<Map<Int, Span>> = Frozen.of(Map<Int, Span>()),
-  pub readonly given_classes: Frozen<Map<Int, Span>> = Frozen.of(Map<Int, Span>()),
+// What became of functions and classes as a file was loaded.
+pub type Fates {
   pub readonly overwritten: Frozen<Map<FunctionId, Span>> = Frozen.of(Map<FunctionId, Span>()),
   pub readonly used: Frozen<Set<FunctionId>> = Frozen.of(Set<FunctionId>()),
+  pub readonly overwritten_classes: Frozen<Map<Int, Span>> = Frozen.of(Map<Int, Span>()),
+  pub readonly given_classes: Frozen<Map<Int, Span>> = Frozen.of(Map<Int, Span>()),
   turned_off: Frozen<Map<Shape, Span>> = Frozen.of(Map<Shape, Span>()),
 }
 
@@ -135,8 +134,8 @@ pub fn load(suite: Suite, file: Int, shared_skips: [SharedSkip], max_work: Int) 
     for shared in shared_skips { inner.obey_shared_skip(shared) }
     _ = inner.load_file(file)
     if inner.place_turned_off(none) is not none { return }
-    inner.file_marks = Frozen.of(inner.take_assigned_marks(0, start))
-    inner.turned_off = Frozen.of(inner.find_turned_off())
+    inner.top_level.file_marks = Frozen.of(inner.take_assigned_marks(0, start))
+    inner.fates.turned_off = Frozen.of(inner.find_turned_off())
     inner.give_away_hooks(start)
 
     // Outside code runs between the top level and a test. It may call or await a stand-in, but what
@@ -152,12 +151,12 @@ pub fn load(suite: Suite, file: Int, shared_skips: [SharedSkip], max_work: Int) 
 
   match ending {
     :passed => if runner.place_turned_off(none) is some(span) { fail FileTurnedOff { span } }
-    :skipped => fail FileSkipped { span: steps.place_of_skip(runner.steps) }
+    :skipped => fail FileSkipped { span: steps.place_of_skip(runner.path.steps) }
     :lost(problem) => fail problem
     else => fail failure_to_load(start)
   }
 
-  runner.steps.clear()
+  runner.path.steps.clear()
   runner
 }
 
@@ -214,15 +213,8 @@ fn Runner.path_through(
   runner.heap.work = runner.heap.size() / 16 + plan.ways.size
   ending = runner.ending_of(@suite.function(function.function).span, run)
   budget -= runner.heap.work
-  Path {
-    forks: runner.forks,
-    steps: runner.steps,
-    ending,
-    repeats: runner.repeats,
-    asserted: runner.asserted,
-    bypassed: runner.bypassed,
-    has_turned: runner.has_turned,
-  }
+  runner.path.ending = ending
+  runner.path
 }
 
 fn Runner.ending_of(
@@ -290,17 +282,17 @@ fn Runner.bind(edit self, scope: Int, name: Str, take binding: Binding, span: Sp
 fn Runner.note_overwritten(edit self, earlier: Binding?, name: Str, span: Span) {
   some(:value(value)) = earlier else return
   if value.shape is :function(closure) and @suite.function(closure.function).name == name {
-    @overwritten.edit_value(spans => spans[closure.function] = span)
+    @fates.overwritten.edit_value(spans => spans[closure.function] = span)
   }
 
   if value.shape is :subject(:class(at)) and @suite.class(@classes[at].id).name == name {
-    @overwritten_classes.edit_value(spans => if span.file == @file { spans[at] = span })
+    @fates.overwritten_classes.edit_value(spans => if span.file == @file { spans[at] = span })
   }
 }
 
 fn Runner.note_use(edit self, value: Value) {
   if not @is_on_a_path() and value.shape is :function(closure) {
-    @used.edit_value(used => _ = used.add(closure.function))
+    @fates.used.edit_value(used => _ = used.add(closure.function))
   }
 }
 
@@ -322,7 +314,7 @@ fn Runner.variable(edit self, scope: Int, name: Str) -> Binding? {
 }
 
 fn Runner.note(edit self, span: Span, take event: Event) {
-  @steps.push(Step {
+  @path.steps.push(Step {
     span,
     origin: @frames.first()?.span else span,
     event,
@@ -353,8 +345,8 @@ fn Runner.fork_at(edit self, kind: ForkKind, take site: Site, span: Span) -> Boo
     fail Problem { span, message: "the file's top level depends on something unknown" }
   }
 
-  way = @plan.ways.get(@forks.size) == true
-  @forks.push(Fork { site, kind, way })
+  way = @plan.ways.get(@path.forks.size) == true
+  @path.forks.push(Fork { site, kind, way })
   way
 }
 
@@ -375,7 +367,7 @@ fn Runner.decide(edit self, condition: Value, span: Span) -> Bool {
       is_outside = not (@heap.may_be_given(condition, true) or @heap.may_be_given(condition, false))
 
       // Inside a `try`, true comes first, so that a finding shows `if bad: fail()` being swallowed.
-      at = @forks.size
+      at = @path.forks.size
       way = @fork(if is_outside { :outside } else { :incidental }, span) == @shields.is_empty()
       @heap.settle(condition, way, cause: if is_outside { at } else { none })
       @note(span, if is_outside { :chose(way) } else { :guessed })

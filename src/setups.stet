@@ -174,7 +174,7 @@ fn Setups.add_file_hooks(edit self, suite: Suite, loaded: Runner) {
     is_sure = sure_hooks.has(name)
     is_named = suite.config.matches(:hook_names, name) and not name.starts_with("tear")
     if not ((is_sure or is_named) and @has_skip_in(suite, hook.function, :by_any_name)) { continue }
-    is_called = loaded.used.has(hook.function)
+    is_called = loaded.fates.used.has(hook.function)
       or [@file, hook.function.file].any(
         home => suite.scripts[home].functions.any(function => function.mentions.has(name))
       )

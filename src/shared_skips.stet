@@ -8,11 +8,11 @@ pub data SharedSkip { ending: Ending, place: Span? }
 pub fn shared_skip_in(suite: Suite, file: Int, max_work: Int) -> SharedSkip? {
   if not suite.skips.are_near(file) { return none }
   var probe = Runner { suite, file, max_work, heap: Heap(:probing_top_level) }
-  if probe.load_alone().place is none and probe.unfollowed_skip is none { return none }
+  if probe.load_alone().place is none and probe.top_level.unfollowed_skip is none { return none }
 
   var runner = Runner { suite, file, max_work }
   found = runner.load_alone()
-  if found.ending == :passed and probe.unfollowed_skip is some(problem) {
+  if found.ending == :passed and probe.top_level.unfollowed_skip is some(problem) {
     return SharedSkip { ending: :lost(problem), place: none }
   }
 
@@ -21,7 +21,12 @@ pub fn shared_skip_in(suite: Suite, file: Int, max_work: Int) -> SharedSkip? {
 
 fn Runner.load_alone(edit self) -> SharedSkip {
   ending = @ending_of(start_of(@file), inner => _ = inner.load_file(inner.file))
-  place = if ending == :skipped { steps.place_of_skip(@steps) } else { @possible_skip }
+  place = if ending == :skipped {
+    steps.place_of_skip(@path.steps)
+  } else {
+    @top_level.possible_skip
+  }
+
   SharedSkip { ending, place }
 }
 
@@ -53,7 +58,7 @@ fn Runner.load_what_can_be(edit self, scope: Int, file: Int) {
 
     @give_up_on(scope, member, problem)
     if callees.any(name => is_skipping_call(@suite, file, name)) {
-      @unfollowed_skip = @unfollowed_skip else problem
+      @top_level.unfollowed_skip = @top_level.unfollowed_skip else problem
     }
   }
 }

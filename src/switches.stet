@@ -14,7 +14,7 @@ type Cases { list: Value?, span: Span }
 // Setting one has no effect once the tests are running.
 fn Runner.set_switch(edit self, owner: Shape?, binding: Binding, span: Span) {
   if @is_on_a_path() { return }
-  @switches.edit_value(switches => switches[owner] = Switch { binding, span })
+  @top_level.switches.edit_value(switches => switches[owner] = Switch { binding, span })
 }
 
 // Returns none if that isn't known.
@@ -26,8 +26,8 @@ fn Runner.is_on(edit self, switch: Switch?) -> Bool? {
 // `handled` is the state after a handler that outside code may or may not make run. Only it knows
 // the values that the handler made.
 fn Runner.doubt_switches(edit self, earlier: Switches, edit handled: Runner) {
-  for owner, switch in copy handled.switches.value {
-    own: Switch? = @switches.get(owner)
+  for owner, switch in copy handled.top_level.switches.value {
+    own: Switch? = @top_level.switches.get(owner)
     other: Switch? = if own == switch { earlier.get(owner) } else { switch }
     if own == other { continue }
     (is_on, is_other_on) = (@is_on(own), handled.is_on(other))
@@ -86,7 +86,7 @@ fn Runner.note_decorator(edit self, scope: Int, head: Str, mentions: Set<Text>) 
 
 // Returns the functions and the classes that are sure to be turned off, each with the place where.
 fn Runner.find_turned_off(edit self) -> Map<Shape, Span> {
-  cases = @read_cases(0, copy @file_marks.value)
+  cases = @read_cases(0, copy @top_level.file_marks.value)
   for_file = @place_without_cases(cases)
   var found = Map<Shape, Span>(), tests = @named_functions().map(((_, test)) => test)
   for class in 0..@classes.size {
@@ -108,33 +108,35 @@ fn Runner.find_turned_off(edit self) -> Map<Shape, Span> {
 // Returns the class whose `__test__` a class has, or else that class itself.
 fn Runner.switch_owner_of(self, class: Int) -> Shape {
   owners = @classes[class].lineage().map(at => class_value(at).shape)
-  owners.first_where(owner => @switches.has(owner)) else owners[0]
+  owners.first_where(owner => @top_level.switches.has(owner)) else owners[0]
 }
 
 // Returns whether a class is taken for one of tests, by its name or by its `__test__`. No true
 // value but `True` itself does that.
 pub fn Runner.is_marked_for_tests(self, class: Int, name: Str) -> Bool {
   @suite.config.matches(:test_classes, name)
-    or @switches.get(@switch_owner_of(class))?.binding
+    or @top_level.switches.get(@switch_owner_of(class))?.binding
       is some(:value(Value { shape: :constant(:flag(true)), .. }))
 }
 
 // Returns where a class got a `__test__` that may or may not be `True`.
 pub fn Runner.place_of_open_switch(self, class: Int) -> Span? {
-  switch = try @switches.get(@switch_owner_of(class))
+  switch = try @top_level.switches.get(@switch_owner_of(class))
   :value(value) = switch.binding else return switch.span
   if @heap.is_outside_object(value) { switch.span } else { none }
 }
 
-pub fn Runner.is_turned_off(self, class: Int) -> Bool { @turned_off.has(class_value(class).shape) }
+pub fn Runner.is_turned_off(self, class: Int) -> Bool {
+  @fates.turned_off.has(class_value(class).shape)
+}
 
 pub fn Runner.where_turned_off(self, test: Closure) -> Span? {
   if @instance is some(instance)
-      and @turned_off.get(class_value(instance.class).shape) is some(span) {
+      and @fates.turned_off.get(class_value(instance.class).shape) is some(span) {
     return span
   }
 
-  @turned_off.get(:function(test))
+  @fates.turned_off.get(:function(test))
 }
 
 fn Runner.place_without_cases(self, lists: [Cases]) -> Span? {
@@ -142,13 +144,13 @@ fn Runner.place_without_cases(self, lists: [Cases]) -> Span? {
 }
 
 fn Runner.place_turned_off(edit self, owner: Shape?) -> Span? {
-  switch: Switch = try @switches.get(owner)
+  switch: Switch = try @top_level.switches.get(owner)
   if @is_on(switch) == false { switch.span } else { none }
 }
 
 // Where outside code decides whether a test is turned off, that's like a skip.
 fn Runner.obey_switch(edit self, owner: Shape?) {
-  switch: Switch = @switches.get(owner) else return
+  switch: Switch = @top_level.switches.get(owner) else return
   if @is_on(switch) == true { return }
   match switch.binding {
     :value(value) => if not @decide(value, switch.span) { @skip(switch.span) }

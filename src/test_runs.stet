@@ -24,7 +24,7 @@ fn Runner.run_test(edit self, test: Closure, unfollowed_parameters: Map<Text, Pr
   @heap.stage = :marking
   code = readable_code(@suite, test.function)
   span = @suite.function(test.function).span
-  if @possible_skip is some(place) { @may_skip(place) }
+  if @top_level.possible_skip is some(place) { @may_skip(place) }
   @obey_switch(none)
   if @instance is some(instance) { @obey_switch(@switch_owner_of(instance.class)) }
   @obey_switch(Shape.function(test))
@@ -32,7 +32,7 @@ fn Runner.run_test(edit self, test: Closure, unfollowed_parameters: Map<Text, Pr
   outer = @scope_of_decorators(test.scope, test.header)
   for decorator in reverse code.decorators { @apply_mark(outer, decorator, edit marks) }
   @apply_class_marks(test, edit marks)
-  for mark in copy @file_marks.value { @apply_mark(0, mark, edit marks) }
+  for mark in copy @top_level.file_marks.value { @apply_mark(0, mark, edit marks) }
 
   if @instance?.class is some(class) { @run_hooks(class, test, span) }
   @heap.stage = :in_test

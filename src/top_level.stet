@@ -2,6 +2,15 @@
 // the other ways leave in doubt, and what else the top level does to every test in the file.
 part of runner
 
+type TopLevel {
+  assigned_marks: Map<Int, AssignedMarks> = Map(),  // By scope.
+  file_marks: Frozen<List<Expr>> = Frozen.of(List<Expr>()),
+  switches: Switches = Frozen.of(Map<Shape?, Switch>()),
+  possible_skip: Span? = none,
+  unfollowed_errors: Int = 0,        // How often outside code could have raised one that's caught.
+  unfollowed_skip: Problem? = none,  // The first statement that a probe passed over, and may skip.
+}
+
 // The last assignment to a name in `file_marks`, and the version of the value that it gave.
 type AssignedMarks { source: Expr, value: Value, version: Int? }
 
@@ -10,22 +19,26 @@ type Start { scope: Frozen<Scope>, switches: Switches, unfollowed_errors: Int }
 
 fn Runner.start(self, scope: Int) -> Start? {
   if @is_on_a_path() { return none }
-  Start { scope: @scopes[scope], switches: @switches, unfollowed_errors: @unfollowed_errors }
+  Start {
+    scope: @scopes[scope],
+    switches: @top_level.switches,
+    unfollowed_errors: @top_level.unfollowed_errors,
+  }
 }
 
 // A block has ended without an error. If outside code could have raised one, whatever that would
 // have changed is unknown from now on.
 fn Runner.doubt(edit self, scope: Int, start: Start, handlers: [List<Statement>], span: Span) {
-  if @unfollowed_errors == start.unfollowed_errors { return }
+  if @top_level.unfollowed_errors == start.unfollowed_errors { return }
   for handler in handlers {
     var other = copy self
     other.handling = @error(none, is_deliberate: false)
     ending = other.ending_of(span, inner => _ = inner.execute_block(scope, handler))
     @heap.work = other.heap.work + other.heap.size() / 16 + @scopes[scope].variables.size
-    @possible_skip = other.possible_skip
+    @top_level.possible_skip = other.top_level.possible_skip
     match ending {
       :lost(problem) => fail problem
-      :skipped => @possible_skip = steps.place_of_skip(other.steps)
+      :skipped => @top_level.possible_skip = steps.place_of_skip(other.path.steps)
 
       // A fallback import is taken to give the same things.
       :passed if handler.is_empty() or not handler.all(statement => statement.is_import()) =>
@@ -76,19 +89,27 @@ fn Runner.doubt_name(edit self, scope: Int, name: Str, span: Span) {
 
 // Skips the test or doesn't, as outside code decides.
 fn Runner.may_skip(edit self, span: Span) {
-  if not @is_on_a_path() { @possible_skip = span } else if @fork(:incidental, span) { @skip(span) }
+  if not @is_on_a_path() {
+    @top_level.possible_skip = span
+  } else if @fork(:incidental, span) {
+    @skip(span)
+  }
 }
 
 fn Runner.note_assignment(edit self, scope: Int, target: Expr, source: Expr, value: Value) {
   if scope != 0 and @scopes[scope].class is none { return }
   if target.form is :name(name) and @suite.config.matches(:file_marks, name) {
-    @assigned_marks[scope] = AssignedMarks { source, value, version: @heap.version(value) }
+    @top_level.assigned_marks[scope] = AssignedMarks {
+      source,
+      value,
+      version: @heap.version(value),
+    }
   }
 }
 
 // Returns the decorators that the loaded file, or a class's body, has for all of its tests.
 fn Runner.take_assigned_marks(edit self, scope: Int, span: Span) -> List<Expr> {
-  assigned = @assigned_marks.swap_remove(scope)
+  assigned = @top_level.assigned_marks.swap_remove(scope)
   var found = List<Expr>()
   for name, binding in @scopes[scope].variables {
     if not @suite.config.matches(:file_marks, name) { continue }

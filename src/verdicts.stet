@@ -143,10 +143,10 @@ fn Discovery.collect(edit self, suite: Suite, file: Int, max_work: Int) {
   }
 
   @collect_classes(suite, loaded, setups, max_work)
-  for function, span in loaded.overwritten.value {
+  for function, span in loaded.fates.overwritten.value {
     is_inherited = suite.class_of(function) is some(class) and @test_classes.has(class)
     if function.file != file and not is_inherited { continue }
-    if loaded.used.has(function) {
+    if loaded.fates.used.has(function) {
       message = "it's overwritten here, by something that may still call it"
       @uncollected[function] = :not_understood(Problem { span, message })
     } else {
