@@ -6,9 +6,6 @@ pub data Preparation {
   hooks: Map<Text, Closure> = Map(),
 }
 
-// unittest calls these, whatever `hook_names` says.
-const case_hooks: List<Text> = ["__init__", "run", "asyncSetUp"]
-
 fn Runner.find_preparation(self, class: Int) -> Preparation {
   lineage = @classes[class].lineage()
   var found = Preparation {}
@@ -25,15 +22,17 @@ fn Runner.find_preparation(self, class: Int) -> Preparation {
 }
 
 fn Runner.is_unfollowed_hook(self, class: Int, name: Str) -> Bool {
-  if case_hooks.has(name) { return @classes[class].has_test_base() }
-  is_followed = class_hooks.has(name) or name is "setup_method" | "setUp"
-  if is_followed or name.starts_with("tear") or not @suite.config.matches(:hook_names, name) {
-    return false
+  match known_hooks.treatment_of_method(name, @suite.config) {
+    :followed | :ignored => false
+    :may_skip => true
+    :may_skip_in_test_case => @classes[class].has_test_base()
+    :may_skip_unless_helper => not @calls_own_method(class, name)
   }
+}
 
-  // One that's called is a helper.
+fn Runner.calls_own_method(self, class: Int, name: Str) -> Bool {
   calls = Set.of(["self.{name}", "cls.{name}"])
-  not @classes[class].lineage().any(at => {
+  @classes[class].lineage().any(at => {
     @suite.methods_in(@classes[at].id).any(id => @suite.function(id).mentions.has_any(calls))
   })
 }

@@ -136,7 +136,8 @@ fn Runner.call_base_method(edit self, call: Call) -> Value? {
     ancestor is :own(_) | :outside("unittest.TestCase" | "TestCase", _)
   })
 
-  if cleanups.has(name) or (is_plain and name is "setUp" | "setUpClass" | "id") {
+  does_nothing = is_plain and (known_hooks.is_empty_in_test_case(name) or name == "id")
+  if does_nothing or cleanups.has(name) {
     @note(call.span, :called_outside)
     return @heap.unknown()
   }

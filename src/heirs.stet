@@ -127,17 +127,11 @@ fn Discovery.unclaimed_verdict(self, suite: Suite, test: FunctionId, class: Clas
   :never_run(:class_overwritten(span))
 }
 
-// The runner calls these itself, whatever `hook_names` says.
-const runner_methods: List<Text> = [
-  "run", "runTest", "asyncSetUp", "asyncTearDown", "doCleanups", "skipTest", "subTest", "setUp",
-  "setUpClass", "setup_class", "setup_method",
-]
-
 // Returns the verdict on a method that looks like a test, but hasn't a test's name. One in a class
 // that has nothing to do with tests, such as a fake, is there for the code under test to call.
 fn Discovery.misnamed_method(self, suite: Suite, method: Function, class: ClassId) -> Verdict? {
   written = suite.class(class)
-  is_special = runner_methods.has(method.name)
+  is_special = known_hooks.method_named(method.name) is not none
     or (method.name.starts_with("__") and method.name.ends_with("__"))
   if is_special or written.is_nested or suite.mentions_method(class.file, method.name) {
     return none

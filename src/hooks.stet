@@ -1,16 +1,12 @@
 // The methods that the runner calls before a test in a class.
 part of runner
 
-const class_hooks: List<Text> = ["setUpClass", "setup_class"]
-
-// Fixtures may run before any of these, but not after `setUp`.
 fn Runner.run_hooks(edit self, class: Int, test: Closure, span: Span) {
   @heap.stage = :in_hook
-  @give_away_preparers(test, span)
-  for name in class_hooks { @run_hook(:class(class), name) }
-  @run_hook(:instance, "setup_method")
-  @give_away_preparers(test, span)
-  @run_hook(:instance, "setUp")
+  for hook in known_hooks.followed {
+    if hook.comes_after_fixtures() { @give_away_preparers(test, span) }
+    @run_hook(if hook.owner == :class { :class(class) } else { :instance }, hook.spelling)
+  }
 }
 
 fn Runner.run_hook(edit self, subject: Subject, name: Str) {
@@ -45,7 +41,7 @@ fn Runner.assert_in_hook(edit self, condition: Value, span: Span) {
 
 // Returns whether unittest's own class has a method, and so hides that of any later base.
 fn Runner.is_case_method(self, name: Str) -> Bool {
-  name is "setUp" | "setUpClass" or call_roles.any(role => {
+  known_hooks.is_empty_in_test_case(name) or call_roles.any(role => {
     role != :assertions and @suite.config.matches(role, "self.{name}")
   })
 }

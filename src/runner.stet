@@ -27,6 +27,7 @@ part callbacks
 
 import ./config { Key }
 import ./expressions { Argument, Constant, Expr, Joiner, Relation }
+import ./known_hooks
 import ./lexer { Problem, Span }
 import ./modules
 import ./paths { Ending, Fork, ForkKind, Path, Plan, Repeat, Site }

@@ -1,6 +1,7 @@
 // Finds the hooks and fixtures that run before a test, and that keep it from being understood. That
 // goes by what's written in them. They're only followed to see whether a skip that's to be accepted
 // always happens.
+import ./known_hooks
 import ./lexer { Problem }
 import ./runner { Runner }
 import ./skips { Route }
@@ -165,24 +166,23 @@ fn supplied_parameters(suite: Suite, test: Closure) -> List<Text> {
   code.parameters.filter(parameter => parameter.fallback is none).map(parameter => parameter.name)
 }
 
-// No other function is called these.
-const sure_hooks: List<Text> = ["setup_module", "setUpModule", "setup_function"]
-
-// Any other name in `hook_names` may also be that of a fixture or of a helper.
 fn Setups.add_file_hooks(edit self, suite: Suite, loaded: Runner) {
   for (name, hook) in loaded.named_functions() {
-    is_sure = sure_hooks.has(name)
-    is_named = suite.config.matches(:hook_names, name) and not name.starts_with("tear")
-    if not ((is_sure or is_named) and @has_skip_in(suite, hook.function, :by_any_name)) { continue }
-    is_called = loaded.fates.used.has(hook.function)
-      or [@file, hook.function.file].any(
-        home => suite.scripts[home].functions.any(function => function.mentions.has(name))
-      )
-
-    if is_sure or not (is_called or suite.function(hook.function).is_decorated) {
+    treatment = known_hooks.treatment_of_function(name, suite.config)
+    if treatment == :ignored or not @has_skip_in(suite, hook.function, :by_any_name) { continue }
+    if treatment == :may_skip or not @has_other_use(suite, loaded, name, hook.function) {
       @add_hook(suite, loaded, hook, name, reported: name)
     }
   }
+}
+
+// Returns whether a function with a hook's name seems to be a fixture or a helper.
+fn Setups.has_other_use(self, suite: Suite, loaded: Runner, name: Str, id: FunctionId) -> Bool {
+  suite.function(id).is_decorated
+    or loaded.fates.used.has(id)
+    or [@file, id.file].any(
+      home => suite.scripts[home].functions.any(function => function.mentions.has(name))
+    )
 }
 
 fn Setups.add_hook(

@@ -2,6 +2,7 @@
 part heirs, doubts
 
 import ./kinship { Kinship }
+import ./known_hooks
 import ./lexer { Problem, Span }
 import ./runner { Class, Runner, SharedSkip }
 import ./scripts { Function }
