@@ -40,6 +40,11 @@ fn Runner.count_of_operands(self, callee: Value, role: Key?) -> Int? {
   if relation_of(key) is none { 1 } else { 2 }
 }
 
+// Such a message is passed over, as that of an `assert` is.
+fn is_message(argument: Argument, position: Int, operands: Int) -> Bool {
+  if argument.label is some(label) { label == "msg" } else { position >= operands }
+}
+
 // Returns an assertion's arguments in the order of its parameters, as unittest labels them.
 fn Call.operands(self) -> List<Value> {
   labeled = @labeled.sorted_by(((label, _)) => label is "second" | "b" | "container" | "expr2")

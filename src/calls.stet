@@ -8,8 +8,8 @@ type Call {
   role: Key?,  // The setting that names the callee.
   method: Text?,
   receiver: Value?,
-  positional: List<Value>,
-  labeled: List<(Text, Value)>,
+  positional: List<Value> = [],
+  labeled: List<(Text, Value)> = [],
   foregone: Value? = none,   // The result of a comparison that's sure to hold.
   inner: Box<Call>? = none,  // The f(a) that `assert_raises(E, f, a)` makes.
 }
@@ -28,6 +28,7 @@ type Frame {
   is_in_doubt: Bool = false,  // As a file was loaded, an error could have changed its result.
 }
 
+// Evaluates a call's callee, and then its arguments.
 fn Runner.prepare_call(
   edit self,
   scope: Int,
@@ -37,90 +38,104 @@ fn Runner.prepare_call(
 ) -> Call {
   max_depth max_recursion
 
-  var receiver: Value? = none, method: Text? = none, arguments = written
-  callee = if target.form is :attribute(owner, name) {
-    var value = @evaluate_owner(scope, owner)
-    if @is_outside_base_call(scope, value, name, arguments) {
-      value = Value { shape: :parent(@classes[@class_of(:instance)].last_own(), :instance) }
-      arguments = arguments[1..]
-    }
-
-    is_variable = value.shape is :module(_) or subject_in(value) is not none
-    if not is_variable {
-      receiver = value
-      method = name
-    }
-
-    held = @attribute(value, name, is_on_the_way: true)
-    found = @placements.as_presumed(held)
-    if subject_in(value) is none { found } else { @placements.as_adopted(found) }
-  } else {
-    value = @evaluate_passed(scope, target)
-    @placements.as_adopted(@placements.as_presumed(value))
-  }
-
-  var role = @role_of(callee, target, call_roles)
-  if @uncalled.get(callee.shape) is some((spy, name)) {
-    role = :assertions
-    receiver = spy
-    method = name
-  }
-
-  var skipped = 0
-  if role == :assert_raises_text {
-    role = :assert_raises
-    if arguments is [_, pattern, ..] and pattern.label is none { skipped = 1 }
-  }
-
-  var call = Call { span, callee, role, method, receiver, positional: [], labeled: [] }
-  if role == :assert_raises
-      and arguments.get(1 + skipped) is some(function)
-      and function.label is none {
-    for argument in arguments[..=skipped] {
+  callee = @find_callee(scope, target, written)
+  arguments = if callee.is_given_self { written[1..] } else { written }
+  var call = @call_of(callee, target, span)
+  if position_of_raiser(call.role, arguments) is some(at) {
+    for argument in arguments[..at] {
       call.positional.push(@evaluate_passed(scope, argument.value))
     }
 
-    call.inner = Box.of(@prepare_call(scope, span, function.value, arguments[2 + skipped..]))
-    return call
-  }
-
-  // `self.addCleanup(patcher.stop)` only names what's to be called after the test.
-  if @base_method(callee) is some(name) and cleanups.has(name) {
+    call.inner = Box.of(@prepare_call(scope, span, arguments[at].value, arguments[at + 1..]))
+  } else if @is_cleanup(call.callee) {
     for argument in arguments { _ = @evaluate_owner(scope, argument.value) }
-    return call
+  } else {
+    @add_arguments(scope, edit call, arguments)
+    call.foregone = @foregone_result(call, target, arguments)
   }
 
-  count = @count_of_operands(callee, role)
-  for at, argument in arguments {
-    // A message is passed over, as that of an `assert` is.
-    if count is some(wanted)
-        and (argument.label == "msg" or (argument.label is none and at >= wanted)) {
-      continue
-    }
+  call
+}
 
+// `is_given_self` is for a call such as `TestCase.fail(self)`, which is read as `self.fail()`.
+type Callee {
+  value: Value,
+  method: Text? = none,
+  receiver: Value? = none,
+  is_given_self: Bool = false,
+}
+
+fn Runner.find_callee(edit self, scope: Int, target: Expr, arguments: [Argument]) -> Callee {
+  :attribute(written_owner, name) = target.form else {
+    value = @evaluate_passed(scope, target)
+    return Callee { value: @placements.as_adopted(@placements.as_presumed(value)) }
+  }
+
+  var owner = @evaluate_owner(scope, written_owner)
+  is_given_self = @is_outside_base_call(scope, owner, name, arguments)
+  if is_given_self {
+    owner = Value { shape: :parent(@classes[@class_of(:instance)].last_own(), :instance) }
+  }
+
+  held = @attribute(owner, name, is_on_the_way: true)
+  value = @placements.as_presumed(held)
+
+  // What a file, a class or `self` has is a variable, and so has no receiver.
+  if subject_in(owner) is not none {
+    return Callee { value: @placements.as_adopted(value), is_given_self }
+  }
+
+  if owner.shape is :module(_) { return Callee { value } }
+  Callee { value, method: name, receiver: owner }
+}
+
+// Returns a call that has no arguments yet. An `m.assert_called` that was read earlier is called on
+// its `m`.
+fn Runner.call_of(self, take callee: Callee, target: Expr, span: Span) -> Call {
+  Callee { value, method, receiver, .. } = take callee
+  if @uncalled.get(value.shape) is some((spy, name)) {
+    return Call { span, callee: value, role: :assertions, method: name, receiver: spy }
+  }
+
+  Call { span, role: @role_of(value, target, call_roles), callee: value, method, receiver }
+}
+
+// Returns the position of the f in `assert_raises(E, f, a)`, which may come after a pattern.
+fn position_of_raiser(role: Key?, arguments: [Argument]) -> Int? {
+  at = match role {
+    some(:assert_raises) => 1
+    some(:assert_raises_text) => 2
+    else => return none
+  }
+
+  is_given = at < arguments.size and arguments[1..=at].all(argument => argument.label is none)
+  if is_given { at } else { none }
+}
+
+fn Runner.add_arguments(edit self, scope: Int, edit call: Call, arguments: [Argument]) {
+  operands = @count_of_operands(call.callee, call.role)
+  for at, argument in arguments {
+    if operands is some(count) and is_message(argument, at, count) { continue }
     value = @evaluate_passed(scope, argument.value)
-    if count is not none { @look_at([value]) }
+    if operands is not none { @look_at([value]) }
     if argument.label is some(label) {
       call.labeled.push((label, value))
     } else {
       call.positional.push(value)
     }
   }
-
-  if arguments is [first, second, ..] and @role_of(callee, target, [:comparisons]) is not none {
-    is_written_twice =
-      first.value.dotted_name() is some(name) and second.value.dotted_name() == name
-    call.foregone = @foregone_result(call, is_written_twice)
-  }
-
-  call
 }
 
-// Two constants may only be equal because of an earlier fork, and so be checking that.
-fn Runner.foregone_result(edit self, call: Call, is_written_twice: Bool) -> Value? {
+// Returns the result of a call in `comparisons` that's sure to hold.
+fn Runner.foregone_result(edit self, call: Call, target: Expr, arguments: [Argument]) -> Value? {
+  [first, second, ..] = arguments else return none
+  if @role_of(call.callee, target, [:comparisons]) is none { return none }
   [left, right, ..] = call.operands() else return none
   if @heap.stand_in(call.callee) is not none { return none }
   basis = values.basis_of([left, right]).with_also(:itself)
+
+  // Two constants may only be equal because of an earlier fork, and so be checking that.
+  is_written_twice = first.value.dotted_name() is some(name) and second.value.dotted_name() == name
   is_on_any_path = is_written_twice or basis == :preset or @path.forks.size + @pinned_forks == 0
   is_one_value = @heap.is_same_value(left, right) or (left.shape == right.shape and is_on_any_path)
   if is_one_value { values.constant(:flag(true), basis) } else { none }
@@ -178,7 +193,8 @@ fn Runner.call(edit self, call: Call) -> Value {
       @call_assertion(call)
       values.nothing()
     }
-    some(:assert_raises | :suppressors | :sub_tests | :patchers) => @call_manager(call)
+    some(:assert_raises | :assert_raises_text | :suppressors | :sub_tests | :patchers) =>
+      @call_manager(call)
     some(:skip_calls) => {
       @skip(call.span)
       values.nothing()

@@ -115,6 +115,11 @@ fn Runner.give_away_stored(edit self, span: Span) {
 // What's given to these only runs after the test.
 const cleanups: List<Text> = ["addCleanup", "addClassCleanup", "addAsyncCleanup"]
 
+// `self.addCleanup(patcher.stop)` only names what's to be called, and so gives nothing away.
+fn Runner.is_cleanup(self, callee: Value) -> Bool {
+  @base_method(callee) is some(name) and cleanups.has(name)
+}
+
 // Returns the name of a method that `self` has from outside.
 fn Runner.base_method(self, callee: Value) -> Text? {
   if @instance is none { return none }
