@@ -349,80 +349,3 @@ fn Runner.call_outside(edit self, call: Call) -> Value {
   @may_raise(call.span)
   @heap.made_by(@heap.unknown(), call.callee)
 }
-
-fn Runner.give_away(edit self, given: [Value], span: Span) {
-  @give_away_functions(@heap.share(given), span)
-}
-
-// Outside code may call a function that it's given, or may not. So no assertion in one counts, and
-// whatever it could change is given away with it.
-fn Runner.give_away_functions(edit self, given: [Shape], span: Span) {
-  if not given.is_empty() {
-    @give_away_code(given.map(shape => (shape, Access.passed)), span)
-  }
-}
-
-// The same for what outside code can get at, but wasn't passed. That needn't be in the syntax.
-fn Runner.give_away_unseen(edit self, reached: [Value], span: Span) {
-  @give_away_code(@heap.share(reached).map(shape => (shape, Access.unseen)), span)
-}
-
-// How outside code gets at a function or a class. Only what's passed has to be in the syntax.
-type Access = passed | registered | unseen
-
-fn Runner.give_away_code(edit self, take waiting: List<(Shape, Access)>, span: Span) {
-  var seen = Set<(Shape, Access)>(), reaches_self = false
-  while waiting.pop() is some((shape, access)) {
-    if not seen.add((shape, access)) { continue }
-    is_passed = access == :passed
-    :function(closure) = shape else {
-      if is_passed and subject_in(Value { shape }) is some((subject, _)) {
-        waiting.append(
-          @heap.share(@give_away_subject(subject, span)).map(inner => (inner, Access.unseen))
-        )
-      }
-
-      continue
-    }
-
-    function = @suite.function(closure.function)
-    if is_passed {
-      _ = readable_code(@suite, closure.function)
-      if @seems_to_assert(closure.function.file, function.mentions) {
-        @note(span, :gave_away(function.name))
-      }
-    }
-
-    @note_reassigned(closure)
-    var reached = @defaults_of(closure)
-    var subjects = Set<Subject>()
-    named = first_argument_of(closure)
-      + if access == :registered {
-        function.outer_names().filter_map(name => @value_named(closure.scope, name))
-      } else {
-        function.mentions.filter_map(name => (try @find(closure.scope, name)).known())
-      }
-
-    for value in named {
-      if subject_in(value) is some((subject, _)) {
-        subjects.add(subject)
-      } else {
-        reached.push(value)
-      }
-    }
-
-    @heap.work += function.mentions.size
-    waiting.append(@heap.share(reached).map(inner => (inner, access)))
-
-    // A function that has `self` may pass it on to those that it calls.
-    if reaches_self { subjects.add(:instance) }
-    for subject in subjects {
-      if subject == :instance { reaches_self = true }
-      keeps = access != :unseen and @is_test_class(@class_of(subject))
-      exposed = @expose_to(closure.function, subject, keeps)
-      waiting.append(
-        @heap.share(exposed).map(inner => (inner, if keeps { access } else { Access.unseen }))
-      )
-    }
-  }
-}

@@ -4,6 +4,7 @@ part evaluation
 part execution
 part loops
 part calls
+part giving_away
 part headers
 part answers
 part assertions
