@@ -33,19 +33,6 @@ fn Runner.show_to_callbacks(edit self, scope: Int, name: Str, value: Value, span
   @give_away_unseen([value], span)
 }
 
-// Returns the value of a name, or of one such as a.b where a is a file that's loaded.
-fn Runner.value_named(self, scope: Int, name: Str) -> Value? {
-  (owner, some(member)) = name.cut_last('.') else return (try @find(scope, name)).known()
-  :module(stem) = (try @value_named(scope, owner)).shape else return none
-  if @suite.modules.file_of(stem) is some(file)
-      and @file_scopes.get(file) is some(loaded)
-      and @find(loaded, member) is some(binding) {
-    return binding.known()
-  }
-
-  Value { shape: :module(modules.inside(stem, member)) }
-}
-
 // Outside code may call a function, and so decides what that assigns under `global` or `nonlocal`.
 fn Runner.note_reassigned(edit self, closure: Closure) {
   id = closure.function

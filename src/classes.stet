@@ -147,7 +147,7 @@ fn Runner.give_up_on(edit self, scope: Int, member: Member, problem: Problem) {
 }
 
 fn Runner.need_known_mark(edit self, scope: Int, decorator: Expr) {
-  named = if decorator.form is :call(callee, _) { callee } else { decorator }
+  named = decorator.without_call()
   if @role_of(@resolve(scope, named), named, mark_roles) is none { fail unknown_mark(decorator) }
 }
 

@@ -194,7 +194,7 @@ fn Runner.raise(edit self, scope: Int, span: Span, error: Expr?) {
     fail @handling else fail Problem { span, message: "there's no error to raise again" }
   }
 
-  named = if expr.form is :call(callee, _) { callee } else { expr }
+  named = expr.without_call()
   value = @evaluate(scope, named)
   if value.shape is :subject(_) { fail own_instance(span) }
   if @role_of(value, named, [:skip_calls]) is not none { @skip(span) }

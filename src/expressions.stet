@@ -54,6 +54,11 @@ pub fn Expr.dotted_name(self) -> Text? {
   }
 }
 
+// Returns the a of `a(b)`, or else the whole, for what may be written with brackets or without.
+pub fn Expr.without_call(self) -> read Expr {
+  if @form is :call(callee, _) { callee } else { self }
+}
+
 // Python itself refuses deeper nesting, and the limit keeps the checker within its stack.
 const max_nesting = 200
 

@@ -77,7 +77,8 @@ fn Runner.values_named_in(edit self, closure: Closure, access: Access) -> List<V
   function = @suite.function(closure.function)
   @heap.work += function.mentions.size
   match access {
-    :registered => function.outer_names().filter_map(name => @value_named(closure.scope, name))
+    :registered => function.outer_names()
+      .filter_map(name => (try @binding_named(closure.scope, name, :variable)).known())
     :passed | :unseen =>
       function.mentions.filter_map(name => (try @find(closure.scope, name)).known())
   }

@@ -26,7 +26,7 @@ pub fn Runner.tests_called_by(self, running: [Closure]) -> List<Closure> {
 fn Runner.callee_named(self, caller: Closure, mention: Str) -> Binding? {
   (owner, some(name)) = mention.cut_last('.') else return @find(caller.scope, mention)
   if owner.is_empty() { return none }
-  if @binding_named(caller.scope, mention) is some(binding) { return binding }
+  if @binding_named(caller.scope, mention, :callee) is some(binding) { return binding }
   class = @class_of(:instance)
   function = @suite.function(caller.function)
   if owner == "super" or (name == function.name and function.mentions.has("super")) {
@@ -40,19 +40,4 @@ fn Runner.callee_named(self, caller: Closure, mention: Str) -> Binding? {
   }
 
   if owner is "self" | "cls" { @inherited(class, name) } else { none }
-}
-
-// Looks a dotted name up, through the files that are loaded and through classes.
-fn Runner.binding_named(self, scope: Int, dotted: Str) -> Binding? {
-  (owner, some(name)) = dotted.cut_last('.') else return @find(scope, dotted)
-  :value(value) = try @binding_named(scope, owner) else return none
-  match value.shape {
-    :subject(:class(class)) => @inherited(class, name)
-    :module(stem) => {
-      inner = modules.inside(stem, name)
-      if @suite.modules.has(inner) { return :value(Value { shape: :module(inner) }) }
-      @find(try @file_scopes.get(try @suite.modules.file_of(stem)), name)
-    }
-    else => none
-  }
 }

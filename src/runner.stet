@@ -315,6 +315,28 @@ fn Runner.variable(edit self, scope: Int, name: Str) -> Binding? {
   binding
 }
 
+// Only a callee is looked for in a class. And where a package has a variable and a file of one
+// name, a callee is looked for in the file.
+type Sought = variable | callee
+
+// Looks up a name such as a.b, without loading any file.
+fn Runner.binding_named(self, scope: Int, dotted: Str, sought: Sought) -> Binding? {
+  (owner, some(name)) = dotted.cut_last('.') else return @find(scope, dotted)
+  :value(value) = try @binding_named(scope, owner, sought) else return none
+  if sought == :callee and value.shape is :subject(:class(class)) { return @inherited(class, name) }
+  :module(stem) = value.shape else return none
+  inner = modules.inside(stem, name)
+  file = Binding.value(Value { shape: :module(inner) })
+  match sought {
+    :variable => @loaded_variable(stem, name) else file
+    :callee => if @suite.modules.has(inner) { file } else { @loaded_variable(stem, name) }
+  }
+}
+
+fn Runner.loaded_variable(self, stem: Str, name: Str) -> Binding? {
+  @find(try @file_scopes.get(try @suite.modules.file_of(stem)), name)
+}
+
 fn Runner.note(edit self, span: Span, take event: Event) {
   @path.steps.push(Step {
     span,

@@ -226,7 +226,7 @@ pub fn Suite.has_assertion(self, block: [Statement]) -> Bool {
     :assert(_) => true
     :evaluate(expr) | :assign(_, expr) | :give_back(some(expr)) | :manage(expr, _, _)
       if @calls_assertion(expr) => true
-    :raise(some(error)) => @names_assertion(if error.form is :call(kind, _) { kind } else { error })
+    :raise(some(error)) => @names_assertion(error.without_call())
     else => @has_assertion(statement.children())
   })
 }
@@ -247,8 +247,7 @@ fn Suite.calls_assertion(self, expr: Expr) -> Bool {
 
   // A method is known by its own name, in `self.a()`, `super().a()` and `Base.a(self)`.
   :attribute(owner, name) = callee.form else return false
-  subject = if owner.form is :call(inner, _) { inner } else { owner }
-  is_method = subject.form is :name("self" | "cls" | "super")
+  is_method = owner.without_call().form is :name("self" | "cls" | "super")
     or arguments.first()?.value.form is some(:name("self"))
   is_method and @assertions.has(expr.span.file, ".{name}")
 }

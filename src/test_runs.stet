@@ -107,7 +107,7 @@ fn Runner.scope_of_run(
 }
 
 fn Runner.role_of_mark(edit self, scope: Int, decorator: Expr) -> Key? {
-  named = if decorator.form is :call(callee, _) { callee } else { decorator }
+  named = decorator.without_call()
   @role_of(@evaluate_owner(scope, named), named, mark_roles)
 }
 
