@@ -186,8 +186,6 @@ fn Raised.is_surely(self, kind: Str) -> Bool {
   kind is "BaseException" | "Exception" or @name == kind
 }
 
-fn last_part(name: Str) -> Str { name.cut_last('.').1 else name }
-
 fn Runner.raise(edit self, scope: Int, span: Span, error: Expr?) {
   @decide_guards()
   expr = error else {

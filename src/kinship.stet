@@ -2,6 +2,7 @@
 // by names alone, so it may find too many.
 import ./expressions { Expr }
 import ./lexer { Span }
+import ./names { last_part, mentions_in }
 import ./scripts
 import ./statements { Statement }
 import ./suites { ClassId, Suite }
@@ -57,7 +58,7 @@ fn names_in(suite: Suite, file: Int) -> Names {
 
   for (owner, value) in scripts.switches_in(script.top_level) {
     dotted = owner?.dotted_name() else continue
-    if may_be_true(value) { names.switched_on.add(dotted.cut_last('.').1 else dotted) }
+    if may_be_true(value) { names.switched_on.add(last_part(dotted)) }
   }
 
   for (name, other) in script.other_names() { names.sources.get_or_insert(name, []).push(other) }
@@ -92,7 +93,7 @@ fn Names.add_assignments(edit self, suite: Suite, block: [Statement]) {
 
 pub fn mentions_at(suite: Suite, span: Span) -> List<Text> {
   code = suite.scripts[span.file].source[span.start..span.end]
-  lexer.mentions_in(lexer.lex(code, span.file).lines).keys()
+  mentions_in(lexer.lex(code, span.file).lines).keys()
 }
 
 // Returns the classes that these names may stand for in a file, with their ancestors.
@@ -101,7 +102,7 @@ pub fn Kinship.classes_behind(edit self, suite: Suite, file: Int, names: [Text])
   files = @files_for(suite, file)
   var waiting = copy names, seen = Set<Text>(), found = List<ClassId>()
   while waiting.pop() is some(dotted) {
-    name = dotted.cut_last('.').1 else dotted
+    name = last_part(dotted)
     if not seen.add(name) { continue }
     for home in files {
       if @names[home].sources.get(name) is some(others) { waiting.extend(others) }

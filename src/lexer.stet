@@ -32,6 +32,14 @@ const long_symbols: List<Text> = [
   "^=", "**", "//", "<<", ">>", "->", ":=", "...",
 ]
 
+pub const update_operators: List<Text> = [
+  "+=", "-=", "*=", "/=", "//=", "%=", "**=", "&=", "|=", "^=", "<<=", ">>=",
+]
+
+pub fn is_assignment_sign(text: Str) -> Bool {
+  text.ends_with("=") and (text == "=" or update_operators.has(text))
+}
+
 type Lexer {
   source: Str,
   file: Int,
@@ -184,91 +192,4 @@ pub fn Span.excerpt(self, source: Str) -> Text {
   code = source[@start..@end]
   line = code.first_bytes(400).words().list().join(" ")
   if line.size > 100 or code.size > 400 { "{line.first_bytes(97)}..." } else { line }
-}
-
-// Returns every name apart from those that a `def` defines. For a.b, those are a, .b and a.b.
-pub fn mentions_in(lines: [Line]) -> Set<Text> {
-  var mentions = Set<Text>()
-  for line in lines {
-    var dotted = ""
-    for at, token in line.tokens {
-      before = if at == 0 { "" } else { line.tokens[at - 1].text[..] }
-      if token.kind != :word or before == "def" { continue }
-      dotted = if before == "." { "{dotted.last_bytes(200)}.{token.text}" } else { token.text }
-      if before == "." { mentions.add(".{token.text}") }
-      mentions.add(dotted)
-    }
-  }
-
-  mentions
-}
-
-// Returns the names that are assigned to at the start of a line, and those that are only labels.
-pub fn variables_and_labels_in(lines: [Line]) -> Set<Text> {
-  var variables = Set<Text>(), labels = Set<Text>()
-  for line in lines {
-    for at, token in line.tokens {
-      if token.kind != :word or line.tokens.get(at + 1)?.text != "=" { continue }
-      if at == 0 { variables.add(token.text) } else { labels.add(token.text) }
-    }
-  }
-
-  if labels.is_empty() { return variables }
-  for line in lines {
-    for at, token in line.tokens {
-      if line.tokens.get(at + 1)?.text != "=" { _ = labels.swap_remove(token.text) }
-    }
-  }
-
-  variables.union(labels)
-}
-
-// Returns each plain name that a line calls, as in a(b), even if the line is outside the syntax.
-pub fn calls_in(line: Line) -> List<Text> {
-  var names = List<Text>()
-  for at, token in line.tokens {
-    before = if at == 0 { "" } else { line.tokens[at - 1].text[..] }
-    is_call = token.kind == :word and is_called(line.tokens, at)
-    if is_call and before is not ("." | "def" | "class") { names.push(token.text) }
-    if token.kind == :string { names.append(calls_in_template(token)) }
-  }
-
-  names
-}
-
-// Brackets of its own make no difference, so (a)(b) calls a, while f(a)(b) doesn't.
-fn is_called(tokens: [Token], at: Int) -> Bool {
-  var depth = 0
-  while tokens.get(at - depth - 1)?.text == "(" and tokens.get(at + depth + 1)?.text == ")" {
-    depth += 1
-  }
-
-  if tokens.get(at + depth + 1)?.text != "(" { return false }
-  if depth == 0 { return true }
-  before = tokens.get(at - depth - 1) else return true
-  keywords.has(before.text) or (before.kind == :symbol and before.text is not (")" | "]" | "}"))
-}
-
-fn calls_in_template(string: Token) -> List<Text> {
-  quote = string.text.find_in(ascii_set(`"'`)) else panic("a string token has a quote")
-  if not string.text[..quote].lower_ascii().has('f') { return [] }
-
-  // A hole may have braces of its own, for a dict or for a hole in its format.
-  text = string.text
-  var names = List<Text>(), depth = 0, start = 0, at = quote
-  while text.get(at) is some(byte) {
-    at += 1
-    if byte == '{' and depth == 0 and text.get(at) == '{' {
-      at += 1
-    } else if byte == '{' {
-      if depth == 0 { start = at }
-      depth += 1
-    } else if byte == '}' and depth > 0 {
-      depth -= 1
-      if depth > 0 { continue }
-      for line in lex(text[start..at - 1], string.span.file).lines { names.append(calls_in(line)) }
-    }
-  }
-
-  names
 }

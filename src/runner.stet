@@ -31,6 +31,7 @@ import ./expressions { Argument, Constant, Expr, Joiner, Relation }
 import ./known_hooks
 import ./lexer { Problem, Span }
 import ./modules
+import ./names { last_part }
 import ./paths { Ending, Fork, ForkKind, Path, Plan, Repeat, Site }
 import ./placements { Placements }
 import ./scripts { Code, Member, switch_name }

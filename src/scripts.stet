@@ -1,9 +1,12 @@
 // A parsed file. Its functions are found from the `def` lines alone, so none is lost to a mistake
 // or to unknown syntax around it.
 part class_syntax
+part members
 
 import ./expressions { Cursor, Expr }
+import ./layout
 import ./lexer { Line, Problem, Span, Token }
+import ./names
 import ./statements { Import, Statement }
 
 pub data Script {
@@ -103,7 +106,7 @@ pub fn parse(path: Str, text: Str, file: Int) -> Script {
     classes,
     imports,
     plugins,
-    mentions: lexer.mentions_in(lines),
+    mentions: names.mentions_in(lines),
   }
 }
 
@@ -116,12 +119,12 @@ fn find_functions(lines: [Line]) -> List<Function> {
   var functions = List<Function>(), enclosing = List<(Int, Home)>(), classes = 0
   for at, line in lines {
     while enclosing.last() is some((indent, _)) and indent >= line.indent { _ = enclosing.pop() }
-    if statements.class_name(line) is some(name) {
+    if names.class_name(line) is some(name) {
       enclosing.push((line.indent, :in_class(name, classes)))
       classes += 1
     }
 
-    name = statements.defined_name(line) else continue
+    name = names.defined_name(line) else continue
     home: Home = if enclosing.last() is some((_, nearest)) { nearest } else { :top_level }
     functions.push(parse_function(lines, at, name, home))
     enclosing.push((line.indent, :in_function(name)))
@@ -180,33 +183,6 @@ pub fn Script.other_names(self) -> List<(Text, Text)> {
   pairs
 }
 
-// Returns the top level's statements, each with what it calls or raises. Few files need that, so it
-// isn't kept.
-pub fn Script.members(self, file: Int) -> List<(Member, List<Text>)> {
-  statements_in(lexer.lex(@source, file).lines).map(((statement, lines)) => {
-    (member_of(statement, lines), lines.flat_map(line => callees_on(line)))
-  })
-}
-
-// For a.b(), those are a.b and .b. A decorator isn't followed, and a lambda's body doesn't run yet.
-fn callees_on(line: Line) -> List<Text> {
-  var names = List<Text>(), dotted = "", is_raised = false
-  for at, token in line.tokens {
-    if token.text is "@" | "lambda" | "def" | "class" { break }
-    if token.kind != :word { continue }
-    is_attribute = line.tokens.get(at - 1)?.text == "."
-    dotted = if is_attribute { "{dotted.last_bytes(200)}.{token.text}" } else { token.text }
-    if is_raised or line.tokens.get(at + 1)?.text == "(" {
-      names.push(dotted)
-      if is_attribute { names.push(".{token.text}") }
-    }
-
-    if token.text == "raise" { is_raised = true }
-  }
-
-  names
-}
-
 // Returns the names of the variables and the attributes that it may change, wherever they belong.
 pub fn Script.names_reassigned(self) -> Set<Text> {
   var names = Set.of(attributes_assigned(@top_level))
@@ -221,6 +197,20 @@ fn attributes_assigned(block: [Statement]) -> List<Text> {
   block.flat_map(statement => match statement.action {
     :assign([Expr { form: :attribute(_, name), .. }], _) => [name]
     else => attributes_assigned(statement.children())
+  })
+}
+
+pub const switch_name = "__test__"
+
+// Returns the b of each `__test__ = b` in a block, and both parts of each `a.__test__ = b`.
+pub fn switches_in(block: [Statement]) -> List<(Expr?, Expr)> {
+  block.flat_map(statement => match statement.action {
+    :assign(targets, value) => targets.filter_map(target => match target.form {
+      :name(name) if name == switch_name => (none, value)
+      :attribute(owner, name) if name == switch_name => (owner, value)
+      else => none
+    })
+    else => switches_in(statement.children())
   })
 }
 
@@ -239,11 +229,11 @@ fn assigned_names(block: [Statement]) -> List<(Text, Text)> {
 fn find_calls(body: [Line], edit called: Set<Span>, is_class: Bool = false) -> Map<Text, Int> {
   var calls = Map<Text, Int>(), defined = List<(Text, Span, Int)>(), at = 0
   while body.get(at) is some(line) {
-    name = statements.defined_name(line)
-    opens_class = statements.class_name(line) is not none
-    end = if name is not none or opens_class { statements.end_of_block(body, at) } else { at + 1 }
+    name = names.defined_name(line)
+    opens_class = names.class_name(line) is not none
+    end = if name is not none or opens_class { layout.end_of_block(body, at) } else { at + 1 }
     var own = find_calls(body[at + 1..end], edit called, opens_class)
-    for callee in lexer.calls_in(line) { own.increment(callee) }
+    for callee in names.calls_in(line) { own.increment(callee) }
     for callee, count in own { calls.get_or_insert(callee, 0) += count }
     if name is some(text) and not is_class {
       defined.push((text, line.tokens[0].span, own.get(text) else 0))
@@ -265,12 +255,6 @@ pub fn Script.function_on(self, line: Int) -> Int {
   @functions.partition_point(function => function.span.line < line)
 }
 
-fn first_decorator(lines: [Line], definition: Int) -> Int {
-  var first = definition
-  while first > 0 and lines[first - 1].tokens[0].text == "@" { first -= 1 }
-  first
-}
-
 // Returns a function's name, after that of its class if it's a method.
 pub fn Function.full_name(self) -> Text {
   if @home is :in_class(class, _) { class + "." + @name } else { @name }
@@ -280,8 +264,8 @@ pub fn Function.full_name(self) -> Text {
 pub fn Function.is_file_fixture(self) -> Bool { @fixture is not none and @home == :top_level }
 
 fn parse_function(lines: [Line], at: Int, name: Str, take home: Home) -> Function {
-  first = first_decorator(lines, at)
-  own_lines = lines[at..statements.end_of_block(lines, at)]
+  first = layout.first_decorator(lines, at)
+  own_lines = lines[at..layout.end_of_block(lines, at)]
   var kind = MethodKind.plain, decorators = List<Line>()
   for line in lines[first..at] {
     match (home, line.tokens) {
@@ -295,13 +279,13 @@ fn parse_function(lines: [Line], at: Int, name: Str, take home: Home) -> Functio
     Parsed.unreadable(problem)
   }
 
-  parameters = parameters_on(lines[at])
-  mentions = lexer.mentions_in(own_lines)
-  globals_set = names_set_under("global", own_lines, mentions)
-  nonlocals_set = names_set_under("nonlocal", own_lines, mentions)
-  var own_words = lexer.variables_and_labels_in(own_lines)
+  parameters = names.parameters_on(lines[at])
+  mentions = names.mentions_in(own_lines)
+  globals_set = names.names_set_under("global", own_lines, mentions)
+  nonlocals_set = names.names_set_under("nonlocal", own_lines, mentions)
+  var own_words = names.variables_and_labels_in(own_lines)
   for (parameter, _) in parameters { own_words.add(parameter) }
-  for word in globals_set.keys() + nonlocals_set.keys() + plain_defaults_on(lines[at]) {
+  for word in globals_set.keys() + nonlocals_set.keys() + names.plain_defaults_on(lines[at]) {
     _ = own_words.swap_remove(word)
   }
 
@@ -324,7 +308,7 @@ fn parse_function(lines: [Line], at: Int, name: Str, take home: Home) -> Functio
     ),
     mentions,
     own_words,
-    attributes_set: attributes_set_in(own_lines),
+    attributes_set: names.attributes_set_in(own_lines),
     globals_set,
     nonlocals_set,
     fixture: if may_be_fixture { read_fixture(decorators, supplied) } else { none },
@@ -335,7 +319,7 @@ fn parse_function(lines: [Line], at: Int, name: Str, take home: Home) -> Functio
 
 // Its decorators, its defaults and its `global` statements are left out.
 fn outline_of(lines: [Line]) -> Code {
-  var body = body_of(lines).filter(line => line.tokens[0].text != "global")
+  var body = layout.body_of(lines).filter(line => line.tokens[0].text != "global")
 
   // Only the start of a line can define something.
   if body is [only]
@@ -347,66 +331,14 @@ fn outline_of(lines: [Line]) -> Code {
   Code {
     decorators: [],
     decorator_mentions: Set(),
-    parameters: parameters_on(lines[0]).map(((name, _)) => Parameter { name, fallback: none }),
+    parameters: names.parameters_on(lines[0])
+      .map(((name, _)) => Parameter { name, fallback: none }),
     body: statements.parse_block(body, body.first()?.indent else 0),
   }
 }
 
-// Returns the body of the `def` or the `class` on `lines[0]`, which may be on that very line.
-fn body_of(lines: [Line]) -> List<Line> {
-  head = lines[0]
-  colon = outermost(head.tokens, token => token.text == ":").first() else head.tokens.size
-  if colon + 1 >= head.tokens.size { return lines[1..] }
-  [Line { indent: head.indent, tokens: head.tokens[colon + 1..] }]
-}
-
 pub fn Function.code_or_outline(self) -> read Code? {
   if @code is :readable(code) { code } else { @outline }
-}
-
-// Returns the names that a function lists after `keyword`, and also assigns to.
-fn names_set_under(keyword: Str, lines: [Line], mentions: Set<Text>) -> Set<Text> {
-  if not mentions.has(keyword) { return Set() }
-  var listed = Set<Text>(), assigned = Set<Text>()
-  for line in body_of(lines) {
-    for tokens in line.tokens.split_where(token => token.text == ";") {
-      if tokens.find_where(token => token.text == keyword) is some(at) {
-        listed.extend(tokens[at + 1..].map(token => token.text))
-      } else if not tokens.is_empty() {
-        assigned.extend(names_bound_on(Line { indent: line.indent, tokens }))
-      }
-    }
-  }
-
-  listed.intersection(assigned)
-}
-
-// Returns each parameter of a `def`, with whether it has a default.
-fn parameters_on(line: Line) -> List<(Text, Bool)> {
-  var parameters = List<(Text, Bool)>(), depth = 0
-  for at, token in line.tokens {
-    if depth == 1 and token.kind == :word and line.tokens[at - 1].text is "(" | "," {
-      parameters.push((token.text, false))
-    }
-
-    if depth == 1 and token.text == "=" and edit parameters.last() is some(last) { last.1 = true }
-    depth += statements.depth_change(token)
-    if depth == 0 and token.text == ")" { break }
-  }
-
-  parameters
-}
-
-// Returns the b of each `a=b` on a `def` line.
-fn plain_defaults_on(line: Line) -> List<Text> {
-  var names = List<Text>()
-  for at in 2..line.tokens.size {
-    if line.tokens[at - 2].text == "=" and line.tokens[at].text is "," | ")" {
-      names.push(line.tokens[at - 1].text)
-    }
-  }
-
-  names
 }
 
 fn read_fixture(decorators: [Line], parameters: [(Text, Bool)]) -> Fixture {
@@ -458,7 +390,7 @@ fn parse_code(decorator_lines: [Line], lines: [Line]) -> Code {
   if cursor.eat("->") { _ = cursor.expression() }
   Code {
     decorators,
-    decorator_mentions: lexer.mentions_in(decorator_lines),
+    decorator_mentions: names.mentions_in(decorator_lines),
     parameters,
     body: statements.parse_function_body(lines, edit cursor),
   }

@@ -1,6 +1,8 @@
 // The syntax of statements, and the parser for blocks of them.
 import ./expressions { Cursor, Expr }
-import ./lexer { Line, Problem, Span, Token }
+import ./layout
+import ./lexer { Line, Problem, Span }
+import ./names
 
 // A compound statement's span is its first line.
 pub data Statement { span: Span, action: Action }
@@ -63,14 +65,6 @@ pub fn Statement.children(self) -> List<Statement> {
 
 pub fn Statement.is_import(self) -> Bool { @action is :import_modules(_) | :import_names(_, _) }
 
-const update_operators: List<Text> = [
-  "+=", "-=", "*=", "/=", "//=", "%=", "**=", "&=", "|=", "^=", "<<=", ">>=",
-]
-
-pub fn is_assignment_sign(text: Str) -> Bool {
-  text.ends_with("=") and (text == "=" or update_operators.has(text))
-}
-
 // Python's own limit.
 const max_block_depth = 100
 
@@ -93,47 +87,6 @@ pub fn parse_function_body(lines: [Line], edit cursor: Cursor) -> List<Statement
   body
 }
 
-// Returns the position after the line at `header` and the lines that are indented under it.
-pub fn end_of_block(lines: [Line], header: Int) -> Int {
-  var end = header + 1
-  while end < lines.size and lines[end].indent > lines[header].indent { end += 1 }
-  end
-}
-
-// Returns the name of the function that a line defines.
-pub fn defined_name(line: Line) -> Text? {
-  tokens = if line.tokens[0].text == "async" { line.tokens[1..] } else { line.tokens[..] }
-  [keyword, name, ..] = tokens else return none
-  if keyword.text == "def" and name.kind == :word { name.text } else { none }
-}
-
-pub fn class_name(line: Line) -> Text? {
-  [keyword, name, ..] = line.tokens else return none
-  if keyword.text == "class" { name.text } else { none }
-}
-
-// Returns the name that a line assigns to, if it has just one and does nothing more.
-fn assigned_name(line: Line) -> Text? {
-  does_more = line.tokens.any(token => token.text is ";" | "yield")
-  if line.tokens.get(1)?.text != "=" or does_more { return none }
-  var depth = 0
-  for token in line.tokens[2..] {
-    depth += depth_change(token)
-    if depth == 0 and token.text == "lambda" { break }
-    if depth == 0 and token.text == "=" { return none }
-  }
-
-  line.tokens[0].text
-}
-
-pub fn depth_change(token: Token) -> Int {
-  match token.text {
-    "(" | "[" | "\{" => 1
-    ")" | "]" | "}" => -1
-    else => 0
-  }
-}
-
 fn span_of(line: Line) -> Span {
   line.tokens[0].span.through(line.tokens[line.tokens.size - 1].span)
 }
@@ -150,9 +103,9 @@ fn Parser.block(edit self, indent: Int) -> List<Statement> {
     depth = @depth
     statement = @statement() catch problem {
       if not @recovers { fail problem }
-      @at = end_of_block(@lines, start)
+      @at = layout.end_of_block(@lines, start)
       @depth = depth
-      Statement { span: span_of(line), action: :unreadable(problem, assigned_name(line)) }
+      Statement { span: span_of(line), action: :unreadable(problem, names.assigned_name(line)) }
     }
 
     statements.push(statement)
@@ -198,21 +151,21 @@ fn Parser.statement(edit self) -> Statement {
   line = @lines[@at]
   span = span_of(line)
   indent = line.indent
-  if defined_name(line) is not none {
-    @at = end_of_block(@lines, @at)
+  if names.defined_name(line) is not none {
+    @at = layout.end_of_block(@lines, @at)
     return Statement { span, action: :define(span.line) }
   }
 
   // A class in a function is outside the syntax.
-  if @recovers and class_name(line) is not none {
-    @at = end_of_block(@lines, @at)
+  if @recovers and names.class_name(line) is not none {
+    @at = layout.end_of_block(@lines, @at)
     return Statement { span, action: :define_class(span.line) }
   }
 
   @at += 1
   var cursor = Cursor.new(line.tokens)
   action: Action = if cursor.eat("@") {
-    :decorate(line.tokens.get(1)?.text else "", lexer.mentions_in([line]))
+    :decorate(line.tokens.get(1)?.text else "", names.mentions_in([line]))
   } else if cursor.eat("if") {
     @branch(edit cursor, indent)
   } else if cursor.eat("for") {
@@ -257,7 +210,7 @@ fn Parser.loop_bodies(edit self, edit cursor: Cursor, indent: Int) -> Loop {
 fn Parser.attempt(edit self, edit cursor: Cursor, indent: Int) -> Attempt {
   header = @at - 1
   body = @body(edit cursor, indent)
-  mentions = lexer.mentions_in(@lines[header..@at])
+  mentions = names.mentions_in(@lines[header..@at])
   var handlers = List<Handler>()
   loop {
     var clause = @clause("except", indent) else break
@@ -276,7 +229,7 @@ fn Parser.attempt(edit self, edit cursor: Cursor, indent: Int) -> Attempt {
 fn are_managers_in_brackets(line: Line) -> Bool {
   var depth = 0
   for at in 1..line.tokens.size {
-    depth += depth_change(line.tokens[at])
+    depth += layout.depth_change(line.tokens[at])
     if depth == 0 {
       return line.tokens[at].text == ")" and line.tokens.get(at + 1)?.text == ":"
     }
@@ -371,7 +324,7 @@ fn optional_value(edit cursor: Cursor) -> Expr? {
 
 fn assignment(edit cursor: Cursor) -> Action {
   var value = cursor.expressions()
-  if cursor.eat_one_of(update_operators) is some(operator) {
+  if cursor.eat_one_of(lexer.update_operators) is some(operator) {
     return :update(as_target(value), operator.trim_suffix("="), cursor.expressions())
   }
 
