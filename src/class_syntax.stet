@@ -49,7 +49,7 @@ pub fn nested_class(span: Span) -> Problem {
 
 fn parse_class(lines: [Line], at: Int, is_nested: Bool) -> Class {
   line = lines[at]
-  colon = layout.outermost(line.tokens, token => token.text == ":").first() else line.tokens.size
+  colon = layout.colon_on(line)
   end = layout.end_of_block(lines, at)
   head = line.tokens[..colon]
   decorator_lines = lines[layout.first_decorator(lines, at)..at]
@@ -77,9 +77,7 @@ fn Class.read_head(edit self, line: Line, decorator_lines: [Line]) {
   _ = cursor.name()
   arguments = if cursor.eat("(") { cursor.arguments() } else { [] }
   cursor.need(":")
-
-  // Only the start of a line can define something.
-  if cursor.sees("def") or cursor.sees("async") or cursor.sees("class") { fail cursor.unexpected() }
+  if layout.has_definition_after_colon(line) { fail cursor.unexpected() }
   @bases = arguments.filter(argument => argument.label is none).map(argument => argument.value)
   if arguments.first_where(argument => argument.label is not none) is some(option) {
     fail Problem { span: option.value.span, message: "metaclasses are outside the syntax" }

@@ -27,12 +27,22 @@ pub fn end_of_block(lines: [Line], header: Int) -> Int {
   end
 }
 
+// Returns the position of the colon that ends a `def` or a `class`, or else the end of its line.
+pub fn colon_on(head: Line) -> Int {
+  outermost(head.tokens, token => token.text == ":").first() else head.tokens.size
+}
+
 // Returns the body of the `def` or the `class` on `lines[0]`, which may be on that very line.
 pub fn body_of(lines: [Line]) -> List<Line> {
   head = lines[0]
-  colon = outermost(head.tokens, token => token.text == ":").first() else head.tokens.size
+  colon = colon_on(head)
   if colon + 1 >= head.tokens.size { return lines[1..] }
   [Line { indent: head.indent, tokens: head.tokens[colon + 1..] }]
+}
+
+// Functions and classes are only found at the start of a line, so such a body mustn't be followed.
+pub fn has_definition_after_colon(head: Line) -> Bool {
+  head.tokens.get(colon_on(head) + 1)?.text is some("def" | "async" | "class")
 }
 
 pub fn first_decorator(lines: [Line], definition: Int) -> Int {

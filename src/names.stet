@@ -17,18 +17,23 @@ pub fn class_name(line: Line) -> Text? {
   if keyword.text == "class" { name.text } else { none }
 }
 
-// Returns every name apart from those that a `def` defines. For a.b, those are a, .b and a.b.
+// Visits every name, with the position of its last word, apart from one that a `def` defines. For
+// a.b, those are a, .b and a.b.
+fn for_each_name(tokens: [Token], visit: fn(Int, Str)) {
+  var dotted = ""
+  for at, token in tokens {
+    before = if at == 0 { "" } else { tokens[at - 1].text[..] }
+    if token.kind != :word or before == "def" { continue }
+    dotted = if before == "." { "{dotted.last_bytes(200)}.{token.text}" } else { token.text }
+    if before == "." { visit(at, ".{token.text}") }
+    visit(at, dotted)
+  }
+}
+
 pub fn mentions_in(lines: [Line]) -> Set<Text> {
   var mentions = Set<Text>()
   for line in lines {
-    var dotted = ""
-    for at, token in line.tokens {
-      before = if at == 0 { "" } else { line.tokens[at - 1].text[..] }
-      if token.kind != :word or before == "def" { continue }
-      dotted = if before == "." { "{dotted.last_bytes(200)}.{token.text}" } else { token.text }
-      if before == "." { mentions.add(".{token.text}") }
-      mentions.add(dotted)
-    }
+    for_each_name(line.tokens, (_, name) => _ = mentions.add(name))
   }
 
   mentions
@@ -57,19 +62,13 @@ pub fn variables_and_labels_in(lines: [Line]) -> Set<Text> {
 // Returns what a line calls or raises as it runs. For a.b(), those are a.b and .b. A decorator
 // isn't followed, and a lambda's body doesn't run yet.
 pub fn callees_on(line: Line) -> List<Text> {
-  var names = List<Text>(), dotted = "", is_raised = false
-  for at, token in line.tokens {
-    if token.text is "@" | "lambda" | "def" | "class" { break }
-    if token.kind != :word { continue }
-    is_attribute = line.tokens.get(at - 1)?.text == "."
-    dotted = if is_attribute { "{dotted.last_bytes(200)}.{token.text}" } else { token.text }
-    if is_raised or line.tokens.get(at + 1)?.text == "(" {
-      names.push(dotted)
-      if is_attribute { names.push(".{token.text}") }
-    }
-
-    if token.text == "raise" { is_raised = true }
-  }
+  tokens = line.tokens
+  end = tokens.find_where(token => token.text is "@" | "lambda" | "def" | "class") else tokens.size
+  raise = tokens.find_where(token => token.text == "raise") else end
+  var names = List<Text>()
+  for_each_name(tokens[..end], (at, name) => {
+    if at > raise or tokens.get(at + 1)?.text == "(" { names.push(name) }
+  })
 
   names
 }

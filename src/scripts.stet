@@ -320,14 +320,7 @@ fn parse_function(lines: [Line], at: Int, name: Str, take home: Home) -> Functio
 // Its decorators, its defaults and its `global` statements are left out.
 fn outline_of(lines: [Line]) -> Code {
   var body = layout.body_of(lines).filter(line => line.tokens[0].text != "global")
-
-  // Only the start of a line can define something.
-  if body is [only]
-      and only.indent == lines[0].indent
-      and only.tokens[0].text is "def" | "async" | "class" {
-    body.clear()
-  }
-
+  if layout.has_definition_after_colon(lines[0]) { body.clear() }
   Code {
     decorators: [],
     decorator_mentions: Set(),
