@@ -1,5 +1,5 @@
 // The skips of the fixtures that `accepted_skips` names.
-import ./trial { indented, report_of, verdicts_in, verdicts_of }
+import ./trial { indented, judged, report_of, verdicts_in, verdicts_of }
 
 test "a test gets its own verdict once its fixture's skip is accepted" {
   conftest = """
@@ -223,8 +223,9 @@ table Use   | header: Str              | test: Str {
 fn Use.verdict(self, names: Str, fixtures: Str, app: Str, top: Str = "") -> Text {
   code = "{fixtures}\n{@header}\n{app}\n{@test}"
   sources = [code.replace("SELF", ""), "class TestA:\n{indented(code.replace("SELF", "self,"))}"]
-  found = sources.flat_map(source => verdicts_of("{top}\n{source}", "accepted_skips = {names}"))
-  Set.of(found.map(line => "{line.words().get(1) else ""}")).keys().join(" and ")
+  settings = "accepted_skips = {names}"
+  found = sources.flat_map(source => judged([("test_a.py", "{top}\n{source}")], settings))
+  Set.of(found.map(one => "{one.verdict.cut(' ').0}")).keys().join(" and ")
 }
 
 const db = "@fixture\ndef db(SELF): offline() and skip()"

@@ -1,5 +1,5 @@
 // What fixtures and callbacks do to the variables around them.
-import ./trial { indented, method_verdict, report_on, verdict_of, verdicts_in }
+import ./trial { indented, joined_verdicts, method_verdict, report_on, verdict_of, verdicts_in }
 
 test "a variable that a fixture assigns under `global` comes from outside" {
   source = """
@@ -124,7 +124,7 @@ fn Home.verdict(self, style: Style, body: Str, test: Str) -> Text {
   start = "db = None\nstrict = True\ncount = 0\nseen = []\nlimit = 5\nnames = ['pen']"
   source =
     filled(filled(filled(@code, "START", start), "ACT", act), "TEST", indented("run()\n{test}"))
-  verdicts_in([("test_a.py", source)]).map(line => "{line.cut(' ').1 else line}").join(" and ")
+  joined_verdicts(source)
 }
 
 // What the function may do, a test that depends on that, and its verdict with and without it.

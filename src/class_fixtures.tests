@@ -1,5 +1,5 @@
 // A class's fixtures, and its hooks that aren't followed.
-import ./trial { indented, method_verdict, verdict_of, verdicts_in, verdicts_of }
+import ./trial { indented, method_verdict, only_verdict, verdict_of, verdicts_in, verdicts_of }
 
 // A fixture with a BODY, and a test that may depend on it. SELF is for a method's first parameter.
 const uses: List<Text> = [
@@ -89,7 +89,7 @@ test "a file's fixture may set an attribute on the test's class" {
 
 fn accepting(names: Str, members: Str) -> Text {
   source = "class TestA(TestCase):\n{indented(members)}\n  def test_a(self): assert f()"
-  verdicts_of(source, "accepted_skips = {names}")[0].trim_prefix("TestA.test_a: ")
+  only_verdict("TestA.test_a", [("test_a.py", source)], "accepted_skips = {names}")
 }
 
 test "the skip of a class's hook is accepted by the hook's name" {

@@ -1,5 +1,5 @@
 // A class's marks and its `__test__`.
-import ./trial { report_on, verdict_of, verdicts_of }
+import ./trial { joined_verdicts, report_on, verdict_of, verdicts_of }
 
 test "a class's marks and `__test__` apply to its tests, and its heirs inherit them" {
   source = """
@@ -66,10 +66,6 @@ table Placing | code: Str {
 
 const method = "def test_a(self): assert f()"
 
-fn only_verdict(source: Str) -> Text {
-  verdicts_of(source).map(line => line.cut(' ').1 else "").join(" and ")
-}
-
 test "a mark does to a method what it does to a function, wherever it's put" {
   placing = each(Placing.all)
   for mark in [
@@ -85,16 +81,18 @@ test "a mark does to a method what it does to a function, wherever it's put" {
   ] {
     top = "OFF = True\n@fixture\ndef db(): skip()"
     source = placing.code.replace("MARK", mark).replace("TEST", method)
-    expect only_verdict("{top}\n{source}") == verdict_of("assert f()", "{top}\n@{mark}")
+    expect joined_verdicts("{top}\n{source}") == verdict_of("assert f()", "{top}\n@{mark}")
   }
 }
 
 test "a class's mark sees the variables as they were, and doesn't reach its base's other heirs" {
-  expect only_verdict("OFF = True\n@skipIf(OFF)\nclass TestA:\n  {method}\nOFF = False")
+  expect joined_verdicts("OFF = True\n@skipIf(OFF)\nclass TestA:\n  {method}\nOFF = False")
     == "always_skipped"
-  expect only_verdict("class TestA:\n  OFF = True\n  @skipIf(OFF)\n  {method}") == "always_skipped"
-  expect only_verdict("class TestA:\n  {method}\n@skip\nclass TestB(TestA): pass") == "effective"
-  expect only_verdict("class TestA:\n  {method}\n@xfail\nclass TestB(TestA): pass") == "swallowed"
+  expect joined_verdicts("class TestA:\n  OFF = True\n  @skipIf(OFF)\n  {method}")
+    == "always_skipped"
+  expect joined_verdicts("class TestA:\n  {method}\n@skip\nclass TestB(TestA): pass") == "effective"
+  expect joined_verdicts("class TestA:\n  {method}\n@xfail\nclass TestB(TestA): pass")
+    == "swallowed"
 }
 
 test "a class's patch comes after a method's own, and doesn't reach an heir's tests" {
@@ -121,7 +119,7 @@ test "the nearest `__test__` counts, however it's set" {
     "__test__ = X\nclass TestA:\n  TEST",
   )
   for (value, verdict) in [("False", "turned_off"), ("True", "effective"), ("f()", "skipped")] {
-    expect only_verdict(placing.replace("TEST", method).replace("X", value)) == verdict
+    expect joined_verdicts(placing.replace("TEST", method).replace("X", value)) == verdict
   }
 }
 
@@ -170,16 +168,16 @@ const switchings: List<Text> = [
 
 test "only True collects it, however that's set" {
   code = each(switchings).replace("TEST", method)
-  expect only_verdict(code.replace("X", "True")) == "effective"
+  expect joined_verdicts(code.replace("X", "True")) == "effective"
   for other in ["False", "None", "1", "'yes'", "[f()]"] {
-    expect only_verdict(code.replace("X", other)) == "no_collected_class"
+    expect joined_verdicts(code.replace("X", other)) == "no_collected_class"
   }
 }
 
 test "a misnamed class may run if its `__test__` may be True" {
   code = each(switchings).replace("TEST", method)
   for value in ["f()", "not f()", "db.ON", "f() == 1"] {
-    expect only_verdict(code.replace("X", value))
+    expect joined_verdicts(code.replace("X", value))
       == "? `Cart` is only collected if this is True, so its tests may or may not run"
   }
 }
@@ -190,8 +188,8 @@ test "so may one whose `__test__` can't be followed, unless it has an `__init__`
     "try:\n    import db\n    __test__ = True\n  except ImportError:\n    __test__ = False",
   )
   code = "class Cart:\n  {setting}\n  {method}"
-  expect only_verdict(code).starts_with("? `Cart` is only collected if")
-  expect only_verdict("{code}\n  def __init__(self): pass") == "no_collected_class"
+  expect joined_verdicts(code).starts_with("? `Cart` is only collected if")
+  expect joined_verdicts("{code}\n  def __init__(self): pass") == "no_collected_class"
 }
 
 test "a class that True collects is treated as if its name matched" {
@@ -207,10 +205,10 @@ test "a class that True collects is treated as if its name matched" {
     "class Cart:\n  ON\n  def check_b(self): assert f()\nif f(): pass",
     "__test__ = False\nclass Cart:\n  ON\n  TEST",
   ).replace("TEST", method)
-  expect only_verdict(code.replace("ON", "__test__ = True"))
-    == only_verdict(code.replace("ON", "pass").replace("Cart", "TestCart"))
+  expect joined_verdicts(code.replace("ON", "__test__ = True"))
+    == joined_verdicts(code.replace("ON", "pass").replace("Cart", "TestCart"))
 }
 
 test "a file's `__test__` collects no class" {
-  expect only_verdict("__test__ = True\nclass Cart:\n  {method}") == "no_collected_class"
+  expect joined_verdicts("__test__ = True\nclass Cart:\n  {method}") == "no_collected_class"
 }

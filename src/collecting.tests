@@ -1,5 +1,5 @@
 // Which classes are collected, and how their methods are listed.
-import ./trial { report_of, report_on, verdicts_in, verdicts_of }
+import ./trial { judged, report_of, report_on, verdicts_in, verdicts_of }
 
 test "a method is followed, with the helpers of its class" {
   source = """
@@ -216,11 +216,11 @@ test "a method is listed once, where it's written, and counts as inherited if it
 fn overridden(override: Str, middle: Str = "assert f()") -> List<Text> {
   base = "class A:\n  {method}\nclass B(A):\n  def test_a(self): {middle}"
   heir = "import base\nfrom base import A, B\nclass TestC(B):\n{trial.indented(override)}"
-  verdicts_in([("base.py", base), ("test_a.py", heir)]).first_items(2).map(line => {
-    if line.ends_with("effective") {
+  judged([("base.py", base), ("test_a.py", heir)]).first_items(2).map(one => {
+    if one.verdict == "effective" {
       "runs"
     } else {
-      line.replace("not_a_test_file", "never")[10..]
+      one.verdict.replace("not_a_test_file", "never")
     }
   })
 }

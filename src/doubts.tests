@@ -1,5 +1,5 @@
 // A method that may run, for all that the checker can tell.
-import ./trial { verdicts_in }
+import ./trial { verdict_by_name, verdicts_in }
 
 const base = "class Base:\n  on = True\n  def test_a(self):\n    if self.on: assert f()"
 
@@ -30,7 +30,7 @@ const heirs: List<Text> = [
 
 fn verdict_with(heir: Str, others: [(Str, Str)] = []) -> Text {
   files: List<(Str, Str)> = [("base.py", base), ("test_a.py", "from base import Base\n{heir}")]
-  verdicts_in(files + others)[0].trim_prefix("Base.test_a: ")
+  verdict_by_name("Base.test_a", files + others)
 }
 
 test "a method that an unfollowed heir may run is neither never run nor effective" {

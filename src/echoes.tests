@@ -1,5 +1,5 @@
 // Every way to put a stand-in in place, with every way to preset it and to ask it.
-import ./trial { Check, indented, verdict_of, verdicts_of }
+import ./trial { Check, indented, only_verdict, verdict_of, verdicts_of }
 
 // In each of these, `m` is the stand-in, and the test reaches it as the code under test would.
 type Placing = by_with | by_object | by_new | by_start | by_assignment | by_decorator
@@ -20,7 +20,7 @@ fn Placing.verdict_of(self, body: Str) -> Text {
     "def test_a(cart):"
   }
 
-  verdicts_of("{header}\n{indented(code)}")[0].trim_prefix("test_a: ")
+  only_verdict("test_a", [("test_a.py", "{header}\n{indented(code)}")])
 }
 
 // Where an answer is preset on `m`, and how it's got back from a call of `m`.

@@ -1,4 +1,4 @@
-import ./trial { verdict_of, verdicts_in }
+import ./trial { only_verdict, verdict_of, verdicts_in }
 
 fn verdict_beside_others(top: Str, body: Str, settings: Str = "") -> Text {
   files = [
@@ -11,7 +11,7 @@ fn verdict_beside_others(top: Str, body: Str, settings: Str = "") -> Text {
     ("app/spec/broken.py", "def check(a): assert (a"),
     ("app/shop.py", "def total(): return 5"),
   ]
-  verdicts_in(files, settings).join(", ").trim_prefix("test_a: ")
+  only_verdict("test_a", files, settings)
 }
 
 test "an assertion in another file's helper counts" {

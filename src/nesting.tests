@@ -1,4 +1,4 @@
-import ./trial { indented, report_on, verdicts_in, verdicts_of }
+import ./trial { indented, judged, report_on, verdicts_in, verdicts_of }
 
 test "a nested function that's called is a helper, and one that isn't never runs" {
   source = """
@@ -94,6 +94,6 @@ test "a nested function is listed unless the function around it calls it" (
     "def test_outer():\n{indented(outer)}\n{top_level}\ndef helper():\n{indented(other_function)}"
   is_helper =
     mentions.any(((position, mention)) => position is :before | :after and mention.is_call)
-  expect verdicts_of(source).map(line => line.cut(':').0)
+  expect judged([("test_a.py", source)]).map(one => one.name)
     == if is_helper { ["test_outer"] } else { ["test_outer", "test_one"] }
 }

@@ -1,5 +1,5 @@
 // Hooks and fixtures that may skip a test which doesn't take them as a parameter.
-import ./trial { indented, report_of, verdict_of, verdicts_in, verdicts_of }
+import ./trial { indented, only_verdict, report_of, verdict_of, verdicts_in, verdicts_of }
 
 test "a test that a hook or a fixture may skip is not understood" {
   conftest = """
@@ -171,7 +171,7 @@ const harmless = "@fixture\ndef db(): return 1"
 
 fn verdict_among(top: Str, others: [(Str, Str)]) -> Text {
   source = "{top}\ndef test_a(): assert f()"
-  verdicts_in(others + [("tests/unit/test_a.py", source)])[0].trim_prefix("test_a: ")
+  only_verdict("test_a", others + [("tests/unit/test_a.py", source)])
 }
 
 test "an autouse fixture counts wherever the runner would find it" {

@@ -1,5 +1,5 @@
 // A skip at the top of a conftest.py.
-import ./trial { report_of, verdicts_in }
+import ./trial { only_verdict, report_of }
 
 test "a skip at the top of a conftest.py counts for the tests beside and below it" {
   conftest = """
@@ -130,11 +130,11 @@ test "a conftest.py counts as an imported helper if it has a skip, and else not 
 }
 
 fn verdict_below(outer: Str, inner: Str) -> Text {
-  verdicts_in([
+  only_verdict("test_a", [
     ("conftest.py", outer),
     ("tests/conftest.py", inner),
     ("tests/test_a.py", "def test_a(): assert f()"),
-  ])[0].trim_prefix("test_a: ")
+  ])
 }
 
 test "each conftest.py above a test is taken by itself, from the outermost" {

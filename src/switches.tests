@@ -1,5 +1,5 @@
 // Tests that are turned off.
-import ./trial { report_of, report_on, verdict_of, verdicts_in, verdicts_of }
+import ./trial { only_verdict, report_of, report_on, verdict_of, verdicts_in, verdicts_of }
 
 test "a file or a test is turned off by `__test__`" {
   off = """
@@ -153,7 +153,7 @@ const parametrizations: List<Text> = [
 ]
 
 fn verdict_with_cases(top: Str, bottom: Str = "") -> Text {
-  verdicts_of("{top}\ndef test_a(a): assert f(a)\n{bottom}")[0].trim_prefix("test_a: ")
+  only_verdict("test_a", [("test_a.py", "{top}\ndef test_a(a): assert f(a)\n{bottom}")])
 }
 
 test "a test runs unless it's sure to have no cases, however it's given them" {

@@ -11,11 +11,36 @@ fn suite_of(files: [(Str, Str)], settings: Str) -> Suite {
   Suite.new(sources, config.parse(settings) catch _ { panic("the test's settings are valid") })
 }
 
-// Returns each test's name and verdict.
-pub fn verdicts_in(files: [(Str, Str)], settings: Str = "") -> List<Text> {
+pub data Judged { name: Text, verdict: Text }
+
+pub fn judged(files: [(Str, Str)], settings: Str = "") -> List<Judged> {
   suite = suite_of(files, settings)
-  verdicts.check(suite, max_work)
-    .map(entry => "{suite.function(entry.test).full_name()}: {summary(entry.verdict)}")
+  verdicts.check(suite, max_work).map(entry => Judged {
+    name: suite.function(entry.test).full_name(),
+    verdict: summary(entry.verdict),
+  })
+}
+
+// Returns the verdict on a suite that has just one test, of this name.
+pub fn only_verdict(name: Str, files: [(Str, Str)], settings: Str = "") -> Text {
+  listed = judged(files, settings)
+  expect listed.map(one => one.name) == [name]
+  listed[0].verdict
+}
+
+// Returns the verdicts on the tests of this name, whatever other tests there are.
+pub fn verdict_by_name(name: Str, files: [(Str, Str)], settings: Str = "") -> Text {
+  judged(files, settings).filter(one => one.name == name).map(one => one.verdict).join(" and ")
+}
+
+// Returns the verdicts on all of a file's tests, whatever their names.
+pub fn joined_verdicts(source: Str) -> Text {
+  judged([("test_a.py", source)]).map(one => one.verdict).join(" and ")
+}
+
+// Returns a line for each test, with its name and its verdict.
+pub fn verdicts_in(files: [(Str, Str)], settings: Str = "") -> List<Text> {
+  judged(files, settings).map(one => "{one.name}: {one.verdict}")
 }
 
 pub fn verdicts_of(source: Str, settings: Str = "") -> List<Text> {
@@ -28,9 +53,7 @@ fn file_with(body: Str, top: Str) -> Text {
 
 // Returns the verdict on a test with this body, in a file that begins with `top`.
 pub fn verdict_of(body: Str, top: Str = "", settings: Str = "") -> Text {
-  verdicts_of(file_with(body, top), settings)
-    .filter_map(line => line.strip_prefix("test_it: "))
-    .join(" and ")
+  verdict_by_name("test_it", [("test_a.py", file_with(body, top))], settings)
 }
 
 fn class_with(body: Str, members: Str, top: Str, bases: Str) -> Text {
@@ -39,9 +62,7 @@ fn class_with(body: Str, members: Str, top: Str, bases: Str) -> Text {
 
 // Returns the verdict on a method with this body, in a class that also has `members`.
 pub fn method_verdict(body: Str, members: Str = "", top: Str = "", bases: Str = "") -> Text {
-  verdicts_of(class_with(body, members, top, bases))
-    .filter_map(line => line.strip_prefix("TestIt.test_it: "))
-    .join(" and ")
+  verdict_by_name("TestIt.test_it", [("test_a.py", class_with(body, members, top, bases))])
 }
 
 // Returns the lines that the report has below a function with this body.
