@@ -1,5 +1,5 @@
 // The skips of the fixtures that `accepted_skips` names.
-import ./trial { indented, judged, report_of, verdicts_in, verdicts_of }
+import ./trial { indented, judged, suite_report, verdicts_in, verdicts_of }
 
 test "a test gets its own verdict once its fixture's skip is accepted" {
   conftest = """
@@ -20,7 +20,7 @@ test "a test gets its own verdict once its fixture's skip is accepted" {
         assert cents == cents
     """
 
-  expect report_of(
+  expect suite_report(
     [("tests/conftest.py", conftest), ("tests/test_shop.py", shop)],
     "accepted_skips = needs_network",
   ) == """
@@ -66,7 +66,7 @@ test "another fixture's skip still counts, and so do the test's own skips and ma
         assert total() == 250
     """
 
-  expect report_of(
+  expect suite_report(
     [("tests/conftest.py", conftest), ("tests/test_shop.py", shop)],
     "accepted_skips = needs_network",
   ) == """
@@ -108,7 +108,7 @@ test "hooks, used fixtures and parameters are all accepted by patterns" {
         assert print_with(needs_driver) == "printed"
     """
 
-  expect report_of(
+  expect suite_report(
     [("tests/test_shop.py", shop)],
     "accepted_skips = setup_module\naccepted_skips += needs_*",
   ) == """
@@ -154,7 +154,7 @@ test "a named fixture covers those that it asks for, unless they're reached anot
         assert print_receipt() == "printed"
     """
 
-  expect report_of([("tests/test_shop.py", shop)], "accepted_skips = database printer") == """
+  expect suite_report([("tests/test_shop.py", shop)], "accepted_skips = database printer") == """
     effective       tests/test_shop.py:21 test_orders
     not understood  tests/test_shop.py:25 test_ping
         line 25: `server` may skip the test, and isn't followed
@@ -197,7 +197,7 @@ test "a stand-in in a named fixture still counts, and so does a skip in setUp" {
             self.assertEqual(rate(), 5)
     """
 
-  expect report_of([("tests/test_shop.py", shop)], "accepted_skips = gateway needs_disk setUp")
+  expect suite_report([("tests/test_shop.py", shop)], "accepted_skips = gateway needs_disk setUp")
     == """
       not understood  tests/test_shop.py:10 test_pay
           line 10: `gateway` seems to come from a fixture with an assertion or a stand-in, and fixtures aren't followed

@@ -1,5 +1,5 @@
 // A skip that always happens can't be accepted.
-import ./trial { indented, report_of }
+import ./trial { indented, suite_report }
 
 test "a named hook or fixture that always skips isn't accepted" {
   old = """
@@ -58,7 +58,7 @@ test "a named hook or fixture that always skips isn't accepted" {
     """
 
   files: List<(Str, Str)> = [("tests/test_old.py", old), ("tests/test_shop.py", shop)]
-  expect report_of(files, "accepted_skips = setup_module needs_*") == """
+  expect suite_report(files, "accepted_skips = setup_module needs_*") == """
     not understood  tests/test_old.py:7 test_total
         line 7: `setup_module` may skip the test, and isn't followed
     not understood  tests/test_shop.py:29 test_orders
@@ -93,7 +93,7 @@ table Place     | conftest: Str                     | source: Str {
 fn Place.report(self, top: Str, body: Str, settings: Str) -> Text {
   texts =
     [@conftest, @source].map(text => text.replace("TOP", top).replace("BODY", "\n{indented(body)}"))
-  report_of([("conftest.py", texts[0]), ("test_a.py", texts[1])], settings)
+  suite_report([("conftest.py", texts[0]), ("test_a.py", texts[1])], settings)
 }
 
 // Returns whether the test gets its own verdict. If not, the setting must have changed nothing.
@@ -243,7 +243,7 @@ test "a plugin's fixtures may skip, and one that always does undoes the setting"
         assert fax() == "sent"
     """
 
-  expect report_of(
+  expect suite_report(
     [("tests/conftest.py", conftest), ("tests/kit.py", kit), ("tests/test_shop.py", shop)],
     "accepted_skips = needs_*",
   ) == """

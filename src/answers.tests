@@ -1,4 +1,4 @@
-import ./trial { Check, Setting, indented, is_suspect, report_on, verdict_of }
+import ./trial { Check, Setting, indented, is_suspect, single_file_report, verdict_of }
 
 test "a helper may choose its answer by `if`" {
   source = """
@@ -21,7 +21,7 @@ test "a helper may choose its answer by `if`" {
         ok = succeeded(post("/orders"))
         assert ok
     """
-  expect report_on(source) == """
+  expect single_file_report(source) == """
     effective       tests/test_shop.py:13 test_tax
     effective       tests/test_shop.py:16 test_create
 
@@ -41,7 +41,7 @@ test "a helper that answers true because its loop is empty checks nothing" {
     def test_paid():
         assert all_paid(find_orders("ann"))
     """
-  expect report_on(source) == """
+  expect single_file_report(source) == """
     suspect         tests/test_shop.py:7 test_paid: passes by an assertion that can't fail on this path
         line 8: `all_paid(find_orders("ann"))` calls a helper
         line 2: `orders` is empty, so the loop's body never runs

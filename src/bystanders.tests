@@ -1,5 +1,5 @@
 // A test's verdict doesn't depend on files that it doesn't import.
-import ./trial { report_in, verdicts_in }
+import ./trial { partial_report, verdicts_in }
 
 // Each of these leans on a name that a bystander may use too.
 table Subject  | code: Str {
@@ -46,7 +46,7 @@ fn report_beside(subject: Subject, others: [(Str, Str)], are_first: Bool) -> Tex
     ("kit/deep.py", helper),
   ]
 
-  report_in(if are_first { others + own } else { own + others }, about: "tests/test_a.py")
+  partial_report(if are_first { others + own } else { own + others }, about: "tests/test_a.py")
 }
 
 test "a file that a test doesn't import changes nothing that's said of it" {

@@ -1,5 +1,7 @@
 // What fixtures and callbacks do to the variables around them.
-import ./trial { indented, joined_verdicts, method_verdict, report_on, verdict_of, verdicts_in }
+import ./trial {
+  indented, joined_verdicts, method_verdict, single_file_report, verdict_of, verdicts_in,
+}
 
 test "a variable that a fixture assigns under `global` comes from outside" {
   source = """
@@ -31,7 +33,7 @@ test "a variable that a fixture assigns under `global` comes from outside" {
         assert LIMIT == 5
     """
 
-  expect report_on(source) == """
+  expect single_file_report(source) == """
     effective       tests/test_shop.py:13 test_total
     suspect         tests/test_shop.py:16 test_count: can be skipped before it checks anything
         line 17: `DB is None` is true
@@ -80,7 +82,7 @@ test "a fixture or a callback that's outside the syntax may still change a list"
         assert NAMES == ["pen"]
     """
 
-  expect report_on(source) == """
+  expect single_file_report(source) == """
     effective       tests/test_shop.py:11 test_quiet
     effective       tests/test_shop.py:15 test_no_errors
     suspect         tests/test_shop.py:25 test_names: passes by an assertion that can't fail on this path

@@ -1,5 +1,7 @@
 // The assertions and the marks of unittest.
-import ./trial { Setting, method_verdict, report_of, report_on, verdict_of, verdicts_in }
+import ./trial {
+  Setting, method_verdict, suite_report, single_file_report, verdict_of, verdicts_in,
+}
 
 test "assertions on self work with the standard settings" {
   source = """
@@ -34,7 +36,7 @@ test "assertions on self work with the standard settings" {
                 with self.subTest(name=name):
                     self.assertRegex(label(name), "cents")
     """
-  expect report_on(source) == """
+  expect single_file_report(source) == """
     effective       tests/test_shop.py:4 Prices.test_total
     suspect         tests/test_shop.py:7 Prices.test_same: passes by comparing a value with itself
         line 9: `self.assertEqual(cents, cents, "wrong total")` holds, since it compares a value with itself
@@ -214,7 +216,7 @@ test "calls through a base, with a pattern, with a message and for a cleanup are
             self.addCleanup(self.check_paid)
     """
 
-  expect report_of([("tests/base.py", base), ("tests/test_shop.py", shop)]) == """
+  expect suite_report([("tests/base.py", base), ("tests/test_shop.py", shop)]) == """
     effective       tests/base.py:4 Checks.test_total
     effective       tests/test_shop.py:12 Prices.test_total
     effective       tests/test_shop.py:15 Prices.test_quiet

@@ -1,5 +1,5 @@
 // A class's marks and its `__test__`.
-import ./trial { joined_verdicts, report_on, verdict_of, verdicts_of }
+import ./trial { joined_verdicts, single_file_report, verdict_of, verdicts_of }
 
 test "a class's marks and `__test__` apply to its tests, and its heirs inherit them" {
   source = """
@@ -35,7 +35,7 @@ test "a class's marks and `__test__` apply to its tests, and its heirs inherit t
         def test_tax(self):
             self.assertEqual(tax(100), 8)
     """
-  expect report_on(source) == """
+  expect single_file_report(source) == """
     never run       tests/test_shop.py:8 Newer.test_total: it's always skipped, on line 3 of tests/test_shop.py
     effective       tests/test_shop.py:14 TestBase.test_open
     never run       tests/test_shop.py:21 TestSale.test_sale: it's turned off, on line 12 of tests/test_shop.py
@@ -145,7 +145,7 @@ test "a class whose `__test__` is True is collected, whatever its name" {
         def test_tax(self):
             assert tax(100) == 8
     """
-  expect report_on(source) == """
+  expect single_file_report(source) == """
     effective       tests/test_shop.py:4 Prices.test_total
     effective       tests/test_shop.py:8 SalePrices.test_discount
     never run       tests/test_shop.py:14 OldPrices.test_old: no collected class has it

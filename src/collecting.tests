@@ -1,5 +1,5 @@
 // Which classes are collected, and how their methods are listed.
-import ./trial { judged, report_of, report_on, verdicts_in, verdicts_of }
+import ./trial { judged, suite_report, single_file_report, verdicts_in, verdicts_of }
 
 test "a method is followed, with the helpers of its class" {
   source = """
@@ -28,7 +28,7 @@ test "a method is followed, with the helpers of its class" {
     def test_tax():
         assert tax(100) == 8
     """
-  expect report_on(source) == """
+  expect single_file_report(source) == """
     effective       tests/test_shop.py:9 TestCart.test_total
     effective       tests/test_shop.py:12 TestCart.test_paid
     suspect         tests/test_shop.py:15 TestCart.test_receipt: passes without reaching an assertion
@@ -68,7 +68,7 @@ test "a method is judged in each heir, with that heir's helpers" {
     class TestBoth(Plain, Quiet):
         pass
     """
-  expect report_on(source) == """
+  expect single_file_report(source) == """
     suspect         tests/test_shop.py:5 Base.test_total: passes although a failure is caught and ignored
         line 21: `TestBoth` inherits the test
         line 6: `self.check(place("pen"))` calls a helper
@@ -152,7 +152,7 @@ test "the worst verdict is shown, and on a tie the first by file and line" {
       "TestX = 1\n{heirs}\nclass TestX(Base): pass\nclass TestZ(Base): on = [a for a in b]",
     ),
   ]
-  expect report_of(files).lines().first_items(2) == [
+  expect suite_report(files).lines().first_items(2) == [
     "suspect         base.py:3 Base.test_a: passes without reaching an assertion",
     "    test_a.py:4: `TestY` inherits the test",
   ]
@@ -196,7 +196,7 @@ test "a method is listed once, where it's written, and counts as inherited if it
             super().test_late()
     """
 
-  expect report_of([("tests/base.py", base), ("tests/test_shop.py", shop)]) == """
+  expect suite_report([("tests/base.py", base), ("tests/test_shop.py", shop)]) == """
     effective       tests/base.py:4 PriceChecks.test_open
     suspect         tests/base.py:7 PriceChecks.test_prices: passes without reaching an assertion
         tests/test_shop.py:6: `TestSale` inherits the test
@@ -278,7 +278,7 @@ test "a method is listed for a reason of its own, or of its class" {
         def test_count(self):
             assert stock(self.name) == 3
     """
-  expect report_on(source) == """
+  expect single_file_report(source) == """
     never run       tests/test_shop.py:2 TestCart.test_total: its name is overwritten on line 5
     effective       tests/test_shop.py:5 TestCart.test_total
     never run       tests/test_shop.py:8 TestCart.tset_tax: its name doesn't match test_names, and nothing calls it

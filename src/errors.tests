@@ -1,4 +1,4 @@
-import ./trial { Check, indented, report_on, verdict_of }
+import ./trial { Check, indented, single_file_report, verdict_of }
 
 test "an assertion whose failure is caught and ignored counts for nothing" {
   assertion = each(
@@ -179,10 +179,11 @@ test "`a and b` does just what `if a: b` does" {
 }
 
 test "an error that's expected of a builtin is no check of the code under test" {
-  expect report_on("def test_int():\n    assert_raises(ValueError, int, \"a\")").starts_with("""
-    not understood  tests/test_shop.py:1 test_int
-        line 2: no code under test runs here, and the checker can't tell what else raises
-    """)
+  expect single_file_report("def test_int():\n    assert_raises(ValueError, int, \"a\")")
+    .starts_with("""
+      not understood  tests/test_shop.py:1 test_int
+          line 2: no code under test runs here, and the checker can't tell what else raises
+      """)
 }
 
 test "`assert_raises(E, f, a)` does just what `f(a)` does under `with assert_raises(E)`" {

@@ -1,5 +1,5 @@
 // The methods that run before a test in a class.
-import ./trial { indented, method_verdict, report_on, verdict_of, verdicts_of }
+import ./trial { indented, method_verdict, single_file_report, verdict_of, verdicts_of }
 
 test "hooks are followed, and a check in one doesn't count" {
   source = """
@@ -34,7 +34,7 @@ test "hooks are followed, and a check in one doesn't count" {
             if order.paid:
                 self.assertEqual(order.total, 250)
     """
-  expect report_on(source) == """
+  expect single_file_report(source) == """
     suspect         tests/test_shop.py:9 Payments.test_charge: passes by repeating a stand-in's preset answer
         line 7: `self.gateway.charge.return_value` is preset on a stand-in
         line 10: `self.assertEqual(self.gateway.charge(250), "paid")` holds, since it only repeats what a stand-in was told
@@ -113,7 +113,8 @@ test "no kind of check counts in a hook, or keeps the test's own from counting" 
 
 test "a hook's assertions get no notes" {
   source = "class TestA:\n  def setUp(self):\n    assert True\n    if f(): assert g()\n  def test_a(self): assert f()"
-  expect report_on(source).lines()[..2] == ["effective       tests/test_shop.py:5 TestA.test_a", ""]
+  expect single_file_report(source).lines()[..2]
+    == ["effective       tests/test_shop.py:5 TestA.test_a", ""]
 }
 
 test "the hook that runs is the one that the class resolves" {
@@ -184,7 +185,7 @@ test "a class's hooks are followed, may skip or are ignored, by their names" {
             self.assertEqual(count(), 0)
     """
 
-  expect report_on(source) == """
+  expect single_file_report(source) == """
     effective       tests/test_shop.py:15 TestCart.test_names
     suspect         tests/test_shop.py:19 TestCart.test_rows: passes without reaching an assertion
         line 20: `self.rows` is empty, so the loop's body never runs

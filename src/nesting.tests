@@ -1,4 +1,4 @@
-import ./trial { indented, judged, report_on, verdicts_in, verdicts_of }
+import ./trial { indented, judged, single_file_report, verdicts_in, verdicts_of }
 
 test "a nested function that's called is a helper, and one that isn't never runs" {
   source = """
@@ -12,7 +12,7 @@ test "a nested function that's called is a helper, and one that isn't never runs
         def test_late_refund():
             assert refund("ink") == 900
     """
-  expect report_on(source) == """
+  expect single_file_report(source) == """
     effective       tests/test_shop.py:1 test_prices
     effective       tests/test_shop.py:6 test_refunds
     never run       tests/test_shop.py:8 test_late_refund: it's defined inside test_refunds, where the runner doesn't look

@@ -1,5 +1,7 @@
 // A stand-in that's set on a real object, which may then replace it.
-import ./trial { indented, method_verdict, remarks_on, report_of, report_on, verdict_of }
+import ./trial {
+  indented, method_verdict, remarks_on, suite_report, single_file_report, verdict_of,
+}
 
 test "outside code decides whether an attribute still holds its stand-in" {
   source = """
@@ -35,7 +37,7 @@ test "outside code decides whether an attribute still holds its stand-in" {
         assert cart.conn.rate() == 3
     """
 
-  expect report_of([("tests/test_cart.py", source)]) == """
+  expect suite_report([("tests/test_cart.py", source)]) == """
     suspect         tests/test_cart.py:1 test_guard: passes without reaching an assertion
         line 5: `cart.conn is not None` is false
         the test ends without failing
@@ -168,7 +170,7 @@ test "what the top level planted stands as a test begins, until outside code run
         m.save.assert_awaited_once()
     """
 
-  expect report_on(source) == """
+  expect single_file_report(source) == """
     suspect         tests/test_shop.py:12 test_still_there: passes by comparing a value with itself
         line 13: `assert shop.conn is conn` holds, since it compares a value with itself
         the test ends without failing

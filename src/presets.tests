@@ -1,4 +1,4 @@
-import ./trial { report_on, verdict_of }
+import ./trial { single_file_report, verdict_of }
 
 test "repeating a preset answer checks nothing, even after the code under test has run" {
   (answer, check) = each(
@@ -113,7 +113,7 @@ test "a stand-in's assertion checks nothing without its brackets" {
         m.assert_called_once()
     """
 
-  expect report_on(source) == """
+  expect single_file_report(source) == """
     suspect         tests/test_shop.py:3 test_forgot: passes by repeating a stand-in's preset answer
         line 6: `assert m.assert_called_once` holds, since it only repeats what a stand-in was told
         the test ends without failing
@@ -156,7 +156,7 @@ test "an answer is repeated from any stand-in, after a late preset and through a
             assert Cart().total_with_tax() == 6
     """
 
-  expect report_on(source) == """
+  expect single_file_report(source) == """
     suspect         tests/test_shop.py:4 test_async: passes by repeating a stand-in's preset answer
         line 5: `AsyncMock(rate=5)` is preset on a stand-in
         line 6: `assert m.rate == 5` holds, since it only repeats what a stand-in was told

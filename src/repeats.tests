@@ -1,4 +1,4 @@
-import ./trial { Check, Setting, indented, is_suspect, remarks_on, report_on, verdict_of }
+import ./trial { Check, Setting, indented, is_suspect, remarks_on, single_file_report, verdict_of }
 
 test "an assertion is still a check after a branch that logs, saves a diff or retries" {
   source = """
@@ -22,7 +22,7 @@ test "an assertion is still a check after a branch that logs, saves a diff or re
             r = get("/orders")
         assert r.ok
     """
-  expect report_on(source) == """
+  expect single_file_report(source) == """
     effective       tests/test_shop.py:1 test_status
     effective       tests/test_shop.py:12 test_total
     effective       tests/test_shop.py:15 test_retry
@@ -39,7 +39,7 @@ test "an assertion is no check if the branch's other way misses it" {
         if r.status_code == 200:
             assert r.status_code == 200
     """
-  expect report_on(source) == """
+  expect single_file_report(source) == """
     suspect         tests/test_shop.py:1 test_guarded: passes without reaching an assertion
         line 3: `r.status_code == 200` is false
         the test ends without failing

@@ -1,5 +1,5 @@
 // Comparisons of a value with itself, where it's written out twice or compared loosely.
-import ./trial { Check, report_on, verdict_of }
+import ./trial { Check, single_file_report, verdict_of }
 
 test "comparing a value with itself checks nothing, even within a tolerance" {
   check = each("got == approx(wanted, rel=0.01)", "abs(got - wanted) < 0.01")
@@ -108,7 +108,7 @@ test "a value is compared with itself by the calls in `comparisons`" {
         assert_distance(a, a, 0)
     """
 
-  expect report_on(source) == """
+  expect single_file_report(source) == """
     suspect         tests/test_shop.py:3 test_close: passes by comparing a value with itself
         line 5: `assert math.isclose(a, a)` holds, since it compares a value with itself
         the test ends without failing
@@ -186,7 +186,7 @@ test "a value stays the same while the test changes a list of its own" {
         assert a == r.total
     """
 
-  expect report_on(source) == """
+  expect single_file_report(source) == """
     suspect         tests/test_shop.py:1 test_own_list: passes by comparing a value with itself
         line 4: `a = r.total` gives the same value another name
         line 6: `assert a == r.total` holds, since it compares a value with itself

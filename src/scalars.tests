@@ -1,5 +1,5 @@
 // The test's own numbers and texts.
-import ./trial { Check, report_on, verdict_of }
+import ./trial { Check, single_file_report, verdict_of }
 
 test "a number is changed by every assignment that has an operator" {
   expect verdict_of("rounds = 1\nrounds //= 2\nfor a in range(rounds):\n  assert f()") == "bypassed"
@@ -114,7 +114,7 @@ test "what only plain values decide is no check" {
         assert range(0) != []
     """
 
-  expect report_on(source) == """
+  expect single_file_report(source) == """
     not understood  tests/test_shop.py:1 test_int
         line 2: no code under test runs here, and the checker can't tell what else raises
     effective       tests/test_shop.py:4 test_parse

@@ -1,5 +1,5 @@
 // Hooks and fixtures that may skip a test which doesn't take them as a parameter.
-import ./trial { indented, only_verdict, report_of, verdict_of, verdicts_in, verdicts_of }
+import ./trial { indented, only_verdict, suite_report, verdict_of, verdicts_in, verdicts_of }
 
 test "a test that a hook or a fixture may skip is not understood" {
   conftest = """
@@ -50,7 +50,7 @@ test "a test that a hook or a fixture may skip is not understood" {
     ("tests/test_hook.py", hook),
     ("tests/test_shop.py", shop),
   ]
-  expect report_of(files) == """
+  expect suite_report(files) == """
     not understood  tests/db/test_rows.py:1 test_rows
         line 1: `database` may skip the test, and isn't followed
     not understood  tests/test_hook.py:6 test_tax

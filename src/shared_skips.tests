@@ -1,5 +1,5 @@
 // A skip at the top of a conftest.py.
-import ./trial { only_verdict, report_of }
+import ./trial { only_verdict, suite_report }
 
 test "a skip at the top of a conftest.py counts for the tests beside and below it" {
   conftest = """
@@ -58,7 +58,7 @@ test "a skip at the top of a conftest.py counts for the tests beside and below i
     ("tests/plots/test_bars.py", plots_bars),
     ("tests/test_shop.py", shop),
   ]
-  expect report_of(files) == """
+  expect suite_report(files) == """
     not understood  tests/gpu/test_render.py:1 test_render
         tests/gpu/conftest.py:3: the file's top level depends on something unknown
     never run       tests/old/deep/test_tax.py:1 test_tax: it's always skipped, on line 3 of tests/old/conftest.py
@@ -106,7 +106,7 @@ const suite_tests = """
 
 // Returns what's printed about a test file that begins with `top`, if `code` is in the other file.
 fn report_with(path: Str, code: Str, top: Str = "") -> Text {
-  report_of([
+  suite_report([
     ("tests/kit.py", "def give_up(): pytest.skip()"),
     ("tests/off.py", "pytest.skip()"),
     (path, code),

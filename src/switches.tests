@@ -1,5 +1,7 @@
 // Tests that are turned off.
-import ./trial { only_verdict, report_of, report_on, verdict_of, verdicts_in, verdicts_of }
+import ./trial {
+  only_verdict, suite_report, single_file_report, verdict_of, verdicts_in, verdicts_of,
+}
 
 test "a file or a test is turned off by `__test__`" {
   off = """
@@ -19,7 +21,7 @@ test "a file or a test is turned off by `__test__`" {
     """
 
   files: List<(Str, Str)> = [("tests/test_off.py", off), ("tests/test_shop.py", shop)]
-  expect report_of(files) == """
+  expect suite_report(files) == """
     never run       tests/test_off.py:3 test_total: it's turned off, on line 1 of tests/test_off.py
     never run       tests/test_shop.py:1 test_old: it's turned off, on line 3 of tests/test_shop.py
     effective       tests/test_shop.py:5 test_new
@@ -49,7 +51,7 @@ test "a test with an empty list of cases is turned off" {
         assert price(name) > 0
     """
 
-  expect report_on(source) == """
+  expect single_file_report(source) == """
     never run       tests/test_shop.py:7 test_retired: it's turned off, on line 6 of tests/test_shop.py
     effective       tests/test_shop.py:11 test_listed
     effective       tests/test_shop.py:15 test_loaded
@@ -186,8 +188,9 @@ test "working out the cases changes nothing else that's said of a test" {
   cases = each("[1] if f() else []", "LONG", "checked(1)", "load(seen)", "[][0]")
   top = "seen = []\nLONG = [a for a in f()]\ndef checked(a):\n  assert g()\n  return [1]"
   for body in ["pass", "assert not seen", "assert f()"] {
-    expect report_on("{top}\n@pytest.mark.parametrize('a', {cases})\ndef test_a(a): {body}")
-      == report_on("{top}\n@pytest.mark.slow\ndef test_a(a): {body}")
+    expect single_file_report(
+      "{top}\n@pytest.mark.parametrize('a', {cases})\ndef test_a(a): {body}"
+    ) == single_file_report("{top}\n@pytest.mark.slow\ndef test_a(a): {body}")
   }
 }
 

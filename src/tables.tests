@@ -1,4 +1,4 @@
-import ./trial { is_suspect, report_on, verdict_of }
+import ./trial { is_suspect, single_file_report, verdict_of }
 
 test "a table whose keys come from the code under test isn't empty" {
   source = """
@@ -18,7 +18,7 @@ test "a table whose keys come from the code under test isn't empty" {
         for cents in \{Size.SMALL: 250}.values():
             assert price(Size.SMALL) == cents
     """
-  expect report_on(source) == """
+  expect single_file_report(source) == """
     effective       tests/test_shop.py:5 test_items
     effective       tests/test_shop.py:9 test_keys
     effective       tests/test_shop.py:13 test_values

@@ -1,5 +1,5 @@
 // What a file's top level does to its tests.
-import ./trial { report_of, verdict_of, verdicts_in }
+import ./trial { suite_report, verdict_of, verdicts_in }
 
 // The ways to find out whether something is there. Each leaves the answer in `found`.
 const probes: List<Text> = [
@@ -96,7 +96,7 @@ test "a mark sees a variable before a fixture sets it, but after an import may h
         assert bars() == 3
     """
 
-  expect report_of([("tests/test_db.py", db), ("tests/test_plots.py", plots)]) == """
+  expect suite_report([("tests/test_db.py", db), ("tests/test_plots.py", plots)]) == """
     never run       tests/test_db.py:12 test_marked: it's always skipped, on line 11 of tests/test_db.py
     effective       tests/test_db.py:15 test_plain
     suspect         tests/test_plots.py:11 test_bars: can be skipped before it checks anything

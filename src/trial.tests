@@ -73,15 +73,16 @@ pub fn remarks_on(body: Str, top: Str = "") -> List<Text> {
 }
 
 // Returns all that's printed for a suite.
-pub fn report_of(files: [(Str, Str)], settings: Str = "") -> Text {
+pub fn suite_report(files: [(Str, Str)], settings: Str = "") -> Text {
   suite = suite_of(files, settings)
   report.as_text(verdicts.check(suite, max_work).map(entry => report.listing(suite, entry)))
 }
 
-pub fn report_on(source: Str) -> Text { report_of([("tests/test_shop.py", source)]) }
+// The same for a suite of one file, which is tests/test_shop.py.
+pub fn single_file_report(source: Str) -> Text { suite_report([("tests/test_shop.py", source)]) }
 
 // Returns all that's printed for the tests in one of a suite's files.
-pub fn report_in(files: [(Str, Str)], about: Str) -> Text {
+pub fn partial_report(files: [(Str, Str)], about: Str) -> Text {
   suite = suite_of(files, "")
   listings = verdicts.check(suite, max_work).map(entry => report.listing(suite, entry))
   report.as_text(listings.filter(listed => listed.file == about))

@@ -1,5 +1,5 @@
 // Errors that outside code raises without being called.
-import ./trial { indented, method_verdict, remarks_on, report_of, verdict_of }
+import ./trial { indented, method_verdict, remarks_on, suite_report, verdict_of }
 
 test "a swallowed error from a setter or an ordering is noticed" {
   source = """
@@ -29,7 +29,7 @@ test "a swallowed error from a setter or an ordering is noticed" {
             pass
     """
 
-  expect report_of([("tests/test_cart.py", source)]) == """
+  expect suite_report([("tests/test_cart.py", source)]) == """
     suspect         tests/test_cart.py:3 test_qty: passes although a failure is caught and ignored
         line 6: `cart.qty` raises an error
         line 7: `except ValueError` catches that
@@ -84,7 +84,7 @@ test "a test may expect a setter to refuse, and its own data raises nothing new"
         assert cart.total() == 250
     """
 
-  expect report_of([("tests/test_cart.py", source)]) == """
+  expect suite_report([("tests/test_cart.py", source)]) == """
     effective       tests/test_cart.py:3 test_refuses
     effective       tests/test_cart.py:11 test_raises
     effective       tests/test_cart.py:16 test_own_row

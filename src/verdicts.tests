@@ -1,4 +1,4 @@
-import ./trial { report_of, verdict_of, verdicts_in, verdicts_of }
+import ./trial { suite_report, verdict_of, verdicts_in, verdicts_of }
 
 test "a test is effective if every path that passes has a check" {
   body = each(
@@ -157,7 +157,7 @@ test "a wrong file, a damaged one and a definition that isn't reached are each e
             assert total() == 250
     """
 
-  expect report_of([
+  expect suite_report([
     ("tests/shop_checks.py", checks),
     ("tests/test_cut.py", cut),
     ("tests/test_shop.py", shop),
