@@ -12,14 +12,14 @@ import inspect
 import linecache
 import multiprocessing
 import os
-import random
 import re
 import sys
 
 sys.dont_write_bytecode = True
 import drawn_tests
 import replay
-from real_python import TooManyRuns, describe, listings_for, runs
+from harness import describe, exit_if_any, listings_for, scaled, seeded_random
+from real_python import TooManyRuns, runs
 
 
 def has_fail_in_disguise(test):
@@ -62,8 +62,8 @@ def check(kind):
     """Returns a description of each fault. It has a process to itself."""
     os.mkdir(kind.__name__)
     os.chdir(kind.__name__)
-    rng = random.Random(int(os.environ.get("SEED", 1)))
-    drawing, count = kind(rng), int(kind.count * float(os.environ.get("SCALE", 1)))
+    rng = seeded_random()
+    drawing, count = kind(rng), scaled(kind.count)
 
     # A few names are used twice, so that the earlier test never runs.
     numbers = [at if rng.random() < 0.97 else rng.randrange(count) for at in range(count)]
@@ -104,5 +104,4 @@ if __name__ == "__main__":
     replay.test_itself()
     with multiprocessing.Pool(2, maxtasksperchild=1) as pool:
         faults = sum(pool.map(check, drawn_tests.KINDS, chunksize=1), [])
-    if faults:
-        sys.exit("\n\n".join(sorted(faults, key=len)[:3] + [f"{len(faults)} faults in all"]))
+    exit_if_any(faults)

@@ -11,13 +11,11 @@ import builtins
 import collections
 import importlib
 import itertools
-import os
-import random
 import sys
 import unittest
 
 sys.dont_write_bytecode = True
-from real_python import listings_for
+from harness import exit_if_any, listings_for, scaled, seeded_random
 
 # `total()` should be 1. `maybe()` and `flaky()` may be anything, but each is steady within a run.
 world = {}
@@ -189,8 +187,8 @@ def expected_for(module):
 
 
 def main():
-    drawing = Drawing(random.Random(int(os.environ.get("SEED", 1))))
-    count = int(800 * float(os.environ.get("SCALE", 1)))
+    drawing = Drawing(seeded_random())
+    count = scaled(800)
     base, heirs, sources = list(IMPORTS), ["from base import *"], {}
     for number in range(count):
         classes, split = drawing.family(number), drawing.rng.randrange(4)
@@ -225,8 +223,7 @@ def main():
 
     totals = collections.Counter(listed["verdict"] for listed in listings)
     print(dict(totals))
-    if faults:
-        sys.exit("\n\n".join(sorted(faults, key=len)[:3] + [f"{len(faults)} faults in all"]))
+    exit_if_any(faults)
     assert min(totals.values()) > len(listings) // 10 and len(totals) == 3, "the draw is lopsided"
 
 

@@ -6,14 +6,13 @@ it or asserts something about it. SEED and SCALE in the environment draw other a
 """
 import builtins
 import collections
-import os
-import random
 import re
 import sys
 
 sys.dont_write_bytecode = True
 import replay
-from real_python import Run, describe, listings_for, runs
+from harness import describe, exit_if_any, listings_for, scaled, seeded_random
+from real_python import Run, runs
 
 # In these, A stands for the collection, X for an item, N for a small number, and L, S and D for
 # another list, set and dict.
@@ -167,8 +166,8 @@ def fault_in(listed, test, body, has_a_say):
 
 
 def main():
-    rng = random.Random(int(os.environ.get("SEED", 1)))
-    drawn = [draw(rng) for _ in range(int(4000 * float(os.environ.get("SCALE", 1))))]
+    rng = seeded_random()
+    drawn = [draw(rng) for _ in range(scaled(4000))]
     tests = [
         [f"def test_{at}():"] + ["    " + line for line in body] for at, (body, _) in enumerate(drawn)
     ]
@@ -183,8 +182,7 @@ def main():
 
     totals = collections.Counter(listed["verdict"] for listed in listings)
     print(dict(totals))
-    if faults:
-        sys.exit("\n\n".join(sorted(faults, key=len)[:3] + [f"{len(faults)} faults in all"]))
+    exit_if_any(faults)
     assert min(totals["effective"], totals["suspect"]) > len(tests) // 4, "the draw is lopsided"
     assert totals["not_understood"] < len(tests) // 20, "the checker gives up too often"
 

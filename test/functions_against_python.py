@@ -10,10 +10,12 @@ import collections
 import glob
 import json
 import os
-import random
 import subprocess
 import sys
 import warnings
+
+sys.dont_write_bytecode = True
+from harness import exit_if_any, scaled, seeded_random
 
 FUNCTIONS = (ast.FunctionDef, ast.AsyncFunctionDef)
 
@@ -142,18 +144,16 @@ def check(folder, sources):
         listed, expected = found[f"{folder}/{at}.py"], expected_in(source)
         if listed != expected:
             missing, extra = sorted({*expected} - {*listed}), sorted({*listed} - {*expected})
-            faults.append((len(source), f"{source[:600]}\nmissing: {missing}\nextra: {extra}"))
+            faults.append(f"{source[:600]}\nmissing: {missing}\nextra: {extra}")
 
     print(f"{folder}: {sum(map(len, found.values()))} functions in {len(sources)} files")
-    if faults:
-        shortest = [text for _, text in sorted(faults)[:3]]
-        sys.exit("\n\n".join(shortest + [f"{len(faults)} faults in all"]))
+    exit_if_any(faults)
 
 
 def main():
     warnings.simplefilter("ignore")
-    rng = random.Random(int(os.environ.get("SEED", 1)))
-    check("drawn", [drawn_file(rng) for _ in range(int(3000 * float(os.environ.get("SCALE", 1))))])
+    rng = seeded_random()
+    check("drawn", [drawn_file(rng) for _ in range(scaled(3000))])
 
     library = os.path.dirname(ast.__file__)
     paths = glob.glob(f"{library}/*.py") + glob.glob(f"{library}/asyncio/*.py")

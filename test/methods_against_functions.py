@@ -8,13 +8,11 @@ SEED and SCALE in the environment draw other and more tests.
 """
 import ast
 import collections
-import os
-import random
 import sys
 
 sys.dont_write_bytecode = True
 import drawn_tests
-from real_python import listings_for
+from harness import exit_if_any, listings_for, scaled, seeded_random
 
 
 class Data(drawn_tests.Plain):
@@ -96,8 +94,8 @@ def as_classes(lines, number):
 
 
 def main():
-    rng = random.Random(int(os.environ.get("SEED", 1)))
-    count = int(1000 * float(os.environ.get("SCALE", 1)))
+    rng = seeded_random()
+    count = scaled(1000)
     kinds = [drawn_tests.Plain, drawn_tests.Skips, drawn_tests.Related, Data, Data]
     drawings = [kind(rng) for kind in kinds for _ in range(count)]
     functions = [drawing.test(f"test_{at}") for at, drawing in enumerate(drawings)]
@@ -119,8 +117,7 @@ def main():
 
     totals = collections.Counter(listed["verdict"] for listed in listings[1])
     print(dict(totals))
-    if faults:
-        sys.exit("\n\n".join(sorted(faults, key=len)[:3] + [f"{len(faults)} faults in all"]))
+    exit_if_any(faults)
     assert min(totals["effective"], totals["suspect"]) > len(methods) // 5, "the draw is lopsided"
     assert totals["not_understood"] < len(methods) // 100, "the checker gives up too often"
 

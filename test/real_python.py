@@ -6,9 +6,6 @@ raise an error.
 """
 import builtins
 import contextlib
-import json
-import os
-import subprocess
 import sys
 from types import SimpleNamespace
 
@@ -184,20 +181,3 @@ def runs(test, is_broken, new_follower=lambda: None, is_steady=False):
             return
         choices[-1][0] += 1
     raise TooManyRuns
-
-
-def listings_for(files):
-    """Writes out a suite, and returns what the built program says of it."""
-    for path, text in files.items():
-        os.makedirs(os.path.dirname(path) or ".", exist_ok=True)
-        with open(path, "w", encoding="utf-8", newline="") as file:
-            file.write(text)
-    run = subprocess.run([os.environ["PROGRAM"], "--json", *files], capture_output=True)
-    assert run.returncode == 1, run.stderr
-    return [json.loads(line) for line in run.stdout.splitlines()]
-
-
-def describe(fault, listed, first_line, lines):
-    shown = [f"{at:6} {line}" for at, line in enumerate(lines, first_line)]
-    shown += [f"{remark['line']:6} {remark['text']}" for remark in listed["path"] + listed["notes"]]
-    return "\n".join(shown + [f"is {listed['verdict']}, but {fault}"])

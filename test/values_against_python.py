@@ -7,7 +7,7 @@ import itertools
 import sys
 
 sys.dont_write_bytecode = True
-from real_python import listings_for
+from harness import exit_if_any, listings_for
 
 VALUES = r"""None; False; True; 0; 1; 1.0; ""; "}"; "{"; "}}"; "{}"; f"}}"; f"{{"; f"{{}}"; rf"}}}}"
     f"}}" "}"; f"{1}}}"; f"{1}" "}}"; b"}"; "\x7d"; []; [0]; [0, 1]; (); (0,); set(); {0}; {1, 0}; {}
@@ -51,5 +51,4 @@ def judged(bodies):
     return [(body, listed["verdict"]) for body, listed in zip(bodies, listings, strict=True)]
 
 
-if faults := check_conditions() + check_texts():
-    sys.exit("\n".join(sorted(faults, key=len)[:20] + [f"{len(faults)} faults in all"]))
+exit_if_any(check_conditions() + check_texts(), shown=20)
