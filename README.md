@@ -44,8 +44,8 @@ checking anything:
 | Verdict | Meaning |
 |-|-|
 | effective | Every path that passes has a real check. Any assertions that add nothing are noted below it |
-| suspect | It can pass, or be skipped, without checking anything |
-| never run | It's overwritten, misnamed, nested and never called, in the wrong file, in no class that's collected, turned off or always skipped |
+| suspect | On some path it passes, or is skipped, before it checks anything, even if other paths have a check |
+| never run | It's overwritten, misnamed, nested and never called, in the wrong file, in no class that's collected, turned off or skipped on every path |
 | not understood | It's outside the syntax, or the checker can't follow it or a hook or fixture that may skip it. The line and the reason are given |
 
 A test in a class is listed once, where it's written, as `TestCart.test_total`. It has the worst of
@@ -83,11 +83,11 @@ Only a skip that may not happen can be accepted. If a named hook or fixture skip
 asks for a fixture that does, its tests are reported just as without the setting.
 
 ## How sure it is
-It's proved that the tests which are found are each listed once. Which verdict a test gets is only
+It's proved that each test that's found gets exactly one verdict. Whether that's the right one is only
 tested. As the program runs, it can only read what its command line names, and it writes no files.
 
 ### What's proved
-The compiler proves these for every input, provided that the code in question returns.
+The compiler proves these, provided that the code in question returns.
 - Each line that begins with `def` or `async def` and a name gives one function, with that name and
   place.
 - Every function that has a test's name gets a verdict, unless it's taken for a local helper. None
