@@ -28,7 +28,8 @@ type Frame {
   is_in_doubt: Bool = false,  // As a file was loaded, an error could have changed its result.
 }
 
-// Evaluates a call's callee, and then its arguments.
+// Evaluates a call's callee, and then its arguments. This runs for every call on every path, so its
+// parts are inlined.
 fn Runner.prepare_call(
   edit self,
   scope: Int,
@@ -65,7 +66,7 @@ type Callee {
   is_given_self: Bool = false,
 }
 
-fn Runner.find_callee(edit self, scope: Int, target: Expr, arguments: [Argument]) -> Callee {
+inline fn Runner.find_callee(edit self, scope: Int, target: Expr, arguments: [Argument]) -> Callee {
   :attribute(written_owner, name) = target.form else {
     value = @evaluate_passed(scope, target)
     return Callee { value: @placements.as_adopted(@placements.as_presumed(value)) }
@@ -112,7 +113,7 @@ fn position_of_raiser(role: Key?, arguments: [Argument]) -> Int? {
   if is_given { at } else { none }
 }
 
-fn Runner.add_arguments(edit self, scope: Int, edit call: Call, arguments: [Argument]) {
+inline fn Runner.add_arguments(edit self, scope: Int, edit call: Call, arguments: [Argument]) {
   operands = @count_of_operands(call.callee, call.role)
   for at, argument in arguments {
     if operands is some(count) and is_message(argument, at, count) { continue }
@@ -127,7 +128,12 @@ fn Runner.add_arguments(edit self, scope: Int, edit call: Call, arguments: [Argu
 }
 
 // Returns the result of a call in `comparisons` that's sure to hold.
-fn Runner.foregone_result(edit self, call: Call, target: Expr, arguments: [Argument]) -> Value? {
+inline fn Runner.foregone_result(
+  edit self,
+  call: Call,
+  target: Expr,
+  arguments: [Argument],
+) -> Value? {
   [first, second, ..] = arguments else return none
   if @role_of(call.callee, target, [:comparisons]) is none { return none }
   [left, right, ..] = call.operands() else return none

@@ -12,11 +12,14 @@ type Access =
 type Given = (Shape, Access)
 
 fn Runner.give_away(edit self, given: [Value], span: Span) {
-  @give_away_code(@share(given, :passed), span)
+  @give_away_functions(@heap.share(given), span)
 }
 
+// This runs for every outside call, and most give no function away.
 fn Runner.give_away_functions(edit self, given: [Shape], span: Span) {
-  @give_away_code(given.map(shape => (shape, Access.passed)), span)
+  if not given.is_empty() {
+    @give_away_code(given.map(shape => (shape, Access.passed)), span)
+  }
 }
 
 fn Runner.give_away_unseen(edit self, reached: [Value], span: Span) {

@@ -46,7 +46,7 @@ pub fn Hook.comes_after_fixtures(self) -> Bool { self is :set_up_class | :set_up
 
 // Returns whether unittest's own `TestCase` has a hook of this name, which does nothing.
 pub fn is_empty_in_test_case(name: Str) -> Bool {
-  method_named(name) is some(:set_up_class | :set_up)
+  name == Hook.set_up.spelling or name == Hook.set_up_class.spelling
 }
 
 // `hook_names` can make a setup hook even of a method that the table ignores.

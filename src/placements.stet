@@ -73,4 +73,6 @@ pub fn Placements.adopt(edit self, value: Value, stand_in: Value) {
 pub fn Placements.is_adopted(self, value: Value) -> Bool { @adopted.has(value.shape) }
 
 // Returns that stand-in, or else the value itself.
-pub fn Placements.as_adopted(self, value: Value) -> Value { @adopted.get(value.shape) else value }
+pub inline fn Placements.as_adopted(self, value: Value) -> Value {
+  @adopted.get(value.shape) else value
+}

@@ -361,6 +361,11 @@ fn read_fixture(decorators: [Line], parameters: [(Text, Bool)]) -> Fixture {
 // Returns the names by which a function can reach something outside itself.
 pub fn Function.outer_names(self) -> Set<Text> { @mentions.difference(@own_words) }
 
+// Asks about those without making a set of them.
+pub fn Function.any_outer_name(self, is_wanted: fn(Str) -> Bool) -> Bool {
+  @mentions.any(name => not @own_words.has(name) and is_wanted(name))
+}
+
 fn parse_code(decorator_lines: [Line], lines: [Line]) -> Code {
   var decorators = List<Expr>()
   for line in decorator_lines { decorators.push(parse_decorator(line)) }

@@ -68,7 +68,7 @@ pub fn Skips.behind_name(self, name: Str, file: Int, route: Route) -> Bool {
 // method may call what only the test's own file can see.
 pub fn Skips.in_body(self, function: Function, test_file: Int, route: Route) -> Bool {
   file = if function.home is :in_class(_, _) { test_file } else { function.span.file }
-  function.outer_names().any(name => @behind_name(name, file, route))
+  function.any_outer_name(name => @behind_name(name, file, route))
 }
 
 // Returns whether a test's parameter seems to come from a fixture that may skip, or that asks for
