@@ -110,6 +110,7 @@ fn Setups.is_automatic(self, suite: Suite, name: Str) -> Bool {
     and found.any(id => suite.function(id).fixture?.is_automatic == true)
 }
 
+// What keeps one test from being understood.
 pub data Obstacles {
   skipping: Text?,                 // The name of a hook or a fixture that may skip the test.
   parameters: Map<Text, Problem>,  // Those that no path can be given a value for.

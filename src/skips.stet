@@ -16,7 +16,6 @@ pub type Skips {
   near: Set<Int> = Set(),  // The files that have a skip, or import a file that has.
 }
 
-// `skip` is a common word, so it doesn't count as the name of a variable or of an argument.
 pub fn Skips.find(finder: Finder, settings: Config) -> Skips {
   other_names = finder.scripts.map(script => script.other_names().map(((_, other)) => other))
   names = finder.mentions.union(Set.of(other_names.flat_map(others => others))).filter(name => {
@@ -40,6 +39,7 @@ pub fn Skips.find(finder: Finder, settings: Config) -> Skips {
   Skips { by_any_name, by_calls, fixtures, near }
 }
 
+// `skip` is a common word, so it doesn't count as the name of a variable or of an argument.
 fn names_and_requests(function: Function) -> List<Text> {
   function.outer_names().keys() + (function.fixture?.requests else [])
 }
